@@ -1,0 +1,45 @@
+import ./refusal { Refusal }
+
+fn value_of(text: Str) -> F64 {
+  var numbers = Map<Text, F64>(), points = Map<Text, Point>()
+  numbers["waist"] = 72.0
+  points["A"] = geometry.point(1.0, 1.0)
+  points["B"] = geometry.point(4.0, -3.0)
+  parse(text).evaluate(numbers, points)
+}
+
+test "arithmetic goes in the usual order" {
+  expect value_of("waist / 4 + .5") == 18.5
+  expect value_of("10 - 4 - 3") == 3.0 and value_of("24 / 4 / 3") == 2.0
+  expect value_of("-(2 + 3) * -2") == 10.0
+  expect value_of("min(waist, 3) + max(1, sqrt(16))") == 7.0
+}
+
+test "it can measure between points" {
+  expect value_of("dist(A, B)") == 5.0
+  expect value_of("across(A, B)") == 3.0 and value_of("down(A, B)") == -4.0
+}
+
+test "it lists what it uses" {
+  parsed = parse("hip / 4 - dist(A, B1) + AB")
+  expect parsed.numbers() == ["hip", "AB"] and parsed.points() == ["A", "B1"]
+}
+
+test "arithmetic with no answer fails" {
+  expect value_of("1 / (waist - 72)") fails Refusal { message: "it divides by zero" }
+  expect value_of(each("sqrt(1 - waist)", "9".repeat(400))) fails Refusal { .. }
+}
+
+test "a mistake in typing is refused" {
+  expect parse("waist /") fails Refusal { message: "At character 8, expected a number or a name." }
+  expect parse(each("", "1,5", "1.2.3", "2 waist", "(1", "cos(1)", "dist(A)")) fails Refusal { .. }
+  expect parse("(".repeat(1000)) fails Refusal { .. }
+}
+
+test "whatever parses can be worked out, and reads back from its text" (choices: List<u8>) {
+  tokens = ["1", "waist", "+", "-", "*", "/", "(", ")", "min(", ",", "sqrt(", "dist(A,B)"]
+  text = choices.first_items(9).map(choice => "{tokens[choice % tokens.size]}").join(" ")
+  parsed = Formula.read(text) else return
+  expect Formula.read("{parsed}") == parsed
+  expect (value_of(text) catch _ { 0.0 }).is_finite()
+}
