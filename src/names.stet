@@ -16,3 +16,15 @@ pub fn check_title(name: Str) {
     fail refusal("That name has a character that can't be shown.")
   }
 }
+
+// A point is picked by typing its name, which is a capital letter and perhaps a number.
+pub fn check_point(name: Str) {
+  if name.get(0) is some('A'..='Z') and name.bytes[1..].all(byte => byte.is_digit()) { return }
+  fail refusal("A point's name is a capital letter, which a number may follow.")
+}
+
+// The names of points in the order that they're given out: A to Z, then A1 to Z1, and so on.
+pub fn point_name(position: Size) -> Text {
+  letter = Char(u8(position % 26) + 'A')
+  if position < 26 { "{letter}" } else { "{letter}{position / 26}" }
+}

@@ -1,0 +1,124 @@
+// A draft is a size chart and the steps that draw the garment. Every Draft has passed the checks in
+// `Draft.of`, and an edit returns a new one, so an edit that's refused changes nothing.
+import json { Json }
+import ./chart { Chart }
+import ./names
+import ./refusal { refusal }
+import ./steps { Edge, Kind, Step }
+
+// Each step uses only measurements and earlier steps.
+pub type Draft { pub readonly chart: Chart, pub readonly steps: List<Step> }
+
+data DraftFile { chart: Chart, steps: List<Step> }
+
+DraftFile is Json { is_saved = true }
+
+pub fn Draft.of(take chart: Chart, take steps: List<Step>) -> Draft {
+  chart.check()
+  var kinds = Map.of(chart.measurements, name => (copy name, Kind.number))
+  for step in steps {
+    check_name(step)
+    if kinds.has(step.name) { fail refusal("The name {step.name} is taken.") }
+    check_needs(step, kinds)
+    kinds[step.name] = step.kind()
+  }
+
+  Draft { chart, steps }
+}
+
+fn check_name(step: Step) {
+  match step.kind() {
+    :number => names.check_word(step.name)
+    :point => names.check_point(step.name)
+    :edge => names.check_title(step.name)
+  }
+}
+
+fn check_needs(step: Step, kinds: Map<Text, Kind>) {
+  for need in step.needs() {
+    kind = kinds.get(need.name)
+      else fail refusal("{step.name} needs {need.name}, but nothing before it has that name.")
+    if not need.is_met_by(kind) {
+      fail refusal("{step.name} needs {need.kind.noun}, and {need.name} is {kind.noun}.")
+    }
+  }
+}
+
+pub fn Draft.blank() -> Draft { Draft { chart: Chart.standard(), steps: [] } }
+
+pub fn Draft.from_json(saved: [u8]) -> Draft {
+  DraftFile { chart, steps } = json.decode_strict<DraftFile>(saved) catch e { fail refusal("{e}") }
+
+  Draft.of(chart, steps)
+}
+
+pub fn Draft.to_json(self) -> Text {
+  json.pretty(json.encode(DraftFile { chart: @chart, steps: @steps })) + "\n"
+}
+
+pub fn Draft.position_of(self, name: Str) -> Size? { @steps.find_where(step => step.name == name) }
+
+pub fn Draft.has_point(self, name: Str) -> Bool {
+  @steps.any(step => step.name == name and step.kind() == :point)
+}
+
+pub fn Draft.edge(self, name: Str) -> Edge? {
+  :edge(edge) = @steps[try @position_of(name)].action else return none
+  edge
+}
+
+// If a curve has been drawn over a guide line, this finds the curve, since that came later.
+pub fn Draft.edge_between(self, a: Str, b: Str) -> Text? {
+  @steps.last_where(step => step.action is :edge(edge) and edge.joins(a, b))?.name
+}
+
+// Returns the first of `candidate(0)`, `candidate(1)` and so on that isn't taken.
+pub fn Draft.free_name(self, candidate: fn(Size) -> Text) -> Text {
+  taken = Set.of(@steps.map(step => step.name) + @chart.measurements)
+  var attempt = 0
+  while taken.has(candidate(attempt)) { attempt += 1 }
+  candidate(attempt)
+}
+
+pub fn Draft.with_chart(self, chart: Chart) -> Draft { Draft.of(chart, @steps) }
+
+pub fn Draft.with_step(self, step: Step) -> Draft { Draft.of(@chart, @steps + [step]) }
+
+// Any later steps that the new one needs are moved ahead of it.
+pub fn Draft.with_step_replaced(self, at: Size, step: Step) -> Draft {
+  require at < @steps.size
+
+  former = @steps[at].name
+  if step.name != former { @check_unused(former) }
+
+  later = @steps[at + 1..]
+  var needed = Set.of(step.needs().map(need => need.name))
+  for each in reverse later {
+    if needed.has(each.name) { needed.extend(each.needs().map(need => need.name)) }
+  }
+
+  if needed.has(former) { fail refusal("{former} can't depend on itself.") }
+  moved = later.filter(each => needed.has(each.name))
+  rest = later.filter(each => not needed.has(each.name))
+  Draft.of(@chart, copy @steps[..at] + moved + [step] + rest)
+}
+
+pub fn Draft.without_step(self, at: Size) -> Draft {
+  require at < @steps.size
+
+  @check_unused(@steps[at].name)
+  Draft.of(@chart, copy @steps[..at] + @steps[at + 1..])
+}
+
+pub fn Draft.without_measurement(self, name: Str) -> Draft {
+  @check_unused(name)
+  var chart = copy @chart
+  chart.measurements.retain(each => each != name)
+  for edit body in chart.sizes { body.measured.retain((each, _) => each != name) }
+  @with_chart(chart)
+}
+
+fn Draft.check_unused(self, name: Str) {
+  users = @steps.filter(step => step.uses_name(name)).map(step => step.name)
+  if not users.is_empty() { fail refusal("{name} is used by {users.join(", ")}.") }
+}

@@ -1,0 +1,60 @@
+import ./helpers { at, bowed, draft_of, line, value }
+import ./refusal { Refusal }
+
+fn small() -> Draft {
+  draft_of([
+    at("A", "0", "0"),
+    at("B", "waist / 4", "0", from: "A"),
+    line("AB"),
+    value("ease", "2"),
+    value("half_ease", "ease / 2"),
+  ])
+}
+
+fn Draft.order(self) -> Text { @steps.map(step => step.name).join(" ") }
+
+test "a step can only use what's there, for what it is" {
+  _ = small().with_step(value("band", "AB + dist(A, B)"))
+  expect small().with_step(value("x", each("bust", "A", "dist(A, AB)", "x"))) fails Refusal { .. }
+  expect small().with_step(line("AZ")) fails Refusal { .. }
+}
+
+test "names are well formed and never shared" {
+  expect small().with_step(value(each("ease", "hip", "Ease"), "1")) fails Refusal { .. }
+  expect small().with_step(at(each("A", "c", "CD", ""), "1", "1")) fails Refusal { .. }
+}
+
+test "an edit may use later steps, which move ahead of it" {
+  edited = small().with_step_replaced(1, at("B", "waist / 4 + half_ease", "0", from: "A"))
+  expect edited.order() == "A ease half_ease B AB"
+}
+
+test "an edit can't make a circle" {
+  expect small().with_step_replaced(0, at("A", "AB", "0")) fails Refusal {
+    message: "A can't depend on itself.",
+  }
+}
+
+test "what's in use can't be removed or renamed" {
+  expect small().without_step(0) fails Refusal { message: "A is used by B, AB." }
+  expect small().without_measurement("waist") fails Refusal { message: "waist is used by B." }
+  expect small().with_step_replaced(3, value("slack", "2")) fails Refusal { .. }
+  expect small().without_step(2).order() == "A B ease half_ease"
+  expect not small().without_measurement("hip").to_json().contains(`"hip"`)
+}
+
+test "new points are named A to Z, and then A1" {
+  expect small().free_name(names.point_name) == "C"
+  expect names.point_name(25) == "Z" and names.point_name(26) == "A1"
+}
+
+test "a curve over a line takes its place" {
+  expect small().with_step(bowed("BA", "1")).edge_between("A", "B") == "BA"
+}
+
+test "a draft reads back as it was saved, and a damaged one is refused" {
+  saved = small().to_json()
+  expect Draft.from_json(saved) == small()
+  expect Draft.from_json(saved.replace("ease / 2", each("ease /", "slack"))) fails Refusal { .. }
+  expect Draft.from_json(saved.replace("69.5", "-69.5")) fails Refusal { .. }
+}

@@ -1,0 +1,24 @@
+// Short ways to write steps and drafts in tests.
+import ./chart { Chart }
+import ./draft { Draft }
+import ./formula { parse }
+import ./steps { Edge, Offset, Step, Value }
+
+pub fn draft_of(steps: [Step]) -> Draft { Draft.of(Chart.standard(), steps) }
+
+pub fn value(name: Str, text: Str) -> Step {
+  Step { name, action: :value(Value { formula: parse(text) }) }
+}
+
+pub fn at(name: Str, across: Str, down: Str, from: Str? = none) -> Step {
+  Step { name, action: :offset(Offset { from, across: parse(across), down: parse(down) }) }
+}
+
+// The name is those of its ends, such as "AB".
+pub fn line(name: Str) -> Step {
+  Step { name, action: :edge(Edge { from: name[..1], to: name[1..2] }) }
+}
+
+pub fn bowed(name: Str, bow: Str) -> Step {
+  Step { name, action: :edge(Edge { from: name[..1], to: name[1..2], course: :bowed(parse(bow)) }) }
+}

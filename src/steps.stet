@@ -1,0 +1,110 @@
+// The construction steps. Each has a name, by which later steps refer to it.
+import json { Json }
+import ./formula { Formula }
+
+pub data Step { name: Text, action: Action }
+
+pub type Action =
+  | value(Value)
+  | offset(Offset)
+  | toward(Toward)
+  | swing(Swing)
+  | crossing(Crossing)
+  | edge(Edge)
+
+pub Step is Json
+pub Action is Json { tag = :member("is") }
+
+// A number that other formulas can use, such as an amount of ease.
+pub data Value { formula: Formula }
+
+// A point that's measured from another, or from the corner of the paper.
+pub data Offset { from: Text?, across: Formula, down: Formula }
+
+// A point that's measured along the line from one point to another, and then squared off to its
+// left.
+pub data Toward { from: Text, to: Text, along: Formula, left: Formula }
+
+// A point where a compass meets a line.
+pub data Swing { centre: Text, radius: Formula, onto: Line }
+
+pub data Crossing { first: Line, second: Line }
+
+// The endless line through two points.
+pub data Line { from: Text, to: Text }
+
+pub data Edge { from: Text, to: Text, course: Course = :straight }
+
+// A bowed edge passes this far to the left of its middle. A guided one is pulled toward its points.
+pub type Course = straight | bowed(Formula) | guided(List<Text>)
+
+// What a name stands for.
+pub table Kind | noun: Str {
+  number       | "a measurement or a value"
+  point        | "a point"
+  edge         | "a line or a curve"
+}
+
+// A name that a step uses, and what it has to be.
+pub data Need { name: Text, kind: Kind }
+
+// In a formula, an edge's name stands for its length.
+pub fn Need.is_met_by(self, kind: Kind) -> Bool {
+  kind == @kind or (@kind == :number and kind == :edge)
+}
+
+pub fn Step.kind(self) -> Kind {
+  match @action {
+    :value(_) => :number
+    :offset(_) | :toward(_) | :swing(_) | :crossing(_) => :point
+    :edge(_) => :edge
+  }
+}
+
+pub fn Step.needs(self) -> List<Need> {
+  var needs = @points().map(name => Need { name, kind: :point })
+  for each in @formulas() { needs += formula_needs(each) }
+  needs
+}
+
+pub fn formula_needs(of: Formula) -> List<Need> {
+  numbers = of.numbers().map(name => Need { name, kind: :number })
+  numbers + of.points().map(name => Need { name, kind: :point })
+}
+
+pub fn Step.uses_name(self, name: Str) -> Bool { @needs().any(need => need.name == name) }
+
+// The points that it's drawn from, apart from any in its formulas.
+pub fn Step.points(self) -> List<Text> {
+  match @action {
+    :value(_) => []
+    :offset(offset) => if offset.from is some(from) { [from] } else { [] }
+    :toward(toward) => [toward.from, toward.to]
+    :swing(swing) => [swing.centre, swing.onto.from, swing.onto.to]
+    :crossing(lines) => [lines.first.from, lines.first.to, lines.second.from, lines.second.to]
+    :edge(edge) => edge.controls()
+  }
+}
+
+fn Step.formulas(self) -> List<Formula> {
+  match @action {
+    :value(value) => [value.formula]
+    :offset(offset) => [offset.across, offset.down]
+    :toward(toward) => [toward.along, toward.left]
+    :swing(swing) => [swing.radius]
+    :crossing(_) => []
+    :edge(edge) => if edge.course is :bowed(bow) { [bow] } else { [] }
+  }
+}
+
+// Its ends, with any guides between them.
+pub fn Edge.controls(self) -> List<Text> {
+  var controls: List<Text> = [@from]
+  if @course is :guided(guides) { controls.extend(guides) }
+  controls.push(@to)
+  controls
+}
+
+pub fn Edge.joins(self, a: Str, b: Str) -> Bool {
+  (@from == a and @to == b) or (@from == b and @to == a)
+}
