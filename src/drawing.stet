@@ -1,0 +1,125 @@
+// Works through a draft's steps with one size's measurements.
+import ./chart { Body }
+import ./draft { Draft }
+import ./formula { Formula }
+import ./geometry { Point, left_of, point }
+import ./refusal { refusal }
+import ./steps { Edge, Line, Step }
+
+// The paper reaches 100 m each way. That keeps rounding far below `hair`, and curves short.
+const paper_reach = 10_000.0
+
+// A step that's impossible, and why.
+pub data Fault { step: Text, reason: Text }
+
+// All that the steps give in one size, by their names.
+pub type Drawing {
+  // Measurements, values and the lengths of edges.
+  pub readonly numbers: Map<Text, F64> = Map(),
+  pub readonly points: Map<Text, Point> = Map(),
+  pub readonly edges: Map<Text, List<Point>> = Map(),
+  // The steps that weren't drawn, each with its own fault or that of a step that it needs.
+  pub readonly faults: Map<Text, Fault> = Map(),
+}
+
+pub fn draw(source: Draft, body: Body) -> Drawing {
+  var drawing = Drawing {}
+  for name, amount in body.measured { drawing.numbers[name] = F64(amount.units) / 100.0 }
+  for step in source.steps { drawing.attempt(step) }
+  drawing
+}
+
+// The steps that are impossible themselves, and not just waiting for another.
+pub fn Drawing.impossible_steps(self) -> List<Fault> {
+  @faults.filter_map((name, fault) => if fault.step == name { copy fault } else { none })
+}
+
+// Works out a formula that needn't be in any step.
+pub fn Drawing.evaluate(self, of: Formula) -> F64 {
+  for name in of.numbers() {
+    if not @numbers.has(name) { fail refusal("{name} has no value") }
+  }
+
+  for name in of.points() {
+    if not @points.has(name) { fail refusal("there's no point {name}") }
+  }
+
+  of.evaluate(@numbers, @points)
+}
+
+fn Drawing.attempt(edit self, step: Step) {
+  for need in step.needs() {
+    if @faults.get(need.name) is some(cause) {
+      @faults[step.name] = copy cause
+      return
+    }
+  }
+
+  @carry_out(step) catch e {
+    @faults[step.name] = Fault { step: step.name, reason: e.message }
+  }
+}
+
+fn Drawing.carry_out(edit self, step: Step) {
+  name = step.name
+  match step.action {
+    :value(value) => @numbers[name] = @evaluate(value.formula)
+    :offset(offset) => {
+      start = if offset.from is some(from) { @place_of(from) } else { point(0.0, 0.0) }
+      @points[name] = on_paper(start + point(@evaluate(offset.across), @evaluate(offset.down)))
+    }
+    :toward(toward) => {
+      heading = @heading(Line { from: toward.from, to: toward.to })
+      shift = heading * @evaluate(toward.along) + left_of(heading) * @evaluate(toward.left)
+      @points[name] = on_paper(@place_of(toward.from) + shift)
+    }
+    :swing(swing) => @points[name] = on_paper(@swung(swing))
+    :crossing(lines) => @points[name] = on_paper(@crossed(lines.first, lines.second))
+    :edge(edge) => {
+      path = @path_of(edge)
+      @numbers[name] = geometry.length(path)
+      @edges[name] = path
+    }
+  }
+}
+
+fn on_paper(place: Point) -> Point {
+  if place.x.abs() <= paper_reach and place.y.abs() <= paper_reach { return place }
+  fail refusal("it lies more than 100 m from the corner of the paper")
+}
+
+fn Drawing.place_of(self, name: Str) -> Point {
+  @points.get(name) else panic("a step is only attempted once its points are drawn")
+}
+
+fn Drawing.heading(self, line: Line) -> Point {
+  geometry.direction(@place_of(line.from), @place_of(line.to))
+    else fail refusal("{line.from} and {line.to} are in the same place")
+}
+
+fn Drawing.swung(self, swing: steps.Swing) -> Point {
+  (centre, radius, onto) = (@place_of(swing.centre), @evaluate(swing.radius), swing.onto)
+  geometry.swing(centre, radius, @place_of(onto.from), @heading(onto))
+    else fail refusal("{radius.to_fixed(2)} cm doesn't reach the line {onto.from}–{onto.to}")
+}
+
+fn Drawing.crossed(self, first: Line, second: Line) -> Point {
+  geometry.crossing(
+    @place_of(first.from),
+    @heading(first),
+    @place_of(second.from),
+    @heading(second),
+  ) else fail refusal("its two lines are parallel")
+}
+
+fn Drawing.path_of(self, edge: Edge) -> List<Point> {
+  heading = @heading(Line { from: edge.from, to: edge.to })
+  var controls = edge.controls().map(name => @place_of(name))
+  if edge.course is :bowed(bow) {
+    // A parabola gets halfway to its control point.
+    middle = controls[0].mix(controls[1], 0.5)
+    controls.insert(1, on_paper(middle + left_of(heading) * (2.0 * @evaluate(bow))))
+  }
+
+  geometry.bezier(controls)
+}
