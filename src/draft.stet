@@ -30,7 +30,7 @@ fn check_name(step: Step) {
   match step.kind() {
     :number => names.check_word(step.name)
     :point => names.check_point(step.name)
-    :edge => names.check_title(step.name)
+    :edge | :dart => names.check_title(step.name)
   }
 }
 

@@ -1,5 +1,6 @@
 // Works through a draft's steps with one size's measurements.
 import ./chart { Body }
+import ./darts { PlacedDart }
 import ./draft { Draft }
 import ./formula { Formula }
 import ./geometry { Point, left_of, point }
@@ -18,6 +19,8 @@ pub type Drawing {
   pub readonly numbers: Map<Text, F64> = Map(),
   pub readonly points: Map<Text, Point> = Map(),
   pub readonly edges: Map<Text, List<Point>> = Map(),
+  // These go by the name of their edge, in order along it.
+  darts: Map<Text, List<PlacedDart>> = Map(),
   // The steps that weren't drawn, each with its own fault or that of a step that it needs.
   pub readonly faults: Map<Text, Fault> = Map(),
 }
@@ -32,6 +35,10 @@ pub fn draw(source: Draft, body: Body) -> Drawing {
 // The steps that are impossible themselves, and not just waiting for another.
 pub fn Drawing.impossible_steps(self) -> List<Fault> {
   @faults.filter_map((name, fault) => if fault.step == name { copy fault } else { none })
+}
+
+pub fn Drawing.darts_on(self, edge: Str) -> List<PlacedDart> {
+  if @darts.get(edge) is some(placed) { placed } else { [] }
 }
 
 // Works out a formula that needn't be in any step.
@@ -80,6 +87,7 @@ fn Drawing.carry_out(edit self, step: Step) {
       @numbers[name] = geometry.length(path)
       @edges[name] = path
     }
+    :dart(dart) => @add_dart(name, dart)
   }
 }
 
@@ -122,4 +130,18 @@ fn Drawing.path_of(self, edge: Edge) -> List<Point> {
   }
 
   geometry.bezier(controls)
+}
+
+fn Drawing.edge_path(self, name: Str) -> List<Point> {
+  @edges.get(name) else panic("a step is only attempted once its edges are drawn")
+}
+
+// A size that needs no intake gets no dart.
+fn Drawing.add_dart(edit self, name: Str, dart: steps.Dart) {
+  intake = @evaluate(dart.intake)
+  if intake.abs() < geometry.hair { return }
+
+  others = @darts_on(dart.edge)
+  placed = darts.place(name, @edge_path(dart.edge), @place_of(dart.tip), intake, others)
+  @darts[dart.edge] = (others + [placed]).sorted_by(each => each.start)
 }

@@ -1,5 +1,5 @@
 import ./formula { parse }
-import ./helpers { at, bowed, draft_of, line, value }
+import ./helpers { at, bowed, dart, draft_of, line, value }
 import ./steps { Crossing, Swing, Toward }
 
 // In size 8, the waist is 64 and the hip is 88.
@@ -69,4 +69,11 @@ test "other ways for a step to be impossible" {
 test "a measurement that hasn't been taken isn't guessed" {
   drawn = draw(draft_of([at("A", "hip", "0")]), Body { name: "Bo", measured: Map() })
   expect drawn.impossible_steps() == [Fault { step: "A", reason: "hip has no value" }]
+}
+
+test "darts are kept in order along their edge, and one with no intake is left out" {
+  tips = [line("AB"), at("D", "11", "9"), at("E", "5", "9")]
+  list = corner() + tips + [dart("far", "AB", "D", "2"), dart("near", "AB", "E", "waist / 8 - 8")]
+  expect in_size(0, list).darts_on("AB").map(placed => placed.name) == ["far"]
+  expect in_size(1, list).darts_on("AB").map(placed => placed.name) == ["near", "far"]
 }

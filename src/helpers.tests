@@ -2,7 +2,7 @@
 import ./chart { Chart }
 import ./draft { Draft }
 import ./formula { parse }
-import ./steps { Edge, Offset, Step, Value }
+import ./steps { Dart, Edge, Offset, Step, Value }
 
 pub fn draft_of(steps: [Step]) -> Draft { Draft.of(Chart.standard(), steps) }
 
@@ -21,4 +21,8 @@ pub fn line(name: Str) -> Step {
 
 pub fn bowed(name: Str, bow: Str) -> Step {
   Step { name, action: :edge(Edge { from: name[..1], to: name[1..2], course: :bowed(parse(bow)) }) }
+}
+
+pub fn dart(name: Str, edge: Str, tip: Str, intake: Str) -> Step {
+  Step { name, action: :dart(Dart { edge, tip, intake: parse(intake) }) }
 }

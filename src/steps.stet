@@ -11,6 +11,7 @@ pub type Action =
   | swing(Swing)
   | crossing(Crossing)
   | edge(Edge)
+  | dart(Dart)
 
 pub Step is Json
 pub Action is Json { tag = :member("is") }
@@ -38,11 +39,15 @@ pub data Edge { from: Text, to: Text, course: Course = :straight }
 // A bowed edge passes this far to the left of its middle. A guided one is pulled toward its points.
 pub type Course = straight | bowed(Formula) | guided(List<Text>)
 
+// The intake is how much of the edge the dart takes up when it's closed.
+pub data Dart { edge: Text, tip: Text, intake: Formula }
+
 // What a name stands for.
 pub table Kind | noun: Str {
   number       | "a measurement or a value"
   point        | "a point"
   edge         | "a line or a curve"
+  dart         | "a dart"
 }
 
 // A name that a step uses, and what it has to be.
@@ -58,11 +63,13 @@ pub fn Step.kind(self) -> Kind {
     :value(_) => :number
     :offset(_) | :toward(_) | :swing(_) | :crossing(_) => :point
     :edge(_) => :edge
+    :dart(_) => :dart
   }
 }
 
 pub fn Step.needs(self) -> List<Need> {
   var needs = @points().map(name => Need { name, kind: :point })
+  needs += @edges().map(name => Need { name, kind: :edge })
   for each in @formulas() { needs += formula_needs(each) }
   needs
 }
@@ -83,6 +90,15 @@ pub fn Step.points(self) -> List<Text> {
     :swing(swing) => [swing.centre, swing.onto.from, swing.onto.to]
     :crossing(lines) => [lines.first.from, lines.first.to, lines.second.from, lines.second.to]
     :edge(edge) => edge.controls()
+    :dart(dart) => [dart.tip]
+  }
+}
+
+// The edges that it's placed on or made of.
+pub fn Step.edges(self) -> List<Text> {
+  match @action {
+    :value(_) | :offset(_) | :toward(_) | :swing(_) | :crossing(_) | :edge(_) => []
+    :dart(dart) => [dart.edge]
   }
 }
 
@@ -94,6 +110,7 @@ fn Step.formulas(self) -> List<Formula> {
     :swing(swing) => [swing.radius]
     :crossing(_) => []
     :edge(edge) => if edge.course is :bowed(bow) { [bow] } else { [] }
+    :dart(dart) => [dart.intake]
   }
 }
 

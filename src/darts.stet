@@ -1,0 +1,52 @@
+// Places darts on an edge.
+import ./geometry { Point, distance, hair, point_along }
+import ./refusal { refusal }
+
+// A dart's legs run from its tip to the two ends of its mouth, which are this far along its edge.
+pub data PlacedDart { name: Text, tip: Point, start: F64, end: F64 }
+
+// The mouth goes where the legs are equally long, so that the edge is unbroken once they're sewn
+// together. `others` are the darts that the edge already has.
+pub fn place(
+  name: Str,
+  edge: [Point],
+  tip: Point,
+  intake: F64,
+  others: [PlacedDart],
+) -> PlacedDart {
+  if intake < 0.0 { fail refusal("its intake is negative") }
+
+  nearest = geometry.nearest_along(edge, tip)
+  if distance(point_along(edge, nearest), tip) < hair { fail refusal("its tip is on its edge") }
+
+  // The mouth spans the nearest point. As it slides across that, the longer leg changes sides.
+  var low = max(nearest - intake, 0.0), high = min(nearest, geometry.length(edge) - intake)
+  if low > high
+      or leg_difference(edge, tip, low, intake) > hair
+      or leg_difference(edge, tip, high, intake) < -hair {
+    fail refusal("it runs off the end of its edge")
+  }
+
+  for _ in 0..50 {
+    middle = (low + high) / 2.0
+    if leg_difference(edge, tip, middle, intake) < 0.0 { low = middle } else { high = middle }
+  }
+
+  dart = PlacedDart { name, tip, start: low, end: low + intake }
+  if others.first_where(other => other.start < dart.end and dart.start < other.end) is some(other) {
+    fail refusal("it overlaps {other.name}")
+  }
+
+  dart
+}
+
+fn leg_difference(edge: [Point], tip: Point, start: F64, intake: F64) -> F64 {
+  distance(point_along(edge, start + intake), tip) - distance(point_along(edge, start), tip)
+}
+
+pub fn PlacedDart.intake(self) -> F64 { @end - @start }
+
+// Returns one end of the mouth, the tip, and the other end.
+pub fn PlacedDart.legs(self, edge: [Point]) -> List<Point> {
+  [point_along(edge, @start), @tip, point_along(edge, @end)]
+}
