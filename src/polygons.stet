@@ -1,0 +1,138 @@
+// Closed outlines. A ring is a list of points in which the last is joined to the first.
+import math { pi }
+import ./geometry { Point, distance, distance_to_segment, hair, left_of, point }
+
+// Far below `hair`, and far above the rounding of any point on the paper.
+const rounding = 1e-8
+
+pub data Segment { start: Point, end: Point }
+
+// Leaves out any that have no length.
+pub fn segments(ring: [Point]) -> List<Segment> {
+  var found = List<Segment>()
+  for i, start in ring {
+    end = ring[(i + 1) % ring.size]
+    if distance(start, end) > rounding { found.push(Segment { start, end }) }
+  }
+
+  found
+}
+
+pub fn Segment.heading(self) -> Point { (@end - @start) / distance(@start, @end) }
+
+pub fn Segment.distance_to(self, target: Point) -> F64 { distance_to_segment(@start, @end, target) }
+
+// It's positive if the ring runs clockwise on the paper, which puts the outside on its left.
+pub fn signed_area(ring: [Point]) -> F64 {
+  var doubled = 0.0
+  for i, place in ring { doubled += place.cross(ring[(i + 1) % ring.size]) }
+  doubled / 2.0
+}
+
+pub fn encloses(ring: [Point], target: Point) -> Bool {
+  var is_inside = false
+  for i, a in ring {
+    b = ring[(i + 1) % ring.size]
+    if (a.y > target.y) == (b.y > target.y) { continue }
+    if target.x < a.x + (b.x - a.x) * (target.y - a.y) / (b.y - a.y) { is_inside = not is_inside }
+  }
+
+  is_inside
+}
+
+// Touching itself or doubling back counts too.
+pub fn crosses_itself(ring: [Point]) -> Bool {
+  sides = segments(ring)
+  for i, a in sides {
+    next = sides[(i + 1) % sides.size]
+    if turn(a.heading(), next.heading()) == pi { return true }
+
+    for j in i + 2..sides.size {
+      if (i > 0 or j < sides.size - 1) and a.touches(sides[j]) { return true }
+    }
+  }
+
+  false
+}
+
+fn Segment.touches(self, other: Segment) -> Bool {
+  if @straddles(other) and other.straddles(self) { return true }
+  gap = min(@distance_to(other.start), @distance_to(other.end))
+  min(gap, min(other.distance_to(@start), other.distance_to(@end))) < rounding
+}
+
+// Whether its ends are clearly on opposite sides of the other's line.
+fn Segment.straddles(self, other: Segment) -> Bool {
+  heading = other.heading()
+  (a, b) = (heading.cross(@start - other.start), heading.cross(@end - other.start))
+  min(a, b) < -rounding and max(a, b) > rounding
+}
+
+// The angle from one heading to the next, which is negative for a left turn. Going back is pi.
+fn turn(from: Point, to: Point) -> F64 {
+  angle = from.cross(to).atan2(from.dot(to))
+  if angle.abs() > pi - rounding { pi } else { angle }
+}
+
+// Returns the silhouette of a clockwise ring that overlaps itself, by walking round it and taking
+// the leftmost way at each junction. It's none if rounding leads the walk astray.
+pub fn silhouette(ring: [Point]) -> List<Point>? {
+  sides = segments(ring)
+  start = (try sides.min_by(side => (side.start.x, side.start.y))).start
+  var boundary: List<Point> = [start], here = start, heading = point(0.0, -1.0)
+
+  // A walk that's longer than this has passed some junction twice.
+  for _ in 0..sides.size * sides.size {
+    way = try leftmost_way(sides, here, heading)
+    heading = way.heading()
+    next = next_junction(sides, here, way)
+    if boundary.size > 1 and distance_to_segment(here, next, start) <= 2.0 * rounding {
+      return boundary
+    }
+
+    boundary.push(next)
+    here = next
+  }
+
+  none
+}
+
+fn leftmost_way(sides: [Segment], here: Point, heading: Point) -> Segment? {
+  ways = sides.filter(side => {
+    side.distance_to(here) <= 2.0 * rounding and distance(here, side.end) > 3.0 * rounding
+  })
+
+  ways.min_by(side => turn(heading, side.heading()))
+}
+
+// Returns where another side first branches off to the left, or else the end of the way.
+fn next_junction(sides: [Segment], here: Point, way: Segment) -> Point {
+  heading = way.heading()
+  var nearest = way.end
+  for side in sides {
+    if heading.cross(side.end - side.start) >= 0.0 { continue }
+    meeting = geometry.crossing(way.start, heading, side.start, side.heading()) else continue
+    is_sooner = (meeting - here).dot(heading) > rounding and (nearest - meeting).dot(heading) > 0.0
+    if is_sooner and side.distance_to(meeting) <= rounding { nearest = meeting }
+  }
+
+  nearest
+}
+
+// How far the place lies to the left of the segment's line.
+pub fn Segment.left_by(self, place: Point) -> F64 { (place - @start).dot(left_of(@heading())) }
+
+// Cuts off all that lies to the left of the segment's line.
+pub fn trimmed(ring: [Point], line: Segment) -> List<Point> {
+  var kept = List<Point>()
+  for i, a in ring {
+    b = ring[(i + 1) % ring.size]
+    (over_a, over_b) = (line.left_by(a), line.left_by(b))
+    if over_a <= hair { kept.push(a) }
+    if (over_a > hair) != (over_b > hair) and min(over_a, over_b) < -hair {
+      kept.push(a.mix(b, over_a / (over_a - over_b)))
+    }
+  }
+
+  kept
+}
