@@ -82,13 +82,13 @@ pub fn silhouette(ring: [Point]) -> List<Point>? {
   var boundary: List<Point> = [start], here = start, heading = point(0.0, -1.0)
 
   // A walk that's longer than this has passed some junction twice.
-  for _ in 0..sides.size * sides.size {
+  for moves in 0..sides.size * sides.size {
     way = try leftmost_way(sides, here, heading)
+    runs_straight_on = turn(heading, way.heading()).abs() < rounding
+    if runs_straight_on and boundary.size > 1 { boundary.truncate(boundary.size - 1) }
     heading = way.heading()
     next = next_junction(sides, here, way)
-    if boundary.size > 1 and distance_to_segment(here, next, start) <= 2.0 * rounding {
-      return boundary
-    }
+    if moves > 0 and distance_to_segment(here, next, start) <= 2.0 * rounding { return boundary }
 
     boundary.push(next)
     here = next

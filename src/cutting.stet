@@ -1,0 +1,46 @@
+// Works out the cutting line, which runs outside the stitching line by each edge's allowance.
+import ./geometry { Point, left_of }
+import ./polygons { Segment }
+
+// A sharp corner is squared off this many allowances past the stitching.
+const mitre_limit = 2.0
+
+// Stretches that turn by less than this many radians run straight on.
+const straight_on = 1e-5
+
+// A straight part of the stitching line.
+pub data Stretch { line: Segment, allowance: F64 }
+
+// The stretches have to run clockwise, each starting where the last one ended.
+//
+// Each gets a strip of cloth as wide as its allowance, and each outer corner gets a wedge. The
+// cutting line is the silhouette of them all, so tight curves and inner corners need no special
+// case.
+pub fn cutting_line(outline: [Stretch]) -> List<Point>? {
+  var ring = List<Point>()
+  for i, before in outline { ring += corner(before, outline[(i + 1) % outline.size]) }
+  polygons.silhouette(ring)
+}
+
+// Returns the way from the end of one strip to the start of the next.
+fn corner(before: Stretch, after: Stretch) -> List<Point> {
+  (arriving, leaving, place) = (before.line.heading(), after.line.heading(), after.line.start)
+  end = place + left_of(arriving) * before.allowance
+  start = place + left_of(leaving) * after.allowance
+  (sine, cosine) = (arriving.cross(leaving), arriving.dot(leaving))
+  if sine.abs() < straight_on and cosine > 0.0 {
+    return if before.allowance == after.allowance { [end] } else { [end, start] }
+  }
+
+  if sine <= 0.0 { return [end, place, start] }
+
+  // How far each strip has to be extended to meet the other. If one would have to be shortened,
+  // the corner is a step between two allowances.
+  onward = (after.allowance - before.allowance * cosine) / sine
+  backward = (before.allowance - after.allowance * cosine) / sine
+  if onward < 0.0 or backward < 0.0 { return [end, start] }
+
+  limit = mitre_limit * max(before.allowance, after.allowance)
+  if max(onward, backward) <= limit { return [end + arriving * onward] }
+  [end + arriving * min(onward, limit), start - leaving * min(backward, limit)]
+}
