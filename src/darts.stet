@@ -50,3 +50,24 @@ pub fn PlacedDart.intake(self) -> F64 { @end - @start }
 pub fn PlacedDart.legs(self, edge: [Point]) -> List<Point> {
   [point_along(edge, @start), @tip, point_along(edge, @end)]
 }
+
+// Returns the peak of the cloth that has to be left over the mouth, so that the closed dart is
+// caught in the seam when it's pressed to either side. It's never higher than the mouth is wide.
+pub fn PlacedDart.cap(self, edge: [Point]) -> Point {
+  (first, second) = (point_along(edge, @start), point_along(edge, @end))
+  middle = first.mix(second, 0.5)
+  outward = (middle - @tip).normalize_or_zero()
+  var slope = 0.0
+  for (along, step) in [(@start, @intake() / 16.0), (@end, -@intake() / 16.0)] {
+    // Pressed toward this end, the fold lies under the edge beyond it. Opened out, it follows that
+    // edge's mirror image in the leg.
+    corner = point_along(edge, along)
+    beyond = corner - point_along(edge, along + step)
+    leg = (@tip - corner).normalize_or_zero()
+    mirrored = leg * (2.0 * beyond.dot(leg)) - beyond
+    (rise, run) = (mirrored.dot(outward), mirrored.dot((middle - corner).normalize_or_zero()))
+    slope = max(slope, if run > 0.0 { min(rise / run, 2.0) } else { 2.0 })
+  }
+
+  middle + outward * (slope * distance(first, middle))
+}

@@ -4,7 +4,7 @@ import json { Json }
 import ./chart { Chart }
 import ./names
 import ./refusal { refusal }
-import ./steps { Edge, Kind, Step }
+import ./steps { Edge, Kind, Piece, Step }
 
 // Each step uses only measurements and earlier steps.
 pub type Draft { pub readonly chart: Chart, pub readonly steps: List<Step> }
@@ -16,10 +16,13 @@ DraftFile is Json { is_saved = true }
 pub fn Draft.of(take chart: Chart, take steps: List<Step>) -> Draft {
   chart.check()
   var kinds = Map.of(chart.measurements, name => (copy name, Kind.number))
+  var edges = Map<Text, Edge>()
   for step in steps {
     check_name(step)
     if kinds.has(step.name) { fail refusal("The name {step.name} is taken.") }
     check_needs(step, kinds)
+    if step.action is :edge(edge) { edges[step.name] = edge }
+    if step.action is :piece(piece) { check_closed(step.name, piece, edges) }
     kinds[step.name] = step.kind()
   }
 
@@ -30,7 +33,7 @@ fn check_name(step: Step) {
   match step.kind() {
     :number => names.check_word(step.name)
     :point => names.check_point(step.name)
-    :edge | :dart => names.check_title(step.name)
+    :edge | :dart | :piece => names.check_title(step.name)
   }
 }
 
@@ -40,6 +43,19 @@ fn check_needs(step: Step, kinds: Map<Text, Kind>) {
       else fail refusal("{step.name} needs {need.name}, but nothing before it has that name.")
     if not need.is_met_by(kind) {
       fail refusal("{step.name} needs {need.kind.noun}, and {need.name} is {kind.noun}.")
+    }
+  }
+}
+
+fn check_closed(name: Str, piece: Piece, edges: Map<Text, Edge>) {
+  corners = Set.of(piece.sides.map(side => side.corner))
+  if corners.size < 3 or corners.size < piece.sides.size {
+    fail refusal("{name} needs three or more corners, with none repeated.")
+  }
+
+  for i, side in piece.sides {
+    if not (edges.get(side.edge) is some(edge) and edge.joins(side.corner, piece.far_corner(i))) {
+      fail refusal("{name} isn't closed, since {side.edge} doesn't join its corners.")
     }
   }
 }
@@ -70,6 +86,14 @@ pub fn Draft.edge(self, name: Str) -> Edge? {
 // If a curve has been drawn over a guide line, this finds the curve, since that came later.
 pub fn Draft.edge_between(self, a: Str, b: Str) -> Text? {
   @steps.last_where(step => step.action is :edge(edge) and edge.joins(a, b))?.name
+}
+
+pub fn Draft.darts_on(self, edge: Str) -> List<Text> {
+  @steps.filter_map(step => if step.action is :dart(dart) and dart.edge == edge {
+    copy step.name
+  } else {
+    none
+  })
 }
 
 // Returns the first of `candidate(0)`, `candidate(1)` and so on that isn't taken.

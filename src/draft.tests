@@ -1,4 +1,4 @@
-import ./helpers { at, bowed, draft_of, line, value }
+import ./helpers { at, bowed, draft_of, line, piece, value }
 import ./refusal { Refusal }
 
 fn small() -> Draft {
@@ -57,4 +57,11 @@ test "a draft reads back as it was saved, and a damaged one is refused" {
   expect Draft.from_json(saved) == small()
   expect Draft.from_json(saved.replace("ease / 2", each("ease /", "slack"))) fails Refusal { .. }
   expect Draft.from_json(saved.replace("69.5", "-69.5")) fails Refusal { .. }
+}
+
+test "a piece has to be closed" {
+  edges = draft_of(small().steps + [at("C", "0", "9"), line("BC"), line("CA"), line("BA")])
+  _ = edges.with_step(piece("Gore", "AB BC CA"))
+  open = each("AB BA", "AB CA BC", "AB BC CA AB BC CA", "")
+  expect edges.with_step(piece("Gore", open)) fails Refusal { .. }
 }

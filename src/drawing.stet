@@ -3,12 +3,10 @@ import ./chart { Body }
 import ./darts { PlacedDart }
 import ./draft { Draft }
 import ./formula { Formula }
-import ./geometry { Point, left_of, point }
+import ./geometry { Point, left_of, paper_reach, point }
+import ./pieces { Border, Shape }
 import ./refusal { refusal }
 import ./steps { Edge, Line, Step }
-
-// The paper reaches 100 m each way. That keeps rounding far below `hair`, and curves short.
-const paper_reach = 10_000.0
 
 // A step that's impossible, and why.
 pub data Fault { step: Text, reason: Text }
@@ -21,6 +19,7 @@ pub type Drawing {
   pub readonly edges: Map<Text, List<Point>> = Map(),
   // These go by the name of their edge, in order along it.
   darts: Map<Text, List<PlacedDart>> = Map(),
+  pub readonly pieces: Map<Text, Shape> = Map(),
   // The steps that weren't drawn, each with its own fault or that of a step that it needs.
   pub readonly faults: Map<Text, Fault> = Map(),
 }
@@ -28,9 +27,20 @@ pub type Drawing {
 pub fn draw(source: Draft, body: Body) -> Drawing {
   var drawing = Drawing {}
   for name, amount in body.measured { drawing.numbers[name] = F64(amount.units) / 100.0 }
-  for step in source.steps { drawing.attempt(step) }
+
+  // A dart may be added to an edge that's already in a piece, so the pieces come last.
+  for step in source.steps {
+    if not waits_for_darts(step) { drawing.attempt(step, source) }
+  }
+
+  for step in source.steps {
+    if waits_for_darts(step) { drawing.attempt(step, source) }
+  }
+
   drawing
 }
+
+fn waits_for_darts(step: Step) -> Bool { step.kind() is :piece }
 
 // The steps that are impossible themselves, and not just waiting for another.
 pub fn Drawing.impossible_steps(self) -> List<Fault> {
@@ -54,20 +64,25 @@ pub fn Drawing.evaluate(self, of: Formula) -> F64 {
   of.evaluate(@numbers, @points)
 }
 
-fn Drawing.attempt(edit self, step: Step) {
-  for need in step.needs() {
-    if @faults.get(need.name) is some(cause) {
+fn Drawing.attempt(edit self, step: Step, source: Draft) {
+  var needed = step.needs().map(need => need.name)
+  if waits_for_darts(step) {
+    needed += step.edges().flat_map(edge => source.darts_on(edge))
+  }
+
+  for name in needed {
+    if @faults.get(name) is some(cause) {
       @faults[step.name] = copy cause
       return
     }
   }
 
-  @carry_out(step) catch e {
+  @carry_out(step, source) catch e {
     @faults[step.name] = Fault { step: step.name, reason: e.message }
   }
 }
 
-fn Drawing.carry_out(edit self, step: Step) {
+fn Drawing.carry_out(edit self, step: Step, source: Draft) {
   name = step.name
   match step.action {
     :value(value) => @numbers[name] = @evaluate(value.formula)
@@ -88,6 +103,7 @@ fn Drawing.carry_out(edit self, step: Step) {
       @edges[name] = path
     }
     :dart(dart) => @add_dart(name, dart)
+    :piece(piece) => @pieces[name] = pieces.shape(piece.sides.map(side => @border(side, source)))
   }
 }
 
@@ -144,4 +160,16 @@ fn Drawing.add_dart(edit self, name: Str, dart: steps.Dart) {
   others = @darts_on(dart.edge)
   placed = darts.place(name, @edge_path(dart.edge), @place_of(dart.tip), intake, others)
   @darts[dart.edge] = (others + [placed]).sorted_by(each => each.start)
+}
+
+fn Drawing.border(self, side: steps.Side, source: Draft) -> Border {
+  edge = source.edge(side.edge) else panic("a Draft's pieces are made of its edges")
+  Border {
+    edge: side.edge,
+    corner: side.corner,
+    is_reversed: edge.from != side.corner,
+    path: @edge_path(side.edge),
+    darts: @darts_on(side.edge),
+    allowance: if side.allowance is :width(width) { @evaluate(width) } else { none },
+  }
 }

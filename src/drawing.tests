@@ -1,5 +1,5 @@
 import ./formula { parse }
-import ./helpers { at, bowed, dart, draft_of, line, value }
+import ./helpers { at, bowed, dart, draft_of, line, piece, value }
 import ./steps { Crossing, Swing, Toward }
 
 // In size 8, the waist is 64 and the hip is 88.
@@ -76,4 +76,12 @@ test "darts are kept in order along their edge, and one with no intake is left o
   list = corner() + tips + [dart("far", "AB", "D", "2"), dart("near", "AB", "E", "waist / 8 - 8")]
   expect in_size(0, list).darts_on("AB").map(placed => placed.name) == ["far"]
   expect in_size(1, list).darts_on("AB").map(placed => placed.name) == ["near", "far"]
+}
+
+test "a piece takes in a dart that's added later, and is held up if that's impossible" {
+  edges = [line("AB"), line("BC"), line("CA"), piece("Gore", "AB BC CA"), at("D", "4", "5")]
+  list = corner() + edges + [dart("tuck", "AB", "D", "waist / 8 - 9")]
+  expect in_size(2, list).pieces.get("Gore")?.stitching.size == 6
+  expect in_size(0, list).pieces.is_empty()
+  expect in_size(0, list).faults.get("Gore")?.step == "tuck"
 }

@@ -6,6 +6,9 @@ pub type Point = Vec2<F64>
 // Points that are closer than this count as one place. It's far finer than any pencil.
 pub const hair = 0.0001
 
+// The paper reaches 100 m each way. That keeps rounding far below `hair`, and curves short.
+pub const paper_reach = 10_000.0
+
 // How far a curve's polyline may stray from the true curve.
 const curve_tolerance = 0.002
 

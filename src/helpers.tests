@@ -2,7 +2,7 @@
 import ./chart { Chart }
 import ./draft { Draft }
 import ./formula { parse }
-import ./steps { Dart, Edge, Offset, Step, Value }
+import ./steps { Dart, Edge, Offset, Piece, Side, Step, Value }
 
 pub fn draft_of(steps: [Step]) -> Draft { Draft.of(Chart.standard(), steps) }
 
@@ -25,4 +25,11 @@ pub fn bowed(name: Str, bow: Str) -> Step {
 
 pub fn dart(name: Str, edge: Str, tip: Str, intake: Str) -> Step {
   Step { name, action: :dart(Dart { edge, tip, intake: parse(intake) }) }
+}
+
+// Each edge is named by its ends, in the order that the outline goes round.
+pub fn piece(name: Str, edges: Str) -> Step {
+  allowance = parse("1")
+  sides = edges.words().map(edge => Side { corner: edge[..1], edge, allowance: :width(allowance) })
+  Step { name, action: :piece(Piece { sides }) }
 }

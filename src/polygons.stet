@@ -7,11 +7,13 @@ const rounding = 1e-8
 
 pub data Segment { start: Point, end: Point }
 
-// Leaves out any that have no length.
-pub fn segments(ring: [Point]) -> List<Segment> {
+pub fn segments(ring: [Point]) -> List<Segment> { open_segments(copy ring + ring.first_items(1)) }
+
+// The segments of a path that isn't closed, without any that have no length.
+pub fn open_segments(path: [Point]) -> List<Segment> {
   var found = List<Segment>()
-  for i, start in ring {
-    end = ring[(i + 1) % ring.size]
+  for i in 1..path.size {
+    (start, end) = (path[i - 1], path[i])
     if distance(start, end) > rounding { found.push(Segment { start, end }) }
   }
 
@@ -19,6 +21,8 @@ pub fn segments(ring: [Point]) -> List<Segment> {
 }
 
 pub fn Segment.heading(self) -> Point { (@end - @start) / distance(@start, @end) }
+
+pub fn Segment.flipped(self) -> Segment { Segment { start: @end, end: @start } }
 
 pub fn Segment.distance_to(self, target: Point) -> F64 { distance_to_segment(@start, @end, target) }
 

@@ -12,6 +12,7 @@ pub type Action =
   | crossing(Crossing)
   | edge(Edge)
   | dart(Dart)
+  | piece(Piece)
 
 pub Step is Json
 pub Action is Json { tag = :member("is") }
@@ -42,12 +43,20 @@ pub type Course = straight | bowed(Formula) | guided(List<Text>)
 // The intake is how much of the edge the dart takes up when it's closed.
 pub data Dart { edge: Text, tip: Text, intake: Formula }
 
+// Each side runs from its corner to the next side's, and the last runs back to the first.
+pub data Piece { sides: List<Side> }
+
+pub data Side { corner: Text, edge: Text, allowance: Allowance }
+
+pub type Allowance = fold | width(Formula)
+
 // What a name stands for.
 pub table Kind | noun: Str {
   number       | "a measurement or a value"
   point        | "a point"
   edge         | "a line or a curve"
   dart         | "a dart"
+  piece        | "a piece"
 }
 
 // A name that a step uses, and what it has to be.
@@ -64,6 +73,7 @@ pub fn Step.kind(self) -> Kind {
     :offset(_) | :toward(_) | :swing(_) | :crossing(_) => :point
     :edge(_) => :edge
     :dart(_) => :dart
+    :piece(_) => :piece
   }
 }
 
@@ -91,6 +101,7 @@ pub fn Step.points(self) -> List<Text> {
     :crossing(lines) => [lines.first.from, lines.first.to, lines.second.from, lines.second.to]
     :edge(edge) => edge.controls()
     :dart(dart) => [dart.tip]
+    :piece(piece) => piece.sides.map(side => side.corner)
   }
 }
 
@@ -99,6 +110,7 @@ pub fn Step.edges(self) -> List<Text> {
   match @action {
     :value(_) | :offset(_) | :toward(_) | :swing(_) | :crossing(_) | :edge(_) => []
     :dart(dart) => [dart.edge]
+    :piece(piece) => piece.sides.map(side => side.edge)
   }
 }
 
@@ -111,6 +123,11 @@ fn Step.formulas(self) -> List<Formula> {
     :crossing(_) => []
     :edge(edge) => if edge.course is :bowed(bow) { [bow] } else { [] }
     :dart(dart) => [dart.intake]
+    :piece(piece) => piece.sides.filter_map(side => if side.allowance is :width(width) {
+      copy width
+    } else {
+      none
+    })
   }
 }
 
@@ -125,3 +142,5 @@ pub fn Edge.controls(self) -> List<Text> {
 pub fn Edge.joins(self, a: Str, b: Str) -> Bool {
   (@from == a and @to == b) or (@from == b and @to == a)
 }
+
+pub fn Piece.far_corner(self, side: Size) -> Text { @sides[(side + 1) % @sides.size].corner }

@@ -1,0 +1,118 @@
+// Turns a closed run of edges into the lines to stitch and to cut.
+import ./cutting { Stretch }
+import ./darts { PlacedDart }
+import ./geometry { Point, distance, hair, point_along }
+import ./polygons { Segment }
+import ./refusal { refusal }
+
+// One edge of a piece, in one size. The edge may have been drawn from either end.
+pub data Border {
+  edge: Text,
+  // The point where the outline comes onto this edge.
+  corner: Text,
+  is_reversed: Bool,
+  path: List<Point>,
+  darts: List<PlacedDart>,
+  // An edge that lies on the fold of the cloth has none.
+  allowance: F64?,
+}
+
+// Corners and the points of darts have labels, and the points along a curve don't.
+pub data Mark { place: Point, label: Text = "" }
+
+// The stitching line goes down and back up the legs of each dart.
+pub data Shape { stitching: List<Mark>, cutting: List<Point>, folds: List<Segment> }
+
+pub fn shape(borders: [Border]) -> Shape {
+  outline = borders.flat_map(border => border.oriented(border.path))
+  if polygons.crosses_itself(outline) { fail refusal("its outline crosses itself") }
+  for border in borders { border.check(outline) }
+
+  stitching = borders.flat_map(border => border.marks())
+  if polygons.crosses_itself(stitching.map(mark => mark.place)) {
+    fail refusal("a dart crosses its outline or another dart")
+  }
+
+  is_clockwise = polygons.signed_area(outline) > 0.0
+  var stretches = borders.flat_map(border => border.stretches())
+  if not is_clockwise {
+    stretches = stretches.reversed().map(each => Stretch { ..each, line: each.line.flipped() })
+  }
+
+  var cut = cutting.cutting_line(stretches) else fail refusal("its cutting line can't be traced")
+  var folds = List<Segment>()
+  for border in borders {
+    if border.allowance is none {
+      fold = border.fold(outline, is_clockwise)
+      cut = polygons.trimmed(cut, fold)
+      folds.push(fold)
+    }
+  }
+
+  Shape { stitching, cutting: cut, folds }
+}
+
+fn Border.oriented<T: Copy>(self, items: [T]) -> List<T> {
+  if @is_reversed { items.reversed() } else { copy items }
+}
+
+fn Border.check(self, outline: [Point]) {
+  if @allowance is some(width) and not (0.0 <= width <= geometry.paper_reach) {
+    fail refusal(
+      "the allowance on {@edge} is {if width < 0.0 { "negative" } else { "over 100 m" }}"
+    )
+  }
+
+  for dart in @darts {
+    if not polygons.encloses(outline, dart.tip) { fail refusal("{dart.name} points outside it") }
+  }
+}
+
+// Returns the edge as a line that has the whole piece on its right.
+fn Border.fold(self, outline: [Point], is_clockwise: Bool) -> Segment {
+  drawn = Segment { start: @path[0], end: @path[@path.size - 1] }
+  if @path.any(place => drawn.distance_to(place) > hair) or not @darts.is_empty() {
+    fail refusal("{@edge} can't be a fold, since it's curved or has a dart")
+  }
+
+  line = if @is_reversed == is_clockwise { drawn.flipped() } else { drawn }
+  if outline.any(place => line.left_by(place) > hair) {
+    fail refusal("it reaches past its fold, {@edge}")
+  }
+
+  line
+}
+
+// Returns the edge with the mouth of each dart replaced by a detour through one point.
+fn Border.around_darts(self, detour: fn(PlacedDart) -> Mark) -> List<Mark> {
+  var marks = List<Mark>(), start = 0.0, start_label = ""
+  for dart in @darts {
+    marks += labelled(geometry.section(@path, start, dart.start), start_label, dart.name)
+    marks.push(detour(dart))
+    (start, start_label) = (dart.end, dart.name)
+  }
+
+  marks += labelled(geometry.section(@path, start, geometry.length(@path)), start_label, "")
+  @oriented(marks)
+}
+
+fn labelled(path: [Point], first: Str, last: Str) -> List<Mark> {
+  var marks = path.map(place => Mark { place })
+  marks[0].label = first
+  marks[path.size - 1].label = last
+  marks
+}
+
+// The far corner is left for the next border.
+fn Border.marks(self) -> List<Mark> {
+  var marks = @around_darts(dart => Mark { place: dart.tip, label: "{dart.name} tip" })
+  marks[0].label = @corner
+  marks.truncate(marks.size - 1)
+  marks
+}
+
+fn Border.stretches(self) -> List<Stretch> {
+  marks = @around_darts(dart => Mark { place: dart.cap(@path) })
+  lines = polygons.open_segments(marks.map(mark => mark.place))
+  lines.map(line => Stretch { line, allowance: @allowance else 0.0 })
+}
