@@ -23,6 +23,10 @@ pub fn Draft.of(take chart: Chart, take steps: List<Step>) -> Draft {
     check_needs(step, kinds)
     if step.action is :edge(edge) { edges[step.name] = edge }
     if step.action is :piece(piece) { check_closed(step.name, piece, edges) }
+    if step.action is :seam(seam) and (seam.first.is_empty() or seam.second.is_empty()) {
+      fail refusal("{step.name} needs an edge on each side.")
+    }
+
     kinds[step.name] = step.kind()
   }
 
@@ -33,7 +37,7 @@ fn check_name(step: Step) {
   match step.kind() {
     :number => names.check_word(step.name)
     :point => names.check_point(step.name)
-    :edge | :dart | :piece => names.check_title(step.name)
+    :edge | :dart | :piece | :seam => names.check_title(step.name)
   }
 }
 

@@ -6,6 +6,7 @@ import ./formula { Formula }
 import ./geometry { Point, left_of, paper_reach, point }
 import ./pieces { Border, Shape }
 import ./refusal { refusal }
+import ./seams { Fit, Run, to_micrometres }
 import ./steps { Edge, Line, Step }
 
 // A step that's impossible, and why.
@@ -20,6 +21,7 @@ pub type Drawing {
   // These go by the name of their edge, in order along it.
   darts: Map<Text, List<PlacedDart>> = Map(),
   pub readonly pieces: Map<Text, Shape> = Map(),
+  pub readonly seams: Map<Text, Fit> = Map(),
   // The steps that weren't drawn, each with its own fault or that of a step that it needs.
   pub readonly faults: Map<Text, Fault> = Map(),
 }
@@ -28,7 +30,7 @@ pub fn draw(source: Draft, body: Body) -> Drawing {
   var drawing = Drawing {}
   for name, amount in body.measured { drawing.numbers[name] = F64(amount.units) / 100.0 }
 
-  // A dart may be added to an edge that's already in a piece, so the pieces come last.
+  // A dart may be added to an edge that's already in a piece, so pieces and seams come last.
   for step in source.steps {
     if not waits_for_darts(step) { drawing.attempt(step, source) }
   }
@@ -40,7 +42,7 @@ pub fn draw(source: Draft, body: Body) -> Drawing {
   drawing
 }
 
-fn waits_for_darts(step: Step) -> Bool { step.kind() is :piece }
+fn waits_for_darts(step: Step) -> Bool { step.kind() is :piece | :seam }
 
 // The steps that are impossible themselves, and not just waiting for another.
 pub fn Drawing.impossible_steps(self) -> List<Fault> {
@@ -103,6 +105,7 @@ fn Drawing.carry_out(edit self, step: Step, source: Draft) {
       @edges[name] = path
     }
     :dart(dart) => @add_dart(name, dart)
+    :seam(seam) => @seams[name] = @fit(seam)
     :piece(piece) => @pieces[name] = pieces.shape(piece.sides.map(side => @border(side, source)))
   }
 }
@@ -171,5 +174,19 @@ fn Drawing.border(self, side: steps.Side, source: Draft) -> Border {
     path: @edge_path(side.edge),
     darts: @darts_on(side.edge),
     allowance: if side.allowance is :width(width) { @evaluate(width) } else { none },
+  }
+}
+
+fn Drawing.fit(self, seam: steps.Seam) -> Fit {
+  ease = @evaluate(seam.ease)
+  if ease.abs() > paper_reach { fail refusal("its ease is over 100 m") }
+  (first, second) = (seam.first.map(edge => @run(edge)), seam.second.map(edge => @run(edge)))
+  seams.compare(first, second, to_micrometres(ease))
+}
+
+fn Drawing.run(self, edge: Str) -> Run {
+  Run {
+    length: to_micrometres(geometry.length(@edge_path(edge))),
+    intakes: @darts_on(edge).map(dart => to_micrometres(dart.intake())),
   }
 }

@@ -1,5 +1,5 @@
 import ./formula { parse }
-import ./helpers { at, bowed, dart, draft_of, line, piece, value }
+import ./helpers { at, bowed, dart, draft_of, line, piece, seam, value }
 import ./steps { Crossing, Swing, Toward }
 
 // In size 8, the waist is 64 and the hip is 88.
@@ -84,4 +84,12 @@ test "a piece takes in a dart that's added later, and is held up if that's impos
   expect in_size(2, list).pieces.get("Gore")?.stitching.size == 6
   expect in_size(0, list).pieces.is_empty()
   expect in_size(0, list).faults.get("Gore")?.step == "tuck"
+}
+
+test "a seam is measured round its curves, with darts closed, even ones that are added later" {
+  sewn = [bowed("AB", "2"), line("AC"), seam("Yoke", "AB", "AC", "1"), at("D", "8", "9")]
+  list = corner() + sewn + [dart("tuck", "AB", "D", "waist / 8 - 9")]
+  expect in_size(1, list).seams.get("Yoke")?.excess == 3.64
+  expect in_size(2, list).seams.get("Yoke")?.excess == 2.64
+  expect in_size(0, list).seams.is_empty() and in_size(0, list).faults.get("Yoke")?.step == "tuck"
 }

@@ -2,7 +2,7 @@
 import ./chart { Chart }
 import ./draft { Draft }
 import ./formula { parse }
-import ./steps { Dart, Edge, Offset, Piece, Side, Step, Value }
+import ./steps { Dart, Edge, Offset, Piece, Seam, Side, Step, Value }
 
 pub fn draft_of(steps: [Step]) -> Draft { Draft.of(Chart.standard(), steps) }
 
@@ -32,4 +32,9 @@ pub fn piece(name: Str, edges: Str) -> Step {
   allowance = parse("1")
   sides = edges.words().map(edge => Side { corner: edge[..1], edge, allowance: :width(allowance) })
   Step { name, action: :piece(Piece { sides }) }
+}
+
+pub fn seam(name: Str, first: Str, second: Str, ease: Str) -> Step {
+  (one, other) = (first.words().map(edge => copy edge), second.words().map(edge => copy edge))
+  Step { name, action: :seam(Seam { first: one, second: other, ease: parse(ease) }) }
 }

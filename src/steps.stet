@@ -13,6 +13,7 @@ pub type Action =
   | edge(Edge)
   | dart(Dart)
   | piece(Piece)
+  | seam(Seam)
 
 pub Step is Json
 pub Action is Json { tag = :member("is") }
@@ -50,6 +51,9 @@ pub data Side { corner: Text, edge: Text, allowance: Allowance }
 
 pub type Allowance = fold | width(Formula)
 
+// Two lists of edges that are sewn together. The first is meant to be longer by the ease.
+pub data Seam { first: List<Text>, second: List<Text>, ease: Formula }
+
 // What a name stands for.
 pub table Kind | noun: Str {
   number       | "a measurement or a value"
@@ -57,6 +61,7 @@ pub table Kind | noun: Str {
   edge         | "a line or a curve"
   dart         | "a dart"
   piece        | "a piece"
+  seam         | "a seam"
 }
 
 // A name that a step uses, and what it has to be.
@@ -74,6 +79,7 @@ pub fn Step.kind(self) -> Kind {
     :edge(_) => :edge
     :dart(_) => :dart
     :piece(_) => :piece
+    :seam(_) => :seam
   }
 }
 
@@ -94,7 +100,7 @@ pub fn Step.uses_name(self, name: Str) -> Bool { @needs().any(need => need.name 
 // The points that it's drawn from, apart from any in its formulas.
 pub fn Step.points(self) -> List<Text> {
   match @action {
-    :value(_) => []
+    :value(_) | :seam(_) => []
     :offset(offset) => if offset.from is some(from) { [from] } else { [] }
     :toward(toward) => [toward.from, toward.to]
     :swing(swing) => [swing.centre, swing.onto.from, swing.onto.to]
@@ -111,6 +117,7 @@ pub fn Step.edges(self) -> List<Text> {
     :value(_) | :offset(_) | :toward(_) | :swing(_) | :crossing(_) | :edge(_) => []
     :dart(dart) => [dart.edge]
     :piece(piece) => piece.sides.map(side => side.edge)
+    :seam(seam) => seam.first + seam.second
   }
 }
 
@@ -123,6 +130,7 @@ fn Step.formulas(self) -> List<Formula> {
     :crossing(_) => []
     :edge(edge) => if edge.course is :bowed(bow) { [bow] } else { [] }
     :dart(dart) => [dart.intake]
+    :seam(seam) => [seam.ease]
     :piece(piece) => piece.sides.filter_map(side => if side.allowance is :width(width) {
       copy width
     } else {
