@@ -2,6 +2,7 @@
 import ./chart { Chart }
 import ./draft { Draft }
 import ./formula { parse }
+import ./sample
 import ./steps { Dart, Edge, Offset, Piece, Seam, Side, Step, Value }
 
 pub fn draft_of(steps: [Step]) -> Draft { Draft.of(Chart.standard(), steps) }
@@ -37,4 +38,16 @@ pub fn piece(name: Str, edges: Str) -> Step {
 pub fn seam(name: Str, first: Str, second: Str, ease: Str) -> Step {
   (one, other) = (first.words().map(edge => copy edge), second.words().map(edge => copy edge))
   Step { name, action: :seam(Seam { first: one, second: other, ease: parse(ease) }) }
+}
+
+// Replaces the step that has the same name.
+pub fn skirt_with(step: Step) -> Draft {
+  skirt = sample.skirt()
+  skirt.with_step_replaced(skirt.position_of(step.name) else panic("the skirt has that step"), step)
+}
+
+pub fn remeasured(source: Draft, size: Size, name: Str, amount: chart.Measurement) -> Draft {
+  var changed = copy source.chart
+  changed.sizes[size].measured[name] = amount
+  source.with_chart(changed)
 }

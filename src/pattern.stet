@@ -1,0 +1,85 @@
+// A draft together with its drawing in every size.
+import ./draft { Draft }
+import ./drawing { Drawing, Fault }
+import ./pieces { Shape }
+import ./seams { Fit }
+import ./steps { Kind }
+
+// There's a drawing for each size, in the chart's order.
+pub type Pattern { pub readonly draft: Draft, pub readonly drawings: List<Drawing> }
+  // No drawing is left over from other measurements or steps.
+  claim identical(@drawings, draw_every_size(@draft))
+
+// A step that's impossible in the size with this name.
+pub data Impossible { size: Text, fault: Fault }
+
+// A seam that doesn't agree in the size with this name.
+pub data Mismatch { size: Text, seam: Text, fit: Fit }
+
+pub fn Pattern.new(take source: Draft) -> Pattern {
+  drawings = draw_every_size(source)
+  Pattern { draft: source, drawings }
+}
+
+fn draw_every_size(source: Draft) -> List<Drawing> {
+  source.chart.sizes.map(body => drawing.draw(source, body))
+}
+
+pub fn Pattern.size_name(self, size: Size) -> Text { @draft.chart.sizes[size].name }
+
+pub fn Pattern.names_of(self, kind: Kind) -> List<Text> {
+  @draft.steps.filter(step => step.kind() == kind).map(step => step.name)
+}
+
+pub fn Pattern.impossible_steps(self) -> List<Impossible> {
+  var found = List<Impossible>()
+  for size, drawn in @drawings {
+    for fault in drawn.impossible_steps() {
+      found.push(Impossible { size: @size_name(size), fault })
+    }
+  }
+
+  found
+}
+
+pub fn Pattern.mismatches(self) -> List<Mismatch> {
+  var found = List<Mismatch>()
+  for size, drawn in @drawings {
+    for seam, fit in drawn.seams {
+      if not fit.agrees { found.push(Mismatch { size: @size_name(size), seam, fit }) }
+    }
+  }
+
+  found
+}
+
+// Returns what keeps a step from being drawn, in the first size where something does.
+pub fn Pattern.obstacle(self, step: Str) -> Impossible? {
+  claim (result is none) == every drawn in @drawings { not drawn.faults.has(step) }
+
+  for size, drawn in @drawings {
+    if drawn.faults.get(step) is some(fault) { return Impossible { size: @size_name(size), fault } }
+  }
+
+  none
+}
+
+// Returns a piece to export in one size, or fails if it can't be drawn in any one of the sizes.
+pub fn Pattern.finished(self, piece: Str, size: Size) -> Shape {
+  claim fails == any drawn in @drawings { drawn.faults.has(piece) }
+  claim if succeeds {
+    @drawings[size].pieces.get(piece) is some(shape) and identical(result, shape)
+  }
+
+  if @obstacle(piece) is some(impossible) { fail impossible }
+  @drawings[size].pieces.get(piece) else panic("a piece without a fault has been drawn")
+}
+
+pub fn Impossible.describe(self) -> Text {
+  "{@fault.step} is impossible in size {@size}: {@fault.reason}."
+}
+
+pub fn Mismatch.describe(self) -> Text {
+  way = if @fit.excess > 0 { "long" } else { "short" }
+  "{@seam} doesn't match in size {@size}: its first side is {@fit.excess.abs()} cm too {way}."
+}
