@@ -1,0 +1,161 @@
+// Finished pieces as measured points, for plotting on paper by hand or by machine.
+import csv
+import markup
+import ./geometry { Point, distance_to_segment, point }
+import ./pattern { Impossible, Pattern }
+import ./pieces { Mark, Shape }
+
+// A curve keeps just enough points for straight lines between them to stay this close to it.
+const plotting_tolerance = 0.02
+
+// The blank paper round each piece on a sheet.
+const margin = 2.0
+
+// A piece, measured from the top left corner of the smallest rectangle that it can be cut from.
+pub data Plot {
+  name: Text,
+  extent: Point,
+  cutting: List<Mark>,
+  stitching: List<Mark>,
+  folds: List<List<Mark>>,
+}
+
+pub data HeldBack { piece: Text, cause: Impossible }
+
+pub data Sheet { size: Text, plots: List<Plot>, held_back: List<HeldBack> }
+
+pub fn sheet(source: Pattern, size: Size) -> Sheet {
+  // No piece is plotted while it can't be drawn in some size.
+  claim every plot in result.plots {
+    every drawn in source.drawings { not drawn.faults.has(plot.name) }
+  }
+
+  var plots = List<Plot>(), held_back = List<HeldBack>()
+  for piece in source.names_of(:piece) {
+    shape = source.finished(piece, size) catch cause {
+      held_back.push(HeldBack { piece, cause })
+      continue
+    }
+
+    plots.push(plot_of(piece, shape))
+  }
+
+  Sheet { size: source.size_name(size), plots, held_back }
+}
+
+fn plot_of(name: Str, shape: Shape) -> Plot {
+  claim result.name == name
+
+  cloth = geometry.bounds(shape.cutting) else panic("a cutting line has points")
+  Plot {
+    name,
+    extent: cloth.high - cloth.low,
+    cutting: closed_line(shape.cutting.map(place => Mark { place }), cloth.low),
+    stitching: closed_line(shape.stitching, cloth.low),
+    folds: shape.folds.map(fold => {
+      [fold.start, fold.end].map(place => Mark { place: place - cloth.low })
+    }),
+  }
+}
+
+// The line ends with its first point again.
+fn closed_line(ring: [Mark], corner: Point) -> List<Mark> {
+  marks = (copy ring + ring[..1]).map(mark => Mark { ..mark, place: mark.place - corner })
+  var kept: List<Mark> = [marks[0]], last_kept = 0
+  for i in 1..marks.size - 1 {
+    (start, end) = (marks[last_kept].place, marks[i + 1].place)
+    can_skip = marks[last_kept + 1..i + 1].all(mark => {
+      mark.label.is_empty() and distance_to_segment(start, end, mark.place) <= plotting_tolerance
+    })
+
+    if not can_skip {
+      kept.push(marks[i])
+      last_kept = i
+    }
+  }
+
+  kept.push(marks[marks.size - 1])
+  kept
+}
+
+// To a tenth of a millimetre. Adding 0 turns -0 into 0.
+pub fn centimetres(length: F64) -> Text { (length.round_to(2) + 0.0).to_fixed(2) }
+
+pub fn Sheet.to_csv(self) -> Text {
+  var writer = csv.Writer.for_people(',')
+  writer.write_row(["piece", "line", "point", "across_cm", "down_cm", "label"])
+  for plot in @plots {
+    write_line(edit writer, plot.name, "cut", plot.cutting)
+    write_line(edit writer, plot.name, "stitch", plot.stitching)
+    for fold in plot.folds { write_line(edit writer, plot.name, "fold", fold) }
+  }
+
+  // Without this mark, spreadsheets misread accented names.
+  "\u{feff}{writer.take_text()}"
+}
+
+fn write_line(edit writer: csv.Writer, piece: Str, line: Str, marks: [Mark]) {
+  for i, mark in marks {
+    (across, down) = (centimetres(mark.place.x), centimetres(mark.place.y))
+    writer.write_row([piece, line, "{i + 1}", across, down, mark.label])
+  }
+}
+
+// The same points at full size, with the pieces one below another, as on a roll of paper.
+pub fn Sheet.to_svg(self) -> Text {
+  // A square to measure, which shows whether the printer has scaled the sheet.
+  var parts: List<Html> = [
+    """
+      <rect x="2" y="2" width="5" height="5" fill="none" stroke="black" stroke-width="0.03"/>
+      <text x="2.5" y="4.7" font-size="0.6">5 cm square</text>
+      """,
+  ]
+  var corner = point(margin, 5.0 + 2.0 * margin), widest = 5.0
+  for plot in @plots {
+    parts.push(plot.svg(corner, @size))
+    corner.y += plot.extent.y + margin
+    widest = max(widest, plot.extent.x)
+  }
+
+  (width, height) = (centimetres(widest + 2.0 * margin), centimetres(corner.y))
+  document: Html = """
+    <svg xmlns="http://www.w3.org/2000/svg" width="{width}cm" height="{height}cm"
+      viewBox="0 0 {width} {height}" font-family="sans-serif">
+    {parts}
+    </svg>
+    """
+  document.text() + "\n"
+}
+
+fn Plot.svg(self, corner: Point, size: Str) -> Html {
+  var parts = List<Html>()
+  for fold in @folds {
+    parts.push(svg_text(fold[0].place.mix(fold[1].place, 0.5), "0.6", "fold"))
+  }
+
+  for mark in @stitching[1..] {
+    if not mark.label.is_empty() and not mark.label.has(' ') {
+      parts.push(svg_text(mark.place + point(0.15, 0.55), "0.45", mark.label))
+    }
+  }
+
+  parts.push(svg_text(point(@extent.x / 3.0, @extent.y / 2.0), "1.2", "{@name}, size {size}"))
+  """
+    <g transform="translate({centimetres(corner.x)} {centimetres(corner.y)})">
+    <g fill="none" stroke="black">
+    <polyline points="{svg_points(@cutting)}" stroke-width="0.06"/>
+    <polyline points="{svg_points(@stitching)}" stroke-width="0.03" stroke-dasharray="0.4 0.2"/>
+    </g>
+    {parts}
+    </g>
+    """
+}
+
+fn svg_text(place: Point, height: Str, text: Str) -> Html {
+  (x, y) = (centimetres(place.x), centimetres(place.y))
+  "<text x='{x}' y='{y}' font-size='{height}'>{text}</text>"
+}
+
+fn svg_points(marks: [Mark]) -> Text {
+  marks.map(mark => "{centimetres(mark.place.x)},{centimetres(mark.place.y)}").join(" ")
+}
