@@ -1,0 +1,35 @@
+import ./helpers { at, draft_of, line }
+import ./sample
+
+fn painted(source: Pattern, scene: Scene, size: (Int, Int) = (60, 24)) -> Text {
+  var frame = Frame.new(size)
+  paint(edit frame, source, scene)
+  frame.text()
+}
+
+test "a line runs between its labelled points" {
+  drawn = Pattern(draft_of([at("A", "0", "0"), at("B", "40", "0"), line("AB")]))
+  expect painted(drawn, Scene { size: 0 }, (12, 11)).trim() == "A⠤⠤⠤⠤⠤⠤⠤⠤⠤B"
+}
+
+test "every point of the skirt is labelled, even on a small screen" {
+  skirt = Pattern(sample.skirt())
+  text = painted(skirt, Scene { size: each(0..5) }, (36, 16))
+  expect skirt.names_of(:point).all(name => text.contains(name))
+}
+
+test "points in one place all get labels" {
+  text = painted(Pattern(draft_of([at("A", "0", "0"), at("B1", "0", "0")])), Scene { size: 0 })
+  expect text.trim() == "AB1"
+}
+
+test "a zoomed view follows the last pick" {
+  text = painted(Pattern(sample.skirt()), Scene { size: 0, zoom: 3, picks: ["A", "K"] })
+  expect text.contains("K") and not text.contains("A")
+}
+
+test "a screen with no room isn't overrun" {
+  (columns, rows) = (each(0..3), each(0..3))
+  text = painted(Pattern(sample.skirt()), Scene { size: 0, zoom: each(0, 5) }, (columns, rows))
+  expect text.lines().all(row => row.char_count() <= columns)
+}
