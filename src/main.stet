@@ -7,6 +7,7 @@ import screen_io { ScreenIo }
 import terminal
 import extra/term_ui as ui
 import ./app { App }
+import ./sample
 import ./view
 
 // Drafts garment pieces from body measurements.
@@ -30,7 +31,7 @@ fn run_on_screen(edit app: App) -> ui.Ending {
 
 fn main() -> u8 {
   _ = cli.read<Options>("drafter") catch e { return cli.report(e) }
-  var app = App.new()
+  var app = App.new(sample.skirt())
   ending = run_on_screen(edit app) catch e {
     return io.report(1, "drafter: can't use the terminal: {e}")
   }

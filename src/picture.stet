@@ -42,8 +42,13 @@ fn Camera.project(self, place: Point) -> Point { (place - @centre) * @scale + @m
 pub fn paint(edit frame: Frame, source: Pattern, scene: Scene) {
   camera = aim(source, scene, frame.columns, frame.rows) else return
   drawn = source.drawings[scene.size]
-  var canvas = Dots(frame.columns, frame.rows)
-  for _, shape in drawn.pieces { dot_round(edit canvas, camera, shape.cutting) }
+
+  // Cutting lines have a layer of their own, so that they don't blur the cells that stitching is
+  // in.
+  var underlay = Dots(frame.columns, frame.rows), canvas = Dots(frame.columns, frame.rows)
+  for _, shape in drawn.pieces { dot_round(edit underlay, camera, shape.cutting) }
+  underlay.put_on(edit frame)
+
   for step in source.draft.steps {
     if layer_style(step, drawn) is some(style) {
       trace_lines(edit canvas, camera, lines_of(step, drawn), style)

@@ -1,0 +1,79 @@
+// Puts steps, and what they come to, into a tailor's words.
+import ./drawing { Drawing }
+import ./export { centimetres }
+import ./formula { Formula }
+import ./geometry
+import ./seams { Fit }
+import ./steps { Allowance, Edge, Line, Step }
+
+pub fn instruction(step: Step) -> Text {
+  match step.action {
+    :value(value) => "= {value.formula}"
+    :offset(offset) => {
+      start = if offset.from is some(from) { "from {from}" } else { "from the corner" }
+      start + clause("across", offset.across) + clause("down", offset.down)
+    }
+    :toward(toward) => {
+      start = "from {toward.from} toward {toward.to}"
+      start + clause("along", toward.along) + clause("left", toward.left)
+    }
+    :swing(swing) => "from {swing.centre}, swing {swing.radius} onto {line_name(swing.onto)}"
+    :crossing(lines) => "where {line_name(lines.first)} crosses {line_name(lines.second)}"
+    :edge(edge) => course(edge)
+    :dart(dart) => "in {dart.edge} to {dart.tip}, intake {dart.intake}"
+    :piece(piece) => {
+      "piece: " + piece.sides.map(side => "{side.edge} {allowance(side.allowance)}").join(", ")
+    }
+    :seam(seam) => {
+      "sew {seam.first.join(" + ")} to {seam.second.join(" + ")}" + clause("easing in", seam.ease)
+    }
+  }
+}
+
+fn clause(word: Str, amount: Formula) -> Text {
+  if amount.source == "0" { "" } else { ", {word} {amount}" }
+}
+
+fn line_name(line: Line) -> Text { "{line.from}–{line.to}" }
+
+fn course(edge: Edge) -> Text {
+  match edge.course {
+    :straight => "line"
+    :bowed(bow) => "curve, bowed {bow}"
+    :guided(guides) => "curve, pulled toward {guides.join(" and ")}"
+  }
+}
+
+pub fn allowance(of: Allowance) -> Text {
+  if of is :width(width) { "{width}" } else { "fold" }
+}
+
+// What the step comes to in one size.
+pub fn outcome(step: Step, drawn: Drawing) -> Text {
+  name = step.name
+  if drawn.faults.get(name) is some(fault) {
+    if fault.step == name { return "impossible: {fault.reason}" }
+    return "waiting for {fault.step}, which is impossible"
+  }
+
+  if drawn.points.get(name) is some(place) {
+    return "{centimetres(place.x)} across, {centimetres(place.y)} down"
+  }
+
+  if drawn.numbers.get(name) is some(number) { return centimetres(number) }
+  if drawn.seams.get(name) is some(fit) { return comparison(fit) }
+  if drawn.pieces.get(name) is some(shape) and geometry.bounds(shape.cutting) is some(cloth) {
+    extent = cloth.high - cloth.low
+    return "cut from {centimetres(extent.x)} by {centimetres(extent.y)}"
+  }
+
+  :dart(dart) = step.action else panic("every other kind of step has a result or a fault")
+  placed =
+    drawn.darts_on(dart.edge).first_where(each => each.name == name) else return "no dart is needed"
+  "takes up {centimetres(placed.intake())}"
+}
+
+pub fn comparison(fit: Fit) -> Text {
+  verdict = if fit.agrees { "agrees" } else { "MISMATCH" }
+  "{fit.first} to {fit.second} with ease {fit.ease}: {verdict}, {fit.signed_excess()}"
+}
