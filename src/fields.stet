@@ -1,0 +1,36 @@
+// The fields of a form, and how what's typed in them is read.
+import unicode
+import ./formula { Formula }
+import ./refusal { refusal }
+
+// A field that's left blank stands for its fallback.
+pub data Field { label: Text, text: Text = "", fallback: Text = "", is_formula: Bool = false }
+
+pub fn text_field(label: Str, text: Str) -> Field { Field { label, text } }
+
+// A field that holds its fallback starts blank, so that there's nothing to erase before typing.
+pub fn formula_field(label: Str, source: Str, fallback: Str = "0") -> Field {
+  Field { label, text: if source == fallback { "" } else { source }, fallback, is_formula: true }
+}
+
+pub fn Field.entry(self) -> Text {
+  typed = unicode.trim(@text)
+  if typed.is_empty() { @fallback } else { typed }
+}
+
+pub fn Field.formula(self) -> Formula {
+  formula.parse(@entry()) catch e { fail refusal("{@label}: {e.message}") }
+}
+
+// Names with spaces between them.
+pub fn Field.names(self) -> List<Text> { @entry().words().map(name => copy name) }
+
+pub fn Field.one_name(self) -> Text {
+  [name] = @names() else fail refusal("{@label}: this needs one name.")
+  name
+}
+
+pub fn Field.two_names(self) -> (Text, Text) {
+  [first, second] = @names() else fail refusal("{@label}: this needs two points, such as A B.")
+  (first, second)
+}
