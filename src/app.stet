@@ -1,5 +1,6 @@
 // The state of the interface, and what the tailor can do to it. There are no ports here.
 import ./draft { Draft }
+import ./forms { Edit, Form }
 import ./pattern { Pattern }
 import ./picture { Scene, Zoom }
 import ./steps { Step }
@@ -9,15 +10,22 @@ pub table Page | title: Str {
   chart        | "Sizes"
 }
 
+// What the last key did, or why it did nothing.
+pub data Notice { text: Text, is_problem: Bool }
+
 pub data App {
   // It's frozen because the whole App is copied for each key.
   pattern: Frozen<Pattern>,
+  undo_stack: List<Frozen<Draft>> = [],
+  redo_stack: List<Frozen<Draft>> = [],
   page: Page = :drawing,
   // The position in the chart of the size that's shown.
   size: Size = 0,
   zoom: Zoom = 0,
   selected_step: Size = 0,
   selected_measurement: Size = 0,
+  form: Form? = none,
+  notice: Notice? = none,
 }
 
 pub fn App.new(source: Draft) -> App { App { pattern: Frozen.of(Pattern(source)) } }
@@ -34,4 +42,62 @@ pub fn App.turn_page(edit self) { @page = Page.all[(Int(@page) + 1) % Page.all.s
 
 pub fn App.zoom_by(edit self, levels: Int) {
   if Zoom.of(@zoom + levels) is some(zoom) { @zoom = zoom }
+}
+
+pub fn App.tell(edit self, text: Str) { @notice = Notice { text, is_problem: false } }
+
+pub fn App.warn(edit self, text: Str) { @notice = Notice { text, is_problem: true } }
+
+pub fn App.change_selected(edit self) {
+  if @selected() is some(step) { @form = forms.change_step(@selected_step, step) }
+}
+
+pub fn App.remove_selected(edit self) {
+  step = @selected() else return
+  shorter = @pattern.draft.without_step(@selected_step) catch e { return @warn(e.message) }
+  @apply(Edit { draft: shorter })
+  @tell("Removed {step.name}. Press u to undo.")
+}
+
+// A form that's refused stays open, with the reason.
+pub fn App.submit_form(edit self) {
+  edit form = @form else return
+  change = form.submit(@pattern.draft) catch e {
+    form.error = e.message
+    return
+  }
+
+  @form = none
+  @apply(change)
+}
+
+fn App.apply(edit self, change: Edit) {
+  if change.draft != @pattern.draft {
+    @undo_stack.push(Frozen.of(@pattern.draft))
+    @redo_stack.clear()
+    @redraw(change.draft)
+  }
+
+  if change.step is some(name) and change.draft.position_of(name) is some(at) {
+    @selected_step = at
+  }
+}
+
+pub fn App.undo(edit self) {
+  earlier = @undo_stack.pop() else return @warn("There's nothing to undo.")
+  @redo_stack.push(Frozen.of(@pattern.draft))
+  @redraw(earlier.value)
+}
+
+pub fn App.redo(edit self) {
+  later = @redo_stack.pop() else return @warn("There's nothing to redo.")
+  @undo_stack.push(Frozen.of(@pattern.draft))
+  @redraw(later.value)
+}
+
+// The new draft may have fewer sizes or steps than the old.
+fn App.redraw(edit self, source: Draft) {
+  @pattern = Frozen.of(Pattern(source))
+  @size = min(@size, source.chart.sizes.size - 1)
+  @selected_step = min(@selected_step, max(source.steps.size - 1, 0))
 }

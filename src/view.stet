@@ -3,10 +3,17 @@ import extra/term_ui as ui
 import extra/tui { Run, Style }
 import ./app { App, Page }
 import ./drawing_page
+import ./form_dialog
 import ./size_table { Columns }
 
 // This runs again after every key, so the state only changes inside a handler.
 pub fn show(edit state: App) {
+  // A notice lasts until the next key.
+  ui.intercept_keys(_ => {
+    state.notice = none
+    false
+  })
+
   header(state)
   match state.page {
     :drawing => drawing_page.show(edit state)
@@ -17,6 +24,7 @@ pub fn show(edit state: App) {
   if state.page == :drawing { drawing_keys(edit state) }
   common_keys(edit state)
   ui.key_help()
+  form_dialog.show(edit state)
 }
 
 fn header(state: App) {
@@ -30,6 +38,11 @@ fn header(state: App) {
 }
 
 fn status_line(state: App) {
+  if state.notice is some(notice) {
+    color: tui.Color = if notice.is_problem { :red } else { :green }
+    return ui.text(notice.text, style: Style { color, bold: true })
+  }
+
   impossible = state.pattern.impossible_steps().map(each => each.describe())
   problems = impossible + state.pattern.mismatches().map(each => each.describe())
   first = problems.first() else return ui.label("")
@@ -38,6 +51,8 @@ fn status_line(state: App) {
 }
 
 fn drawing_keys(edit state: App) {
+  if ui.is_pressed(:enter, help: "change") { state.change_selected() }
+  if ui.is_pressed(:delete) or ui.is_pressed(:char('k')) { state.remove_selected() }
   if ui.is_pressed(:char('+')) or ui.is_pressed(:char('=')) { state.zoom_by(1) }
   if ui.is_pressed(:char('-')) { state.zoom_by(-1) }
 }
@@ -46,6 +61,8 @@ fn common_keys(edit state: App) {
   if ui.is_pressed(:left) { state.switch_size(-1) }
   if ui.is_pressed(:right, help: "size") { state.switch_size(1) }
   if ui.is_pressed(:tab, help: "page") { state.turn_page() }
+  if ui.is_pressed(:char('u'), help: "undo") { state.undo() }
+  if ui.is_pressed(:char('y')) { state.redo() }
   if ui.is_pressed(:char('q'), help: "quit") { ui.quit() }
 }
 

@@ -6,6 +6,8 @@ import ./sample
 const down = "\x1b[B"
 const right = "\x1b[C"
 const left = "\x1b[D"
+const end = "\x1b[F"
+const erase = "\x15"
 
 type Desk { state: App, session: ui.Session }
 
@@ -55,4 +57,25 @@ test "the chart has a column for each size, and keeps the current one in view" {
   var wide = Desk(sample.skirt()), narrow = Desk(sample.skirt(), 40)
   expect shows(wide.press("\t"), "hip_depth 20 20.6 21.2 22 22.5")
   expect not shows(narrow.press("\t"), "Ada") and shows(narrow.press(left), "Ada")
+}
+
+test "a step is changed in a form, which shows what a formula comes to" {
+  var desk = Desk(sample.skirt())
+  expect shows(desk.press(down.repeat(6) + "\r{erase}hip / 4 + 3"), "= 25.00")
+  expect shows(desk.press("\r"), "D from B, across hip / 4 + 3 → 25.00 across")
+  expect shows(desk.press("u"), "→ 23.00 across") and desk.state.pattern.draft == sample.skirt()
+  expect shows(desk.press("y"), "→ 25.00 across")
+}
+
+test "a form that's refused stays open, and changes nothing" {
+  var desk = Desk(sample.skirt())
+  expect shows(desk.press(down.repeat(6) + "\r + bust\r"), "D needs bust")
+  expect not shows(desk.press("\x1b"), "bust") and desk.state.pattern.draft == sample.skirt()
+}
+
+test "a step is removed only if nothing uses it" {
+  var desk = Desk(sample.skirt())
+  expect shows(desk.press(down + "k"), "flare is used by E.")
+  expect shows(desk.press(end + "k"), "Removed Waist.")
+  expect not shows(desk.press(right), "Waist")
 }
