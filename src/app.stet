@@ -4,6 +4,7 @@ import ./forms { Edit, Form }
 import ./pattern { Pattern }
 import ./picture { Scene, Zoom }
 import ./steps { Step }
+import ./tools { Hand, Tool }
 
 pub table Page | title: Str {
   drawing      | "Drawing"
@@ -24,6 +25,7 @@ pub data App {
   zoom: Zoom = 0,
   selected_step: Size = 0,
   selected_measurement: Size = 0,
+  hand: Hand = Hand {},
   form: Form? = none,
   notice: Notice? = none,
 }
@@ -32,7 +34,15 @@ pub fn App.new(source: Draft) -> App { App { pattern: Frozen.of(Pattern(source))
 
 pub fn App.selected(self) -> Step? { @pattern.draft.steps.get(@selected_step) }
 
-pub fn App.scene(self) -> Scene { Scene { size: @size, zoom: @zoom, selected: @selected() } }
+pub fn App.scene(self) -> Scene {
+  Scene {
+    size: @size,
+    zoom: @zoom,
+    selected: @selected(),
+    picks: @hand.picks,
+    held_edges: @hand.held_edges,
+  }
+}
 
 pub fn App.switch_size(edit self, by: Int) {
   @size = (@size + by).floor_mod(@pattern.drawings.size)
@@ -48,8 +58,39 @@ pub fn App.tell(edit self, text: Str) { @notice = Notice { text, is_problem: fal
 
 pub fn App.warn(edit self, text: Str) { @notice = Notice { text, is_problem: true } }
 
+// A letter picks its point, and digits after it make that A1, A2 and so on. So a pick may name no
+// point for a moment, and then the next letter replaces it.
+pub fn App.pick(edit self, letter: Char) {
+  if @hand.picks.last() is some(name) and not @pattern.draft.has_point(name) { @unpick() }
+  @hand.picks.push("{letter}")
+}
+
+pub fn App.extend_pick(edit self, digit: Char) {
+  if not @hand.picks.is_empty() { @hand.picks[@hand.picks.size - 1].push_char(digit) }
+}
+
+// Picks the selected point, or the ends of the selected edge.
+pub fn App.pick_selected(edit self) {
+  step = @selected() else return
+  if step.kind() == :point { @hand.picks.push(step.name) }
+  if step.action is :edge(edge) { @hand.picks.extend([edge.from, edge.to]) }
+}
+
+pub fn App.unpick(edit self) { _ = @hand.picks.pop() }
+
+// If the tool refuses, the picks stay, so that they can be put right.
+pub fn App.use_tool(edit self, tool: Tool) {
+  outcome = tool.apply(@pattern.draft, @hand, @selected()?.name) catch e { return @warn(e.message) }
+  @hand = Hand {}
+  match outcome {
+    :form(form) => @form = form
+    :change(change) => @apply(change)
+    :hold(edges) => @hand.held_edges = edges
+  }
+}
+
 pub fn App.change_selected(edit self) {
-  if @selected() is some(step) { @form = forms.change_step(@selected_step, step) }
+  if @selected() is not none { @form = forms.change_step(@pattern.draft, @selected_step) }
 }
 
 pub fn App.remove_selected(edit self) {
@@ -98,6 +139,7 @@ pub fn App.redo(edit self) {
 // The new draft may have fewer sizes or steps than the old.
 fn App.redraw(edit self, source: Draft) {
   @pattern = Frozen.of(Pattern(source))
+  @hand = Hand {}
   @size = min(@size, source.chart.sizes.size - 1)
   @selected_step = min(@selected_step, max(source.steps.size - 1, 0))
 }

@@ -87,7 +87,7 @@ pub fn Draft.edge(self, name: Str) -> Edge? {
   edge
 }
 
-// If a curve has been drawn over a guide line, this finds the curve, since that came later.
+// The tools join two points only once, but a file may do so again. The later edge then counts.
 pub fn Draft.edge_between(self, a: Str, b: Str) -> Text? {
   @steps.last_where(step => step.action is :edge(edge) and edge.joins(a, b))?.name
 }
@@ -110,7 +110,7 @@ pub fn Draft.free_name(self, candidate: fn(Size) -> Text) -> Text {
 
 pub fn Draft.with_chart(self, chart: Chart) -> Draft { Draft.of(chart, @steps) }
 
-pub fn Draft.with_step(self, step: Step) -> Draft { Draft.of(@chart, @steps + [step]) }
+pub fn Draft.with_step(self, step: Step) -> Draft { Draft.of(copy @chart, copy @steps + [step]) }
 
 // Any later steps that the new one needs are moved ahead of it.
 pub fn Draft.with_step_replaced(self, at: Size, step: Step) -> Draft {

@@ -48,7 +48,7 @@ test "new points are named A to Z, and then A1" {
   expect names.point_name(25) == "Z" and names.point_name(26) == "A1"
 }
 
-test "a curve over a line takes its place" {
+test "of two edges between the same points, the later counts" {
   expect small().with_step(bowed("BA", "1")).edge_between("A", "B") == "BA"
 }
 

@@ -5,8 +5,11 @@ import ./step_fields
 import ./steps { Step }
 
 pub type Purpose =
-  // The step at this position is changed to this one, as it's filled in.
-  | change_step(Size, Step)
+  // This step is added, once it's filled in.
+  | add_step(Step)
+  // The step at this position is changed. The draft may have steps that a tool has just added,
+  // which are kept only if the form is submitted.
+  | change_step(Frozen<Draft>, Size)
 
 pub data Form {
   title: Text,
@@ -20,10 +23,15 @@ pub data Form {
 // A new draft, and the step to select in it.
 pub data Edit { draft: Draft, step: Text? = none }
 
-pub fn change_step(at: Size, step: Step) -> Form {
+pub fn add_step(title: Str, step: Step) -> Form {
+  Form { title, purpose: :add_step(step), fields: step_fields.fields_of(step) }
+}
+
+pub fn change_step(source: Draft, at: Size) -> Form {
+  step = source.steps[at]
   Form {
-    title: "Change {step.name}",
-    purpose: :change_step(at, step),
+    title: step.name,
+    purpose: :change_step(Frozen.of(source), at),
     fields: step_fields.fields_of(step),
   }
 }
@@ -31,9 +39,13 @@ pub fn change_step(at: Size, step: Step) -> Form {
 // `source` has to be the draft that the form was opened on.
 pub fn Form.submit(self, source: Draft) -> Edit {
   match @purpose {
-    :change_step(at, template) => {
+    :add_step(template) => {
       step = step_fields.filled(template, @fields)
-      Edit { draft: source.with_step_replaced(at, step), step: step.name }
+      Edit { draft: source.with_step(step), step: step.name }
+    }
+    :change_step(extended, at) => {
+      step = step_fields.filled(extended.steps[at], @fields)
+      Edit { draft: extended.with_step_replaced(at, step), step: step.name }
     }
   }
 }

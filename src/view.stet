@@ -5,6 +5,7 @@ import ./app { App, Page }
 import ./drawing_page
 import ./form_dialog
 import ./size_table { Columns }
+import ./tools { Hand, Tool }
 
 // This runs again after every key, so the state only changes inside a handler.
 pub fn show(edit state: App) {
@@ -23,7 +24,7 @@ pub fn show(edit state: App) {
   status_line(state)
   if state.page == :drawing { drawing_keys(edit state) }
   common_keys(edit state)
-  ui.key_help()
+  key_line(state)
   form_dialog.show(edit state)
 }
 
@@ -43,6 +44,8 @@ fn status_line(state: App) {
     return ui.text(notice.text, style: Style { color, bold: true })
   }
 
+  if state.page == :drawing and state.hand != Hand {} { return hand_line(state) }
+
   impossible = state.pattern.impossible_steps().map(each => each.describe())
   problems = impossible + state.pattern.mismatches().map(each => each.describe())
   first = problems.first() else return ui.label("")
@@ -50,8 +53,64 @@ fn status_line(state: App) {
   ui.text("{first}{more}", style: Style { color: :red })
 }
 
+fn hand_line(state: App) {
+  held = state.hand.held_edges
+  prompt = if held.is_empty() { "Picked:" } else { "Sew {held.join(" + ")} to:" }
+  var runs: List<Run> = [Run { text: prompt }]
+  for name in state.hand.picks {
+    is_known = state.pattern.draft.has_point(name)
+    text = if is_known { " {name}" } else { " {name}?" }
+    runs.push(Run {
+      text,
+      style: Style { color: if is_known { :magenta } else { :red }, bold: true },
+    })
+  }
+
+  ui.styled_text(runs)
+}
+
+// The keys that are most use just now, each with what it does.
+fn hints(state: App) -> List<(Text, Text)> {
+  if state.page == :chart { return [("←→", "size"), ("Tab", "page"), ("q", "quit")] }
+  if not state.hand.held_edges.is_empty() {
+    return [("A-Z", "pick along the other side"), ("s", "seam"), ("Esc", "cancel")]
+  }
+
+  if state.hand.picks.is_empty() {
+    return [("A-Z", "pick"), ("↑↓", "step"), ("Enter", "change"), ("←→", "size"), ("q", "quit")]
+  }
+
+  usable = Tool.all.filter(tool => tool.takes(state.hand.picks.size))
+  usable.map(tool => ("{tool.key}", copy tool.title)) + [("Esc", "clear")]
+}
+
+fn key_line(state: App) {
+  var runs = List<Run>()
+  for (key, action) in hints(state) {
+    runs.push(Run { text: key, style: Style { bold: true } })
+    runs.push(Run { text: " {action}  ", style: Style { dim: true } })
+  }
+
+  ui.styled_text(runs, wraps: false)
+}
+
 fn drawing_keys(edit state: App) {
-  if ui.is_pressed(:enter, help: "change") { state.change_selected() }
+  for letter in "ABCDEFGHIJKLMNOPQRSTUVWXYZ".chars {
+    if ui.is_pressed(:char(letter)) { state.pick(letter) }
+  }
+
+  for digit in "0123456789".chars {
+    if ui.is_pressed(:char(digit)) { state.extend_pick(digit) }
+  }
+
+  for tool in Tool.all {
+    if ui.is_pressed(:char(tool.key)) { state.use_tool(tool) }
+  }
+
+  if ui.is_pressed(:char(' ')) { state.pick_selected() }
+  if ui.is_pressed(:backspace) { state.unpick() }
+  if ui.is_pressed(:escape) { state.hand = Hand {} }
+  if ui.is_pressed(:enter) { state.change_selected() }
   if ui.is_pressed(:delete) or ui.is_pressed(:char('k')) { state.remove_selected() }
   if ui.is_pressed(:char('+')) or ui.is_pressed(:char('=')) { state.zoom_by(1) }
   if ui.is_pressed(:char('-')) { state.zoom_by(-1) }
@@ -59,11 +118,11 @@ fn drawing_keys(edit state: App) {
 
 fn common_keys(edit state: App) {
   if ui.is_pressed(:left) { state.switch_size(-1) }
-  if ui.is_pressed(:right, help: "size") { state.switch_size(1) }
-  if ui.is_pressed(:tab, help: "page") { state.turn_page() }
-  if ui.is_pressed(:char('u'), help: "undo") { state.undo() }
+  if ui.is_pressed(:right) { state.switch_size(1) }
+  if ui.is_pressed(:tab) { state.turn_page() }
+  if ui.is_pressed(:char('u')) { state.undo() }
   if ui.is_pressed(:char('y')) { state.redo() }
-  if ui.is_pressed(:char('q'), help: "quit") { ui.quit() }
+  if ui.is_pressed(:char('q')) { ui.quit() }
 }
 
 fn chart_page(edit state: App) {
