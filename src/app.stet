@@ -100,6 +100,26 @@ pub fn App.remove_selected(edit self) {
   @tell("Removed {step.name}. Press u to undo.")
 }
 
+// Opens the measurements of the size that's shown, at this one.
+pub fn App.measure(edit self, first: Size) {
+  @form = forms.change_size(@pattern.draft.chart, @size, first)
+}
+
+pub fn App.remove_measurement(edit self) {
+  name = copy @pattern.draft.chart.measurements.get(@selected_measurement) else return
+  shorter = @pattern.draft.without_measurement(name) catch e { return @warn(e.message) }
+  @apply(Edit { draft: shorter })
+  @tell("Removed {name}. Press u to undo.")
+}
+
+pub fn App.remove_size(edit self) {
+  var sizes = copy @pattern.draft.chart
+  body = sizes.sizes.remove(@size)
+  shorter = @pattern.draft.with_chart(sizes) catch e { return @warn(e.message) }
+  @apply(Edit { draft: shorter })
+  @tell("Removed size {body.name}. Press u to undo.")
+}
+
 // A form that's refused stays open, with the reason.
 pub fn App.submit_form(edit self) {
   edit form = @form else return
@@ -119,6 +139,7 @@ fn App.apply(edit self, change: Edit) {
     @redraw(change.draft)
   }
 
+  if change.size is some(size) { @size = size }
   if change.step is some(name) and change.draft.position_of(name) is some(at) {
     @selected_step = at
   }

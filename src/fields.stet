@@ -1,5 +1,6 @@
 // The fields of a form, and how what's typed in them is read.
 import unicode
+import ./chart { Centimetres, Measurement }
 import ./formula { Formula }
 import ./refusal { refusal }
 
@@ -33,4 +34,14 @@ pub fn Field.one_name(self) -> Text {
 pub fn Field.two_names(self) -> (Text, Text) {
   [first, second] = @names() else fail refusal("{@label}: this needs two points, such as A B.")
   (first, second)
+}
+
+// A blank field is a measurement that hasn't been taken.
+pub fn Field.measurement(self) -> Measurement? {
+  if @entry().is_empty() { return none }
+  if Centimetres.read(@entry()) is some(number) and Measurement.of(number) is some(amount) {
+    return amount
+  }
+
+  fail refusal("{@label}: this needs a number from 0 to 10000, with up to two decimals.")
 }

@@ -2,9 +2,9 @@
 import extra/term_ui as ui
 import extra/tui { Run, Style }
 import ./app { App, Page }
+import ./chart_page
 import ./drawing_page
 import ./form_dialog
-import ./size_table { Columns }
 import ./tools { Hand, Tool }
 
 // This runs again after every key, so the state only changes inside a handler.
@@ -18,7 +18,7 @@ pub fn show(edit state: App) {
   header(state)
   match state.page {
     :drawing => drawing_page.show(edit state)
-    :chart => chart_page(edit state)
+    :chart => chart_page.show(edit state)
   }
 
   status_line(state)
@@ -71,7 +71,17 @@ fn hand_line(state: App) {
 
 // The keys that are most use just now, each with what it does.
 fn hints(state: App) -> List<(Text, Text)> {
-  if state.page == :chart { return [("←→", "size"), ("Tab", "page"), ("q", "quit")] }
+  if state.page == :chart {
+    return [
+      ("Enter", "change"),
+      ("c", "add size"),
+      ("x", "remove size"),
+      ("n", "add row"),
+      ("k", "remove row"),
+      ("Tab", "page"),
+    ]
+  }
+
   if not state.hand.held_edges.is_empty() {
     return [("A-Z", "pick along the other side"), ("s", "seam"), ("Esc", "cancel")]
   }
@@ -120,21 +130,8 @@ fn common_keys(edit state: App) {
   if ui.is_pressed(:left) { state.switch_size(-1) }
   if ui.is_pressed(:right) { state.switch_size(1) }
   if ui.is_pressed(:tab) { state.turn_page() }
+  if ui.is_pressed(:char('m')) { state.measure(0) }
   if ui.is_pressed(:char('u')) { state.undo() }
   if ui.is_pressed(:char('y')) { state.redo() }
   if ui.is_pressed(:char('q')) { ui.quit() }
-}
-
-fn chart_page(edit state: App) {
-  source = state.pattern
-  chart = source.draft.chart
-  ui.panel("Measurements, in cm", height: :fill, () => ui.with_size((width, _) => {
-    columns = Columns(width, chart.measurements, chart.sizes, state.size, "10000.00".size)
-    columns.show_headings(chart.sizes)
-    (count, selected) = (chart.measurements.size, state.selected_measurement)
-    state.selected_measurement = ui.list("chart", count, selected, takes_focus: false, row => {
-      name = chart.measurements[row]
-      columns.show_row(Run { text: name }, size => Run { text: chart.sizes[size].written(name) })
-    })
-  }))
 }

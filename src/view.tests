@@ -153,3 +153,25 @@ test "a tool says what's wrong with its picks, and cancelling adds nothing" {
   var desk = Desk(sample.skirt())
   expect shows(desk.press(keys), message) and desk.state.pattern.draft == sample.skirt()
 }
+
+test "changing a measurement redraws the points that depend on it" {
+  var desk = Desk(sample.skirt())
+  expect shows(desk.press(down.repeat(6) + "m\t{erase}90.5\r"), "→ 23.63 across")
+  expect shows(desk.press("m{erase}{each("-1", "6 4", "64.125", "1e9")}\r"), "waist: this needs a")
+}
+
+test "a client and a measurement are added, and one that's left blank isn't guessed" {
+  var desk = Desk(sample.skirt())
+  expect shows(desk.press("\tcZoë\t{erase}66\r"), "waist 64 72 80 92 69.5 66")
+  expect shows(desk.press("nknee\t50\t51\t52\t53\t54\r"), "knee 50 51 52 53 54 ?")
+  screen = desk.press("\tAn\tknee\r")
+  expect shows(screen, "Size Zoë")
+    and shows(screen, "V is impossible in size Zoë: knee has no value.")
+}
+
+test "the last size, and a measurement that's in use, can't be removed" {
+  var desk = Desk(sample.skirt())
+  expect shows(desk.press("\tk"), "waist is used by dart, F, S.")
+  expect shows(desk.press(left + "xxxxx"), "A draft needs at least one size.")
+  expect shows(desk.press("uuuu"), "waist 64 72 80 92 69.5")
+}
