@@ -9,6 +9,8 @@ import ./tools { Hand, Tool }
 pub table Page | title: Str {
   drawing      | "Drawing"
   chart        | "Sizes"
+  report       | "Checks"
+  help         | "Keys"
 }
 
 // What the last key did, or why it did nothing.
@@ -48,7 +50,9 @@ pub fn App.switch_size(edit self, by: Int) {
   @size = (@size + by).floor_mod(@pattern.drawings.size)
 }
 
-pub fn App.turn_page(edit self) { @page = Page.all[(Int(@page) + 1) % Page.all.size] }
+pub fn App.turn_page(edit self, by: Int) {
+  @page = Page.all[(Int(@page) + by).floor_mod(Page.all.size)]
+}
 
 pub fn App.zoom_by(edit self, levels: Int) {
   if Zoom.of(@zoom + levels) is some(zoom) { @zoom = zoom }

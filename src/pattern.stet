@@ -53,6 +53,11 @@ pub fn Pattern.mismatches(self) -> List<Mismatch> {
   found
 }
 
+// A sentence for each impossible step and each mismatch, in every size.
+pub fn Pattern.problems(self) -> List<Text> {
+  @impossible_steps().map(each => each.describe()) + @mismatches().map(each => each.describe())
+}
+
 // Returns what keeps a step from being drawn, in the first size where something does.
 pub fn Pattern.obstacle(self, step: Str) -> Impossible? {
   claim (result is none) == every drawn in @drawings { not drawn.faults.has(step) }

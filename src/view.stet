@@ -5,6 +5,8 @@ import ./app { App, Page }
 import ./chart_page
 import ./drawing_page
 import ./form_dialog
+import ./help_page
+import ./report_page
 import ./tools { Hand, Tool }
 
 // This runs again after every key, so the state only changes inside a handler.
@@ -19,6 +21,8 @@ pub fn show(edit state: App) {
   match state.page {
     :drawing => drawing_page.show(edit state)
     :chart => chart_page.show(edit state)
+    :report => report_page.show(state.pattern.value)
+    :help => help_page.show()
   }
 
   status_line(state)
@@ -46,10 +50,9 @@ fn status_line(state: App) {
 
   if state.page == :drawing and state.hand != Hand {} { return hand_line(state) }
 
-  impossible = state.pattern.impossible_steps().map(each => each.describe())
-  problems = impossible + state.pattern.mismatches().map(each => each.describe())
+  problems = state.pattern.problems()
   first = problems.first() else return ui.label("")
-  more = if problems.size > 1 { " (+{problems.size - 1} more)" } else { "" }
+  more = if problems.size > 1 { " (+{problems.size - 1} more under Checks)" } else { "" }
   ui.text("{first}{more}", style: Style { color: :red })
 }
 
@@ -82,12 +85,23 @@ fn hints(state: App) -> List<(Text, Text)> {
     ]
   }
 
+  if state.page != :drawing {
+    return [("↑↓", "scroll"), ("Tab", "page"), ("Esc", "drawing")]
+  }
+
   if not state.hand.held_edges.is_empty() {
     return [("A-Z", "pick along the other side"), ("s", "seam"), ("Esc", "cancel")]
   }
 
   if state.hand.picks.is_empty() {
-    return [("A-Z", "pick"), ("↑↓", "step"), ("Enter", "change"), ("←→", "size"), ("q", "quit")]
+    return [
+      ("A-Z", "pick"),
+      ("↑↓", "step"),
+      ("Enter", "change"),
+      ("←→", "size"),
+      ("Tab", "page"),
+      ("?", "keys"),
+    ]
   }
 
   usable = Tool.all.filter(tool => tool.takes(state.hand.picks.size))
@@ -129,7 +143,10 @@ fn drawing_keys(edit state: App) {
 fn common_keys(edit state: App) {
   if ui.is_pressed(:left) { state.switch_size(-1) }
   if ui.is_pressed(:right) { state.switch_size(1) }
-  if ui.is_pressed(:tab) { state.turn_page() }
+  if ui.is_pressed(:tab) { state.turn_page(1) }
+  if ui.is_pressed(:tab, mods: :shift) { state.turn_page(-1) }
+  if ui.is_pressed(:char('?')) { state.page = :help }
+  if state.page != :drawing and ui.is_pressed(:escape) { state.page = :drawing }
   if ui.is_pressed(:char('m')) { state.measure(0) }
   if ui.is_pressed(:char('u')) { state.undo() }
   if ui.is_pressed(:char('y')) { state.redo() }

@@ -164,7 +164,7 @@ test "a client and a measurement are added, and one that's left blank isn't gues
   var desk = Desk(sample.skirt())
   expect shows(desk.press("\tcZoë\t{erase}66\r"), "waist 64 72 80 92 69.5 66")
   expect shows(desk.press("nknee\t50\t51\t52\t53\t54\r"), "knee 50 51 52 53 54 ?")
-  screen = desk.press("\tAn\tknee\r")
+  screen = desk.press("\x1bAn\tknee\r")
   expect shows(screen, "Size Zoë")
     and shows(screen, "V is impossible in size Zoë: knee has no value.")
 }
@@ -174,4 +174,20 @@ test "the last size, and a measurement that's in use, can't be removed" {
   expect shows(desk.press("\tk"), "waist is used by dart, F, S.")
   expect shows(desk.press(left + "xxxxx"), "A draft needs at least one size.")
   expect shows(desk.press("uuuu"), "waist 64 72 80 92 69.5")
+}
+
+test "the checks list every problem, and each seam's lengths" {
+  var desk = Desk(skirt_with(at("Q", "-0.5", "sqrt(110 - hip)", from: "O")))
+  screen = desk.press("\t\t")
+  expect shows(screen, "Q is impossible in size 20: it takes the square root")
+  expect shows(screen, "Back can't be exported until Q is fixed.")
+  last_rows = desk.press(end)
+  expect shows(last_rows, "12 38.06 to 37.00 with ease 1.00: agrees, +0.06")
+  expect shows(last_rows, "20 waiting for Q, which is impossible")
+}
+
+test "the keys are listed, and Tab goes round the pages" {
+  var desk = Desk(sample.skirt())
+  expect shows(desk.press("?"), "d dart: pick the ends of an edge")
+  expect shows(desk.press("\t"), "Size 8") and shows(desk.press("\x1b[Z\x1b[Z"), "No step is")
 }
