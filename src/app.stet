@@ -16,9 +16,19 @@ pub table Page | title: Str {
 // What the last key did, or why it did nothing.
 pub data Notice { text: Text, is_problem: Bool }
 
+pub data SaveOptions { overwrites: Bool = false, then_quits: Bool = false }
+
+// Something that needs the disk. It's carried out once the view has handled the key.
+pub type Request = | save(SaveOptions)
+
+pub type Question = save_before_quitting | overwrite(SaveOptions)
+
 pub data App {
+  title: Text = "",
   // It's frozen because the whole App is copied for each key.
   pattern: Frozen<Pattern>,
+  // The draft as it was opened or last saved.
+  saved: Frozen<Draft>,
   undo_stack: List<Frozen<Draft>> = [],
   redo_stack: List<Frozen<Draft>> = [],
   page: Page = :drawing,
@@ -29,10 +39,18 @@ pub data App {
   selected_measurement: Size = 0,
   hand: Hand = Hand {},
   form: Form? = none,
+  question: Question? = none,
+  request: Request? = none,
   notice: Notice? = none,
 }
 
-pub fn App.new(source: Draft) -> App { App { pattern: Frozen.of(Pattern(source)) } }
+pub fn App.new(source: Draft) -> App {
+  App { pattern: Frozen.of(Pattern(source)), saved: Frozen.of(source) }
+}
+
+pub fn App.has_unsaved_changes(self) -> Bool { @pattern.draft != @saved.value }
+
+pub fn App.mark_saved(edit self) { @saved = Frozen.of(@pattern.draft) }
 
 pub fn App.selected(self) -> Step? { @pattern.draft.steps.get(@selected_step) }
 

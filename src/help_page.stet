@@ -13,6 +13,7 @@ const drawing_keys = [
 const common_keys = [
   ("← →", "switch size. m changes its measurements"),
   ("u y", "undo and redo"),
+  ("w", "save the draft"),
   ("Tab", "turn the page. q quits"),
 ]
 

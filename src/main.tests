@@ -1,38 +1,123 @@
-// These tests run the real main on a fake terminal. Time is simulated, so waiting takes no time.
+// These tests run the real main on a simulated machine, with a terminal and a disk.
 import sockets { FakeSignals }
-import system { FakeEnv, FakeLog, FakeStdin, FakeStdout }
+import system { FakeDisk, FakeEnv, FakeLog, FakeStdin, FakeStdout }
 import unix { FakeTerminal }
+import extra/tui
+import server/scenarios {
+  HostProcess, becomes_true, read_file, run_command, set_disk_fault, start_command, write_file,
+}
 
-with Env = FakeEnv.new(),
-  Log = FakeLog.new(),
-  Signals = FakeSignals.new(),
-  Stdin = FakeStdin { input: [], stays_open: true },
-  Stdout, Console = FakeStdout.new(),
-  Terminal = FakeTerminal.new()
+fn screen(program: HostProcess) -> Text {
+  var pane = tui.Pane.new(80, 24, 0)
+  _ = pane.push(program.terminal_output().bytes)
+  pane.frame(0).text()
+}
 
-test "q quits, and the terminal is put back" {
-  // If the q were lost, the program would rightly keep running.
+// Types the keys, and waits for the screen to show the text.
+fn press(program: HostProcess, keys: Str, expected: Str) {
+  program.type_text(keys)
+  expect becomes_true(5s, () => screen(program).contains(expected))
+}
+
+fn start(arguments: Str) -> HostProcess {
+  program = start_command(arguments, has_terminal: true)
+  press(program, "", "Steps")
+  program
+}
+
+fn saved_steps(path: Str) -> Text? {
+  Draft.from_json(try read_file(path)).steps.map(step => step.name).join(" ")
+}
+
+test "a draft is saved, and opens as it was left" with scenarios {
+  scenarios.run(main, autostart: false, () => {
+    first = start("coat.json")
+    press(first, "n\rAnhip / 4\r", "not saved")
+    press(first, "w", "Saved coat.json.")
+    first.type_text("q")
+    expect first.wait_for_exit(5s) == 0
+    press(start("coat.json --sample"), "", "from A, across hip / 4")
+  })
+}
+
+test "with no file, it starts from the sample" with scenarios {
+  scenarios.run(main, autostart: false, () => {
+    press(start(""), "w", "Saved skirt.json.")
+    expect Draft.from_json(read_file("skirt.json") else "") == sample.skirt()
+  })
+}
+
+test "quitting asks about changes that aren't saved" with scenarios {
+  (answer, kept) = each(("y", some("A")), ("n", none))
+  scenarios.run(main, autostart: false, () => {
+    program = start("coat.json")
+    press(program, "n\rq", "Save before quitting?")
+    program.type_text(answer)
+    expect program.wait_for_exit(5s) == 0 and saved_steps("coat.json") == kept
+  })
+}
+
+test "it doesn't quit if the save fails" with scenarios {
+  scenarios.run(main, autostart: false, () => {
+    program = start("coat.json")
+    set_disk_fault(:full)
+    press(program, "n\rqy", "Not saved:")
+    set_disk_fault(:ok)
+    press(program, "w", "Saved")
+    expect saved_steps("coat.json") == "A"
+  })
+}
+
+test "of two copies that save at once, the second asks first" with scenarios {
+  scenarios.run(main, autostart: false, () => {
+    copies = [start("coat.json"), start("coat.json")]
+    copies[0].type_text("n\rw")
+    copies[1].type_text("n\rn\rw")
+    expect becomes_true(5s, () => copies.any(each => screen(each).contains("Overwrite it?")))
+    (late, early) = if screen(copies[0]).contains("Overwrite it?") { (0, 1) } else { (1, 0) }
+    expect saved_steps("coat.json") == ["A", "A B"][early]
+    press(copies[late], "y", "Saved")
+    expect saved_steps("coat.json") == ["A", "A B"][late]
+  })
+}
+
+test "a file that isn't a draft is left alone" with scenarios {
+  scenarios.run(main, autostart: false, () => {
+    write_file("list.txt", "thread, pins")
+    result = run_command("list.txt", has_terminal: true)
+    expect result.exit_code == 1 and read_file("list.txt") == "thread, pins"
+  })
+}
+
+test "it says so if there's no terminal" with scenarios {
+  scenarios.run(main, autostart: false, () => {
+    result = run_command("")
+    expect result.exit_code == 1 and result.stderr.contains("can't use the terminal")
+  })
+}
+
+test "Ctrl-C isn't a success" with scenarios {
+  scenarios.run(main, autostart: false, () => {
+    program = start("")
+    program.type_text("\x03")
+    expect program.wait_for_exit(5s) == 130
+  })
+}
+
+test "the terminal is put back after q, and after SIGTERM"
+    with Env = FakeEnv.new(),
+      Fs, Disk, FileInfo, FileControl = FakeDisk.new(),
+      Log = FakeLog.new(),
+      Signals = FakeSignals.new(),
+      Stdin = FakeStdin { input: [], stays_open: true },
+      Stdout, Console = FakeStdout.new(),
+      Terminal = FakeTerminal.new() {
+  // If the key or the signal were lost, the program would rightly keep running.
   run_as_written()
-  Stdin.after(1s, "\x1b[C")
-  Stdin.after(2s, "q")
+  Stdin.after(1s, "q")
   expect main() == 0 and Terminal.mode is :normal
-  expect Stdout.out.contains("hip_depth")
-}
 
-test "Ctrl-C isn't a success" {
-  run_as_written()
-  Stdin.after(1s, "\x03")
-  expect main() == 130
-}
-
-test "the terminal is put back after SIGTERM" {
-  run_as_written()  // If the signal were lost, the program would rightly keep running.
   Signals.after(1s, :term)
   _ = main()
   expect Terminal.mode is :normal and Signals.exit_signal == :term
-}
-
-test "it says so if there's no terminal" {
-  Terminal.attached = false
-  expect main() == 1 and Log.lines.any(line => line.contains("can't use the terminal"))
 }

@@ -1,7 +1,7 @@
 // What the screen shows, and what each key does.
 import extra/term_ui as ui
 import extra/tui { Run, Style }
-import ./app { App, Page }
+import ./app { App, Page, SaveOptions }
 import ./chart_page
 import ./drawing_page
 import ./form_dialog
@@ -30,6 +30,28 @@ pub fn show(edit state: App) {
   common_keys(edit state)
   key_line(state)
   form_dialog.show(edit state)
+  question_dialog(edit state)
+}
+
+fn question_dialog(edit state: App) {
+  question = copy state.question else return
+  (title, options) = match question {
+    :save_before_quitting => ("Save before quitting?", SaveOptions { then_quits: true })
+    :overwrite(tried) => (
+      "Something else has changed the file. Overwrite it?",
+      SaveOptions { ..tried, overwrites: true },
+    )
+  }
+
+  ui.dialog("question", title, width: :fixed(58), () => {
+    ui.label("y yes   n no   Esc go back")
+    if ui.is_pressed(:char('y')) { (state.question, state.request) = (none, :save(options)) }
+    if ui.is_pressed(:escape) { state.question = none }
+    if ui.is_pressed(:char('n')) {
+      state.question = none
+      if question == :save_before_quitting { ui.quit() }
+    }
+  })
 }
 
 fn header(state: App) {
@@ -37,6 +59,11 @@ fn header(state: App) {
   for page in Page.all {
     is_open = page == state.page
     runs.push(Run { text: " {page.title} ", style: Style { reverse: is_open, dim: not is_open } })
+  }
+
+  runs.push(Run { text: "  {state.title}", style: Style { bold: true } })
+  if state.has_unsaved_changes() {
+    runs.push(Run { text: " (not saved)", style: Style { color: :yellow } })
   }
 
   ui.styled_text(runs, wraps: false)
@@ -100,6 +127,7 @@ fn hints(state: App) -> List<(Text, Text)> {
       ("Enter", "change"),
       ("←→", "size"),
       ("Tab", "page"),
+      ("w", "save"),
       ("?", "keys"),
     ]
   }
@@ -150,5 +178,8 @@ fn common_keys(edit state: App) {
   if ui.is_pressed(:char('m')) { state.measure(0) }
   if ui.is_pressed(:char('u')) { state.undo() }
   if ui.is_pressed(:char('y')) { state.redo() }
-  if ui.is_pressed(:char('q')) { ui.quit() }
+  if ui.is_pressed(:char('w')) { state.request = :save(SaveOptions {}) }
+  if ui.is_pressed(:char('q')) {
+    if state.has_unsaved_changes() { state.question = :save_before_quitting } else { ui.quit() }
+  }
 }
