@@ -19,7 +19,7 @@ pub data Notice { text: Text, is_problem: Bool }
 pub data SaveOptions { overwrites: Bool = false, then_quits: Bool = false }
 
 // Something that needs the disk. It's carried out once the view has handled the key.
-pub type Request = | save(SaveOptions)
+pub type Request = save(SaveOptions) | export
 
 pub type Question = save_before_quitting | overwrite(SaveOptions)
 

@@ -13,7 +13,7 @@ const drawing_keys = [
 const common_keys = [
   ("← →", "switch size. m changes its measurements"),
   ("u y", "undo and redo"),
-  ("w", "save the draft"),
+  ("w", "save the draft. e exports the finished pieces, in the size that's shown"),
   ("Tab", "turn the page. q quits"),
 ]
 

@@ -9,6 +9,7 @@ import terminal
 import extra/term_ui as ui
 import ./app { App }
 import ./draft { Draft }
+import ./output { Output }
 import ./refusal { Refusal }
 import ./requests
 import ./sample
@@ -19,21 +20,24 @@ import ./view
 // sample skirt.
 data Options {
   file: cli.File?,
-  sample: Bool,  // if FILE is new, start from the sample skirt and not a blank page
+  sample: Bool,    // if FILE is new, start from the sample skirt and not a blank page
+  out: cli.File?,  // the folder for exported pieces, in place of ./patterns
 }
 
-Options is cli.Cli { file as "FILE" }
+Options is cli.Cli { file as "FILE", out as "--out FOLDER" }
 
 // How long the program has to finish after a signal such as SIGTERM.
 const time_to_stop = 5s
 
-type State { app: App, store: Storage }
+type State { app: App, store: Storage, out: Output }
 
 fn open(options: Options) -> State {
   var store = Storage(if options.file is some(file) { file.path() } else { "skirt.json" })
   wants_sample = options.sample or options.file is none
   source = store.load() else if wants_sample { sample.skirt() } else { Draft.blank() }
-  State { app: App { ..App(source), title: "{store.file.display()}" }, store }
+  title = "{store.file.display()}"
+  out = Output(if options.out is some(folder) { folder.path() } else { "patterns" }, title)
+  State { app: App { ..App(source), title }, store, out }
 }
 
 // Takes over the terminal, runs the view until it ends, and then puts the terminal back.
@@ -43,13 +47,24 @@ fn run_on_screen(edit state: State) -> ui.Ending {
   (ending, received) = terminal.full_screen(time_to_stop, screen => with ScreenIo = screen.io() {
     ui.run(edit state, options, (edit current, edit provider) => with ui.View = edit provider {
       view.show(edit current.app)
-      requests.serve(edit current.app, edit current.store)
+      requests.serve(edit current.app, edit current.store, current.out)
     })
   })
 
   // If a signal stopped the program, it exits by that signal once main has returned.
   if received is some(signal) { Signals.exit_with_signal(signal) }
   ending
+}
+
+// After Ctrl-C or a signal there's nobody to ask, so the changes are kept in a file of their own.
+fn rescue(state: State) {
+  source = state.app.pattern.draft
+  path = state.out.rescue(source) catch e {
+    Console.print(source.to_json())
+    return io.print_error("drafter: your draft is printed above, since it can't be saved: {e}")
+  }
+
+  io.print_error("drafter: your unsaved changes are in {path.display()}")
 }
 
 fn main() -> u8 {
@@ -66,6 +81,7 @@ fn main() -> u8 {
     return io.report(1, "drafter: can't use the terminal: {e}")
   }
 
+  if ending is :interrupted and state.app.has_unsaved_changes() { rescue(state) }
   match ending {
     :quit => 0
     :interrupted => 130  // as a shell reports Ctrl-C

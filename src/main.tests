@@ -121,3 +121,42 @@ test "the terminal is put back after q, and after SIGTERM"
   _ = main()
   expect Terminal.mode is :normal and Signals.exit_signal == :term
 }
+
+test "work that's interrupted is rescued, and nothing is overwritten" with scenarios {
+  by_signal = each(true, false)
+  scenarios.run(main, autostart: false, () => {
+    write_file("patterns/coat-rescued-1.json", "earlier")
+    program = start("coat.json")
+    press(program, "n\rwn\r", "(not saved)")
+    if by_signal { program.signal(:term) } else { program.type_text("\x03") }
+    _ = program.wait_for_exit(10s)
+    expect saved_steps("coat.json") == "A" and saved_steps("patterns/coat-rescued-2.json") == "A B"
+    expect read_file("patterns/coat-rescued-1.json") == "earlier"
+  })
+}
+
+test "the size that's shown is exported" with scenarios {
+  scenarios.run(main, autostart: false, () => {
+    press(start("--out paper"), "\x1b[Ce", "Exported Front, Back, Band to paper/skirt-12.csv")
+    expect (read_file("paper/skirt-12.csv") else "").contains("Band,stitch,2,37.00,8.00,S")
+    expect (read_file("paper/skirt-12.svg") else "").contains("Band, size 12")
+  })
+}
+
+test "a piece isn't exported until its impossible step is fixed" with scenarios {
+  scenarios.run(main, autostart: false, () => {
+    // Size 20 gets hips that are lower than its hem, and size 8 is exported.
+    program = start("")
+    press(program, "\x1b[D\x1b[Dm\t\t\x1570\r\x1b[C\x1b[Ce", "Exported Band to")
+    expect screen(program).contains("Front can't be exported.")
+    expect not (read_file("patterns/skirt-8.csv") else "Front").contains("Front")
+    press(program, "ue", "Exported Front, Back, Band")
+  })
+}
+
+test "with no piece to export, nothing is written" with scenarios {
+  scenarios.run(main, autostart: false, () => {
+    press(start("coat.json"), "e", "There's no piece to export yet.")
+    expect read_file("patterns/coat-8.csv") is none
+  })
+}

@@ -2,11 +2,14 @@
 import io
 import extra/term_ui as ui
 import ./app { App }
+import ./export
+import ./output { Output }
 import ./storage { ChangedElsewhere, Storage }
 
-pub fn serve(edit state: App, edit store: Storage) {
+pub fn serve(edit state: App, edit store: Storage, out: Output) {
   match state.request.take() else return {
     :save(options) => save(edit state, edit store, options)
+    :export => export_pieces(edit state, out)
   }
 }
 
@@ -23,4 +26,20 @@ fn save(edit state: App, edit store: Storage, options: app.SaveOptions) {
   state.mark_saved()
   state.tell("Saved {store.file.display()}.")
   if options.then_quits { ui.quit() }
+}
+
+fn export_pieces(edit state: App, out: Output) {
+  sheet = export.sheet(state.pattern.value, state.size)
+  var warnings =
+    sheet.held_back.map(held => "{held.piece} can't be exported. {held.cause.describe()}")
+  if sheet.plots.is_empty() {
+    return state.warn(warnings.first() else "There's no piece to export yet.")
+  }
+
+  path = out.write(sheet) catch e { return state.warn("The export failed: {e.unquoted()}") }
+  mismatches = state.pattern.mismatches().filter(mismatch => mismatch.size == sheet.size)
+  warnings += mismatches.map(mismatch => mismatch.describe())
+  pieces = sheet.plots.map(plot => plot.name).join(", ")
+  done = "Exported {pieces} to {path.display()} and .svg."
+  if warnings.is_empty() { state.tell(done) } else { state.warn("{done} {warnings.join(" ")}") }
 }

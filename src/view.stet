@@ -124,10 +124,11 @@ fn hints(state: App) -> List<(Text, Text)> {
     return [
       ("A-Z", "pick"),
       ("↑↓", "step"),
-      ("Enter", "change"),
+      ("Enter", "edit"),
       ("←→", "size"),
       ("Tab", "page"),
       ("w", "save"),
+      ("e", "export"),
       ("?", "keys"),
     ]
   }
@@ -179,6 +180,7 @@ fn common_keys(edit state: App) {
   if ui.is_pressed(:char('u')) { state.undo() }
   if ui.is_pressed(:char('y')) { state.redo() }
   if ui.is_pressed(:char('w')) { state.request = :save(SaveOptions {}) }
+  if ui.is_pressed(:char('e')) { state.request = :export }
   if ui.is_pressed(:char('q')) {
     if state.has_unsaved_changes() { state.question = :save_before_quitting } else { ui.quit() }
   }
