@@ -22,7 +22,7 @@ pub fn show(edit state: App) {
       ui.canvas((edit frame) => picture.paint(edit frame, state.pattern.value, state.scene()))
     })
 
-    side_width = (width * 2 / 5).clamp(42, 64)
+    side_width = min((width * 2 / 5).clamp(42, 64), width * 3 / 5 + 2)
     ui.column(width: :fixed(side_width), () => {
       ui.panel("Steps", height: :fill, () => step_list(edit state))
       seam_table(state.pattern.value, state.size, side_width - 2, max(height / 4, 1))

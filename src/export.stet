@@ -133,6 +133,7 @@ fn Plot.svg(self, corner: Point, size: Str) -> Html {
     parts.push(svg_text(fold[0].place.mix(fold[1].place, 0.5), "0.6", "fold"))
   }
 
+  // Only the corners are labelled. A dart's name has a space in it.
   for mark in @stitching[1..] {
     if not mark.label.is_empty() and not mark.label.has(' ') {
       parts.push(svg_text(mark.place + point(0.15, 0.55), "0.45", mark.label))

@@ -9,6 +9,17 @@ import ./help_page
 import ./report_page
 import ./tools { Hand, Tool }
 
+// These fill the status line while it has nothing to report.
+const spare_hints: List<(Text, Text)> = [
+  ("n", "new point"),
+  ("v", "value"),
+  ("m", "measure"),
+  ("k", "remove"),
+  ("u", "undo"),
+  ("+ -", "zoom"),
+  ("q", "quit"),
+]
+
 // This runs again after every key, so the state only changes inside a handler.
 pub fn show(edit state: App) {
   // A notice lasts until the next key.
@@ -28,7 +39,7 @@ pub fn show(edit state: App) {
   status_line(state)
   if state.page == :drawing { drawing_keys(edit state) }
   common_keys(edit state)
-  key_line(state)
+  key_line(hints(state))
   form_dialog.show(edit state)
   question_dialog(edit state)
 }
@@ -78,7 +89,10 @@ fn status_line(state: App) {
   if state.page == :drawing and state.hand != Hand {} { return hand_line(state) }
 
   problems = state.pattern.problems()
-  first = problems.first() else return ui.label("")
+  first = problems.first() else {
+    return if state.page == :drawing { key_line(spare_hints) } else { ui.label("") }
+  }
+
   more = if problems.size > 1 { " (+{problems.size - 1} more under Checks)" } else { "" }
   ui.text("{first}{more}", style: Style { color: :red })
 }
@@ -103,7 +117,7 @@ fn hand_line(state: App) {
 fn hints(state: App) -> List<(Text, Text)> {
   if state.page == :chart {
     return [
-      ("Enter", "change"),
+      ("Enter", "edit"),
       ("c", "add size"),
       ("x", "remove size"),
       ("n", "add row"),
@@ -137,9 +151,9 @@ fn hints(state: App) -> List<(Text, Text)> {
   usable.map(tool => ("{tool.key}", copy tool.title)) + [("Esc", "clear")]
 }
 
-fn key_line(state: App) {
+fn key_line(keys: [(Text, Text)]) {
   var runs = List<Run>()
-  for (key, action) in hints(state) {
+  for (key, action) in keys {
     runs.push(Run { text: key, style: Style { bold: true } })
     runs.push(Run { text: " {action}  ", style: Style { dim: true } })
   }

@@ -191,3 +191,20 @@ test "the keys are listed, and Tab goes round the pages" {
   expect shows(desk.press("?"), "d dart: pick the ends of an edge")
   expect shows(desk.press("\t"), "Size 8") and shows(desk.press("\x1b[Z\x1b[Z"), "No step is")
 }
+
+test "no keys can crash it, leave a draft that can't be reopened, or get past undo" (
+  choices: List<u8>,
+) {
+  set_time_limit(120s)
+  keys = "A,F,D,I,J,1, ,\x7f,\x1b,\r,\r,\t,{erase},{down},{end},{left},v,n,t,r,x,l,c,d,p,a,s,k,u,y"
+  typing = "m,+,?,0,-9,hip,/,fold"
+  jobs = "AFId\r,ABDc,ABDp\r,AFsJNs\r,ABDr30\r,ABCDx,\tcBo\r\x1b,\tx\x1b,AFa99\r"
+  moves = "{keys},{typing},{jobs}".split(',').map(move => copy move)
+  var desk = Desk(sample.skirt(), 20 + choices.size % 100)
+  for choice in choices.first_items(25) { _ = desk.press(moves[choice % moves.size]) }
+
+  reached = desk.state.pattern.draft
+  expect Draft.from_json(reached.to_json()) == reached
+  while not desk.state.undo_stack.is_empty() { desk.state.undo() }
+  expect desk.state.pattern.draft == sample.skirt()
+}
