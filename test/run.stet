@@ -25,11 +25,12 @@ fn main() {
     input_permit: exec.any_input(),
   }
 
-  // To pass arguments, write "{program} ARG" in place of `program`.
   :started(child) = exec.start(program, options) else panic("it didn't start")
   terminal = Exec.stream(child, :input) else panic("it has no terminal")
   var screen = tui.Pane.new(80, 24, 0)
   wait_for(terminal, edit screen, "Steps")
+  terminal.add("e".bytes)
+  wait_for(terminal, edit screen, "Exported Front, Back, Band")
   terminal.add("q".bytes)
 
   // Read to the end, since it can't end while the terminal's buffer is full.
