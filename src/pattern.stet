@@ -43,6 +43,19 @@ pub fn Pattern.impossible_steps(self) -> List<Impossible> {
 }
 
 pub fn Pattern.mismatches(self) -> List<Mismatch> {
+  // Every seam that's out is listed with its size and its amount, and no other is.
+  claim every size in 0..@drawings.size {
+    every seam, fit in @drawings[size].seams {
+      if not fit.agrees {
+        any listed in result {
+          listed.size == @draft.chart.sizes[size].name and listed.seam == seam and listed.fit == fit
+        }
+      }
+    }
+  }
+
+  claim every listed in result { not listed.fit.agrees }
+
   var found = List<Mismatch>()
   for size, drawn in @drawings {
     for seam, fit in drawn.seams {
