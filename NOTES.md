@@ -16,3 +16,32 @@
 4. The cutting line never leaves me less cloth than the allowance that I asked for.
 5. The points that I plot give the piece that I drafted, at its true size.
 6. My work isn't lost. A saved draft opens as I left it, and an edit that's refused changes nothing.
+
+## Other rules
+- Two points are joined by one edge. A curve between points that are joined already reshapes that
+  edge, so its pieces, darts and seams follow.
+- A step can't be removed or renamed while another uses it. If an edit makes a step use later ones,
+  they move ahead of it. A step can't depend on itself.
+- A dart's mouth is put where its two legs are equally long, so it points squarely at its edge. Its
+  intake is measured along the edge. A size in which the intake is 0 gets no dart.
+- A dart belongs to its edge, so its tip has to be inside every piece that has that edge.
+- The cloth over a dart's mouth is peaked, so that the dart can be pressed to either side.
+- Outer corners are mitred, and squared off at twice the wider allowance. Where two allowances
+  can't meet without trimming one, the cutting line steps between them.
+- A fold is straight, has no dart and has the whole piece on one side. No cloth lies past it, even
+  where a neighbouring allowance would.
+- A seam's ease is how much longer its first side is meant to be, and a positive amount means that
+  side is too long. A side may have edges from several pieces.
+- A measurement is from 0 to 10,000 cm, with up to two decimals. One that's left blank isn't
+  guessed, so the steps that use it are impossible in that size. A new size starts as a copy of the
+  one that's shown.
+- A step is also impossible if its arithmetic has no answer, its lines are parallel, its compass
+  doesn't reach, its two points are in one place or it lies over 100 m from the corner of the paper.
+  A dart is if it overlaps another, runs off its edge or has a negative intake. A piece is if its
+  outline crosses itself or a dart, or an allowance is negative.
+- A negative distance measures the other way. So a piece whose width is negative in some size is
+  drawn mirrored there, and isn't impossible.
+- An export replaces the earlier one for that draft and size. If no piece can be exported, it writes
+  nothing, and the earlier files stay.
+- Saving asks first if something else has changed the file. Quitting asks about unsaved changes.
+  After Ctrl-C or a signal, they go to a new file among the exports, such as skirt-rescued-1.json.
