@@ -1,11 +1,7 @@
 # Notes
 
 ## Open questions about the spec
-- How close must two edges be to agree? The spec doesn't say. Here a seam is a mismatch when its
-  difference, rounded to 0.01 cm, is 0.10 cm or more.
-- Does a mismatched seam stop an export? The spec names only impossible steps, so a mismatch is
-  mentioned when exporting and doesn't stop it.
-- The spec names no unit. Everything is in centimetres.
+None.
 
 ## Rules that must always hold
 1. If two edges that I've paired won't meet in some size, I'm told which size and by how much. They
@@ -18,6 +14,9 @@
 6. My work isn't lost. A saved draft opens as I left it, and an edit that's refused changes nothing.
 
 ## Other rules
+- A seam is a mismatch when its difference, rounded to 0.01 cm, is 0.10 cm or more.
+- A mismatch is mentioned when exporting, and doesn't stop the export.
+- The unit is centimetres.
 - Two points are joined by one edge. A curve between points that are joined already reshapes that
   edge, so its pieces, darts and seams follow.
 - A step can't be removed or renamed while another uses it. If an edit makes a step use later ones,
