@@ -1,4 +1,5 @@
 // These tests run the real main on a simulated machine, with a terminal and a disk.
+import csv
 import sockets { FakeSignals }
 import system { FakeDisk, FakeEnv, FakeLog, FakeStdin, FakeStdout }
 import unix { FakeTerminal }
@@ -6,6 +7,7 @@ import extra/tui
 import server/scenarios {
   HostProcess, becomes_true, read_file, run_command, set_disk_fault, start_command, write_file,
 }
+import ./export
 
 fn screen(program: HostProcess) -> Text {
   var pane = tui.Pane.new(80, 24, 0)
@@ -158,5 +160,70 @@ test "with no piece to export, nothing is written" with scenarios {
   scenarios.run(main, autostart: false, () => {
     press(start("coat.json"), "e", "There's no piece to export yet.")
     expect read_file("patterns/coat-8.csv") is none
+  })
+}
+
+data Row { piece: Text, line: Text, point: Int, across_cm: F64, down_cm: F64, label: Text }
+Row is csv.Csv
+
+// Each point of an exported stitching line, as its label and how far across and down it is from A.
+fn stitching_in(path: Str) -> List<Text> {
+  text = read_file(path) else panic("it was exported")
+  rows = csv.decode<Row>(text, ',').filter(row => row.line == "stitch")
+  start = rows.first_where(row => row.label == "A") else panic("it has that corner")
+  rows.map(row => {
+    (across, down) = (row.across_cm - start.across_cm, row.down_cm - start.down_cm)
+    "{row.label} {export.centimetres(across)} {export.centimetres(down)}"
+  })
+}
+
+// Turns to the checks, waits for them to show the text, and turns back.
+fn check(program: HostProcess, expected: Str) {
+  press(program, "\t\t", "Checks, in cm")
+  press(program, "", expected)
+  press(program, "\t\t", "Steps")
+}
+
+const no_problem = "No step is impossible and no seam is out, in any size."
+
+// A bodice front, with a shoulder dart to the bust point, G.
+const bodice_keys =
+  "n\t7.5\rAn7\t-7.5\rBn16\t5.5\rAn25\t14\rAn23\t35\rAn\t35\rAn9.5\t18\r" + "ABCDEFpFront\rBCGd4\r"
+
+test "a bodice is exported with two darts to its bust point, and then with three" with scenarios {
+  scenarios.run(main, autostart: false, () => {
+    program = start("top.json")
+    press(program, bodice_keys + "EFGd3\r", "takes up 3.00")
+    check(program, no_problem)
+    press(program, "e", "Exported Front")
+    two = stitching_in("patterns/top-8.csv")
+    expect two.has("dart 1 tip 9.50 18.00") and two.has("dart 2 tip 9.50 18.00")
+    expect two.has("dart 2 8.00 35.00") and two.has("dart 2 11.00 35.00")
+
+    press(program, "DEGd3\r", "dart 3 in DE")
+    check(program, no_problem)
+    press(program, "e", "Exported Front")
+    expect stitching_in("patterns/top-8.csv").count(row => row.ends_with("tip 9.50 18.00")) == 3
+  })
+}
+
+test "tips at two points that are in one place are as good as one point" with scenarios {
+  scenarios.run(main, autostart: false, () => {
+    press(start("one.json"), bodice_keys + "EFGd3\re", "Exported Front")
+    press(start("two.json"), bodice_keys + "Fn9.5\t-17\rEFHd3\re", "Exported Front")
+    expect read_file("patterns/two-8.csv") == read_file("patterns/one-8.csv")
+  })
+}
+
+test "a piece isn't exported if a dart crosses another, or touches its leg" with scenarios {
+  tip = each("6\t10", "10.5\t7")
+  scenarios.run(main, autostart: false, () => {
+    program = start("top.json")
+    panel = "n\rAn20\rBn\t20\rAn\t20\rABCDpPanel\rAn10\t14\rABEd2\r"
+    press(program, "{panel}An{tip}\rBCFd2\re", "Panel can't be exported.")
+    expect read_file("patterns/top-8.csv") is none
+    for size in ["8", "12", "16", "20", "Ada"] {
+      check(program, "Panel is impossible in size {size}: a dart crosses")
+    }
   })
 }
