@@ -74,3 +74,24 @@ test "a piece that couldn't be cut is impossible" {
     message: "its outline crosses itself",
   }
 }
+
+const dart_crosses = "a dart crosses its outline or another dart"
+
+test "darts can't touch at their mouths, along an edge or at a corner" {
+  var side_by_side = panel(), cornered = panel()
+  side_by_side[0].add_dart(9.0, 10.0)
+  side_by_side[0].add_dart(5.0, 10.0)
+  cornered[0].add_dart(2.0, 10.0)
+  cornered[3].add_dart(10.0, 28.0)
+  expect shape(each(side_by_side, cornered)) fails Refusal { message: dart_crosses }
+}
+
+// Two arms, with a slot between them that's open at the top.
+const slotted = [(0, 0), (8, 0), (8, 12), (12, 12), (12, 0), (20, 0), (20, 20), (0, 20)]
+
+test "a dart can't leave its piece and come back through another dart's mouth" {
+  var borders = borders_of(slotted)
+  borders[3].add_dart(18.0, 6.0)
+  borders[1].add_dart(each(15.0, 18.0), 6.0)
+  expect shape(borders) fails Refusal { message: dart_crosses }
+}
