@@ -1,3 +1,5 @@
+import math { tau }
+import random
 import ./geometry { Bounds, point }
 import ./refusal { Refusal }
 
@@ -94,4 +96,120 @@ test "a dart can't leave its piece and come back through another dart's mouth" {
   borders[3].add_dart(18.0, 6.0)
   borders[1].add_dart(each(15.0, 18.0), 6.0)
   expect shape(borders) fails Refusal { message: dart_crosses }
+}
+
+// This model has only whole numbers, so it's exact, and it shares no geometry with the program.
+data GridDart { ends: [Point; 2], tip: Point }
+
+fn lies_on(place: Point, a: Point, b: Point) -> Bool {
+  (a - place).cross(b - place) == 0.0 and (a - place).dot(b - place) <= 0.0
+}
+
+fn lines_meet(a: Point, b: Point, c: Point, d: Point) -> Bool {
+  if lies_on(a, c, d) or lies_on(b, c, d) or lies_on(c, a, b) or lies_on(d, a, b) { return true }
+  (b - a).cross(c - a) * (b - a).cross(d - a) < 0.0
+    and (d - c).cross(a - c) * (d - c).cross(b - c) < 0.0
+}
+
+// A leg meets the outline only where it starts, and another dart only tip to tip.
+fn can_be_sewn(sides: [List<Point>], placed: [GridDart]) -> Bool {
+  every i, dart in placed {
+    every end in dart.ends {
+      sides.all(
+        side => lies_on(end, side[0], side[1]) or not lines_meet(end, dart.tip, side[0], side[1])
+      )
+        and every other in placed[..i] {
+          every other_end in other.ends {
+            if other.tip == dart.tip {
+              not lies_on(end, other_end, other.tip) and not lies_on(other_end, end, dart.tip)
+            } else {
+              not lines_meet(end, dart.tip, other_end, other.tip)
+            }
+          }
+        }
+    }
+  }
+}
+
+fn rotated(place: Point, angle: F64) -> Point {
+  point(
+    place.x * angle.cos() - place.y * angle.sin(),
+    place.x * angle.sin() + place.y * angle.cos(),
+  )
+}
+
+// With only three tips to choose from, darts often share one. None is outside the piece.
+fn check_random_darts(edit rng: random.Rng) {
+  upright = borders_of(if rng.chance(0.5) { slotted.reversed() } else { copy slotted })
+  angle = if rng.chance(0.5) { 0.0 } else { rng.float() * tau }
+  tips = List.filled_by(3, _ => {
+    x = rng.between(1, 9) * 2
+    point(F64(x), F64(rng.between(if 8 < x < 12 { 6 } else { 1 }, 9) * 2))
+  })
+
+  var borders =
+    upright.map(each => Border { ..each, path: each.path.map(place => rotated(place, angle)) })
+  var placed = List<GridDart>()
+  for _ in 0..rng.between(2, 6) {
+    (at, tip, half) = (rng.below(borders.size), tips[rng.below(3)], F64(rng.between(1, 3)))
+    edit border = borders[at]
+    dart = darts.place("dart", border.path, rotated(tip, angle), 2.0 * half, border.darts) catch _ {
+      continue
+    }
+
+    border.darts = (border.darts + [dart]).sorted_by(each => each.start)
+
+    (start, end) = (upright[at].path[0], upright[at].path[1])
+    (foot, along) = if start.y == end.y {
+      (point(tip.x, start.y), point(half, 0.0))
+    } else {
+      (point(start.x, tip.y), point(0.0, half))
+    }
+
+    placed.push(GridDart { ends: [foot - along, foot + along], tip })
+  }
+
+  if can_be_sewn(upright.map(border => border.path), placed) {
+    expect shape(borders).stitching.count(mark => mark.label == "dart tip") == placed.size
+  } else {
+    expect shape(borders) fails Refusal { .. }
+  }
+}
+
+test "a piece can be drawn just when its darts meet nothing but each other's tips" (seed: u64) {
+  var rng = random.new(seed)
+  for _ in 0..50 { check_random_darts(edit rng) }
+}
+
+test "darts with their tips in one place are each drawn as they would be alone" (seed: u64) {
+  var rng = random.new(seed)
+  count = rng.between(3, 8)
+  corners = List.filled_by(count, i => rotated(point(30.0, 0.0), tau * F64(i) / F64(count)))
+  var plain = borders_of(
+    corners.map(place => (place.x.to_int_clamped(-30, 30), place.y.to_int_clamped(-30, 30)))
+  )
+  for edit border in plain {
+    guide = border.path[0].mix(border.path[1], 0.5) * (0.98 + 0.04 * rng.float())
+    border.path = geometry.bezier([border.path[0], guide, border.path[1]])
+  }
+
+  // Points that are worked out in different ways may land up to a hair apart.
+  (centre, scatter) =
+    (point(rng.float(), rng.float()) * 2.0, [0.0, 1e-12, 0.49 * hair][rng.below(3)])
+  var darted = copy plain
+  for edit border in darted {
+    tip = centre + rotated(point(scatter, 0.0), rng.float() * tau)
+    border.darts = [darts.place(border.edge, border.path, tip, 0.1 + 4.0 * rng.float(), [])]
+  }
+
+  together = shape(darted)
+  cuts = polygons.segments(together.cutting)
+  for i, border in darted {
+    alone = shape(copy plain[..i] + [border] + plain[i + 1..])
+    legs = alone.stitching.filter(mark => mark.label.starts_with(border.edge))
+    expect together.stitching.filter(mark => mark.label.starts_with(border.edge)) == legs
+
+    cap = alone.cutting.filter(place => distance(place, legs[0].place) < 6.0)
+    expect not cap.is_empty() and cap.all(place => cuts.any(cut => cut.distance_to(place) < hair))
+  }
 }
