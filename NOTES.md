@@ -1,7 +1,9 @@
 # Notes
 
 ## Open questions about the spec
-None.
+- May two darts share the end of a mouth, side by side or at a corner? The ticket says that darts
+  which touch anywhere but tip to tip "still" make a piece impossible, though these used to be
+  accepted. Its rule is followed, so they're impossible.
 
 ## Rules that must always hold
 1. If two edges that I've paired won't meet in some size, I'm told which size and by how much. They
@@ -12,6 +14,8 @@ None.
 4. The cutting line never leaves me less cloth than the allowance that I asked for.
 5. The points that I plot give the piece that I drafted, at its true size.
 6. My work isn't lost. A saved draft opens as I left it, and an edit that's refused changes nothing.
+7. Darts that meet only at their tips never stop me from exporting a piece, and darts that cross
+   always do.
 
 ## Other rules
 - A seam is a mismatch when its difference, rounded to 0.01 cm, is 0.10 cm or more.
@@ -24,6 +28,8 @@ None.
 - A dart's mouth is put where its two legs are equally long, so it points squarely at its edge. Its
   intake is measured along the edge. A size in which the intake is 0 gets no dart.
 - A dart belongs to its edge, so its tip has to be inside every piece that has that edge.
+- Any number of darts on different edges may have their tips in one place, at one point or at
+  several within 0.001 mm of each other. Each has the legs, tip and cap that it would have alone.
 - The cloth over a dart's mouth is peaked, so that the dart can be pressed to either side.
 - Outer corners are mitred, and squared off at twice the wider allowance. Where two allowances
   can't meet without trimming one, the cutting line steps between them.
@@ -37,7 +43,8 @@ None.
 - A step is also impossible if its arithmetic has no answer, its lines are parallel, its compass
   doesn't reach, its two points are in one place or it lies over 100 m from the corner of the paper.
   A dart is if it overlaps another, runs off its edge or has a negative intake. A piece is if its
-  outline crosses itself or a dart, or an allowance is negative.
+  outline crosses or touches itself or a dart, two darts cross or touch anywhere but tip to tip, or
+  an allowance is negative.
 - A negative distance measures the other way. So a piece whose width is negative in some size is
   drawn mirrored there, and isn't impossible.
 - An export replaces the earlier one for that draft and size. If no piece can be exported, it writes

@@ -61,6 +61,8 @@ full size, with a 5 cm square to check the printer by.
 ## What's only tested or checked
 - The geometry is tested, on generated shapes too: where points land, the lengths of curves, equal
   dart legs, and that the cutting line leaves each allowance whole.
+- That darts may meet tip to tip, and nowhere else, is tested on generated layouts against an exact
+  model.
 - On the sample, the exported lines are tested to be within 0.3 mm of the drafted ones.
 - The screen, the keys, undo, saving and writing the exports are tested.
 - Each edit, and each file that's opened, is checked as the program runs: every step may use only

@@ -1,5 +1,6 @@
 // Places darts on an edge.
 import ./geometry { Point, distance, hair, point_along }
+import ./polygons { open_segments }
 import ./refusal { refusal }
 
 // A dart's legs run from its tip to the two ends of its mouth, which are this far along its edge.
@@ -49,6 +50,19 @@ pub fn PlacedDart.intake(self) -> F64 { @end - @start }
 // Returns one end of the mouth, the tip, and the other end.
 pub fn PlacedDart.legs(self, edge: [Point]) -> List<Point> {
   [point_along(edge, @start), @tip, point_along(edge, @end)]
+}
+
+// Whether two darts cross, or touch anywhere but tip to tip. Each is given by its `legs`.
+pub fn collide(first: [Point], second: [Point]) -> Bool {
+  if starts_on(first, second) or starts_on(second, first) { return true }
+
+  // Straight legs that end in one place could only meet again by one starting on the other.
+  if distance(first[1], second[1]) < hair { return false }
+  open_segments(first).any(leg => open_segments(second).any(other => leg.touches(other)))
+}
+
+fn starts_on(legs: [Point], other: [Point]) -> Bool {
+  open_segments(other).any(leg => min(leg.distance_to(legs[0]), leg.distance_to(legs[2])) < hair)
 }
 
 // Returns the peak of the cloth that has to be left over the mouth, so that the closed dart is

@@ -27,11 +27,7 @@ pub fn shape(borders: [Border]) -> Shape {
   outline = borders.flat_map(border => border.oriented(border.path))
   if polygons.crosses_itself(outline) { fail refusal("its outline crosses itself") }
   for border in borders { border.check(outline) }
-
-  stitching = borders.flat_map(border => border.marks())
-  if polygons.crosses_itself(stitching.map(mark => mark.place)) {
-    fail refusal("a dart crosses its outline or another dart")
-  }
+  if has_crossing_dart(borders) { fail refusal("a dart crosses its outline or another dart") }
 
   is_clockwise = polygons.signed_area(outline) > 0.0
   var stretches = borders.flat_map(border => border.stretches())
@@ -49,7 +45,31 @@ pub fn shape(borders: [Border]) -> Shape {
     }
   }
 
-  Shape { stitching, cutting: cut, folds }
+  Shape { stitching: borders.flat_map(border => border.marks()), cutting: cut, folds }
+}
+
+// A dart's legs may meet the outline only where they start, and another dart only tip to tip.
+fn has_crossing_dart(borders: [Border]) -> Bool {
+  var earlier = List<List<Point>>()
+  for at, border in borders {
+    for dart in border.darts {
+      if polygons.detour_touches(outline_without_mouth(borders, at, dart), dart.tip) { return true }
+
+      legs = dart.legs(border.path)
+      if earlier.any(other => darts.collide(legs, other)) { return true }
+      earlier.push(legs)
+    }
+  }
+
+  false
+}
+
+// Returns the long way round from one end of a dart's mouth to the other. Its border is at `at`.
+fn outline_without_mouth(borders: [Border], at: Size, dart: PlacedDart) -> List<Point> {
+  own = borders[at]
+  others = (copy borders[at + 1..] + borders[..at]).flat_map(border => border.oriented(border.path))
+  after = geometry.section(own.path, dart.end, geometry.length(own.path))
+  after + own.oriented(others) + geometry.section(own.path, 0.0, dart.start)
 }
 
 fn Border.oriented<T: Copy>(self, items: [T]) -> List<T> {

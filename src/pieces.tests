@@ -83,8 +83,8 @@ test "darts can't touch at their mouths, along an edge or at a corner" {
   var side_by_side = panel(), cornered = panel()
   side_by_side[0].add_dart(9.0, 10.0)
   side_by_side[0].add_dart(5.0, 10.0)
-  cornered[0].add_dart(2.0, 10.0)
-  cornered[3].add_dart(10.0, 28.0)
+  cornered[0].add_dart(2.0, 1.0)
+  cornered[3].add_dart(1.0, 2.0)
   expect shape(each(side_by_side, cornered)) fails Refusal { message: dart_crosses }
 }
 

@@ -59,7 +59,17 @@ pub fn crosses_itself(ring: [Point]) -> Bool {
   false
 }
 
-fn Segment.touches(self, other: Segment) -> Bool {
+// Whether the two lines that would close a path, by way of `via`, touch it anywhere but at its
+// ends. The path needs two or more segments.
+pub fn detour_touches(path: [Point], via: Point) -> Bool {
+  sides = open_segments(path)
+  last = sides.size - 1
+  (out, back) =
+    (Segment { start: sides[last].end, end: via }, Segment { start: via, end: sides[0].start })
+  sides[..last].any(side => side.touches(out)) or sides[1..].any(side => side.touches(back))
+}
+
+pub fn Segment.touches(self, other: Segment) -> Bool {
   if @straddles(other) and other.straddles(self) { return true }
   gap = min(@distance_to(other.start), @distance_to(other.end))
   min(gap, min(other.distance_to(@start), other.distance_to(@end))) < rounding
