@@ -227,3 +227,65 @@ test "a piece isn't exported if a dart crosses another, or touches its leg" with
     }
   })
 }
+
+// In size 8, it's 22 wide.
+fn frill_keys(depth: Str) -> Text { "n\rAnhip/4\rBn\t{depth}\rAn\t{depth}\rABCDpFrill\r" }
+
+// Turns to the checks, returns those that name an impossible step, and turns back.
+fn impossible_steps(program: HostProcess) -> List<Text> {
+  press(program, "\t\t", "Checks, in cm")
+  rows = screen(program).lines().filter(row => row.starts_with("│") and row.contains(" in size "))
+  found = rows.map(row => copy row.trim_prefix("│").trim_suffix("│").trim())
+  press(program, "\t\t", "Steps")
+  found
+}
+
+fn turned_over(size: Str, other: Str) -> Text {
+  "Frill is impossible in size {size}: it's turned over compared with size {other}."
+}
+
+test "a frill with less than no depth is named, and isn't exported until it's fixed"
+    with scenarios {
+  scenarios.run(main, autostart: false, () => {
+    program = start("frill.json")
+    press(program, frill_keys("skirt_length-59"), "✗ Frill")
+    expect impossible_steps(program) == [turned_over("8", "16"), turned_over("12", "16")]
+    press(
+      program,
+      "\x1b[C\x1b[Ce",
+      "Frill can't be exported. Frill is impossible in size 8: it's turned",
+    )
+    expect read_file("patterns/frill-16.csv") is none and read_file("patterns/frill-16.svg") is none
+
+    // The skirt becomes 60 long in size 12, and then in size 8.
+    press(program, "\x1b[Dm\t\t\t\x1560\r".repeat(2), "Size 8")
+    check(program, no_problem)
+    press(program, "e", "Exported Frill")
+    expect stitching_in("patterns/frill-8.csv").has("C 22.00 1.00")
+
+    program.type_text("u")
+    expect impossible_steps(program) == [turned_over("8", "12")]
+  })
+}
+
+test "the first size settles a tie, among those in which the frill can be drawn" with scenarios {
+  scenarios.run(main, autostart: false, () => {
+    program = start("frill.json")
+    program.type_text(frill_keys("skirt_length-60"))
+    expect impossible_steps(program) == [
+      "BC is impossible in size 16: B and C are in the same place.",
+      "DA is impossible in size 16: D and A are in the same place.",
+      turned_over("20", "8"),
+      turned_over("Ada", "8"),
+    ]
+  })
+}
+
+test "a frill that's drafted upward in every size is sound" with scenarios {
+  scenarios.run(main, autostart: false, () => {
+    program = start("frill.json")
+    press(program, frill_keys("-5") + "e", "Exported Frill")
+    check(program, no_problem)
+    expect stitching_in("patterns/frill-8.csv").has("C 22.00 -5.00")
+  })
+}
