@@ -9,6 +9,14 @@ import ./steps { Kind }
 pub type Pattern { pub readonly draft: Draft, pub readonly drawings: List<Drawing> }
   // No drawing is left over from other measurements or steps.
   claim identical(@drawings, draw_every_size(@draft))
+  // No piece is drawn one way up in one size, and turned over in another.
+  claim every drawn in @drawings {
+    every other in @drawings {
+      every name, shape in drawn.pieces {
+        if other.pieces.get(name) is some(twin) { twin.is_clockwise == shape.is_clockwise }
+      }
+    }
+  }
 
 // A step that's impossible in the size with this name.
 pub data Impossible { size: Text, fault: Fault }

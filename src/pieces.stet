@@ -21,7 +21,13 @@ pub data Border {
 pub data Mark { place: Point, label: Text = "" }
 
 // The stitching line goes down and back up the legs of each dart.
-pub data Shape { stitching: List<Mark>, cutting: List<Point>, folds: List<Segment> }
+pub data Shape {
+  stitching: List<Mark>,
+  cutting: List<Point>,
+  folds: List<Segment>,
+  // Which way its corners follow one another round its outline, curves and all.
+  is_clockwise: Bool,
+}
 
 pub fn shape(borders: [Border]) -> Shape {
   outline = borders.flat_map(border => border.oriented(border.path))
@@ -45,7 +51,7 @@ pub fn shape(borders: [Border]) -> Shape {
     }
   }
 
-  Shape { stitching: borders.flat_map(border => border.marks()), cutting: cut, folds }
+  Shape { stitching: borders.flat_map(border => border.marks()), cutting: cut, folds, is_clockwise }
 }
 
 // A dart's legs may meet the outline only where they start, and another dart only tip to tip.
