@@ -4,6 +4,9 @@
 - May two darts share the end of a mouth, side by side or at a corner? The ticket says that darts
   which touch anywhere but tip to tip "still" make a piece impossible, though these used to be
   accepted. Its rule is followed, so they're impossible.
+- Which way do the corners of a curved piece run? Here they're followed round its outline, curves
+  included. So a crescent isn't turned over just because a corner passes the line between two
+  others.
 
 ## Rules that must always hold
 1. If two edges that I've paired won't meet in some size, I'm told which size and by how much. They
@@ -16,6 +19,9 @@
 6. My work isn't lost. A saved draft opens as I left it, and an edit that's refused changes nothing.
 7. Darts that meet only at their tips never stop me from exporting a piece, and darts that cross
    always do.
+8. A piece that's turned over in some size is named with that size, and isn't exported in any size
+   until I've fixed it.
+9. What's reported always follows the sizes and steps as they are now.
 
 ## Other rules
 - A seam is a mismatch when its difference, rounded to 0.01 cm, is 0.10 cm or more.
@@ -45,8 +51,10 @@
   A dart is if it overlaps another, runs off its edge or has a negative intake. A piece is if its
   outline crosses or touches itself or a dart, two darts cross or touch anywhere but tip to tip, or
   an allowance is negative.
-- A negative distance measures the other way. So a piece whose width is negative in some size is
-  drawn mirrored there, and isn't impossible.
+- A negative distance measures the other way.
+- A size in which a piece is impossible for another reason has no say in which way up it's meant.
+  Where it's turned over, the reason names the first size in which it runs the other way, and its
+  points, edges and seams are worked out as usual.
 - An export replaces the earlier one for that draft and size. If no piece can be exported, it writes
   nothing, and the earlier files stay.
 - Saving asks first if something else has changed the file. Quitting asks about unsaved changes.

@@ -43,6 +43,14 @@ To draft a darted panel, open a blank draft and type these, where ⏎ is Enter a
     An9⇥12⏎  ABEd3⏎    a tip, and a dart that takes up 3 cm
     e                  export it
 
+Darts on different edges may share a tip, as a bodice's do at the bust point.
+
+A piece is impossible in a size where it's turned over, as when its depth comes out negative. If its
+corners run clockwise in some sizes and anticlockwise in others, it's turned over in whichever are
+fewer, or on a tie, in those that differ from the first size in which it can be drawn. The program
+can't know which way up you meant it, so a piece that runs the same way in every size is never
+called turned over.
+
 ## Exporting
 `e` writes the finished pieces, in the size that's shown, to two files such as patterns/skirt-12.csv
 and .svg. The table has the points of each piece's cutting line, stitching line and folds, measured
@@ -57,6 +65,9 @@ full size, with a 5 cm square to check the printer by.
 - The drawings that are kept with a draft are always those of its present steps and measurements.
 - A piece that's marked as undrawable in any size is never among those exported. Finding the
   impossible steps, and marking the pieces that need them, is only tested.
+- A piece that comes out clockwise in one size and anticlockwise in another is always marked as
+  undrawable, so it isn't exported. Working out which way an outline runs, and which sizes are
+  marked and named, is only tested.
 
 ## What's only tested or checked
 - The geometry is tested, on generated shapes too: where points land, the lengths of curves, equal

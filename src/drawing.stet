@@ -27,6 +27,10 @@ pub type Drawing {
 }
 
 pub fn draw(source: Draft, body: Body) -> Drawing {
+  claim every name, _ in result.pieces {
+    any step in source.steps { step.name == name and step.kind() == :piece }
+  }
+
   var drawing = Drawing {}
   for name, amount in body.measured { drawing.numbers[name] = F64(amount.units) / 100.0 }
 
@@ -47,6 +51,12 @@ fn waits_for_darts(step: Step) -> Bool { step.kind() is :piece | :seam }
 // The steps that are impossible themselves, and not just waiting for another.
 pub fn Drawing.impossible_steps(self) -> List<Fault> {
   @faults.filter_map((name, fault) => if fault.step == name { copy fault } else { none })
+}
+
+// Makes a piece impossible after all. No step is drawn from a piece, so nothing else changes.
+pub fn Drawing.reject(edit self, piece: Str, reason: Str) {
+  @pieces.swap_remove(piece)
+  @faults[piece] = Fault { step: piece, reason }
 }
 
 pub fn Drawing.darts_on(self, edge: Str) -> List<PlacedDart> {

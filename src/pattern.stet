@@ -4,6 +4,7 @@ import ./drawing { Drawing, Fault }
 import ./pieces { Shape }
 import ./seams { Fit }
 import ./steps { Kind }
+import ./turning { runs_one_way }
 
 // There's a drawing for each size, in the chart's order.
 pub type Pattern { pub readonly draft: Draft, pub readonly drawings: List<Drawing> }
@@ -30,7 +31,34 @@ pub fn Pattern.new(take source: Draft) -> Pattern {
 }
 
 fn draw_every_size(source: Draft) -> List<Drawing> {
-  source.chart.sizes.map(body => drawing.draw(source, body))
+  claim result.size == source.chart.sizes.size
+  claim every piece: Text { runs_one_way(piece, result) }
+
+  // A piece that the steps draw both ways gets a fault, so it's never exported.
+  spec alone = source.chart.sizes.map(body => drawing.draw(source, body))
+  claim every piece: Text {
+    runs_one_way(piece, alone) or any drawn in result { drawn.faults.has(piece) }
+  }
+
+  var drawings = source.chart.sizes.map(body => drawing.draw(source, body))
+  for at, step in source.steps {
+    invariant every piece: Text {
+      runs_one_way(piece, drawings)
+        or any later in source.steps[at..] { later.name == piece and later.kind() == :piece }
+    }
+
+    invariant every piece: Text {
+      runs_one_way(piece, alone)
+        or not runs_one_way(piece, drawings)
+        or any drawn in drawings { drawn.faults.has(piece) }
+    }
+
+    if step.kind() == :piece {
+      turning.reject_where_turned(edit drawings, step.name, source.chart.sizes)
+    }
+  }
+
+  drawings
 }
 
 pub fn Pattern.size_name(self, size: Size) -> Text { @draft.chart.sizes[size].name }
