@@ -49,7 +49,7 @@ pub fn reject_where_turned(edit drawings: List<Drawing>, piece: Str, sizes: [Bod
     any drawn in drawings { drawn.faults.has(piece) }
   }
 
-  // Nothing else about any piece changes.
+  // No other piece changes direction, or gains or loses a fault.
   claim every size in 0..drawings.size {
     (before, after) = ((old drawings)[size], drawings[size])
     every other: Text {
