@@ -1,4 +1,8 @@
+import random
+import ./chart { Chart }
+import ./draft { Draft }
 import ./helpers { at, skirt_with }
+import ./outlines { MeantDart, MeantSide, Outline, random_outline }
 import ./polygons
 import ./sample
 
@@ -58,4 +62,159 @@ test "the drawing is at full size, and names are escaped" {
   svg = Sheet { size: "<b>", plots: [band], held_back: [] }.to_svg()
   expect svg.contains(`width="43.00cm" height="20.00cm"`) and svg.contains("0 0 43.00 20.00")
   expect svg.contains("0.00,0.00 39.00,0.00 39.00,9.00") and not svg.contains("<b>")
+}
+
+// The README promises this much of the exported lines.
+const slack = 0.03
+
+// A random piece as it's meant to be in one size, laid over the table that's exported for it.
+data Exported { meant: Outline, cut: List<Point>, stitch: List<Row>, folds: List<Point> }
+
+fn Row.place(self) -> Point { point(@across_cm, @down_cm) }
+
+// These are the only reasons that a random piece can give for being held back.
+const excuses: List<Text> = ["runs off", "overlaps", "points outside", "crosses", "past its fold"]
+
+fn random_export(edit rng: random.Rng) -> Exported {
+  standard = Chart.standard()
+  for _ in 0..200 {
+    outline = random_outline(edit rng, "A")
+    (sizes, size) = (rng.sample(standard.sizes, 2), rng.below(2))
+    exported =
+      sheet(Pattern(Draft.of(Chart { ..standard, sizes }, outline.to_steps(edit rng))), size)
+    if exported.held_back.first() is some(held) {
+      expect excuses.any(excuse => held.cause.fault.reason.contains(excuse))
+      continue
+    }
+
+    text = exported.to_csv()
+    stitch = csv.decode<Row>(text, ',').filter(row => row.line == "stitch")
+    scale = F64(sizes[size].measured["waist"].units) / 6400.0
+    return Exported {
+      meant: outline.moved(1.0, scale, stitch[0].place() - outline.sides[0].start * scale),
+      cut: plotted(text, outline.name, "cut"),
+      stitch,
+      folds: plotted(text, outline.name, "fold"),
+    }
+  }
+
+  panic("none of 200 random pieces was exported")
+}
+
+fn Exported.labelled(self, label: Str) -> List<Point> {
+  @stitch.filter(row => row.label == label).map(row => row.place())
+}
+
+// The fractions of its side that a dart's mouth lies between.
+fn Exported.mouth(self, side: MeantSide, dart: MeantDart) -> (F64, F64) {
+  [first, second] = @labelled(dart.name) else panic("a mouth has two ends")
+  (side.fraction_of(first), side.fraction_of(second))
+}
+
+// Places along a side where it's stitched, as fractions of it.
+fn Exported.stitched(self, side: MeantSide) -> List<F64> {
+  mouths = side.darts.map(dart => @mouth(side, dart))
+  List
+    .filled_by(20, i => (F64(i) + 0.5) / 20.0)
+    .filter(fraction => not mouths.any(((from, to)) => from - 0.005 < fraction < to + 0.005))
+}
+
+fn gap_to(line: [Point], place: Point) -> F64 {
+  polygons.open_segments(line).map(side => side.distance_to(place)).min_by(gap => gap)
+    else panic("it has a length")
+}
+
+fn is_near(a: Point, b: Point) -> Bool { (a - b).length() < slack }
+
+test "any piece's stitching is exported as it was drafted" (seed: u64) {
+  var rng = random.new(seed)
+  exported = random_export(edit rng)
+  (sides, line) = (exported.meant.sides, exported.stitch.map(row => row.place()))
+  var labels = List<Text>()
+  for side in sides {
+    labels.push(side.corner)
+    expect exported.labelled(side.corner).all(place => is_near(place, side.start))
+    expect exported.stitched(side).all(fraction => gap_to(line, side.place(fraction)) < slack)
+
+    for dart in side.darts.sorted_by(each => side.fraction_of(exported.labelled(each.name)[0])) {
+      labels += [dart.name, "{dart.name} tip", dart.name]
+      legs = exported.labelled(dart.name).map(end => (end - dart.tip).length())
+      (from, to) = exported.mouth(side, dart)
+      expect is_near(exported.labelled("{dart.name} tip")[0], dart.tip)
+      expect legs[0].is_near(legs[1], slack)
+      expect side.length_between(from, to).is_near(dart.intake, slack)
+    }
+  }
+
+  expect exported.stitch.map(row => row.label).filter(label => label != "") == labels + ["A0"]
+  for row in exported.stitch.filter(row => not row.label.ends_with("tip")) {
+    expect sides.any(side => is_near(row.place(), side.place(side.fraction_of(row.place()))))
+  }
+}
+
+// How far a place lies past the piece's folds.
+fn Exported.past_fold(self, place: Point) -> F64 {
+  folds = @meant.sides.filter(side => side.allowance is none)
+  beyond = folds.map(fold => (place - fold.start).dot(fold.left()) * @meant.outward())
+  beyond.max_by(each => each) else -1.0
+}
+
+fn Exported.expect_cloth_at(self, place: Point) {
+  expect polygons.encloses(@cut, place) or gap_to(@cut, place) < slack or @past_fold(place) > 0.0
+}
+
+// Pressed toward one end of its mouth, the dart lies under the edge there, and has to reach as far.
+fn Exported.expect_pressed_dart_is_caught(self, side: MeantSide, dart: MeantDart, width: F64) {
+  (along, out) = (side.chord().normalize_or_zero(), side.left() * @meant.outward())
+  depth = (side.start - dart.tip).dot(out)
+
+  // A cap is never higher than its mouth is wide, which is too low for a very blunt dart.
+  if depth < dart.intake { return }
+  for way in [1.0, -1.0] {
+    end = dart.tip + out * depth + along * (way * dart.intake / 2.0)
+    leg = (end - dart.tip).normalize_or_zero()
+    for (beyond, above) in [(0.2, 0.0), (0.2, 1.0), (0.5, 0.0), (0.5, 0.5), (0.5, 1.0)] {
+      over = along * (way * beyond * dart.intake) + out * (above * width)
+      under = end + leg * (2.0 * over.dot(leg)) - over
+      if (under - dart.tip).dot(along) * way >= 0.0 { @expect_cloth_at(under) }
+    }
+  }
+}
+
+test "any piece is exported with its allowances whole, and no cloth past a fold" (seed: u64) {
+  var rng = random.new(seed)
+  exported = random_export(edit rng)
+  var fold_ends = List<Point>(), farthest = slack
+  for side in exported.meant.sides {
+    width = side.allowance else 0.0
+    for fraction in exported.stitched(side) {
+      out = side.normal(fraction) * (exported.meant.outward() * width)
+      for share in [0.0, 0.5, 1.0] { exported.expect_cloth_at(side.place(fraction) + out * share) }
+    }
+
+    if side.bow == 0.0 {
+      for dart in side.darts { exported.expect_pressed_dart_is_caught(side, dart, width) }
+    }
+
+    if side.allowance is none {
+      fold_ends += if exported.meant.outward() > 0.0 {
+        [side.start, side.end]
+      } else {
+        [side.end, side.start]
+      }
+    }
+
+    highest_cap = side.darts.map(dart => 1.2 * dart.intake).max_by(each => each) else 0.0
+    farthest = max(farthest, 2.3 * width + highest_cap + slack)
+  }
+
+  expect exported.folds.size == fold_ends.size
+  expect every i, end in fold_ends { is_near(exported.folds[i], end) }
+
+  stitching = exported.stitch.map(row => row.place())
+  expect exported.cut.all(
+    place => exported.past_fold(place) < slack and gap_to(stitching, place) < farthest
+  )
+  expect exported.cut.first() == exported.cut.last()
+    and is_near(geometry.bounds(exported.cut)?.low else panic("it has points"), point(0.0, 0.0))
 }
