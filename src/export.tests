@@ -5,6 +5,7 @@ import ./helpers { at, skirt_with }
 import ./outlines { MeantDart, MeantSide, Outline, random_outline }
 import ./polygons
 import ./sample
+import ./steps
 
 data Row { piece: Text, line: Text, point: Int, across_cm: F64, down_cm: F64, label: Text }
 Row is csv.Csv
@@ -217,4 +218,49 @@ test "any piece is exported with its allowances whole, and no cloth past a fold"
   )
   expect exported.cut.first() == exported.cut.last()
     and is_near(geometry.bounds(exported.cut)?.low else panic("it has points"), point(0.0, 0.0))
+}
+
+// Returns what's between each `opening` and the next `closing`.
+fn texts_between(text: Str, opening: Str, closing: Str) -> List<Text> {
+  text.split_text(opening).map(part => copy part.cut_text(closing).0)[1..].map(part => copy part)
+}
+
+fn point_in(pair: Str, separator: Str) -> Point {
+  [x, y] =
+    pair.split_text(separator).filter_map(number => number.to_float()) else panic("it's a pair")
+  point(x, y)
+}
+
+test "the drawing has the table's points, with each piece on the page and clear of the last" (
+  seed: u64,
+) {
+  var rng = random.new(seed), list = List<steps.Step>()
+  for letter in "A B C D E F".words() {
+    list += random_outline(edit rng, letter).to_steps(edit rng)
+  }
+
+  exported = sheet(
+    Pattern(Draft.of(Chart { ..Chart.standard(), sizes: Chart.standard().sizes[..1] }, list)),
+    0,
+  )
+  (text, svg) = (exported.to_csv(), exported.to_svg())
+  page = texts_between(svg, `viewBox="0 0 `, `"`)[0]
+  (width, height) = page.cut(' ')
+  expect svg.contains(`width="` + "{width}cm\" height=\"{height else ""}cm\"")
+
+  corners = texts_between(svg, "translate(", ")").map(pair => point_in(pair, " "))
+  lines =
+    texts_between(svg, `points="`, `"`).map(pairs => pairs.words().map(pair => point_in(pair, ",")))
+  expect corners.size == exported.plots.size and lines.size == 2 * corners.size
+
+  var bottom = 7.0  // The test square ends here.
+  for i, plot in exported.plots {
+    expect lines[2 * i] == plotted(text, plot.name, "cut")
+    expect lines[2 * i + 1] == plotted(text, plot.name, "stitch")
+    cloth =
+      geometry.bounds(lines[2 * i].map(place => place + corners[i])) else panic("it has points")
+    expect cloth.low.x > 0.0 and cloth.low.y > bottom
+    expect cloth.high.x < point_in(page, " ").x and cloth.high.y < point_in(page, " ").y
+    bottom = cloth.high.y
+  }
 }
