@@ -8,6 +8,23 @@ import ./steps { Edge, Kind, Piece, Step }
 
 // Each step uses only measurements and earlier steps.
 pub type Draft { pub readonly chart: Chart, pub readonly steps: List<Step> }
+  claim names_differ(@steps)
+  claim is_in_order(@steps)
+
+spec fn names_differ(list: [Step]) -> Bool {
+  every i, step in list {
+    every j, other in list { i == j or step.name != other.name }
+  }
+}
+
+// A step that another uses comes before it, and is never a dart, a piece or a seam.
+spec fn is_in_order(list: [Step]) -> Bool {
+  every i, step in list {
+    every j, used in list {
+      if step.mentions(used.name) { j < i and used.kind() is :number | :point | :edge }
+    }
+  }
+}
 
 data DraftFile { chart: Chart, steps: List<Step> }
 
@@ -17,7 +34,15 @@ pub fn Draft.of(take chart: Chart, take steps: List<Step>) -> Draft {
   chart.check()
   var kinds = Map.of(chart.measurements, name => (copy name, Kind.number))
   var edges = Map<Text, Edge>()
-  for step in steps {
+  for at, step in steps {
+    invariant names_differ(steps[..at]) and is_in_order(steps[..at])
+    invariant every done in steps[..at] { kinds.get(done.name) == done.kind() }
+    invariant every done in steps[..at] {
+      every name: Text {
+        if done.mentions(name) { kinds.has(name) }
+      }
+    }
+
     check_name(step)
     if kinds.has(step.name) { fail refusal("The name {step.name} is taken.") }
     check_needs(step, kinds)
@@ -42,6 +67,10 @@ fn check_name(step: Step) {
 }
 
 fn check_needs(step: Step, kinds: Map<Text, Kind>) {
+  claim every name: Text {
+    if succeeds and step.mentions(name) { kinds.get(name) is some(:number | :point | :edge) }
+  }
+
   for need in step.needs() {
     kind = kinds.get(need.name)
       else fail refusal("{step.name} needs {need.name}, but nothing before it has that name.")

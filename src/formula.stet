@@ -135,13 +135,31 @@ fn parse_point(edit input: Scanner) -> Text {
   name
 }
 
+pub spec fn Formula.mentions_number(self, name: Str) -> Bool {
+  any operation in @operations { operation is :named(number) and number == name }
+}
+
+pub spec fn Formula.mentions_point(self, name: Str) -> Bool {
+  any operation in @operations {
+    operation is :span(_, from, to) and (from == name or to == name)
+  }
+}
+
+pub spec fn Formula.mentions(self, name: Str) -> Bool {
+  @mentions_number(name) or @mentions_point(name)
+}
+
 // The names that it uses as numbers.
 pub fn Formula.numbers(self) -> List<Text> {
+  claim every name: Text { result.has(name) == @mentions_number(name) }
+
   @operations.filter_map(operation => if operation is :named(name) { copy name } else { none })
 }
 
 // The points that it measures between.
 pub fn Formula.points(self) -> List<Text> {
+  claim every name: Text { result.has(name) == @mentions_point(name) }
+
   var points = List<Text>()
   for operation in @operations {
     if operation is :span(_, from, to) { points.extend([from, to]) }

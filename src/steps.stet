@@ -83,14 +83,67 @@ pub fn Step.kind(self) -> Kind {
   }
 }
 
+// Whether the name is written anywhere in the step. Claims go by this, so that they don't rely on
+// `needs` to have found every name.
+pub spec fn Step.mentions(self, name: Str) -> Bool {
+  match @action {
+    :value(value) => value.formula.mentions(name)
+    :offset(offset) => (offset.from is some(from) and from == name)
+      or offset.across.mentions(name)
+      or offset.down.mentions(name)
+    :toward(toward) => toward.from == name
+      or toward.to == name
+      or toward.along.mentions(name)
+      or toward.left.mentions(name)
+    :swing(swing) =>
+      swing.centre == name or swing.radius.mentions(name) or swing.onto.mentions(name)
+    :crossing(lines) => lines.first.mentions(name) or lines.second.mentions(name)
+    :edge(edge) => edge.from == name or edge.to == name or edge.course.mentions(name)
+    :dart(dart) => dart.edge == name or dart.tip == name or dart.intake.mentions(name)
+    :piece(piece) => any side in piece.sides { side.mentions(name) }
+    :seam(seam) => seam.first.has(name) or seam.second.has(name) or seam.ease.mentions(name)
+  }
+}
+
+spec fn Line.mentions(self, name: Str) -> Bool { @from == name or @to == name }
+
+spec fn Course.mentions(self, name: Str) -> Bool {
+  (self is :bowed(bow) and bow.mentions(name)) or (self is :guided(guides) and guides.has(name))
+}
+
+spec fn Side.mentions(self, name: Str) -> Bool {
+  @corner == name or @edge == name or (@allowance is :width(width) and width.mentions(name))
+}
+
+pub spec fn lists(needs: [Need], name: Str) -> Bool {
+  any need in needs { need.name == name }
+}
+
 pub fn Step.needs(self) -> List<Need> {
+  claim every name: Text { lists(result, name) == @mentions(name) }
+
+  claim every need in result { need.kind is :number | :point | :edge }
+
   var needs = @points().map(name => Need { name, kind: :point })
   needs += @edges().map(name => Need { name, kind: :edge })
-  for each in @formulas() { needs += formula_needs(each) }
+  formulas = @formulas()
+  for at, each in formulas {
+    invariant every name: Text {
+      lists(needs, name)
+        == (@points().has(name)
+          or @edges().has(name)
+          or any done in formulas[..at] { done.mentions(name) })
+    }
+
+    needs += formula_needs(each)
+  }
+
   needs
 }
 
 pub fn formula_needs(of: Formula) -> List<Need> {
+  claim every name: Text { lists(result, name) == of.mentions(name) }
+
   numbers = of.numbers().map(name => Need { name, kind: :number })
   numbers + of.points().map(name => Need { name, kind: :point })
 }
@@ -122,6 +175,12 @@ pub fn Step.edges(self) -> List<Text> {
 }
 
 fn Step.formulas(self) -> List<Formula> {
+  // With its points and its edges, these have every name that it mentions.
+  claim every name: Text {
+    @mentions(name)
+      == (@points().has(name) or @edges().has(name) or any each in result { each.mentions(name) })
+  }
+
   match @action {
     :value(value) => [value.formula]
     :offset(offset) => [offset.across, offset.down]
