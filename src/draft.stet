@@ -122,6 +122,10 @@ pub fn Draft.edge_between(self, a: Str, b: Str) -> Text? {
 }
 
 pub fn Draft.darts_on(self, edge: Str) -> List<Text> {
+  claim every step in @steps {
+    result.has(step.name) == (step.action is :dart(dart) and dart.edge == edge)
+  }
+
   @steps.filter_map(step => if step.action is :dart(dart) and dart.edge == edge {
     copy step.name
   } else {

@@ -26,7 +26,39 @@ pub type Drawing {
   pub readonly faults: Map<Text, Fault> = Map(),
 }
 
+// Each piece and each seam is either drawn or has a fault, and never both.
+pub spec fn Drawing.settles(self, step: Step) -> Bool {
+  match step.kind() {
+    :piece => @pieces.has(step.name) != @faults.has(step.name)
+    :seam => @seams.has(step.name) != @faults.has(step.name)
+    :number | :point | :edge | :dart => true
+  }
+}
+
+// A piece or a seam needs every dart on its edges, as well as all that it names.
+pub spec fn depends_on(step: Step, other: Step) -> Bool {
+  step.mentions(other.name) or (other.action is :dart(dart) and step.is_made_of(dart.edge))
+}
+
+// A fault reaches each step that depends on its step.
+pub spec fn Drawing.holds_up(self, step: Step, source: Draft) -> Bool {
+  every other in source.steps {
+    if depends_on(step, other) and @faults.has(other.name) { @faults.has(step.name) }
+  }
+}
+
+// Each fault names a step that's impossible itself, for that reason.
+pub spec fn Drawing.names_every_cause(self) -> Bool {
+  every _, fault in @faults { @faults.get(fault.step) == fault }
+}
+
+// No piece, seam or fault has gone missing.
+pub spec fn Drawing.accounts_for(self, source: Draft) -> Bool {
+  @names_every_cause() and every step in source.steps { @settles(step) and @holds_up(step, source) }
+}
+
 pub fn draw(source: Draft, body: Body) -> Drawing {
+  claim result.accounts_for(source)
   claim every name, _ in result.pieces {
     any step in source.steps { step.name == name and step.kind() == :piece }
   }
@@ -35,11 +67,30 @@ pub fn draw(source: Draft, body: Body) -> Drawing {
   for name, amount in body.measured { drawing.numbers[name] = F64(amount.units) / 100.0 }
 
   // A dart may be added to an edge that's already in a piece, so pieces and seams come last.
-  for step in source.steps {
+  for at, step in source.steps {
+    invariant drawing.names_every_cause()
+    invariant every name: Text { not drawing.pieces.has(name) }
+    invariant every i, each in source.steps {
+      if i < at and not waits_for_darts(each) {
+        drawing.holds_up(each, source)
+      } else {
+        drawing.is_untried(each.name)
+      }
+    }
+
     if not waits_for_darts(step) { drawing.attempt(step, source) }
   }
 
-  for step in source.steps {
+  for at, step in source.steps {
+    invariant drawing.names_every_cause()
+    invariant every i, each in source.steps {
+      if i < at or not waits_for_darts(each) {
+        drawing.holds_up(each, source) and drawing.settles(each)
+      } else {
+        drawing.is_untried(each.name)
+      }
+    }
+
     if waits_for_darts(step) { drawing.attempt(step, source) }
   }
 
@@ -76,12 +127,29 @@ pub fn Drawing.evaluate(self, of: Formula) -> F64 {
   of.evaluate(@numbers, @points)
 }
 
+// Whether the two agree on what has become of this name.
+spec fn Drawing.agrees_on(self, other: Drawing, name: Str) -> Bool {
+  @faults.get(name) == other.faults.get(name)
+    and @pieces.has(name) == other.pieces.has(name)
+    and @seams.has(name) == other.seams.has(name)
+}
+
+spec fn Drawing.is_untried(self, name: Str) -> Bool {
+  not @faults.has(name) and not @pieces.has(name) and not @seams.has(name)
+}
+
 fn Drawing.attempt(edit self, step: Step, source: Draft) {
+  proved require @is_untried(step.name) and @names_every_cause()
+  claim @settles(step) and @holds_up(step, source) and @names_every_cause()
+  claim every name: Text { name == step.name or @agrees_on(old self, name) }
+  claim if @pieces.has(step.name) { step.kind() == :piece }
+
   var needed = step.needs().map(need => need.name)
   if waits_for_darts(step) {
     needed += step.edges().flat_map(edge => source.darts_on(edge))
   }
 
+  prove every other in source.steps { needed.has(other.name) == depends_on(step, other) }
   for name in needed {
     if @faults.get(name) is some(cause) {
       @faults[step.name] = copy cause
@@ -95,6 +163,13 @@ fn Drawing.attempt(edit self, step: Step, source: Draft) {
 }
 
 fn Drawing.carry_out(edit self, step: Step, source: Draft) {
+  claim identical(@faults, old @faults)
+  claim every key: Text {
+    is_made = succeeds and key == step.name
+    @pieces.has(key) == ((old @pieces).has(key) or (is_made and step.kind() == :piece))
+      and @seams.has(key) == ((old @seams).has(key) or (is_made and step.kind() == :seam))
+  }
+
   name = step.name
   match step.action {
     :value(value) => @numbers[name] = @evaluate(value.formula)

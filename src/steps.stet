@@ -119,6 +119,12 @@ pub spec fn lists(needs: [Need], name: Str) -> Bool {
   any need in needs { need.name == name }
 }
 
+// Whether it's a piece or a seam that has this edge.
+pub spec fn Step.is_made_of(self, edge: Str) -> Bool {
+  (@action is :piece(piece) and any side in piece.sides { side.edge == edge })
+    or (@action is :seam(seam) and (seam.first.has(edge) or seam.second.has(edge)))
+}
+
 pub fn Step.needs(self) -> List<Need> {
   claim every name: Text { lists(result, name) == @mentions(name) }
 
@@ -166,6 +172,10 @@ pub fn Step.points(self) -> List<Text> {
 
 // The edges that it's placed on or made of.
 pub fn Step.edges(self) -> List<Text> {
+  claim every edge: Text {
+    result.has(edge) == (@is_made_of(edge) or (@action is :dart(dart) and dart.edge == edge))
+  }
+
   match @action {
     :value(_) | :offset(_) | :toward(_) | :swing(_) | :crossing(_) | :edge(_) => []
     :dart(dart) => [dart.edge]
