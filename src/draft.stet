@@ -107,6 +107,10 @@ pub fn Draft.to_json(self) -> Text {
 
 pub fn Draft.position_of(self, name: Str) -> Size? { @steps.find_where(step => step.name == name) }
 
+pub spec fn Draft.has_step(self, name: Str, kind: Kind) -> Bool {
+  any step in @steps { step.name == name and step.kind() == kind }
+}
+
 pub fn Draft.has_point(self, name: Str) -> Bool {
   @steps.any(step => step.name == name and step.kind() == :point)
 }

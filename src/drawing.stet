@@ -101,11 +101,35 @@ fn waits_for_darts(step: Step) -> Bool { step.kind() is :piece | :seam }
 
 // The steps that are impossible themselves, and not just waiting for another.
 pub fn Drawing.impossible_steps(self) -> List<Fault> {
+  claim every name, fault in @faults {
+    if fault.step == name { result.has(fault) }
+  }
+
+  claim every listed in result { @faults.get(listed.step) == listed }
+
   @faults.filter_map((name, fault) => if fault.step == name { copy fault } else { none })
 }
 
 // Makes a piece impossible after all. No step is drawn from a piece, so nothing else changes.
 pub fn Drawing.reject(edit self, piece: Str, reason: Str) {
+  claim every name: Text {
+    if name == piece {
+      not @pieces.has(name) and @faults.get(name) is some(fault) and fault.step == name
+    } else {
+      identical(@pieces.get(name), (old @pieces).get(name))
+        and @faults.get(name) == (old @faults).get(name)
+    }
+  }
+
+  claim identical(self, Drawing { ..old self, pieces: @pieces, faults: @faults })
+  claim every source: Draft {
+    if (old self).accounts_for(source)
+        and (old @pieces).has(piece)
+        and source.has_step(piece, :piece) {
+      @accounts_for(source)
+    }
+  }
+
   @pieces.swap_remove(piece)
   @faults[piece] = Fault { step: piece, reason }
 }

@@ -10,6 +10,10 @@ import ./turning { runs_one_way }
 pub type Pattern { pub readonly draft: Draft, pub readonly drawings: List<Drawing> }
   // No drawing is left over from other measurements or steps.
   claim identical(@drawings, draw_every_size(@draft))
+  claim @drawings.size == @draft.chart.sizes.size
+  // In every size, each piece and seam is drawn or has a fault, and faults reach all that they
+  // should.
+  claim every drawn in @drawings { drawn.accounts_for(@draft) }
   // No piece is drawn one way up in one size, and turned over in another.
   claim every drawn in @drawings {
     every other in @drawings {
@@ -32,6 +36,7 @@ pub fn Pattern.new(take source: Draft) -> Pattern {
 
 fn draw_every_size(source: Draft) -> List<Drawing> {
   claim result.size == source.chart.sizes.size
+  claim every drawn in result { drawn.accounts_for(source) }
   claim every piece: Text { runs_one_way(piece, result) }
 
   // A piece that the steps draw both ways gets a fault, so it's never exported.
@@ -42,6 +47,7 @@ fn draw_every_size(source: Draft) -> List<Drawing> {
 
   var drawings = source.chart.sizes.map(body => drawing.draw(source, body))
   for at, step in source.steps {
+    invariant every drawn in drawings { drawn.accounts_for(source) }
     invariant every piece: Text {
       runs_one_way(piece, drawings)
         or any later in source.steps[at..] { later.name == piece and later.kind() == :piece }
@@ -54,7 +60,7 @@ fn draw_every_size(source: Draft) -> List<Drawing> {
     }
 
     if step.kind() == :piece {
-      turning.reject_where_turned(edit drawings, step.name, source.chart.sizes)
+      turning.reject_where_turned(edit drawings, step.name, source)
     }
   }
 
@@ -67,10 +73,45 @@ pub fn Pattern.names_of(self, kind: Kind) -> List<Text> {
   @draft.steps.filter(step => step.kind() == kind).map(step => step.name)
 }
 
+// Whether the list blames this fault's step, in the size at this position.
+spec fn Pattern.is_listed(self, list: [Impossible], size: Int, fault: Fault) -> Bool {
+  any listed in list {
+    listed.size == @draft.chart.sizes[size].name and listed.fault == fault
+  }
+}
+
+// Whether that step is impossible itself, in that size and for that reason.
+pub spec fn Pattern.bears_out(self, impossible: Impossible) -> Bool {
+  any size, drawn in @drawings {
+    impossible.size == @draft.chart.sizes[size].name
+      and drawn.faults.get(impossible.fault.step) == impossible.fault
+  }
+}
+
 pub fn Pattern.impossible_steps(self) -> List<Impossible> {
+  // Whatever isn't drawn in some size, the step that's to blame is listed with that size.
+  claim every size, drawn in @drawings {
+    every _, fault in drawn.faults { @is_listed(result, size, fault) }
+  }
+
+  claim every listed in result { @bears_out(listed) }
+
   var found = List<Impossible>()
   for size, drawn in @drawings {
-    for fault in drawn.impossible_steps() {
+    invariant every listed in found { @bears_out(listed) }
+    invariant every done in 0..size {
+      every _, fault in @drawings[done].faults { @is_listed(found, done, fault) }
+    }
+
+    faults = drawn.impossible_steps()
+    for at, fault in faults {
+      invariant every listed in found { @bears_out(listed) }
+      invariant every done in 0..size {
+        every _, each in @drawings[done].faults { @is_listed(found, done, each) }
+      }
+
+      invariant every done in faults[..at] { @is_listed(found, size, done) }
+
       found.push(Impossible { size: @size_name(size), fault })
     }
   }
@@ -90,7 +131,12 @@ pub fn Pattern.mismatches(self) -> List<Mismatch> {
     }
   }
 
-  claim every listed in result { not listed.fit.agrees }
+  claim every listed in result {
+    not listed.fit.agrees and any size in 0..@drawings.size {
+      listed.size == @draft.chart.sizes[size].name
+        and @drawings[size].seams.get(listed.seam) == listed.fit
+    }
+  }
 
   var found = List<Mismatch>()
   for size, drawn in @drawings {
@@ -104,6 +150,20 @@ pub fn Pattern.mismatches(self) -> List<Mismatch> {
 
 // A sentence for each impossible step and each mismatch, in every size.
 pub fn Pattern.problems(self) -> List<Text> {
+  // If there's nothing to report, every piece is drawn and every seam agrees, in every size.
+  claim if result.is_empty() {
+    every drawn in @drawings {
+      every step in @draft.steps {
+        not drawn.faults.has(step.name)
+          and (step.kind() != :piece or drawn.pieces.has(step.name))
+          and (step.kind() != :seam or (drawn.seams.get(step.name) is some(fit) and fit.agrees))
+      }
+    }
+  }
+
+  claim every each in @impossible_steps() { result.has(each.describe()) }
+  claim every each in @mismatches() { result.has(each.describe()) }
+
   @impossible_steps().map(each => each.describe()) + @mismatches().map(each => each.describe())
 }
 

@@ -1,5 +1,5 @@
 // Finds where a piece is turned over. No one size can show that, so the sizes are compared.
-import ./chart { Body }
+import ./draft { Draft }
 import ./drawing { Drawing }
 
 // The way that a piece is taken to be meant to run, and the first size in which it does.
@@ -39,7 +39,7 @@ pub spec fn runs_one_way(piece: Str, drawings: [Drawing]) -> Bool {
 }
 
 // Makes the piece impossible wherever it's turned over. There's a drawing for each of the sizes.
-pub fn reject_where_turned(edit drawings: List<Drawing>, piece: Str, sizes: [Body]) {
+pub fn reject_where_turned(edit drawings: List<Drawing>, piece: Str, source: Draft) {
   claim drawings.size == old drawings.size and runs_one_way(piece, drawings)
 
   // A piece that runs one way is left alone, and any other gets a fault, which stops its export.
@@ -59,14 +59,26 @@ pub fn reject_where_turned(edit drawings: List<Drawing>, piece: Str, sizes: [Bod
     }
   }
 
+  claim every size in 0..drawings.size {
+    if (old drawings)[size].accounts_for(source) and source.has_step(piece, :piece) {
+      drawings[size].accounts_for(source)
+    }
+  }
+
   meant = upright(drawings.map(drawn => way_of(piece, drawn))) else return
-  reason = "it's turned over compared with size {sizes[meant.size].name}"
+  reason = "it's turned over compared with size {source.chart.sizes[meant.size].name}"
   for size in 0..drawings.size {
     invariant every done in 0..size {
       if way_of(piece, (old drawings)[done]) == not meant.is_clockwise {
         way_of(piece, drawings[done]) is none and drawings[done].faults.has(piece)
       } else {
         identical(drawings[done], (old drawings)[done])
+      }
+    }
+
+    invariant every done in 0..size {
+      if (old drawings)[done].accounts_for(source) and source.has_step(piece, :piece) {
+        drawings[done].accounts_for(source)
       }
     }
 
