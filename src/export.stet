@@ -30,8 +30,21 @@ pub fn sheet(source: Pattern, size: Size) -> Sheet {
     every drawn in source.drawings { not drawn.faults.has(plot.name) }
   }
 
+  // Every other piece is plotted, and the rest are held back. Each comes once, in the draft's
+  // order.
+  spec pieces = source.draft.steps.filter(step => step.kind() == :piece).map(step => step.name)
+  claim result.plots.map(plot => plot.name) == pieces.filter(piece => source.is_sound(piece))
+  claim result.held_back.map(held => held.piece)
+    == pieces.filter(piece => not source.is_sound(piece))
+  claim every held in result.held_back { source.bears_out(held.cause) }
+  claim result.size == source.draft.chart.sizes[size].name
+
   var plots = List<Plot>(), held_back = List<HeldBack>()
-  for piece in source.names_of(:piece) {
+  for at, piece in source.names_of(:piece) {
+    invariant plots.map(plot => plot.name) == pieces[..at].filter(each => source.is_sound(each))
+    invariant held_back.map(held => held.piece)
+      == pieces[..at].filter(each => not source.is_sound(each))
+
     shape = source.finished(piece, size) catch cause {
       held_back.push(HeldBack { piece, cause })
       continue

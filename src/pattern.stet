@@ -167,9 +167,14 @@ pub fn Pattern.problems(self) -> List<Text> {
   @impossible_steps().map(each => each.describe()) + @mismatches().map(each => each.describe())
 }
 
+pub spec fn Pattern.is_sound(self, step: Str) -> Bool {
+  every drawn in @drawings { not drawn.faults.has(step) }
+}
+
 // Returns what keeps a step from being drawn, in the first size where something does.
 pub fn Pattern.obstacle(self, step: Str) -> Impossible? {
   claim (result is none) == every drawn in @drawings { not drawn.faults.has(step) }
+  claim if result is some(cause) { @bears_out(cause) }
 
   for size, drawn in @drawings {
     if drawn.faults.get(step) is some(fault) { return Impossible { size: @size_name(size), fault } }
@@ -180,7 +185,11 @@ pub fn Pattern.obstacle(self, step: Str) -> Impossible? {
 
 // Returns a piece to export in one size, or fails if it can't be drawn in any one of the sizes.
 pub fn Pattern.finished(self, piece: Str, size: Size) -> Shape {
-  claim fails == any drawn in @drawings { drawn.faults.has(piece) }
+  require size < @drawings.size
+  proved require @draft.has_step(piece, :piece)
+  claim never panics
+  claim succeeds == @is_sound(piece)
+  claim if fails Impossible(cause) { @bears_out(cause) }
   claim if succeeds {
     @drawings[size].pieces.get(piece) is some(shape) and identical(result, shape)
   }
