@@ -39,6 +39,11 @@ pub fn sheet(source: Pattern, size: Size) -> Sheet {
   claim every held in result.held_back { source.bears_out(held.cause) }
   claim result.size == source.draft.chart.sizes[size].name
 
+  // Each plot has the points of its own piece, in the size that was asked for.
+  claim every plot in result.plots {
+    source.drawings[size].pieces.get(plot.name) is some(shape) and plot.shows(shape)
+  }
+
   var plots = List<Plot>(), held_back = List<HeldBack>()
   for at, piece in source.names_of(:piece) {
     invariant plots.map(plot => plot.name) == pieces[..at].filter(each => source.is_sound(each))
@@ -56,8 +61,21 @@ pub fn sheet(source: Pattern, size: Size) -> Sheet {
   Sheet { size: source.size_name(size), plots, held_back }
 }
 
+// Whether it has the piece's cutting line, stitching line and folds, all measured from one corner.
+spec fn Plot.shows(self, shape: Shape) -> Bool {
+  cloth = geometry.bounds(shape.cutting) else return false
+  traces(@cutting, shape.cutting.map(place => Mark { place }), cloth.low)
+    and traces(@stitching, shape.stitching, cloth.low)
+    and @folds.size == shape.folds.size
+    and every i, fold in shape.folds {
+      @folds[i] is [start, end]
+        and identical(start.place, fold.start - cloth.low)
+        and identical(end.place, fold.end - cloth.low)
+    }
+}
+
 fn plot_of(name: Str, shape: Shape) -> Plot {
-  claim result.name == name
+  claim result.name == name and result.shows(shape)
 
   cloth = geometry.bounds(shape.cutting) else panic("a cutting line has points")
   Plot {
@@ -73,22 +91,67 @@ fn plot_of(name: Str, shape: Shape) -> Plot {
 
 // The line ends with its first point again.
 fn closed_line(ring: [Mark], corner: Point) -> List<Mark> {
+  claim traces(result, ring, corner)
+
   marks = (copy ring + ring[..1]).map(mark => Mark { ..mark, place: mark.place - corner })
-  var kept: List<Mark> = [marks[0]], last_kept = 0
+  kept = needed_positions(marks)
+  line = kept.map(at => marks[at])
+  prove is_selection(line, marks, kept)
+  line
+}
+
+fn needed_positions(marks: [Mark]) -> List<Size> {
+  require marks.size >= 2
+  claim keeps_shape(result, marks) and result.last() == marks.size - 1
+
+  var kept: List<Size> = [0], last_kept = 0
   for i in 1..marks.size - 1 {
+    invariant keeps_shape(kept, marks)
+      and kept.last() == last_kept
+      and can_join(marks, last_kept, i)
+
     (start, end) = (marks[last_kept].place, marks[i + 1].place)
     can_skip = marks[last_kept + 1..i + 1].all(mark => {
       mark.label.is_empty() and distance_to_segment(start, end, mark.place) <= plotting_tolerance
     })
 
     if not can_skip {
-      kept.push(marks[i])
+      kept.push(i)
       last_kept = i
     }
   }
 
-  kept.push(marks[marks.size - 1])
+  kept.push(marks.size - 1)
   kept
+}
+
+// Whether the line has points of the ring, in order and all the way round, measured from the
+// corner.
+spec fn traces(line: [Mark], ring: [Mark], corner: Point) -> Bool {
+  marks = (ring + ring.first_items(1)).map(mark => Mark { ..mark, place: mark.place - corner })
+  any kept: List<Size> { is_selection(line, marks, kept) }
+}
+
+spec fn is_selection(line: [Mark], marks: [Mark], kept: [Size]) -> Bool {
+  keeps_shape(kept, marks)
+    and kept.last() == marks.size - 1
+    and line.size == kept.size
+    and every i, at in kept { at < marks.size and identical(line[i], marks[at]) }
+}
+
+spec fn keeps_shape(kept: [Size], marks: [Mark]) -> Bool {
+  kept.first() == 0
+    and (every at in kept { at < marks.size })
+    and every i in 1..kept.size { can_join(marks, kept[i - 1], kept[i]) }
+}
+
+// A straight line between the two leaves out no labelled point, and passes within 0.2 mm of the
+// rest.
+spec fn can_join(marks: [Mark], from: Int, to: Int) -> Bool {
+  0 <= from < to < marks.size and every i in from + 1..to {
+    marks[i].label.is_empty()
+      and distance_to_segment(marks[from].place, marks[to].place, marks[i].place) <= 0.02
+  }
 }
 
 // To a tenth of a millimetre. Adding 0 turns -0 into 0.
