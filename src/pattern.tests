@@ -1,7 +1,9 @@
+import random
 import ./chart { Body, Centimetres, Chart }
 import ./export
 import ./geometry
 import ./helpers { at, bowed, draft_of, line, piece, remeasured, seam, skirt_with }
+import ./outlines { random_outline }
 import ./sample
 
 test "the sample skirt can be drawn, and its seams agree, in every size" {
@@ -150,4 +152,28 @@ test "a curved piece isn't turned over by a corner that passes the line between 
   corners = [at("A", "0", "0"), at("B", "30", "0"), at("C", "15", "skirt_length - 60")]
   edges = [bowed("AB", "10"), line("BC"), line("CA"), piece("Collar", "AB BC CA")]
   expect Pattern(draft_of(corners[..] + edges)).problems().is_empty()
+}
+
+test "a seam's amount is that of the true curves, with their darts closed" (seed: u64) {
+  var rng = random.new(seed)
+  outline = random_outline(edit rng, "A")
+  list = outline.to_steps(edit rng)
+  edges = list.filter(step => step.kind() == :edge).map(step => step.name)
+  sewn = seam("Round", edges[1..].join(" "), edges[0], "1.5")
+  source = Pattern(draft_of(list + [sewn])
+    .with_chart(Chart { ..Chart.standard(), sizes: rng.sample(Chart.standard().sizes, 1) }))
+  fit = source.drawings[0].seams.get("Round") else {
+    expect source.drawings[0].faults["Round"].step.starts_with("dart")
+    return
+  }
+
+  scale = F64(source.draft.chart.sizes[0].measured["waist"].units) / 6400.0
+  var excess = -1.5
+  for i, side in outline.sides {
+    var closed = side.length_between(0.0, 1.0) * scale
+    for each in side.darts { closed -= each.intake }
+    excess += if i == 0 { -closed } else { closed }
+  }
+
+  expect (F64(fit.excess.units) / 100.0).is_near(excess, 0.01)
 }

@@ -1,0 +1,169 @@
+// Random garments of three darted panels and their seams, checked against a plain model. A step is
+// impossible only where it has been given a trap, so the model needs no geometry.
+import random
+import ./chart { Body, Centimetres, Chart }
+import ./draft { Draft }
+import ./export
+import ./helpers { at, dart, line, piece, seam, value }
+import ./pattern { Pattern }
+import ./steps { Step }
+
+// The step is impossible for any waist over `limit`.
+data Planned { step: Step, uses: List<Text>, limit: Int }
+
+// Its top edge is `waist / divisor + extra` long, and its dart takes up `intake`, all in 0.01 cm.
+data Panel { top: Text, divisor: Int, extra: Int, intake: Int }
+
+data Sewn { name: Text, first: List<Panel>, second: List<Panel>, ease: Int }
+
+type Garment { plan: List<Planned> = [], seams: List<Sewn> = [] }
+
+const no_limit = 1000
+
+fn cm(hundredths: Int) -> Text { "{Centimetres.units(hundredths)}" }
+
+// The formula that `make` gets comes to `amount`, but may have a trap, or use an earlier step.
+fn Garment.add(edit self, edit rng: random.Rng, amount: Str, uses: Str, make: fn(Str) -> Step) {
+  var formula = copy amount, used = uses.words().map(name => copy name), limit = no_limit
+  if rng.chance(0.08) {
+    limit = rng.between(56, 100)
+    formula += " + 0 * sqrt({limit} - waist)"
+  }
+
+  usable = @plan.map(each => each.step).filter(step => step.kind() is :number | :point | :edge)
+  if rng.chance(0.15) and rng.choice(usable) is some(step) {
+    name = step.name
+    formula += if step.kind() == :point { " + 0 * dist({name}, {name})" } else { " + 0 * {name}" }
+    used.push(name)
+  }
+
+  @plan.push(Planned { step: make(formula), uses: used, limit })
+}
+
+// The letters name its four corners and its dart's tip.
+fn Garment.add_panel(edit self, edit rng: random.Rng, letters: Str) -> Panel {
+  [a, b, c, d, tip] = letters.words().list() else panic("it has five points")
+  panel = Panel {
+    top: a + b,
+    divisor: [2, 4, 4, 4][rng.below(4)],
+    extra: rng.between(0, 3) * 5,
+    intake: [0, 200, 200, 205][rng.below(4)],
+  }
+
+  width = "width_{a.lower_ascii()}"
+  @add(edit rng, "waist / {panel.divisor} + {cm(panel.extra)}", "", amount => value(width, amount))
+  @add(edit rng, "0", "", amount => at(a, amount, "0"))
+  @add(edit rng, width, "{a} {width}", amount => at(b, amount, "0", from: a))
+  @add(edit rng, "30", b, amount => at(c, "0", amount, from: b))
+  @add(edit rng, "30", a, amount => at(d, "0", amount, from: a))
+  @add(edit rng, "9", a, amount => at(tip, "7", amount, from: a))
+  edges = [a + b, b + c, c + d, d + a]
+  for edge in edges {
+    @plan.push(Planned { step: line(edge), uses: [edge[..1], edge[1..]], limit: no_limit })
+  }
+
+  tuck = "dart {panel.top}"
+  @plan.push(Planned {
+    step: piece("Panel {a}", edges.join(" ")),
+    uses: edges[..] + [tuck],
+    limit: no_limit,
+  })
+
+  panel
+}
+
+fn Garment.add_seam(edit self, edit rng: random.Rng, name: Str, panels: [Panel]) {
+  count = rng.between(1, 2)
+  (first, second) = (rng.sample(panels, count), rng.sample(panels, count))
+  ease = rng.between(-1, 1) * 5
+  (one, other) = (first.map(panel => panel.top).join(" "), second.map(panel => panel.top).join(" "))
+  uses = (first + second).map(panel => "{panel.top}").join(" ")
+  @add(edit rng, cm(ease), uses, amount => seam(name, one, other, amount))
+  @plan[@plan.size - 1].uses += (first + second).map(panel => "dart {panel.top}")
+  @seams.push(Sewn { name, first, second, ease })
+}
+
+// Each dart is added after its piece, and some after their seams too.
+fn random_garment(edit rng: random.Rng) -> Garment {
+  var garment = Garment {}, panels = List<Panel>()
+  for letters in ["A B C D E", "F G H I J", "K L M N O"] {
+    panels.push(garment.add_panel(edit rng, letters))
+  }
+
+  for i, panel in panels {
+    garment.add_seam(edit rng, "Seam {i}", panels)
+    tip = ["E", "J", "O"][i]
+    garment.add(
+      edit rng,
+      cm(panel.intake),
+      "{panel.top} {tip}",
+      amount => dart("dart {panel.top}", panel.top, tip, amount),
+    )
+  }
+
+  garment
+}
+
+fn Garment.is_stuck(self, name: Str, waist: Int) -> Bool {
+  planned = @plan.first_where(each => each.step.name == name) else panic("it has that step")
+  waist > planned.limit or planned.uses.any(used => @is_stuck(used, waist))
+}
+
+fn sewn_length(side: [Panel], waist: Int) -> Int {
+  side.sum(panel => waist * 100 / panel.divisor + panel.extra - panel.intake)
+}
+
+fn Garment.problems(self, waists: [Int]) -> List<Text> {
+  var found = List<Text>()
+  for size, waist in waists {
+    for each in @plan {
+      if waist > each.limit and not each.uses.any(used => @is_stuck(used, waist)) {
+        found.push(
+          "{each.step.name} is impossible in size s{size}: it takes the square root of a negative number."
+        )
+      }
+    }
+
+    for each in @seams {
+      excess = sewn_length(each.first, waist) - each.ease - sewn_length(each.second, waist)
+      if excess.abs() >= 10 and not @is_stuck(each.name, waist) {
+        amount = "{cm(excess.abs())} cm too {if excess > 0 { "long" } else { "short" }}"
+        found.push("{each.name} doesn't match in size s{size}: its first side is {amount}.")
+      }
+    }
+  }
+
+  found
+}
+
+fn Garment.drafted(self, waists: [Int]) -> Pattern {
+  sizes = List.filled_by(waists.size, i => {
+    var measured = Map<Text, chart.Measurement>()
+    measured["waist"] = Centimetres.units(waists[i] * 100)
+    Body { name: "s{i}", measured }
+  })
+
+  Pattern(Draft.of(Chart { measurements: ["waist"], sizes }, @plan.map(each => each.step)))
+}
+
+fn random_waists(edit rng: random.Rng) -> List<Int> {
+  List.filled_by(rng.between(1, 3), _ => rng.between(60, 100))
+}
+
+test "just the impossible steps and the seams that are out are reported" (seed: u64) {
+  var rng = random.new(seed)
+  (garment, waists) = (random_garment(edit rng), random_waists(edit rng))
+  expect garment.drafted(waists).problems().sorted() == garment.problems(waists).sorted()
+}
+
+test "just the pieces that need no impossible step are exported" (seed: u64) {
+  var rng = random.new(seed)
+  (garment, waists) = (random_garment(edit rng), random_waists(edit rng))
+  size = rng.below(waists.size)
+  sheet = export.sheet(garment.drafted(waists), size)
+  for name in ["Panel A", "Panel F", "Panel K"] {
+    is_stuck = waists.any(waist => garment.is_stuck(name, waist))
+    expect sheet.plots.any(plot => plot.name == name) == not is_stuck
+    expect sheet.held_back.any(held => held.piece == name) == is_stuck
+  }
+}
