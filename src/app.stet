@@ -144,6 +144,8 @@ pub fn App.remove_size(edit self) {
 
 // A form that's refused stays open, with the reason.
 pub fn App.submit_form(edit self) {
+  claim if @form is not none { identical(self, App { ..old self, form: @form }) }
+
   edit form = @form else return
   change = form.submit(@pattern.draft) catch e {
     form.error = e.message

@@ -31,6 +31,10 @@ data DraftFile { chart: Chart, steps: List<Step> }
 DraftFile is Json { is_saved = true }
 
 pub fn Draft.of(take chart: Chart, take steps: List<Step>) -> Draft {
+  claim if succeeds {
+    identical(result.chart, old chart) and identical(result.steps, old steps)
+  }
+
   chart.check()
   var kinds = Map.of(chart.measurements, name => (copy name, Kind.number))
   var edges = Map<Text, Edge>()
@@ -152,6 +156,15 @@ pub fn Draft.with_step(self, step: Step) -> Draft { Draft.of(copy @chart, copy @
 // Any later steps that the new one needs are moved ahead of it.
 pub fn Draft.with_step_replaced(self, at: Size, step: Step) -> Draft {
   require at < @steps.size
+
+  // No other step is lost or changed on the way.
+  claim if succeeds {
+    every i, each in @steps {
+      any kept in result.steps {
+        identical(kept, if i == at { step } else { each })
+      }
+    }
+  }
 
   former = @steps[at].name
   if step.name != former { @check_unused(former) }

@@ -70,6 +70,25 @@ test "it doesn't quit if the save fails" with scenarios {
   })
 }
 
+test "a save survives a power cut, and one that fails leaves a whole draft" with scenarios {
+  good_syncs = each(0..3)
+  scenarios.run(main, autostart: false, () => {
+    program = start("coat.json")
+    press(program, "n\rw", "Saved coat.json.")
+    press(program, "n\r", "(not saved)")
+
+    // A save syncs the file, and then its folder.
+    set_disk_fault(:error_after(good_syncs), optional: true)
+    is_confirmed = good_syncs == 2
+    press(program, "w", if is_confirmed { "Saved coat.json." } else { "Not saved:" })
+    expect screen(program).contains("(not saved)") != is_confirmed
+
+    scenarios.power_loss()
+    kept = saved_steps("coat.json")
+    expect kept == "A B" or (kept == "A" and not is_confirmed)
+  })
+}
+
 test "of two copies that save at once, the second asks first" with scenarios {
   scenarios.run(main, autostart: false, () => {
     copies = [start("coat.json"), start("coat.json")]

@@ -14,6 +14,11 @@ pub fn serve(edit state: App, edit store: Storage, out: Output) {
 }
 
 fn save(edit state: App, edit store: Storage, options: app.SaveOptions) {
+  // The draft only counts as saved, and the program only quits, once this very draft is written.
+  claim before Storage.save(_, written, _) { identical(written, (old state).pattern.draft) }
+  claim before App.mark_saved(_) { Storage.save returned _ }
+  claim before ui.quit() { Storage.save returned _ }
+
   store.save(state.pattern.draft, options.overwrites) catch e {
     match e {
       ChangedElsewhere(_) => state.question = :overwrite(options)
@@ -29,6 +34,11 @@ fn save(edit state: App, edit store: Storage, options: app.SaveOptions) {
 }
 
 fn export_pieces(edit state: App, out: Output) {
+  // What's written is the sheet for the size that's shown, and it is written if it has a piece.
+  spec shown = export.sheet((old state).pattern.value, (old state).size)
+  claim before Output.write(_, written) { identical(written, shown) }
+  claim (Output.write called) == not shown.plots.is_empty()
+
   sheet = export.sheet(state.pattern.value, state.size)
   var warnings =
     sheet.held_back.map(held => "{held.piece} can't be exported. {held.cause.describe()}")

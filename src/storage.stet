@@ -20,6 +20,10 @@ pub fn Storage.load(edit self) -> Draft? {
 
 // Unless `overwrites`, this fails sooner than lose what someone else has saved.
 pub fn Storage.save(edit self, source: Draft, overwrites: Bool) {
+  // An update replaces the file in one step, so a crash leaves the old draft or the new one.
+  claim never uses files except [io.update]
+  claim if succeeds { io.update returned _ }
+
   contents = source.to_json().into_bytes()
   known = @known
   io.update(@file, wait: 2s, had => {
