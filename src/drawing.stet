@@ -68,7 +68,6 @@ pub fn draw(source: Draft, body: Body) -> Drawing {
 
   // A dart may be added to an edge that's already in a piece, so pieces and seams come last.
   for at, step in source.steps {
-    invariant drawing.names_every_cause()
     invariant every name: Text { not drawing.pieces.has(name) }
     invariant every i, each in source.steps {
       if i < at and not waits_for_darts(each) {

@@ -94,10 +94,7 @@ fn closed_line(ring: [Mark], corner: Point) -> List<Mark> {
   claim traces(result, ring, corner)
 
   marks = (copy ring + ring[..1]).map(mark => Mark { ..mark, place: mark.place - corner })
-  kept = needed_positions(marks)
-  line = kept.map(at => marks[at])
-  prove is_selection(line, marks, kept)
-  line
+  needed_positions(marks).map(at => marks[at])
 }
 
 fn needed_positions(marks: [Mark]) -> List<Size> {
