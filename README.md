@@ -58,23 +58,52 @@ across and down from the top left of its cloth. Join them with straight lines. T
 full size, with a 5 cm square to check the printer by.
 
 ## What's proved
+The proofs are about calls that return. They take the geometry as it comes, and end before the
+screen and the text of the files.
+
+**Seams**
 - Given its edges' lengths and darts' intakes, a seam's amount is the real difference to the nearest
   0.1 mm, with darts closed and ease counted. A seam that's out by 1 mm never passes, and one within
-  0.9 mm is never flagged. Measuring the edges and darts is only tested.
-- Every seam that's flagged in any size is in the list of mismatches, with that size and its amount.
+  0.9 mm is never flagged. Finding and measuring its edges and darts is only tested.
+- Every seam that's flagged in any size is in the list of problems, with that size and its amount,
+  and no other is listed as a mismatch.
+
+**Impossible steps**
 - The drawings that are kept with a draft are always those of its present steps and measurements.
-- A piece that's marked as undrawable in any size is never among those exported. Finding the
-  impossible steps, and marking the pieces that need them, is only tested.
-- A piece that comes out clockwise in one size and anticlockwise in another is always marked as
-  undrawable, so it isn't exported. Working out which way an outline runs, and which sizes are
-  marked and named, is only tested.
+- In every size, each piece and each seam is either drawn or held up, and never both.
+- If a step is impossible or held up, so is each step that names it, even in a formula. So is each
+  piece and seam that has its edge, if it's a dart.
+- Whenever something is held up, the step that's to blame is in the list of problems, with that
+  size. So if the list is empty, every piece is drawn and every seam agrees, in every size.
+- A piece that comes out clockwise in one size and anticlockwise in another is always held up.
+  Working out which way an outline runs, and which sizes are marked and named, is only tested.
+- Deciding that a step is impossible is only tested, and so is that nothing is held up needlessly.
+
+**Exports**
+- A piece that's drawn in every size is exported once, and every other piece is held back.
+- What's exported is the piece's own cutting line, stitching line and folds, in the size that's
+  shown, all measured from one corner. A line keeps its points in order, with every labelled one,
+  and a point that's left out is within 0.2 mm of it. Working out that distance and that corner,
+  and writing the points as a table and a drawing, are only tested.
+
+**Your work**
+- Saving marks the draft as saved, or quits, only once the file has been written. What the file
+  holds, and that it opens as you left it, is only tested.
+- Changing a step loses no other. A form that's refused and stays open changes nothing else.
 
 ## What's only tested or checked
-- The geometry is tested, on generated shapes too: where points land, the lengths of curves, equal
-  dart legs, and that the cutting line leaves each allowance whole.
+- The geometry is tested, on generated shapes too: where points land, the lengths of curves and
+  seams, equal dart legs, and that the cutting line leaves each allowance whole.
+- Generated pieces with curves, darts and folds are followed from their steps to the exported table.
+  To within 0.3 mm, the stitching is on the true curves, each allowance is whole and no cloth lies
+  past a fold. On a straight edge, a dart that's no wider than it's long is caught in the seam when
+  it's pressed to either side. The SVG has the table's points, and its pieces don't overlap.
+- Which steps and seams are reported, with what amounts, and which pieces are exported, is tested on
+  generated garments against a plain model.
 - That darts may meet tip to tip, and nowhere else, is tested on generated layouts against an exact
   model.
-- On the sample, the exported lines are tested to be within 0.3 mm of the drafted ones.
-- The screen, the keys, undo, saving and writing the exports are tested.
+- The screen, the keys, formulas, undo and writing the exports are tested. So is saving, with a
+  failing disk and a power cut.
 - Each edit, and each file that's opened, is checked as the program runs: every step may use only
-  measurements and earlier steps, and every piece has to be closed.
+  measurements and earlier steps, and every piece has to be closed. It's proved that no draft gets
+  past that check with two steps of one name, or with a step ahead of one that it uses.
