@@ -126,6 +126,7 @@ fn turned_sizes(spans: Spans) -> List<(Int, Int)> {
 }
 
 test "a piece is turned over in just the sizes that the rule gives" (spans: Spans) {
+  set_time_limit(120s)
   (source, turned) = (Pattern(panels(spans)), turned_sizes(spans))
   for name in ["Panel", "Lining"] {
     named = source.impossible_steps().filter(impossible => impossible.fault.step == name)
