@@ -59,7 +59,7 @@ full size, with a 5 cm square to check the printer by.
 
 ## What's proved
 The proofs are about calls that return. They take the geometry as it comes, and end before the
-screen and the text of the files.
+screen, the wording of messages and the text of the files.
 
 **Seams**
 - Given its edges' lengths and darts' intakes, a seam's amount is the real difference to the nearest

@@ -30,8 +30,7 @@ pub fn sheet(source: Pattern, size: Size) -> Sheet {
     every drawn in source.drawings { not drawn.faults.has(plot.name) }
   }
 
-  // Every other piece is plotted, and the rest are held back. Each comes once, in the draft's
-  // order.
+  // Each sound piece is plotted, and each other one is held back, once and in the draft's order.
   spec pieces = source.draft.steps.filter(step => step.kind() == :piece).map(step => step.name)
   claim result.plots.map(plot => plot.name) == pieces.filter(piece => source.is_sound(piece))
   claim result.held_back.map(held => held.piece)

@@ -163,6 +163,10 @@ pub fn Pattern.problems(self) -> List<Text> {
 
   claim every each in @impossible_steps() { result.has(each.describe()) }
   claim every each in @mismatches() { result.has(each.describe()) }
+  claim every sentence in result {
+    (any each in @impossible_steps() { each.describe() == sentence })
+      or any each in @mismatches() { each.describe() == sentence }
+  }
 
   @impossible_steps().map(each => each.describe()) + @mismatches().map(each => each.describe())
 }
