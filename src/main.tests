@@ -8,6 +8,8 @@ import server/scenarios {
   HostProcess, becomes_true, read_file, run_command, set_disk_fault, start_command, write_file,
 }
 import ./export
+import ./geometry { Point, point }
+import ./polygons
 
 fn screen(program: HostProcess) -> Text {
   var pane = tui.Pane.new(80, 24, 0)
@@ -244,6 +246,31 @@ test "a piece isn't exported if a dart crosses another, or touches its leg" with
     for size in ["8", "12", "16", "20", "Ada"] {
       check(program, "Panel is impossible in size {size}: a dart crosses")
     }
+  })
+}
+
+// How far an exported piece's cloth reaches all round a place, which is measured from A. It's 0 if
+// the place is off the cloth.
+fn cloth_round(path: Str, place: Point) -> F64 {
+  rows = csv.decode<Row>(read_file(path) else panic("it was exported"), ',')
+  start = rows.first_where(row => row.label == "A") else panic("it has that corner")
+  cut = rows
+    .filter(row => row.line == "cut")
+    .map(row => point(row.across_cm - start.across_cm, row.down_cm - start.down_cm))
+  if not polygons.encloses(cut, place) { return 0.0 }
+  polygons.segments(cut).map(side => side.distance_to(place)).min_by(gap => gap)
+    else panic("it has sides")
+}
+
+test "a bust dart in an armhole is caught in the seam when it's pressed down" with scenarios {
+  scenarios.run(main, autostart: false, () => {
+    corners = "n\t7.5\rAn7\t-7.5\rAn19\t-3\rAn25\t14\rAn23\t35\rAn\t35\r"
+    armhole = "An9.5\t18\rAn14\t14\rCHDc"
+    press(start("top.json"), corners + armhole + "ABCDEFpFront\t\t\t1\rCDGd4\re", "Exported Front")
+
+    // The seam is sewn through this place on the dart's fold. It's from the armhole's true curve,
+    // mirrored in the lower leg.
+    expect cloth_round("patterns/top-8.csv", point(21.22, 9.63)) > 0.97
   })
 }
 
