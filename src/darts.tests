@@ -1,4 +1,10 @@
+import random
+import ./drawing
 import ./geometry { point }
+import ./helpers { draft_of }
+import ./outlines { MeantDart, Outline, random_outline }
+import ./pieces { Shape }
+import ./polygons
 import ./refusal { Refusal }
 
 const waist = [point(0.0, 0.0), point(20.0, 0.0)]
@@ -34,5 +40,68 @@ test "darts can't overlap" {
   _ = place("dart 2", waist, point(11.1, 10.0), 3.0, others)
   expect place("dart 2", waist, point(10.9, 10.0), 3.0, others) fails Refusal {
     message: "it overlaps dart 1",
+  }
+}
+
+fn has_cloth_at(shape: Shape, place: Point) -> Bool {
+  polygons.encloses(shape.cutting, place)
+    or polygons.segments(shape.cutting).any(cut => cut.distance_to(place) < 0.01)
+    or shape.folds.any(fold => fold.left_by(place) > 0.0)
+}
+
+// Places on a piece's true outline, each with the way across its allowance. They start at `from` on
+// the side at `at`, and go forward or backward round every other side.
+fn walk_round(outline: Outline, at: Size, from: Point, is_forward: Bool) -> List<(Point, Point)> {
+  var places = List<(Point, Point)>()
+  (count, outward) = (outline.sides.size, outline.outward())
+  (near, far) = if is_forward { (0.0, 1.0) } else { (1.0, 0.0) }
+  for passed in 0..count {
+    side = outline.sides[(if is_forward { at + passed } else { at - passed }).floor_mod(count)]
+    first = if passed == 0 { side.fraction_of(from) } else { near }
+    for i in 0..=100 {
+      fraction = first + (far - first) * F64(i) / 100.0
+      across = side.normal(fraction) * (outward * (side.allowance else 0.0))
+      places.push((side.place(fraction), across))
+    }
+  }
+
+  places
+}
+
+// Pressed toward one end of its mouth, a dart lies under the outline beyond it as far as its fold,
+// and has to reach as far out. Only a peak that's as high as the mouth is wide may fall short.
+fn expect_caught(outline: Outline, shape: Shape, at: Size, dart: MeantDart) {
+  [first, second] = shape.stitching.filter(mark => mark.label == dart.name).map(mark => mark.place)
+    else panic("a mouth has two ends")
+  middle = first.mix(second, 0.5)
+  out = (middle - dart.tip).normalize_or_zero()
+  mitre = F64.sqrt(5.0) * (outline.sides[at].allowance else 0.0)
+  if has_cloth_at(shape, middle + out * (distance(first, second) + mitre)) { return }
+
+  for (end, is_forward) in [(first, false), (second, true)] {
+    (leg, inward) = ((end - dart.tip).normalize_or_zero(), (middle - end).normalize_or_zero())
+    for (place, across) in walk_round(outline, at, end, is_forward) {
+      under = [0.0, 0.5, 1.0].map(share => {
+        over = place + across * share - end
+        end + leg * (2.0 * over.dot(leg)) - over
+      })
+
+      in_dart = under.filter(each => (each - middle).dot(inward) < -0.01)
+      expect in_dart.all(each => has_cloth_at(shape, each))
+      if (under[2] - middle).dot(inward) >= -0.01 { break }
+    }
+  }
+}
+
+test "a pressed dart is caught in the seam, round any curve or corner" (seed: u64) {
+  var rng = random.new(seed)
+  for _ in 0..10 {
+    outline = random_outline(edit rng, "A")
+    source = draft_of(outline.to_steps(edit rng))
+    drawn = drawing.draw(source, source.chart.sizes[0])
+    shape = drawn.pieces.get(outline.name) else continue
+    for at, side in outline.sides {
+      for dart in side.darts { expect_caught(outline, shape, at, dart) }
+    }
   }
 }
