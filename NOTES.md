@@ -36,9 +36,9 @@
 - A dart belongs to its edge, so its tip has to be inside every piece that has that edge.
 - Any number of darts on different edges may have their tips in one place, at one point or at
   several within 0.001 mm of each other. Each has the legs, tip and cap that it would have alone.
-- The cloth over a dart's mouth is peaked, so that the dart can be pressed to either side. The peak
-  is never higher than the mouth is wide, so it falls short on a dart that's over about 1¼ times as
-  wide as it's long.
+- The cloth over a dart's mouth is peaked, so that the dart can be pressed to either side, under
+  whatever curve or corner is there. The peak is never higher than the mouth is wide, so it can fall
+  short on a blunt dart, or on a wide one in a tight curve.
 - Outer corners are mitred, and squared off at twice the wider allowance. Where two allowances
   can't meet without trimming one, the cutting line steps between them.
 - A fold is straight, has no dart and has the whole piece on one side. No cloth lies past it, even

@@ -96,8 +96,9 @@ screen, the wording of messages and the text of the files.
   seams, equal dart legs, and that the cutting line leaves each allowance whole.
 - Generated pieces with curves, darts and folds are followed from their steps to the exported table.
   To within 0.3 mm, the stitching is on the true curves, each allowance is whole and no cloth lies
-  past a fold. On a straight edge, a dart that's no wider than it's long is caught in the seam when
-  it's pressed to either side. The SVG has the table's points, and its pieces don't overlap.
+  past a fold. The SVG has the table's points, and its pieces don't overlap.
+- On generated pieces, a dart is caught in the seam when it's pressed to either side, round curves
+  and corners too, unless the peak over its mouth would have to be higher than the mouth is wide.
 - Which steps and seams are reported, with what amounts, and which pieces are exported, is tested on
   generated garments against a plain model.
 - That darts may meet tip to tip, and nowhere else, is tested on generated layouts against an exact

@@ -1,6 +1,7 @@
 // Places darts on an edge.
-import ./geometry { Point, distance, hair, point_along }
-import ./polygons { open_segments }
+import ./cutting { Stretch }
+import ./geometry { Point, distance, hair, point, point_along }
+import ./polygons { Segment, open_segments }
 import ./refusal { refusal }
 
 // A dart's legs run from its tip to the two ends of its mouth, which are this far along its edge.
@@ -67,21 +68,56 @@ fn starts_on(legs: [Point], other: [Point]) -> Bool {
 
 // Returns the peak of the cloth that has to be left over the mouth, so that the closed dart is
 // caught in the seam when it's pressed to either side. It's never higher than the mouth is wide.
-pub fn PlacedDart.cap(self, edge: [Point]) -> Point {
-  (first, second) = (point_along(edge, @start), point_along(edge, @end))
+//
+// `around` runs clockwise round the piece, from one end of the mouth to the other. The peak's sides
+// will get `allowance`, as the rest of its edge does.
+pub fn PlacedDart.cap(self, around: [Stretch], allowance: F64) -> Point {
+  (first, second) = (around[0].line.start, around[around.size - 1].line.end)
   middle = first.mix(second, 0.5)
-  outward = (middle - @tip).normalize_or_zero()
-  var slope = 0.0
-  for (along, step) in [(@start, @intake() / 16.0), (@end, -@intake() / 16.0)] {
-    // Pressed toward this end, the fold lies under the edge beyond it. Opened out, it follows that
-    // edge's mirror image in the leg.
-    corner = point_along(edge, along)
-    beyond = corner - point_along(edge, along + step)
-    leg = (@tip - corner).normalize_or_zero()
-    mirrored = leg * (2.0 * beyond.dot(leg)) - beyond
-    (rise, run) = (mirrored.dot(outward), mirrored.dot((middle - corner).normalize_or_zero()))
-    slope = max(slope, if run > 0.0 { min(rise / run, 2.0) } else { 2.0 })
+  onward = around.map(stretch => stretch.outer_edge())
+  backward = onward.reversed().map(edge => edge.flipped())
+  pitch = max(
+    Half { tip: @tip, corner: first, middle }.pitch_under(onward, allowance),
+    Half { tip: @tip, corner: second, middle }.pitch_under(backward, allowance),
+  )
+
+  slope = min(pitch, F64.atan(2.0)).tan()
+  middle + (middle - @tip).normalize_or_zero() * (slope * distance(first, middle))
+}
+
+// Half of a dart, between the leg to `corner` and the fold through the middle of its mouth.
+data Half { tip: Point, corner: Point, middle: Point }
+
+// Pressed toward its corner, it lies under the cloth beyond. Returns the part of the dart that's
+// then under this place, as how far it is from the corner: across the mouth, and out from it.
+fn Half.under(self, place: Point) -> Point {
+  (leg, over) = ((@corner - @tip).normalize_or_zero(), place - @corner)
+  mirrored = leg * (2.0 * over.dot(leg)) - over
+  point(
+    mirrored.dot((@middle - @corner).normalize_or_zero()),
+    mirrored.dot((@middle - @tip).normalize_or_zero()),
+  )
+}
+
+// Returns the angle that the cap has to rise at, for its allowance to reach the edges of the cloth
+// that it's pressed under. They lead away from the corner, and count as far as the dart's fold.
+fn Half.pitch_under(self, edges: [Segment], allowance: F64) -> F64 {
+  fold = distance(@corner, @middle)
+  var pitch = 0.0
+  for edge in edges {
+    (start, end) = (@under(edge.start), @under(edge.end))
+    if start.x >= fold { break }
+
+    last = if end.x > fold { start.mix(end, (fold - start.x) / (end.x - start.x)) } else { end }
+    pitch = max(pitch, max(pitch_to(start, allowance), pitch_to(last, allowance)))
+    if end.x > fold { break }
   }
 
-  middle + outward * (slope * distance(first, middle))
+  pitch
+}
+
+// The angle of the lowest line from the origin that passes within the allowance of a place.
+fn pitch_to(place: Point, allowance: F64) -> F64 {
+  if place.length() <= allowance + hair { return 0.0 }
+  place.y.atan2(place.x) - (allowance / place.length()).asin()
 }

@@ -36,12 +36,8 @@ pub fn shape(borders: [Border]) -> Shape {
   if has_crossing_dart(borders) { fail refusal("a dart crosses its outline or another dart") }
 
   is_clockwise = polygons.signed_area(outline) > 0.0
-  var stretches = borders.flat_map(border => border.stretches())
-  if not is_clockwise {
-    stretches = stretches.reversed().map(each => Stretch { ..each, line: each.line.flipped() })
-  }
-
-  var cut = cutting.cutting_line(stretches) else fail refusal("its cutting line can't be traced")
+  var cut = cutting.cutting_line(capped_outline(borders, is_clockwise))
+    else fail refusal("its cutting line can't be traced")
   var folds = List<Segment>()
   for border in borders {
     if border.allowance is none {
@@ -59,7 +55,8 @@ fn has_crossing_dart(borders: [Border]) -> Bool {
   var earlier = List<List<Point>>()
   for at, border in borders {
     for dart in border.darts {
-      if polygons.detour_touches(outline_without_mouth(borders, at, dart), dart.tip) { return true }
+      around = outline_without_mouth(borders, at, dart).map(stretch => stretch.line)
+      if polygons.detour_touches(around, dart.tip) { return true }
 
       legs = dart.legs(border.path)
       if earlier.any(other => darts.collide(legs, other)) { return true }
@@ -70,12 +67,40 @@ fn has_crossing_dart(borders: [Border]) -> Bool {
   false
 }
 
-// Returns the long way round from one end of a dart's mouth to the other. Its border is at `at`.
-fn outline_without_mouth(borders: [Border], at: Size, dart: PlacedDart) -> List<Point> {
+// Returns the long way round from one end of a dart's mouth to the other, in the borders' order.
+// Its border is at `at`.
+fn outline_without_mouth(borders: [Border], at: Size, dart: PlacedDart) -> List<Stretch> {
   own = borders[at]
-  others = (copy borders[at + 1..] + borders[..at]).flat_map(border => border.oriented(border.path))
-  after = geometry.section(own.path, dart.end, geometry.length(own.path))
-  after + own.oriented(others) + geometry.section(own.path, 0.0, dart.start)
+  before = own.oriented(geometry.section(own.path, 0.0, dart.start))
+  after = own.oriented(geometry.section(own.path, dart.end, geometry.length(own.path)))
+  (leaving, returning) = if own.is_reversed { (before, after) } else { (after, before) }
+  var around = own.stretches(leaving)
+  for passed in 1..borders.size {
+    other = borders[(at + passed) % borders.size]
+    around += other.stretches(other.oriented(other.path))
+  }
+
+  around + own.stretches(returning)
+}
+
+// Returns the outline clockwise, with a cap over the mouth of each dart.
+fn capped_outline(borders: [Border], is_clockwise: Bool) -> List<Stretch> {
+  var outline = List<Stretch>()
+  for at, border in borders {
+    marks = border.around_darts(dart => {
+      around = clockwise(outline_without_mouth(borders, at, dart), is_clockwise)
+      Mark { place: dart.cap(around, border.allowance else 0.0) }
+    })
+
+    outline += border.stretches(marks.map(mark => mark.place))
+  }
+
+  clockwise(outline, is_clockwise)
+}
+
+fn clockwise(take stretches: List<Stretch>, is_clockwise: Bool) -> List<Stretch> {
+  if is_clockwise { return stretches }
+  stretches.reversed().map(each => Stretch { ..each, line: each.line.flipped() })
 }
 
 fn Border.oriented<T: Copy>(self, items: [T]) -> List<T> {
@@ -137,8 +162,7 @@ fn Border.marks(self) -> List<Mark> {
   marks
 }
 
-fn Border.stretches(self) -> List<Stretch> {
-  marks = @around_darts(dart => Mark { place: dart.cap(@path) })
-  lines = polygons.open_segments(marks.map(mark => mark.place))
-  lines.map(line => Stretch { line, allowance: @allowance else 0.0 })
+// Gives each part of a path this edge's allowance.
+fn Border.stretches(self, path: [Point]) -> List<Stretch> {
+  polygons.open_segments(path).map(line => Stretch { line, allowance: @allowance else 0.0 })
 }

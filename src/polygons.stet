@@ -60,9 +60,8 @@ pub fn crosses_itself(ring: [Point]) -> Bool {
 }
 
 // Whether the two lines that would close a path, by way of `via`, touch it anywhere but at its
-// ends. The path needs two or more segments.
-pub fn detour_touches(path: [Point], via: Point) -> Bool {
-  sides = open_segments(path)
+// ends. The path needs two or more sides.
+pub fn detour_touches(sides: [Segment], via: Point) -> Bool {
   last = sides.size - 1
   (out, back) =
     (Segment { start: sides[last].end, end: via }, Segment { start: via, end: sides[0].start })
