@@ -213,3 +213,17 @@ test "darts with their tips in one place are each drawn as they would be alone" 
     expect not cap.is_empty() and cap.all(place => cuts.any(cut => cut.distance_to(place) < hair))
   }
 }
+
+// A panel whose top edge passes `bow` above its middle, with a dart whose tip is `depth` below
+// that.
+fn domed(bow: F64, depth: F64, intake: F64) -> List<Border> {
+  var borders = panel()
+  edit top = borders[0]
+  top.path = geometry.bezier([top.path[0], point(10.0, -2.0 * bow), top.path[1]])
+  top.darts = [darts.place("dart", top.path, point(10.0, depth - bow), intake, [])]
+  borders
+}
+
+test "a dart can't have its tip between its mouth and the curve over that" {
+  expect shape(domed(4.0, 0.2, 6.0)) fails Refusal { message: "dart's tip isn't behind its mouth" }
+}
