@@ -227,3 +227,31 @@ fn domed(bow: F64, depth: F64, intake: F64) -> List<Border> {
 test "a dart can't have its tip between its mouth and the curve over that" {
   expect shape(domed(4.0, 0.2, 6.0)) fails Refusal { message: "dart's tip isn't behind its mouth" }
 }
+
+test "no dart, however short or wide, brings the cutting line inside the stitching" (seed: u64) {
+  var rng = random.new(seed)
+  for _ in 0..10 {
+    (bow, intake) = (8.0 * rng.float() - 4.0, 0.1 + 8.0 * rng.float())
+    depth = 0.01 + 8.0 * rng.float().powi(4)
+    var borders = domed(bow, depth, intake)
+    if rng.chance(0.5) {
+      borders = borders.map(each => {
+        Border {
+          ..each,
+          path: each.path.map(mirrored),
+          darts: each.darts.map(dart => PlacedDart { ..dart, tip: mirrored(dart.tip) }),
+        }
+      })
+    }
+
+    drawn = shape(borders) catch _ {
+      // No curve here rises 1 cm over a mouth.
+      expect depth < 1.0
+      continue
+    }
+
+    expect drawn.stitching.all(mark => polygons.encloses(drawn.cutting, mark.place))
+  }
+}
+
+fn mirrored(place: Point) -> Point { point(-place.x, place.y) }
