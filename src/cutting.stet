@@ -11,10 +11,10 @@ const straight_on = 1e-5
 // A straight part of the stitching line.
 pub data Stretch { line: Segment, allowance: F64 }
 
-// The far side of its allowance, if it runs clockwise.
-pub fn Stretch.outer_edge(self) -> Segment {
+// The ends of the far side of its allowance, if it runs clockwise.
+pub fn Stretch.outer_edge(self) -> List<Point> {
   shift = left_of(@line.heading()) * @allowance
-  Segment { start: @line.start + shift, end: @line.end + shift }
+  [@line.start + shift, @line.end + shift]
 }
 
 // The stretches have to run clockwise, each starting where the last one ended.

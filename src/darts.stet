@@ -1,7 +1,7 @@
 // Places darts on an edge.
 import ./cutting { Stretch }
 import ./geometry { Point, distance, hair, point, point_along }
-import ./polygons { Segment, open_segments }
+import ./polygons { open_segments }
 import ./refusal { refusal }
 
 // A dart's legs run from its tip to the two ends of its mouth, which are this far along its edge.
@@ -74,11 +74,10 @@ fn starts_on(legs: [Point], other: [Point]) -> Bool {
 pub fn PlacedDart.cap(self, around: [Stretch], allowance: F64) -> Point {
   (first, second) = (around[0].line.start, around[around.size - 1].line.end)
   middle = first.mix(second, 0.5)
-  onward = around.map(stretch => stretch.outer_edge())
-  backward = onward.reversed().map(edge => edge.flipped())
+  rim = around.flat_map(stretch => stretch.outer_edge())
   pitch = max(
-    Half { tip: @tip, corner: first, middle }.pitch_under(onward, allowance),
-    Half { tip: @tip, corner: second, middle }.pitch_under(backward, allowance),
+    Half { tip: @tip, corner: first, middle }.pitch_under(rim, allowance),
+    Half { tip: @tip, corner: second, middle }.pitch_under(rim.reversed(), allowance),
   )
 
   slope = min(pitch, F64.atan(2.0)).tan()
@@ -99,18 +98,20 @@ fn Half.under(self, place: Point) -> Point {
   )
 }
 
-// Returns the angle that the cap has to rise at, for its allowance to reach the edges of the cloth
-// that it's pressed under. They lead away from the corner, and count as far as the dart's fold.
-fn Half.pitch_under(self, edges: [Segment], allowance: F64) -> F64 {
+// Returns the angle that the cap has to rise at, for its allowance to reach the rim of the cloth
+// that it's pressed under. The rim leads away from the corner, and counts as far as the dart's
+// fold.
+fn Half.pitch_under(self, rim: [Point], allowance: F64) -> F64 {
   fold = distance(@corner, @middle)
-  var pitch = 0.0
-  for edge in edges {
-    (start, end) = (@under(edge.start), @under(edge.end))
-    if start.x >= fold { break }
+  var pitch = 0.0, last = point(0.0, 0.0)
+  for place in rim {
+    next = @under(place)
+    if next.x > fold {
+      on_fold = last.mix(next, (fold - last.x) / (next.x - last.x))
+      return max(pitch, pitch_to(on_fold, allowance))
+    }
 
-    last = if end.x > fold { start.mix(end, (fold - start.x) / (end.x - start.x)) } else { end }
-    pitch = max(pitch, max(pitch_to(start, allowance), pitch_to(last, allowance)))
-    if end.x > fold { break }
+    (pitch, last) = (max(pitch, pitch_to(next, allowance)), next)
   }
 
   pitch

@@ -43,29 +43,45 @@ test "darts can't overlap" {
   }
 }
 
-fn has_cloth_at(shape: Shape, place: Point) -> Bool {
+fn is_on_cloth(shape: Shape, place: Point, slack: F64) -> Bool {
   polygons.encloses(shape.cutting, place)
-    or polygons.segments(shape.cutting).any(cut => cut.distance_to(place) < 0.01)
+    or polygons.segments(shape.cutting).any(cut => cut.distance_to(place) <= slack)
     or shape.folds.any(fold => fold.left_by(place) > 0.0)
 }
 
-// Places on a piece's true outline, each with the way across its allowance. They start at `from` on
-// the side at `at`, and go forward or backward round every other side.
-fn walk_round(outline: Outline, at: Size, from: Point, is_forward: Bool) -> List<(Point, Point)> {
-  var places = List<(Point, Point)>()
+fn mirror_image(place: Point, on_line: Point, heading: Point) -> Point {
+  over = place - on_line
+  on_line + heading * (2.0 * over.dot(heading)) - over
+}
+
+// A curve is drawn in straight parts, which shifts the end of a wide allowance by up to this much
+// along its edge.
+const end_shift = 0.1
+
+fn is_short_of_fold(place: Point, middle: Point, inward: Point) -> Bool {
+  (place - middle).dot(inward) < -end_shift
+}
+
+// A place on a piece's true outline, the way across its allowance, and how closely that's drawn.
+data Sample { place: Point, across: Point, slack: F64 }
+
+// Starts at `from` on the side at `at`, and goes forward or backward round every other side.
+fn walk_round(outline: Outline, at: Size, from: Point, is_forward: Bool) -> List<Sample> {
+  var samples = List<Sample>()
   (count, outward) = (outline.sides.size, outline.outward())
   (near, far) = if is_forward { (0.0, 1.0) } else { (1.0, 0.0) }
   for passed in 0..count {
     side = outline.sides[(if is_forward { at + passed } else { at - passed }).floor_mod(count)]
     first = if passed == 0 { side.fraction_of(from) } else { near }
+    slack = if passed > 0 and side.bow != 0.0 { end_shift } else { 0.01 }
     for i in 0..=100 {
       fraction = first + (far - first) * F64(i) / 100.0
       across = side.normal(fraction) * (outward * (side.allowance else 0.0))
-      places.push((side.place(fraction), across))
+      samples.push(Sample { place: side.place(fraction), across, slack })
     }
   }
 
-  places
+  samples
 }
 
 // Pressed toward one end of its mouth, a dart lies under the outline beyond it as far as its fold,
@@ -76,19 +92,23 @@ fn expect_caught(outline: Outline, shape: Shape, at: Size, dart: MeantDart) {
   middle = first.mix(second, 0.5)
   out = (middle - dart.tip).normalize_or_zero()
   mitre = F64.sqrt(5.0) * (outline.sides[at].allowance else 0.0)
-  if has_cloth_at(shape, middle + out * (distance(first, second) + mitre)) { return }
+  if is_on_cloth(shape, middle + out * (distance(first, second) + mitre), 0.01) { return }
 
   for (end, is_forward) in [(first, false), (second, true)] {
     (leg, inward) = ((end - dart.tip).normalize_or_zero(), (middle - end).normalize_or_zero())
-    for (place, across) in walk_round(outline, at, end, is_forward) {
-      under = [0.0, 0.5, 1.0].map(share => {
-        over = place + across * share - end
-        end + leg * (2.0 * over.dot(leg)) - over
-      })
+    for sample in walk_round(outline, at, end, is_forward) {
+      Sample { place, across, slack } = sample
+      for share in [0.0, 0.5, 1.0] {
+        over = place + across * share
+        under = mirror_image(over, end, leg)
+        is_in_dart = is_short_of_fold(under, middle, inward)
+          and leg.cross(under - end) * leg.cross(inward) >= 0.0
+        if is_in_dart and is_on_cloth(shape, over, 0.003) {
+          expect is_on_cloth(shape, under, slack)
+        }
+      }
 
-      in_dart = under.filter(each => (each - middle).dot(inward) < -0.01)
-      expect in_dart.all(each => has_cloth_at(shape, each))
-      if (under[2] - middle).dot(inward) >= -0.01 { break }
+      if not is_short_of_fold(mirror_image(place + across, end, leg), middle, inward) { break }
     }
   }
 }

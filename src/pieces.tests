@@ -47,6 +47,13 @@ test "the stitching goes round a dart, and the cloth is capped over it" {
   expect peak.x.is_near(5.0, hair) and peak.y.is_near(-2.0 * lean.tan() - 1.0 / lean.cos(), hair)
 }
 
+test "a dart that's pressed past a corner reaches the wider allowance there" {
+  var borders = borders_of([(0, 0), (12, 7), (29, 0)])
+  borders[0].darts = [darts.place("dart", borders[0].path, point(13.25, 1.75), 2.5, [])]
+  borders[1].allowance = 3.5
+  expect polygons.encloses(shape(borders).cutting, point(9.98, 7.82))
+}
+
 test "no cloth lies past a fold, even where an edge meets it at a slant" {
   corners = [(0, 0), (20, -9), (20, 39), (0, 30)]
   var borders = borders_of(if each(true, false) { corners.reversed() } else { copy corners })
