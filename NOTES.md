@@ -51,8 +51,8 @@
 - A step is also impossible if its arithmetic has no answer, its lines are parallel, its compass
   doesn't reach, its two points are in one place or it lies over 100 m from the corner of the paper.
   A dart is if it overlaps another, runs off its edge or has a negative intake. A piece is if its
-  outline crosses or touches itself or a dart, two darts cross or touch anywhere but tip to tip, or
-  an allowance is negative.
+  outline crosses or touches itself or a dart, two darts cross or touch anywhere but tip to tip, a
+  dart's tip isn't behind the straight line across its mouth, or an allowance is negative.
 - A negative distance measures the other way.
 - A size in which a piece is impossible for another reason has no say in which way up it's meant.
   Where it's turned over, the reason names the first size in which it runs the other way, and its

@@ -74,7 +74,9 @@ data Exported { meant: Outline, cut: List<Point>, stitch: List<Row>, folds: List
 fn Row.place(self) -> Point { point(@across_cm, @down_cm) }
 
 // These are the only reasons that a random piece can give for being held back.
-const excuses: List<Text> = ["runs off", "overlaps", "points outside", "crosses", "past its fold"]
+const excuses: List<Text> = [
+  "runs off", "overlaps", "points outside", "crosses", "past its fold", "behind its mouth",
+]
 
 fn random_export(edit rng: random.Rng) -> Exported {
   standard = Chart.standard()

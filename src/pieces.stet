@@ -36,6 +36,8 @@ pub fn shape(borders: [Border]) -> Shape {
   if has_crossing_dart(borders) { fail refusal("a dart crosses its outline or another dart") }
 
   is_clockwise = polygons.signed_area(outline) > 0.0
+  for border in borders { border.check_mouths(is_clockwise) }
+
   var cut = cutting.cutting_line(capped_outline(borders, is_clockwise))
     else fail refusal("its cutting line can't be traced")
   var folds = List<Segment>()
@@ -119,6 +121,21 @@ fn Border.check(self, outline: [Point]) {
   }
 }
 
+// Under a curve that bulges, a tip can be inside the piece and yet make its dart point outward.
+fn Border.check_mouths(self, is_clockwise: Bool) {
+  for dart in @darts {
+    mouth = Segment { start: point_along(@path, dart.start), end: point_along(@path, dart.end) }
+    if @with_piece_on_right(mouth, is_clockwise).left_by(dart.tip) > -hair {
+      fail refusal("{dart.name}'s tip isn't behind its mouth")
+    }
+  }
+}
+
+// `line` has to run the way that the edge was drawn.
+fn Border.with_piece_on_right(self, line: Segment, is_clockwise: Bool) -> Segment {
+  if @is_reversed == is_clockwise { line.flipped() } else { line }
+}
+
 // Returns the edge as a line that has the whole piece on its right.
 fn Border.fold(self, outline: [Point], is_clockwise: Bool) -> Segment {
   drawn = Segment { start: @path[0], end: @path[@path.size - 1] }
@@ -126,7 +143,7 @@ fn Border.fold(self, outline: [Point], is_clockwise: Bool) -> Segment {
     fail refusal("{@edge} can't be a fold, since it's curved or has a dart")
   }
 
-  line = if @is_reversed == is_clockwise { drawn.flipped() } else { drawn }
+  line = @with_piece_on_right(drawn, is_clockwise)
   if outline.any(place => line.left_by(place) > hair) {
     fail refusal("it reaches past its fold, {@edge}")
   }
