@@ -184,7 +184,7 @@ fn Exported.expect_pressed_dart_is_caught(self, side: MeantSide, dart: MeantDart
   }
 }
 
-test "any piece is exported with its allowances whole, and no cloth past a fold" (seed: u64) {
+fn expect_whole_allowances(seed: u64) {
   var rng = random.new(seed)
   exported = random_export(edit rng)
   var fold_ends = List<Point>(), farthest = slack
@@ -220,6 +220,14 @@ test "any piece is exported with its allowances whole, and no cloth past a fold"
   )
   expect exported.cut.first() == exported.cut.last()
     and is_near(geometry.bounds(exported.cut)?.low else panic("it has points"), point(0.0, 0.0))
+}
+
+test "any piece is exported with its allowances whole, and no cloth past a fold" (seed: u64) {
+  expect_whole_allowances(seed)
+}
+
+test "so is one whose thinning and rounding all go the same way" {
+  expect_whole_allowances(11987549338073984270)
 }
 
 // Returns what's between each `opening` and the next `closing`.
