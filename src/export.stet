@@ -141,12 +141,12 @@ spec fn keeps_shape(kept: [Size], marks: [Mark]) -> Bool {
     and every i in 1..kept.size { can_join(marks, kept[i - 1], kept[i]) }
 }
 
-// A straight line between the two leaves out no labelled point, and passes within 0.2 mm of the
+// A straight line between the two leaves out no labelled point, and passes within 0.1 mm of the
 // rest.
 spec fn can_join(marks: [Mark], from: Int, to: Int) -> Bool {
   0 <= from < to < marks.size and every i in from + 1..to {
     marks[i].label.is_empty()
-      and distance_to_segment(marks[from].place, marks[to].place, marks[i].place) <= 0.02
+      and distance_to_segment(marks[from].place, marks[to].place, marks[i].place) <= 0.01
   }
 }
 
