@@ -83,7 +83,7 @@ screen, the wording of messages and the text of the files.
 - A piece that's drawn in every size is exported once, and every other piece is held back.
 - What's exported is the piece's own cutting line, stitching line and folds, in the size that's
   shown, all measured from one corner. A line keeps its points in order, with every labelled one,
-  and a point that's left out is within 0.2 mm of it. Working out that distance and that corner,
+  and a point that's left out is within 0.1 mm of it. Working out that distance and that corner,
   and writing the points as a table and a drawing, are only tested.
 
 **Your work**

@@ -6,7 +6,7 @@ import ./pattern { Impossible, Pattern }
 import ./pieces { Mark, Shape }
 
 // A curve keeps just enough points for straight lines between them to stay this close to it.
-const plotting_tolerance = 0.02
+const plotting_tolerance = 0.01
 
 // The blank paper round each piece on a sheet.
 const margin = 2.0
