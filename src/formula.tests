@@ -30,6 +30,11 @@ test "arithmetic with no answer fails" {
   expect value_of(each("sqrt(1 - waist)", "9".repeat(400))) fails Refusal { .. }
 }
 
+test "decimals that cancel come to zero" {
+  expect value_of("0 / (20.6 - 20 - 0.6)") fails Refusal { message: "it divides by zero" }
+  expect value_of("sqrt(20 - 19.8 - 0.2)") == 0.0
+}
+
 test "a mistake in typing is refused" {
   expect parse("waist /") fails Refusal { message: "At character 8, expected a number or a name." }
   expect parse(each("", "1,5", "1.2.3", "2 waist", "(1", "cos(1)", "dist(A)")) fails Refusal { .. }
