@@ -1,3 +1,5 @@
+import random
+import ./chart { Centimetres }
 import ./refusal { Refusal }
 
 fn value_of(text: Str) -> F64 {
@@ -33,6 +35,31 @@ test "arithmetic with no answer fails" {
 test "decimals that cancel come to zero" {
   expect value_of("0 / (20.6 - 20 - 0.6)") fails Refusal { message: "it divides by zero" }
   expect value_of("sqrt(20 - 19.8 - 0.2)") == 0.0
+}
+
+// The model counts whole hundredths, so it's exact.
+test "a sum or a span is zero, positive or negative just when it is on paper" (seed: u64) {
+  var rng = random.new(seed)
+  reach = [100, 10_000, 1_000_000][rng.below(3)]
+  terms = List.filled_by(rng.between(2, 8), _ => rng.between(-reach, reach))
+  left_over = rng.between(-1, 1)
+  sum = terms.map(term => "{Centimetres.units(term)}").join(" + ")
+  total = Centimetres.units(terms.sum() - left_over)
+  expect side_of_zero(value_of("{sum} - {total}")) == left_over
+  expect side_of_zero(value_of("({sum}) / 4 + {-total} / 4")) == left_over
+
+  var points = Map<Text, Point>()
+  points["A"] = geometry.point(value_of("{total}"), value_of("{total}"))
+  points["B"] = geometry.point(value_of(sum), value_of(sum))
+  for span in ["across(A, B)", "down(A, B)"] {
+    expect side_of_zero(parse(span).evaluate(Map(), points)) == left_over
+  }
+
+  expect side_of_zero(parse("dist(A, B)").evaluate(Map(), points)) == left_over.abs()
+}
+
+fn side_of_zero(amount: F64) -> Int {
+  if amount == 0.0 { 0 } else if amount > 0.0 { 1 } else { -1 }
 }
 
 test "a mistake in typing is refused" {
