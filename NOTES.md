@@ -54,6 +54,7 @@
   outline crosses or touches itself or a dart, two darts cross or touch anywhere but tip to tip, a
   dart's tip isn't behind the straight line across its mouth, or an allowance is negative.
 - A negative distance measures the other way.
+- In a formula, a sum, a difference or a span that's under a billionth of a centimetre is 0.
 - A size in which a piece is impossible for another reason has no say in which way up it's meant.
   Where it's turned over, the reason names the first size in which it runs the other way, and its
   points, edges and seams are worked out as usual.

@@ -6,6 +6,9 @@ import ./refusal { refusal }
 const digits = ascii_set("0123456789.")
 const name_letters = ascii_set_where(c => c is 'a'..='z' | 'A'..='Z' | '0'..='9' | '_')
 
+// Far above the rounding of any length on the paper, and far below any that a tailor means.
+const rounding = 1e-9
+
 type Operator = add | subtract | multiply | divide | min | max
 
 // What can be measured from one point to another.
@@ -175,7 +178,7 @@ pub fn Formula.evaluate(self, numbers: Map<Text, F64>, points: Map<Text, Point>)
     answer = match operation {
       :number(number) => number
       :named(name) => numbers.get(name) else panic("the caller has every number")
-      :span(span, from, to) => span.between(place_of(points, from), place_of(points, to))
+      :span(span, from, to) => cancelled(span.between(place_of(points, from), place_of(points, to)))
       :negate => -operand(edit stack)
       :square_root => square_root(operand(edit stack))
       :combine(operator) => {
@@ -197,6 +200,12 @@ fn place_of(points: Map<Text, Point>, name: Str) -> Point {
   points.get(name) else panic("the caller has every point")
 }
 
+// Decimals that cancel on paper may leave a speck of either sign in a float, which would decide
+// whether a step is impossible.
+fn cancelled(amount: F64) -> F64 {
+  if amount.abs() < rounding { 0.0 } else { amount }
+}
+
 fn square_root(square: F64) -> F64 {
   if square < 0.0 {
     fail refusal("it takes the square root of a negative number")
@@ -215,8 +224,8 @@ fn Span.between(self, from: Point, to: Point) -> F64 {
 
 fn Operator.apply(self, left: F64, right: F64) -> F64 {
   match self {
-    :add => left + right
-    :subtract => left - right
+    :add => cancelled(left + right)
+    :subtract => cancelled(left - right)
     :multiply => left * right
     :divide => if right == 0.0 { fail refusal("it divides by zero") } else { left / right }
     :min => min(left, right)
