@@ -208,3 +208,10 @@ test "no keys can crash it, leave a draft that can't be reopened, or get past un
   while not desk.state.undo_stack.is_empty() { desk.state.undo() }
   expect desk.state.pattern.draft == sample.skirt()
 }
+
+test "an allowance of fold isn't shown as the amount of a value with that name" {
+  var desk = Desk(Draft.blank())
+  screen = desk.press("vfold\t4\r" + panel_keys + "ABCDp\t\t\tfold")
+  expect shows(screen, "Allowance on CD fold = a fold")
+  expect shows(desk.press("\r"), "CD fold")
+}
