@@ -43,6 +43,7 @@
   can't meet without trimming one, the cutting line steps between them.
 - A fold is straight, has no dart and has the whole piece on one side. No cloth lies past it, even
   where a neighbouring allowance would.
+- An allowance of `fold` is a fold, even if a value has that name. `(fold)` gives the value.
 - A seam's ease is how much longer its first side is meant to be, and a positive amount means that
   side is too long. A side may have edges from several pieces.
 - A measurement is from 0 to 10,000 cm, with up to two decimals. One that's left blank isn't

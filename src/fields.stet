@@ -4,20 +4,26 @@ import ./chart { Centimetres, Measurement }
 import ./formula { Formula }
 import ./refusal { refusal }
 
+// An allowance is a formula, or the word fold.
+pub type Content = text | formula | allowance
+
 // A field that's left blank stands for its fallback.
-pub data Field { label: Text, text: Text = "", fallback: Text = "", is_formula: Bool = false }
+pub data Field { label: Text, text: Text = "", fallback: Text = "", content: Content = :text }
 
 pub fn text_field(label: Str, text: Str) -> Field { Field { label, text } }
 
 // A field that holds its fallback starts blank, so that there's nothing to erase before typing.
 pub fn formula_field(label: Str, source: Str, fallback: Str = "0") -> Field {
-  Field { label, text: if source == fallback { "" } else { source }, fallback, is_formula: true }
+  Field { label, text: if source == fallback { "" } else { source }, fallback, content: :formula }
 }
 
 pub fn Field.entry(self) -> Text {
   typed = unicode.trim(@text)
   if typed.is_empty() { @fallback } else { typed }
 }
+
+// The word means a fold even if a value or a measurement has that name.
+pub fn Field.is_fold(self) -> Bool { @content == :allowance and @entry() == "fold" }
 
 pub fn Field.formula(self) -> Formula {
   formula.parse(@entry()) catch e { fail refusal("{@label}: {e.message}") }

@@ -49,7 +49,8 @@ fn field_row(name: Str, edit field: Field, label_width: Size, drawn: Drawing) ->
 
 // What a formula comes to in the size that's shown. One that's half typed shows nothing.
 fn preview(field: Field, drawn: Drawing) -> Text {
-  if not field.is_formula or field.text.is_empty() { return "" }
+  if field.content == :text or field.text.is_empty() { return "" }
+  if field.is_fold() { return "= a fold" }
   amount = drawn.evaluate(field.formula()) catch _ { return "" }
   "= {centimetres(amount)}"
 }

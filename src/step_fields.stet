@@ -57,7 +57,8 @@ fn piece_fields(name: Field, piece: Piece) -> List<Field> {
   var list: List<Field> = [name]
   for side in piece.sides {
     width = wording.allowance(side.allowance)
-    list.push(formula_field("Allowance on {side.edge}", width, usual_allowance))
+    field = formula_field("Allowance on {side.edge}", width, usual_allowance)
+    list.push(Field { ..field, content: :allowance })
   }
 
   list
@@ -117,5 +118,5 @@ fn course(bow: Field, guides: Field) -> Course {
 }
 
 fn allowance(field: Field) -> Allowance {
-  if field.entry() == "fold" { :fold } else { :width(field.formula()) }
+  if field.is_fold() { :fold } else { :width(field.formula()) }
 }
