@@ -215,3 +215,9 @@ test "an allowance of fold isn't shown as the amount of a value with that name" 
   expect shows(screen, "Allowance on CD fold = a fold")
   expect shows(desk.press("\r"), "CD fold")
 }
+
+test "a client with a long name leaves room to type a new measurement" {
+  var desk = Desk(sample.skirt())
+  _ = desk.press("\tcMrs Annabel Featherstonehaugh-Cholmondeley (June wedding)\r")
+  expect shows(desk.press("nknee\t50.5"), "Size 8 50.5")
+}
