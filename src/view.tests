@@ -221,3 +221,14 @@ test "a client with a long name leaves room to type a new measurement" {
   _ = desk.press("\tcMrs Annabel Featherstonehaugh-Cholmondeley (June wedding)\r")
   expect shows(desk.press("nknee\t50.5"), "Size 8 50.5")
 }
+
+test "a form shows what's typed, however long its labels are" {
+  word = "x".repeat(each(1, 20, 40, 48, 60, 200))
+  (setup, opening) = each(("\tc{word}\r", "n"), ("\tn{word}\r", "c"), ("\tn{word}\r", "m"))
+  var desk = Desk(sample.skirt())
+  _ = desk.press(setup + opening)
+  for _ in 0..(desk.state.form?.fields.size else panic("a form is open")) {
+    expect shows(desk.press("{erase}9876.54"), "9876.54")
+    _ = desk.press("{erase}\t")
+  }
+}
