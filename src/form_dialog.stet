@@ -10,10 +10,13 @@ import ./size_table
 // A longer form scrolls, so that its error is always in view.
 const max_rows = 14
 
+// A longer label is cut short, so that there's room to type.
+const max_label_width = 30
+
 pub fn show(edit state: App) {
   edit form = state.form else return
   drawn = state.pattern.drawings[state.size]
-  label_width = size_table.widest(form.fields.map(field => field.label))
+  label_width = min(size_table.widest(form.fields.map(field => field.label)), max_label_width)
   var is_submitted = false, is_cancelled = false
   ui.dialog("form", form.title, width: :fixed(64), () => {
     ui.autofocus("field {form.first_field}")
