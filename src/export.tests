@@ -1,7 +1,7 @@
 import random
 import ./chart { Chart }
 import ./draft { Draft }
-import ./helpers { at, skirt_with }
+import ./helpers { at, draft_of, skirt_with }
 import ./outlines { MeantDart, MeantSide, Outline, random_outline }
 import ./polygons
 import ./sample
@@ -273,4 +273,30 @@ test "the drawing has the table's points, with each piece on the page and clear 
     expect cloth.high.x < point_in(page, " ").x and cloth.high.y < point_in(page, " ").y
     bottom = cloth.high.y
   }
+}
+
+// How much of the page is left from where each piece's title starts, in heights of its type.
+fn room_for_titles(svg: Str) -> List<F64> {
+  page = point_in(texts_between(svg, `viewBox="0 0 `, `"`)[0], " ")
+  texts_between(svg, "translate(", "font-size='1.2'").map(group => {
+    start = texts_between(group, "<text x='", "'").last()?.to_float() else panic("it has a title")
+    (page.x - point_in(group.cut(')').0, " ").x - start) / 1.2
+  })
+}
+
+fn strip_named(name: Str, width: Int) -> Sheet {
+  corners = [at("A", "0", "0"), at("B", "{width}", "0"), at("C", "0", "30")]
+  edges = [
+    helpers.line("AB"),
+    helpers.line("BC"),
+    helpers.line("CA"),
+    helpers.piece(name, "AB BC CA"),
+  ]
+  sheet(Pattern(draft_of(corners[..] + edges)), 1)
+}
+
+test "a narrow piece's size isn't cut off by the edge of the page" {
+  // Ordinary type is about half as wide as it's high.
+  expect room_for_titles(strip_named("Placket", 3).to_svg())[0]
+    >= 0.5 * F64("Placket, size 12".size)
 }
