@@ -300,3 +300,9 @@ test "a narrow piece's size isn't cut off by the edge of the page" {
   expect room_for_titles(strip_named("Placket", 3).to_svg())[0]
     >= 0.5 * F64("Placket, size 12".size)
 }
+
+test "nor is any title, even in letters that are as wide as they're high" (letters: u8, width: u8) {
+  name = each("W", "襟").repeat(1 + Int(letters) % 60) + "s"
+  room = room_for_titles(strip_named(name, 1 + Int(width)).to_svg())[0]
+  expect room >= F64("{name}, size 12".char_count())
+}
