@@ -11,6 +11,9 @@ const plotting_tolerance = 0.01
 // The blank paper round each piece on a sheet.
 const margin = 2.0
 
+// How high a piece's title is on a sheet. No letter is taken to be wider than this.
+const title_height = 1.2
+
 // A piece, measured from the top left corner of the smallest rectangle that it can be cut from.
 pub data Plot {
   name: Text,
@@ -186,7 +189,7 @@ pub fn Sheet.to_svg(self) -> Text {
   for plot in @plots {
     parts.push(plot.svg(corner, @size))
     corner.y += plot.extent.y + margin
-    widest = max(widest, plot.extent.x)
+    widest = max(widest, plot.width_with_title(@size))
   }
 
   (width, height) = (centimetres(widest + 2.0 * margin), centimetres(corner.y))
@@ -197,6 +200,14 @@ pub fn Sheet.to_svg(self) -> Text {
     </svg>
     """
   document.text() + "\n"
+}
+
+fn Plot.title(self, size: Str) -> Text { "{@name}, size {size}" }
+
+fn Plot.title_place(self) -> Point { point(@extent.x / 3.0, @extent.y / 2.0) }
+
+fn Plot.width_with_title(self, size: Str) -> F64 {
+  max(@extent.x, @title_place().x + title_height * F64(@title(size).char_count()))
 }
 
 fn Plot.svg(self, corner: Point, size: Str) -> Html {
@@ -212,7 +223,7 @@ fn Plot.svg(self, corner: Point, size: Str) -> Html {
     }
   }
 
-  parts.push(svg_text(point(@extent.x / 3.0, @extent.y / 2.0), "1.2", "{@name}, size {size}"))
+  parts.push(svg_text(@title_place(), "{title_height}", @title(size)))
   """
     <g transform="translate({centimetres(corner.x)} {centimetres(corner.y)})">
     <g fill="none" stroke="black">
