@@ -1,6 +1,24 @@
 # Notes
 
 ## Open questions about the spec
+- What should happen where a piece's own allowances overlap across a slit? The slit is left uncut
+  with no warning, so its two edges share less cloth than rule 4 gives them. An opening behind it,
+  such as a keyhole neck, gets no cutting line at all. The piece could be impossible instead, or the
+  opening could get a cutting line of its own.
+- Should the tailor be told when a pressed dart won't reach the seam? The peak over its mouth is
+  never higher than the mouth is wide, and nothing says when that's too low. A dart that's 4 cm long
+  and 6 cm wide falls 3.6 cm short, and a 5 cm bust dart in a tight armhole about 1 mm.
+- Where should a long dart meet an edge that bulges? Its mouth goes where the edge is nearest to its
+  tip. If the tip lies past the centre of the curve, that's toward one end, even for a tip on the
+  centre line, and a longer dart runs off the end. It could go to the middle, but might then jump
+  there between one size and the next.
+- May one draft's export replace another's? Files are named by the draft's file and the size, so
+  ada/skirt.json and bo/skirt.json both write patterns/skirt-8.csv, without asking.
+- Should an export that writes nothing remove or mention the earlier files? They stay, and could be
+  plotted by mistake.
+- Where should unsaved work go if the terminal is closed and the export folder can't be written?
+  It's printed, so with no terminal it's lost. To put it beside the draft, the program would need
+  leave to write anywhere in that folder.
 - May two darts share the end of a mouth, side by side or at a corner? The ticket says that darts
   which touch anywhere but tip to tip "still" make a piece impossible, though these used to be
   accepted. Its rule is followed, so they're impossible.
@@ -39,6 +57,7 @@
 - The cloth over a dart's mouth is peaked, so that the dart can be pressed to either side, under
   whatever curve or corner is there. The peak is never higher than the mouth is wide, so it can fall
   short on a blunt dart, or on a wide one in a tight curve.
+- Exported points are thinned and rounded, so a plotted allowance may be up to 0.3 mm narrow.
 - Outer corners are mitred, and squared off at twice the wider allowance. Where two allowances
   can't meet without trimming one, the cutting line steps between them.
 - A fold is straight, has no dart and has the whole piece on one side. No cloth lies past it, even

@@ -55,7 +55,11 @@ called turned over.
 `e` writes the finished pieces, in the size that's shown, to two files such as patterns/skirt-12.csv
 and .svg. The table has the points of each piece's cutting line, stitching line and folds, measured
 across and down from the top left of its cloth. Join them with straight lines. The SVG is the same at
-full size, with a 5 cm square to check the printer by.
+full size, with a 5 cm square to check the printer by. If no piece can be exported, nothing is
+written, so any files that are there are from an earlier export.
+
+The cutting line goes round the outside only. A slit that's narrower than its allowances is left
+uncut, and so is any opening behind it.
 
 ## What's proved
 The proofs are about calls that return. They take the geometry as it comes, and end before the
@@ -64,7 +68,8 @@ screen, the wording of messages and the text of the files.
 **Seams**
 - Given its edges' lengths and darts' intakes, a seam's amount is the real difference to the nearest
   0.1 mm, with darts closed and ease counted. A seam that's out by 1 mm never passes, and one within
-  0.9 mm is never flagged. Finding and measuring its edges and darts is only tested.
+  0.9 mm is never flagged. Finding and measuring its edges and darts, and working out its ease, are
+  only tested.
 - Every seam that's flagged in any size is in the list of problems, with that size and its amount,
   and no other is listed as a mismatch.
 
