@@ -243,7 +243,7 @@ test "a piece isn't exported if a dart crosses another, or touches its leg" with
     panel = "n\rAn20\rBn\t20\rAn\t20\rABCDpPanel\rAn10\t14\rABEd2\r"
     press(program, "{panel}An{tip}\rBCFd2\re", "Panel can't be exported.")
     expect read_file("patterns/top-8.csv") is none
-    for size in ["8", "12", "16", "20", "Ada"] {
+    for size in every_size {
       check(program, "Panel is impossible in size {size}: a dart crosses")
     }
   })
@@ -333,5 +333,78 @@ test "a frill that's drafted upward in every size is sound" with scenarios {
     press(program, frill_keys("-5") + "e", "Exported Frill")
     check(program, no_problem)
     expect stitching_in("patterns/frill-8.csv").has("C 22.00 -5.00")
+  })
+}
+
+const every_size: List<Text> = ["8", "12", "16", "20", "Ada"]
+
+// The corners are written as in "0,0 9,0 0,9", and lettered from A.
+fn piece_keys(name: Str, corners: Str) -> Text {
+  points = corners.words().map(corner => "n{corner.replace(",", "\t")}\r")
+  points.join("") + "ABCDEFGHIJKL"[..points.size] + "p{name}\r"
+}
+
+// A back with a slit that's 10 deep, from 14 across to `far_side`.
+fn slit_keys(far_side: Str) -> Text {
+  piece_keys("Back", "0,0 14,0 14,10 {far_side},10 {far_side},0 30,0 30,40 0,40")
+}
+
+fn too_narrow(size: Str) -> Text {
+  "Back is impossible in size {size}: BC and DE are too close for their allowances."
+}
+
+// The points of an exported cutting line, as in "14.60,-1.50 14.60,8.50", measured from A.
+fn cutting_in(path: Str) -> Text {
+  rows = csv.decode<Row>(read_file(path) else panic("it was exported"), ',')
+  start = rows.first_where(row => row.label == "A") else panic("it has that corner")
+  points = rows.filter(row => row.line == "cut").map(row => {
+    (across, down) = (row.across_cm - start.across_cm, row.down_cm - start.down_cm)
+    "{export.centimetres(across)},{export.centimetres(down)}"
+  })
+
+  points.join(" ")
+}
+
+test "a slit that's narrower than its allowances is named, and isn't exported" with scenarios {
+  allowances = each("", "BCa0.6\r")
+  scenarios.run(main, autostart: false, () => {
+    program = start("c.json")
+    press(program, slit_keys("16") + allowances + "e", "Back can't be exported.")
+    expect impossible_steps(program) == every_size.map(size => too_narrow(size))
+    expect read_file("patterns/c-8.csv") is none and read_file("patterns/c-8.svg") is none
+  })
+}
+
+test "a slit that has room for its allowances is exported" with scenarios {
+  scenarios.run(main, autostart: false, () => {
+    program = start("c.json")
+    press(program, slit_keys("16") + "BCa0.6\rDEa0.6\re", "Exported Back")
+    check(program, no_problem)
+    expect cutting_in("patterns/c-8.csv").contains("14.60,-1.50 14.60,8.50 15.40,8.50 15.40,-1.50")
+
+    press(program, "BCa1\rDEa1\re", "Exported Back")
+    check(program, no_problem)
+  })
+}
+
+test "a slit that's too narrow in some sizes is exported in none" with scenarios {
+  scenarios.run(main, autostart: false, () => {
+    program = start("c.json")
+    program.type_text(slit_keys("14+waist/24"))
+    expect impossible_steps(program) == [too_narrow("8"), too_narrow("Ada")]
+    for size in every_size {
+      press(program, "e", "Back can't be exported.")
+      expect read_file("patterns/c-{size}.csv") is none
+      program.type_text("\x1b[C")
+    }
+  })
+}
+
+test "the two edges of a sharp V share their cloth" with scenarios {
+  scenarios.run(main, autostart: false, () => {
+    program = start("c.json")
+    press(program, piece_keys("Back", "0,0 12,0 15,15 18,0 30,0 30,40 0,40") + "e", "Exported Back")
+    check(program, no_problem)
+    expect cutting_in("patterns/c-8.csv").contains(" 15.00,7.35 ")
   })
 }
