@@ -1,0 +1,228 @@
+// Random pieces with slits, notches and keyholes, checked against plain models that use none of the
+// program's geometry.
+import math { tau }
+import random
+import ./drawing
+import ./geometry { Point, point }
+import ./helpers { draft_of }
+import ./outlines { MeantSide, Outline }
+
+// Returns why the piece is impossible, or none if it's drawn.
+fn reason_against(outline: Outline, edit rng: random.Rng) -> Text? {
+  source = draft_of(outline.to_steps(edit rng))
+  copy drawing.draw(source, source.chart.sizes[0]).faults.get(outline.name)?.reason
+}
+
+// The positions of the sides that a reason names. Each may have been drawn from either end.
+fn named_sides(outline: Outline, reason: Str) -> List<Int> {
+  count = outline.sides.size
+  List.filled_by(count, i => i).filter(i => {
+    (near, far) = (outline.sides[i].corner, outline.sides[(i + 1) % count].corner)
+    reason.words().any(word => word == near + far or word == far + near)
+  })
+}
+
+// Turns it by any angle, and perhaps mirrors it.
+fn placed_anyhow(take sides: List<MeantSide>, edit rng: random.Rng) -> Outline {
+  angle = if rng.chance(0.5) { 0.0 } else { rng.float() * tau }
+  (across, down) = (point(angle.cos(), angle.sin()), point(-angle.sin(), angle.cos()))
+  for edit side in sides {
+    side.start = across * side.start.x + down * side.start.y
+    side.end = across * side.end.x + down * side.end.y
+  }
+
+  Outline { name: "Back", sides }.moved(if rng.chance(0.5) { 1.0 } else { -1.0 }, 1.0, across * 9.0)
+}
+
+// A side of a piece on a grid, which runs clockwise. Its numbers are whole half centimetres, so the
+// model is exact.
+data Wall { start: Point, end: Point, allowance: F64 }
+
+fn Wall.outward(self) -> Point {
+  point(@end.y - @start.y, @start.x - @end.x) / (@end - @start).length()
+}
+
+fn random_grid_lines(edit rng: random.Rng) -> List<F64> {
+  var lines: List<F64> = [0.0]
+  for i in 0..5 { lines.push(lines[i] + F64(rng.between(1, 7))) }
+  lines
+}
+
+// Tunnels into a block of five cells by five. It's none if what's left isn't one simple outline.
+fn tunnelled(edit rng: random.Rng) -> List<Wall>? {
+  var cells = Set.of(List.filled_by(25, i => (i % 5, i / 5))), here = (rng.between(1, 3), 0)
+  for _ in 0..rng.between(1, 10) {
+    cells.swap_remove(here)
+    step = [(0, 1), (0, 1), (1, 0), (-1, 0), (0, -1)][rng.below(5)]
+    here = (here.0 + step.0, here.1 + step.1)
+  }
+
+  var onward = Map<(Int, Int), (Int, Int)>()
+  for (x, y) in cells {
+    corners = [(x, y), (x + 1, y), (x + 1, y + 1), (x, y + 1)]
+    for i, neighbour in [(x, y - 1), (x + 1, y), (x, y + 1), (x - 1, y)] {
+      if cells.has(neighbour) { continue }
+      if onward.has(corners[i]) { return none }
+      onward[corners[i]] = corners[(i + 1) % 4]
+    }
+  }
+
+  (xs, ys) = (random_grid_lines(edit rng), random_grid_lines(edit rng))
+  (usual, other) = (F64(rng.below(4)), F64(rng.below(6)))
+  var walls = List<Wall>(), from = onward.keys()[0]
+  while onward.swap_remove(from) is some(to) {
+    allowance = if rng.chance(0.8) { usual } else { other }
+    walls.push(Wall {
+      start: point(xs[from.0], ys[from.1]),
+      end: point(xs[to.0], ys[to.1]),
+      allowance,
+    })
+
+    from = to
+  }
+
+  if onward.is_empty() { walls } else { none }
+}
+
+// The pairs of walls that face each other across less than their allowances.
+fn narrow_pairs(walls: [Wall]) -> List<List<Int>> {
+  var pairs = List<List<Int>>()
+  for i, wall in walls {
+    for cells in 1..=10 {
+      shift = wall.outward() * F64(cells)
+      j = walls.find_where(
+        other => other.start == wall.end + shift and other.end == wall.start + shift
+      ) else continue
+      if F64(cells) < wall.allowance + walls[j].allowance { pairs.push([min(i, j), max(i, j)]) }
+      break
+    }
+  }
+
+  pairs
+}
+
+fn outline_of(walls: [Wall], edit rng: random.Rng) -> Outline {
+  sides = List.filled_by(walls.size, i => MeantSide {
+    corner: "A{i}",
+    start: walls[i].start / 2.0,
+    end: walls[i].end / 2.0,
+    bow: 0.0,
+    allowance: walls[i].allowance / 2.0,
+    darts: [],
+  })
+
+  placed_anyhow(sides, edit rng)
+}
+
+test "a piece on a grid is impossible just when it has too narrow a slit" (seed: u64) {
+  var rng = random.new(seed)
+  for _ in 0..5 {
+    walls = tunnelled(edit rng) else continue
+    outline = outline_of(walls, edit rng)
+    (reason, pairs) = (reason_against(outline, edit rng), narrow_pairs(walls))
+    if pairs.is_empty() {
+      expect reason is none
+    } else {
+      expect pairs.has(named_sides(outline, reason else ""))
+    }
+  }
+}
+
+// A panel with an inlet in its top edge, which has up to four sides, straight or curved.
+fn random_inlet(edit rng: random.Rng) -> Outline {
+  var inner =
+    List.filled_by(rng.below(4), _ => point(10.0 + 10.0 * rng.float(), 12.0 * rng.float()))
+  inner.sort_by(place => (place.x - 15.0).atan2(place.y))
+  half = 0.2 + 3.0 * rng.float()
+  corners = [point(0.0, 0.0), point(15.0 - half, 0.0)][..]
+    + inner
+    + [point(15.0 + half, 2.0 * rng.float()), point(30.0, 0.0), point(15.0, 60.0)]
+  sides = List.filled_by(corners.size, i => {
+    can_bow = 1 <= i <= inner.size + 1 and rng.chance(0.5)
+    MeantSide {
+      corner: "A{i}",
+      start: corners[i],
+      end: corners[(i + 1) % corners.size],
+      bow: if inner.is_empty() and i == 1 {
+        -8.0 * rng.float()
+      } else if can_bow {
+        4.0 * rng.float() - 2.0
+      } else {
+        0.0
+      },
+      allowance: F64(rng.below(5)) / 2.0,
+      darts: [],
+    }
+  })
+
+  placed_anyhow(sides, edit rng)
+}
+
+fn MeantSide.points(self, count: Int) -> List<Point> {
+  List.filled_by(count + 1, i => @place(F64(i) / F64(count)))
+}
+
+// Returns the first of the paths that lies this way from a place, and how far off it is.
+fn first_met(paths: [List<Point>], from: Point, way: Point) -> (Int, F64) {
+  var nearest = (-1, F64.infinity())
+  for at, path in paths {
+    for i in 1..path.size {
+      (a, b) = (way.cross(path[i - 1] - from), way.cross(path[i] - from))
+      if (a > 0.0) == (b > 0.0) { continue }
+      gap = (path[i - 1].mix(path[i], a / (a - b)) - from).dot(way)
+      if 0.01 < gap < nearest.1 { nearest = (at, gap) }
+    }
+  }
+
+  nearest
+}
+
+// The allowances of two sides together, or 0 if they share a corner.
+fn room_needed(outline: Outline, i: Int, j: Int) -> F64 {
+  if j < 0 or (i - j).abs() == 1 or (i - j).abs() == outline.sides.size - 1 { return 0.0 }
+  (outline.sides[i].allowance else 0.0) + (outline.sides[j].allowance else 0.0)
+}
+
+// A curve is drawn in straight parts, so its gap has to be too narrow a little to each side too.
+fn has_narrow_gap(outline: Outline) -> Bool {
+  paths = outline.sides.map(side => side.points(if side.bow == 0.0 { 1 } else { 100 }))
+  for i, side in outline.sides {
+    for step in 0..30 {
+      fraction = (F64(step) + 0.5) / 30.0
+      out = side.normal(fraction) * outline.outward()
+      tilts: List<F64> = if side.bow == 0.0 { [0.0] } else { [0.0, -0.2, 0.2] }
+      is_narrow = tilts.all(tilt => {
+        way = (out + point(out.y, -out.x) * tilt).normalize_or_zero()
+        (j, gap) = first_met(paths, side.place(fraction), way)
+        gap < room_needed(outline, i, j) - 0.03
+      })
+
+      if is_narrow { return true }
+    }
+  }
+
+  false
+}
+
+test "no piece is drawn with too narrow a gap, however its edges slant or curve" (seed: u64) {
+  var rng = random.new(seed)
+  for _ in 0..5 {
+    outline = random_inlet(edit rng)
+    reason = reason_against(outline, edit rng) else {
+      expect not has_narrow_gap(outline)
+      continue
+    }
+
+    if reason == "its outline crosses itself" { continue }
+
+    // The edges that it names are that close, and only a curve can face itself.
+    named = named_sides(outline, reason)
+    if named is [i, j] {
+      (first, second) = (outline.sides[i].points(200), outline.sides[j].points(200))
+      room = room_needed(outline, i, j)
+      expect room > 0.0 and first.any(a => second.any(b => (a - b).length() < room + 0.1))
+    } else {
+      expect named is [only] and outline.sides[only].bow != 0.0
+    }
+  }
+}
