@@ -1,10 +1,9 @@
 # Notes
 
 ## Open questions about the spec
-- What should happen where a piece's own allowances overlap across a slit? The slit is left uncut
-  with no warning, so its two edges share less cloth than rule 4 gives them. An opening behind it,
-  such as a keyhole neck, gets no cutting line at all. The piece could be impossible instead, or the
-  opening could get a cutting line of its own.
+- Should a slit that's drafted against a fold be checked against its mirror image? The ticket speaks
+  of two edges, and here there's one. So it's exported as before: its allowance stops at the fold,
+  with no warning, even if the edge is nearer to the fold than that.
 - Should the tailor be told when a pressed dart won't reach the seam? The peak over its mouth is
   never higher than the mouth is wide, and nothing says when that's too low. A dart that's 4 cm long
   and 6 cm wide falls 3.6 cm short, and a 5 cm bust dart in a tight armhole about 1 mm.
@@ -40,6 +39,7 @@
 8. A piece that's turned over in some size is named with that size, and isn't exported in any size
    until I've fixed it.
 9. What's reported always follows the sizes and steps as they are now.
+10. No piece is exported whose allowances overlap across a slit, in any size.
 
 ## Other rules
 - A seam is a mismatch when its difference, rounded to 0.01 cm, is 0.10 cm or more.
@@ -73,6 +73,10 @@
   A dart is if it overlaps another, runs off its edge or has a negative intake. A piece is if its
   outline crosses or touches itself or a dart, two darts cross or touch anywhere but tip to tip, a
   dart's tip isn't behind the straight line across its mouth, or an allowance is negative.
+- A piece is impossible where two edges that share no corner, or two parts of one curve, face each
+  other across a gap that's narrower than their two allowances together. The gap is measured outward
+  from either one, square to it, as far as the first edge that's met. The reason names one such
+  pair. A dart isn't a slit.
 - A negative distance measures the other way.
 - In a formula, a sum, a difference or a span that's under a billionth of a centimetre is 0.
 - A size in which a piece is impossible for another reason has no say in which way up it's meant.

@@ -33,7 +33,7 @@ test "a sharp corner is squared off" {
   expect cut([(0, 0), (40, 0), (0, 9)], [1.0]).starts_with("-1,-1 42,-1 42.17,0.54 ")
 }
 
-test "a slit that's narrower than its allowances is left uncut" {
+test "the line passes over a slit that its allowances fill" {
   slit = [(0, 0), (4, 0), (4, 6), (5, 6), (5, 0), (9, 0), (9, 9), (0, 9)]
   expect cut(slit, [1.0]) == "-1,-1 10,-1 10,10 -1,10"
 }

@@ -162,15 +162,19 @@ fn MeantSide.points(self, count: Int) -> List<Point> {
   List.filled_by(count + 1, i => @place(F64(i) / F64(count)))
 }
 
-// Returns the first of the paths that lies this way from a place, and how far off it is.
-fn first_met(paths: [List<Point>], from: Point, way: Point) -> (Int, F64) {
+// Returns the first of the paths that lies this way from a place on one, and how far off it is. The
+// path is -1 if there's none, or if it's met from inside the piece.
+fn first_met(paths: [List<Point>], own: Int, from: Point, way: Point, outward: F64) -> (Int, F64) {
   var nearest = (-1, F64.infinity())
   for at, path in paths {
+    least = if at == own { 0.01 } else { 0.0 }
     for i in 1..path.size {
       (a, b) = (way.cross(path[i - 1] - from), way.cross(path[i] - from))
       if (a > 0.0) == (b > 0.0) { continue }
       gap = (path[i - 1].mix(path[i], a / (a - b)) - from).dot(way)
-      if 0.01 < gap < nearest.1 { nearest = (at, gap) }
+      if least < gap < nearest.1 {
+        nearest = (if (a - b) * outward > 0.0 { at } else { -1 }, gap)
+      }
     }
   }
 
@@ -193,7 +197,7 @@ fn has_narrow_gap(outline: Outline) -> Bool {
       tilts: List<F64> = if side.bow == 0.0 { [0.0] } else { [0.0, -0.2, 0.2] }
       is_narrow = tilts.all(tilt => {
         way = (out + point(out.y, -out.x) * tilt).normalize_or_zero()
-        (j, gap) = first_met(paths, side.place(fraction), way)
+        (j, gap) = first_met(paths, i, side.place(fraction), way, outline.outward())
         gap < room_needed(outline, i, j) - 0.03
       })
 
@@ -225,4 +229,41 @@ test "no piece is drawn with too narrow a gap, however its edges slant or curve"
       expect named is [only] and outline.sides[only].bow != 0.0
     }
   }
+}
+
+// A panel with a corner at each of these places along its top, and allowances of 1.5.
+fn panel_with(top: [(F64, F64)]) -> List<MeantSide> {
+  corners = top.map(((x, y)) => point(x, y)) + [point(30.0, 40.0), point(0.0, 40.0)]
+  List.filled_by(corners.size, i => MeantSide {
+    corner: "A{i}",
+    start: corners[i],
+    end: corners[(i + 1) % corners.size],
+    bow: 0.0,
+    allowance: 1.5,
+    darts: [],
+  })
+}
+
+test "a curve that faces itself is named" (seed: u64) {
+  var rng = random.new(seed)
+  var sides = panel_with([(0.0, 0.0), (13.0, 0.0), (17.0, 0.0), (30.0, 0.0)])
+  sides[1].bow = -8.0
+  outline = placed_anyhow(sides, edit rng)
+  reason = reason_against(outline, edit rng) else ""
+  expect reason.starts_with("two parts of") and named_sides(outline, reason) == [1]
+}
+
+test "a spike is measured to its very tip, wherever it points at a curve" (seed: u64) {
+  var rng = random.new(seed)
+  (gap, fraction) = (each(2.97, 3.03), 0.4 + 0.2 * rng.float())
+  near_side = [(0.0, 0.0), (9.0, 0.0), (9.0, 20.0), (25.0, 20.0)]
+  curve = MeantSide { ..panel_with(near_side)[1], bow: 3.0 }
+  out = curve.normal(fraction)
+  tip = curve.place(fraction) + out * gap
+  base = tip + out * 9.0
+  spike = [(base.x, base.y + 0.3), (tip.x, tip.y), (base.x, base.y - 0.3), (30.0, 0.0)]
+  var sides = panel_with(near_side[..] + spike)
+  sides[1] = curve
+  outline = placed_anyhow(sides, edit rng)
+  expect (reason_against(outline, edit rng) is none) == (gap > 3.0)
 }

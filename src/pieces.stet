@@ -4,6 +4,7 @@ import ./darts { PlacedDart }
 import ./geometry { Point, distance, hair, point_along }
 import ./polygons { Segment }
 import ./refusal { refusal }
+import ./slits
 
 // One edge of a piece, in one size. The edge may have been drawn from either end.
 pub data Border {
@@ -49,7 +50,22 @@ pub fn shape(borders: [Border]) -> Shape {
     }
   }
 
+  check_slits(borders, is_clockwise)
   Shape { stitching: borders.flat_map(border => border.marks()), cutting: cut, folds, is_clockwise }
+}
+
+fn check_slits(borders: [Border], is_clockwise: Bool) {
+  edges =
+    borders.map(border => clockwise(border.stretches(border.oriented(border.path)), is_clockwise))
+  slit = slits.gaps(edges).first_where(gap => gap.is_narrow) else return
+  (first, second) = (borders[slit.edges.0].edge, borders[slit.edges.1].edge)
+  facing = if slit.edges.0 == slit.edges.1 {
+    "two parts of {first}"
+  } else {
+    "{first} and {second}"
+  }
+
+  fail refusal("{facing} are too close for their allowances")
 }
 
 // A dart's legs may meet the outline only where they start, and another dart only tip to tip.

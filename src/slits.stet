@@ -1,0 +1,80 @@
+// Finds where a piece's edges face each other across a gap.
+import ./cutting { Stretch }
+import ./geometry { Point, hair, left_of }
+import ./polygons { Segment }
+
+// Two edges by their positions, with the earlier one first. For two parts of one curve, they're the
+// same. It's narrow if it has no room for both allowances.
+pub data Gap { edges: (Size, Size), is_narrow: Bool }
+
+// A line that leaves an edge outward, square to it, and the allowance that the edge has.
+data Sightline { start: Point, heading: Point, allowance: F64 }
+
+// The edges have to be in order round the piece, and their stretches have to run clockwise. Two
+// that share a corner share their cloth, so there's no gap between those.
+pub fn gaps(edges: [List<Stretch>]) -> List<Gap> {
+  corners = edges.flat_map(edge => edge.map(stretch => stretch.line.start))
+  var found = List<Gap>()
+  for at, edge in edges {
+    for sightline in sightlines(edge, corners) {
+      (other, spare) = sightline.first_met(edges) else continue
+      if (at + 1) % edges.size == other or (other + 1) % edges.size == at { continue }
+      found.push_unique(Gap { edges: (min(at, other), max(at, other)), is_narrow: spare < -hair })
+    }
+  }
+
+  found
+}
+
+// Between straight stretches, a gap is narrowest where one of them ends, so it's only measured in
+// line with the corners. It's measured a hair to each side, since a line that just grazes a corner
+// faces nothing there.
+fn sightlines(edge: [Stretch], corners: [Point]) -> List<Sightline> {
+  var found = List<Sightline>()
+  for i, stretch in edge {
+    Stretch { line, allowance } = stretch
+    (heading, length) = (line.heading(), geometry.distance(line.start, line.end))
+    previous = edge[max(i - 1, 0)].line.heading()
+    for corner in corners {
+      offset = corner - line.start
+      along = offset.dot(heading)
+      if offset.dot(left_of(heading)) < -hair { continue }
+
+      // Where a curve's stretches fan out, it's the bend between them that faces the corner.
+      is_off_bend = along < 0.0 < offset.dot(previous)
+      for aside in [-hair, hair] {
+        if is_off_bend and geometry.direction(line.start, corner) is some(toward) {
+          found.push(Sightline { start: line.start + heading * aside, heading: toward, allowance })
+        } else if 0.0 < along + aside < length {
+          start = line.start + heading * (along + aside)
+          found.push(Sightline { start, heading: left_of(heading), allowance })
+        }
+      }
+    }
+  }
+
+  found
+}
+
+// Returns the first edge that it meets, and how much of the way there is left by both allowances.
+fn Sightline.first_met(self, edges: [List<Stretch>]) -> (Size, F64)? {
+  var met: (Size, F64)? = none, nearest = F64.infinity()
+  for at, edge in edges {
+    for stretch in edge {
+      distance = @distance_to(stretch.line) else continue
+      if distance < nearest {
+        (met, nearest) = ((at, distance - @allowance - stretch.allowance), distance)
+      }
+    }
+  }
+
+  met
+}
+
+// It's none unless the sightline meets the line from outside the piece.
+fn Sightline.distance_to(self, line: Segment) -> F64? {
+  (from, to) = (@heading.cross(line.start - @start), @heading.cross(line.end - @start))
+  if not (to <= 0.0 < from) { return none }
+  distance = (line.start.mix(line.end, from / (from - to)) - @start).dot(@heading)
+  if distance > 0.0 { distance } else { none }
+}
