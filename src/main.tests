@@ -408,3 +408,17 @@ test "the two edges of a sharp V share their cloth" with scenarios {
     expect cutting_in("patterns/c-8.csv").contains(" 15.00,7.35 ")
   })
 }
+
+test "a keyhole that its allowances close off is named, and isn't exported" with scenarios {
+  // The second is behind a gap that's exactly wide enough, which stays uncut.
+  top = each("14,0 7,7 15,15 23,7 16,0", "14,0 14,3 9,9 22,9 17,3 17,0")
+  scenarios.run(main, autostart: false, () => {
+    program = start("c.json")
+    press(program, piece_keys("Back", "0,0 {top} 30,0 30,40 0,40") + "e", "Back can't be exported.")
+    expect impossible_steps(program) == every_size.map(size => {
+      "Back is impossible in size {size}: its allowances close off an opening."
+    })
+
+    expect read_file("patterns/c-8.csv") is none and read_file("patterns/c-8.svg") is none
+  })
+}
