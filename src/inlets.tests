@@ -1,11 +1,12 @@
-// Random pieces with slits, notches and keyholes, checked against plain models that use none of the
-// program's geometry.
+// Random pieces with slits, notches and keyholes, checked against plain models that share no
+// measuring with the program.
 import math { tau }
 import random
 import ./drawing
 import ./geometry { Point, point }
 import ./helpers { draft_of }
 import ./outlines { MeantSide, Outline }
+import ./polygons
 
 // Returns why the piece is impossible, or none if it's drawn.
 fn reason_against(outline: Outline, edit rng: random.Rng) -> Text? {
@@ -101,6 +102,52 @@ fn narrow_pairs(walls: [Wall]) -> List<List<Int>> {
   pairs
 }
 
+// The box between two opposite corners, as the half-centimetre squares that it covers.
+fn squares_between(a: Point, b: Point) -> List<(Int, Int)> {
+  (low, high) = (whole(a.min(b)), whole(a.max(b)))
+  var squares = List<(Int, Int)>()
+  for x in low.0..high.0 {
+    for y in low.1..high.1 { squares.push((x, y)) }
+  }
+
+  squares
+}
+
+fn whole(place: Point) -> (Int, Int) {
+  (place.x.to_int() else panic("it's small"), place.y.to_int() else panic("it's small"))
+}
+
+// Whether some square is off the piece and its allowances, and yet can't be reached from outside.
+fn has_shut_in_square(walls: [Wall]) -> Bool {
+  var bare = Set.of(squares_between(point(-6.0, -6.0), point(41.0, 41.0)))
+  for i, wall in walls {
+    next = walls[(i + 1) % walls.size]
+    rim = wall.end + wall.outward() * wall.allowance
+    for square in squares_between(wall.start, rim) { bare.swap_remove(square) }
+    if wall.outward().cross(next.outward()) > 0.0 {
+      mitre = rim + next.outward() * next.allowance
+      for square in squares_between(wall.end, mitre) { bare.swap_remove(square) }
+    }
+  }
+
+  // A square is on the piece if there's an odd number of walls to its left.
+  uprights = walls.filter(wall => wall.start.x == wall.end.x)
+  bare.retain(((x, y)) => {
+    uprights.count(
+      wall => wall.start.x <= F64(x) and (wall.start.y <= F64(y)) != (wall.end.y <= F64(y))
+    ) % 2 == 0
+  })
+
+  var reached: List<(Int, Int)> = [(-6, -6)]
+  while reached.pop() is some((x, y)) {
+    if bare.swap_remove((x, y)) { reached += [(x - 1, y), (x + 1, y), (x, y - 1), (x, y + 1)] }
+  }
+
+  not bare.is_empty()
+}
+
+const closed_off = "its allowances close off an opening"
+
 fn outline_of(walls: [Wall], edit rng: random.Rng) -> Outline {
   sides = List.filled_by(walls.size, i => MeantSide {
     corner: "A{i}",
@@ -114,14 +161,16 @@ fn outline_of(walls: [Wall], edit rng: random.Rng) -> Outline {
   placed_anyhow(sides, edit rng)
 }
 
-test "a piece on a grid is impossible just when it has too narrow a slit" (seed: u64) {
+test "a piece on a grid is impossible just when a slit is too narrow or a square is shut in" (
+  seed: u64,
+) {
   var rng = random.new(seed)
   for _ in 0..5 {
     walls = tunnelled(edit rng) else continue
     outline = outline_of(walls, edit rng)
     (reason, pairs) = (reason_against(outline, edit rng), narrow_pairs(walls))
     if pairs.is_empty() {
-      expect reason is none
+      expect reason == if has_shut_in_square(walls) { copy closed_off } else { none }
     } else {
       expect pairs.has(named_sides(outline, reason else ""))
     }
@@ -217,7 +266,7 @@ test "no piece is drawn with too narrow a gap, however its edges slant or curve"
       continue
     }
 
-    if reason == "its outline crosses itself" { continue }
+    if reason == "its outline crosses itself" or reason == closed_off { continue }
 
     // The edges that it names are that close, and only a curve can face itself.
     named = named_sides(outline, reason)
@@ -227,6 +276,33 @@ test "no piece is drawn with too narrow a gap, however its edges slant or curve"
       expect room > 0.0 and first.any(a => second.any(b => (a - b).length() < room + 0.1))
     } else {
       expect named is [only] and outline.sides[only].bow != 0.0
+    }
+  }
+}
+
+// Whether the place is clear of the piece and of its allowances, however they're mitred.
+fn is_bare(outline: Outline, paths: [List<Point>], place: Point) -> Bool {
+  ring = paths.flat_map(path => path[1..])
+  not polygons.encloses(ring, place) and every i, side in outline.sides {
+    width = side.allowance else 0.0
+    mitre = 2.3 * max(width, outline.sides[(i + 1) % paths.size].allowance else 0.0)
+    (place - side.end).length() > mitre + 0.1
+      and paths[i].all(each => (place - each).length() > width + 0.2)
+  }
+}
+
+test "the cutting line goes into every opening of a piece that's drawn" (seed: u64) {
+  var rng = random.new(seed)
+  for _ in 0..5 {
+    outline = random_inlet(edit rng)
+    source = draft_of(outline.to_steps(edit rng))
+    drawn = drawing.draw(source, source.chart.sizes[0])
+    shape = drawn.pieces.get(outline.name) else continue
+    paths = outline.sides.map(side => side.points(60))
+    inlet = paths[1..paths.size - 3].flat_map(path => path)
+    for _ in 0..30 {
+      place = inlet[rng.below(inlet.size)].mix(inlet[rng.below(inlet.size)], 0.5)
+      if is_bare(outline, paths, place) { expect not polygons.encloses(shape.cutting, place) }
     }
   }
 }
