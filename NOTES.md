@@ -4,6 +4,9 @@
 - Should a slit that's drafted against a fold be checked against its mirror image? The ticket speaks
   of two edges, and here there's one. So it's exported as before: its allowance stops at the fold,
   with no warning, even if the edge is nearer to the fold than that.
+- Is a small pocket beside an inner corner an opening? A wide allowance can shut in a few
+  millimetres of bare paper there, against a dart's peak or a bulging edge. Since that's over 1 mm
+  across, the piece is impossible, though its two edges may share their cloth.
 - Should the tailor be told when a pressed dart won't reach the seam? The peak over its mouth is
   never higher than the mouth is wide, and nothing says when that's too low. A dart that's 4 cm long
   and 6 cm wide falls 3.6 cm short, and a 5 cm bust dart in a tight armhole about 1 mm.
@@ -39,7 +42,7 @@
 8. A piece that's turned over in some size is named with that size, and isn't exported in any size
    until I've fixed it.
 9. What's reported always follows the sizes and steps as they are now.
-10. No piece is exported whose allowances overlap across a slit, in any size.
+10. No piece is exported whose allowances overlap across a slit or close off an opening, in any size.
 
 ## Other rules
 - A seam is a mismatch when its difference, rounded to 0.01 cm, is 0.10 cm or more.
@@ -77,6 +80,9 @@
   other across a gap that's narrower than their two allowances together. The gap is measured outward
   from either one, square to it, as far as the first edge that's met. The reason names one such
   pair. A dart isn't a slit.
+- A piece is impossible where its allowances close off an opening, even behind a gap that's exactly
+  wide enough. Mitres and the peaks of darts count as allowance. Specks are ignored while their rims
+  come to less than 2 mm in all.
 - A negative distance measures the other way.
 - In a formula, a sum, a difference or a span that's under a billionth of a centimetre is 0.
 - A size in which a piece is impossible for another reason has no say in which way up it's meant.

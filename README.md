@@ -59,7 +59,8 @@ full size, with a 5 cm square to check the printer by. If no piece can be export
 written, so any files that are there are from an earlier export.
 
 The cutting line goes round the outside only. A piece is impossible in a size where a slit is
-narrower than its two allowances together. These are allowed:
+narrower than its two allowances together, or where its allowances close off an opening, such as a
+keyhole. These are allowed:
 - A gap that's exactly wide enough may stay uncut. Slash it down the middle.
 - Two edges that meet at an inner corner share their cloth, however sharp it is.
 - An allowance stops at a fold, so half a slit that's drafted against one isn't checked.
@@ -107,8 +108,8 @@ screen, the wording of messages and the text of the files.
   past a fold. The SVG has the table's points, and its pieces don't overlap.
 - On generated pieces, a dart is caught in the seam when it's pressed to either side, round curves
   and corners too, unless the peak over its mouth would have to be higher than the mouth is wide.
-- Which slits are too narrow is tested against an exact model on a grid, and against the true
-  curves of generated inlets.
+- Which slits are too narrow, and which openings are closed off, is tested against an exact model on
+  a grid, and against the true curves of generated inlets.
 - Which steps and seams are reported, with what amounts, and which pieces are exported, is tested on
   generated garments against a plain model.
 - That darts may meet tip to tip, and nowhere else, is tested on generated layouts against an exact

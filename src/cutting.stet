@@ -8,6 +8,12 @@ const mitre_limit = 2.0
 // Stretches that turn by less than this many radians run straight on.
 const straight_on = 1e-5
 
+// An opening that's 1 mm across has a rim at least this long. Anything less is a speck.
+const shortest_rim = 0.2
+
+// Bare paper is looked for this far off the cloth, so that allowances which just meet leave none.
+const clearance = 0.001
+
 // A straight part of the stitching line.
 pub data Stretch { line: Segment, allowance: F64 }
 
@@ -22,10 +28,26 @@ pub fn Stretch.outer_edge(self) -> List<Point> {
 // Each gets a strip of cloth as wide as its allowance, and each outer corner gets a wedge. The
 // cutting line is the silhouette of them all, so tight curves and inner corners need no special
 // case.
-pub fn cutting_line(outline: [Stretch]) -> List<Point>? {
+pub fn cutting_line(outline: [Stretch]) -> List<Point>? { polygons.silhouette(cloth_of(outline)) }
+
+// Whether the cutting line has bare paper inside it, which neither the piece nor an allowance
+// covers.
+pub fn closes_off_opening(outline: [Stretch], cut: [Point]) -> Bool {
+  cloth = cloth_of(outline)
+  var rim = 0.0
+  for side in polygons.segments(cloth) {
+    shift = left_of(side.heading()) * clearance
+    rim += Segment { start: side.start + shift, end: side.end + shift }.length_between(cut, cloth)
+  }
+
+  rim >= shortest_rim
+}
+
+// A ring that goes round the piece, its strips and its wedges. It overlaps itself where they do.
+fn cloth_of(outline: [Stretch]) -> List<Point> {
   var ring = List<Point>()
   for i, before in outline { ring += corner(before, outline[(i + 1) % outline.size]) }
-  polygons.silhouette(ring)
+  ring
 }
 
 // Returns the way from the end of one strip to the start of the next.

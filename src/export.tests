@@ -75,8 +75,14 @@ fn Row.place(self) -> Point { point(@across_cm, @down_cm) }
 
 // These are the only reasons that a random piece can give for being held back.
 const excuses: List<Text> = [
-  "runs off", "overlaps", "points outside", "crosses", "past its fold", "behind its mouth",
+  "runs off",
+  "overlaps",
+  "points outside",
+  "crosses",
+  "past its fold",
+  "behind its mouth",
   "too close",
+  "close off an opening",
 ]
 
 fn random_export(edit rng: random.Rng) -> Exported {

@@ -341,5 +341,8 @@ test "a spike is measured to its very tip, wherever it points at a curve" (seed:
   var sides = panel_with(near_side[..] + spike)
   sides[1] = curve
   outline = placed_anyhow(sides, edit rng)
-  expect (reason_against(outline, edit rng) is none) == (gap > 3.0)
+
+  // With room for both allowances, the spike's mitre still reaches across.
+  reason = reason_against(outline, edit rng) else ""
+  expect if gap < 3.0 { reason.contains("too close") } else { reason == closed_off }
 }

@@ -39,8 +39,8 @@ pub fn shape(borders: [Border]) -> Shape {
   is_clockwise = polygons.signed_area(outline) > 0.0
   for border in borders { border.check_mouths(is_clockwise) }
 
-  var cut = cutting.cutting_line(capped_outline(borders, is_clockwise))
-    else fail refusal("its cutting line can't be traced")
+  capped = capped_outline(borders, is_clockwise)
+  var cut = cutting.cutting_line(capped) else fail refusal("its cutting line can't be traced")
   var folds = List<Segment>()
   for border in borders {
     if border.allowance is none {
@@ -51,6 +51,8 @@ pub fn shape(borders: [Border]) -> Shape {
   }
 
   check_slits(borders, is_clockwise)
+  if cutting.closes_off_opening(capped, cut) { fail refusal("its allowances close off an opening") }
+
   Shape { stitching: borders.flat_map(border => border.marks()), cutting: cut, folds, is_clockwise }
 }
 

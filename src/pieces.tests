@@ -177,7 +177,16 @@ fn check_random_darts(edit rng: random.Rng) {
   }
 
   if can_be_sewn(upright.map(border => border.path), placed) {
-    expect shape(borders).stitching.count(mark => mark.label == "dart tip") == placed.size
+    drawn = shape(borders) catch e {
+      // The peak of a dart in one of the slot's walls can block the slot.
+      expect placed.any(
+        dart => dart.ends.all(end => (end.x == 8.0 or end.x == 12.0) and end.y <= 12.0)
+      )
+      expect e.message == "its allowances close off an opening"
+      return
+    }
+
+    expect drawn.stitching.count(mark => mark.label == "dart tip") == placed.size
   } else {
     expect shape(borders) fails Refusal { .. }
   }

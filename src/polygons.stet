@@ -44,6 +44,39 @@ pub fn encloses(ring: [Point], target: Point) -> Bool {
   is_inside
 }
 
+// How much of the segment is inside `outer` and outside `inner`. Both have to run clockwise, and
+// `inner` may overlap itself.
+pub fn Segment.length_between(self, outer: [Point], inner: [Point]) -> F64 {
+  changes = @crossings(outer) + @crossings(inner).map(((along, way)) => (along, -way))
+  length = distance(@start, @end)
+  var total = 0.0, depth = 0, last = 0.0
+  for (along, way) in changes.sorted_by(change => change.0) {
+    here = along.clamp(0.0, length)
+    if depth > 0 { total += here - last }
+    (depth, last) = (depth + way, here)
+  }
+
+  total
+}
+
+// Returns how far along its endless line a clockwise ring crosses, with 1 on the way in and -1 on
+// the way out.
+fn Segment.crossings(self, ring: [Point]) -> List<(F64, Int)> {
+  heading = @heading()
+  var found = List<(F64, Int)>(), last = ring[ring.size - 1] - @start
+  for place in ring {
+    next = place - @start
+    (from, to) = (heading.cross(last), heading.cross(next))
+    if (from > 0.0) != (to > 0.0) {
+      found.push((last.mix(next, from / (from - to)).dot(heading), if from > 0.0 { 1 } else { -1 }))
+    }
+
+    last = next
+  }
+
+  found
+}
+
 // Touching itself or doubling back counts too.
 pub fn crosses_itself(ring: [Point]) -> Bool {
   sides = segments(ring)

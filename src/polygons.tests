@@ -28,3 +28,9 @@ test "trimming keeps the right of the line" {
   line = Segment { start: point(1.0, 9.0), end: point(1.0, 0.0) }
   expect trimmed(square, line) == ring_of([(1, 0), (4, 0), (4, 4), (1, 4)])
 }
+
+test "a line is measured where it's in one ring and not another, however often that overlaps" {
+  wide = ring_of([(-2, -1), (9, -1), (9, 9), (-2, 9)])
+  line = Segment { start: point(-1.0, 2.0), end: point(12.0, 2.0) }
+  expect line.length_between(wide, square[..] + square) == 6.0
+}
