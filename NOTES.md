@@ -79,7 +79,7 @@
 - A piece is impossible where two edges that share no corner, or two parts of one curve, face each
   other across a gap that's narrower than their two allowances together. The gap is measured outward
   from either one, square to it, as far as the first edge that's met. The reason names one such
-  pair. A dart isn't a slit.
+  pair. A dart isn't a slit, but where two edges face each other, its peak needs room between them.
 - A piece is impossible where its allowances close off an opening, even behind a gap that's exactly
   wide enough. Mitres and the peaks of darts count as allowance. Specks are ignored while their rims
   come to less than 2 mm in all.

@@ -5,7 +5,7 @@ import random
 import ./drawing
 import ./geometry { Point, point }
 import ./helpers { draft_of }
-import ./outlines { MeantSide, Outline }
+import ./outlines { MeantDart, MeantSide, Outline }
 import ./polygons
 
 // Returns why the piece is impossible, or none if it's drawn.
@@ -30,6 +30,7 @@ fn placed_anyhow(take sides: List<MeantSide>, edit rng: random.Rng) -> Outline {
   for edit side in sides {
     side.start = across * side.start.x + down * side.start.y
     side.end = across * side.end.x + down * side.end.y
+    for edit dart in side.darts { dart.tip = across * dart.tip.x + down * dart.tip.y }
   }
 
   Outline { name: "Back", sides }.moved(if rng.chance(0.5) { 1.0 } else { -1.0 }, 1.0, across * 9.0)
@@ -345,4 +346,35 @@ test "a spike is measured to its very tip, wherever it points at a curve" (seed:
   // With room for both allowances, the spike's mitre still reaches across.
   reason = reason_against(outline, edit rng) else ""
   expect if gap < 3.0 { reason.contains("too close") } else { reason == closed_off }
+}
+
+fn dart_to(x: F64, y: F64) -> List<MeantDart> {
+  [MeantDart { name: "dart", tip: point(x, y), intake: 2.0 }]
+}
+
+test "the peak of a dart needs room in a slit too" (seed: u64) {
+  var rng = random.new(seed)
+  far = each(17.0, 18.0)
+  var sides =
+    panel_with([(0.0, 0.0), (14.0, 0.0), (14.0, 10.0), (far, 10.0), (far, 0.0), (30.0, 0.0)])
+  sides[1].darts = dart_to(6.0, 5.0)
+  outline = placed_anyhow(sides, edit rng)
+  named = reason_against(outline, edit rng).map(reason => named_sides(outline, reason))
+  expect if far == 17.0 { named == [1, 3] } else { named is none }
+}
+
+test "a dart's peak makes no slit with an edge that its own edge doesn't face" (seed: u64) {
+  // A square neck, with one corner cut off and a blunt dart beside that.
+  var rng = random.new(seed)
+  var sides = panel_with([
+    (0.0, 0.0),
+    (9.0, 0.0),
+    (9.0, 9.5),
+    (9.5, 10.0),
+    (21.0, 10.0),
+    (21.0, 0.0),
+    (30.0, 0.0),
+  ])
+  sides[3].darts = dart_to(10.7, 13.0)
+  expect reason_against(placed_anyhow(sides, edit rng), edit rng) is none
 }

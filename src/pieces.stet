@@ -39,7 +39,8 @@ pub fn shape(borders: [Border]) -> Shape {
   is_clockwise = polygons.signed_area(outline) > 0.0
   for border in borders { border.check_mouths(is_clockwise) }
 
-  capped = capped_outline(borders, is_clockwise)
+  edges = capped_edges(borders, is_clockwise)
+  capped = clockwise(edges.flat_map(edge => edge), is_clockwise)
   var cut = cutting.cutting_line(capped) else fail refusal("its cutting line can't be traced")
   var folds = List<Segment>()
   for border in borders {
@@ -50,22 +51,20 @@ pub fn shape(borders: [Border]) -> Shape {
     }
   }
 
-  check_slits(borders, is_clockwise)
+  check_slits(borders, edges, is_clockwise)
   if cutting.closes_off_opening(capped, cut) { fail refusal("its allowances close off an opening") }
 
   Shape { stitching: borders.flat_map(border => border.marks()), cutting: cut, folds, is_clockwise }
 }
 
-fn check_slits(borders: [Border], is_clockwise: Bool) {
-  edges =
-    borders.map(border => clockwise(border.stretches(border.oriented(border.path)), is_clockwise))
-  slit = slits.gaps(edges).first_where(gap => gap.is_narrow) else return
-  (first, second) = (borders[slit.edges.0].edge, borders[slit.edges.1].edge)
-  facing = if slit.edges.0 == slit.edges.1 {
-    "two parts of {first}"
-  } else {
-    "{first} and {second}"
-  }
+fn check_slits(borders: [Border], capped: [List<Stretch>], is_clockwise: Bool) {
+  drafted = borders.map(border => border.stretches(border.oriented(border.path)))
+  slit = slits.first_narrow(
+    drafted.map(edge => clockwise(edge, is_clockwise)),
+    capped.map(edge => clockwise(edge, is_clockwise)),
+  ) else return
+  (first, second) = (borders[slit.0].edge, borders[slit.1].edge)
+  facing = if slit.0 == slit.1 { "two parts of {first}" } else { "{first} and {second}" }
 
   fail refusal("{facing} are too close for their allowances")
 }
@@ -103,19 +102,19 @@ fn outline_without_mouth(borders: [Border], at: Size, dart: PlacedDart) -> List<
   around + own.stretches(returning)
 }
 
-// Returns the outline clockwise, with a cap over the mouth of each dart.
-fn capped_outline(borders: [Border], is_clockwise: Bool) -> List<Stretch> {
-  var outline = List<Stretch>()
+// Returns each edge in the borders' order, with a cap over the mouth of each dart.
+fn capped_edges(borders: [Border], is_clockwise: Bool) -> List<List<Stretch>> {
+  var edges = List<List<Stretch>>()
   for at, border in borders {
     marks = border.around_darts(dart => {
       around = clockwise(outline_without_mouth(borders, at, dart), is_clockwise)
       Mark { place: dart.cap(around, border.allowance else 0.0) }
     })
 
-    outline += border.stretches(marks.map(mark => mark.place))
+    edges.push(border.stretches(marks.map(mark => mark.place)))
   }
 
-  clockwise(outline, is_clockwise)
+  edges
 }
 
 fn clockwise(take stretches: List<Stretch>, is_clockwise: Bool) -> List<Stretch> {

@@ -182,7 +182,8 @@ fn check_random_darts(edit rng: random.Rng) {
       expect placed.any(
         dart => dart.ends.all(end => (end.x == 8.0 or end.x == 12.0) and end.y <= 12.0)
       )
-      expect e.message == "its allowances close off an opening"
+      expect e.message.ends_with("too close for their allowances")
+        or e.message == "its allowances close off an opening"
       return
     }
 

@@ -5,14 +5,27 @@ import ./polygons { Segment }
 
 // Two edges by their positions, with the earlier one first. For two parts of one curve, they're the
 // same. It's narrow if it has no room for both allowances.
-pub data Gap { edges: (Size, Size), is_narrow: Bool }
+data Gap { edges: (Size, Size), is_narrow: Bool }
 
 // A line that leaves an edge outward, square to it, and the allowance that the edge has.
 data Sightline { start: Point, heading: Point, allowance: F64 }
 
-// The edges have to be in order round the piece, and their stretches have to run clockwise. Two
-// that share a corner share their cloth, so there's no gap between those.
-pub fn gaps(edges: [List<Stretch>]) -> List<Gap> {
+// Returns the positions of the edges on each side of a gap that's too narrow, if there is one.
+//
+// Both lists have the edges in order round the piece, with their stretches running clockwise. In
+// `capped`, they go over the peaks of their darts.
+pub fn first_narrow(drafted: [List<Stretch>], capped: [List<Stretch>]) -> (Size, Size)? {
+  facing = gaps(drafted)
+  if facing.first_where(gap => gap.is_narrow) is some(slit) { return slit.edges }
+
+  // A dart isn't a slit, but its peak takes up room in a gap that's there without it.
+  pairs = facing.map(gap => gap.edges).filter(((first, second)) => first != second)
+  if pairs.is_empty() { return none }
+  gaps(capped).first_where(gap => gap.is_narrow and pairs.has(gap.edges))?.edges
+}
+
+// Two edges that share a corner share their cloth, so there's no gap between those.
+fn gaps(edges: [List<Stretch>]) -> List<Gap> {
   corners = edges.flat_map(edge => edge.map(stretch => stretch.line.start))
   var found = List<Gap>()
   for at, edge in edges {
