@@ -277,8 +277,8 @@ test "a bust dart in an armhole is caught in the seam when it's pressed down" wi
 // In size 8, it's 22 wide.
 fn frill_keys(depth: Str) -> Text { "n\rAnhip/4\rBn\t{depth}\rAn\t{depth}\rABCDpFrill\r" }
 
-// Turns to the checks, returns those that name an impossible step, and turns back.
-fn impossible_steps(program: HostProcess) -> List<Text> {
+// Turns to the checks, returns those that name a size, and turns back.
+fn problems_by_size(program: HostProcess) -> List<Text> {
   press(program, "\t\t", "Checks, in cm")
   rows = screen(program).lines().filter(row => row.starts_with("│") and row.contains(" in size "))
   found = rows.map(row => copy row.trim_prefix("│").trim_suffix("│").trim())
@@ -295,7 +295,7 @@ test "a frill with less than no depth is named, and isn't exported until it's fi
   scenarios.run(main, autostart: false, () => {
     program = start("frill.json")
     press(program, frill_keys("skirt_length-59"), "✗ Frill")
-    expect impossible_steps(program) == [turned_over("8", "16"), turned_over("12", "16")]
+    expect problems_by_size(program) == [turned_over("8", "16"), turned_over("12", "16")]
     press(
       program,
       "\x1b[C\x1b[Ce",
@@ -310,7 +310,7 @@ test "a frill with less than no depth is named, and isn't exported until it's fi
     expect stitching_in("patterns/frill-8.csv").has("C 22.00 1.00")
 
     program.type_text("u")
-    expect impossible_steps(program) == [turned_over("8", "12")]
+    expect problems_by_size(program) == [turned_over("8", "12")]
   })
 }
 
@@ -318,7 +318,7 @@ test "the first size settles a tie, among those in which the frill can be drawn"
   scenarios.run(main, autostart: false, () => {
     program = start("frill.json")
     program.type_text(frill_keys("skirt_length-60"))
-    expect impossible_steps(program) == [
+    expect problems_by_size(program) == [
       "BC is impossible in size 16: B and C are in the same place.",
       "DA is impossible in size 16: D and A are in the same place.",
       turned_over("20", "8"),
@@ -370,7 +370,7 @@ test "a slit that's narrower than its allowances is named, and isn't exported" w
   scenarios.run(main, autostart: false, () => {
     program = start("c.json")
     press(program, slit_keys("16") + allowances + "e", "Back can't be exported.")
-    expect impossible_steps(program) == every_size.map(size => too_narrow(size))
+    expect problems_by_size(program) == every_size.map(size => too_narrow(size))
     expect read_file("patterns/c-8.csv") is none and read_file("patterns/c-8.svg") is none
   })
 }
@@ -391,7 +391,7 @@ test "a slit that's too narrow in some sizes is exported in none" with scenarios
   scenarios.run(main, autostart: false, () => {
     program = start("c.json")
     program.type_text(slit_keys("14+waist/24"))
-    expect impossible_steps(program) == [too_narrow("8"), too_narrow("Ada")]
+    expect problems_by_size(program) == [too_narrow("8"), too_narrow("Ada")]
     for size in every_size {
       press(program, "e", "Back can't be exported.")
       expect read_file("patterns/c-{size}.csv") is none
@@ -415,10 +415,34 @@ test "a keyhole that its allowances close off is named, and isn't exported" with
   scenarios.run(main, autostart: false, () => {
     program = start("c.json")
     press(program, piece_keys("Back", "0,0 {top} 30,0 30,40 0,40") + "e", "Back can't be exported.")
-    expect impossible_steps(program) == every_size.map(size => {
+    expect problems_by_size(program) == every_size.map(size => {
       "Back is impossible in size {size}: its allowances close off an opening."
     })
 
     expect read_file("patterns/c-8.csv") is none and read_file("patterns/c-8.svg") is none
+  })
+}
+
+fn falls_short(size: Str) -> Text {
+  "dart 1 in Panel won't reach the seam in size {size} when it's pressed."
+}
+
+// The screen's words, however they're wrapped.
+fn words_on(program: HostProcess) -> Text { screen(program).words().list().join(" ") }
+
+test "a dart whose peak is held down is named with its size, and is still exported" with scenarios {
+  scenarios.run(main, autostart: false, () => {
+    program = start("c.json")
+    program.type_text(piece_keys("Panel", "0,0 40,0 40,30 0,30") + "n20\twaist/16\rABEd6\r")
+    expect problems_by_size(program) == ["8", "12", "Ada"].map(size => falls_short(size))
+
+    press(program, "e", "Exported Panel")
+    expect words_on(program).contains(".svg. {falls_short("8")} A-Z")
+    expect cutting_in("patterns/c-8.csv").contains(" 20.00,-9.35 ")
+    press(program, "\x1b[C\x1b[Ce", "Exported Panel to patterns/c-16.csv")
+    expect not words_on(program).contains("reach")
+
+    press(program, "\r\x153\r", "takes up 3.00")
+    check(program, no_problem)
   })
 }
