@@ -1,8 +1,9 @@
 import random
-import ./drawing
+import ./chart { Chart }
+import ./draft { Draft }
 import ./geometry { point }
-import ./helpers { draft_of }
 import ./outlines { MeantDart, Outline, random_outline }
+import ./pattern { Pattern }
 import ./pieces { Shape }
 import ./polygons
 import ./refusal { Refusal }
@@ -85,14 +86,19 @@ fn walk_round(outline: Outline, at: Size, from: Point, is_forward: Bool) -> List
 }
 
 // Pressed toward one end of its mouth, a dart lies under the outline beyond it as far as its fold,
-// and has to reach as far out. Only a peak that's as high as the mouth is wide may fall short.
-fn expect_caught(outline: Outline, shape: Shape, at: Size, dart: MeantDart) {
+// and has to reach as far out. Only a dart that the tailor is told of may fall short, and its peak
+// has to be as high as its mouth is wide.
+fn expect_caught(outline: Outline, shape: Shape, at: Size, dart: MeantDart, problems: [Text]) {
   [first, second] = shape.stitching.filter(mark => mark.label == dart.name).map(mark => mark.place)
     else panic("a mouth has two ends")
   middle = first.mix(second, 0.5)
   out = (middle - dart.tip).normalize_or_zero()
   mitre = F64.sqrt(5.0) * (outline.sides[at].allowance else 0.0)
-  if is_on_cloth(shape, middle + out * (distance(first, second) + mitre), 0.01) { return }
+  warning = "{dart.name} in {outline.name} won't reach the seam in size 8"
+  if problems.any(problem => problem.starts_with(warning)) {
+    expect is_on_cloth(shape, middle + out * (distance(first, second) + mitre), 0.01)
+    return
+  }
 
   for (end, is_forward) in [(first, false), (second, true)] {
     (leg, inward) = ((end - dart.tip).normalize_or_zero(), (middle - end).normalize_or_zero())
@@ -113,15 +119,32 @@ fn expect_caught(outline: Outline, shape: Shape, at: Size, dart: MeantDart) {
   }
 }
 
-test "a pressed dart is caught in the seam, round any curve or corner" (seed: u64) {
+fn expect_darts_caught(outline: Outline, edit rng: random.Rng) {
+  one_size = Chart { ..Chart.standard(), sizes: Chart.standard().sizes[..1] }
+  source = Pattern(Draft.of(one_size, outline.to_steps(edit rng)))
+  shape = source.drawings[0].pieces.get(outline.name) else return
+  for at, side in outline.sides {
+    for dart in side.darts { expect_caught(outline, shape, at, dart, source.problems()) }
+  }
+}
+
+test "a pressed dart is caught in the seam or named, round any curve or corner" (seed: u64) {
+  var rng = random.new(seed)
+  for _ in 0..10 { expect_darts_caught(random_outline(edit rng, "A"), edit rng) }
+}
+
+test "so is one that's short and wide" (seed: u64) {
   var rng = random.new(seed)
   for _ in 0..10 {
-    outline = random_outline(edit rng, "A")
-    source = draft_of(outline.to_steps(edit rng))
-    drawn = drawing.draw(source, source.chart.sizes[0])
-    shape = drawn.pieces.get(outline.name) else continue
-    for at, side in outline.sides {
-      for dart in side.darts { expect_caught(outline, shape, at, dart) }
+    var outline = random_outline(edit rng, "A")
+    for edit side in outline.sides {
+      side.darts = side.darts.map(dart => {
+        foot = side.place(side.fraction_of(dart.tip))
+        tip = foot.mix(dart.tip, 0.005 + rng.float().powi(2))
+        MeantDart { ..dart, tip, intake: 2.0 * dart.intake }
+      })
     }
+
+    expect_darts_caught(outline, edit rng)
   }
 }
