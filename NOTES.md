@@ -7,9 +7,6 @@
 - Is a small pocket beside an inner corner an opening? A wide allowance can shut in a few
   millimetres of bare paper there, against a dart's peak or a bulging edge. Since that's over 1 mm
   across, the piece is impossible, though its two edges may share their cloth.
-- Should the tailor be told when a pressed dart won't reach the seam? The peak over its mouth is
-  never higher than the mouth is wide, and nothing says when that's too low. A dart that's 4 cm long
-  and 6 cm wide falls 3.6 cm short, and a 5 cm bust dart in a tight armhole about 1 mm.
 - Where should a long dart meet an edge that bulges? Its mouth goes where the edge is nearest to its
   tip. If the tip lies past the centre of the curve, that's toward one end, even for a tip on the
   centre line, and a longer dart runs off the end. It could go to the middle, but might then jump
@@ -43,10 +40,12 @@
    until I've fixed it.
 9. What's reported always follows the sizes and steps as they are now.
 10. No piece is exported whose allowances overlap across a slit or close off an opening, in any size.
+11. If a pressed dart won't reach the seam, I'm told which dart and in which size.
 
 ## Other rules
 - A seam is a mismatch when its difference, rounded to 0.01 cm, is 0.10 cm or more.
-- A mismatch is mentioned when exporting, and doesn't stop the export.
+- A mismatch, or a dart that won't reach the seam, is mentioned when its size is exported, and
+  doesn't stop the export.
 - The unit is centimetres.
 - Two points are joined by one edge. A curve between points that are joined already reshapes that
   edge, so its pieces, darts and seams follow.
@@ -59,7 +58,8 @@
   several within 0.001 mm of each other. Each has the legs, tip and cap that it would have alone.
 - The cloth over a dart's mouth is peaked, so that the dart can be pressed to either side, under
   whatever curve or corner is there. The peak is never higher than the mouth is wide, so it can fall
-  short on a blunt dart, or on a wide one in a tight curve.
+  short on a blunt dart, or on a wide one in a tight curve. That's listed with the dart, the piece
+  and the size, unless the piece is impossible in that size.
 - Exported points are thinned and rounded, so a plotted allowance may be up to 0.3 mm narrow.
 - Outer corners are mitred, and squared off at twice the wider allowance. Where two allowances
   can't meet without trimming one, the cutting line steps between them.

@@ -45,6 +45,10 @@ To draft a darted panel, open a blank draft and type these, where ⏎ is Enter a
 
 Darts on different edges may share a tip, as a bodice's do at the bust point.
 
+The peak of cloth over a dart is never higher than its mouth is wide. Where that's too low for the
+pressed dart to reach the seam, Checks names the dart, the piece and the size. It's still exported,
+so trim it and press it open.
+
 A piece is impossible in a size where it's turned over, as when its depth comes out negative. If its
 corners run clockwise in some sizes and anticlockwise in others, it's turned over in whichever are
 fewer, or on a tie, in those that differ from the first size in which it can be drawn. The program
@@ -88,6 +92,10 @@ screen, the wording of messages and the text of the files.
   Working out which way an outline runs, and which sizes are marked and named, is only tested.
 - Deciding that a step is impossible is only tested, and so is that nothing is held up needlessly.
 
+**Darts**
+- Every dart that's found to fall short, in a piece that's drawn, is in the list of problems with
+  its piece and size, and no other dart is. Finding that it falls short is only tested.
+
 **Exports**
 - A piece that's drawn in every size is exported once, and every other piece is held back.
 - What's exported is the piece's own cutting line, stitching line and folds, in the size that's
@@ -107,7 +115,7 @@ screen, the wording of messages and the text of the files.
   To within 0.3 mm, the stitching is on the true curves, each allowance is whole and no cloth lies
   past a fold. The SVG has the table's points, and its pieces don't overlap.
 - On generated pieces, a dart is caught in the seam when it's pressed to either side, round curves
-  and corners too, unless the peak over its mouth would have to be higher than the mouth is wide.
+  and corners too, or else it's listed as falling short.
 - Which slits are too narrow, and which openings are closed off, is tested against an exact model on
   a grid, and against the true curves of generated inlets.
 - Which steps and seams are reported, with what amounts, and which pieces are exported, is tested on

@@ -66,12 +66,15 @@ fn starts_on(legs: [Point], other: [Point]) -> Bool {
   open_segments(other).any(leg => min(leg.distance_to(legs[0]), leg.distance_to(legs[2])) < hair)
 }
 
-// Returns the peak of the cloth that has to be left over the mouth, so that the closed dart is
-// caught in the seam when it's pressed to either side. It's never higher than the mouth is wide.
+// The cloth over a dart's mouth. If its peak is held down, the pressed dart won't reach the seam.
+pub data Cap { peak: Point, is_held_down: Bool }
+
+// Returns the cloth that has to be left over the mouth, so that the closed dart is caught in the
+// seam when it's pressed to either side. Its peak is never higher than the mouth is wide.
 //
 // `around` runs clockwise round the piece, from one end of the mouth to the other. The peak's sides
 // will get `allowance`, as the rest of its edge does.
-pub fn PlacedDart.cap(self, around: [Stretch], allowance: F64) -> Point {
+pub fn PlacedDart.cap(self, around: [Stretch], allowance: F64) -> Cap {
   (first, second) = (around[0].line.start, around[around.size - 1].line.end)
   middle = first.mix(second, 0.5)
   rim = around.flat_map(stretch => stretch.outer_edge())
@@ -80,8 +83,12 @@ pub fn PlacedDart.cap(self, around: [Stretch], allowance: F64) -> Point {
     Half { tip: @tip, corner: second, middle }.pitch_under(rim.reversed(), allowance),
   )
 
-  slope = min(pitch, F64.atan(2.0)).tan()
-  middle + (middle - @tip).normalize_or_zero() * (slope * distance(first, middle))
+  steepest = F64.atan(2.0)
+  height = min(pitch, steepest).tan() * distance(first, middle)
+  Cap {
+    peak: middle + (middle - @tip).normalize_or_zero() * height,
+    is_held_down: pitch > steepest,
+  }
 }
 
 // Half of a dart, between the leg to `corner` and the fold through the middle of its mouth.

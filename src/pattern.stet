@@ -29,6 +29,9 @@ pub data Impossible { size: Text, fault: Fault }
 // A seam that doesn't agree in the size with this name.
 pub data Mismatch { size: Text, seam: Text, fit: Fit }
 
+// A dart that won't reach the seam when it's pressed, in the piece and the size with these names.
+pub data ShortDart { size: Text, piece: Text, dart: Text }
+
 pub fn Pattern.new(take source: Draft) -> Pattern {
   drawings = draw_every_size(source)
   Pattern { draft: source, drawings }
@@ -148,7 +151,39 @@ pub fn Pattern.mismatches(self) -> List<Mismatch> {
   found
 }
 
-// A sentence for each impossible step and each mismatch, in every size.
+pub fn Pattern.short_darts(self) -> List<ShortDart> {
+  // Every short dart of a piece that's drawn is listed with that piece and size, and no other is.
+  claim every size in 0..@drawings.size {
+    every piece, shape in @drawings[size].pieces {
+      every dart in shape.short_darts {
+        any listed in result {
+          listed.size == @draft.chart.sizes[size].name
+            and listed.piece == piece
+            and listed.dart == dart
+        }
+      }
+    }
+  }
+
+  claim every listed in result {
+    any size in 0..@drawings.size {
+      listed.size == @draft.chart.sizes[size].name
+        and @drawings[size].pieces.get(listed.piece) is some(shape)
+        and shape.short_darts.has(listed.dart)
+    }
+  }
+
+  var found = List<ShortDart>()
+  for size, drawn in @drawings {
+    for piece, shape in drawn.pieces {
+      found += shape.short_darts.map(dart => ShortDart { size: @size_name(size), piece, dart })
+    }
+  }
+
+  found
+}
+
+// A sentence for each impossible step, each mismatch and each short dart, in every size.
 pub fn Pattern.problems(self) -> List<Text> {
   // If there's nothing to report, every piece is drawn and every seam agrees, in every size.
   claim if result.is_empty() {
@@ -163,12 +198,16 @@ pub fn Pattern.problems(self) -> List<Text> {
 
   claim every each in @impossible_steps() { result.has(each.describe()) }
   claim every each in @mismatches() { result.has(each.describe()) }
+  claim every each in @short_darts() { result.has(each.describe()) }
   claim every sentence in result {
     (any each in @impossible_steps() { each.describe() == sentence })
-      or any each in @mismatches() { each.describe() == sentence }
+      or (any each in @mismatches() { each.describe() == sentence })
+      or any each in @short_darts() { each.describe() == sentence }
   }
 
-  @impossible_steps().map(each => each.describe()) + @mismatches().map(each => each.describe())
+  @impossible_steps().map(each => each.describe())
+    + @mismatches().map(each => each.describe())
+    + @short_darts().map(each => each.describe())
 }
 
 pub spec fn Pattern.is_sound(self, step: Str) -> Bool {
@@ -209,4 +248,8 @@ pub fn Impossible.describe(self) -> Text {
 pub fn Mismatch.describe(self) -> Text {
   way = if @fit.excess > 0 { "long" } else { "short" }
   "{@seam} doesn't match in size {@size}: its first side is {@fit.excess.abs()} cm too {way}."
+}
+
+pub fn ShortDart.describe(self) -> Text {
+  "{@dart} in {@piece} won't reach the seam in size {@size} when it's pressed."
 }

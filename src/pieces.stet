@@ -28,6 +28,8 @@ pub data Shape {
   folds: List<Segment>,
   // Which way its corners follow one another round its outline, curves and all.
   is_clockwise: Bool,
+  // The darts that won't reach the seam when they're pressed.
+  short_darts: List<Text>,
 }
 
 pub fn shape(borders: [Border]) -> Shape {
@@ -39,7 +41,7 @@ pub fn shape(borders: [Border]) -> Shape {
   is_clockwise = polygons.signed_area(outline) > 0.0
   for border in borders { border.check_mouths(is_clockwise) }
 
-  edges = capped_edges(borders, is_clockwise)
+  (edges, short_darts) = capped_edges(borders, is_clockwise)
   capped = clockwise(edges.flat_map(edge => edge), is_clockwise)
   var cut = cutting.cutting_line(capped) else fail refusal("its cutting line can't be traced")
   var folds = List<Segment>()
@@ -54,7 +56,13 @@ pub fn shape(borders: [Border]) -> Shape {
   check_slits(borders, edges, is_clockwise)
   if cutting.closes_off_opening(capped, cut) { fail refusal("its allowances close off an opening") }
 
-  Shape { stitching: borders.flat_map(border => border.marks()), cutting: cut, folds, is_clockwise }
+  Shape {
+    stitching: borders.flat_map(border => border.marks()),
+    cutting: cut,
+    folds,
+    is_clockwise,
+    short_darts,
+  }
 }
 
 fn check_slits(borders: [Border], capped: [List<Stretch>], is_clockwise: Bool) {
@@ -102,19 +110,22 @@ fn outline_without_mouth(borders: [Border], at: Size, dart: PlacedDart) -> List<
   around + own.stretches(returning)
 }
 
-// Returns each edge in the borders' order, with a cap over the mouth of each dart.
-fn capped_edges(borders: [Border], is_clockwise: Bool) -> List<List<Stretch>> {
-  var edges = List<List<Stretch>>()
+// Returns each edge in the borders' order, with a cap over the mouth of each dart, and the names of
+// the darts whose caps are held down.
+fn capped_edges(borders: [Border], is_clockwise: Bool) -> (List<List<Stretch>>, List<Text>) {
+  var edges = List<List<Stretch>>(), short_darts = List<Text>()
   for at, border in borders {
     marks = border.around_darts(dart => {
       around = clockwise(outline_without_mouth(borders, at, dart), is_clockwise)
-      Mark { place: dart.cap(around, border.allowance else 0.0) }
+      cap = dart.cap(around, border.allowance else 0.0)
+      if cap.is_held_down { short_darts.push(dart.name) }
+      Mark { place: cap.peak }
     })
 
     edges.push(border.stretches(marks.map(mark => mark.place)))
   }
 
-  edges
+  (edges, short_darts)
 }
 
 fn clockwise(take stretches: List<Stretch>, is_clockwise: Bool) -> List<Stretch> {

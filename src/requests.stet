@@ -49,6 +49,8 @@ fn export_pieces(edit state: App, out: Output) {
   path = out.write(sheet) catch e { return state.warn("The export failed: {e.unquoted()}") }
   mismatches = state.pattern.mismatches().filter(mismatch => mismatch.size == sheet.size)
   warnings += mismatches.map(mismatch => mismatch.describe())
+  short_darts = state.pattern.short_darts().filter(dart => dart.size == sheet.size)
+  warnings += short_darts.map(dart => dart.describe())
   pieces = sheet.plots.map(plot => plot.name).join(", ")
   done = "Exported {pieces} to {path.display()} and .svg."
   if warnings.is_empty() { state.tell(done) } else { state.warn("{done} {warnings.join(" ")}") }
