@@ -59,7 +59,8 @@
 - The cloth over a dart's mouth is peaked, so that the dart can be pressed to either side, under
   whatever curve or corner is there. The peak is never higher than the mouth is wide, so it can fall
   short on a blunt dart, or on a wide one in a tight curve. That's listed with the dart, the piece
-  and the size, unless the piece is impossible in that size.
+  and the size, unless the piece is impossible in that size. So is a dart that's too blunt for a
+  peak of any height, even if it's given a lower one.
 - Exported points are thinned and rounded, so a plotted allowance may be up to 0.3 mm narrow.
 - Outer corners are mitred, and squared off at twice the wider allowance. Where two allowances
   can't meet without trimming one, the cutting line steps between them.

@@ -66,8 +66,8 @@ fn starts_on(legs: [Point], other: [Point]) -> Bool {
   open_segments(other).any(leg => min(leg.distance_to(legs[0]), leg.distance_to(legs[2])) < hair)
 }
 
-// The cloth over a dart's mouth. If its peak is held down, the pressed dart won't reach the seam.
-pub data Cap { peak: Point, is_held_down: Bool }
+// The cloth over a dart's mouth. If it falls short, the pressed dart won't reach the seam.
+pub data Cap { peak: Point, falls_short: Bool }
 
 // Returns the cloth that has to be left over the mouth, so that the closed dart is caught in the
 // seam when it's pressed to either side. Its peak is never higher than the mouth is wide.
@@ -78,16 +78,20 @@ pub fn PlacedDart.cap(self, around: [Stretch], allowance: F64) -> Cap {
   (first, second) = (around[0].line.start, around[around.size - 1].line.end)
   middle = first.mix(second, 0.5)
   rim = around.flat_map(stretch => stretch.outer_edge())
-  pitch = max(
-    Half { tip: @tip, corner: first, middle }.pitch_under(rim, allowance),
-    Half { tip: @tip, corner: second, middle }.pitch_under(rim.reversed(), allowance),
-  )
+  (ahead, behind) =
+    (Half { tip: @tip, corner: first, middle }, Half { tip: @tip, corner: second, middle })
+  pitch = max(ahead.pitch_under(rim, allowance), behind.pitch_under(rim.reversed(), allowance))
+
+  // A very blunt dart would need a cap that leans out past its mouth. No pitch gives that, and
+  // under a wide allowance, the rim may not ask for any.
+  overhangs = ahead.under(around[0].line.end).x < 0.0
+    or behind.under(around[around.size - 1].line.start).x < 0.0
 
   steepest = F64.atan(2.0)
   height = min(pitch, steepest).tan() * distance(first, middle)
   Cap {
     peak: middle + (middle - @tip).normalize_or_zero() * height,
-    is_held_down: pitch > steepest,
+    falls_short: pitch > steepest or overhangs,
   }
 }
 

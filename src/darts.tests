@@ -87,7 +87,7 @@ fn walk_round(outline: Outline, at: Size, from: Point, is_forward: Bool) -> List
 
 // Pressed toward one end of its mouth, a dart lies under the outline beyond it as far as its fold,
 // and has to reach as far out. Only a dart that the tailor is told of may fall short, and its peak
-// has to be as high as its mouth is wide.
+// has to be as high as its mouth is wide, unless its legs are more than a right angle apart.
 fn expect_caught(outline: Outline, shape: Shape, at: Size, dart: MeantDart, problems: [Text]) {
   [first, second] = shape.stitching.filter(mark => mark.label == dart.name).map(mark => mark.place)
     else panic("a mouth has two ends")
@@ -96,7 +96,9 @@ fn expect_caught(outline: Outline, shape: Shape, at: Size, dart: MeantDart, prob
   mitre = F64.sqrt(5.0) * (outline.sides[at].allowance else 0.0)
   warning = "{dart.name} in {outline.name} won't reach the seam in size 8"
   if problems.any(problem => problem.starts_with(warning)) {
-    expect is_on_cloth(shape, middle + out * (distance(first, second) + mitre), 0.01)
+    is_very_blunt = distance(middle, dart.tip) < distance(middle, first)
+    expect is_very_blunt
+      or is_on_cloth(shape, middle + out * (distance(first, second) + mitre), 0.01)
     return
   }
 

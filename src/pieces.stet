@@ -111,14 +111,14 @@ fn outline_without_mouth(borders: [Border], at: Size, dart: PlacedDart) -> List<
 }
 
 // Returns each edge in the borders' order, with a cap over the mouth of each dart, and the names of
-// the darts whose caps are held down.
+// the darts whose caps fall short.
 fn capped_edges(borders: [Border], is_clockwise: Bool) -> (List<List<Stretch>>, List<Text>) {
   var edges = List<List<Stretch>>(), short_darts = List<Text>()
   for at, border in borders {
     marks = border.around_darts(dart => {
       around = clockwise(outline_without_mouth(borders, at, dart), is_clockwise)
       cap = dart.cap(around, border.allowance else 0.0)
-      if cap.is_held_down { short_darts.push(dart.name) }
+      if cap.falls_short { short_darts.push(dart.name) }
       Mark { place: cap.peak }
     })
 

@@ -272,3 +272,10 @@ test "no dart, however short or wide, brings the cutting line inside the stitchi
 }
 
 fn mirrored(place: Point) -> Point { point(-place.x, place.y) }
+
+test "a very blunt dart falls short, even under an allowance that gives it no peak" {
+  var borders = borders_of([(0, 0), (4, 0), (5, 1), (0, 1)])
+  borders[0].darts = [darts.place("dart", borders[0].path, point(2.0, 0.05), 2.0, [])]
+  borders[0].allowance = 4.0
+  expect shape(borders).short_darts == ["dart"]
+}
