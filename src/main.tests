@@ -446,3 +446,24 @@ test "a dart whose peak is held down is named with its size, and is still export
     check(program, no_problem)
   })
 }
+
+const square_keys = "n\rAn20\rBn\t20\rAn\t20\rABCDpSquare\r"
+
+test "an export that writes nothing names the files of an earlier one, and keeps them"
+    with scenarios {
+  scenarios.run(main, autostart: false, () => {
+    program = start("c.json")
+    press(program, square_keys + "e", "Exported Square")
+    before = ["csv", "svg"].map(kind => read_file("patterns/c-8.{kind}"))
+    reason =
+      "Square can't be exported. Square is impossible in size 8: the allowance on AB is negative."
+
+    press(program, "ABa-1\re", "patterns/c-8.csv is from an earlier export.")
+    expect words_on(program).contains("patterns/c-8.svg") and words_on(program).contains(reason)
+    expect ["csv", "svg"].map(kind => read_file("patterns/c-8.{kind}")) == before
+
+    press(program, "\x1b[C", "Size 12")
+    press(program, "e", "Square can't be exported.")
+    expect words_on(program).contains(reason) and not words_on(program).contains("patterns")
+  })
+}
