@@ -5,10 +5,12 @@ import system { FakeDisk, FakeEnv, FakeLog, FakeStdin, FakeStdout }
 import unix { FakeTerminal }
 import extra/tui
 import server/scenarios {
-  HostProcess, becomes_true, read_file, run_command, set_disk_fault, start_command, write_file,
+  HostProcess, becomes_true, main_host, read_file, run_command, set_disk_fault, start_command,
+  write_file,
 }
 import ./export
 import ./geometry { Point, point }
+import ./helpers { at, draft_of }
 import ./polygons
 
 fn screen(program: HostProcess) -> Text {
@@ -465,5 +467,50 @@ test "an export that writes nothing names the files of an earlier one, and keeps
     press(program, "\x1b[C", "Size 12")
     press(program, "e", "Square can't be exported.")
     expect words_on(program).contains(reason) and not words_on(program).contains("patterns")
+  })
+}
+
+table Hindrance    | message: Str {
+  no_piece         | "There's no piece"
+  impossible_piece | "Gusset can't be"
+  endless_reason   | "long long long"
+  full_disk        | "The export failed"
+}
+
+fn hindered_draft(hindrance: Hindrance) -> Draft {
+  name = if hindrance == :endless_reason { "long ".repeat(400) + "name" } else { "Gusset" }
+  depth = if hindrance == :full_disk { "9" } else { "sqrt(70 - waist)" }
+  corners = [at("A", "0", "0"), at("B", "9", "0"), at("C", "0", depth)]
+  edges = "AB BC CA".words().map(helpers.line)
+  if hindrance == :no_piece { return Draft.blank() }
+  draft_of(corners[..] + edges + [helpers.piece(name, "AB BC CA")])
+}
+
+test "whatever stops an export, just the old files for that draft and size are named"
+    with scenarios {
+  (hindrance, page, kinds) = (each(Hindrance.all), each(0..4), each("", "csv", "svg", "csv svg"))
+  scenarios.run(main, autostart: false, () => {
+    left = kinds.words().map(kind => "paper/c-8.{kind}")
+    for path in left + ["paper/c-12.csv", "paper/d-8.svg"] { write_file(path, "old") }
+    write_file("c.json", hindered_draft(hindrance).to_json())
+    program = start("c.json --out paper")
+    if hindrance == :full_disk { set_disk_fault(:full) }
+
+    program.type_text("\t".repeat(page) + "e")
+    notes = left.map(path => "{path} is from an earlier export. ").join("")
+    expect becomes_true(5s, () => words_on(program).contains(notes + hindrance.message))
+    expect words_on(program).count("earlier") == left.size
+    expect left.all(path => read_file(path) == "old")
+  })
+}
+
+test "an export that fails halfway names the file that it didn't replace" with scenarios {
+  scenarios.run(main, autostart: false, () => {
+    for kind in ["csv", "svg"] { write_file("patterns/skirt-8.{kind}", "old") }
+    program = start("")
+    main_host().edit_disk(disk => { disk.denied = ["patterns/skirt-8.svg"] })
+    press(program, "e", "The export failed")
+    expect read_file("patterns/skirt-8.csv") != "old" and not words_on(program).contains(".csv")
+    expect words_on(program).contains("patterns/skirt-8.svg is from an earlier export.")
   })
 }
