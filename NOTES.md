@@ -13,8 +13,6 @@
   there between one size and the next.
 - May one draft's export replace another's? Files are named by the draft's file and the size, so
   ada/skirt.json and bo/skirt.json both write patterns/skirt-8.csv, without asking.
-- Should an export that writes nothing remove or mention the earlier files? They stay, and could be
-  plotted by mistake.
 - Where should unsaved work go if the terminal is closed and the export folder can't be written?
   It's printed, so with no terminal it's lost. To put it beside the draft, the program would need
   leave to write anywhere in that folder.
@@ -90,6 +88,7 @@
   Where it's turned over, the reason names the first size in which it runs the other way, and its
   points, edges and seams are worked out as usual.
 - An export replaces the earlier one for that draft and size. If no piece can be exported, it writes
-  nothing, and the earlier files stay.
+  nothing, and the earlier files stay. Whenever an export leaves one, even by failing, the message
+  names it as from an earlier export, ahead of the reason.
 - Saving asks first if something else has changed the file. Quitting asks about unsaved changes.
   After Ctrl-C or a signal, they go to a new file among the exports, such as skirt-rescued-1.json.

@@ -60,7 +60,7 @@ called turned over.
 and .svg. The table has the points of each piece's cutting line, stitching line and folds, measured
 across and down from the top left of its cloth. Join them with straight lines. The SVG is the same at
 full size, with a 5 cm square to check the printer by. If no piece can be exported, nothing is
-written, so any files that are there are from an earlier export.
+written, and the message names any files that are left from an earlier export.
 
 The cutting line goes round the outside only. A piece is impossible in a size where a slit is
 narrower than its two allowances together, or where its allowances close off an opening, such as a

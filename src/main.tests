@@ -11,6 +11,7 @@ import server/scenarios {
 import ./export
 import ./geometry { Point, point }
 import ./helpers { at, draft_of }
+import ./pattern { Pattern }
 import ./polygons
 
 fn screen(program: HostProcess) -> Text {
@@ -505,12 +506,18 @@ test "whatever stops an export, just the old files for that draft and size are n
 }
 
 test "an export that fails halfway names the file that it didn't replace" with scenarios {
+  is_hidden = each(false, true)
   scenarios.run(main, autostart: false, () => {
     for kind in ["csv", "svg"] { write_file("patterns/skirt-8.{kind}", "old") }
     program = start("")
-    main_host().edit_disk(disk => { disk.denied = ["patterns/skirt-8.svg"] })
-    press(program, "e", "The export failed")
+    table_size = export.sheet(Pattern(sample.skirt()), 0).to_csv().size
+    main_host().edit_disk(disk => {
+      if is_hidden { disk.denied = ["patterns/skirt-8.svg"] } else { disk.free_bytes = table_size }
+    })
+
+    press(program, "e", "failed:")
     expect read_file("patterns/skirt-8.csv") != "old" and not words_on(program).contains(".csv")
-    expect words_on(program).contains("patterns/skirt-8.svg is from an earlier export.")
+    verb = if is_hidden { "is there, it's" } else { "is" }
+    expect words_on(program).contains("patterns/skirt-8.svg {verb} from an earlier export.")
   })
 }

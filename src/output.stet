@@ -6,18 +6,32 @@ import ./export { Sheet }
 // Each file's name begins with `stem`, which is the draft's.
 pub type Output { folder: Path, stem: Text }
 
+// Why an export failed, and the files that it didn't write.
+pub data Unwritten { cause: io.Error, files: List<Path> }
+
 pub fn Output.new(folder: Path, draft_file: Str) -> Output {
   (whole, last) = draft_file.cut_last('/')
   Output { folder, stem: (last else whole).trim_suffix(".json") }
 }
 
+// The table of points and the drawing that a size is exported to.
+pub fn Output.files(self, size: Str) -> [Path; 2] {
+  (points, picture) = ("{@stem}-{size}.csv", "{@stem}-{size}.svg")
+  ["{@folder}/{points}", "{@folder}/{picture}"]
+}
+
 // Returns the path of the table of points. The drawing is beside it.
 pub fn Output.write(self, sheet: Sheet) -> Path {
-  io.make_folders(@folder)
-  (points, picture) = ("{@stem}-{sheet.size}.csv", "{@stem}-{sheet.size}.svg")
-  io.save("{@folder}/{points}", sheet.to_csv())
-  io.save("{@folder}/{picture}", sheet.to_svg())
-  "{@folder}/{points}"
+  [points, picture] = @files(sheet.size)
+  {
+    io.make_folders(@folder)
+    io.save(points, sheet.to_csv())
+  } catch cause {
+    fail Unwritten { cause, files: [points, picture] }
+  }
+
+  io.save(picture, sheet.to_svg()) catch cause { fail Unwritten { cause, files: [picture] } }
+  points
 }
 
 // Saves a draft under a new name. The tailor never asked for it to replace the draft's own file.

@@ -43,10 +43,14 @@ fn export_pieces(edit state: App, out: Output) {
   var warnings =
     sheet.held_back.map(held => "{held.piece} can't be exported. {held.cause.describe()}")
   if sheet.plots.is_empty() {
-    return state.warn(warnings.first() else "There's no piece to export yet.")
+    reason = warnings.first() else "There's no piece to export yet."
+    return state.warn(earlier_exports(out.files(sheet.size)) + reason)
   }
 
-  path = out.write(sheet) catch e { return state.warn("The export failed: {e.unquoted()}") }
+  path = out.write(sheet) catch e {
+    return state.warn(earlier_exports(e.files) + "The export failed: {e.cause.unquoted()}")
+  }
+
   mismatches = state.pattern.mismatches().filter(mismatch => mismatch.size == sheet.size)
   warnings += mismatches.map(mismatch => mismatch.describe())
   short_darts = state.pattern.short_darts().filter(dart => dart.size == sheet.size)
@@ -54,4 +58,20 @@ fn export_pieces(edit state: App, out: Output) {
   pieces = sheet.plots.map(plot => plot.name).join(", ")
   done = "Exported {pieces} to {path.display()} and .svg."
   if warnings.is_empty() { state.tell(done) } else { state.warn("{done} {warnings.join(" ")}") }
+}
+
+// Names those of the files that are there. This goes ahead of the reason that they weren't
+// replaced, since a long message is cut short.
+fn earlier_exports(files: [Path]) -> Text {
+  var notes = ""
+  for file in files {
+    found = io.stat(file) catch _ {
+      notes.add("If {file.display()} is there, it's from an earlier export. ")
+      continue
+    }
+
+    if found?.kind == :file { notes.add("{file.display()} is from an earlier export. ") }
+  }
+
+  notes
 }
