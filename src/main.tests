@@ -521,3 +521,15 @@ test "an export that fails halfway names the file that it didn't replace" with s
     expect words_on(program).contains("patterns/skirt-8.svg {verb} from an earlier export.")
   })
 }
+
+test "work is rescued to patterns if the terminal closes and --out can't be written"
+    with scenarios {
+  scenarios.run(main, autostart: false, () => {
+    write_file("usb", "")
+    program = start("c.json --out usb/paper")
+    press(program, "n\r", "(not saved)")
+    program.signal(:hup)
+    _ = program.wait_for_exit(10s)
+    expect saved_steps("patterns/c-rescued-1.json") == "A"
+  })
+}
