@@ -533,3 +533,52 @@ test "work is rescued to patterns if the terminal closes and --out can't be writ
     expect saved_steps("patterns/c-rescued-1.json") == "A"
   })
 }
+
+type Folder = missing | used | blocked_by_file | denied
+
+fn Folder.can_be_written(self) -> Bool { self is :missing | :used }
+
+fn prepare(folder: Str, state: Folder) {
+  match state {
+    :missing => {}
+    :used => write_file("{folder}/c-rescued-1.json", "earlier")
+    :blocked_by_file => write_file(folder, "earlier")
+    :denied => main_host().edit_disk(disk => disk.denied.push(folder))
+  }
+}
+
+test "unsaved work goes to the first folder that can be written, or else is printed"
+    with scenarios {
+  (paper, patterns, key) = (each(Folder.all), each(Folder.all), each(none, "\x03"))
+  scenarios.run(main, autostart: false, () => {
+    folders = [("paper", paper), ("patterns", patterns)]
+    for (folder, state) in folders { prepare(folder, state) }
+    program = start("c.json --out paper")
+    press(program, "n\r", "(not saved)")
+    if key is some(typed) { program.type_text(typed) } else { program.signal(:hup) }
+    _ = program.wait_for_exit(10s)
+
+    chosen = folders.first_where(((_, state)) => state.can_be_written())?.0
+    expect program.terminal_output().contains(`"steps"`) == (chosen is none)
+    for (folder, state) in folders {
+      if state == :used { expect read_file("{folder}/c-rescued-1.json") == "earlier" }
+      rescued = saved_steps("{folder}/c-rescued-{if state == :used { 2 } else { 1 }}.json")
+      expect rescued == if chosen == folder { "A" } else { none }
+    }
+
+    if chosen == "paper" and patterns == :missing {
+      expect not main_host().edit_disk(disk => disk.is_folder("patterns"))
+    }
+  })
+}
+
+test "it's rescued however long the draft's name is" with scenarios {
+  stem = "x".repeat(each(240, 241, 250))
+  scenarios.run(main, autostart: false, () => {
+    program = start("{stem}.json")
+    press(program, "n\r", "0.00 across")
+    program.signal(:hup)
+    _ = program.wait_for_exit(10s)
+    expect saved_steps("patterns/{stem[..240]}-rescued-1.json") == "A"
+  })
+}
