@@ -13,9 +13,6 @@
   there between one size and the next.
 - May one draft's export replace another's? Files are named by the draft's file and the size, so
   ada/skirt.json and bo/skirt.json both write patterns/skirt-8.csv, without asking.
-- Where should unsaved work go if the terminal is closed and the export folder can't be written?
-  It's printed, so with no terminal it's lost. To put it beside the draft, the program would need
-  leave to write anywhere in that folder.
 - May two darts share the end of a mouth, side by side or at a corner? The ticket says that darts
   which touch anywhere but tip to tip "still" make a piece impossible, though these used to be
   accepted. Its rule is followed, so they're impossible.
@@ -39,6 +36,8 @@
 9. What's reported always follows the sizes and steps as they are now.
 10. No piece is exported whose allowances overlap across a slit or close off an opening, in any size.
 11. If a pressed dart won't reach the seam, I'm told which dart and in which size.
+12. My unsaved work survives a closed terminal, so long as the export folder or `patterns` can be
+    written.
 
 ## Other rules
 - A seam is a mismatch when its difference, rounded to 0.01 cm, is 0.10 cm or more.
@@ -92,3 +91,5 @@
   names it as from an earlier export, ahead of the reason.
 - Saving asks first if something else has changed the file. Quitting asks about unsaved changes.
   After Ctrl-C or a signal, they go to a new file among the exports, such as skirt-rescued-1.json.
+  If that folder can't be written they go to `patterns`, and if that can't either, they're printed.
+  A draft's name is cut short there if the file's would be over 255 bytes.

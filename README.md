@@ -106,6 +106,8 @@ screen, the wording of messages and the text of the files.
 **Your work**
 - Saving marks the draft as saved, or quits, only once the file has been written. What the file
   holds, and that it opens as you left it, is only tested.
+- Rescuing unsaved work from a closed terminal replaces no file, and only counts as done once a new
+  one has been written. Which folder it goes to, and what it holds, is only tested.
 - Changing a step loses no other. A form that's refused and stays open changes nothing else.
 
 ## What's only tested or checked

@@ -36,7 +36,7 @@ fn open(options: Options) -> State {
   wants_sample = options.sample or options.file is none
   source = store.load() else if wants_sample { sample.skirt() } else { Draft.blank() }
   title = "{store.file.display()}"
-  out = Output(if options.out is some(folder) { folder.path() } else { "patterns" }, title)
+  out = Output(options.out?.path(), title)
   State { app: App { ..App(source), title }, store, out }
 }
 

@@ -3,15 +3,20 @@ import io
 import ./draft { Draft }
 import ./export { Sheet }
 
+// Few disks allow a longer name for a file.
+const max_name_bytes = 255
+
 // Each file's name begins with `stem`, which is the draft's.
 pub type Output { folder: Path, stem: Text }
 
 // Why an export failed, and the files that it didn't write.
 pub data Unwritten { cause: io.Error, files: List<Path> }
 
-pub fn Output.new(folder: Path, draft_file: Str) -> Output {
+fn usual_folder() -> Path { "patterns" }
+
+pub fn Output.new(folder: Path?, draft_file: Str) -> Output {
   (whole, last) = draft_file.cut_last('/')
-  Output { folder, stem: (last else whole).trim_suffix(".json") }
+  Output { folder: folder else usual_folder(), stem: (last else whole).trim_suffix(".json") }
 }
 
 // The table of points and the drawing that a size is exported to.
@@ -34,17 +39,27 @@ pub fn Output.write(self, sheet: Sheet) -> Path {
   points
 }
 
-// Saves a draft under a new name. The tailor never asked for it to replace the draft's own file.
+// Saves a draft under a new name, in the usual folder if this one can't be written. The tailor
+// never asked for it to replace the draft's own file.
 pub fn Output.rescue(self, source: Draft) -> Path {
-  io.make_folders(@folder)
+  // No file is replaced, and it only succeeds once the draft is in a new one.
+  claim never uses files except [io.make_folders, io.save_new]
+  claim if succeeds { io.save_new returned _ }
+
+  @rescue_to(@folder, source) catch _ { @rescue_to(usual_folder(), source) }
+}
+
+fn Output.rescue_to(self, folder: Path, source: Draft) -> Path {
+  io.make_folders(folder)
   var attempt = 0
   loop {
     attempt += 1
-    name = "{@stem}-rescued-{attempt}.json"
-    io.save_new("{@folder}/{name}", source.to_json()) catch io.Error { reason: :exists, .. } {
+    ending = "-rescued-{attempt}.json"
+    name = "{@stem.first_bytes(max_name_bytes - ending.size)}{ending}"
+    io.save_new("{folder}/{name}", source.to_json()) catch io.Error { reason: :exists, .. } {
       continue
     }
 
-    return "{@folder}/{name}"
+    return "{folder}/{name}"
   }
 }
