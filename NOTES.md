@@ -7,18 +7,6 @@
 - Is a small pocket beside an inner corner an opening? A wide allowance can shut in a few
   millimetres of bare paper there, against a dart's peak or a bulging edge. Since that's over 1 mm
   across, the piece is impossible, though its two edges may share their cloth.
-- Where should a long dart meet an edge that bulges? Its mouth goes where the edge is nearest to its
-  tip. If the tip lies past the centre of the curve, that's toward one end, even for a tip on the
-  centre line, and a longer dart runs off the end. It could go to the middle, but might then jump
-  there between one size and the next.
-- May one draft's export replace another's? Files are named by the draft's file and the size, so
-  ada/skirt.json and bo/skirt.json both write patterns/skirt-8.csv, without asking.
-- May two darts share the end of a mouth, side by side or at a corner? The ticket says that darts
-  which touch anywhere but tip to tip "still" make a piece impossible, though these used to be
-  accepted. Its rule is followed, so they're impossible.
-- Which way do the corners of a curved piece run? Here they're followed round its outline, curves
-  included. So a crescent isn't turned over just because a corner passes the line between two
-  others.
 
 ## Rules that must always hold
 1. If two edges that I've paired won't meet in some size, I'm told which size and by how much. They
@@ -49,7 +37,8 @@
 - A step can't be removed or renamed while another uses it. If an edit makes a step use later ones,
   they move ahead of it. A step can't depend on itself.
 - A dart's mouth is put where its two legs are equally long, so it points squarely at its edge. Its
-  intake is measured along the edge. A size in which the intake is 0 gets no dart.
+  intake is measured along the edge. It goes where the edge is nearest to its tip, even under a
+  bulge. A size in which the intake is 0 gets no dart.
 - A dart belongs to its edge, so its tip has to be inside every piece that has that edge.
 - Any number of darts on different edges may have their tips in one place, at one point or at
   several within 0.001 mm of each other. Each has the legs, tip and cap that it would have alone.
@@ -81,8 +70,11 @@
 - A piece is impossible where its allowances close off an opening, even behind a gap that's exactly
   wide enough. Mitres and the peaks of darts count as allowance. Specks are ignored while their rims
   come to less than 2 mm in all.
+- Two darts that share the end of a mouth, side by side or at a corner, make a piece impossible.
 - A negative distance measures the other way.
 - In a formula, a sum, a difference or a span that's under a billionth of a centimetre is 0.
+- A curved piece's direction is followed round its real outline. So a crescent isn't turned over
+  just because a corner passes the line between two others.
 - A size in which a piece is impossible for another reason has no say in which way up it's meant.
   Where it's turned over, the reason names the first size in which it runs the other way, and its
   points, edges and seams are worked out as usual.

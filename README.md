@@ -45,6 +45,9 @@ To draft a darted panel, open a blank draft and type these, where ⏎ is Enter a
 
 Darts on different edges may share a tip, as a bodice's do at the bust point.
 
+A dart's mouth goes where its edge is nearest to its tip. Under an edge that bulges, that can put a
+long dart off centre, or off the end of the edge, even if its tip is on the centre line.
+
 The peak of cloth over a dart is never higher than its mouth is wide. Where that's too low for the
 pressed dart to reach the seam, Checks names the dart, the piece and the size. It's still exported,
 so trim it and press it open.
@@ -61,6 +64,9 @@ and .svg. The table has the points of each piece's cutting line, stitching line 
 across and down from the top left of its cloth. Join them with straight lines. The SVG is the same at
 full size, with a 5 cm square to check the printer by. If no piece can be exported, nothing is
 written, and the message names any files that are left from an earlier export.
+
+The files are named by the draft's file and the size, so drafts of one name, such as ada/skirt.json
+and bo/skirt.json, replace each other's exports without asking. Give each its own `--out` folder.
 
 The cutting line goes round the outside only. A piece is impossible in a size where a slit is
 narrower than its two allowances together, or where its allowances close off an opening, such as a
