@@ -145,10 +145,18 @@ pub fn silhouette(ring: [Point]) -> List<Point>? {
 
 fn leftmost_way(sides: [Segment], here: Point, heading: Point) -> Segment? {
   ways = sides.filter(side => {
-    side.distance_to(here) <= 2.0 * rounding and distance(here, side.end) > 3.0 * rounding
+    side.is_near_box(here)
+      and side.distance_to(here) <= 2.0 * rounding
+      and distance(here, side.end) > 3.0 * rounding
   })
 
   ways.min_by(side => turn(heading, side.heading()))
+}
+
+// A quick way to rule out most sides.
+fn Segment.is_near_box(self, place: Point) -> Bool {
+  (low, high) = (@start.min(@end), @start.max(@end))
+  low.x - hair <= place.x <= high.x + hair and low.y - hair <= place.y <= high.y + hair
 }
 
 // Returns where another side first branches off to the left, or else the end of the way.
@@ -157,6 +165,8 @@ fn next_junction(sides: [Segment], here: Point, way: Segment) -> Point {
   var nearest = way.end
   for side in sides {
     if heading.cross(side.end - side.start) >= 0.0 { continue }
+    (from, to) = (heading.cross(side.start - way.start), heading.cross(side.end - way.start))
+    if from < -hair or to > hair { continue }
     meeting = geometry.crossing(way.start, heading, side.start, side.heading()) else continue
     is_sooner = (meeting - here).dot(heading) > rounding and (nearest - meeting).dot(heading) > 0.0
     if is_sooner and side.distance_to(meeting) <= rounding { nearest = meeting }
