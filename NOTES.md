@@ -7,6 +7,8 @@
 - Is a small pocket beside an inner corner an opening? A wide allowance can shut in a few
   millimetres of bare paper there, against a dart's peak or a bulging edge. Since that's over 1 mm
   across, the piece is impossible, though its two edges may share their cloth.
+- Does a dart's peak count as allowance in a slit? The ticket says that a dart isn't a slit, but a
+  peak that reaches into the allowance across one would be cut off. So that piece is impossible.
 
 ## Rules that must always hold
 1. If two edges that I've paired won't meet in some size, I'm told which size and by how much. They
@@ -22,7 +24,8 @@
 8. A piece that's turned over in some size is named with that size, and isn't exported in any size
    until I've fixed it.
 9. What's reported always follows the sizes and steps as they are now.
-10. No piece is exported whose allowances overlap across a slit or close off an opening, in any size.
+10. No piece is exported whose allowances overlap across a slit or close off an opening, in any
+    size.
 11. If a pressed dart won't reach the seam, I'm told which dart and in which size.
 12. My unsaved work survives a closed terminal, so long as the export folder or `patterns` can be
     written.
@@ -62,7 +65,8 @@
   doesn't reach, its two points are in one place or it lies over 100 m from the corner of the paper.
   A dart is if it overlaps another, runs off its edge or has a negative intake. A piece is if its
   outline crosses or touches itself or a dart, two darts cross or touch anywhere but tip to tip, a
-  dart's tip isn't behind the straight line across its mouth, or an allowance is negative.
+  dart's tip isn't behind the straight line across its mouth, or an allowance is negative. Darts
+  that share the end of a mouth, side by side or at a corner, count as touching.
 - A piece is impossible where two edges that share no corner, or two parts of one curve, face each
   other across a gap that's narrower than their two allowances together. The gap is measured outward
   from either one, square to it, as far as the first edge that's met. The reason names one such
@@ -70,7 +74,6 @@
 - A piece is impossible where its allowances close off an opening, even behind a gap that's exactly
   wide enough. Mitres and the peaks of darts count as allowance. Specks are ignored while their rims
   come to less than 2 mm in all.
-- Two darts that share the end of a mouth, side by side or at a corner, make a piece impossible.
 - A negative distance measures the other way.
 - In a formula, a sum, a difference or a span that's under a billionth of a centimetre is 0.
 - A curved piece's direction is followed round its real outline. So a crescent isn't turned over

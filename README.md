@@ -70,8 +70,8 @@ and bo/skirt.json, replace each other's exports without asking. Give each its ow
 
 The cutting line goes round the outside only. A piece is impossible in a size where a slit is
 narrower than its two allowances together, or where its allowances close off an opening, such as a
-keyhole. These are allowed:
-- A gap that's exactly wide enough may stay uncut. Slash it down the middle.
+keyhole. There are three limits to that:
+- A gap that's exactly wide enough is allowed, and may stay uncut. Slash it down the middle.
 - Two edges that meet at an inner corner share their cloth, however sharp it is.
 - An allowance stops at a fold, so half a slit that's drafted against one isn't checked.
 
@@ -100,7 +100,8 @@ screen, the wording of messages and the text of the files.
 
 **Darts**
 - Every dart that's found to fall short, in a piece that's drawn, is in the list of problems with
-  its piece and size, and no other dart is. Finding that it falls short is only tested.
+  its piece and size, and no other is listed as falling short. Finding that a dart falls short is
+  only tested.
 
 **Exports**
 - A piece that's drawn in every size is exported once, and every other piece is held back.

@@ -73,7 +73,6 @@ fn check_slits(borders: [Border], capped: [List<Stretch>], is_clockwise: Bool) {
   ) else return
   (first, second) = (borders[slit.0].edge, borders[slit.1].edge)
   facing = if slit.0 == slit.1 { "two parts of {first}" } else { "{first} and {second}" }
-
   fail refusal("{facing} are too close for their allowances")
 }
 
