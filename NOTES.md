@@ -1,14 +1,16 @@
 # Notes
 
 ## Open questions about the spec
-- Should a slit that's drafted against a fold be checked against its mirror image? The ticket speaks
-  of two edges, and here there's one. So it's exported as before: its allowance stops at the fold,
-  with no warning, even if the edge is nearer to the fold than that.
-- Is a small pocket beside an inner corner an opening? A wide allowance can shut in a few
-  millimetres of bare paper there, against a dart's peak or a bulging edge. Since that's over 1 mm
-  across, the piece is impossible, though its two edges may share their cloth.
-- Does a dart's peak count as allowance in a slit? The ticket says that a dart isn't a slit, but a
-  peak that reaches into the allowance across one would be cut off. So that piece is impossible.
+- What should a notch's mark do when it's stopped as soon as it starts, as at the bottom of a V-neck
+  on a fold? With no length it would be missing from the piece. So one that has under 0.2 mm to
+  cross is taken to have no allowance, and runs 0.5 cm inward.
+- Which way does the ease before a notch count when its distance is negative? It's taken as the ease
+  between the notch and the far end, so at -10 with 3, the mate is 7 back from its far end.
+- Should an edge that lies right along the line of a fold be named, if it has an allowance? That's a
+  slit with no width. It ends on the fold, so it shares its cloth with its mirror image, and the
+  piece is exported with no allowance there and no warning.
+- Is a hole between two folds on one line, such as a poncho's neck, an opening that's closed off?
+  It's the piece that shuts it in and not the allowances, so it's exported, unless it's too narrow.
 
 ## Rules that must always hold
 1. If two edges that I've paired won't meet in some size, I'm told which size and by how much. They
@@ -25,10 +27,15 @@
    until I've fixed it.
 9. What's reported always follows the sizes and steps as they are now.
 10. No piece is exported whose allowances overlap across a slit or close off an opening, in any
-    size.
+    size, even against a fold.
 11. If a pressed dart won't reach the seam, I'm told which dart and in which size.
 12. My unsaved work survives a closed terminal, so long as the export folder or `patterns` can be
     written.
+13. In every size, a notch and its mate meet when the seam is sewn, with darts closed and my ease
+    counted.
+14. No piece is exported with one of its notches missing, or with a notch whose mate can't be
+    placed.
+15. Marking a piece never moves its cutting or stitching points.
 
 ## Other rules
 - A seam is a mismatch when its difference, rounded to 0.01 cm, is 0.10 cm or more.
@@ -58,6 +65,22 @@
 - An allowance of `fold` is a fold, even if a value has that name. `(fold)` gives the value.
 - A seam's ease is how much longer its first side is meant to be, and a positive amount means that
   side is too long. A side may have edges from several pieces.
+- A seam's direction is the point that each of its edges starts from, and its two sides start
+  together. It's given for every edge or for none, and a seam with none can't have a notch.
+- A notch's distance is along the first side's stitching, with darts closed. Its mate's is less by
+  the ease before it, or with that left blank, is the same fraction of the second side. A negative
+  distance measures both back from the far end. A selected notch gives both from the seam's start.
+- A mark within 0.001 mm of a closed dart or a join between edges goes on the part that's nearer the
+  seam's start. One that's no farther than that past an end of its side is at that end.
+- A mark is on every piece that has its edge. It runs square outward across that piece's allowance,
+  and stops where it would cross the line of a fold or other stitching, though it may run along
+  either. On an edge with no allowance, or on a fold, it runs 0.5 cm inward.
+- A notch is impossible where either mark falls off its side, and held up where its seam is. Every
+  piece with an edge in that seam is then held back, in all sizes, but is still drawn and checked. A
+  piece that's impossible doesn't hold back the piece that has its notch's mate.
+- A piece is impossible where its grain line has no length or leaves its outline. The line may lie
+  along the outline, to within 0.02 mm, or cross a dart.
+- A piece's count is a whole number from 1 to 99, or blank.
 - A measurement is from 0 to 10,000 cm, with up to two decimals. One that's left blank isn't
   guessed, so the steps that use it are impossible in that size. A new size starts as a copy of the
   one that's shown.
@@ -73,8 +96,10 @@
   pair. A dart isn't a slit, but where two edges face each other, its peak needs room between them.
 - A piece is impossible where its allowances close off an opening, even behind a gap that's exactly
   wide enough. Mitres and the peaks of darts count as allowance. Specks are ignored while their rims
-  come to less than 2 mm in all.
-- A negative distance measures the other way.
+  come to less than 2 mm in all. Any larger pocket is an opening, even beside an inner corner.
+- A slit or an opening against a fold is judged as if the piece were opened out at that fold, one
+  fold at a time. An edge that ends on the fold's line shares that corner with its mirror image.
+- A point's negative distance measures the other way.
 - In a formula, a sum, a difference or a span that's under a billionth of a centimetre is 0.
 - A curved piece's direction is followed round its real outline. So a crescent isn't turned over
   just because a corner passes the line between two others.
