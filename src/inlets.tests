@@ -310,15 +310,7 @@ test "the cutting line goes into every opening of a piece that's drawn" (seed: u
 
 // A panel with a corner at each of these places along its top, and allowances of 1.5.
 fn panel_with(top: [(F64, F64)]) -> List<MeantSide> {
-  corners = top.map(((x, y)) => point(x, y)) + [point(30.0, 40.0), point(0.0, 40.0)]
-  List.filled_by(corners.size, i => MeantSide {
-    corner: "A{i}",
-    start: corners[i],
-    end: corners[(i + 1) % corners.size],
-    bow: 0.0,
-    allowance: 1.5,
-    darts: [],
-  })
+  sides_through(top.map(((x, y)) => point(x, y)) + [point(30.0, 40.0), point(0.0, 40.0)])
 }
 
 test "a curve that faces itself is named" (seed: u64) {
@@ -377,4 +369,73 @@ test "a dart's peak makes no slit with an edge that its own edge doesn't face" (
   ])
   sides[3].darts = dart_to(10.7, 13.0)
   expect reason_against(placed_anyhow(sides, edit rng), edit rng) is none
+}
+
+fn sides_through(corners: [Point]) -> List<MeantSide> {
+  List.filled_by(corners.size, i => MeantSide {
+    corner: "A{i}",
+    start: corners[i],
+    end: corners[(i + 1) % corners.size],
+    bow: 0.0,
+    allowance: 1.5,
+    darts: [],
+  })
+}
+
+// Half a panel, whose last side is a fold. Half an inlet runs up from that, with up to four sides.
+fn random_half(edit rng: random.Rng) -> List<MeantSide> {
+  var inner = List.filled_by(rng.below(4), _ => point(0.2 + 6.0 * rng.float(), 14.0 * rng.float()))
+  inner.sort_by(place => -place.y)
+  neck = point(0.2 + 3.0 * rng.float(), -1.0)
+  outer = [neck, point(20.0, -1.0 - 3.0 * rng.float()), point(20.0, 40.0), point(0.0, 40.0)]
+  var sides = sides_through([point(0.0, 12.0)][..] + inner + outer)
+  for edit side in sides { side.allowance = F64(rng.below(5)) / 2.0 }
+  for edit side in sides[..inner.size + 1] {
+    if rng.chance(0.4) { side.bow = side.chord().length() * (0.4 * rng.float() - 0.2) }
+    if rng.chance(0.2) {
+      tip = side.place(0.5) - side.left() * 3.0
+      side.darts = [MeantDart { name: "dart {side.corner}", tip, intake: 1.5 }]
+    }
+  }
+
+  sides[sides.size - 1].allowance = none
+  sides
+}
+
+// The whole panel, as it would be drafted with no fold.
+fn opened_out(half: [MeantSide]) -> List<MeantSide> {
+  var sides = copy half[..half.size - 1]
+  images = Outline { name: "", sides }.moved(-1.0, 1.0, point(0.0, 0.0)).sides
+  for image in reverse images {
+    sides.push(MeantSide {
+      ..image,
+      corner: "B{image.corner[1..]}",
+      start: image.end,
+      end: image.start,
+      bow: -image.bow,
+      darts: image.darts.map(dart => MeantDart { ..dart, name: "other {dart.name}" }),
+    })
+  }
+
+  sides
+}
+
+fn verdict_on(sides: [MeantSide], edit rng: random.Rng) -> Text {
+  reason = reason_against(placed_anyhow(sides, edit rng), edit rng) else return "sound"
+  if reason.contains("too close") {
+    "slit"
+  } else if reason == closed_off {
+    "opening"
+  } else {
+    "other"
+  }
+}
+
+test "half a piece on a fold has too narrow a slit just when the whole piece does" (seed: u64) {
+  var rng = random.new(seed)
+  for _ in 0..5 {
+    half = random_half(edit rng)
+    expect (verdict_on(half, edit rng) == "slit")
+      == (verdict_on(opened_out(half), edit rng) == "slit")
+  }
 }

@@ -426,6 +426,37 @@ test "a keyhole that its allowances close off is named, and isn't exported" with
   })
 }
 
+// A back whose last edge is a fold.
+fn folded_keys(corners: Str) -> Text {
+  piece_keys("Back", corners) + "{Char(u8(corners.words().count() - 1) + 'A')}Aafold\r"
+}
+
+test "half a slit against a fold is judged with its mirror image" with scenarios {
+  scenarios.run(main, autostart: false, () => {
+    program = start("c.json")
+    press(program, folded_keys("0,10 1,10 1,0 15,0 15,40 0,40") + "e", "Back can't be exported.")
+    expect read_file("patterns/c-8.csv") is none
+    for size in every_size {
+      check(program, "Back is impossible in size {size}: BC and its mirror image are too close")
+    }
+
+    press(program, "BCa1\re", "Exported Back")
+    check(program, no_problem)
+    expect cutting_in("patterns/c-8.csv")
+      == "0.00,-11.50 16.50,-11.50 16.50,31.50 0.00,31.50 0.00,-11.50"
+  })
+}
+
+test "a V-neck on a fold shares its cloth with its mirror image" with scenarios {
+  scenarios.run(main, autostart: false, () => {
+    program = start("c.json")
+    press(program, folded_keys("0,15 3,0 15,0 15,40 0,40") + "e", "Exported Back")
+    check(program, no_problem)
+    expect cutting_in("patterns/c-8.csv")
+      == "0.00,-7.65 1.77,-16.50 16.50,-16.50 16.50,26.50 0.00,26.50 0.00,-7.65"
+  })
+}
+
 fn falls_short(size: Str) -> Text {
   "dart 1 in Panel won't reach the seam in size {size} when it's pressed."
 }

@@ -53,7 +53,7 @@ pub fn shape(borders: [Border]) -> Shape {
     }
   }
 
-  check_slits(borders, edges, is_clockwise)
+  check_slits(borders, edges, folds, is_clockwise)
   if cutting.closes_off_opening(capped, cut) { fail refusal("its allowances close off an opening") }
 
   Shape {
@@ -65,15 +65,22 @@ pub fn shape(borders: [Border]) -> Shape {
   }
 }
 
-fn check_slits(borders: [Border], capped: [List<Stretch>], is_clockwise: Bool) {
-  drafted = borders.map(border => border.stretches(border.oriented(border.path)))
-  slit = slits.first_narrow(
-    drafted.map(edge => clockwise(edge, is_clockwise)),
-    capped.map(edge => clockwise(edge, is_clockwise)),
-  ) else return
-  (first, second) = (borders[slit.0].edge, borders[slit.1].edge)
-  facing = if slit.0 == slit.1 { "two parts of {first}" } else { "{first} and {second}" }
-  fail refusal("{facing} are too close for their allowances")
+fn check_slits(borders: [Border], edges: [List<Stretch>], folds: [Segment], is_clockwise: Bool) {
+  drafted =
+    borders.map(border => clockwise(border.stretches(border.oriented(border.path)), is_clockwise))
+  capped = edges.map(edge => clockwise(edge, is_clockwise))
+  if slits.first_narrow(drafted, capped) is some(slit) {
+    (first, second) = (borders[slit.0].edge, borders[slit.1].edge)
+    facing = if slit.0 == slit.1 { "two parts of {first}" } else { "{first} and {second}" }
+    fail refusal("{facing} are too close for their allowances")
+  }
+
+  for fold in folds {
+    slit = slits.first_narrow_across(fold, drafted, capped) else continue
+    whose = if slit.0 == slit.1 { "its" } else { "{borders[slit.1].edge}'s" }
+    facing = "{borders[slit.0].edge} and {whose} mirror image"
+    fail refusal("{facing} are too close for their allowances")
+  }
 }
 
 // A dart's legs may meet the outline only where they start, and another dart only tip to tip.

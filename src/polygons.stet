@@ -178,6 +178,14 @@ fn next_junction(sides: [Segment], here: Point, way: Segment) -> Point {
 // How far the place lies to the left of the segment's line.
 pub fn Segment.left_by(self, place: Point) -> F64 { (place - @start).dot(left_of(@heading())) }
 
+// Whether the place is on the segment's endless line.
+pub fn Segment.is_in_line_with(self, place: Point) -> Bool { @left_by(place).abs() <= hair }
+
+// The mirror image of the place, in the segment's line.
+pub fn Segment.reflect(self, place: Point) -> Point {
+  place - left_of(@heading()) * (2.0 * @left_by(place))
+}
+
 // Cuts off all that lies to the left of the segment's line.
 pub fn trimmed(ring: [Point], line: Segment) -> List<Point> {
   var kept = List<Point>()

@@ -15,7 +15,63 @@ data Sightline { start: Point, heading: Point, allowance: F64 }
 // Both lists have the edges in order round the piece, with their stretches running clockwise. In
 // `capped`, they go over the peaks of their darts.
 pub fn first_narrow(drafted: [List<Stretch>], capped: [List<Stretch>]) -> (Size, Size)? {
-  facing = gaps(drafted)
+  first_narrow_among(drafted, capped, (first, second) => {
+    second - first != 1 and second - first != drafted.size - 1
+  })
+}
+
+// The same for a gap across a fold, once the piece is opened out there. It's between the first edge
+// and the mirror image of the second.
+pub fn first_narrow_across(
+  fold: Segment,
+  drafted: [List<Stretch>],
+  capped: [List<Stretch>],
+) -> (Size, Size)? {
+  count = drafted.size
+  slit = try first_narrow_among(opened(drafted, fold), opened(capped, fold), (first, second) => {
+    first < count <= second and not meet_on(fold, drafted[first], drafted[second - count])
+  })
+
+  (slit.0, slit.1 - count)
+}
+
+// Returns the edges and then their mirror images. One that lies along the fold faces only its own
+// image, so it's left empty.
+fn opened(edges: [List<Stretch>], fold: Segment) -> List<List<Stretch>> {
+  var half = copy edges
+  for edit edge in half {
+    if edge.all(
+      each => fold.is_in_line_with(each.line.start) and fold.is_in_line_with(each.line.end)
+    ) {
+      edge.clear()
+    }
+  }
+
+  images = half.map(edge => edge.reversed().map(each => {
+    line = Segment { start: fold.reflect(each.line.end), end: fold.reflect(each.line.start) }
+    Stretch { ..each, line }
+  }))
+
+  half + images
+}
+
+// Whether both edges end at one place on the fold, so that each shares it with the other's image.
+fn meet_on(fold: Segment, first: [Stretch], second: [Stretch]) -> Bool {
+  ends(first).any(end => {
+    fold.is_in_line_with(end) and ends(second).any(other => geometry.distance(end, other) < hair)
+  })
+}
+
+fn ends(edge: [Stretch]) -> [Point; 2] { [edge[0].line.start, edge[edge.size - 1].line.end] }
+
+// Two edges that share a corner share their cloth, so there's no gap between those. `can_face` is
+// given the positions of two edges, with the earlier one first, and says whether they count.
+fn first_narrow_among(
+  drafted: [List<Stretch>],
+  capped: [List<Stretch>],
+  can_face: fn(Size, Size) -> Bool,
+) -> (Size, Size)? {
+  facing = gaps(drafted).filter(gap => can_face(gap.edges.0, gap.edges.1))
   if facing.first_where(gap => gap.is_narrow) is some(slit) { return slit.edges }
 
   // A dart isn't a slit, but its peak takes up room in a gap that's there without it.
@@ -24,14 +80,12 @@ pub fn first_narrow(drafted: [List<Stretch>], capped: [List<Stretch>]) -> (Size,
   gaps(capped).first_where(gap => gap.is_narrow and pairs.has(gap.edges))?.edges
 }
 
-// Two edges that share a corner share their cloth, so there's no gap between those.
 fn gaps(edges: [List<Stretch>]) -> List<Gap> {
   corners = edges.flat_map(edge => edge.map(stretch => stretch.line.start))
   var found = List<Gap>()
   for at, edge in edges {
     for sightline in sightlines(edge, corners) {
       (other, spare) = sightline.first_met(edges) else continue
-      if (at + 1) % edges.size == other or (other + 1) % edges.size == at { continue }
       found.push_unique(Gap { edges: (min(at, other), max(at, other)), is_narrow: spare < -hair })
     }
   }
