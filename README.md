@@ -70,10 +70,11 @@ and bo/skirt.json, replace each other's exports without asking. Give each its ow
 
 The cutting line goes round the outside only. A piece is impossible in a size where a slit is
 narrower than its two allowances together, or where its allowances close off an opening, such as a
-keyhole. There are three limits to that:
+keyhole. One that's against a fold is judged as if the piece were opened out there. There are three
+limits to that:
 - A gap that's exactly wide enough is allowed, and may stay uncut. Slash it down the middle.
 - Two edges that meet at an inner corner share their cloth, however sharp it is.
-- An allowance stops at a fold, so half a slit that's drafted against one isn't checked.
+- So do an edge that ends on a fold and its mirror image. That allowance stops at the fold.
 
 ## What's proved
 The proofs are about calls that return. They take the geometry as it comes, and end before the
@@ -126,7 +127,8 @@ screen, the wording of messages and the text of the files.
 - On generated pieces, a dart is caught in the seam when it's pressed to either side, round curves
   and corners too, or else it's listed as falling short.
 - Which slits are too narrow, and which openings are closed off, is tested against an exact model on
-  a grid, and against the true curves of generated inlets.
+  a grid, and against the true curves of generated inlets. Generated halves on a fold are tested
+  against the same pieces drafted whole.
 - Which steps and seams are reported, with what amounts, and which pieces are exported, is tested on
   generated garments against a plain model.
 - That darts may meet tip to tip, and nowhere else, is tested on generated layouts against an exact

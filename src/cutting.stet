@@ -43,6 +43,30 @@ pub fn closes_off_opening(outline: [Stretch], cut: [Point]) -> Bool {
   rim >= shortest_rim
 }
 
+// Whether the cutting line leaves a fold and comes back to it, which shuts in bare paper once the
+// piece is opened out there. A hole between two of the `folds` is the piece's own, and doesn't
+// count.
+pub fn closes_off_opening_at(fold: Segment, folds: [Segment], cut: [Point]) -> Bool {
+  fold_ends = folds
+    .filter(each => fold.is_in_line_with(each.start) and fold.is_in_line_with(each.end))
+    .map(each => (fold.along(each.start), fold.along(each.end)))
+  first = cut.find_where(place => fold.is_in_line_with(place)) else panic("cloth reaches its fold")
+  var rim = 0.0, since = 0.0, left_at = fold.along(cut[first])
+  for side in polygons.segments(copy cut[first..] + cut[..first]) {
+    since += geometry.distance(side.start, side.end)
+    if not fold.is_in_line_with(side.end) { continue }
+
+    // Only the way round the outside of the piece comes back behind where it left.
+    back_at = fold.along(side.end)
+    is_bay = back_at > left_at and not fold.is_in_line_with(side.start)
+    is_hole = fold_ends.any(ends => ends.0 < left_at) and fold_ends.any(ends => ends.1 > back_at)
+    if is_bay and not is_hole { rim += 2.0 * since }
+    (since, left_at) = (0.0, back_at)
+  }
+
+  rim >= shortest_rim
+}
+
 // A ring that goes round the piece, its strips and its wedges. It overlaps itself where they do.
 fn cloth_of(outline: [Stretch]) -> List<Point> {
   var ring = List<Point>()

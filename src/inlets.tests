@@ -383,6 +383,7 @@ fn sides_through(corners: [Point]) -> List<MeantSide> {
 }
 
 // Half a panel, whose last side is a fold. Half an inlet runs up from that, with up to four sides.
+// It has no darts, since one near the fold may get another peak in the whole panel.
 fn random_half(edit rng: random.Rng) -> List<MeantSide> {
   var inner = List.filled_by(rng.below(4), _ => point(0.2 + 6.0 * rng.float(), 14.0 * rng.float()))
   inner.sort_by(place => -place.y)
@@ -392,10 +393,6 @@ fn random_half(edit rng: random.Rng) -> List<MeantSide> {
   for edit side in sides { side.allowance = F64(rng.below(5)) / 2.0 }
   for edit side in sides[..inner.size + 1] {
     if rng.chance(0.4) { side.bow = side.chord().length() * (0.4 * rng.float() - 0.2) }
-    if rng.chance(0.2) {
-      tip = side.place(0.5) - side.left() * 3.0
-      side.darts = [MeantDart { name: "dart {side.corner}", tip, intake: 1.5 }]
-    }
   }
 
   sides[sides.size - 1].allowance = none
@@ -420,22 +417,63 @@ fn opened_out(half: [MeantSide]) -> List<MeantSide> {
   sides
 }
 
-fn verdict_on(sides: [MeantSide], edit rng: random.Rng) -> Text {
-  reason = reason_against(placed_anyhow(sides, edit rng), edit rng) else return "sound"
-  if reason.contains("too close") {
-    "slit"
-  } else if reason == closed_off {
-    "opening"
-  } else {
-    "other"
+test "half a piece on a fold has a narrow slit or a closed opening just when the whole one does" (
+  seed: u64,
+) {
+  var rng = random.new(seed)
+  for _ in 0..5 {
+    sides = random_half(edit rng)
+    half = reason_against(placed_anyhow(sides, edit rng), edit rng) else ""
+    whole = reason_against(placed_anyhow(opened_out(sides), edit rng), edit rng) else ""
+    if whole == "its outline crosses itself" {
+      expect half != ""
+    } else if whole.contains("too close") {
+      expect half.contains("too close")
+    } else {
+      expect half == whole
+    }
   }
 }
 
-test "half a piece on a fold has too narrow a slit just when the whole piece does" (seed: u64) {
+// Half a panel whose last side is a fold. Its corners run up from that, through these places.
+fn half_with(inlet: [(F64, F64)]) -> List<MeantSide> {
+  outer = [point(20.0, 0.0), point(20.0, 40.0), point(0.0, 40.0)]
+  var sides = sides_through(inlet.map(((x, y)) => point(x, y)) + outer)
+  sides[sides.size - 1].allowance = none
+  sides
+}
+
+test "a keyhole against a fold is closed off once an allowance reaches the fold" (seed: u64) {
   var rng = random.new(seed)
-  for _ in 0..5 {
-    half = random_half(edit rng)
-    expect (verdict_on(half, edit rng) == "slit")
-      == (verdict_on(opened_out(half), edit rng) == "slit")
-  }
+  neck = each(1.5, 1.51)
+  sides = half_with([(0.0, 12.0), (6.0, 12.0), (neck, 3.0), (neck, 0.0)])
+  reason = reason_against(placed_anyhow(sides, edit rng), edit rng)
+  expect if neck == 1.5 { reason == closed_off } else { reason is none }
+}
+
+test "the peak of a dart needs room in a slit against a fold" (seed: u64) {
+  var rng = random.new(seed)
+  wall = each(1.5, 2.5)
+  var sides = half_with([(0.0, 10.0), (wall, 10.0), (wall, 0.0)])
+  sides[1].darts = dart_to(wall + 8.0, 5.0)
+  outline = placed_anyhow(sides, edit rng)
+  named = reason_against(outline, edit rng).map(reason => named_sides(outline, reason))
+  expect if wall == 1.5 { named == [1] } else { named is none }
+}
+
+test "a hole between two folds is drawn unless it's too narrow" (seed: u64) {
+  var rng = random.new(seed)
+  wall = each(1.0, 4.0)
+  var sides = half_with([(0.0, 20.0), (wall, 20.0), (wall, 10.0), (0.0, 10.0), (0.0, 0.0)])
+  sides[3].allowance = none
+  outline = placed_anyhow(sides, edit rng)
+  named = reason_against(outline, edit rng).map(reason => named_sides(outline, reason))
+  expect if wall == 1.0 { named == [1] } else { named is none }
+}
+
+test "an edge that carries straight on from a fold makes no slit" (seed: u64) {
+  var rng = random.new(seed)
+  var sides = half_with([(0.0, 10.0), (0.0, 0.0)])
+  sides[0].allowance = each(none, some(1.5))
+  expect reason_against(placed_anyhow(sides, edit rng), edit rng) is none
 }

@@ -54,7 +54,10 @@ pub fn shape(borders: [Border]) -> Shape {
   }
 
   check_slits(borders, edges, folds, is_clockwise)
-  if cutting.closes_off_opening(capped, cut) { fail refusal("its allowances close off an opening") }
+  if cutting.closes_off_opening(capped, cut)
+      or folds.any(fold => cutting.closes_off_opening_at(fold, folds, cut)) {
+    fail refusal("its allowances close off an opening")
+  }
 
   Shape {
     stitching: borders.flat_map(border => border.marks()),

@@ -178,6 +178,9 @@ fn next_junction(sides: [Segment], here: Point, way: Segment) -> Point {
 // How far the place lies to the left of the segment's line.
 pub fn Segment.left_by(self, place: Point) -> F64 { (place - @start).dot(left_of(@heading())) }
 
+// How far the place lies along the segment's line, from its start.
+pub fn Segment.along(self, place: Point) -> F64 { (place - @start).dot(@heading()) }
+
 // Whether the place is on the segment's endless line.
 pub fn Segment.is_in_line_with(self, place: Point) -> Bool { @left_by(place).abs() <= hair }
 
