@@ -107,7 +107,7 @@ pub fn App.use_tool(edit self, tool: Tool) {
   match outcome {
     :form(form) => @form = form
     :change(change) => @apply(change)
-    :hold(edges) => @hand.held_edges = edges
+    :hold(hand) => @hand = hand
   }
 }
 

@@ -4,7 +4,7 @@ import json { Json }
 import ./chart { Chart }
 import ./names
 import ./refusal { refusal }
-import ./steps { Edge, Kind, Piece, Step }
+import ./steps { Edge, Kind, Piece, Seam, Step }
 
 // Each step uses only measurements and earlier steps.
 pub type Draft { pub readonly chart: Chart, pub readonly steps: List<Step> }
@@ -52,10 +52,7 @@ pub fn Draft.of(take chart: Chart, take steps: List<Step>) -> Draft {
     check_needs(step, kinds)
     if step.action is :edge(edge) { edges[step.name] = edge }
     if step.action is :piece(piece) { check_closed(step.name, piece, edges) }
-    if step.action is :seam(seam) and (seam.first.is_empty() or seam.second.is_empty()) {
-      fail refusal("{step.name} needs an edge on each side.")
-    }
-
+    if step.action is :seam(seam) { check_seam(step.name, seam, edges) }
     kinds[step.name] = step.kind()
   }
 
@@ -95,6 +92,27 @@ fn check_closed(name: Str, piece: Piece, edges: Map<Text, Edge>) {
       fail refusal("{name} isn't closed, since {side.edge} doesn't join its corners.")
     }
   }
+}
+
+fn check_seam(name: Str, seam: Seam, edges: Map<Text, Edge>) {
+  if seam.first.is_empty() or seam.second.is_empty() {
+    fail refusal("{name} needs an edge on each side.")
+  }
+
+  direction = seam.direction else return
+  check_starts("{name}'s first side", seam.first, direction.first, edges)
+  check_starts("{name}'s second side", seam.second, direction.second, edges)
+}
+
+fn check_starts(title: Str, side: [Text], starts: [Text], edges: Map<Text, Edge>) {
+  ends = side.map(name => copy edges.get(name) else panic("a seam's needs have been checked"))
+  if starts.size == side.size
+      and every i, edge in ends { starts[i] == edge.from or starts[i] == edge.to } {
+    return
+  }
+
+  choices = ends.map(edge => "{edge.from} or {edge.to}").join(", then ")
+  fail refusal("{title} needs a start for each edge: {choices}.")
 }
 
 pub fn Draft.blank() -> Draft { Draft { chart: Chart.standard(), steps: [] } }

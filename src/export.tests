@@ -1,7 +1,7 @@
 import random
 import ./chart { Chart }
 import ./draft { Draft }
-import ./helpers { at, draft_of, skirt_with }
+import ./helpers { at, draft_of, older_skirt, skirt_with }
 import ./outlines { MeantDart, MeantSide, Outline, random_outline }
 import ./polygons
 import ./sample
@@ -33,6 +33,12 @@ test "the band's points are as a tailor would work them out" {
     Band,fold,1,0.00,8.00,
     Band,fold,2,0.00,1.00,
     """
+}
+
+const older_table: [u8] = embed "fixtures/older_skirt-8.csv"
+
+test "an older draft exports the table that it always did" {
+  expect sheet(Pattern(older_skirt()), 0).to_csv().bytes == older_table
 }
 
 fn expect_same_line(exported: [Point], drafted: [Point]) {

@@ -51,3 +51,8 @@ pub fn remeasured(source: Draft, size: Size, name: Str, amount: chart.Measuremen
   changed.sizes[size].measured[name] = amount
   source.with_chart(changed)
 }
+
+const older_file: [u8] = embed "fixtures/older_skirt.json"
+
+// The sample as it was saved before there were directions, notches, grain lines or counts.
+pub fn older_skirt() -> Draft { Draft.from_json(older_file) }

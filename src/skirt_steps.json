@@ -59,7 +59,10 @@
     {"corner": "T", "edge": "TU", "allowance": {"width": "1"}},
     {"corner": "U", "edge": "UR", "allowance": "fold"}
   ]}},
-  {"name": "Hip", "action": {"is": "seam", "first": ["FD"], "second": ["NL"], "ease": "0"}},
-  {"name": "Side", "action": {"is": "seam", "first": ["DE"], "second": ["LM"], "ease": "0"}},
-  {"name": "Waist", "action": {"is": "seam", "first": ["AF", "JN"], "second": ["RS"], "ease": "ease"}}
+  {"name": "Hip", "action": {"is": "seam", "first": ["FD"], "second": ["NL"], "ease": "0",
+    "direction": {"first": ["F"], "second": ["N"]}}},
+  {"name": "Side", "action": {"is": "seam", "first": ["DE"], "second": ["LM"], "ease": "0",
+    "direction": {"first": ["D"], "second": ["L"]}}},
+  {"name": "Waist", "action": {"is": "seam", "first": ["AF", "JN"], "second": ["RS"], "ease": "ease",
+    "direction": {"first": ["A", "N"], "second": ["R"]}}}
 ]

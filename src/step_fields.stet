@@ -2,8 +2,8 @@
 import ./fields { Field, formula_field, text_field }
 import ./refusal { refusal }
 import ./steps {
-  Action, Allowance, Course, Crossing, Dart, Edge, Line, Offset, Piece, Seam, Step, Swing, Toward,
-  Value,
+  Action, Allowance, Course, Crossing, Dart, Direction, Edge, Line, Offset, Piece, Seam, Step,
+  Swing, Toward, Value,
 }
 import ./wording
 
@@ -41,6 +41,8 @@ pub fn fields_of(step: Step) -> List<Field> {
       formula_field("First longer by", seam.ease.source),
       text_field("First side", seam.first.join(" ")),
       text_field("Second side", seam.second.join(" ")),
+      text_field("First's edges start at", seam.direction?.first.join(" ") else ""),
+      text_field("Second's edges start at", seam.direction?.second.join(" ") else ""),
     ]
   }
 }
@@ -98,7 +100,12 @@ fn filled_action(action: Action, typed: [Field]) -> Action {
       :piece(Piece { sides })
     }
     :seam(_) => {
-      :seam(Seam { ease: typed[1].formula(), first: typed[2].names(), second: typed[3].names() })
+      :seam(Seam {
+        ease: typed[1].formula(),
+        first: typed[2].names(),
+        second: typed[3].names(),
+        direction: direction(typed[4], typed[5]),
+      })
     }
   }
 }
@@ -115,6 +122,11 @@ fn course(bow: Field, guides: Field) -> Course {
     (false, true) => :guided(guides.names())
     (true, true) => fail refusal("A curve has a bow or points to pull toward, but not both.")
   }
+}
+
+fn direction(first: Field, second: Field) -> Direction? {
+  if first.entry().is_empty() and second.entry().is_empty() { return none }
+  Direction { first: first.names(), second: second.names() }
 }
 
 fn allowance(field: Field) -> Allowance {

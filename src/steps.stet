@@ -51,8 +51,12 @@ pub data Side { corner: Text, edge: Text, allowance: Allowance }
 
 pub type Allowance = fold | width(Formula)
 
-// Two lists of edges that are sewn together. The first is meant to be longer by the ease.
-pub data Seam { first: List<Text>, second: List<Text>, ease: Formula }
+// Two lists of edges that are sewn together. The first is meant to be longer by the ease. A seam
+// from an older draft has no direction.
+pub data Seam { first: List<Text>, second: List<Text>, ease: Formula, direction: Direction? = none }
+
+// For each edge of a seam, the end that it's sewn from. The two sides start together.
+pub data Direction { first: List<Text>, second: List<Text> }
 
 // What a name stands for.
 pub table Kind | noun: Str {
@@ -84,7 +88,7 @@ pub fn Step.kind(self) -> Kind {
 }
 
 // Whether the name is written anywhere in the step. Claims go by this, so that they don't rely on
-// `needs` to have found every name.
+// `needs` to have found every name. A seam's direction only repeats what its edges mention.
 pub spec fn Step.mentions(self, name: Str) -> Bool {
   match @action {
     :value(value) => value.formula.mentions(name)

@@ -6,7 +6,8 @@ import ./names
 import ./refusal { refusal }
 import ./step_fields { usual_allowance, usual_intake }
 import ./steps {
-  Action, Course, Crossing, Dart, Edge, Line, Offset, Piece, Seam, Side, Step, Swing, Toward, Value,
+  Action, Course, Crossing, Dart, Direction, Edge, Line, Offset, Piece, Seam, Side, Step, Swing,
+  Toward, Value,
 }
 
 // `fewest` and `most` count the picks that it takes.
@@ -27,11 +28,12 @@ pub table Tool | key: Char | title: Str  | fewest: Int | most: Int? | usage: Str
 pub type Outcome =
   | form(Form)
   | change(Edit)
-  // The edges on the first side of a seam, which wait for the second.
-  | hold(List<Text>)
+  // The first side of a seam, which waits for the second.
+  | hold(Hand)
 
-// What the tailor has pointed at.
-pub data Hand { picks: List<Text> = [], held_edges: List<Text> = [] }
+// What the tailor has pointed at. Each held edge has a start, which is the end that was picked
+// first.
+pub data Hand { picks: List<Text> = [], held_edges: List<Text> = [], held_starts: List<Text> = [] }
 
 pub fn Tool.takes(self, count: Size) -> Bool { @fewest <= count <= (@most else count) }
 
@@ -171,9 +173,18 @@ fn seam(source: Draft, hand: Hand) -> Outcome {
   }
 
   edges = joins.filter_map(edge => copy edge)
-  if hand.held_edges.is_empty() { return :hold(edges) }
+  var starts = List<Text>()
+  for i, edge in joins {
+    if edge is not none { starts.push(picks[i]) }
+  }
+
+  if hand.held_edges.is_empty() {
+    return :hold(Hand { held_edges: edges, held_starts: starts })
+  }
 
   name = source.free_name(attempt => "Seam {attempt + 1}")
-  action: Action = :seam(Seam { first: hand.held_edges, second: edges, ease: constant("0") })
+  direction = Direction { first: hand.held_starts, second: starts }
+  action: Action =
+    :seam(Seam { first: hand.held_edges, second: edges, ease: constant("0"), direction })
   :form(forms.add_step("New seam", Step { name, action }))
 }

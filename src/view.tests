@@ -1,6 +1,6 @@
 // A Session runs the view with no terminal.
 import ./draft { Draft }
-import ./helpers { at, skirt_with }
+import ./helpers { at, older_skirt, skirt_with }
 import ./sample
 import ./wording
 
@@ -131,6 +131,29 @@ test "a seam's side can jump between pieces" {
   var desk = Desk(sample.skirt())
   expect shows(desk.press("AFNJsRSs\t1\r"), "Seam 1 ok ok ok ok ok")
   expect desk.steps().last() == "Seam 1 sew AF + JN to RS, easing in 1"
+}
+
+test "a seam's form shows which way its edges were picked, and can change that" {
+  var desk = Desk(sample.skirt())
+  screen = desk.press("AFNJsSRs")
+  expect shows(screen, "First's edges start at A N") and shows(screen, "Second's edges start at S")
+  expect shows(desk.press("\r\r\t\t\t\t\t{erase}R\r\r"), "Second's edges start at R")
+  expect shows(desk.press("\x1bu\r"), "Second's edges start at S")
+}
+
+test "a direction needs an end of every edge" {
+  var desk = Desk(older_skirt())
+  (typed, side) =
+    each(("A\tR", "first"), ("N A\tR", "first"), ("A N", "second"), ("A N\tR S", "second"))
+  screen = desk.press("{end}\r\t\t\t\t{typed}\r")
+  expect shows(screen, "Waist's {side} side needs a start for each edge")
+  expect desk.state.pattern.draft == older_skirt()
+}
+
+test "an older seam can be changed without being given a direction" {
+  var desk = Desk(older_skirt())
+  expect shows(desk.press("{end}\r\t{erase}2\r"), "Waist sew AF + JN to RS, easing in 2")
+  expect not desk.state.pattern.draft.to_json().contains("direction")
 }
 
 test "a digit picks a point past Z" {
