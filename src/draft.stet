@@ -17,11 +17,11 @@ spec fn names_differ(list: [Step]) -> Bool {
   }
 }
 
-// A step that another uses comes before it, and is never a dart, a piece or a seam.
+// A step that another uses comes before it, and is a number, a point, an edge or a notch's seam.
 spec fn is_in_order(list: [Step]) -> Bool {
   every i, step in list {
     every j, used in list {
-      if step.mentions(used.name) { j < i and used.kind() is :number | :point | :edge }
+      if step.mentions(used.name) { j < i and step.can_use(used.kind()) }
     }
   }
 }
@@ -37,7 +37,7 @@ pub fn Draft.of(take chart: Chart, take steps: List<Step>) -> Draft {
 
   chart.check()
   var kinds = Map.of(chart.measurements, name => (copy name, Kind.number))
-  var edges = Map<Text, Edge>()
+  var edges = Map<Text, Edge>(), seams = Map<Text, Seam>()
   for at, step in steps {
     invariant names_differ(steps[..at]) and is_in_order(steps[..at])
     invariant every done in steps[..at] { kinds.get(done.name) == done.kind() }
@@ -52,7 +52,12 @@ pub fn Draft.of(take chart: Chart, take steps: List<Step>) -> Draft {
     check_needs(step, kinds)
     if step.action is :edge(edge) { edges[step.name] = edge }
     if step.action is :piece(piece) { check_closed(step.name, piece, edges) }
-    if step.action is :seam(seam) { check_seam(step.name, seam, edges) }
+    if step.action is :notch(notch) { check_takes_notch(notch.seam, seams[notch.seam]) }
+    if step.action is :seam(seam) {
+      check_seam(step.name, seam, edges)
+      seams[step.name] = seam
+    }
+
     kinds[step.name] = step.kind()
   }
 
@@ -63,13 +68,13 @@ fn check_name(step: Step) {
   match step.kind() {
     :number => names.check_word(step.name)
     :point => names.check_point(step.name)
-    :edge | :dart | :piece | :seam => names.check_title(step.name)
+    :edge | :dart | :piece | :seam | :notch => names.check_title(step.name)
   }
 }
 
 fn check_needs(step: Step, kinds: Map<Text, Kind>) {
   claim every name: Text {
-    if succeeds and step.mentions(name) { kinds.get(name) is some(:number | :point | :edge) }
+    if succeeds and step.mentions(name) { kinds.get(name) is some(kind) and step.can_use(kind) }
   }
 
   for need in step.needs() {
@@ -115,6 +120,12 @@ fn check_starts(title: Str, side: [Text], starts: [Text], edges: Map<Text, Edge>
   fail refusal("{title} needs a start for each edge: {choices}.")
 }
 
+pub fn check_takes_notch(name: Str, seam: Seam) {
+  if seam.direction is not none { return }
+  how = "Select it, press Enter and give the point that each of its edges starts at."
+  fail refusal("{name} needs a direction to have a notch. {how}")
+}
+
 pub fn Draft.blank() -> Draft { Draft { chart: Chart.standard(), steps: [] } }
 
 pub fn Draft.from_json(saved: [u8]) -> Draft {
@@ -140,6 +151,11 @@ pub fn Draft.has_point(self, name: Str) -> Bool {
 pub fn Draft.edge(self, name: Str) -> Edge? {
   :edge(edge) = @steps[try @position_of(name)].action else return none
   edge
+}
+
+pub fn Draft.seam(self, name: Str) -> Seam? {
+  :seam(seam) = @steps[try @position_of(name)].action else return none
+  seam
 }
 
 // The tools join two points only once, but a file may do so again. The later edge then counts.

@@ -4,6 +4,7 @@ import ./darts { PlacedDart }
 import ./draft { Draft }
 import ./formula { Formula }
 import ./geometry { Point, left_of, paper_reach, point }
+import ./notches { PlacedNotch, SewnEdge }
 import ./pieces { Border, Shape }
 import ./refusal { refusal }
 import ./seams { Fit, Run, to_micrometres }
@@ -22,15 +23,17 @@ pub type Drawing {
   darts: Map<Text, List<PlacedDart>> = Map(),
   pub readonly pieces: Map<Text, Shape> = Map(),
   pub readonly seams: Map<Text, Fit> = Map(),
+  pub readonly notches: Map<Text, PlacedNotch> = Map(),
   // The steps that weren't drawn, each with its own fault or that of a step that it needs.
   pub readonly faults: Map<Text, Fault> = Map(),
 }
 
-// Each piece and each seam is either drawn or has a fault, and never both.
+// Each piece, seam and notch is either drawn or has a fault, and never both.
 pub spec fn Drawing.settles(self, step: Step) -> Bool {
   match step.kind() {
     :piece => @pieces.has(step.name) != @faults.has(step.name)
     :seam => @seams.has(step.name) != @faults.has(step.name)
+    :notch => @notches.has(step.name) != @faults.has(step.name)
     :number | :point | :edge | :dart => true
   }
 }
@@ -52,7 +55,7 @@ pub spec fn Drawing.names_every_cause(self) -> Bool {
   every _, fault in @faults { @faults.get(fault.step) == fault }
 }
 
-// No piece, seam or fault has gone missing.
+// No piece, seam, notch or fault has gone missing.
 pub spec fn Drawing.accounts_for(self, source: Draft) -> Bool {
   @names_every_cause() and every step in source.steps { @settles(step) and @holds_up(step, source) }
 }
@@ -66,7 +69,8 @@ pub fn draw(source: Draft, body: Body) -> Drawing {
   var drawing = Drawing {}
   for name, amount in body.measured { drawing.numbers[name] = F64(amount.units) / 100.0 }
 
-  // A dart may be added to an edge that's already in a piece, so pieces and seams come last.
+  // A dart may be added to an edge that's already in a piece, so pieces, seams and notches come
+  // last.
   for at, step in source.steps {
     invariant every name: Text { not drawing.pieces.has(name) }
     invariant every i, each in source.steps {
@@ -96,7 +100,7 @@ pub fn draw(source: Draft, body: Body) -> Drawing {
   drawing
 }
 
-fn waits_for_darts(step: Step) -> Bool { step.kind() is :piece | :seam }
+fn waits_for_darts(step: Step) -> Bool { step.kind() is :piece | :seam | :notch }
 
 // The steps that are impossible themselves, and not just waiting for another.
 pub fn Drawing.impossible_steps(self) -> List<Fault> {
@@ -155,10 +159,14 @@ spec fn Drawing.agrees_on(self, other: Drawing, name: Str) -> Bool {
   @faults.get(name) == other.faults.get(name)
     and @pieces.has(name) == other.pieces.has(name)
     and @seams.has(name) == other.seams.has(name)
+    and @notches.has(name) == other.notches.has(name)
 }
 
 spec fn Drawing.is_untried(self, name: Str) -> Bool {
-  not @faults.has(name) and not @pieces.has(name) and not @seams.has(name)
+  not @faults.has(name)
+    and not @pieces.has(name)
+    and not @seams.has(name)
+    and not @notches.has(name)
 }
 
 fn Drawing.attempt(edit self, step: Step, source: Draft) {
@@ -191,6 +199,7 @@ fn Drawing.carry_out(edit self, step: Step, source: Draft) {
     is_made = succeeds and key == step.name
     @pieces.has(key) == ((old @pieces).has(key) or (is_made and step.kind() == :piece))
       and @seams.has(key) == ((old @seams).has(key) or (is_made and step.kind() == :seam))
+      and @notches.has(key) == ((old @notches).has(key) or (is_made and step.kind() == :notch))
   }
 
   name = step.name
@@ -214,6 +223,7 @@ fn Drawing.carry_out(edit self, step: Step, source: Draft) {
     }
     :dart(dart) => @add_dart(name, dart)
     :seam(seam) => @seams[name] = @fit(seam)
+    :notch(notch) => @notches[name] = @placed_notch(notch, source)
     :piece(piece) => @pieces[name] = pieces.shape(piece.sides.map(side => @border(side, source)))
   }
 }
@@ -297,4 +307,28 @@ fn Drawing.run(self, edge: Str) -> Run {
     length: to_micrometres(geometry.length(@edge_path(edge))),
     intakes: @darts_on(edge).map(dart => to_micrometres(dart.intake())),
   }
+}
+
+fn Drawing.placed_notch(self, notch: steps.Notch, source: Draft) -> PlacedNotch {
+  seam = source.seam(notch.seam) else panic("a Draft's notches are on its seams")
+  direction = seam.direction else panic("a seam with a notch has a direction")
+  notches.place(
+    @sewn_edges(seam.first, direction.first, source),
+    @sewn_edges(seam.second, direction.second, source),
+    @evaluate(notch.distance),
+    if notch.ease is some(ease) { @evaluate(ease) } else { none },
+  )
+}
+
+fn Drawing.sewn_edges(self, side: [Text], starts: [Text], source: Draft) -> List<SewnEdge> {
+  List.filled_by(side.size, i => {
+    name = side[i]
+    edge = source.edge(name) else panic("a Draft's seams are made of its edges")
+    SewnEdge {
+      name,
+      is_reversed: edge.from != starts[i],
+      path: @edge_path(name),
+      darts: @darts_on(name),
+    }
+  })
 }

@@ -89,6 +89,30 @@ pub fn point_along(path: [Point], along: F64) -> Point {
   path[path.size - 1]
 }
 
+// Returns the way that a path from `bezier` runs this far along, as a vector of length 1. It's the
+// way of the true curve, which a chord only has at its middle.
+pub fn heading_along(path: [Point], along: F64) -> Point {
+  var left = along, at = 1
+  while at < path.size - 1 and left >= distance(path[at - 1], path[at]) {
+    left -= distance(path[at - 1], path[at])
+    at += 1
+  }
+
+  chord = path[at] - path[at - 1]
+  if path.size == 2 { return chord.normalize_or_zero() }
+
+  middle = min(at, path.size - 2)
+  bend = path[middle + 1] - path[middle] * 2.0 + path[middle - 1]
+  tangent = chord + bend * (left / chord.length() - 0.5)
+
+  // A curve has no tangent at an end that has a guide in the same place.
+  (if tangent.dot(chord) > chord.length_squared() / 10.0 {
+    tangent
+  } else {
+    chord
+  }).normalize_or_zero()
+}
+
 // Returns the part of the path between two distances along it.
 pub fn section(path: [Point], start: F64, end: F64) -> List<Point> {
   var part: List<Point> = [point_along(path, start)], along = 0.0

@@ -67,7 +67,7 @@ pub fn paint(edit frame: Frame, source: Pattern, scene: Scene) {
 // Returns none if the step adds nothing to the picture unless it's selected.
 fn layer_style(step: Step, drawn: Drawing) -> Style? {
   match step.kind() {
-    :number | :point => none
+    :number | :point | :notch => none
     :edge => guide_style
     :dart => dart_style
     :piece => if drawn.pieces.has(step.name) { stitching_style } else { none }

@@ -1,9 +1,10 @@
 // Turns a step into the fields of a form, and back. The two go by the same order of fields.
 import ./fields { Field, formula_field, text_field }
+import ./formula { Formula }
 import ./refusal { refusal }
 import ./steps {
-  Action, Allowance, Course, Crossing, Dart, Direction, Edge, Line, Offset, Piece, Seam, Step,
-  Swing, Toward, Value,
+  Action, Allowance, Course, Crossing, Dart, Direction, Edge, Line, Notch, Offset, Piece, Seam,
+  Step, Swing, Toward, Value,
 }
 import ./wording
 
@@ -43,6 +44,10 @@ pub fn fields_of(step: Step) -> List<Field> {
       text_field("Second side", seam.second.join(" ")),
       text_field("First's edges start at", seam.direction?.first.join(" ") else ""),
       text_field("Second's edges start at", seam.direction?.second.join(" ") else ""),
+    ]
+    :notch(notch) => [
+      formula_field("Distance", notch.distance.source),
+      formula_field("Ease before it", notch.ease?.source else "", fallback: ""),
     ]
   }
 }
@@ -98,6 +103,10 @@ fn filled_action(action: Action, typed: [Field]) -> Action {
       var sides = copy piece.sides
       for i, field in typed[1..] { sides[i].allowance = allowance(field) }
       :piece(Piece { sides })
+    }
+    :notch(notch) => {
+      ease: Formula? = if typed[1].entry().is_empty() { none } else { typed[1].formula() }
+      :notch(Notch { ..notch, distance: typed[0].formula(), ease })
     }
     :seam(_) => {
       :seam(Seam {

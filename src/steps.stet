@@ -14,6 +14,7 @@ pub type Action =
   | dart(Dart)
   | piece(Piece)
   | seam(Seam)
+  | notch(Notch)
 
 pub Step is Json
 pub Action is Json { tag = :member("is") }
@@ -58,6 +59,10 @@ pub data Seam { first: List<Text>, second: List<Text>, ease: Formula, direction:
 // For each edge of a seam, the end that it's sewn from. The two sides start together.
 pub data Direction { first: List<Text>, second: List<Text> }
 
+// A pair of marks that meet when a seam is sewn. The distance is along its first side, and the ease
+// is how much less the mate's is. With no ease, the mate is at the same fraction of its side.
+pub data Notch { seam: Text, distance: Formula, ease: Formula? = none }
+
 // What a name stands for.
 pub table Kind | noun: Str {
   number       | "a measurement or a value"
@@ -66,6 +71,7 @@ pub table Kind | noun: Str {
   dart         | "a dart"
   piece        | "a piece"
   seam         | "a seam"
+  notch        | "a notch"
 }
 
 // A name that a step uses, and what it has to be.
@@ -84,6 +90,7 @@ pub fn Step.kind(self) -> Kind {
     :dart(_) => :dart
     :piece(_) => :piece
     :seam(_) => :seam
+    :notch(_) => :notch
   }
 }
 
@@ -106,6 +113,9 @@ pub spec fn Step.mentions(self, name: Str) -> Bool {
     :dart(dart) => dart.edge == name or dart.tip == name or dart.intake.mentions(name)
     :piece(piece) => any side in piece.sides { side.mentions(name) }
     :seam(seam) => seam.first.has(name) or seam.second.has(name) or seam.ease.mentions(name)
+    :notch(notch) => notch.seam == name
+      or notch.distance.mentions(name)
+      or (notch.ease is some(ease) and ease.mentions(name))
   }
 }
 
@@ -129,19 +139,30 @@ pub spec fn Step.is_made_of(self, edge: Str) -> Bool {
     or (@action is :seam(seam) and (seam.first.has(edge) or seam.second.has(edge)))
 }
 
+pub spec fn Step.is_notch_on(self, seam: Str) -> Bool {
+  @action is :notch(notch) and notch.seam == seam
+}
+
+// Nothing is drawn from a dart, a piece or a notch, and only a notch is drawn from a seam.
+pub spec fn Step.can_use(self, kind: Kind) -> Bool {
+  kind is :number | :point | :edge or (kind == :seam and @kind() == :notch)
+}
+
 pub fn Step.needs(self) -> List<Need> {
   claim every name: Text { lists(result, name) == @mentions(name) }
 
-  claim every need in result { need.kind is :number | :point | :edge }
+  claim every need in result { @can_use(need.kind) }
 
   var needs = @points().map(name => Need { name, kind: :point })
   needs += @edges().map(name => Need { name, kind: :edge })
+  if @action is :notch(notch) { needs.push(Need { name: notch.seam, kind: :seam }) }
   formulas = @formulas()
   for at, each in formulas {
     invariant every name: Text {
       lists(needs, name)
         == (@points().has(name)
           or @edges().has(name)
+          or @is_notch_on(name)
           or any done in formulas[..at] { done.mentions(name) })
     }
 
@@ -163,7 +184,7 @@ pub fn Step.uses_name(self, name: Str) -> Bool { @needs().any(need => need.name 
 // The points that it's drawn from, apart from any in its formulas.
 pub fn Step.points(self) -> List<Text> {
   match @action {
-    :value(_) | :seam(_) => []
+    :value(_) | :seam(_) | :notch(_) => []
     :offset(offset) => if offset.from is some(from) { [from] } else { [] }
     :toward(toward) => [toward.from, toward.to]
     :swing(swing) => [swing.centre, swing.onto.from, swing.onto.to]
@@ -181,7 +202,7 @@ pub fn Step.edges(self) -> List<Text> {
   }
 
   match @action {
-    :value(_) | :offset(_) | :toward(_) | :swing(_) | :crossing(_) | :edge(_) => []
+    :value(_) | :offset(_) | :toward(_) | :swing(_) | :crossing(_) | :edge(_) | :notch(_) => []
     :dart(dart) => [dart.edge]
     :piece(piece) => piece.sides.map(side => side.edge)
     :seam(seam) => seam.first + seam.second
@@ -189,10 +210,13 @@ pub fn Step.edges(self) -> List<Text> {
 }
 
 fn Step.formulas(self) -> List<Formula> {
-  // With its points and its edges, these have every name that it mentions.
+  // With its points, its edges and its seam, these have every name that it mentions.
   claim every name: Text {
     @mentions(name)
-      == (@points().has(name) or @edges().has(name) or any each in result { each.mentions(name) })
+      == (@points().has(name)
+        or @edges().has(name)
+        or @is_notch_on(name)
+        or any each in result { each.mentions(name) })
   }
 
   match @action {
@@ -204,6 +228,11 @@ fn Step.formulas(self) -> List<Formula> {
     :edge(edge) => if edge.course is :bowed(bow) { [bow] } else { [] }
     :dart(dart) => [dart.intake]
     :seam(seam) => [seam.ease]
+    :notch(notch) => if notch.ease is some(ease) {
+      [notch.distance, ease]
+    } else {
+      [notch.distance]
+    }
     :piece(piece) => piece.sides.filter_map(side => if side.allowance is :width(width) {
       copy width
     } else {

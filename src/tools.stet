@@ -3,11 +3,11 @@ import ./draft { Draft }
 import ./forms { Edit, Form }
 import ./formula { Formula }
 import ./names
-import ./refusal { refusal }
+import ./refusal { Refusal, refusal }
 import ./step_fields { usual_allowance, usual_intake }
 import ./steps {
-  Action, Course, Crossing, Dart, Direction, Edge, Line, Offset, Piece, Seam, Side, Step, Swing,
-  Toward, Value,
+  Action, Course, Crossing, Dart, Direction, Edge, Line, Notch, Offset, Piece, Seam, Side, Step,
+  Swing, Toward, Value,
 }
 
 // `fewest` and `most` count the picks that it takes.
@@ -23,6 +23,7 @@ pub table Tool | key: Char | title: Str  | fewest: Int | most: Int? | usage: Str
   piece        | 'p'       | "piece"     | 3           | none       | "pick its corners, in order"
   allowance    | 'a'       | "allowance" | 2           | 2          | "pick the ends of an edge of a piece"
   seam         | 's'       | "seam"      | 2           | none       | "pick along one side, press s, and again for the other"
+  notch        | 'b'       | "notch"     | 0           | 0          | "select a seam, and pick nothing"
 }
 
 pub type Outcome =
@@ -40,7 +41,7 @@ pub fn Tool.takes(self, count: Size) -> Bool { @fewest <= count <= (@most else c
 // `selected` names the selected step.
 pub fn Tool.apply(self, source: Draft, hand: Hand, selected: Text?) -> Outcome {
   picks = hand.picks
-  if not @takes(picks.size) { fail refusal("For {@key}, {@usage}.") }
+  if not @takes(picks.size) { fail @misused() }
   for i, name in picks {
     if not source.has_point(name) { fail refusal("There's no point {name}.") }
     if i > 0 and picks[i - 1] == name { fail refusal("{name} is picked twice running.") }
@@ -68,8 +69,11 @@ pub fn Tool.apply(self, source: Draft, hand: Hand, selected: Text?) -> Outcome {
     :piece => :form(piece(source, picks))
     :allowance => :form(allowance(source, picks, selected))
     :seam => seam(source, hand)
+    :notch => :form(notch(source, selected))
   }
 }
+
+fn Tool.misused(self) -> Refusal { refusal("For {@key}, {@usage}.") }
 
 fn constant(text: Str) -> Formula { Formula.read(text) else panic("it's a plain number") }
 
@@ -187,4 +191,12 @@ fn seam(source: Draft, hand: Hand) -> Outcome {
   action: Action =
     :seam(Seam { first: hand.held_edges, second: edges, ease: constant("0"), direction })
   :form(forms.add_step("New seam", Step { name, action }))
+}
+
+fn notch(source: Draft, selected: Text?) -> Form {
+  on = selected else fail Tool.notch.misused()
+  draft.check_takes_notch(on, source.seam(on) else fail Tool.notch.misused())
+  name = source.free_name(attempt => "notch {attempt + 1}")
+  action: Action = :notch(Notch { seam: on, distance: constant("0") })
+  forms.add_step("New notch on {on}", Step { name, action })
 }

@@ -1,31 +1,8 @@
-// A Session runs the view with no terminal.
+import ./desks { Desk, down, end, erase, left, right, shows }
 import ./draft { Draft }
 import ./helpers { at, older_skirt, skirt_with }
 import ./sample
 import ./wording
-
-const down = "\x1b[B"
-const right = "\x1b[C"
-const left = "\x1b[D"
-const end = "\x1b[F"
-const erase = "\x15"
-
-type Desk { state: App, session: ui.Session }
-
-fn Desk.new(source: Draft, columns: Int = 80) -> Desk {
-  Desk { state: App(source), session: ui.Session.new((columns, 24)) }
-}
-
-// Returns the text on the screen afterward.
-fn Desk.press(edit self, keys: Str) -> Text {
-  @session.send_keys(keys, uses_alt: false)
-  @session.render((edit provider) => with ui.View = edit provider { show(edit @state) }).text()
-}
-
-// Whether some row has these words, however they're spaced.
-fn shows(screen: Str, words: Str) -> Bool {
-  screen.lines().any(row => row.words().list().join(" ").contains(words))
-}
 
 test "the drawing is beside its steps and its seams" {
   var desk = Desk(sample.skirt())

@@ -27,6 +27,10 @@ pub fn instruction(step: Step) -> Text {
     :seam(seam) => {
       "sew {seam.first.join(" + ")} to {seam.second.join(" + ")}" + clause("easing in", seam.ease)
     }
+    :notch(notch) => {
+      eased = if notch.ease is some(ease) { ", easing in {ease}" } else { "" }
+      "on {notch.seam} at {notch.distance}{eased}"
+    }
   }
 }
 
@@ -62,6 +66,12 @@ pub fn outcome(step: Step, drawn: Drawing) -> Text {
 
   if drawn.numbers.get(name) is some(number) { return centimetres(number) }
   if drawn.seams.get(name) is some(fit) { return comparison(fit) }
+  if drawn.notches.get(name) is some(notch) {
+    return [notch.first, notch.second]
+      .map(spot => "{spot.edge} at {centimetres(spot.distance)}")
+      .join(" meets ")
+  }
+
   if drawn.pieces.get(name) is some(shape) and geometry.bounds(shape.cutting) is some(cloth) {
     extent = cloth.high - cloth.low
     return "cut from {centimetres(extent.x)} by {centimetres(extent.y)}"
