@@ -175,6 +175,41 @@ pub fn Draft.darts_on(self, edge: Str) -> List<Text> {
   })
 }
 
+// Whether that's a seam with an edge of that piece.
+spec fn Draft.sews(self, seam: Str, piece: Str) -> Bool {
+  any sewn in @steps {
+    sewn.name == seam and sewn.kind() == :seam and any made in @steps {
+      made.name == piece
+        and made.action is :piece(outline)
+        and any side in outline.sides { sewn.is_made_of(side.edge) }
+    }
+  }
+}
+
+// Whether the step is a notch on a seam that has an edge of the piece.
+pub spec fn Draft.is_notch_for(self, step: Step, piece: Str) -> Bool {
+  step.action is :notch(notch) and @sews(notch.seam, piece)
+}
+
+// The notches on every seam that has an edge of the piece, wherever their marks fall.
+pub fn Draft.notches_for(self, piece: Str) -> List<Text> {
+  claim every name: Text {
+    result.has(name) == any step in @steps { step.name == name and @is_notch_for(step, piece) }
+  }
+
+  made = @steps.first_where(step => step.name == piece and step.kind() == :piece) else return []
+  edges = made.edges()
+  seams = @steps
+    .filter(
+      step => step.action is :seam(seam)
+        and edges.any(edge => seam.first.has(edge) or seam.second.has(edge))
+    )
+    .map(step => step.name)
+  @steps
+    .filter(step => step.action is :notch(notch) and seams.has(notch.seam))
+    .map(step => step.name)
+}
+
 // Returns the first of `candidate(0)`, `candidate(1)` and so on that isn't taken.
 pub fn Draft.free_name(self, candidate: fn(Size) -> Text) -> Text {
   taken = Set.of(@steps.map(step => step.name) + @chart.measurements)

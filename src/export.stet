@@ -33,6 +33,15 @@ pub fn sheet(source: Pattern, size: Size) -> Sheet {
     every drawn in source.drawings { not drawn.faults.has(plot.name) }
   }
 
+  // Nor while a notch on one of its seams lacks either of its marks, in any size.
+  claim every plot in result.plots {
+    every step in source.draft.steps {
+      if source.draft.is_notch_for(step, plot.name) {
+        every drawn in source.drawings { drawn.notches.has(step.name) }
+      }
+    }
+  }
+
   // Each sound piece is plotted, and each other one is held back, once and in the draft's order.
   spec pieces = source.draft.steps.filter(step => step.kind() == :piece).map(step => step.name)
   claim result.plots.map(plot => plot.name) == pieces.filter(piece => source.is_sound(piece))

@@ -1,10 +1,10 @@
-// Random garments of three darted panels and their seams, checked against a plain model. A step is
-// impossible only where it has been given a trap, so the model needs no geometry.
+// Random garments of three darted panels, with seams and notches, checked against a plain model. A
+// step is impossible only where it has been given a trap, so the model needs no geometry.
 import random
 import ./chart { Body, Centimetres, Chart }
 import ./draft { Draft }
 import ./export
-import ./helpers { at, dart, line, piece, seam, value }
+import ./helpers { at, dart, line, notch, piece, seam, value }
 import ./pattern { Pattern }
 import ./steps { Step }
 
@@ -14,7 +14,7 @@ data Planned { step: Step, uses: List<Text>, limit: Int }
 // Its top edge is `waist / divisor + extra` long, and its dart takes up `intake`, all in 0.01 cm.
 data Panel { top: Text, divisor: Int, extra: Int, intake: Int }
 
-data Sewn { name: Text, first: List<Panel>, second: List<Panel>, ease: Int }
+data Sewn { name: Text, first: List<Panel>, second: List<Panel>, ease: Int, notch: Text? }
 
 type Garment { plan: List<Planned> = [], seams: List<Sewn> = [] }
 
@@ -80,7 +80,13 @@ fn Garment.add_seam(edit self, edit rng: random.Rng, name: Str, panels: [Panel])
   uses = (first + second).map(panel => "{panel.top}").join(" ")
   @add(edit rng, cm(ease), uses, amount => seam(name, one, other, amount))
   @plan[@plan.size - 1].uses += (first + second).map(panel => "dart {panel.top}")
-  @seams.push(Sewn { name, first, second, ease })
+  notched: Text? = if rng.chance(0.4) { "notch on {name}" } else { none }
+  if notched is some(title) {
+    @add(edit rng, "3", "", amount => notch(title, name, amount))
+    @plan[@plan.size - 1].uses.push(name)
+  }
+
+  @seams.push(Sewn { name, first, second, ease, notch: notched })
 }
 
 // Each dart is added after its piece, and some after their seams too.
@@ -161,8 +167,10 @@ test "just the pieces that need no impossible step are exported" (seed: u64) {
   (garment, waists) = (random_garment(edit rng), random_waists(edit rng))
   size = rng.below(waists.size)
   sheet = export.sheet(garment.drafted(waists), size)
-  for name in ["Panel A", "Panel F", "Panel K"] {
-    is_stuck = waists.any(waist => garment.is_stuck(name, waist))
+  for (name, top) in [("Panel A", "AB"), ("Panel F", "FG"), ("Panel K", "KL")] {
+    seams = garment.seams.filter(each => (each.first + each.second).any(panel => panel.top == top))
+    needed = seams.filter_map(each => copy each.notch) + [name]
+    is_stuck = waists.any(waist => needed.any(step => garment.is_stuck(step, waist)))
     expect sheet.plots.any(plot => plot.name == name) == not is_stuck
     expect sheet.held_back.any(held => held.piece == name) == is_stuck
   }

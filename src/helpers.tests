@@ -3,7 +3,7 @@ import ./chart { Chart }
 import ./draft { Draft }
 import ./formula { parse }
 import ./sample
-import ./steps { Dart, Edge, Offset, Piece, Seam, Side, Step, Value }
+import ./steps { Dart, Direction, Edge, Notch, Offset, Piece, Seam, Side, Step, Value }
 
 pub fn draft_of(steps: [Step]) -> Draft { Draft.of(Chart.standard(), steps) }
 
@@ -35,9 +35,18 @@ pub fn piece(name: Str, edges: Str) -> Step {
   Step { name, action: :piece(Piece { sides }) }
 }
 
+// Each edge is sewn from the first point in its name.
 pub fn seam(name: Str, first: Str, second: Str, ease: Str) -> Step {
   (one, other) = (first.words().map(edge => copy edge), second.words().map(edge => copy edge))
-  Step { name, action: :seam(Seam { first: one, second: other, ease: parse(ease) }) }
+  direction = Direction { first: one.map(first_point), second: other.map(first_point) }
+  Step { name, action: :seam(Seam { first: one, second: other, ease: parse(ease), direction }) }
+}
+
+fn first_point(edge: Text) -> Text { edge[..edge.size / 2] }
+
+pub fn notch(name: Str, on: Str, distance: Str, ease: Str? = none) -> Step {
+  eased: formula.Formula? = if ease is some(text) { parse(text) } else { none }
+  Step { name, action: :notch(Notch { seam: on, distance: parse(distance), ease: eased }) }
 }
 
 // Replaces the step that has the same name.

@@ -1,6 +1,7 @@
 // Notches, grain lines and counts, from the keys to what's shown and exported.
 import ./desks { Desk, down, end, erase, left, shows }
 import ./draft { Draft }
+import ./export
 import ./geometry { Point, point }
 import ./helpers { older_skirt }
 import ./notches { PlacedNotch }
@@ -82,4 +83,30 @@ test "an older seam takes no notch until it's given a direction" {
   expect desk.state.form is none and desk.state.pattern.draft == older_skirt()
   _ = desk.press("\r\t\t\t\tA N\tR\rb28\r")
   expect_notch_at_28(desk)
+}
+
+fn exported(desk: Desk, size: Size) -> Text {
+  export.sheet(desk.state.pattern.value, size).plots.map(plot => plot.name).join(" ")
+}
+
+test "a notch that's impossible in one size holds back its seam's pieces in all of them" {
+  var desk = two_panels()
+  _ = desk.press("bwaist / 2\r" + band_keys())
+  expect desk.state.pattern.problems()
+    == ["notch 1 is impossible in size 20: it falls off its seam's first side."]
+  for size in 0..5 { expect exported(desk, size) == "Band" }
+  expect shows(desk.press("\t\t"), "Back can't be exported until notch 1 is fixed.")
+
+  _ = desk.press("\t\t")
+  _ = on(edit desk, "notch 1", "\r{erase}10\r")
+  expect exported(desk, 0) == "Front Back Band"
+  _ = desk.press("FGa-1\r")
+  expect exported(desk, 0) == "Front Band"
+}
+
+test "a piece that a notch holds back is still checked" {
+  var desk = two_panels()
+  _ = desk.press("b41\rFGa-1\r")
+  expect desk.state.pattern.problems()
+    .has("Back is impossible in size 8: the allowance on FG is negative.")
 }

@@ -185,12 +185,14 @@ pub fn Pattern.short_darts(self) -> List<ShortDart> {
 
 // A sentence for each impossible step, each mismatch and each short dart, in every size.
 pub fn Pattern.problems(self) -> List<Text> {
-  // If there's nothing to report, every piece is drawn and every seam agrees, in every size.
+  // If there's nothing to report, every piece and notch is drawn and every seam agrees, in every
+  // size.
   claim if result.is_empty() {
     every drawn in @drawings {
       every step in @draft.steps {
         not drawn.faults.has(step.name)
           and (step.kind() != :piece or drawn.pieces.has(step.name))
+          and (step.kind() != :notch or drawn.notches.has(step.name))
           and (step.kind() != :seam or (drawn.seams.get(step.name) is some(fit) and fit.agrees))
       }
     }
@@ -210,23 +212,35 @@ pub fn Pattern.problems(self) -> List<Text> {
     + @short_darts().map(each => each.describe())
 }
 
+// Whether it's drawn in every size, and if it's a piece, so is every notch on its seams.
 pub spec fn Pattern.is_sound(self, step: Str) -> Bool {
-  every drawn in @drawings { not drawn.faults.has(step) }
+  every drawn in @drawings {
+    not drawn.faults.has(step) and every other in @draft.steps {
+      if @draft.is_notch_for(other, step) { not drawn.faults.has(other.name) }
+    }
+  }
 }
 
-// Returns what keeps a step from being drawn, in the first size where something does.
+// Returns what keeps a step from being drawn, or a piece from being notched, in the first size
+// where something does.
 pub fn Pattern.obstacle(self, step: Str) -> Impossible? {
-  claim (result is none) == every drawn in @drawings { not drawn.faults.has(step) }
+  claim (result is none) == @is_sound(step)
   claim if result is some(cause) { @bears_out(cause) }
 
+  var needed: List<Text> = [step]
+  needed += @draft.notches_for(step)
   for size, drawn in @drawings {
-    if drawn.faults.get(step) is some(fault) { return Impossible { size: @size_name(size), fault } }
+    for name in needed {
+      if drawn.faults.get(name) is some(fault) {
+        return Impossible { size: @size_name(size), fault }
+      }
+    }
   }
 
   none
 }
 
-// Returns a piece to export in one size, or fails if it can't be drawn in any one of the sizes.
+// Returns a piece to export in one size, or fails if it can't be drawn and notched in every size.
 pub fn Pattern.finished(self, piece: Str, size: Size) -> Shape {
   require size < @drawings.size
   proved require @draft.has_step(piece, :piece)
