@@ -4,8 +4,9 @@ import ./darts { PlacedDart }
 import ./draft { Draft }
 import ./formula { Formula }
 import ./geometry { Point, left_of, paper_reach, point }
-import ./notches { PlacedNotch, SewnEdge }
+import ./notches { PlacedNotch, SewnEdge, Spot, Tick }
 import ./pieces { Border, Shape }
+import ./polygons { Segment }
 import ./refusal { refusal }
 import ./seams { Fit, Run, to_micrometres }
 import ./steps { Edge, Line, Step }
@@ -139,6 +140,37 @@ pub fn Drawing.reject(edit self, piece: Str, reason: Str) {
 
 pub fn Drawing.darts_on(self, edge: Str) -> List<PlacedDart> {
   if @darts.get(edge) is some(placed) { placed } else { [] }
+}
+
+// Whether one of the marks starts at the spot, or else the piece doesn't have its edge.
+pub spec fn covers(ticks: [Tick], piece: Step, notch: Str, spot: Spot) -> Bool {
+  not piece.is_made_of(spot.edge) or any tick in ticks {
+    tick.notch == notch and identical(tick.line.start, spot.place)
+  }
+}
+
+// The marks of the notches on a piece. There are none unless it's drawn.
+pub fn Drawing.ticks_on(self, piece: Step) -> List<Tick> {
+  claim if @pieces.has(piece.name) {
+    every name, notch in @notches {
+      covers(result, piece, name, notch.first) and covers(result, piece, name, notch.second)
+    }
+  }
+
+  shape = @pieces.get(piece.name) else return []
+  edges = piece.edges()
+  var ticks = List<Tick>()
+  for name, notch in @notches {
+    if tick_at(name, notch.first, edges, shape) is some(tick) { ticks.push(tick) }
+    if tick_at(name, notch.second, edges, shape) is some(tick) { ticks.push(tick) }
+  }
+
+  ticks
+}
+
+fn tick_at(notch: Str, spot: Spot, edges: [Text], shape: Shape) -> Tick? {
+  end = notches.mark_end(spot, shape, try edges.find(spot.edge))
+  Tick { notch, line: Segment { start: spot.place, end } }
 }
 
 // Works out a formula that needn't be in any step.

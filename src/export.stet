@@ -2,8 +2,10 @@
 import csv
 import markup
 import ./geometry { Point, distance_to_segment, point }
+import ./notches { Tick }
 import ./pattern { Impossible, Pattern }
 import ./pieces { Mark, Shape }
+import ./polygons { Segment }
 
 // A curve keeps just enough points for straight lines between them to stay this close to it.
 const plotting_tolerance = 0.01
@@ -21,6 +23,7 @@ pub data Plot {
   cutting: List<Mark>,
   stitching: List<Mark>,
   folds: List<List<Mark>>,
+  notches: List<List<Mark>>,
 }
 
 pub data HeldBack { piece: Text, cause: Impossible }
@@ -66,7 +69,9 @@ pub fn sheet(source: Pattern, size: Size) -> Sheet {
       continue
     }
 
-    plots.push(plot_of(piece, shape))
+    step =
+      source.draft.steps.first_where(each => each.name == piece) else panic("a piece is a step")
+    plots.push(plot_of(piece, shape, source.drawings[size].ticks_on(step)))
   }
 
   Sheet { size: source.size_name(size), plots, held_back }
@@ -85,7 +90,7 @@ spec fn Plot.shows(self, shape: Shape) -> Bool {
     }
 }
 
-fn plot_of(name: Str, shape: Shape) -> Plot {
+fn plot_of(name: Str, shape: Shape, ticks: [Tick]) -> Plot {
   claim result.name == name and result.shows(shape)
 
   cloth = geometry.bounds(shape.cutting) else panic("a cutting line has points")
@@ -94,10 +99,13 @@ fn plot_of(name: Str, shape: Shape) -> Plot {
     extent: cloth.high - cloth.low,
     cutting: closed_line(shape.cutting.map(place => Mark { place }), cloth.low),
     stitching: closed_line(shape.stitching, cloth.low),
-    folds: shape.folds.map(fold => {
-      [fold.start, fold.end].map(place => Mark { place: place - cloth.low })
-    }),
+    folds: shape.folds.map(fold => straight_line(fold, cloth.low)),
+    notches: ticks.map(tick => straight_line(tick.line, cloth.low, tick.notch)),
   }
+}
+
+fn straight_line(line: Segment, corner: Point, label: Str = "") -> List<Mark> {
+  [Mark { place: line.start - corner, label }, Mark { place: line.end - corner, label }]
 }
 
 // The line ends with its first point again.
@@ -172,6 +180,7 @@ pub fn Sheet.to_csv(self) -> Text {
     write_line(edit writer, plot.name, "cut", plot.cutting)
     write_line(edit writer, plot.name, "stitch", plot.stitching)
     for fold in plot.folds { write_line(edit writer, plot.name, "fold", fold) }
+    for notch in plot.notches { write_line(edit writer, plot.name, "notch", notch) }
   }
 
   // Without this mark, spreadsheets misread accented names.
@@ -232,6 +241,10 @@ fn Plot.svg(self, corner: Point, size: Str) -> Html {
     }
   }
 
+  for notch in @notches {
+    parts.push(svg_line("notch", notch[0].place, notch[1].place))
+  }
+
   parts.push(svg_text(@title_place(), "{title_height}", @title(size)))
   """
     <g transform="translate({centimetres(corner.x)} {centimetres(corner.y)})">
@@ -241,6 +254,14 @@ fn Plot.svg(self, corner: Point, size: Str) -> Html {
     </g>
     {parts}
     </g>
+    """
+}
+
+fn svg_line(kind: Str, start: Point, end: Point) -> Html {
+  (x1, y1) = (centimetres(start.x), centimetres(start.y))
+  (x2, y2) = (centimetres(end.x), centimetres(end.y))
+  """
+    <line class="{kind}" x1="{x1}" y1="{y1}" x2="{x2}" y2="{y2}" stroke="black" stroke-width="0.06"/>
     """
 }
 

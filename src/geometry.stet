@@ -10,7 +10,7 @@ pub const hair = 0.0001
 pub const paper_reach = 10_000.0
 
 // How far a curve's polyline may stray from the true curve.
-const curve_tolerance = 0.002
+pub const curve_tolerance = 0.002
 
 pub fn point(x: F64, y: F64) -> Point { vec2(x, y) }
 

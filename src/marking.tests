@@ -110,3 +110,116 @@ test "a piece that a notch holds back is still checked" {
   expect desk.state.pattern.problems()
     .has("Back is impossible in size 8: the allowance on FG is negative.")
 }
+
+// Each mark on the drawing, as in "20,16 21.5,16".
+fn marks(desk: Desk, piece: Str, size: Size = 0) -> List<Text> {
+  source = desk.state.pattern
+  step = source.draft.steps.first_where(each => each.name == piece) else panic("it has that piece")
+  source.drawings[size].ticks_on(step).map(tick => {
+    [tick.line.start, tick.line.end]
+      .map(place => "{place.x.round_to(2) + 0.0},{place.y.round_to(2) + 0.0}")
+      .join(" ")
+  })
+}
+
+fn rows(desk: Desk, line: Str) -> List<Text> {
+  text = export.sheet(desk.state.pattern.value, 0).to_csv()
+  text.lines().filter(row => row.contains(",{line},")).map(row => copy row)
+}
+
+fn svg(desk: Desk) -> Text { export.sheet(desk.state.pattern.value, 0).to_svg() }
+
+test "a notch is marked across the allowance of both pieces, and exported" {
+  var desk = two_panels()
+  _ = desk.press("bwaist / 4\r")
+  expect marks(desk, "Front") == ["20,16 21.5,16"] and marks(desk, "Back") == ["30,16 28.5,16"]
+  expect marks(desk, "Front", 3) + marks(desk, "Back", 3) == ["20,23 21.5,23", "30,23 28.5,23"]
+  expect rows(desk, "notch") == [
+    "Front,notch,1,21.50,17.50,notch 1",
+    "Front,notch,2,23.00,17.50,notch 1",
+    "Back,notch,1,1.50,17.50,notch 1",
+    "Back,notch,2,0.00,17.50,notch 1",
+  ]
+  expect svg(desk).contains(`<line class="notch" x1="21.50" y1="17.50" x2="23.00" y2="17.50"`)
+
+  _ = desk.press("\r{erase}-10\r")
+  expect marks(desk, "Front") + marks(desk, "Back") == ["20,30 21.5,30", "30,30 28.5,30"]
+}
+
+test "a side is measured from the end that was picked first" {
+  var desk = two_panels("HE")
+  _ = desk.press("bwaist / 4\r")
+  expect marks(desk, "Back") == ["30,24 28.5,24"]
+}
+
+test "a mark runs inward where there's no allowance" {
+  var desk = two_panels()
+  _ = desk.press("bwaist / 4\rBCa{each("0", "fold")}\r")
+  expect marks(desk, "Front") == ["20,16 19.5,16"]
+}
+
+test "a piece keeps its notch when the piece with the mate is held back" {
+  var desk = two_panels()
+  _ = desk.press("b10\rFGa-1\r")
+  expect rows(desk, "notch")
+    == ["Front,notch,1,21.50,11.50,notch 1", "Front,notch,2,23.00,11.50,notch 1"]
+}
+
+// Back is 4 shorter than Front.
+fn eased_panels(seam_ease: Str) -> Desk {
+  var desk = two_panels()
+  for corner in ["G", "H"] { _ = on(edit desk, corner, "\r\t{erase}36\r") }
+  _ = on(edit desk, "Seam 1", "\r\t{seam_ease}\r")
+  desk
+}
+
+test "a seam's ease is shared out evenly, unless the notch says how much comes before it" {
+  var desk = eased_panels("4")
+  (typed, front, back) =
+    each(("10", 10, 9), ("10\t0", 10, 10), ("10\t3", 10, 7), ("-10\t0", 30, 26))
+  _ = desk.press("b{typed}\r")
+  expect marks(desk, "Front") == ["20,{front} 21.5,{front}"]
+  expect marks(desk, "Back") == ["30,{back} 28.5,{back}"]
+  expect shows(desk.press("\r{erase}38\t{erase}0\r"), "notch 1 is impossible in size 8")
+}
+
+test "a seam that doesn't match is still notched and exported" {
+  var desk = eased_panels("0")
+  expect shows(desk.press("b10\r"), "Seam 1 doesn't match in size 8")
+  expect marks(desk, "Back") == ["30,9 28.5,9"] and exported(desk, 0) == "Front Back"
+}
+
+test "marks go past a dart that's added later, and on to the next piece" {
+  var desk = two_panels()
+  (picks, across) = each(("ABEF", 39), ("ABFE", 41))
+  _ = desk.press(band_keys() + "{picks}sLKs\r")
+  for distance in [8, 10, 16, 25] { _ = on(edit desk, "Seam 2", "b{distance}\r") }
+  _ = desk.press(point_keys("10,12") + "ABMd4\r")
+  expect marks(desk, "Front") == ["8,0 8,-1.5", "14,0 14,-1.5", "20,0 20,-1.5"]
+  expect marks(desk, "Back") == ["{across},0 {across},-1.5"]
+  expect marks(desk, "Band") == [8, 10, 16, 25].map(x => "{x},-10 {x},-8.5")
+}
+
+test "a mark is on every piece that has its edge, with that piece's allowance" {
+  var desk = two_panels()
+  _ = desk.press("b10\rBEHCpGusset\t\t2\t\t3\r")
+  expect marks(desk, "Gusset") == ["20,10 17,10", "30,10 32,10"]
+  expect marks(desk, "Front") == ["20,10 21.5,10"]
+}
+
+// AB rises 12 in 5 from the bottom of a V, which is beside a fold or a second edge.
+test "a mark stops at a fold or other stitching, and runs inward if it's stopped at once" {
+  var desk = Desk(Draft.blank())
+  _ = desk.press(point_keys("0,12 5,0 20,0 20,40 0,40 -9,40 -9,0 0,0"))
+  _ = desk.press(each("ABCDEpBack\rEAafold\r", "ABCDFGHpBack\r") + "ABsCDs\r")
+  for distance in ["0", "1.3", "6.5"] { _ = on(edit desk, "Seam 1", "b{distance}\t0\r") }
+  on_the_v = marks(desk, "Back").filter(mark => not mark.starts_with("20,"))
+  expect on_the_v == ["0,12 0.46,12.19", "0.5,10.8 0,10.59", "2.5,6 1.12,5.42"]
+}
+
+test "a mark runs along a fold that its edge meets squarely, even if that's a curve" {
+  var desk = Desk(Draft.blank())
+  _ = desk.press(point_keys("0,6 6,0 20,0 20,40 0,40 3,6 6,4") + "ABCDEpBack\rEAafold\r")
+  _ = desk.press(each("AFBc", "AFGBc") + each("ABsCDs\rb0\r", "BAsCDs\rbAB\r"))
+  expect marks(desk, "Back")[0] == "0,6 0,4.5"
+}

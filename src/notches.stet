@@ -1,10 +1,18 @@
-// Places notches on the edges of a seam.
+// Places notches on the edges of a seam, and marks them on pieces.
 import ./darts { PlacedDart }
-import ./geometry { Point }
+import ./geometry { Point, left_of }
 import ./matching { Length, OffSide, Station }
+import ./pieces { Shape }
+import ./polygons { Segment }
 import ./refusal { Refusal, refusal }
 
 const nanometres_per_cm = 10_000_000.0
+
+// How far a mark runs into its piece where there's no allowance.
+const inward_depth = 0.5
+
+// Two points that are closer than this may be plotted as one.
+const shortest_mark = 0.02
 
 // One edge of a seam, in one size. It's reversed if it's sewn from the end that it was drawn to.
 pub data SewnEdge { name: Text, is_reversed: Bool, path: List<Point>, darts: List<PlacedDart> }
@@ -14,6 +22,9 @@ pub data SewnEdge { name: Text, is_reversed: Bool, path: List<Point>, darts: Lis
 pub data Spot { edge: Text, distance: F64, place: Point, heading: Point }
 
 pub data PlacedNotch { first: Spot, second: Spot }
+
+// One mark of a notch on one piece. Its line starts at the stitching.
+pub data Tick { notch: Text, line: Segment }
 
 // Stitching that no dart or join breaks. It's sewn between these distances along the edge that's at
 // this position in its side.
@@ -72,4 +83,30 @@ fn spot_at(station: Station, side: [SewnEdge], parts: [Part]) -> Spot {
     place: geometry.point_along(edge.path, along),
     heading: geometry.heading_along(edge.path, along),
   }
+}
+
+// Returns where a mark ends. Its spot is on the piece's edge at the position `side`.
+pub fn mark_end(spot: Spot, shape: Shape, side: Size) -> Point {
+  margin = shape.margins[side]
+  outward = left_of(if margin.is_on_left { spot.heading } else { -spot.heading })
+  across = Segment { start: spot.place, end: spot.place + outward * margin.width }
+  stopped_end(across, shape) else (spot.place - outward * inward_depth)
+}
+
+// Returns where the line ends or is stopped, by a fold or by stitching. It's none if that leaves
+// too little of it to plot.
+fn stopped_end(take line: Segment, shape: Shape) -> Point? {
+  for fold in shape.folds {
+    (room, over) = (max(-fold.left_by(line.start), 0.0), fold.left_by(line.end))
+    if over > shortest_mark {
+      line.end = line.start.mix(line.end, room / (room + over))
+    } else if over > 0.0 {
+      // A mark that runs along the fold may lean over it by a little, where its edge is a curve.
+      line.end -= left_of(fold.heading()) * over
+    }
+  }
+
+  if geometry.distance(line.start, line.end) < shortest_mark { return none }
+  reach = line.first_goes(:inside, shape.stitching.map(mark => mark.place)) else return line.end
+  if reach < shortest_mark { none } else { line.start + line.heading() * reach }
 }

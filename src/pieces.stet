@@ -21,11 +21,16 @@ pub data Border {
 // Corners and the points of darts have labels, and the points along a curve don't.
 pub data Mark { place: Point, label: Text = "" }
 
+// The cloth beyond an edge, and which side of it that's on, going the way that the edge was drawn.
+pub data Margin { width: F64, is_on_left: Bool }
+
 // The stitching line goes down and back up the legs of each dart.
 pub data Shape {
   stitching: List<Mark>,
   cutting: List<Point>,
   folds: List<Segment>,
+  // There's one for each edge, in order.
+  margins: List<Margin>,
   // Which way its corners follow one another round its outline, curves and all.
   is_clockwise: Bool,
   // The darts that won't reach the seam when they're pressed.
@@ -63,6 +68,7 @@ pub fn shape(borders: [Border]) -> Shape {
     stitching: borders.flat_map(border => border.marks()),
     cutting: cut,
     folds,
+    margins: borders.map(border => border.margin(is_clockwise)),
     is_clockwise,
     short_darts,
   }
@@ -166,6 +172,10 @@ fn Border.check_mouths(self, is_clockwise: Bool) {
       fail refusal("{dart.name}'s tip isn't behind its mouth")
     }
   }
+}
+
+fn Border.margin(self, is_clockwise: Bool) -> Margin {
+  Margin { width: @allowance else 0.0, is_on_left: @is_reversed != is_clockwise }
 }
 
 // `line` has to run the way that the edge was drawn.

@@ -1,6 +1,6 @@
 // Closed outlines. A ring is a list of points in which the last is joined to the first.
 import math { pi }
-import ./geometry { Point, distance, distance_to_segment, hair, left_of, point }
+import ./geometry { Point, curve_tolerance, distance, distance_to_segment, hair, left_of, point }
 
 // Far below `hair`, and far above the rounding of any point on the paper.
 const rounding = 1e-8
@@ -57,6 +57,28 @@ pub fn Segment.length_between(self, outer: [Point], inner: [Point]) -> F64 {
   }
 
   total
+}
+
+pub type Region = inside | outside
+
+// Returns how far along it first goes into that region of the ring. Running along the ring, as
+// closely as a curve is drawn, counts as neither.
+pub fn Segment.first_goes(self, region: Region, ring: [Point]) -> F64? {
+  (length, sides) = (distance(@start, @end), segments(ring))
+  grazed = ring.filter(place => @distance_to(place) <= curve_tolerance)
+  meetings = @crossings(ring).map(each => each.0) + grazed.map(place => @along(place))
+  var from = 0.0
+  for to in meetings.filter(along => 0.0 < along < length).sorted_by(along => along) + [length] {
+    middle = @start.mix(@end, (from + to) / 2.0 / length)
+    if encloses(ring, middle) == (region == :inside)
+        and sides.all(side => side.distance_to(middle) > curve_tolerance) {
+      return from
+    }
+
+    from = to
+  }
+
+  none
 }
 
 // Returns how far along its endless line a clockwise ring crosses, with 1 on the way in and -1 on

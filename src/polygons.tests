@@ -34,3 +34,15 @@ test "a line is measured where it's in one ring and not another, however often t
   line = Segment { start: point(-1.0, 2.0), end: point(12.0, 2.0) }
   expect line.length_between(wide, square[..] + square) == 6.0
 }
+
+test "a line that runs along a ring, or touches it, doesn't go through it" {
+  notched = ring_of([(0, 0), (2, 2), (4, 0), (4, 4), (0, 4)])
+  side = Segment { start: point(0.0, 0.0), end: point(0.0, 4.0) }
+  expect side.first_goes(each(Region.all), notched) is none
+  expect Segment { start: point(0.0, 2.0), end: point(4.0, 2.0) }.first_goes(:outside, notched)
+    is none
+  expect Segment { start: point(0.0, 1.0), end: point(4.0, 1.0) }.first_goes(:outside, notched)
+    == 1.0
+  expect Segment { start: point(2.0, 1.0), end: point(9.0, 1.0) }.first_goes(:inside, notched)
+    == 1.0
+}
