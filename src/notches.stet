@@ -95,7 +95,8 @@ pub fn mark_end(spot: Spot, shape: Shape, side: Size) -> Point {
 
 // Returns where the line ends or is stopped, by a fold or by stitching. It's none if that leaves
 // too little of it to plot.
-fn stopped_end(take line: Segment, shape: Shape) -> Point? {
+fn stopped_end(across: Segment, shape: Shape) -> Point? {
+  var line = across
   for fold in shape.folds {
     (room, over) = (max(-fold.left_by(line.start), 0.0), fold.left_by(line.end))
     if over > shortest_mark {

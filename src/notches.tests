@@ -1,0 +1,141 @@
+// Random notches on random pieces, measured with a tape along their true curves.
+import random
+import ./drawing { Drawing }
+import ./formula { parse }
+import ./helpers { draft_of, notch }
+import ./outlines { MeantSide, Outline, random_outline }
+import ./steps { Direction, Seam, Step }
+
+// One side of the outline, as it was picked for a seam.
+data Picked { side: MeantSide, edge: Text, start: Text }
+
+fn Picked.is_forward(self) -> Bool { @start == @side.corner }
+
+// Returns every side, in any order and each from either end.
+fn picked_anyhow(outline: Outline, list: [Step], edit rng: random.Rng) -> List<Picked> {
+  (sides, edges) = (outline.sides, list.filter(step => step.kind() == :edge))
+  var picked = List.filled_by(sides.size, i => {
+    Picked {
+      side: sides[i],
+      edge: edges[i].name,
+      start: sides[(i + rng.below(2)) % sides.size].corner,
+    }
+  })
+
+  rng.shuffle(edit picked)
+  picked
+}
+
+fn seam_of(first: [Picked], second: [Picked]) -> Step {
+  direction = Direction {
+    first: first.map(each => each.start),
+    second: second.map(each => each.start),
+  }
+
+  (one, other) = (first.map(each => each.edge), second.map(each => each.edge))
+  Step {
+    name: "Seam",
+    action: :seam(Seam { first: one, second: other, ease: parse("0"), direction }),
+  }
+}
+
+fn closed_length(sewn: [Picked]) -> F64 {
+  var total = 0.0
+  for each in sewn {
+    total += each.side.length_between(0.0, 1.0)
+    for dart in each.side.darts { total -= dart.intake }
+  }
+
+  total
+}
+
+// How much stitching comes before the spot, which has to be on its curve and in no dart's mouth.
+fn taped(sewn: [Picked], spot: Spot, drawn: Drawing) -> F64 {
+  at = sewn.find_where(each => each.edge == spot.edge) else panic("it's on its own side")
+  (side, is_forward) = (sewn[at].side, sewn[at].is_forward())
+  fraction = side.fraction_of(spot.place)
+  expect (side.place(fraction) - spot.place).length() < 0.003
+
+  var total =
+    closed_length(sewn[..at]) + side.length_between(if is_forward { 0.0 } else { 1.0 }, fraction)
+  for dart in drawn.darts_on(spot.edge) {
+    [one, _, other] = dart.legs(drawn.edges[spot.edge]).map(end => side.fraction_of(end) < fraction)
+      else panic("a dart has two legs")
+    expect one == other
+    if one == is_forward { total -= dart.intake() }
+  }
+
+  total
+}
+
+// How far the place is from the nearest fold or stitching.
+fn clearance(shape: Shape, place: Point) -> F64 {
+  stitches = polygons.segments(shape.stitching.map(mark => mark.place))
+  gaps =
+    stitches.map(line => line.distance_to(place)) + shape.folds.map(fold => -fold.left_by(place))
+  gaps.min_by(gap => gap) else panic("it has stitching")
+}
+
+fn expect_square_mark(line: Segment, side: MeantSide, outline: Outline, shape: Shape) {
+  outward = side.normal(side.fraction_of(line.start)) * outline.outward()
+  (reach, width) = ((line.end - line.start).dot(outward), side.allowance else 0.0)
+  is_stopped = clearance(shape, line.end).abs() < 0.001
+  expect (line.end - line.start).cross(outward).abs() < if is_stopped { 0.021 } else { 0.001 }
+  if reach < 0.0 {
+    expect reach.is_near(-0.5, 0.001)
+    expect width == 0.0 or clearance(shape, line.start + outward * 0.02) < 0.0199
+  } else {
+    expect width > 0.0 and (reach.is_near(width, 0.001) or (is_stopped and reach < width))
+    expect shape.folds.all(fold => fold.left_by(line.end) < 0.001)
+    expect not polygons.encloses(
+      shape.stitching.map(mark => mark.place),
+      line.start.mix(line.end, 0.9),
+    )
+  }
+}
+
+fn check_random_notch(edit rng: random.Rng) {
+  outline = random_outline(edit rng, "A")
+  list = outline.to_steps(edit rng)
+  picked = picked_anyhow(outline, list, edit rng)
+  split = rng.between(1, picked.size - 1)
+  (first, second) = (picked[..split], picked[split..])
+  (first_length, second_length) = (closed_length(first), closed_length(second))
+
+  (distance, is_from_end) = (0.01 + 1.1 * first_length * rng.float(), rng.chance(0.5))
+  ease: F64? = if rng.chance(0.5) { 6.0 * rng.float() - 3.0 } else { none }
+  typed = (if is_from_end { -distance } else { distance }).to_fixed(9)
+  marking = [seam_of(first, second), notch("mark", "Seam", typed, ease.map(cm => cm.to_fixed(9)))]
+  source = draft_of(list + marking)
+  drawn = drawing.draw(source, source.chart.sizes[0])
+  if not drawn.seams.has("Seam") {
+    expect drawn.faults["mark"] == drawn.faults["Seam"]
+    return
+  }
+
+  mate = if ease is some(cm) { distance - cm } else { distance / first_length * second_length }
+  spare = min(first_length - distance, min(mate, second_length - mate))
+  placed = drawn.notches.get("mark") else {
+    expect spare < 0.03
+    return
+  }
+
+  (one, other) = (taped(first, placed.first, drawn), taped(second, placed.second, drawn))
+  expect distance.is_near(if is_from_end { first_length - one } else { one }, 0.03)
+  expect mate.is_near(if is_from_end { second_length - other } else { other }, 0.03)
+
+  unmarked = drawing.draw(draft_of(list), source.chart.sizes[0])
+  expect drawn.pieces == unmarked.pieces
+  shape = drawn.pieces.get(outline.name) else return
+  ticks = drawn.ticks_on(list[list.size - 1])
+  expect ticks.map(tick => tick.line.start) == [placed.first.place, placed.second.place]
+  for i, spot in [placed.first, placed.second] {
+    own = picked.first_where(each => each.edge == spot.edge) else panic("it's on the piece")
+    expect_square_mark(ticks[i].line, own.side, outline, shape)
+  }
+}
+
+test "any notch meets its mate when the seam is sewn, and is marked square to it" (seed: u64) {
+  var rng = random.new(seed)
+  for _ in 0..5 { check_random_notch(edit rng) }
+}
