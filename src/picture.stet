@@ -4,7 +4,7 @@ import ./dots { Dots }
 import ./drawing { Drawing }
 import ./geometry { Bounds, Point, point }
 import ./pattern { Pattern }
-import ./polygons
+import ./polygons { Segment }
 import ./steps { Step }
 
 // Each level doubles the scale.
@@ -23,6 +23,7 @@ const guide_style = Style { dim: true }
 const cutting_style = Style { color: :blue }
 const stitching_style = Style {}
 const dart_style = Style { color: :green }
+const notch_style = Style { color: :cyan }
 const mismatch_style = Style { color: :red }
 const selected_style = Style { color: :yellow, bold: true }
 const picked_style = Style { color: :magenta, bold: true }
@@ -30,6 +31,9 @@ const label_style = Style { color: :cyan, bold: true }
 
 // The dots of a cutting line are this far apart, so that it doesn't merge with the stitching.
 const cutting_dot_gap = 3.0
+
+// A notch is drawn at least this many dots long, so that it stands out from the stitching.
+const shortest_notch = 2.0
 
 // Where a label may go, in cells from its point, if nearer places are taken.
 const label_shifts = [(0, 0), (1, 0), (-1, 0), (0, -1), (0, 1), (1, -1), (-1, 1), (2, 0), (-2, 0)]
@@ -57,6 +61,13 @@ pub fn paint(edit frame: Frame, source: Pattern, scene: Scene) {
 
   if scene.selected is some(step) {
     trace_lines(edit canvas, camera, lines_of(step, drawn), selected_style)
+  }
+
+  for step in source.draft.steps {
+    for tick in drawn.ticks_on(step) {
+      style = if tick.notch == scene.selected?.name { selected_style } else { notch_style }
+      trace_notch(edit canvas, camera, tick.line, style)
+    }
   }
 
   trace_lines(edit canvas, camera, edge_lines(scene.held_edges, drawn), picked_style)
@@ -97,6 +108,12 @@ fn trace_lines(edit canvas: Dots, camera: Camera, lines: [List<Point>], style: S
       canvas.line(camera.project(path[i - 1]), camera.project(path[i]), style)
     }
   }
+}
+
+fn trace_notch(edit canvas: Dots, camera: Camera, line: Segment, style: Style) {
+  start = camera.project(line.start)
+  length = max(geometry.distance(start, camera.project(line.end)), shortest_notch)
+  canvas.line(start, start + line.heading() * length, style)
 }
 
 fn dot_round(edit canvas: Dots, camera: Camera, ring: [Point]) {
@@ -172,6 +189,7 @@ fn focus(drawn: Drawing, scene: Scene) -> Point? {
 
   step = try scene.selected
   if drawn.points.get(step.name) is some(place) { return place }
+  if drawn.notches.get(step.name) is some(notch) { return notch.first.place }
   box = try geometry.bounds(lines_of(step, drawn).flat_map(path => copy path))
   box.low.mix(box.high, 0.5)
 }

@@ -1,4 +1,4 @@
-import ./helpers { at, draft_of, line }
+import ./helpers { at, draft_of, line, notch, piece, seam }
 import ./sample
 
 fn painted(source: Pattern, scene: Scene, size: (Int, Int) = (60, 24)) -> Text {
@@ -32,4 +32,28 @@ test "a screen with no room isn't overrun" {
   (columns, rows) = (each(0..3), each(0..3))
   text = painted(Pattern(sample.skirt()), Scene { size: 0, zoom: each(0, 5) }, (columns, rows))
   expect text.lines().all(row => row.char_count() <= columns)
+}
+
+fn square_with(more: [Step]) -> Pattern {
+  corners = [at("A", "0", "0"), at("B", "40", "0"), at("C", "40", "40"), at("D", "0", "40")]
+  Pattern(draft_of(corners[..] + "AB BC CD DA".words().map(line) + more))
+}
+
+test "both marks of a notch stand out from the stitching, and a zoomed view follows the first" {
+  tube = square_with([
+    piece("Tube", "AB BC CD DA"),
+    seam("Side", "BC", "DA", "0"),
+    notch("mark", "Side", "10"),
+  ])
+  expect painted(tube, Scene { size: 0 }, (16, 7)).lines() == [
+    " A⠒⠒⠒⠒⠒⠒⠒⠒⠒⠒⠒⠒B",
+    " ⢸            ⣇⡀",
+    " ⢸            ⡇",
+    " ⢸            ⡇",
+    " ⢸            ⡇",
+    "⠈⢹            ⡇",
+    " D⠤⠤⠤⠤⠤⠤⠤⠤⠤⠤⠤⠤C",
+  ]
+  zoomed = Scene { size: 0, zoom: 3, selected: tube.draft.steps.last() }
+  expect focus(tube.drawings[0], zoomed) == point(40.0, 10.0)
 }
