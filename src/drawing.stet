@@ -256,7 +256,7 @@ fn Drawing.carry_out(edit self, step: Step, source: Draft) {
     :dart(dart) => @add_dart(name, dart)
     :seam(seam) => @seams[name] = @fit(seam)
     :notch(notch) => @notches[name] = @placed_notch(notch, source)
-    :piece(piece) => @pieces[name] = pieces.shape(piece.sides.map(side => @border(side, source)))
+    :piece(piece) => @pieces[name] = @shape_of(piece, source)
   }
 }
 
@@ -313,6 +313,11 @@ fn Drawing.add_dart(edit self, name: Str, dart: steps.Dart) {
   others = @darts_on(dart.edge)
   placed = darts.place(name, @edge_path(dart.edge), @place_of(dart.tip), intake, others)
   @darts[dart.edge] = (others + [placed]).sorted_by(each => each.start)
+}
+
+fn Drawing.shape_of(self, piece: steps.Piece, source: Draft) -> Shape {
+  grain = piece.grain.map(line => Segment { start: @place_of(line.from), end: @place_of(line.to) })
+  pieces.shape(piece.sides.map(side => @border(side, source)), grain)
 }
 
 fn Drawing.border(self, side: steps.Side, source: Draft) -> Border {

@@ -16,6 +16,9 @@ const margin = 2.0
 // How high a piece's title is on a sheet. No letter is taken to be wider than this.
 const title_height = 1.2
 
+// How long the head of a grain line's arrow is on a sheet.
+const arrowhead = 1.0
+
 // A piece, measured from the top left corner of the smallest rectangle that it can be cut from.
 pub data Plot {
   name: Text,
@@ -24,6 +27,7 @@ pub data Plot {
   stitching: List<Mark>,
   folds: List<List<Mark>>,
   notches: List<List<Mark>>,
+  grain: List<Mark>?,
 }
 
 pub data HeldBack { piece: Text, cause: Impossible }
@@ -101,6 +105,7 @@ fn plot_of(name: Str, shape: Shape, ticks: [Tick]) -> Plot {
     stitching: closed_line(shape.stitching, cloth.low),
     folds: shape.folds.map(fold => straight_line(fold, cloth.low)),
     notches: ticks.map(tick => straight_line(tick.line, cloth.low, tick.notch)),
+    grain: shape.grain.map(line => straight_line(line, cloth.low)),
   }
 }
 
@@ -181,6 +186,7 @@ pub fn Sheet.to_csv(self) -> Text {
     write_line(edit writer, plot.name, "stitch", plot.stitching)
     for fold in plot.folds { write_line(edit writer, plot.name, "fold", fold) }
     for notch in plot.notches { write_line(edit writer, plot.name, "notch", notch) }
+    if plot.grain is some(grain) { write_line(edit writer, plot.name, "grain", grain) }
   }
 
   // Without this mark, spreadsheets misread accented names.
@@ -243,6 +249,13 @@ fn Plot.svg(self, corner: Point, size: Str) -> Html {
 
   for notch in @notches {
     parts.push(svg_line("notch", notch[0].place, notch[1].place))
+  }
+
+  if @grain is some(grain) {
+    shaft = Segment { start: grain[0].place, end: grain[1].place }
+    for line in [shaft][..] + shaft.barbs(arrowhead) {
+      parts.push(svg_line("grain", line.start, line.end))
+    }
   }
 
   parts.push(svg_text(@title_place(), "{title_height}", @title(size)))

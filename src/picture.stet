@@ -24,6 +24,7 @@ const cutting_style = Style { color: :blue }
 const stitching_style = Style {}
 const dart_style = Style { color: :green }
 const notch_style = Style { color: :cyan }
+const grain_style = Style { color: :magenta }
 const mismatch_style = Style { color: :red }
 const selected_style = Style { color: :yellow, bold: true }
 const picked_style = Style { color: :magenta, bold: true }
@@ -34,6 +35,9 @@ const cutting_dot_gap = 3.0
 
 // A notch is drawn at least this many dots long, so that it stands out from the stitching.
 const shortest_notch = 2.0
+
+// How many dots long the head of a grain line's arrow is.
+const arrowhead = 5.0
 
 // Where a label may go, in cells from its point, if nearer places are taken.
 const label_shifts = [(0, 0), (1, 0), (-1, 0), (0, -1), (0, 1), (1, -1), (-1, 1), (2, 0), (-2, 0)]
@@ -52,6 +56,11 @@ pub fn paint(edit frame: Frame, source: Pattern, scene: Scene) {
   var underlay = Dots(frame.columns, frame.rows), canvas = Dots(frame.columns, frame.rows)
   for _, shape in drawn.pieces { dot_round(edit underlay, camera, shape.cutting) }
   underlay.put_on(edit frame)
+
+  // A grain line may lie along a seam, and mustn't hide its colour.
+  for _, shape in drawn.pieces {
+    if shape.grain is some(grain) { trace_grain(edit canvas, camera, grain) }
+  }
 
   for step in source.draft.steps {
     if layer_style(step, drawn) is some(style) {
@@ -107,6 +116,12 @@ fn trace_lines(edit canvas: Dots, camera: Camera, lines: [List<Point>], style: S
     for i in 1..path.size {
       canvas.line(camera.project(path[i - 1]), camera.project(path[i]), style)
     }
+  }
+}
+
+fn trace_grain(edit canvas: Dots, camera: Camera, grain: Segment) {
+  for line in [grain][..] + grain.barbs(arrowhead / camera.scale) {
+    canvas.line(camera.project(line.start), camera.project(line.end), grain_style)
   }
 }
 

@@ -57,3 +57,18 @@ test "both marks of a notch stand out from the stitching, and a zoomed view foll
   zoomed = Scene { size: 0, zoom: 3, selected: tube.draft.steps.last() }
   expect focus(tube.drawings[0], zoomed) == point(40.0, 10.0)
 }
+
+test "the grain is an arrow toward its second point" {
+  var panel = piece("Panel", "AB BC CD DA")
+  if edit panel.action is :piece(outline) { outline.grain = steps.Grain { from: "E", to: "F" } }
+  grained = square_with([at("E", "20", "5"), at("F", "20", "35"), panel])
+  expect painted(grained, Scene { size: 0 }, (16, 7)).lines() == [
+    " A⠒⠒⠒⠒⠒⠒⠒⠒⠒⠒⠒⠒B",
+    " ⢸      E     ⡇",
+    " ⢸      ⡇     ⡇",
+    " ⢸      ⡇     ⡇",
+    " ⢸    ⠠⡀⡇⡄    ⡇",
+    " ⢸     ⠱F     ⡇",
+    " D⠤⠤⠤⠤⠤⠤⠤⠤⠤⠤⠤⠤C",
+  ]
+}

@@ -29,6 +29,7 @@ pub data Shape {
   stitching: List<Mark>,
   cutting: List<Point>,
   folds: List<Segment>,
+  grain: Segment?,
   // There's one for each edge, in order.
   margins: List<Margin>,
   // Which way its corners follow one another round its outline, curves and all.
@@ -37,7 +38,7 @@ pub data Shape {
   short_darts: List<Text>,
 }
 
-pub fn shape(borders: [Border]) -> Shape {
+pub fn shape(borders: [Border], grain: Segment? = none) -> Shape {
   outline = borders.flat_map(border => border.oriented(border.path))
   if polygons.crosses_itself(outline) { fail refusal("its outline crosses itself") }
   for border in borders { border.check(outline) }
@@ -64,13 +65,24 @@ pub fn shape(borders: [Border]) -> Shape {
     fail refusal("its allowances close off an opening")
   }
 
+  if grain is some(line) { check_grain(line, outline) }
+
   Shape {
     stitching: borders.flat_map(border => border.marks()),
     cutting: cut,
     folds,
+    grain,
     margins: borders.map(border => border.margin(is_clockwise)),
     is_clockwise,
     short_darts,
+  }
+}
+
+// The outline runs over the mouths of darts, so the grain may cross one.
+fn check_grain(grain: Segment, outline: [Point]) {
+  if distance(grain.start, grain.end) < hair { fail refusal("its grain line has no length") }
+  if grain.first_goes(:outside, outline) is not none {
+    fail refusal("its grain line leaves its outline")
   }
 }
 

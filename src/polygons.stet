@@ -24,6 +24,12 @@ pub fn Segment.heading(self) -> Point { (@end - @start) / distance(@start, @end)
 
 pub fn Segment.flipped(self) -> Segment { Segment { start: @end, end: @start } }
 
+// The two barbs that make it an arrow. They reach this far back from its end, or else halfway.
+pub fn Segment.barbs(self, size: F64) -> List<Segment> {
+  back = @heading() * min(size, distance(@start, @end) / 2.0)
+  [0.5, -0.5].map(spread => Segment { start: @end, end: @end - back + left_of(back) * spread })
+}
+
 pub fn Segment.distance_to(self, target: Point) -> F64 { distance_to_segment(@start, @end, target) }
 
 // It's positive if the ring runs clockwise on the paper, which puts the outside on its left.

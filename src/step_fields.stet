@@ -102,7 +102,7 @@ fn filled_action(action: Action, typed: [Field]) -> Action {
     :piece(piece) => {
       var sides = copy piece.sides
       for i, field in typed[1..] { sides[i].allowance = allowance(field) }
-      :piece(Piece { sides })
+      :piece(Piece { ..piece, sides })
     }
     :notch(notch) => {
       ease: Formula? = if typed[1].entry().is_empty() { none } else { typed[1].formula() }

@@ -46,7 +46,10 @@ pub type Course = straight | bowed(Formula) | guided(List<Text>)
 pub data Dart { edge: Text, tip: Text, intake: Formula }
 
 // Each side runs from its corner to the next side's, and the last runs back to the first.
-pub data Piece { sides: List<Side> }
+pub data Piece { sides: List<Side>, grain: Grain? = none }
+
+// The way that a piece is laid on the cloth.
+pub data Grain { from: Text, to: Text }
 
 pub data Side { corner: Text, edge: Text, allowance: Allowance }
 
@@ -111,7 +114,8 @@ pub spec fn Step.mentions(self, name: Str) -> Bool {
     :crossing(lines) => lines.first.mentions(name) or lines.second.mentions(name)
     :edge(edge) => edge.from == name or edge.to == name or edge.course.mentions(name)
     :dart(dart) => dart.edge == name or dart.tip == name or dart.intake.mentions(name)
-    :piece(piece) => any side in piece.sides { side.mentions(name) }
+    :piece(piece) => (any side in piece.sides { side.mentions(name) })
+      or (piece.grain is some(grain) and (grain.from == name or grain.to == name))
     :seam(seam) => seam.first.has(name) or seam.second.has(name) or seam.ease.mentions(name)
     :notch(notch) => notch.seam == name
       or notch.distance.mentions(name)
@@ -191,7 +195,10 @@ pub fn Step.points(self) -> List<Text> {
     :crossing(lines) => [lines.first.from, lines.first.to, lines.second.from, lines.second.to]
     :edge(edge) => edge.controls()
     :dart(dart) => [dart.tip]
-    :piece(piece) => piece.sides.map(side => side.corner)
+    :piece(piece) => {
+      corners = piece.sides.map(side => side.corner)
+      if piece.grain is some(grain) { corners + [grain.from, grain.to] } else { corners }
+    }
   }
 }
 

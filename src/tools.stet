@@ -6,8 +6,8 @@ import ./names
 import ./refusal { Refusal, refusal }
 import ./step_fields { usual_allowance, usual_intake }
 import ./steps {
-  Action, Course, Crossing, Dart, Direction, Edge, Line, Notch, Offset, Piece, Seam, Side, Step,
-  Swing, Toward, Value,
+  Action, Course, Crossing, Dart, Direction, Edge, Grain, Line, Notch, Offset, Piece, Seam, Side,
+  Step, Swing, Toward, Value,
 }
 
 // `fewest` and `most` count the picks that it takes.
@@ -24,6 +24,7 @@ pub table Tool | key: Char | title: Str  | fewest: Int | most: Int? | usage: Str
   allowance    | 'a'       | "allowance" | 2           | 2          | "pick the ends of an edge of a piece"
   seam         | 's'       | "seam"      | 2           | none       | "pick along one side, press s, and again for the other"
   notch        | 'b'       | "notch"     | 0           | 0          | "select a seam, and pick nothing"
+  grain        | 'g'       | "grain"     | 0           | 2          | "select a piece, and pick two points, or none to remove it"
 }
 
 pub type Outcome =
@@ -36,7 +37,9 @@ pub type Outcome =
 // first.
 pub data Hand { picks: List<Text> = [], held_edges: List<Text> = [], held_starts: List<Text> = [] }
 
-pub fn Tool.takes(self, count: Size) -> Bool { @fewest <= count <= (@most else count) }
+pub fn Tool.takes(self, count: Size) -> Bool {
+  @fewest <= count <= (@most else count) and not (self == :grain and count == 1)
+}
 
 // `selected` names the selected step.
 pub fn Tool.apply(self, source: Draft, hand: Hand, selected: Text?) -> Outcome {
@@ -70,6 +73,7 @@ pub fn Tool.apply(self, source: Draft, hand: Hand, selected: Text?) -> Outcome {
     :allowance => :form(allowance(source, picks, selected))
     :seam => seam(source, hand)
     :notch => :form(notch(source, selected))
+    :grain => :change(grain(source, picks, selected))
   }
 }
 
@@ -199,4 +203,17 @@ fn notch(source: Draft, selected: Text?) -> Form {
   name = source.free_name(attempt => "notch {attempt + 1}")
   action: Action = :notch(Notch { seam: on, distance: constant("0") })
   forms.add_step("New notch on {on}", Step { name, action })
+}
+
+fn grain(source: Draft, picks: [Text], selected: Text?) -> Edit {
+  at = source.steps.find_where(step => step.name == selected) else fail Tool.grain.misused()
+  Step { name, action } = source.steps[at]
+  :piece(plain) = action else fail Tool.grain.misused()
+  if picks.is_empty() and plain.grain is none {
+    fail refusal("{name} has no grain line to remove. Pick two points to give it one.")
+  }
+
+  line: Grain? = if picks is [from, to] { Grain { from, to } } else { none }
+  step = Step { name, action: :piece(Piece { ..plain, grain: line }) }
+  Edit { draft: source.with_step_replaced(at, step), step: name }
 }

@@ -22,7 +22,9 @@ pub fn instruction(step: Step) -> Text {
     :edge(edge) => course(edge)
     :dart(dart) => "in {dart.edge} to {dart.tip}, intake {dart.intake}"
     :piece(piece) => {
-      "piece: " + piece.sides.map(side => "{side.edge} {allowance(side.allowance)}").join(", ")
+      var parts = piece.sides.map(side => "{side.edge} {allowance(side.allowance)}")
+      if piece.grain is some(grain) { parts.push("grain {grain.from}→{grain.to}") }
+      "piece: " + parts.join(", ")
     }
     :seam(seam) => {
       "sew {seam.first.join(" + ")} to {seam.second.join(" + ")}" + clause("easing in", seam.ease)
