@@ -6,6 +6,7 @@ import ./notches { Tick }
 import ./pattern { Impossible, Pattern }
 import ./pieces { Mark, Shape }
 import ./polygons { Segment }
+import ./steps { Step }
 
 // A curve keeps just enough points for straight lines between them to stay this close to it.
 const plotting_tolerance = 0.01
@@ -28,6 +29,7 @@ pub data Plot {
   folds: List<List<Mark>>,
   notches: List<List<Mark>>,
   grain: List<Mark>?,
+  count_label: Text?,
 }
 
 pub data HeldBack { piece: Text, cause: Impossible }
@@ -75,7 +77,7 @@ pub fn sheet(source: Pattern, size: Size) -> Sheet {
 
     step =
       source.draft.steps.first_where(each => each.name == piece) else panic("a piece is a step")
-    plots.push(plot_of(piece, shape, source.drawings[size].ticks_on(step)))
+    plots.push(plot_of(step, shape, source.drawings[size].ticks_on(step)))
   }
 
   Sheet { size: source.size_name(size), plots, held_back }
@@ -94,18 +96,20 @@ spec fn Plot.shows(self, shape: Shape) -> Bool {
     }
 }
 
-fn plot_of(name: Str, shape: Shape, ticks: [Tick]) -> Plot {
-  claim result.name == name and result.shows(shape)
+fn plot_of(step: Step, shape: Shape, ticks: [Tick]) -> Plot {
+  claim result.name == step.name and result.shows(shape)
 
+  :piece(piece) = step.action else panic("only a piece is plotted")
   cloth = geometry.bounds(shape.cutting) else panic("a cutting line has points")
   Plot {
-    name,
+    name: step.name,
     extent: cloth.high - cloth.low,
     cutting: closed_line(shape.cutting.map(place => Mark { place }), cloth.low),
     stitching: closed_line(shape.stitching, cloth.low),
     folds: shape.folds.map(fold => straight_line(fold, cloth.low)),
     notches: ticks.map(tick => straight_line(tick.line, cloth.low, tick.notch)),
     grain: shape.grain.map(line => straight_line(line, cloth.low)),
+    count_label: piece.count_label(),
   }
 }
 
@@ -182,7 +186,9 @@ pub fn Sheet.to_csv(self) -> Text {
   var writer = csv.Writer.for_people(',')
   writer.write_row(["piece", "line", "point", "across_cm", "down_cm", "label"])
   for plot in @plots {
-    write_line(edit writer, plot.name, "cut", plot.cutting)
+    var cut = copy plot.cutting
+    if plot.count_label is some(label) { cut[0].label = label }
+    write_line(edit writer, plot.name, "cut", cut)
     write_line(edit writer, plot.name, "stitch", plot.stitching)
     for fold in plot.folds { write_line(edit writer, plot.name, "fold", fold) }
     for notch in plot.notches { write_line(edit writer, plot.name, "notch", notch) }
@@ -226,7 +232,10 @@ pub fn Sheet.to_svg(self) -> Text {
   document.text() + "\n"
 }
 
-fn Plot.title(self, size: Str) -> Text { "{@name}, size {size}" }
+fn Plot.title(self, size: Str) -> Text {
+  title = "{@name}, size {size}"
+  if @count_label is some(label) { "{title}, {label}" } else { title }
+}
 
 fn Plot.title_place(self) -> Point { point(@extent.x / 3.0, @extent.y / 2.0) }
 

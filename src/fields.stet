@@ -3,6 +3,7 @@ import unicode
 import ./chart { Centimetres, Measurement }
 import ./formula { Formula }
 import ./refusal { refusal }
+import ./steps { Count }
 
 // An allowance is a formula, or the word fold.
 pub type Content = text | formula | allowance
@@ -50,4 +51,10 @@ pub fn Field.measurement(self) -> Measurement? {
   }
 
   fail refusal("{@label}: this needs a number from 0 to 10000, with up to two decimals.")
+}
+
+pub fn Field.count(self) -> Count? {
+  if @entry().is_empty() { return none }
+  if @entry().to_int() is some(number) and Count.of(number) is some(count) { return count }
+  fail refusal("{@label}: this needs a whole number from 1 to 99.")
 }

@@ -483,6 +483,20 @@ test "a dart whose peak is held down is named with its size, and is still export
 
 const square_keys = "n\rAn20\rBn\t20\rAn\t20\rABCDpSquare\r"
 
+test "a direction, a notch, a grain line and a count are rescued" with scenarios {
+  scenarios.run(main, autostart: false, () => {
+    program = start("c.json")
+    press(program, square_keys + "ADg\r\t\t\t\t\t2\rBCsADs\rb5\t1\re", "Exported Square")
+    program.signal(:hup)
+    _ = program.wait_for_exit(10s)
+
+    press(start("patterns/c-rescued-1.json"), "e", "Exported Square")
+    text = read_file("patterns/c-rescued-1-8.csv") else ""
+    expect text == read_file("patterns/c-8.csv")
+    expect ["cut 2", "grain,2,", "notch,1,1.50,5.50"].all(part => text.contains(part))
+  })
+}
+
 test "an export that writes nothing names the files of an earlier one, and keeps them"
     with scenarios {
   scenarios.run(main, autostart: false, () => {

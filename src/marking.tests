@@ -278,3 +278,47 @@ test "a grain line may cross a dart or end on a curve, but not cut across a holl
   _ = on(edit desk, "Front", "{picks}g")
   expect exported(desk, 0) == pieces
 }
+
+// Changes the selected piece's count.
+fn count_keys(count: Str) -> Text { "\r\t\t\t\t\t{erase}{count}\r" }
+
+test "a count ends its piece's title, and labels its first cut row" {
+  var desk = grained_panels()
+  _ = desk.press(count_keys("2"))
+  expect svg(desk).contains(">Front, size 8, cut 2<") and svg(desk).contains(">Back, size 8<")
+  expect rows(desk, "cut").filter(row => not row.ends_with(",")) == ["Front,cut,1,0.00,0.00,cut 2"]
+
+  _ = desk.press("DAafold\r")
+  expect svg(desk).contains(">Front, size 8, cut 2 on fold<")
+  expect rows(desk, "cut")[0] == "Front,cut,1,0.00,0.00,cut 2 on fold"
+
+  _ = desk.press(count_keys(""))
+  expect svg(desk).contains(">Front, size 8<")
+}
+
+test "a count is a whole number from 1 to 99, in a form or a file" {
+  var desk = grained_panels()
+  _ = desk.press(count_keys("99"))
+  (before, count) = (copy desk.state.pattern.draft, each("0", "1.5", "100", "-1"))
+  expect shows(desk.press(count_keys(count)), "How many to cut: this needs a whole number")
+  expect desk.state.pattern.draft == before
+  expect Draft.from_json(before.to_json().replace(`"count": 99`, "\"count\": {count}")) fails _
+}
+
+test "each mark is saved, undone and redone" {
+  var desk = two_panels()
+  before = copy desk.state.pattern.draft
+  (step, keys) = each(
+    ("Seam 1", "b10\r"),
+    ("Seam 1", "b10\t0\r"),
+    ("Front", "ADg"),
+    ("Front", "\r\t\t\t\t\t1\r"),
+  )
+  expect shows(on(edit desk, step, keys), "(not saved)")
+  after = copy desk.state.pattern.draft
+  expect after != before and Draft.from_json(after.to_json()) == after
+  _ = desk.press("u")
+  expect desk.state.pattern.draft == before
+  _ = desk.press("y")
+  expect desk.state.pattern.draft == after
+}

@@ -68,6 +68,7 @@ fn piece_fields(name: Field, piece: Piece) -> List<Field> {
     list.push(Field { ..field, content: :allowance })
   }
 
+  list.push(text_field("How many to cut", if piece.count is some(count) { "{count}" } else { "" }))
   list
 }
 
@@ -101,8 +102,8 @@ fn filled_action(action: Action, typed: [Field]) -> Action {
     :dart(dart) => :dart(Dart { ..dart, intake: typed[0].formula(), tip: typed[1].one_name() })
     :piece(piece) => {
       var sides = copy piece.sides
-      for i, field in typed[1..] { sides[i].allowance = allowance(field) }
-      :piece(Piece { ..piece, sides })
+      for i, field in typed[1..typed.size - 1] { sides[i].allowance = allowance(field) }
+      :piece(Piece { ..piece, sides, count: typed[typed.size - 1].count() })
     }
     :notch(notch) => {
       ease: Formula? = if typed[1].entry().is_empty() { none } else { typed[1].formula() }

@@ -46,7 +46,10 @@ pub type Course = straight | bowed(Formula) | guided(List<Text>)
 pub data Dart { edge: Text, tip: Text, intake: Formula }
 
 // Each side runs from its corner to the next side's, and the last runs back to the first.
-pub data Piece { sides: List<Side>, grain: Grain? = none }
+pub data Piece { sides: List<Side>, grain: Grain? = none, count: Count? = none }
+
+// How many of a piece to cut.
+pub type Count = Int where 1 <= it <= 99
 
 // The way that a piece is laid on the cloth.
 pub data Grain { from: Text, to: Text }
@@ -261,3 +264,9 @@ pub fn Edge.joins(self, a: Str, b: Str) -> Bool {
 }
 
 pub fn Piece.far_corner(self, side: Size) -> Text { @sides[(side + 1) % @sides.size].corner }
+
+// Such as "cut 2", or "cut 1 on fold".
+pub fn Piece.count_label(self) -> Text? {
+  count = try @count
+  if @sides.any(side => side.allowance is :fold) { "cut {count} on fold" } else { "cut {count}" }
+}

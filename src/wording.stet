@@ -24,6 +24,7 @@ pub fn instruction(step: Step) -> Text {
     :piece(piece) => {
       var parts = piece.sides.map(side => "{side.edge} {allowance(side.allowance)}")
       if piece.grain is some(grain) { parts.push("grain {grain.from}→{grain.to}") }
+      if piece.count_label() is some(label) { parts.push(label) }
       "piece: " + parts.join(", ")
     }
     :seam(seam) => {
