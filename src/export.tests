@@ -17,10 +17,11 @@ fn plotted(text: Str, piece: Str, line: Str) -> List<Point> {
 
 test "the band's points are as a tailor would work them out" {
   // In size 12 it's 37 by 7, with 1 above and below, 2 at the end and a fold on the left.
+  // Its notch meets the side seam, after 22.03 of Front, less a dart of 2.5 and 0.5 of ease.
   lines =
     sheet(Pattern(sample.skirt()), 1).to_csv().lines().filter(line => line.starts_with("Band"))
   expect lines.join("\n") == """
-    Band,cut,1,0.00,0.00,
+    Band,cut,1,0.00,0.00,cut 1 on fold
     Band,cut,2,39.00,0.00,
     Band,cut,3,39.00,9.00,
     Band,cut,4,0.00,9.00,
@@ -32,6 +33,10 @@ test "the band's points are as a tailor would work them out" {
     Band,stitch,5,0.00,8.00,R
     Band,fold,1,0.00,8.00,
     Band,fold,2,0.00,1.00,
+    Band,notch,1,19.03,8.00,waist notch
+    Band,notch,2,19.03,9.00,waist notch
+    Band,grain,1,0.00,1.00,
+    Band,grain,2,37.00,1.00,
     """
 }
 
@@ -39,6 +44,15 @@ const older_table: [u8] = embed "fixtures/older_skirt-8.csv"
 
 test "an older draft exports the table that it always did" {
   expect sheet(Pattern(older_skirt()), 0).to_csv().bytes == older_table
+}
+
+test "the sample's marks move none of its points" {
+  size = each(0..5)
+  (marked, plain) = (sheet(Pattern(sample.skirt()), size), sheet(Pattern(older_skirt()), size))
+  expect marked.plots.map(plot => Plot { ..plot, notches: [], grain: none, count_label: none })
+    == plain.plots
+  expect marked.plots.map(plot => plot.notches.size) == [3, 2, 1]
+  expect marked.plots.all(plot => plot.grain is not none and plot.count_label is not none)
 }
 
 fn expect_same_line(exported: [Point], drafted: [Point]) {
@@ -58,14 +72,18 @@ test "the plotted lines are within 0.3 mm of the drafted ones" {
 }
 
 test "a piece that's impossible in another size is held back, and the rest are plotted" {
-  exported = sheet(Pattern(skirt_with(at("Q", "-0.5", "sqrt(110 - hip)", from: "O"))), 0)
+  notched = skirt_with(at("Q", "-0.5", "sqrt(110 - hip)", from: "O"))
+  expect sheet(Pattern(notched), 0).plots.is_empty()
+
+  // Without the waist's notch, the other pieces don't need Back's dart.
+  exported = sheet(Pattern(notched.without_step(notched.steps.size - 1)), 0)
   expect exported.plots.map(plot => plot.name) == ["Front", "Band"]
   expect exported.held_back.map(held => (held.piece, held.cause.fault.step)) == [("Back", "Q")]
   expect not exported.to_csv().contains("Back") and not exported.to_svg().contains("Back")
 }
 
 test "the drawing is at full size, and names are escaped" {
-  band = sheet(Pattern(sample.skirt()), 1).plots[2]
+  band = sheet(Pattern(older_skirt()), 1).plots[2]
   svg = Sheet { size: "<b>", plots: [band], held_back: [] }.to_svg()
   expect svg.contains(`width="43.00cm" height="20.00cm"`) and svg.contains("0 0 43.00 20.00")
   expect svg.contains("0.00,0.00 39.00,0.00 39.00,9.00") and not svg.contains("<b>")

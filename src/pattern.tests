@@ -43,7 +43,9 @@ test "a mismatch is reported with its amount, in just the sizes that have it" {
 }
 
 test "a step that's impossible in one size holds up its piece in all of them" {
-  skirt = Pattern(skirt_with(at("Q", "-0.5", "sqrt(110 - hip)", from: "O")))
+  // The last step is the waist's notch, which would hold back the other pieces too.
+  notched = skirt_with(at("Q", "-0.5", "sqrt(110 - hip)", from: "O"))
+  skirt = Pattern(notched.without_step(notched.steps.size - 1))
   size = each(0..5)
   expect skirt.impossible_steps().map(impossible => impossible.describe())
     == ["Q is impossible in size 20: it takes the square root of a negative number."]

@@ -23,7 +23,7 @@
     {"corner": "D", "edge": "DE", "allowance": {"width": "1.5"}},
     {"corner": "E", "edge": "EC", "allowance": {"width": "3"}},
     {"corner": "C", "edge": "CA", "allowance": "fold"}
-  ]}},
+  ], "grain": {"from": "B", "to": "C"}, "count": 1}},
   {"name": "J", "action": {"is": "offset", "from": "A", "across": "2 * dist(C, E) + 10", "down": "0"}},
   {"name": "K", "action": {"is": "offset", "from": "J", "across": "0", "down": "skirt_length"}},
   {"name": "L", "action": {"is": "offset", "from": "J", "across": "-dist(B, D)", "down": "hip_depth"}},
@@ -44,7 +44,7 @@
     {"corner": "L", "edge": "LM", "allowance": {"width": "1.5"}},
     {"corner": "M", "edge": "MK", "allowance": {"width": "3"}},
     {"corner": "K", "edge": "KJ", "allowance": {"width": "2"}}
-  ]}},
+  ], "grain": {"from": "J", "to": "K"}, "count": 2}},
   {"name": "R", "action": {"is": "offset", "from": "A", "across": "0", "down": "-10"}},
   {"name": "S", "action": {"is": "offset", "from": "R", "across": "waist / 2 + ease", "down": "0"}},
   {"name": "T", "action": {"is": "offset", "from": "S", "across": "0", "down": "-7"}},
@@ -58,11 +58,14 @@
     {"corner": "S", "edge": "ST", "allowance": {"width": "2"}},
     {"corner": "T", "edge": "TU", "allowance": {"width": "1"}},
     {"corner": "U", "edge": "UR", "allowance": "fold"}
-  ]}},
+  ], "grain": {"from": "U", "to": "T"}, "count": 1}},
   {"name": "Hip", "action": {"is": "seam", "first": ["FD"], "second": ["NL"], "ease": "0",
     "direction": {"first": ["F"], "second": ["N"]}}},
   {"name": "Side", "action": {"is": "seam", "first": ["DE"], "second": ["LM"], "ease": "0",
     "direction": {"first": ["D"], "second": ["L"]}}},
   {"name": "Waist", "action": {"is": "seam", "first": ["AF", "JN"], "second": ["RS"], "ease": "ease",
-    "direction": {"first": ["A", "N"], "second": ["R"]}}}
+    "direction": {"first": ["A", "N"], "second": ["R"]}}},
+  {"name": "hip notch", "action": {"is": "notch", "seam": "Hip", "distance": "FD / 2"}},
+  {"name": "side notch", "action": {"is": "notch", "seam": "Side", "distance": "DE / 3"}},
+  {"name": "waist notch", "action": {"is": "notch", "seam": "Waist", "distance": "AF - (dart - 0.5)", "ease": "ease / 2"}}
 ]

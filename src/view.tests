@@ -54,7 +54,8 @@ test "a form that's refused stays open, and changes nothing" {
 test "a step is removed only if nothing uses it" {
   var desk = Desk(sample.skirt())
   expect shows(desk.press(down + "k"), "flare is used by E.")
-  expect shows(desk.press(end + "k"), "Removed Waist.")
+  expect shows(desk.press(end + "k"), "Removed waist notch.")
+  expect shows(desk.press("kkk"), "Removed Waist.")
   expect not shows(desk.press(right), "Waist")
 }
 
@@ -196,9 +197,11 @@ test "no keys can crash it, leave a draft that can't be reopened, or get past un
   choices: List<u8>,
 ) {
   set_time_limit(120s)
-  keys = "A,F,D,I,J,1, ,\x7f,\x1b,\r,\r,\t,{erase},{down},{end},{left},v,n,t,r,x,l,c,d,p,a,s,k,u,y"
+  keys =
+    "A,F,D,I,J,1, ,\x7f,\x1b,\r,\r,\t,{erase},{down},{end},{left},v,n,t,r,x,l,c,d,p,a,s,b,g,k,u,y"
   typing = "m,+,?,0,-9,hip,/,fold"
-  jobs = "AFId\r,ABDc,ABDp\r,AFsJNs\r,ABDr30\r,ABCDx,\tcBo\r\x1b,\tx\x1b,AFa99\r"
+  jobs =
+    "AFId\r,ABDc,ABDp\r,AFsJNs\r,ABDr30\r,ABCDx,\tcBo\r\x1b,\tx\x1b,AFa99\r,AFsJNs\rb3\r,AFa\rBDg"
   moves = "{keys},{typing},{jobs}".split(',').map(move => copy move)
   var desk = Desk(sample.skirt(), 20 + choices.size % 100)
   for choice in choices.first_items(25) { _ = desk.press(moves[choice % moves.size]) }
