@@ -17,6 +17,15 @@ const common_keys = [
   ("Tab", "turn the page. q quits"),
 ]
 
+const marks = [
+  ("s", "the sides start together, as they were picked. Its form changes that"),
+  ("b", "marks both sides, at a distance along the first with its darts closed"),
+  ("", "the mate's is less by the ease before it, or in proportion if blank"),
+  ("", "a negative distance measures both back from the far end"),
+  ("g", "draws an arrow from the first pick to the second, inside the piece"),
+  ("Enter", "a piece's form ends with how many to cut, from 1 to 99"),
+]
+
 const formula_parts = [
   ("hip", "a measurement or a value, with + - * / ( ) min(a, b) max(a, b) sqrt(a)"),
   ("AB", "the length of that line or curve, with its darts open"),
@@ -29,6 +38,7 @@ pub fn show() {
     for tool in Tool.all { entry("{tool.key}", "{tool.title}: {tool.usage}") }
     section("On any page", common_keys)
     section("In a formula", formula_parts)
+    section("Marking pieces for cutting", marks)
   }))
 }
 

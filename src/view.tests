@@ -193,6 +193,14 @@ test "the keys are listed, and Tab goes round the pages" {
   expect shows(desk.press("\t"), "Size 8") and shows(desk.press("\x1b[Z\x1b[Z"), "No step is")
 }
 
+test "the help explains notches, grain lines and counts" {
+  var desk = Desk(sample.skirt())
+  top = desk.press("?")
+  expect shows(top, "b notch: select a seam") and shows(top, "g grain: select a piece")
+  bottom = desk.press(end)
+  expect shows(bottom, "the ease before it") and shows(bottom, "how many to cut")
+}
+
 test "no keys can crash it, leave a draft that can't be reopened, or get past undo" (
   choices: List<u8>,
 ) {
