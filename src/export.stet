@@ -1,6 +1,7 @@
 // Finished pieces as measured points, for plotting on paper by hand or by machine.
 import csv
 import markup
+import ./drawing { Drawing }
 import ./geometry { Point, distance_to_segment, point }
 import ./notches { Tick }
 import ./pattern { Impossible, Pattern }
@@ -64,6 +65,13 @@ pub fn sheet(source: Pattern, size: Size) -> Sheet {
     source.drawings[size].pieces.get(plot.name) is some(shape) and plot.shows(shape)
   }
 
+  // It has a mark for each side of each notch that falls on one of its edges in that size.
+  claim every plot in result.plots {
+    every step in source.draft.steps {
+      if step.name == plot.name { plot.has_every_notch(step, source.drawings[size]) }
+    }
+  }
+
   var plots = List<Plot>(), held_back = List<HeldBack>()
   for at, piece in source.names_of(:piece) {
     invariant plots.map(plot => plot.name) == pieces[..at].filter(each => source.is_sound(each))
@@ -96,8 +104,25 @@ spec fn Plot.shows(self, shape: Shape) -> Bool {
     }
 }
 
+spec fn Plot.has_every_notch(self, piece: Step, drawn: Drawing) -> Bool {
+  shape = drawn.pieces.get(piece.name) else return false
+  every name, notch in drawn.notches {
+    (not piece.is_made_of(notch.first.edge) or @has_notch(name, notch.first.place, shape))
+      and (not piece.is_made_of(notch.second.edge) or @has_notch(name, notch.second.place, shape))
+  }
+}
+
+// Whether a mark with that name starts at the place, measured from the same corner as the piece.
+spec fn Plot.has_notch(self, name: Str, place: Point, shape: Shape) -> Bool {
+  cloth = geometry.bounds(shape.cutting) else return false
+  any line in @notches {
+    line is [start, _] and start.label == name and identical(start.place, place - cloth.low)
+  }
+}
+
 fn plot_of(step: Step, shape: Shape, ticks: [Tick]) -> Plot {
   claim result.name == step.name and result.shows(shape)
+  claim every tick in ticks { result.has_notch(tick.notch, tick.line.start, shape) }
 
   :piece(piece) = step.action else panic("only a piece is plotted")
   cloth = geometry.bounds(shape.cutting) else panic("a cutting line has points")
