@@ -208,8 +208,14 @@ fn Drawing.attempt(edit self, step: Step, source: Draft) {
   claim if @pieces.has(step.name) { step.kind() == :piece }
 
   var needed = step.needs().map(need => need.name)
+  prove every name: Text { needed.has(name) == step.mentions(name) }
   if waits_for_darts(step) {
-    needed += step.edges().flat_map(edge => source.darts_on(edge))
+    on_edges = step.edges().flat_map(edge => source.darts_on(edge))
+    prove every other in source.steps {
+      on_edges.has(other.name) == (other.action is :dart(dart) and step.is_made_of(dart.edge))
+    }
+
+    needed += on_edges
   }
 
   prove every other in source.steps { needed.has(other.name) == depends_on(step, other) }
