@@ -7,7 +7,7 @@ PANELS, SIZES = 100, 30
 
 
 def panel(n):
-    """A darted panel with two curves, whose side is sewn to the previous panel's."""
+    """A darted panel with two curves, whose side is notched and sewn to the previous panel's."""
     a, b, c, d, e = (f"{letter}{n}" for letter in "ABCDE")
     offset = lambda start, across, down: {"is": "offset", "from": start, "across": across, "down": down}
     edge = lambda start, end, bow: {"is": "edge", "from": start, "to": end, "course": {"bowed": bow}}
@@ -22,10 +22,14 @@ def panel(n):
         (f"dart {n}", {"is": "dart", "edge": a + b, "tip": e, "intake": "3"}),
         (f"Panel {n}", {"is": "piece", "sides": [
             {"corner": start, "edge": start + end, "allowance": {"width": "1.5"}} for start, end, _ in sides
-        ]}),
+        ], "grain": {"from": a, "to": c}, "count": 2}),
     ]
     if n > 1:
-        steps.append((f"Seam {n}", {"is": "seam", "first": [b + c], "second": [f"B{n - 1}C{n - 1}"], "ease": "0"}))
+        steps.append((f"Seam {n}", {
+            "is": "seam", "first": [b + c], "second": [f"B{n - 1}C{n - 1}"], "ease": "0",
+            "direction": {"first": [b], "second": [f"B{n - 1}"]},
+        }))
+        steps.append((f"notch {n}", {"is": "notch", "seam": f"Seam {n}", "distance": "waist / 4"}))
     return [{"name": name, "action": action} for name, action in steps]
 
 
@@ -68,6 +72,12 @@ assert len(saved["steps"]) == len(steps) and saved["chart"]["sizes"][0]["measure
 
 # With a waist of 100, each panel's top corners are 25 cm apart.
 with open("patterns/large-s0.csv", encoding="utf-8-sig") as file:
-    across = {row["label"]: float(row["across_cm"]) for row in csv.DictReader(file)}
+    rows = list(csv.DictReader(file))
+across = {row["label"]: float(row["across_cm"]) for row in rows}
 assert all(abs(across[f"B{n}"] - across[f"A{n}"] - 25) < 0.011 for n in range(1, PANELS + 1))
 assert len(xml.dom.minidom.parse("patterns/large-s0.svg").getElementsByTagName("polyline")) == 2 * PANELS
+
+# Each notch has two marks of two points each.
+assert sum(row["line"] == "notch" for row in rows) == 4 * (PANELS - 1)
+assert sum(row["line"] == "grain" for row in rows) == 2 * PANELS
+assert sum(row["label"] == "cut 2" for row in rows) == PANELS
