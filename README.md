@@ -26,6 +26,8 @@ Type a point's capital letter to pick it, and then press a tool's key. `?` lists
 | corners, in order | `p` | a piece, with an allowance or `fold` for each edge |
 | the ends of a piece's edge | `a` | a different allowance |
 | along one side, and then along the other | `s` each time | a seam, with its ease |
+| nothing, with a seam selected | `b` | a notch on both of its sides |
+| two points, with a piece selected | `g` | its grain line, or with nothing picked, none |
 
 ↑ and ↓ select a step, Enter edits it and `k` removes it. ← and → switch size, and `m` changes its
 measurements. Tab turns to the size chart and to the full list of checks. `u` undoes, `w` saves, `e`
@@ -58,12 +60,41 @@ fewer, or on a tie, in those that differ from the first size in which it can be 
 can't know which way up you meant it, so a piece that runs the same way in every size is never
 called turned over.
 
+## Marking
+**Direction.** A seam remembers which way each edge was picked, and its two sides start together.
+Its form shows the point that each edge starts at, and you can change them there. The sample's Waist
+runs from A to F and on from N to J, against R to S, so it has `A N` and `R`. If you change a seam's
+edges, change these to suit. In an older draft they're blank, and have to be filled in before the
+seam takes a notch.
+
+**Notches.** `b` asks for two formulas:
+- The distance along the first side's stitching, with darts closed.
+- The ease before it. The mate's distance along the second side is that much less. If it's left
+  blank, the mate is at the same fraction of its side, even if the seam doesn't match.
+
+A negative distance measures both back from the far end. A selected notch tells you its two edges,
+and their distances from the seam's start. A mark on a closed dart or a join goes on the part nearer
+the start. It's on every piece that has its edge, and runs outward across the allowance, stopping
+early at a fold or other stitching. Where there's no allowance, it runs 0.5 cm inward.
+
+A notch is impossible in a size where either mark falls off its side. While it's impossible or held
+up in any size, no piece with an edge in that seam is exported.
+
+**Grain.** The arrow runs from the first pick to the second. It may lie along the outline or cross a
+dart, but the piece is impossible in a size where it has no length or leaves the outline.
+
+**Count.** A piece's form ends with how many to cut, from 1 to 99, or blank.
+
 ## Exporting
 `e` writes the finished pieces, in the size that's shown, to two files such as patterns/skirt-12.csv
 and .svg. The table has the points of each piece's cutting line, stitching line and folds, measured
 across and down from the top left of its cloth. Join them with straight lines. The SVG is the same at
 full size, with a 5 cm square to check the printer by. If no piece can be exported, nothing is
 written, and the message names any files that are left from an earlier export.
+
+Each mark is a two-point line called `notch`, stitching end first, with its name on both rows. The
+grain is a two-point line called `grain`. A count, such as "cut 2" or "cut 1 on fold", labels the
+piece's first `cut` row, and ends its title in the SVG.
 
 The files are named by the draft's file and the size, so drafts of one name, such as ada/skirt.json
 and bo/skirt.json, replace each other's exports without asking. Give each its own `--out` folder.
@@ -88,13 +119,20 @@ screen, the wording of messages and the text of the files.
 - Every seam that's flagged in any size is in the list of problems, with that size and its amount,
   and no other is listed as a mismatch.
 
+**Notches**
+- Given the lengths of stitching between each side's darts and joins, a notch and its mate are put
+  within 0.001 mm of the distances that were asked for, with the ease counted or in proportion, and
+  on the part nearer the start. They're refused just when one falls off its side. Finding and
+  measuring those parts, and turning a distance into a point, are only tested.
+
 **Impossible steps**
 - The drawings that are kept with a draft are always those of its present steps and measurements.
-- In every size, each piece and each seam is either drawn or held up, and never both.
+- In every size, each piece, seam and notch is either drawn or held up, and never both.
 - If a step is impossible or held up, so is each step that names it, even in a formula. So is each
   piece and seam that has its edge, if it's a dart.
 - Whenever something is held up, the step that's to blame is in the list of problems, with that
-  size. So if the list is empty, every piece is drawn and every seam agrees, in every size.
+  size. So if the list is empty, every piece and notch is drawn and every seam agrees, in every
+  size.
 - A piece that comes out clockwise in one size and anticlockwise in another is always held up.
   Working out which way an outline runs, and which sizes are marked and named, is only tested.
 - Deciding that a step is impossible is only tested, and so is that nothing is held up needlessly.
@@ -105,7 +143,10 @@ screen, the wording of messages and the text of the files.
   only tested.
 
 **Exports**
-- A piece that's drawn in every size is exported once, and every other piece is held back.
+- A piece is exported once if it's drawn in every size, and so are both marks of every notch on its
+  seams. Every other piece is held back.
+- An exported piece has every mark that was placed on one of its edges, with its notch's name and
+  starting at that place. Where a mark ends is only tested, and so are the grain line and the count.
 - What's exported is the piece's own cutting line, stitching line and folds, in the size that's
   shown, all measured from one corner. A line keeps its points in order, with every labelled one,
   and a point that's left out is within 0.1 mm of it. Working out that distance and that corner,
@@ -129,6 +170,8 @@ screen, the wording of messages and the text of the files.
 - Which slits are too narrow, and which openings are closed off, is tested against an exact model on
   a grid, and against the true curves of generated inlets. Generated halves on a fold are tested
   against the same pieces drafted whole.
+- Generated notches are measured along the true curves, with darts closed, and meet their mates to
+  within 0.3 mm. Their marks are square to the stitching, and move none of the piece's points.
 - Which steps and seams are reported, with what amounts, and which pieces are exported, is tested on
   generated garments against a plain model.
 - That darts may meet tip to tip, and nowhere else, is tested on generated layouts against an exact
