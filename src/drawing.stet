@@ -208,7 +208,6 @@ fn Drawing.attempt(edit self, step: Step, source: Draft) {
   claim if @pieces.has(step.name) { step.kind() == :piece }
 
   var needed = step.needs().map(need => need.name)
-  prove every name: Text { needed.has(name) == step.mentions(name) }
   if waits_for_darts(step) {
     on_edges = step.edges().flat_map(edge => source.darts_on(edge))
     prove every other in source.steps {

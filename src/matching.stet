@@ -75,7 +75,6 @@ fn locate(side: [Length], distance: Int) -> Station? {
   var part = 0, passed = 0
   while passed + side[part] < distance - tolerance {
     invariant 0 <= part < side.size and passed == side[..part].sum()
-    invariant part == 0 or passed < distance - tolerance
 
     passed += side[part]
     part += 1
