@@ -170,8 +170,8 @@ screen, the wording of messages and the text of the files.
 - Which slits are too narrow, and which openings are closed off, is tested against an exact model on
   a grid, and against the true curves of generated inlets. Generated halves on a fold are tested
   against the same pieces drafted whole.
-- Generated notches are measured along the true curves, with darts closed, and meet their mates to
-  within 0.3 mm. Their marks are square to the stitching, and move none of the piece's points.
+- Generated notches are measured along the true curves, with darts closed. Each mark is within
+  0.3 mm of its distance, is square to the stitching, and moves none of the piece's points.
 - Which steps and seams are reported, with what amounts, and which pieces are exported, is tested on
   generated garments against a plain model.
 - That darts may meet tip to tip, and nowhere else, is tested on generated layouts against an exact
