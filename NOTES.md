@@ -1,16 +1,9 @@
 # Notes
 
 ## Open questions about the spec
-- What should a notch's mark do when it's stopped as soon as it starts, as at the bottom of a V-neck
-  on a fold? With no length it would be missing from the piece. So one that has under 0.2 mm to
-  cross is taken to have no allowance, and runs 0.5 cm inward.
-- Which way does the ease before a notch count when its distance is negative? It's taken as the ease
-  between the notch and the far end, so at -10 with 3, the mate is 7 back from its far end.
-- Should an edge that lies right along the line of a fold be named, if it has an allowance? That's a
-  slit with no width. It ends on the fold, so it shares its cloth with its mirror image, and the
-  piece is exported with no allowance there and no warning.
-- Is a hole between two folds on one line, such as a poncho's neck, an opening that's closed off?
-  It's the piece that shuts it in and not the allowances, so it's exported, unless it's too narrow.
+- May a dart be drawn from the sewn length of its own edge, as with an intake of `sewn(AB) / 10` on
+  AB, or a tip that's `sewn(AB) / 2` across? That length depends on the dart, so it's refused, like
+  any step that depends on itself. `AB` can be used there.
 
 ## Rules that must always hold
 1. If two edges that I've paired won't meet in some size, I'm told which size and by how much. They
@@ -36,6 +29,8 @@
 14. No piece is exported with one of its notches missing, or with a notch whose mate can't be
     placed.
 15. Marking a piece never moves its cutting or stitching points.
+16. `sewn(AB)` is the length that a seam counts for that edge, with every one of its darts closed,
+    whenever I added them. If one of them can't be drawn, neither can a step that uses that length.
 
 ## Other rules
 - A seam is a mismatch when its difference, rounded to 0.01 cm, is 0.10 cm or more.
@@ -46,6 +41,11 @@
   edge, so its pieces, darts and seams follow.
 - A step can't be removed or renamed while another uses it. If an edit makes a step use later ones,
   they move ahead of it. A step can't depend on itself.
+- `sewn` takes the name of one line or curve, spelt as it is in the steps. Without brackets, it's an
+  ordinary name for a value or a measurement.
+- A step that uses `sewn(AB)` comes after every dart on AB. A dart that's added later moves ahead of
+  the first such step, along with the steps that it needs. A file that has them the other way round
+  is refused. The dart isn't named by that step, so it can still be removed.
 - A dart's mouth is put where its two legs are equally long, so it points squarely at its edge. Its
   intake is measured along the edge. It goes where the edge is nearest to its tip, even under a
   bulge. A size in which the intake is 0 gets no dart.
@@ -69,12 +69,14 @@
   together. It's given for every edge or for none, and a seam with none can't have a notch.
 - A notch's distance is along the first side's stitching, with darts closed. Its mate's is less by
   the ease before it, or with that left blank, is the same fraction of the second side. A negative
-  distance measures both back from the far end. A selected notch gives both from the seam's start.
+  distance measures both back from the far end, and its ease is then what lies between the notch and
+  that end, so at -10 with 3, the mate is 7 back. A selected notch gives both from the seam's start.
 - A mark within 0.001 mm of a closed dart or a join between edges goes on the part that's nearer the
   seam's start. One that's no farther than that past an end of its side is at that end.
 - A mark is on every piece that has its edge. It runs square outward across that piece's allowance,
   and stops where it would cross the line of a fold or other stitching, though it may run along
-  either. On an edge with no allowance, or on a fold, it runs 0.5 cm inward.
+  either. On an edge with no allowance, or on a fold, it runs 0.5 cm inward. So does one that's
+  stopped within 0.2 mm of its start, as at the bottom of a V-neck on a fold.
 - A notch is impossible where either mark falls off its side, and held up where its seam is. Every
   piece with an edge in that seam is then held back, in all sizes, but is still drawn and checked. A
   piece that's impossible doesn't hold back the piece that has its notch's mate.
@@ -99,6 +101,10 @@
   come to less than 2 mm in all. Any larger pocket is an opening, even beside an inner corner.
 - A slit or an opening against a fold is judged as if the piece were opened out at that fold, one
   fold at a time. An edge that ends on the fold's line shares that corner with its mirror image.
+- A piece is impossible where an edge with an allowance above 0 lies wholly along the line of one of
+  its folds, to within 0.02 mm. The reason names that edge, and says to give it 0 or `fold`.
+- A hole between two folds on one line, such as a poncho's neck, isn't an opening that's closed off.
+  It's exported, unless it's too narrow.
 - A point's negative distance measures the other way.
 - In a formula, a sum, a difference or a span that's under a billionth of a centimetre is 0.
 - A curved piece's direction is followed round its real outline. So a crescent isn't turned over
