@@ -2,7 +2,9 @@
 import extra/term_ui as ui
 import ./app { App }
 import ./draft { Draft }
+import ./export
 import ./view
+import ./wording
 
 pub const down = "\x1b[B"
 pub const right = "\x1b[C"
@@ -25,4 +27,26 @@ pub fn Desk.press(edit self, keys: Str) -> Text {
 // Whether some row has these words, however they're spaced.
 pub fn shows(screen: Str, words: Str) -> Bool {
   screen.lines().any(row => row.words().list().join(" ").contains(words))
+}
+
+// Selects a step, and then types the keys.
+pub fn on(edit desk: Desk, step: Str, keys: Str) -> Text {
+  at = desk.state.pattern.draft.position_of(step) else panic("it has that step")
+  desk.press("\x1b[H" + down.repeat(at) + keys)
+}
+
+// The places are written as in "0,0 9,0".
+pub fn point_keys(places: Str) -> Text {
+  places.words().map(place => "n{place.replace(",", "\t")}\r").join("")
+}
+
+pub fn exported(desk: Desk, size: Size) -> Text {
+  export.sheet(desk.state.pattern.value, size).plots.map(plot => plot.name).join(" ")
+}
+
+// What a step is said to come to, in each size.
+pub fn outcomes(desk: Desk, name: Str) -> List<Text> {
+  source = desk.state.pattern
+  step = source.draft.steps.first_where(each => each.name == name) else panic("it has that step")
+  source.drawings.map(drawn => wording.outcome(step, drawn))
 }

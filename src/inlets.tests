@@ -474,6 +474,30 @@ test "a hole between two folds is drawn unless it's too narrow" (seed: u64) {
 test "an edge that carries straight on from a fold makes no slit" (seed: u64) {
   var rng = random.new(seed)
   var sides = half_with([(0.0, 10.0), (0.0, 0.0)])
-  sides[0].allowance = each(none, some(1.5))
+  sides[0].allowance = each(none, some(0.0))
   expect reason_against(placed_anyhow(sides, edit rng), edit rng) is none
+}
+
+test "an edge within 0.02 mm of a fold's line is named if it has an allowance" (seed: u64) {
+  var rng = random.new(seed)
+  (aside, bow) = each((0.0, 0.0), (0.002, 0.0), (-0.002, 0.0), (0.0, -0.002))
+  var sides = half_with([(0.0, 10.0), (aside, 0.0)])
+  sides[0].bow = bow
+  sides[0].allowance = if rng.chance(0.5) { 1.5 } else { 0.01 }
+
+  // A second fold, across the hem, has no edge along it.
+  if rng.chance(0.5) { sides[3].allowance = none }
+  outline = placed_anyhow(sides, edit rng)
+  reason = reason_against(outline, edit rng) else ""
+  expect reason.contains("lies along a fold") and named_sides(outline, reason) == [0]
+}
+
+test "an edge that leaves a fold's line by any more keeps its allowance" (seed: u64) {
+  var rng = random.new(seed)
+  (aside, bow) = each((0.0021, 0.0), (3.0, 0.0), (0.0, -0.0021), (0.0, -3.0))
+  var sides = half_with([(0.0, 10.0), (aside, 0.0)])
+  sides[0].bow = bow
+  sides[1].allowance = 0.0
+  reason = reason_against(placed_anyhow(sides, edit rng), edit rng)
+  expect if bow == -3.0 { reason == closed_off } else { reason is none }
 }

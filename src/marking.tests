@@ -1,22 +1,11 @@
 // Notches, grain lines and counts, from the keys to what's shown and exported.
-import ./desks { Desk, down, end, erase, left, shows }
+import ./desks { Desk, down, end, erase, exported, left, on, point_keys, shows }
 import ./draft { Draft }
 import ./export
 import ./geometry { Point, point }
 import ./helpers { older_skirt }
 import ./notches { PlacedNotch }
 import ./sample
-
-// Selects a step, and then types the keys.
-fn on(edit desk: Desk, step: Str, keys: Str) -> Text {
-  at = desk.state.pattern.draft.position_of(step) else panic("it has that step")
-  desk.press("\x1b[H" + down.repeat(at) + keys)
-}
-
-// The places are written as in "0,0 9,0".
-fn point_keys(places: Str) -> Text {
-  places.words().map(place => "n{place.replace(",", "\t")}\r").join("")
-}
 
 // Front and Back, with Seam 1 between them, which is selected.
 fn two_panels(second_side: Str = "EH") -> Desk {
@@ -83,10 +72,6 @@ test "an older seam takes no notch until it's given a direction" {
   expect desk.state.form is none and desk.state.pattern.draft == older_skirt()
   _ = desk.press("\r\t\t\t\tA N\tR\rb28\r")
   expect_notch_at_28(desk)
-}
-
-fn exported(desk: Desk, size: Size) -> Text {
-  export.sheet(desk.state.pattern.value, size).plots.map(plot => plot.name).join(" ")
 }
 
 test "a notch that's impossible in one size holds back its seam's pieces in all of them" {

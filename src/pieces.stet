@@ -53,7 +53,7 @@ pub fn shape(borders: [Border], grain: Segment? = none) -> Shape {
   var folds = List<Segment>()
   for border in borders {
     if border.allowance is none {
-      fold = border.fold(outline, is_clockwise)
+      fold = border.fold(borders, outline, is_clockwise)
       cut = polygons.trimmed(cut, fold)
       folds.push(fold)
     }
@@ -196,18 +196,26 @@ fn Border.with_piece_on_right(self, line: Segment, is_clockwise: Bool) -> Segmen
 }
 
 // Returns the edge as a line that has the whole piece on its right.
-fn Border.fold(self, outline: [Point], is_clockwise: Bool) -> Segment {
+fn Border.fold(self, borders: [Border], outline: [Point], is_clockwise: Bool) -> Segment {
   drawn = Segment { start: @path[0], end: @path[@path.size - 1] }
   if @path.any(place => drawn.distance_to(place) > hair) or not @darts.is_empty() {
     fail refusal("{@edge} can't be a fold, since it's curved or has a dart")
   }
 
   line = @with_piece_on_right(drawn, is_clockwise)
+  for border in borders { border.check_off_fold(line) }
   if outline.any(place => line.left_by(place) > hair) {
     fail refusal("it reaches past its fold, {@edge}")
   }
 
   line
+}
+
+// No cloth lies past a fold, so an edge along its line would lose the whole of its allowance.
+fn Border.check_off_fold(self, fold: Segment) {
+  if @allowance is some(width) and width > 0.0 and fold.runs_along(@path) {
+    fail refusal("{@edge} lies along a fold, so give it an allowance of 0 or fold")
+  }
 }
 
 // Returns the edge with the mouth of each dart replaced by a detour through one point.

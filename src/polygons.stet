@@ -212,6 +212,11 @@ pub fn Segment.along(self, place: Point) -> F64 { (place - @start).dot(@heading(
 // Whether the place is on the segment's endless line.
 pub fn Segment.is_in_line_with(self, place: Point) -> Bool { @left_by(place).abs() <= hair }
 
+// Whether all of the path is on the segment's endless line, as closely as a curve is drawn.
+pub fn Segment.runs_along(self, path: [Point]) -> Bool {
+  path.all(place => @left_by(place).abs() <= curve_tolerance + rounding)
+}
+
 // The mirror image of the place, in the segment's line.
 pub fn Segment.reflect(self, place: Point) -> Point {
   place - left_of(@heading()) * (2.0 * @left_by(place))
