@@ -6,7 +6,7 @@ import ./names
 import ./refusal { refusal }
 import ./steps { Edge, Kind, Piece, Seam, Step }
 
-// Each step uses only measurements and earlier steps.
+// Each step uses only measurements and earlier steps. A sewn length uses every dart on its edge.
 pub type Draft { pub readonly chart: Chart, pub readonly steps: List<Step> }
   claim names_differ(@steps)
   claim is_in_order(@steps)
@@ -38,6 +38,9 @@ pub fn Draft.of(take chart: Chart, take steps: List<Step>) -> Draft {
   chart.check()
   var kinds = Map.of(chart.measurements, name => (copy name, Kind.number))
   var edges = Map<Text, Edge>(), seams = Map<Text, Seam>()
+
+  // For each edge whose sewn length has been used, a step that used it.
+  var users = Map<Text, Text>()
   for at, step in steps {
     invariant names_differ(steps[..at]) and is_in_order(steps[..at])
     invariant every done in steps[..at] { kinds.get(done.name) == done.kind() }
@@ -56,6 +59,11 @@ pub fn Draft.of(take chart: Chart, take steps: List<Step>) -> Draft {
     if step.action is :seam(seam) {
       check_seam(step.name, seam, edges)
       seams[step.name] = seam
+    }
+
+    for edge in step.sewn_edges() { users[edge] = step.name }
+    if step.action is :dart(dart) and users.get(dart.edge) is some(user) {
+      fail refusal("{user} uses sewn({dart.edge}), so it has to come after {step.name}.")
     }
 
     kinds[step.name] = step.kind()
@@ -173,6 +181,11 @@ pub fn Draft.darts_on(self, edge: Str) -> List<Text> {
   } else {
     none
   })
+}
+
+// The names in a step, and the darts that are closed in the sewn lengths that it uses.
+pub fn Draft.used_by(self, step: Step) -> List<Text> {
+  step.needs().map(need => need.name) + step.sewn_edges().flat_map(edge => @darts_on(edge))
 }
 
 // Whether that's a seam with an edge of that piece.

@@ -1,4 +1,4 @@
-import ./helpers { at, bowed, draft_of, line, piece, value }
+import ./helpers { at, bowed, dart, draft_of, line, piece, value }
 import ./refusal { Refusal }
 
 fn small() -> Draft {
@@ -64,4 +64,11 @@ test "a piece has to be closed" {
   _ = edges.with_step(piece("Gore", "AB BC CA"))
   open = each("AB BA", "AB CA BC", "AB BC CA AB BC CA", "")
   expect edges.with_step(piece("Gore", open)) fails Refusal { .. }
+}
+
+test "a file can't have a dart after a step that uses its edge's sewn length" {
+  later: List<Step> = [value("band", "sewn(AB)"), at("C", "5", "9"), dart("tuck", "AB", "C", "2")]
+  expect draft_of(small().steps + later) fails Refusal {
+    message: "band uses sewn(AB), so it has to come after tuck.",
+  }
 }

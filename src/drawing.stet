@@ -173,8 +173,14 @@ fn tick_at(notch: Str, spot: Spot, edges: [Text], shape: Shape) -> Tick? {
   Tick { notch, line: Segment { start: spot.place, end } }
 }
 
-// Works out a formula that needn't be in any step.
-pub fn Drawing.evaluate(self, of: Formula) -> F64 {
+// Works out a formula that needn't be in any step. It's none if a step with it couldn't be drawn.
+pub fn Drawing.preview(self, of: Formula, source: Draft) -> F64? {
+  closed = of.sewn_edges().flat_map(edge => source.darts_on(edge))
+  if closed.any(dart => @faults.has(dart)) { return none }
+  @evaluate(of) catch _ { none }
+}
+
+fn Drawing.evaluate(self, of: Formula) -> F64 {
   for name in of.numbers() {
     if not @numbers.has(name) { fail refusal("{name} has no value") }
   }
@@ -183,7 +189,14 @@ pub fn Drawing.evaluate(self, of: Formula) -> F64 {
     if not @points.has(name) { fail refusal("there's no point {name}") }
   }
 
-  of.evaluate(@numbers, @points)
+  var sewn_lengths = Map<Text, F64>()
+  for edge in of.sewn_edges() { sewn_lengths[edge] = @sewn_length(edge) }
+  of.evaluate(@numbers, @points, sewn_lengths)
+}
+
+fn Drawing.sewn_length(self, edge: Str) -> F64 {
+  path = @edges.get(edge) else fail refusal("there's no edge {edge}")
+  geometry.length(path) - @darts_on(edge).sum(dart => dart.intake())
 }
 
 // Whether the two agree on what has become of this name.
@@ -207,7 +220,7 @@ fn Drawing.attempt(edit self, step: Step, source: Draft) {
   claim every name: Text { name == step.name or @agrees_on(old self, name) }
   claim if @pieces.has(step.name) { step.kind() == :piece }
 
-  var needed = step.needs().map(need => need.name)
+  var needed = source.used_by(step)
   if waits_for_darts(step) {
     on_edges = step.edges().flat_map(edge => source.darts_on(edge))
     prove every other in source.steps {

@@ -2,6 +2,7 @@
 import extra/term_ui as ui
 import extra/tui { Style }
 import ./app { App }
+import ./draft { Draft }
 import ./drawing { Drawing }
 import ./export { centimetres }
 import ./fields { Field }
@@ -15,6 +16,7 @@ const max_label_width = 30
 
 pub fn show(edit state: App) {
   edit form = state.form else return
+  source = state.pattern.draft
   drawn = state.pattern.drawings[state.size]
   label_width = min(size_table.widest(form.fields.map(field => field.label)), max_label_width)
   var is_submitted = false, is_cancelled = false
@@ -23,7 +25,9 @@ pub fn show(edit state: App) {
     height = min(form.fields.size, max_rows)
     ui.scroll("fields", takes_focus: false, height: :fixed(height), () => {
       for i in 0..form.fields.size {
-        if field_row("field {i}", edit form.fields[i], label_width, drawn) { is_submitted = true }
+        if field_row("field {i}", edit form.fields[i], label_width, drawn, source) {
+          is_submitted = true
+        }
       }
     })
 
@@ -39,21 +43,28 @@ pub fn show(edit state: App) {
 }
 
 // Returns true when Enter is pressed.
-fn field_row(name: Str, edit field: Field, label_width: Size, drawn: Drawing) -> Bool {
+fn field_row(
+  name: Str,
+  edit field: Field,
+  label_width: Size,
+  drawn: Drawing,
+  source: Draft,
+) -> Bool {
   var is_submitted = false
   ui.row(gap: 1, () => {
     ui.label(field.label, style: Style { bold: true }, width: :fixed(label_width))
     is_submitted = ui.text_input(name, edit field.text, placeholder: field.fallback)
-    ui.label(preview(field, drawn), style: Style { color: :yellow }, width: :fixed(10))
+    ui.label(preview(field, drawn, source), style: Style { color: :yellow }, width: :fixed(10))
   })
 
   is_submitted
 }
 
 // What a formula comes to in the size that's shown. One that's half typed shows nothing.
-fn preview(field: Field, drawn: Drawing) -> Text {
+fn preview(field: Field, drawn: Drawing, source: Draft) -> Text {
   if field.content == :text or field.text.is_empty() { return "" }
   if field.is_fold() { return "= a fold" }
-  amount = drawn.evaluate(field.formula()) catch _ { return "" }
+  typed = field.formula() catch _ { return "" }
+  amount = drawn.preview(typed, source) else return ""
   "= {centimetres(amount)}"
 }

@@ -3,7 +3,7 @@ import ./sample
 import ./step_fields
 
 test "a field shows a value's amount just when its step would use that value" {
-  name = each("hem", "fold", "min", "max", "sqrt", "dist", "across", "down")
+  name = each("hem", "fold", "min", "max", "sqrt", "dist", "across", "down", "sewn")
   source = sample.skirt().with_step(value(name, "4"))
   drawn = drawing.draw(source, source.chart.sizes[0])
   for step in source.steps {
@@ -13,7 +13,7 @@ test "a field shows a value's amount just when its step would use that value" {
       typed[i].text = name
       made = step_fields.filled(step, typed) catch _ { continue }
       is_used = made.needs().any(need => need.name == name and need.kind == :number)
-      expect (preview(typed[i], drawn) == "= 4.00") == is_used
+      expect (preview(typed[i], drawn, source) == "= 4.00") == is_used
     }
   }
 }

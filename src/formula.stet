@@ -17,6 +17,7 @@ type Span = dist | across | down
 type Operation =
   | number(F64)
   | named(Text)
+  | sewn(Text)
   | span(Span, Text, Text)
   | negate
   | square_root
@@ -105,7 +106,7 @@ fn parse_factor(edit input: Scanner, edit operations: List<Operation>) {
     if not input.eat_token("(") { return operations.push(:named(name)) }
 
     operation = parse_arguments(name, edit input, edit operations)
-      else fail input.error_at(start, "expected dist, across, down, min, max or sqrt")
+      else fail input.error_at(start, "expected sewn, dist, across, down, min, max or sqrt")
     input.expect_token(")")
     operations.push(operation)
   }
@@ -117,6 +118,7 @@ fn parse_arguments(
   edit input: Scanner,
   edit operations: List<Operation>,
 ) -> Operation? {
+  if function == "sewn" { return :sewn(parse_edge(edit input)) }
   if Span.from_name(function) is some(span) {
     from = parse_point(edit input)
     input.expect_token(",")
@@ -138,6 +140,17 @@ fn parse_point(edit input: Scanner) -> Text {
   name
 }
 
+// The name has to be all that's in the brackets.
+fn parse_edge(edit input: Scanner) -> Text {
+  start = input.offset()
+  name = input.eat_word(name_letters)
+  if name.is_empty() or (input.skip_to_token() is some(next) and next != ')') {
+    fail input.error_at(start, "expected the name of one line or curve")
+  }
+
+  name
+}
+
 pub spec fn Formula.mentions_number(self, name: Str) -> Bool {
   any operation in @operations { operation is :named(number) and number == name }
 }
@@ -148,8 +161,12 @@ pub spec fn Formula.mentions_point(self, name: Str) -> Bool {
   }
 }
 
+pub spec fn Formula.mentions_sewn(self, name: Str) -> Bool {
+  any operation in @operations { operation is :sewn(edge) and edge == name }
+}
+
 pub spec fn Formula.mentions(self, name: Str) -> Bool {
-  @mentions_number(name) or @mentions_point(name)
+  @mentions_number(name) or @mentions_point(name) or @mentions_sewn(name)
 }
 
 // The names that it uses as numbers.
@@ -171,13 +188,27 @@ pub fn Formula.points(self) -> List<Text> {
   points
 }
 
-// The maps have to hold all of `numbers()` and `points()`. Fails if the arithmetic has no answer.
-pub fn Formula.evaluate(self, numbers: Map<Text, F64>, points: Map<Text, Point>) -> F64 {
+// The edges whose sewn lengths it uses.
+pub fn Formula.sewn_edges(self) -> List<Text> {
+  claim every name: Text { result.has(name) == @mentions_sewn(name) }
+
+  @operations.filter_map(operation => if operation is :sewn(edge) { copy edge } else { none })
+}
+
+// The maps have to hold all of `numbers()`, `points()` and `sewn_edges()`. Fails if the arithmetic
+// has no answer.
+pub fn Formula.evaluate(
+  self,
+  numbers: Map<Text, F64>,
+  points: Map<Text, Point>,
+  sewn_lengths: Map<Text, F64> = Map(),
+) -> F64 {
   var stack = List<F64>()
   for operation in @operations {
     answer = match operation {
       :number(number) => number
       :named(name) => numbers.get(name) else panic("the caller has every number")
+      :sewn(edge) => sewn_lengths.get(edge) else panic("the caller has every sewn length")
       :span(span, from, to) => cancelled(span.between(place_of(points, from), place_of(points, to)))
       :negate => -operand(edit stack)
       :square_root => square_root(operand(edit stack))

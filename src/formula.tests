@@ -7,7 +7,7 @@ fn value_of(text: Str) -> F64 {
   numbers["waist"] = 72.0
   points["A"] = geometry.point(1.0, 1.0)
   points["B"] = geometry.point(4.0, -3.0)
-  parse(text).evaluate(numbers, points)
+  parse(text).evaluate(numbers, points, Map.of_pairs([("AB", 3.5)]))
 }
 
 test "arithmetic goes in the usual order" {
@@ -25,6 +25,12 @@ test "it can measure between points" {
 test "it lists what it uses" {
   parsed = parse("hip / 4 - dist(A, B1) + AB")
   expect parsed.numbers() == ["hip", "AB"] and parsed.points() == ["A", "B1"]
+}
+
+test "sewn takes an edge, and is an ordinary name without its brackets" {
+  expect value_of("2 * sewn( AB ) + 1") == 8.0
+  parsed = parse("sewn(A1B1_2) - sewn * AB")
+  expect parsed.sewn_edges() == ["A1B1_2"] and parsed.numbers() == ["sewn", "AB"]
 }
 
 test "arithmetic with no answer fails" {
@@ -69,7 +75,9 @@ test "a mistake in typing is refused" {
 }
 
 test "whatever parses can be worked out, and reads back from its text" (choices: List<u8>) {
-  tokens = ["1", "waist", "+", "-", "*", "/", "(", ")", "min(", ",", "sqrt(", "dist(A,B)"]
+  tokens = [
+    "1", "waist", "+", "-", "*", "/", "(", ")", "min(", ",", "sqrt(", "dist(A,B)", "sewn(AB)",
+  ]
   text = choices.first_items(9).map(choice => "{tokens[choice % tokens.size]}").join(" ")
   parsed = Formula.read(text) else return
   expect Formula.read("{parsed}") == parsed

@@ -183,8 +183,12 @@ pub fn formula_needs(of: Formula) -> List<Need> {
   claim every name: Text { lists(result, name) == of.mentions(name) }
 
   numbers = of.numbers().map(name => Need { name, kind: :number })
-  numbers + of.points().map(name => Need { name, kind: :point })
+  points = of.points().map(name => Need { name, kind: :point })
+  numbers + points + of.sewn_edges().map(name => Need { name, kind: :edge })
 }
+
+// The edges whose sewn lengths its formulas use.
+pub fn Step.sewn_edges(self) -> List<Text> { @formulas().flat_map(each => each.sewn_edges()) }
 
 pub fn Step.uses_name(self, name: Str) -> Bool { @needs().any(need => need.name == name) }
 

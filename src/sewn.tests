@@ -1,0 +1,104 @@
+// Sewn lengths in formulas, from the keys to what's shown and exported.
+import ./desks { Desk, erase, exported, on, outcomes, point_keys, shows }
+import ./draft { Draft }
+
+// Front is 20 by 40, and AB is its top.
+fn front() -> Desk {
+  var desk = Desk(Draft.blank())
+  _ = desk.press(point_keys("0,0 20,0 20,40 0,40 10,12") + "ABCDpFront\r")
+  desk
+}
+
+const dart_keys = "ABEdwaist / 16\r"
+const band_keys = "n0\t-15\rFnsewn(AB)\rGn\t5\rFn\t5\rFGHIpBand\rABsIHs\r"
+
+// Adds a value, and returns what it comes to in each size.
+fn amounts(edit desk: Desk, formula: Str) -> Text {
+  _ = desk.press("v\t{formula}\r")
+  outcomes(desk, desk.state.selected()?.name else "").join(" ")
+}
+
+fn in_every_size(amount: Str) -> Text { List.filled(5, amount).join(" ") }
+
+test "a sewn length has its dart closed, in each size" {
+  var desk = front()
+  _ = desk.press(dart_keys)
+  expect amounts(edit desk, "sewn(AB)") == "16.00 15.50 15.00 14.25 15.66"
+  expect amounts(edit desk, "AB") == in_every_size("20.00")
+  expect amounts(edit desk, "sewn(BC)") == in_every_size("40.00")
+  expect shows(desk.press("v\tmax(sewn(AB), 10) / 2 + 1\r"), "→ 9.00")
+}
+
+test "every dart on the edge is closed, where the size has it" {
+  var desk = front()
+  _ = desk.press(point_keys("6,12 14,12") + "ABFd2\rABGdmax(0, waist - 80) / 4\r")
+  expect amounts(edit desk, "sewn(AB)") == "18.00 18.00 18.00 15.00 18.00"
+}
+
+fn expect_band_fits(desk: Desk) {
+  expect outcomes(desk, "Seam 1").all(said => said.ends_with("agrees, 0.00"))
+  cloth = outcomes(desk, "Band")
+  expect cloth[0] == "cut from 19.00 by 8.00" and cloth[3] == "cut from 17.25 by 8.00"
+  expect exported(desk, 0) == "Front Band"
+}
+
+test "a band that's drafted from a sewn length fits, and still does when it's opened again" {
+  var desk = front()
+  _ = desk.press(dart_keys + band_keys)
+  expect_band_fits(desk)
+  expect_band_fits(Desk(Draft.from_json(desk.state.pattern.draft.to_json())))
+}
+
+test "anything but one edge's name in the brackets is refused" {
+  var desk = front()
+  before = copy desk.state.pattern.draft
+  misspelt = "Formula: At character 6, expected the name of one line or curve."
+  (inside, reason) = each(
+    ("", misspelt),
+    ("AB, BC", misspelt),
+    ("AB + BC", misspelt),
+    ("(AB)", misspelt),
+    ("A", "x needs a line or a curve, and A is a point."),
+    ("waist", "x needs a line or a curve, and waist is a measurement or a value."),
+    ("Front", "x needs a line or a curve, and Front is a piece."),
+    ("BA", "x needs BA, but nothing before it has that name."),
+  )
+  _ = desk.press("vx\tsewn({inside})\r")
+  expect desk.state.form?.error == reason and desk.state.pattern.draft == before
+}
+
+test "a value or a measurement may be called sewn" {
+  var desk = front()
+  _ = desk.press(each("vsewn\t2\r", "\tnsewn\t2\t2\t2\t2\t2\r\x1b[Z"))
+  expect amounts(edit desk, "sewn(BC) + sewn") == in_every_size("42.00")
+}
+
+test "a dart that's impossible in one size holds back what's drafted from its sewn length" {
+  var desk = front()
+  _ = desk.press("ABEd(90 - waist) / 8\r" + band_keys)
+  expect desk.state.pattern.problems()
+    == ["dart 1 is impossible in size 20: its intake is negative."]
+  expect outcomes(desk, "G")[3] == "waiting for dart 1, which is impossible"
+  expect exported(desk, 0) == ""
+  expect amounts(edit desk, "AB + sewn(BC)") == in_every_size("60.00")
+}
+
+test "a form shows a sewn length as it's typed, unless a dart on the edge is impossible" {
+  var desk = front()
+  intake = each("4", "-4")
+  screen = desk.press("ABEd{intake}\rv\tsewn(AB)")
+  expect shows(screen, "Formula sewn(AB)")
+  expect if intake == "4" {
+    shows(screen, "sewn(AB) = 16.00")
+  } else {
+    not shows(screen, "sewn(AB) =")
+  }
+}
+
+test "a sewn length keeps its edge, but lets a dart be removed" {
+  var desk = front()
+  _ = desk.press("ACl" + dart_keys + "vx\tsewn(AB) + 0 * sewn(AC)\r")
+  expect shows(on(edit desk, "AC", "k"), "AC is used by x.")
+  expect shows(on(edit desk, "dart 1", "k"), "Removed dart 1.")
+  expect outcomes(desk, "x").join(" ") == in_every_size("20.00")
+}
