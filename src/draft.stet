@@ -3,7 +3,7 @@
 import json { Json }
 import ./chart { Chart }
 import ./names
-import ./refusal { refusal }
+import ./refusal { Refusal, refusal }
 import ./steps { Edge, Kind, Piece, Seam, Step }
 
 // Each step uses only measurements and earlier steps. A sewn length uses every dart on its edge.
@@ -233,7 +233,16 @@ pub fn Draft.free_name(self, candidate: fn(Size) -> Text) -> Text {
 
 pub fn Draft.with_chart(self, chart: Chart) -> Draft { Draft.of(chart, @steps) }
 
-pub fn Draft.with_step(self, step: Step) -> Draft { Draft.of(copy @chart, copy @steps + [step]) }
+// It goes last, but a dart goes ahead of any step that uses its edge's sewn length, along with the
+// steps that it needs.
+pub fn Draft.with_step(self, step: Step) -> Draft {
+  :dart(dart) = step.action else return Draft.of(copy @chart, copy @steps + [step])
+  at = @steps.find_where(each => each.sewn_edges().has(dart.edge)) else @steps.size
+  (moved, rest) = @split_by_need(step, @steps[at..])
+  ahead = moved + [step]
+  if ahead.any(each => each.sewn_edges().has(dart.edge)) { fail circular(step) }
+  Draft.of(copy @chart, copy @steps[..at] + ahead + rest)
+}
 
 // Any later steps that the new one needs are moved ahead of it.
 pub fn Draft.with_step_replaced(self, at: Size, step: Step) -> Draft {
@@ -251,16 +260,26 @@ pub fn Draft.with_step_replaced(self, at: Size, step: Step) -> Draft {
   former = @steps[at].name
   if step.name != former { @check_unused(former) }
 
-  later = @steps[at + 1..]
-  var needed = Set.of(step.needs().map(need => need.name))
+  (moved, rest) = @split_by_need(step, @steps[at + 1..])
+  ahead = moved + [step]
+  if ahead.any(each => @used_by(each).has(former)) { fail circular(@steps[at]) }
+  Draft.of(@chart, copy @steps[..at] + ahead + rest)
+}
+
+// Returns those of the later steps that this one needs, even through others, and then the rest.
+fn Draft.split_by_need(self, step: Step, later: [Step]) -> (List<Step>, List<Step>) {
+  var needed = Set.of(@used_by(step))
   for each in reverse later {
-    if needed.has(each.name) { needed.extend(each.needs().map(need => need.name)) }
+    if needed.has(each.name) { needed.extend(@used_by(each)) }
   }
 
-  if needed.has(former) { fail refusal("{former} can't depend on itself.") }
-  moved = later.filter(each => needed.has(each.name))
-  rest = later.filter(each => not needed.has(each.name))
-  Draft.of(@chart, copy @steps[..at] + moved + [step] + rest)
+  (later.filter(each => needed.has(each.name)), later.filter(each => not needed.has(each.name)))
+}
+
+// No step names a dart, so it can only be reached through its edge's sewn length.
+fn circular(step: Step) -> Refusal {
+  why = if step.action is :dart(dart) { " It's part of sewn({dart.edge})." } else { "" }
+  refusal("{step.name} can't depend on itself.{why}")
 }
 
 pub fn Draft.without_step(self, at: Size) -> Draft {

@@ -72,3 +72,23 @@ test "a file can't have a dart after a step that uses its edge's sewn length" {
     message: "band uses sewn(AB), so it has to come after tuck.",
   }
 }
+
+test "a new dart moves ahead of the first use of its edge's sewn length, with what it needs" {
+  later: List<Step> = [
+    value("band", "sewn(AB)"),
+    value("depth", "9"),
+    value("tie", "sewn(AB)"),
+    at("C", "5", "depth"),
+    line("AC"),
+  ]
+  source = draft_of(small().steps + later)
+  expect source.with_step(dart("tuck", "AB", "C", "2")).order()
+    == "A B AB ease half_ease depth C tuck band tie AC"
+  expect source.with_step(dart("tuck", "AC", "B", "2")).order() == "{source.order()} tuck"
+}
+
+test "an edit that uses a sewn length moves that edge's darts ahead of it" {
+  source = draft_of(small().steps + [at("C", "5", "9"), dart("tuck", "AB", "C", "2")])
+  expect source.with_step_replaced(3, value("ease", "sewn(AB) / 10")).order()
+    == "A B AB C tuck ease half_ease"
+}

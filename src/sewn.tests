@@ -44,7 +44,7 @@ fn expect_band_fits(desk: Desk) {
 
 test "a band that's drafted from a sewn length fits, and still does when it's opened again" {
   var desk = front()
-  _ = desk.press(dart_keys + band_keys)
+  _ = desk.press(each(dart_keys + band_keys, band_keys + dart_keys))
   expect_band_fits(desk)
   expect_band_fits(Desk(Draft.from_json(desk.state.pattern.draft.to_json())))
 }
@@ -75,7 +75,8 @@ test "a value or a measurement may be called sewn" {
 
 test "a dart that's impossible in one size holds back what's drafted from its sewn length" {
   var desk = front()
-  _ = desk.press("ABEd(90 - waist) / 8\r" + band_keys)
+  failing_dart = "ABEd(90 - waist) / 8\r"
+  _ = desk.press(each(failing_dart + band_keys, band_keys + failing_dart))
   expect desk.state.pattern.problems()
     == ["dart 1 is impossible in size 20: its intake is negative."]
   expect outcomes(desk, "G")[3] == "waiting for dart 1, which is impossible"
@@ -101,4 +102,36 @@ test "a sewn length keeps its edge, but lets a dart be removed" {
   expect shows(on(edit desk, "AC", "k"), "AC is used by x.")
   expect shows(on(edit desk, "dart 1", "k"), "Removed dart 1.")
   expect outcomes(desk, "x").join(" ") == in_every_size("20.00")
+}
+
+test "a dart that has moved up the steps is selected, and can be undone" {
+  var desk = front()
+  _ = desk.press(band_keys)
+  before = copy desk.state.pattern.draft
+  expect shows(desk.press(dart_keys), "dart 1 in AB to E, intake waist / 16 → takes up 4.00")
+  _ = desk.press("u")
+  expect desk.state.pattern.draft == before
+}
+
+test "a new dart can't depend on the sewn length that it's part of" {
+  var desk = front()
+  (setup, keys) = each(
+    ("", "ABEdsewn(AB) / 10\r"),
+    ("vx\tsewn(AB) / 10\r", "ABEdx\r"),
+    ("nsewn(AB) / 2\t9\r", "ABFd\r"),
+    ("BCEdsewn(AB) / 10\r", "ABEdsewn(BC) / 10\r"),
+  )
+  _ = desk.press(setup)
+  before = copy desk.state.pattern.draft
+  expect shows(desk.press(keys), "can't depend on itself. It's part of sewn(AB).")
+  expect desk.state.pattern.draft == before
+}
+
+test "an edit can't make a circle through a sewn length" {
+  var desk = front()
+  _ = desk.press(dart_keys + "vx\tsewn(AB)\r")
+  (before, step) = (copy desk.state.pattern.draft, each("dart 1", "E", "B", "AB"))
+  keys = "\r{erase}{each("sewn(AB)", "x")} / 4\r"
+  expect shows(on(edit desk, step, keys), "{step} can't depend on itself.")
+  expect desk.state.pattern.draft == before
 }
