@@ -1,6 +1,12 @@
 // Sewn lengths in formulas, from the keys to what's shown and exported.
 import ./desks { Desk, erase, exported, on, outcomes, point_keys, shows }
 import ./draft { Draft }
+import ./export
+import ./geometry { distance }
+import ./helpers { notch, skirt_with }
+import ./notches { PlacedNotch }
+import ./pattern { Pattern }
+import ./sample
 
 // Front is 20 by 40, and AB is its top.
 fn front() -> Desk {
@@ -134,4 +140,33 @@ test "an edit can't make a circle through a sewn length" {
   keys = "\r{erase}{each("sewn(AB)", "x")} / 4\r"
   expect shows(on(edit desk, step, keys), "{step} can't depend on itself.")
   expect desk.state.pattern.draft == before
+}
+
+test "the sample exports what it did when its waist notch had a copy of the intake" {
+  former = Pattern(skirt_with(notch("waist notch", "Waist", "AF - (dart - 0.5)", "ease / 2")))
+  skirt = Pattern(sample.skirt())
+  for size in 0..5 {
+    expect export.sheet(skirt, size).to_csv() == export.sheet(former, size).to_csv()
+  }
+}
+
+test "the sample's waist notch stays at the side seam when the front dart changes" {
+  var desk = Desk(sample.skirt())
+  _ = on(edit desk, "front dart", "\r{erase}4\r")
+  for size, drawn in desk.state.pattern.drawings {
+    PlacedNotch { first, second } = drawn.notches["waist notch"]
+    expect first.edge == "AF" and distance(first.place, drawn.points["F"]) < 0.0001
+    if size == 0 {
+      expect distance(second.place, drawn.points["R"]).is_near(15.53, 0.01)
+    }
+  }
+}
+
+test "the sample's band can be drafted from its waist as it's sewn" {
+  var desk = Desk(sample.skirt())
+  _ = on(edit desk, "S", "\r{erase}sewn(AF) + sewn(JN) - ease\r")
+  drawings = desk.state.pattern.drawings
+  expect drawings[0].numbers["RS"].is_near(33.07, 0.01)
+  expect drawings[3].numbers["RS"].is_near(47.05, 0.01)
+  expect drawings.all(drawn => drawn.seams["Waist"].agrees and drawn.seams["Waist"].excess == 0)
 }

@@ -67,5 +67,5 @@
     "direction": {"first": ["A", "N"], "second": ["R"]}}},
   {"name": "hip notch", "action": {"is": "notch", "seam": "Hip", "distance": "FD / 2"}},
   {"name": "side notch", "action": {"is": "notch", "seam": "Side", "distance": "DE / 3"}},
-  {"name": "waist notch", "action": {"is": "notch", "seam": "Waist", "distance": "AF - (dart - 0.5)", "ease": "ease / 2"}}
+  {"name": "waist notch", "action": {"is": "notch", "seam": "Waist", "distance": "sewn(AF)", "ease": "ease / 2"}}
 ]
