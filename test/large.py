@@ -7,8 +7,9 @@ PANELS, SIZES = 100, 30
 
 
 def panel(n):
-    """A darted panel with two curves, whose side is notched and sewn to the previous panel's."""
-    a, b, c, d, e = (f"{letter}{n}" for letter in "ABCDE")
+    """A darted panel with two curves, whose side is notched and sewn to the previous panel's.
+    Its grain line is as long as its top, once that's sewn."""
+    a, b, c, d, e, f = (f"{letter}{n}" for letter in "ABCDEF")
     offset = lambda start, across, down: {"is": "offset", "from": start, "across": across, "down": down}
     edge = lambda start, end, bow: {"is": "edge", "from": start, "to": end, "course": {"bowed": bow}}
     sides = [(a, b, "-1"), (b, c, "2"), (c, d, "0"), (d, a, "0")]
@@ -20,9 +21,10 @@ def panel(n):
         (e, offset(a, "waist / 8", "12")),
         *((start + end, edge(start, end, bow)) for start, end, bow in sides),
         (f"dart {n}", {"is": "dart", "edge": a + b, "tip": e, "intake": "3"}),
+        (f, offset(e, "0", f"sewn({a}{b})")),
         (f"Panel {n}", {"is": "piece", "sides": [
             {"corner": start, "edge": start + end, "allowance": {"width": "1.5"}} for start, end, _ in sides
-        ], "grain": {"from": a, "to": c}, "count": 2}),
+        ], "grain": {"from": e, "to": f}, "count": 2}),
     ]
     if n > 1:
         steps.append((f"Seam {n}", {
@@ -81,3 +83,7 @@ assert len(xml.dom.minidom.parse("patterns/large-s0.svg").getElementsByTagName("
 assert sum(row["line"] == "notch" for row in rows) == 4 * (PANELS - 1)
 assert sum(row["line"] == "grain" for row in rows) == 2 * PANELS
 assert sum(row["label"] == "cut 2" for row in rows) == PANELS
+
+# Each top is 25.11 round its curve, less its dart.
+grain = [float(row["down_cm"]) for row in rows if row["line"] == "grain"]
+assert all(abs(end - start - 22.11) < 0.02 for start, end in zip(grain[::2], grain[1::2]))
