@@ -10,6 +10,7 @@ import ./steps { Edge, Kind, Piece, Seam, Step }
 pub type Draft { pub readonly chart: Chart, pub readonly steps: List<Step> }
   claim names_differ(@steps)
   claim is_in_order(@steps)
+  claim has_darts_first(@steps)
 
 spec fn names_differ(list: [Step]) -> Bool {
   every i, step in list {
@@ -26,6 +27,15 @@ spec fn is_in_order(list: [Step]) -> Bool {
   }
 }
 
+// No sewn length is used until every dart on its edge has been placed.
+spec fn has_darts_first(list: [Step]) -> Bool {
+  every i, step in list {
+    every j, other in list {
+      if step.counts_dart(other) { j < i }
+    }
+  }
+}
+
 data DraftFile { chart: Chart, steps: List<Step> }
 
 DraftFile is Json { is_saved = true }
@@ -38,9 +48,6 @@ pub fn Draft.of(take chart: Chart, take steps: List<Step>) -> Draft {
   chart.check()
   var kinds = Map.of(chart.measurements, name => (copy name, Kind.number))
   var edges = Map<Text, Edge>(), seams = Map<Text, Seam>()
-
-  // For each edge whose sewn length has been used, a step that used it.
-  var users = Map<Text, Text>()
   for at, step in steps {
     invariant names_differ(steps[..at]) and is_in_order(steps[..at])
     invariant every done in steps[..at] { kinds.get(done.name) == done.kind() }
@@ -61,15 +68,29 @@ pub fn Draft.of(take chart: Chart, take steps: List<Step>) -> Draft {
       seams[step.name] = seam
     }
 
-    for edge in step.sewn_edges() { users[edge] = step.name }
-    if step.action is :dart(dart) and users.get(dart.edge) is some(user) {
-      fail refusal("{user} uses sewn({dart.edge}), so it has to come after {step.name}.")
-    }
-
     kinds[step.name] = step.kind()
   }
 
+  check_darts_first(steps)
   Draft { chart, steps }
+}
+
+fn check_darts_first(list: [Step]) {
+  claim succeeds == has_darts_first(list)
+
+  for at, step in list {
+    invariant every i in 0..at {
+      every j in i..list.size { not list[i].counts_dart(list[j]) }
+    }
+
+    edges = step.sewn_edges()
+    if edges.is_empty() { continue }
+    for later in list[at..] {
+      if later.action is :dart(dart) and edges.has(dart.edge) {
+        fail refusal("{step.name} uses sewn({dart.edge}), so it has to come after {later.name}.")
+      }
+    }
+  }
 }
 
 fn check_name(step: Step) {
@@ -185,6 +206,10 @@ pub fn Draft.darts_on(self, edge: Str) -> List<Text> {
 
 // The names in a step, and the darts that are closed in the sewn lengths that it uses.
 pub fn Draft.used_by(self, step: Step) -> List<Text> {
+  claim every other in @steps {
+    result.has(other.name) == (step.mentions(other.name) or step.counts_dart(other))
+  }
+
   step.needs().map(need => need.name) + step.sewn_edges().flat_map(edge => @darts_on(edge))
 }
 
@@ -236,6 +261,13 @@ pub fn Draft.with_chart(self, chart: Chart) -> Draft { Draft.of(chart, @steps) }
 // It goes last, but a dart goes ahead of any step that uses its edge's sewn length, along with the
 // steps that it needs.
 pub fn Draft.with_step(self, step: Step) -> Draft {
+  // No other step is lost or changed on the way.
+  claim if succeeds {
+    every each in @steps + [step] {
+      any kept in result.steps { identical(kept, each) }
+    }
+  }
+
   :dart(dart) = step.action else return Draft.of(copy @chart, copy @steps + [step])
   at = @steps.find_where(each => each.sewn_edges().has(dart.edge)) else @steps.size
   (moved, rest) = @split_by_need(step, @steps[at..])

@@ -39,9 +39,12 @@ pub spec fn Drawing.settles(self, step: Step) -> Bool {
   }
 }
 
-// A piece or a seam needs every dart on its edges, as well as all that it names.
+// A step needs all that it names, and every dart in a sewn length that it uses. A piece or a seam
+// needs every dart on its edges too.
 pub spec fn depends_on(step: Step, other: Step) -> Bool {
-  step.mentions(other.name) or (other.action is :dart(dart) and step.is_made_of(dart.edge))
+  step.mentions(other.name)
+    or step.counts_dart(other)
+    or (other.action is :dart(dart) and step.is_made_of(dart.edge))
 }
 
 // A fault reaches each step that depends on its step.

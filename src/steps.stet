@@ -136,6 +136,30 @@ spec fn Side.mentions(self, name: Str) -> Bool {
   @corner == name or @edge == name or (@allowance is :width(width) and width.mentions(name))
 }
 
+// Whether `sewn(edge)` is written anywhere in the step.
+pub spec fn Step.mentions_sewn(self, edge: Str) -> Bool {
+  match @action {
+    :value(value) => value.formula.mentions_sewn(edge)
+    :offset(offset) => offset.across.mentions_sewn(edge) or offset.down.mentions_sewn(edge)
+    :toward(toward) => toward.along.mentions_sewn(edge) or toward.left.mentions_sewn(edge)
+    :swing(swing) => swing.radius.mentions_sewn(edge)
+    :crossing(_) => false
+    :edge(drawn) => drawn.course is :bowed(bow) and bow.mentions_sewn(edge)
+    :dart(dart) => dart.intake.mentions_sewn(edge)
+    :piece(piece) => any side in piece.sides {
+      side.allowance is :width(width) and width.mentions_sewn(edge)
+    }
+    :seam(seam) => seam.ease.mentions_sewn(edge)
+    :notch(notch) =>
+      notch.distance.mentions_sewn(edge) or (notch.ease is some(ease) and ease.mentions_sewn(edge))
+  }
+}
+
+// Whether the other step is a dart on an edge whose sewn length this one uses.
+pub spec fn Step.counts_dart(self, other: Step) -> Bool {
+  other.action is :dart(dart) and @mentions_sewn(dart.edge)
+}
+
 pub spec fn lists(needs: [Need], name: Str) -> Bool {
   any need in needs { need.name == name }
 }
@@ -188,7 +212,11 @@ pub fn formula_needs(of: Formula) -> List<Need> {
 }
 
 // The edges whose sewn lengths its formulas use.
-pub fn Step.sewn_edges(self) -> List<Text> { @formulas().flat_map(each => each.sewn_edges()) }
+pub fn Step.sewn_edges(self) -> List<Text> {
+  claim every edge: Text { result.has(edge) == @mentions_sewn(edge) }
+
+  @formulas().flat_map(each => each.sewn_edges())
+}
 
 pub fn Step.uses_name(self, name: Str) -> Bool { @needs().any(need => need.name == name) }
 
@@ -231,6 +259,10 @@ fn Step.formulas(self) -> List<Formula> {
         or @edges().has(name)
         or @is_notch_on(name)
         or any each in result { each.mentions(name) })
+  }
+
+  claim every edge: Text {
+    @mentions_sewn(edge) == any each in result { each.mentions_sewn(edge) }
   }
 
   match @action {
