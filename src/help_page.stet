@@ -29,6 +29,7 @@ const marks = [
 const formula_parts = [
   ("hip", "a measurement or a value, with + - * / ( ) min(a, b) max(a, b) sqrt(a)"),
   ("AB", "the length of that line or curve, with its darts open"),
+  ("", "sewn(AB) is its length with its darts closed, as a seam counts it"),
   ("", "dist(A, B), across(A, B) and down(A, B) measure from A to B"),
 ]
 

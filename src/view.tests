@@ -201,6 +201,11 @@ test "the help explains notches, grain lines and counts" {
   expect shows(bottom, "the ease before it") and shows(bottom, "how many to cut")
 }
 
+test "the help explains sewn lengths" {
+  var desk = Desk(sample.skirt())
+  expect shows(desk.press("?" + end), "sewn(AB) is its length with its darts closed")
+}
+
 test "no keys can crash it, leave a draft that can't be reopened, or get past undo" (
   choices: List<u8>,
 ) {
@@ -210,7 +215,8 @@ test "no keys can crash it, leave a draft that can't be reopened, or get past un
   typing = "m,+,?,0,-9,hip,/,fold"
   jobs =
     "AFId\r,ABDc,ABDp\r,AFsJNs\r,ABDr30\r,ABCDx,\tcBo\r\x1b,\tx\x1b,AFa99\r,AFsJNs\rb3\r,AFa\rBDg"
-  moves = "{keys},{typing},{jobs}".split(',').map(move => copy move)
+  sewn = "sewn(AF),Ansewn(AF)\r,JNQdsewn(AF)/9\r"
+  moves = "{keys},{typing},{jobs},{sewn}".split(',').map(move => copy move)
   var desk = Desk(sample.skirt(), 20 + choices.size % 100)
   for choice in choices.first_items(25) { _ = desk.press(moves[choice % moves.size]) }
 
