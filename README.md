@@ -34,7 +34,13 @@ measurements. Tab turns to the size chart and to the full list of checks. `u` un
 exports and `q` quits.
 
 Any amount is a formula, such as `waist / 4 + ease`. It can use measurements, values, an edge's
-length (`AB`), `dist(A, B)`, `across(A, B)`, `down(A, B)`, `min`, `max` and `sqrt`.
+length (`AB`), `sewn(AB)`, `dist(A, B)`, `across(A, B)`, `down(A, B)`, `min`, `max` and `sqrt`.
+
+`AB` is an edge's length with its darts open. `sewn(AB)` is its length along the stitching with its
+darts closed, as a seam counts it, so a waistband can be `sewn(AF) + sewn(JN) - ease` long. It takes
+the name of one line or curve, spelt as it is in the steps. A dart that you add later counts too, and
+moves up the steps to come before that formula. A dart can't depend on the sewn length of its own
+edge, so use `AB` for its intake or its tip.
 
 To draft a darted panel, open a blank draft and type these, where ⏎ is Enter and ⇥ is Tab:
 
@@ -107,6 +113,9 @@ limits to that:
 - Two edges that meet at an inner corner share their cloth, however sharp it is.
 - So do an edge that ends on a fold and its mirror image. That allowance stops at the fold.
 
+An edge that lies wholly along the line of its piece's fold, to within 0.02 mm, has no room for an
+allowance. The piece is impossible in that size until you give the edge 0 or `fold`.
+
 ## What's proved
 The proofs are about calls that return. They take the geometry as it comes, and end before the
 screen, the wording of messages and the text of the files.
@@ -125,11 +134,16 @@ screen, the wording of messages and the text of the files.
   on the part nearer the start. They're refused just when one falls off its side. Finding and
   measuring those parts, and turning a distance into a point, are only tested.
 
+**Sewn lengths**
+- No draft has a step that uses `sewn(AB)` ahead of a dart on AB. That's checked at each edit and for
+  each file, and it's proved that the check refuses just the drafts that do. Moving a dart ahead, and
+  working out the length, are only tested.
+
 **Impossible steps**
 - The drawings that are kept with a draft are always those of its present steps and measurements.
 - In every size, each piece, seam and notch is either drawn or held up, and never both.
 - If a step is impossible or held up, so is each step that names it, even in a formula. So is each
-  piece and seam that has its edge, if it's a dart.
+  piece and seam that has its edge, if it's a dart, and each step that uses that edge's sewn length.
 - Whenever something is held up, the step that's to blame is in the list of problems, with that
   size. So if the list is empty, every piece and notch is drawn and every seam agrees, in every
   size.
@@ -157,7 +171,8 @@ screen, the wording of messages and the text of the files.
   holds, and that it opens as you left it, is only tested.
 - Rescuing unsaved work from a closed terminal replaces no file, and only counts as done once a new
   one has been written. Which folder it goes to, and what it holds, is only tested.
-- Changing a step loses no other. A form that's refused and stays open changes nothing else.
+- Adding or changing a step loses no other. A form that's refused and stays open changes nothing
+  else.
 
 ## What's only tested or checked
 - The geometry is tested, on generated shapes too: where points land, the lengths of curves and
@@ -169,7 +184,9 @@ screen, the wording of messages and the text of the files.
   and corners too, or else it's listed as falling short.
 - Which slits are too narrow, and which openings are closed off, is tested against an exact model on
   a grid, and against the true curves of generated inlets. Generated halves on a fold are tested
-  against the same pieces drafted whole.
+  against the same pieces drafted whole. Finding an edge along a fold is tested too.
+- Under random edits to darts and values, sewn lengths are tested against a plain model and against
+  what a seam counts, and just the edits that make a circle are refused.
 - Generated notches are measured along the true curves, with darts closed. Each mark is within
   0.3 mm of its distance, is square to the stitching, and moves none of the piece's points.
 - Which steps and seams are reported, with what amounts, and which pieces are exported, is tested on
