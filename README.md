@@ -117,14 +117,17 @@ An edge that lies wholly along the line of its piece's fold, to within 0.02 mm, 
 allowance. The piece is impossible in that size until you give the edge 0 or `fold`.
 
 ## What's proved
-The proofs are about calls that return. They take the geometry as it comes, and end before the
-screen, the wording of messages and the text of the files.
+The proofs don't rule out a crash or a hang. They don't cover reading and working out formulas, the
+geometry, the keys, the screen, the wording of messages or the text of the files, which are only
+tested.
+
+Below, a step is *held up* if it's impossible, or is waiting for one that is. The *list of problems*
+is the one under Checks.
 
 **Seams**
 - Given its edges' lengths and darts' intakes, a seam's amount is the real difference to the nearest
   0.1 mm, with darts closed and ease counted. A seam that's out by 1 mm never passes, and one within
-  0.9 mm is never flagged. Finding and measuring its edges and darts, and working out its ease, are
-  only tested.
+  0.9 mm is never flagged. Finding and measuring its edges and darts is only tested.
 - Every seam that's flagged in any size is in the list of problems, with that size and its amount,
   and no other is listed as a mismatch.
 
@@ -135,30 +138,32 @@ screen, the wording of messages and the text of the files.
   measuring those parts, and turning a distance into a point, are only tested.
 
 **Sewn lengths**
-- No draft has a step that uses `sewn(AB)` ahead of a dart on AB. That's checked at each edit and for
-  each file, and it's proved that the check refuses just the drafts that do. Moving a dart ahead, and
-  working out the length, are only tested.
+- A step that uses `sewn(AB)` always comes after every dart on AB. That's checked at each edit and
+  for each file, and the check is proved to refuse just the drafts that break it. Moving a new dart
+  into place is only tested. So is the length itself, and that it's the one that a seam counts.
 
 **Impossible steps**
 - The drawings that are kept with a draft are always those of its present steps and measurements.
 - In every size, each piece, seam and notch is either drawn or held up, and never both.
-- If a step is impossible or held up, so is each step that names it, even in a formula. So is each
-  piece and seam that has its edge, if it's a dart, and each step that uses that edge's sewn length.
+- If a step is held up, so is each step that names it, even in a formula.
+- If a dart is held up, so is each piece and seam that has its edge, and each step that uses that
+  edge's sewn length.
 - Whenever something is held up, the step that's to blame is in the list of problems, with that
   size. So if the list is empty, every piece and notch is drawn and every seam agrees, in every
   size.
-- A piece that comes out clockwise in one size and anticlockwise in another is always held up.
+- A piece that comes out clockwise in one size and anticlockwise in another is never exported.
   Working out which way an outline runs, and which sizes are marked and named, is only tested.
 - Deciding that a step is impossible is only tested, and so is that nothing is held up needlessly.
 
 **Darts**
 - Every dart that's found to fall short, in a piece that's drawn, is in the list of problems with
   its piece and size, and no other is listed as falling short. Finding that a dart falls short is
-  only tested.
+  only tested, and it misses some. There's no warning where a fold cuts off the dart's peak, and
+  there may be none in a narrow V, so check those darts yourself.
 
 **Exports**
-- A piece is exported once if it's drawn in every size, and so are both marks of every notch on its
-  seams. Every other piece is held back.
+- An export has each finished piece once, and no other. A piece is finished if, in every size, it's
+  drawn and every notch on its seams has both of its marks.
 - An exported piece has every mark that was placed on one of its edges, with its notch's name and
   starting at that place. Where a mark ends is only tested, and so are the grain line and the count.
 - What's exported is the piece's own cutting line, stitching line and folds, in the size that's
@@ -167,21 +172,25 @@ screen, the wording of messages and the text of the files.
   and writing the points as a table and a drawing, are only tested.
 
 **Your work**
-- Saving marks the draft as saved, or quits, only once the file has been written. What the file
-  holds, and that it opens as you left it, is only tested.
+- When you save, the draft counts as saved only once the file has been written. If you save to quit,
+  it waits for that too. What the file holds, and that it opens as you left it, is only tested. So
+  is asking before you quit with unsaved work, or save over someone else's.
 - Rescuing unsaved work from a closed terminal replaces no file, and only counts as done once a new
-  one has been written. Which folder it goes to, and what it holds, is only tested.
-- Adding or changing a step loses no other. A form that's refused and stays open changes nothing
-  else.
+  one has been written. That a rescue is started, which folder it goes to and what it holds are only
+  tested.
+- Adding or changing a step loses no other. That a key or a form changes the step that you meant is
+  only tested.
+- A form that's refused and stays open changes nothing else.
 
 ## What's only tested or checked
 - The geometry is tested, on generated shapes too: where points land, the lengths of curves and
   seams, equal dart legs, and that the cutting line leaves each allowance whole.
 - Generated pieces with curves, darts and folds are followed from their steps to the exported table.
   To within 0.3 mm, the stitching is on the true curves, each allowance is whole and no cloth lies
-  past a fold. The SVG has the table's points, and its pieces don't overlap.
+  past a fold. The SVG has the table's points, and its pieces don't overlap. Those tests miss that a
+  wide allowance can lose a few millimetres from its corner, where a curve ends in a tight turn.
 - On generated pieces, a dart is caught in the seam when it's pressed to either side, round curves
-  and corners too, or else it's listed as falling short.
+  and corners too, or else it's listed as falling short. That test doesn't look past a fold.
 - Which slits are too narrow, and which openings are closed off, is tested against an exact model on
   a grid, and against the true curves of generated inlets. Generated halves on a fold are tested
   against the same pieces drafted whole. Finding an edge along a fold is tested too.
