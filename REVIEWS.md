@@ -53,3 +53,61 @@ All of it was through the built program, on a terminal.
   sizes. Unsaved work was rescued after Ctrl-C, SIGTERM, SIGQUIT and a closed terminal.
 - Terminals from 1 by 1 to 300 by 1,000, pasted text, 300-digit numbers and measurements of 9,600.
   100 pieces in 30 sizes redraw in 0.6 s.
+
+## 2027-01-07, a second review, at 5e7a2cd
+The code is as it was above, so those two bugs still stand. Points and allowances are given as they
+are above, and keys as they are in README.md.
+
+### Bugs
+**1. Once a piece has been redrafted, a seam can pass on an edge that no piece has.** A piece's form
+can't change its corners, so a tailor removes it and closes it again. In a new sample skirt, select
+Back and press `k`. Then type `Mn⇥-10⏎JNLVKpBack⏎e`, which ends its side 10 cm higher, at V.
+- Right: the removal is refused, or Checks and the export say that Side's edge LM is on no piece.
+  `s` itself refuses LM now. In size 8, Front's side is 36.12 and Back's is 26.17, so they won't
+  meet. Rule 14 also rules out exporting Front with a side notch whose mate has no piece to go on.
+- Seen: Side is "ok" in all five sizes, and Checks says "No step is impossible and no seam is out".
+  All three pieces are exported with no warning. Front has its side notch, and Back has none. Checks
+  says the same once the draft has been saved and opened again.
+
+A dart is lost in the same way. Draft README.md's darted panel, remove Front, and type
+`An15⏎AFBCDpFront⏎e`, which adds a corner along its top. The drawing still shows the dart in Front,
+its step says "takes up 3.00", and Checks lists nothing. But Front is exported as a plain rectangle
+with no dart, against rule 5.
+
+**2. A dart that's pressed past a close neighbour misses the seam, with no warning.** Draft A (0, 0),
+B (30, 0), C (30, 40), D (0, 40), with 0.5 on AB. Put two darts on AB that take up 4 each, to
+(12, 10) and (16.5, 10), so that their mouths are 0.5 apart.
+- Right: a higher peak, or a warning by rule 11. With the second dart closed, the edge beyond it turns
+  outward by 22.6°. Pressed that way, the first dart needs cloth out to (12, -1.74) just to reach the
+  stitching.
+- Seen: its peak is cut at (12, -1.38), as it would be alone, which is 3.6 mm short of the stitching.
+  Checks lists nothing. With 1 on AB, it has under 0.2 of its allowance there.
+
+It's the same for one such dart to (2.25, 10), with DA a fold, where its neighbour is its own mirror
+image. Unlike the first review's bug 1, the fold cuts nothing off this peak.
+
+**3. A small one: a notch at a sharp corner with no allowance is marked off the piece.** Draft
+A (0, 0), B (10, 20), C (0, 40), with 0 on AB, 1 on BC and CA a fold. Sew A, B to A, B, and add a
+notch at 0.
+- Right: the mark is on the cloth. NOTES.md has it run inward, and stop where it would cross a fold.
+- Seen: it runs from A to (-0.45, 0.22), so it's wholly past the fold. With no fold, it leaves a sharp
+  corner in the same way.
+
+### A known gap, for the owner to decide
+- **A notch whose distance goes negative in one size jumps to the seam's other end.** On a 40 cm
+  seam, `waist / 4 - 17` is at 1.00 in size 12 and at 39.00 in size 8, with no warning. The marks still
+  meet, and it follows from the rule for negative distances, but it's unlikely to be what was meant.
+
+### Tried, with nothing found
+All of it was through the built program, on a terminal.
+- 2,400 random pieces with curves, darts and folds, each drafted four ways: turned, mirrored, moved,
+  and with its edges and corners in another order. The four always agreed on whether it's exported,
+  on its area and on how many darts fall short. None had a cutting line that couldn't be traced.
+- 1,471 more, measured from the exported table. Both marks of each notch were on the cloth and within
+  0.4 mm of their distances, and 1,846 edges with darts had their allowances.
+- Circle skirts, flounces and scalloped hems. 30 scallops on a fold redraw in 0.6 s in five sizes.
+- Keys sent in one burst, to export every size, or to edit, save, undo and quit. A form with 20 edges
+  at 80 by 24, a client with a long name, and measurements such as `69,5`, `1,000` and `64.555`.
+- A draft in a missing folder, behind a dangling link, with a byte order mark or with mode 600, and
+  `--out` as a file or a new path. Piece names with commas, quotes, `=`, `<&>`, Japanese and Persian.
+  Only U+FFFF, which no tailor would type, gave an SVG that doesn't parse.
