@@ -12,6 +12,8 @@ pub const left = "\x1b[D"
 pub const end = "\x1b[F"
 pub const erase = "\x15"
 
+pub const every_size: List<Text> = ["8", "12", "16", "20", "Ada"]
+
 pub data Desk { state: App, session: ui.Session }
 
 pub fn Desk.new(source: Draft, columns: Int = 80) -> Desk {

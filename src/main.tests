@@ -8,6 +8,7 @@ import server/scenarios {
   HostProcess, becomes_true, main_host, read_file, run_command, set_disk_fault, start_command,
   write_file,
 }
+import ./desks { every_size }
 import ./export
 import ./geometry { Point, point }
 import ./helpers { at, draft_of }
@@ -339,8 +340,6 @@ test "a frill that's drafted upward in every size is sound" with scenarios {
   })
 }
 
-const every_size: List<Text> = ["8", "12", "16", "20", "Ada"]
-
 // The corners are written as in "0,0 9,0 0,9", and lettered from A.
 fn piece_keys(name: Str, corners: Str) -> Text {
   points = corners.words().map(corner => "n{corner.replace(",", "\t")}\r")
@@ -478,6 +477,52 @@ test "a dart whose peak is held down is named with its size, and is still export
 
     press(program, "\r\x153\r", "takes up 3.00")
     check(program, no_problem)
+  })
+}
+
+// Starts from the sample, less these steps.
+fn start_without(names: [Str]) -> HostProcess {
+  skirt = sample.skirt()
+  write_file("c.json", draft_of(skirt.steps.filter(step => not names.has(step.name))).to_json())
+  start("c.json")
+}
+
+test "an export mentions a seam on an edge that no piece has, once" with scenarios {
+  (removed, pieces, warning) = each(
+    (
+      "Back",
+      "Band, Back",
+      "Front can't be exported. Side is impossible in size 8: it's on LM, which no piece has.",
+    ),
+    ("side notch", "Front, Band, Back", "Side is on LM, which no piece has."),
+  )
+  scenarios.run(main, autostart: false, () => {
+    program = start_without(["Back", removed])
+    press(program, "Mn\t-10\rJNLVKpBack\r\x1b[Ce", "Exported {pieces} to patterns/c-12.csv")
+    expect words_on(program).contains(".svg. {warning} A-Z")
+  })
+}
+
+test "an export that writes nothing still mentions each such seam and dart" with scenarios {
+  scenarios.run(main, autostart: false, () => {
+    program = start_without(["Back"])
+    press(program, "e", "Front can't be exported.")
+    warnings = [
+      "Hip is impossible in size 8: it's on NL, which no piece has.",
+      "back dart is on JN, which no piece has.",
+      "Side is on LM, which no piece has.",
+      "Waist is on JN, which no piece has.",
+    ]
+    expect words_on(program).contains(warnings.join(" ")) and read_file("patterns/c-8.csv") is none
+  })
+}
+
+test "an export mentions a dart that none of its pieces has" with scenarios {
+  scenarios.run(main, autostart: false, () => {
+    program = start("c.json")
+    keys = piece_keys("Front", "0,0 15,0 19,0 19,40 0,40") + "n9\t12\rAClACFd3\re"
+    press(program, keys, "Exported Front")
+    expect words_on(program).contains(".svg. dart 1 is on AC, which no piece has. A-Z")
   })
 }
 
