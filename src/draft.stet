@@ -213,6 +213,13 @@ pub fn Draft.used_by(self, step: Step) -> List<Text> {
   step.needs().map(need => need.name) + step.sewn_edges().flat_map(edge => @darts_on(edge))
 }
 
+// Whether it's a seam or a dart on that edge, and no piece has the edge.
+pub spec fn Draft.strands(self, step: Step, edge: Str) -> Bool {
+  ((step.kind() == :seam and step.is_made_of(edge))
+    or (step.action is :dart(dart) and dart.edge == edge))
+    and every made in @steps { not (made.kind() == :piece and made.is_made_of(edge)) }
+}
+
 // Whether that's a seam with an edge of that piece.
 spec fn Draft.sews(self, seam: Str, piece: Str) -> Bool {
   any sewn in @steps {

@@ -52,6 +52,17 @@ pub fn sheet(source: Pattern, size: Size) -> Sheet {
     }
   }
 
+  // Nor while such a notch's seam has an edge that no piece has, where its mate might fall.
+  claim every plot in result.plots {
+    every step in source.draft.steps {
+      every seam in source.draft.steps {
+        if source.draft.is_notch_for(step, plot.name) and step.is_notch_on(seam.name) {
+          every edge: Text { not source.draft.strands(seam, edge) }
+        }
+      }
+    }
+  }
+
   // Each sound piece is plotted, and each other one is held back, once and in the draft's order.
   spec pieces = source.draft.steps.filter(step => step.kind() == :piece).map(step => step.name)
   claim result.plots.map(plot => plot.name) == pieces.filter(piece => source.is_sound(piece))

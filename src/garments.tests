@@ -1,5 +1,6 @@
 // Random garments of three darted panels, with seams and notches, checked against a plain model. A
-// step is impossible only where it has been given a trap, so the model needs no geometry.
+// step is impossible only where it has been given a trap, or it's a seam on a panel that was never
+// closed, so the model needs no geometry.
 import random
 import ./chart { Body, Centimetres, Chart }
 import ./draft { Draft }
@@ -8,15 +9,15 @@ import ./helpers { at, dart, line, notch, piece, seam, value }
 import ./pattern { Pattern }
 import ./steps { Step }
 
-// The step is impossible for any waist over `limit`.
-data Planned { step: Step, uses: List<Text>, limit: Int }
+// The step is impossible for any waist over `limit`, and for every waist if it has `bare_edges`.
+data Planned { step: Step, uses: List<Text>, limit: Int, bare_edges: List<Text> = [] }
 
 // Its top edge is `waist / divisor + extra` long, and its dart takes up `intake`, all in 0.01 cm.
-data Panel { top: Text, divisor: Int, extra: Int, intake: Int }
+data Panel { top: Text, divisor: Int, extra: Int, intake: Int, is_closed: Bool }
 
 data Sewn { name: Text, first: List<Panel>, second: List<Panel>, ease: Int, notch: Text? }
 
-type Garment { plan: List<Planned> = [], seams: List<Sewn> = [] }
+type Garment { plan: List<Planned> = [], panels: List<Panel> = [], seams: List<Sewn> = [] }
 
 const no_limit = 1000
 
@@ -41,13 +42,14 @@ fn Garment.add(edit self, edit rng: random.Rng, amount: Str, uses: Str, make: fn
 }
 
 // The letters name its four corners and its dart's tip.
-fn Garment.add_panel(edit self, edit rng: random.Rng, letters: Str) -> Panel {
+fn Garment.add_panel(edit self, edit rng: random.Rng, letters: Str) {
   [a, b, c, d, tip] = letters.words().list() else panic("it has five points")
   panel = Panel {
     top: a + b,
     divisor: [2, 4, 4, 4][rng.below(4)],
     extra: rng.between(0, 3) * 5,
     intake: [0, 200, 200, 205][rng.below(4)],
+    is_closed: rng.chance(0.9),
   }
 
   width = "width_{a.lower_ascii()}"
@@ -62,24 +64,29 @@ fn Garment.add_panel(edit self, edit rng: random.Rng, letters: Str) -> Panel {
     @plan.push(Planned { step: line(edge), uses: [edge[..1], edge[1..]], limit: no_limit })
   }
 
+  @panels.push(panel)
+  if not panel.is_closed { return }
+
   tuck = "dart {panel.top}"
   @plan.push(Planned {
     step: piece("Panel {a}", edges.join(" ")),
     uses: edges[..] + [tuck],
     limit: no_limit,
   })
-
-  panel
 }
 
-fn Garment.add_seam(edit self, edit rng: random.Rng, name: Str, panels: [Panel]) {
+fn Garment.add_seam(edit self, edit rng: random.Rng, name: Str) {
   count = rng.between(1, 2)
-  (first, second) = (rng.sample(panels, count), rng.sample(panels, count))
+  (first, second) = (rng.sample(@panels, count), rng.sample(@panels, count))
   ease = rng.between(-1, 1) * 5
   (one, other) = (first.map(panel => panel.top).join(" "), second.map(panel => panel.top).join(" "))
   uses = (first + second).map(panel => "{panel.top}").join(" ")
   @add(edit rng, cm(ease), uses, amount => seam(name, one, other, amount))
   @plan[@plan.size - 1].uses += (first + second).map(panel => "dart {panel.top}")
+  for panel in first + second {
+    if not panel.is_closed { @plan[@plan.size - 1].bare_edges.push_unique(panel.top) }
+  }
+
   notched: Text? = if rng.chance(0.4) { "notch on {name}" } else { none }
   if notched is some(title) {
     @add(edit rng, "3", "", amount => notch(title, name, amount))
@@ -89,15 +96,13 @@ fn Garment.add_seam(edit self, edit rng: random.Rng, name: Str, panels: [Panel])
   @seams.push(Sewn { name, first, second, ease, notch: notched })
 }
 
-// Each dart is added after its piece, and some after their seams too.
+// Some darts are added after their seams, and the pieces are closed before them all or after.
 fn random_garment(edit rng: random.Rng) -> Garment {
-  var garment = Garment {}, panels = List<Panel>()
-  for letters in ["A B C D E", "F G H I J", "K L M N O"] {
-    panels.push(garment.add_panel(edit rng, letters))
-  }
+  var garment = Garment {}
+  for letters in ["A B C D E", "F G H I J", "K L M N O"] { garment.add_panel(edit rng, letters) }
 
-  for i, panel in panels {
-    garment.add_seam(edit rng, "Seam {i}", panels)
+  for i, panel in copy garment.panels {
+    garment.add_seam(edit rng, "Seam {i}")
     tip = ["E", "J", "O"][i]
     garment.add(
       edit rng,
@@ -107,12 +112,15 @@ fn random_garment(edit rng: random.Rng) -> Garment {
     )
   }
 
+  if rng.chance(0.3) { garment.plan.sort_by(each => each.step.kind() == :piece) }
   garment
 }
 
 fn Garment.is_stuck(self, name: Str, waist: Int) -> Bool {
   planned = @plan.first_where(each => each.step.name == name) else panic("it has that step")
-  waist > planned.limit or planned.uses.any(used => @is_stuck(used, waist))
+  waist > planned.limit
+    or not planned.bare_edges.is_empty()
+    or planned.uses.any(used => @is_stuck(used, waist))
 }
 
 fn sewn_length(side: [Panel], waist: Int) -> Int {
@@ -120,10 +128,14 @@ fn sewn_length(side: [Panel], waist: Int) -> Int {
 }
 
 fn Garment.problems(self, waists: [Int]) -> List<Text> {
-  var found = List<Text>()
+  bare = @panels.filter(panel => not panel.is_closed)
+  var found = bare.map(panel => "dart {panel.top} is on {panel.top}, which no piece has.")
   for size, waist in waists {
     for each in @plan {
-      if waist > each.limit and not each.uses.any(used => @is_stuck(used, waist)) {
+      if not each.bare_edges.is_empty() {
+        reason = "it's on {each.bare_edges.join(" and ")}, which no piece has"
+        found.push("{each.step.name} is impossible in size s{size}: {reason}.")
+      } else if waist > each.limit and not each.uses.any(used => @is_stuck(used, waist)) {
         found.push(
           "{each.step.name} is impossible in size s{size}: it takes the square root of a negative number."
         )
@@ -156,7 +168,9 @@ fn random_waists(edit rng: random.Rng) -> List<Int> {
   List.filled_by(rng.between(1, 3), _ => rng.between(60, 100))
 }
 
-test "just the impossible steps and the seams that are out are reported" (seed: u64) {
+test "just the impossible steps, the seams that are out and the stray darts are reported" (
+  seed: u64,
+) {
   var rng = random.new(seed)
   (garment, waists) = (random_garment(edit rng), random_waists(edit rng))
   expect garment.drafted(waists).problems().sorted() == garment.problems(waists).sorted()
@@ -167,7 +181,8 @@ test "just the pieces that need no impossible step are exported" (seed: u64) {
   (garment, waists) = (random_garment(edit rng), random_waists(edit rng))
   size = rng.below(waists.size)
   sheet = export.sheet(garment.drafted(waists), size)
-  for (name, top) in [("Panel A", "AB"), ("Panel F", "FG"), ("Panel K", "KL")] {
+  for top in garment.panels.filter(panel => panel.is_closed).map(panel => panel.top) {
+    name = "Panel {top[..1]}"
     seams = garment.seams.filter(each => (each.first + each.second).any(panel => panel.top == top))
     needed = seams.filter_map(each => copy each.notch) + [name]
     is_stuck = waists.any(waist => needed.any(step => garment.is_stuck(step, waist)))

@@ -198,6 +198,13 @@ pub fn Pattern.problems(self) -> List<Text> {
     }
   }
 
+  // And every seam and dart is on the edges of pieces.
+  claim if result.is_empty() {
+    every step in @draft.steps {
+      every edge: Text { not @draft.strands(step, edge) }
+    }
+  }
+
   claim every each in @impossible_steps() { result.has(each.describe()) }
   claim every each in @mismatches() { result.has(each.describe()) }
   claim every each in @short_darts() { result.has(each.describe()) }
