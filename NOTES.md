@@ -31,11 +31,16 @@
 15. Marking a piece never moves its cutting or stitching points.
 16. `sewn(AB)` is the length that a seam counts for that edge, with every one of its darts closed,
     whenever I added them. If one of them can't be drawn, neither can a step that uses that length.
+17. If a seam or a dart is on an edge that no piece has, I'm told, and no piece is exported with a
+    notch whose mate has no piece to go on.
 
 ## Other rules
 - A seam is a mismatch when its difference, rounded to 0.01 cm, is 0.10 cm or more.
 - A mismatch, or a dart that won't reach the seam, is mentioned when its size is exported, and
   doesn't stop the export.
+- A seam with an edge that no piece has is impossible in every size, even where it would otherwise
+  be waiting for another step. The reason names every such edge. A dart on such an edge is listed
+  once, whatever its intake. An export mentions each of them, even if it has no piece to write.
 - The unit is centimetres.
 - Two points are joined by one edge. A curve between points that are joined already reshapes that
   edge, so its pieces, darts and seams follow.

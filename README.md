@@ -60,6 +60,11 @@ The peak of cloth over a dart is never higher than its mouth is wide. Where that
 pressed dart to reach the seam, Checks names the dart, the piece and the size. It's still exported,
 so trim it and press it open.
 
+To change a piece's corners, remove it and close it again. A seam that's left with an edge that no
+piece has is impossible until you change its sides, so its notches are held up. A dart on such an
+edge is listed under Checks. It's still drawn and still counts in `sewn`, and it stops no export.
+Each export mentions both. Any piece counts, even one that's impossible or comes later in the steps.
+
 A piece is impossible in a size where it's turned over, as when its depth comes out negative. If its
 corners run clockwise in some sizes and anticlockwise in others, it's turned over in whichever are
 fewer, or on a tie, in those that differ from the first size in which it can be drawn. The program
@@ -130,6 +135,8 @@ is the one under Checks.
   0.9 mm is never flagged. Finding and measuring its edges and darts is only tested.
 - Every seam that's flagged in any size is in the list of problems, with that size and its amount,
   and no other is listed as a mismatch.
+- A seam with an edge that no piece has is impossible in every size, and if it has a notch, no piece
+  with an edge in it is exported. That an export mentions it is only tested.
 
 **Notches**
 - Given the lengths of stitching between each side's darts and joins, a notch and its mate are put
@@ -156,6 +163,7 @@ is the one under Checks.
 - Deciding that a step is impossible is only tested, and so is that nothing is held up needlessly.
 
 **Darts**
+- Every dart on an edge that no piece has is in the list of problems, and no other is listed as one.
 - Every dart that's found to fall short, in a piece that's drawn, is in the list of problems with
   its piece and size, and no other is listed as falling short. Finding that a dart falls short is
   only tested, and it misses some. There's no warning where a fold cuts off the dart's peak, and

@@ -8,6 +8,7 @@ import ./steps { Edge, Kind, Piece, Seam, Step }
 
 // Each step uses only measurements and earlier steps. A sewn length uses every dart on its edge.
 pub type Draft { pub readonly chart: Chart, pub readonly steps: List<Step> }
+  claim not @chart.sizes.is_empty()
   claim names_differ(@steps)
   claim is_in_order(@steps)
   claim has_darts_first(@steps)
@@ -216,8 +217,25 @@ pub fn Draft.used_by(self, step: Step) -> List<Text> {
 // Whether it's a seam or a dart on that edge, and no piece has the edge.
 pub spec fn Draft.strands(self, step: Step, edge: Str) -> Bool {
   ((step.kind() == :seam and step.is_made_of(edge))
-    or (step.action is :dart(dart) and dart.edge == edge))
+      or (step.action is :dart(dart) and dart.edge == edge))
     and every made in @steps { not (made.kind() == :piece and made.is_made_of(edge)) }
+}
+
+// Those of a seam's or a dart's edges that no piece has, wherever the piece is in the steps.
+pub fn Draft.stray_edges(self, step: Step) -> List<Text> {
+  claim every edge: Text { result.has(edge) == @strands(step, edge) }
+
+  if step.kind() is not :seam | :dart { return [] }
+  var stray = List<Text>()
+  for edge in step.edges() {
+    if not @has_piece_with(edge) { stray.push_unique(edge) }
+  }
+
+  stray
+}
+
+fn Draft.has_piece_with(self, edge: Str) -> Bool {
+  @steps.any(step => step.action is :piece(piece) and piece.sides.any(side => side.edge == edge))
 }
 
 // Whether that's a seam with an edge of that piece.

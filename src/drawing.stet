@@ -54,6 +54,15 @@ pub spec fn Drawing.holds_up(self, step: Step, source: Draft) -> Bool {
   }
 }
 
+// A seam with an edge that no piece has is impossible itself, whatever else is wrong.
+pub spec fn Drawing.blames_if_stray(self, step: Step, source: Draft) -> Bool {
+  every edge: Text {
+    if step.kind() == :seam and source.strands(step, edge) {
+      @faults.get(step.name) is some(fault) and fault.step == step.name
+    }
+  }
+}
+
 // Each fault names a step that's impossible itself, for that reason.
 pub spec fn Drawing.names_every_cause(self) -> Bool {
   every _, fault in @faults { @faults.get(fault.step) == fault }
@@ -61,7 +70,9 @@ pub spec fn Drawing.names_every_cause(self) -> Bool {
 
 // No piece, seam, notch or fault has gone missing.
 pub spec fn Drawing.accounts_for(self, source: Draft) -> Bool {
-  @names_every_cause() and every step in source.steps { @settles(step) and @holds_up(step, source) }
+  @names_every_cause() and every step in source.steps {
+    @settles(step) and @holds_up(step, source) and @blames_if_stray(step, source)
+  }
 }
 
 pub fn draw(source: Draft, body: Body) -> Drawing {
@@ -92,7 +103,9 @@ pub fn draw(source: Draft, body: Body) -> Drawing {
     invariant drawing.names_every_cause()
     invariant every i, each in source.steps {
       if i < at or not waits_for_darts(each) {
-        drawing.holds_up(each, source) and drawing.settles(each)
+        drawing.holds_up(each, source)
+          and drawing.settles(each)
+          and drawing.blames_if_stray(each, source)
       } else {
         drawing.is_untried(each.name)
       }
@@ -220,8 +233,17 @@ spec fn Drawing.is_untried(self, name: Str) -> Bool {
 fn Drawing.attempt(edit self, step: Step, source: Draft) {
   proved require @is_untried(step.name) and @names_every_cause()
   claim @settles(step) and @holds_up(step, source) and @names_every_cause()
+  claim @blames_if_stray(step, source)
   claim every name: Text { name == step.name or @agrees_on(old self, name) }
   claim if @pieces.has(step.name) { step.kind() == :piece }
+
+  if step.kind() == :seam {
+    stray = source.stray_edges(step)
+    if not stray.is_empty() {
+      @faults[step.name] = Fault { step: step.name, reason: "it's {on_no_piece(stray)}" }
+      return
+    }
+  }
 
   var needed = source.used_by(step)
   if waits_for_darts(step) {
@@ -245,6 +267,8 @@ fn Drawing.attempt(edit self, step: Step, source: Draft) {
     @faults[step.name] = Fault { step: step.name, reason: e.message }
   }
 }
+
+pub fn on_no_piece(edges: [Text]) -> Text { "on {edges.join(" and ")}, which no piece has" }
 
 fn Drawing.carry_out(edit self, step: Step, source: Draft) {
   claim identical(@faults, old @faults)

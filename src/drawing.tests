@@ -87,8 +87,9 @@ test "a piece takes in a dart that's added later, and is held up if that's impos
 }
 
 test "a seam is measured round its curves, with darts closed, even ones that are added later" {
-  sewn = [bowed("AB", "2"), line("AC"), seam("Yoke", "AB", "AC", "1"), at("D", "8", "9")]
-  list = corner() + sewn + [dart("tuck", "AB", "D", "waist / 8 - 9")]
+  edges = [bowed("AB", "2"), line("BC"), line("CA"), piece("Gore", "AB BC CA")]
+  sewn = [seam("Yoke", "AB", "CA", "1"), at("D", "8", "9")]
+  list = corner() + edges + sewn + [dart("tuck", "AB", "D", "waist / 8 - 9")]
   expect in_size(1, list).seams.get("Yoke")?.excess == 3.64
   expect in_size(2, list).seams.get("Yoke")?.excess == 2.64
   expect in_size(0, list).seams.is_empty() and in_size(0, list).faults.get("Yoke")?.step == "tuck"

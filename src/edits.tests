@@ -3,7 +3,7 @@
 import random
 import ./draft { Draft }
 import ./drawing
-import ./helpers { at, dart, draft_of, line, seam, value }
+import ./helpers { at, dart, draft_of, line, piece, seam, value }
 import ./steps { Step }
 
 const edges: List<Text> = ["AB", "CD", "EF"]
@@ -42,12 +42,13 @@ fn Amount.to_step(self, name: Str, tip: Str) -> Step {
   if @on is some(edge) { dart(name, edge, tip, formula) } else { value(name, formula) }
 }
 
-// Each edge is 100 long, and has a seam to measure it by.
+// Each edge is 100 long, and has a seam to measure it by, which needs a piece.
 fn bare_edges() -> Draft {
-  var list = List<Step>()
+  var list: List<Step> = [at("Z", "50", "200")]
   for edge in edges {
-    list += [at(edge[..1], "0", "0"), at(edge[1..], "100", "0"), line(edge)]
-    list.push(seam("Seam {edge}", edge, edge, "0"))
+    (from, to) = (edge[..1], edge[1..])
+    list += [at(from, "0", "0"), at(to, "100", "0"), line(edge), line("{to}Z"), line("Z{from}")]
+    list += [piece("Gore {edge}", "{edge} {to}Z Z{from}"), seam("Seam {edge}", edge, edge, "0")]
   }
 
   draft_of(list)

@@ -32,6 +32,9 @@ pub data Mismatch { size: Text, seam: Text, fit: Fit }
 // A dart that won't reach the seam when it's pressed, in the piece and the size with these names.
 pub data ShortDart { size: Text, piece: Text, dart: Text }
 
+// A seam or a dart with these edges that no piece has. That's the same in every size.
+pub data Stray { step: Text, kind: Kind, edges: List<Text> }
+
 pub fn Pattern.new(take source: Draft) -> Pattern {
   drawings = draw_every_size(source)
   Pattern { draft: source, drawings }
@@ -183,7 +186,40 @@ pub fn Pattern.short_darts(self) -> List<ShortDart> {
   found
 }
 
-// A sentence for each impossible step, each mismatch and each short dart, in every size.
+pub fn Pattern.strays(self) -> List<Stray> {
+  // Every seam or dart on an edge that no piece has is listed with that edge, and no other is.
+  claim every step in @draft.steps {
+    every edge: Text {
+      if @draft.strands(step, edge) {
+        any listed in result {
+          listed.step == step.name and listed.kind == step.kind() and listed.edges.has(edge)
+        }
+      }
+    }
+  }
+
+  claim every listed in result {
+    not listed.edges.is_empty() and any step in @draft.steps {
+      step.name == listed.step and every edge in listed.edges { @draft.strands(step, edge) }
+    }
+  }
+
+  var found = List<Stray>()
+  for step in @draft.steps {
+    edges = @draft.stray_edges(step)
+    if not edges.is_empty() {
+      found.push(Stray { step: step.name, kind: step.kind(), edges })
+    }
+  }
+
+  found
+}
+
+// A stray seam is among the impossible steps instead.
+fn Pattern.stray_darts(self) -> List<Stray> { @strays().filter(stray => stray.kind == :dart) }
+
+// A sentence for each impossible step, each mismatch and each short dart, in every size, and one
+// for each stray dart.
 pub fn Pattern.problems(self) -> List<Text> {
   // If there's nothing to report, every piece and notch is drawn and every seam agrees, in every
   // size.
@@ -208,15 +244,18 @@ pub fn Pattern.problems(self) -> List<Text> {
   claim every each in @impossible_steps() { result.has(each.describe()) }
   claim every each in @mismatches() { result.has(each.describe()) }
   claim every each in @short_darts() { result.has(each.describe()) }
+  claim every each in @stray_darts() { result.has(each.describe()) }
   claim every sentence in result {
     (any each in @impossible_steps() { each.describe() == sentence })
       or (any each in @mismatches() { each.describe() == sentence })
-      or any each in @short_darts() { each.describe() == sentence }
+      or (any each in @short_darts() { each.describe() == sentence })
+      or any each in @stray_darts() { each.describe() == sentence }
   }
 
   @impossible_steps().map(each => each.describe())
     + @mismatches().map(each => each.describe())
     + @short_darts().map(each => each.describe())
+    + @stray_darts().map(each => each.describe())
 }
 
 // Whether it's drawn in every size, and if it's a piece, so is every notch on its seams.
@@ -270,6 +309,8 @@ pub fn Mismatch.describe(self) -> Text {
   way = if @fit.excess > 0 { "long" } else { "short" }
   "{@seam} doesn't match in size {@size}: its first side is {@fit.excess.abs()} cm too {way}."
 }
+
+pub fn Stray.describe(self) -> Text { "{@step} is {drawing.on_no_piece(@edges)}." }
 
 pub fn ShortDart.describe(self) -> Text {
   "{@dart} in {@piece} won't reach the seam in size {@size} when it's pressed."

@@ -2,8 +2,9 @@
 import io
 import extra/term_ui as ui
 import ./app { App }
-import ./export
+import ./export { HeldBack }
 import ./output { Output }
+import ./pattern { Pattern }
 import ./storage { ChangedElsewhere, Storage }
 
 pub fn serve(edit state: App, edit store: Storage, out: Output) {
@@ -40,17 +41,17 @@ fn export_pieces(edit state: App, out: Output) {
   claim (Output.write called) == not shown.plots.is_empty()
 
   sheet = export.sheet(state.pattern.value, state.size)
-  var warnings =
-    sheet.held_back.map(held => "{held.piece} can't be exported. {held.cause.describe()}")
   if sheet.plots.is_empty() {
-    reason = warnings.first() else "There's no piece to export yet."
-    return state.warn(earlier_exports(out.files(sheet.size)) + reason)
+    var reasons = omissions(sheet.held_back.first_items(1), state.pattern.value)
+    if sheet.held_back.is_empty() { reasons.insert(0, "There's no piece to export yet.") }
+    return state.warn(earlier_exports(out.files(sheet.size)) + reasons.join(" "))
   }
 
   path = out.write(sheet) catch e {
     return state.warn(earlier_exports(e.files) + "The export failed: {e.cause.unquoted()}")
   }
 
+  var warnings = omissions(sheet.held_back, state.pattern.value)
   mismatches = state.pattern.mismatches().filter(mismatch => mismatch.size == sheet.size)
   warnings += mismatches.map(mismatch => mismatch.describe())
   short_darts = state.pattern.short_darts().filter(dart => dart.size == sheet.size)
@@ -58,6 +59,15 @@ fn export_pieces(edit state: App, out: Output) {
   pieces = sheet.plots.map(plot => plot.name).join(", ")
   done = "Exported {pieces} to {path.display()} and .svg."
   if warnings.is_empty() { state.tell(done) } else { state.warn("{done} {warnings.join(" ")}") }
+}
+
+// Says why these pieces are held back, and then names each other seam or dart that no piece has.
+fn omissions(held_back: [HeldBack], source: Pattern) -> List<Text> {
+  unnamed = source.strays().filter(
+    stray => held_back.all(held => stray.kind == :dart or held.cause.fault.step != stray.step)
+  )
+  held_back.map(held => "{held.piece} can't be exported. {held.cause.describe()}")
+    + unnamed.map(stray => stray.describe())
 }
 
 // Names those of the files that are there. This goes ahead of the reason that they weren't
