@@ -1,0 +1,53 @@
+// Darts that can't reach the seam when they're pressed, for want of room.
+import ./desks { Desk, every_size, point_keys }
+import ./draft { Draft }
+import ./export
+
+// Front has these corners, lettered from A. The tips take the next letters.
+fn front(corners: Str, tips: Str, keys: Str) -> Desk {
+  var desk = Desk(Draft.blank())
+  letters = "ABCDEFGH"[..corners.words().count()]
+  _ = desk.press(point_keys("{corners} {tips}") + "{letters}pFront\r{keys}")
+  desk
+}
+
+fn expect_listed(desk: Desk, names: [Str]) {
+  expect desk.state.pattern.problems() == every_size.flat_map(size => {
+    names.map(name => "{name} in Front won't reach the seam in size {size} when it's pressed.")
+  })
+}
+
+fn exported_cut(desk: Desk) -> Text {
+  [plot] = export.sheet(desk.state.pattern.value, 0).plots else panic("Front is exported")
+  origin = plot.stitching[0].place - desk.state.pattern.drawings[0].points["A"]
+  places = plot.cutting[1..].map(mark => mark.place - origin)
+  places.map(place => "{place.x.round_to(2) + 0.0},{place.y.round_to(2) + 0.0}").join(" ")
+}
+
+test "a dart whose peak is cut off by the fold in a V-neck is listed" {
+  desk = front("3,0 20,0 20,40 0,40 0,15", "9,14", "DEafold\rEAFd4\r")
+  expect exported_cut(desk) == "1.77,-1.5 21.5,-1.5 21.5,41.5 0,41.5 0,7.35"
+  expect_listed(desk, ["dart 1"])
+}
+
+test "so is one on an edge that lies along a fold" {
+  desk = front("0,0 15,0 15,40 0,40 0,10", "8,5", "DEafold\rEAa0\rEAFd3\r")
+  expect exported_cut(desk) == "0,-1.5 16.5,-1.5 16.5,41.5 0,41.5 0,3.5"
+  expect_listed(desk, ["dart 1"])
+}
+
+test "so is one whose peak is cut off by the other side of a slit" {
+  desk = front("0.5,0 20,0 20,40 -20,40 -20,0 -0.5,0 0,15", "9,10", "GAHd4\r")
+  expect exported_cut(desk) == "21.5,-1.5 21.5,41.5 -21.5,41.5 -21.5,-1.5"
+  expect_listed(desk, ["dart 1"])
+}
+
+test "so are two that need the same cloth in a slit, though either alone has enough" {
+  corners = "1.5,0 20,0 20,40 -20,40 -20,0 -1.5,0 0,15"
+  expect_listed(front(corners, "9,8", "GAHd4.5\r"), [])
+  expect_listed(front(corners, "9,8 -9,8", "GAHd4.5\rFGId4.5\r"), ["dart 2", "dart 1"])
+}
+
+test "a dart that has room in a V-neck isn't listed" {
+  expect_listed(front("8,0 20,0 20,40 0,40 0,15", "14,10", "DEafold\rEAFd2\r"), [])
+}
