@@ -2,7 +2,9 @@ import random
 import ./chart { Chart }
 import ./draft { Draft }
 import ./geometry { point }
-import ./outlines { MeantDart, Outline, random_outline }
+import ./outlines {
+  MeantDart, MeantSide, Outline, opened_out, placed_anyhow, random_outline, sides_through,
+}
 import ./pattern { Pattern }
 import ./pieces { Shape }
 import ./polygons
@@ -85,21 +87,129 @@ fn walk_round(outline: Outline, at: Size, from: Point, is_forward: Bool) -> List
   samples
 }
 
-// Pressed toward one end of its mouth, a dart lies under the outline beyond it as far as its fold,
-// and has to reach as far out. Only a dart that the tailor is told of may fall short, and its peak
-// has to be as high as its mouth is wide, unless its legs are more than a right angle apart.
-fn expect_caught(outline: Outline, shape: Shape, at: Size, dart: MeantDart, problems: [Text]) {
+// Its ends, in the outline's order.
+fn mouth(shape: Shape, dart: MeantDart) -> (Point, Point) {
   [first, second] = shape.stitching.filter(mark => mark.label == dart.name).map(mark => mark.place)
     else panic("a mouth has two ends")
+  (first, second)
+}
+
+fn angle_between(from: Point, to: Point) -> F64 { from.cross(to).atan2(from.dot(to)) }
+
+fn turned(arm: Point, angle: F64) -> Point {
+  arm * angle.cos() + point(-arm.y, arm.x) * angle.sin()
+}
+
+// The true stitching, every 0.2 mm from one end of a dart's mouth, until `goes_on` says to stop or
+// it comes to a dart or a fold.
+fn follow_seam(
+  outline: Outline,
+  shape: Shape,
+  first_side: Size,
+  from: Point,
+  is_forward: Bool,
+  goes_on: fn(Point) -> Bool,
+) {
+  var at = first_side, fraction = outline.sides[at].fraction_of(from)
+  way = if is_forward { 1.0 } else { -1.0 }
+  loop {
+    side = outline.sides[at]
+    next = (fraction + way * 0.02 / side.chord().length()).clamp(0.0, 1.0)
+    for dart in side.darts {
+      (near, _) = if way > 0.0 { mouth(shape, dart) } else { (mouth(shape, dart).1, from) }
+      if (side.fraction_of(near) - fraction) * way >= 0.0
+          and (next - side.fraction_of(near)) * way >= 0.0 {
+        _ = goes_on(near)
+        return
+      }
+    }
+
+    if not goes_on(side.place(next)) { return }
+    fraction = next
+    if 0.0 < next < 1.0 { continue }
+    at = (if way > 0.0 { at + 1 } else { at - 1 }).floor_mod(outline.sides.size)
+    if outline.sides[at].allowance is none { return }
+    fraction = 1.0 - next
+  }
+}
+
+// Returns where both layers of a dart need cloth, to reach the stitching when it's pressed either
+// way. A place on the seam is over the dart if it's no farther round the tip than the dart's fold.
+fn needed_cloth(outline: Outline, shape: Shape, at: Size, dart: MeantDart) -> List<Point> {
+  (first, second) = mouth(shape, dart)
+  var needed = List<Point>()
+  for (end, other, is_forward) in [(first, second, false), (second, first, true)] {
+    (leg, other_leg) = (end - dart.tip, other - dart.tip)
+    half = angle_between(other_leg, leg) / 2.0
+    var last = (0.0, 1.0)
+    follow_seam(outline, shape, at, end, is_forward, place => {
+      (round, out) = (angle_between(leg, place - dart.tip) / half, distance(dart.tip, place))
+      (share, stop) = (round.clamp(0.0, 1.0), out / leg.length())
+      reach = if share == round {
+        stop
+      } else {
+        last.1 + (stop - last.1) * (share - last.0) / (round - last.0)
+      }
+
+      needed.push(dart.tip + turned(leg, -half * share) * reach)
+      needed.push(dart.tip + turned(other_leg, half * share) * reach)
+      last = (round, stop)
+      share == round
+    })
+  }
+
+  needed
+}
+
+fn gap_to(ring: [Point], place: Point) -> F64 {
+  polygons.segments(ring).map(side => side.distance_to(place)).min_by(gap => gap)
+    else panic("it has a length")
+}
+
+// How far the worst of these places is outside the cutting line, or inside the stitching.
+fn shortfall(shape: Shape, needed: [Point]) -> F64 {
+  stitching = shape.stitching.map(mark => mark.place)
+  var worst = 0.0
+  for place in needed {
+    if not polygons.encloses(shape.cutting, place) {
+      worst = max(worst, gap_to(shape.cutting, place))
+    }
+
+    if polygons.encloses(stitching, place) { worst = max(worst, gap_to(stitching, place)) }
+  }
+
+  worst
+}
+
+// Whether the dart and the highest peak that it could have take in one of these places.
+fn may_take(shape: Shape, dart: MeantDart, needed: [Point]) -> Bool {
+  (first, second) = mouth(shape, dart)
+  middle = first.mix(second, 0.5)
+  peak = middle + (middle - dart.tip).normalize_or_zero() * distance(first, second)
+  needed.any(place => polygons.encloses([first, dart.tip, second, peak], place))
+}
+
+// Pressed toward one end of its mouth, a dart lies under the outline beyond it as far as its fold.
+// If it can't reach the stitching there, the tailor has to be told. Otherwise they're only told of
+// one that may need another's cloth, or whose peak is as high as its mouth is wide, or whose legs
+// are more than a right angle apart. Any but those last two has a peak for the whole allowance.
+fn expect_caught(outline: Outline, shape: Shape, at: Size, dart: MeantDart, problems: [Text]) {
+  (first, second) = mouth(shape, dart)
   middle = first.mix(second, 0.5)
   out = (middle - dart.tip).normalize_or_zero()
   mitre = F64.sqrt(5.0) * (outline.sides[at].allowance else 0.0)
   warning = "{dart.name} in {outline.name} won't reach the seam in size 8"
+  needed = needed_cloth(outline, shape, at, dart)
   if problems.any(problem => problem.starts_with(warning)) {
     is_very_blunt = distance(middle, dart.tip) < distance(middle, first)
-    expect is_very_blunt
-      or is_on_cloth(shape, middle + out * (distance(first, second) + mitre), 0.01)
-    return
+    if is_very_blunt or is_on_cloth(shape, middle + out * (distance(first, second) + mitre), 0.01) {
+      return
+    }
+
+    others = outline.sides.flat_map(side => side.darts).filter(other => other.name != dart.name)
+    expect shortfall(shape, needed) > 0.0005 or others.any(other => may_take(shape, other, needed))
+  } else {
+    expect shortfall(shape, needed) < 0.01
   }
 
   for (end, is_forward) in [(first, false), (second, true)] {
@@ -148,5 +258,32 @@ test "so is one that's short and wide" (seed: u64) {
     }
 
     expect_darts_caught(outline, edit rng)
+  }
+}
+
+// Half a front, whose first side is half of a V-neck and whose last is a fold.
+fn random_neckline(edit rng: random.Rng) -> List<MeantSide> {
+  neck = point(0.1 + 8.0 * rng.float().powi(2), 0.0)
+  var sides =
+    sides_through([point(0.0, 18.0), neck, point(20.0, 0.0), point(20.0, 40.0), point(0.0, 40.0)])
+  if rng.chance(0.3) { sides[0].bow = neck.x * (0.4 * rng.float() - 0.2) }
+  sides[0].allowance = F64(rng.below(4)) / 2.0
+  sides[4].allowance = none
+
+  tip = sides[0].place(0.15 + 0.7 * rng.float()) - sides[0].left() * (5.0 + 7.0 * rng.float())
+  sides[0].darts = [MeantDart { name: "dart", tip, intake: 0.5 + 4.0 * rng.float() }]
+  sides
+}
+
+test "so is one in a narrow V, against a fold, a plain edge or another dart" (seed: u64) {
+  var rng = random.new(seed)
+  for _ in 0..5 {
+    var sides = random_neckline(edit rng)
+    if rng.chance(0.5) {
+      sides = opened_out(sides)
+      if rng.chance(0.5) { sides[0].darts.clear() }
+    }
+
+    expect_darts_caught(placed_anyhow(sides, edit rng), edit rng)
   }
 }

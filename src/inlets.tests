@@ -1,11 +1,10 @@
 // Random pieces with slits, notches and keyholes, checked against plain models that share no
 // measuring with the program.
-import math { tau }
 import random
 import ./drawing
 import ./geometry { Point, point }
 import ./helpers { draft_of }
-import ./outlines { MeantDart, MeantSide, Outline }
+import ./outlines { MeantDart, MeantSide, Outline, opened_out, placed_anyhow, sides_through }
 import ./polygons
 
 // Returns why the piece is impossible, or none if it's drawn.
@@ -21,19 +20,6 @@ fn named_sides(outline: Outline, reason: Str) -> List<Int> {
     (near, far) = (outline.sides[i].corner, outline.sides[(i + 1) % count].corner)
     reason.words().any(word => word == near + far or word == far + near)
   })
-}
-
-// Turns it by any angle, and perhaps mirrors it.
-fn placed_anyhow(take sides: List<MeantSide>, edit rng: random.Rng) -> Outline {
-  angle = if rng.chance(0.5) { 0.0 } else { rng.float() * tau }
-  (across, down) = (point(angle.cos(), angle.sin()), point(-angle.sin(), angle.cos()))
-  for edit side in sides {
-    side.start = across * side.start.x + down * side.start.y
-    side.end = across * side.end.x + down * side.end.y
-    for edit dart in side.darts { dart.tip = across * dart.tip.x + down * dart.tip.y }
-  }
-
-  Outline { name: "Back", sides }.moved(if rng.chance(0.5) { 1.0 } else { -1.0 }, 1.0, across * 9.0)
 }
 
 // A side of a piece on a grid, which runs clockwise. Its numbers are whole half centimetres, so the
@@ -371,17 +357,6 @@ test "a dart's peak makes no slit with an edge that its own edge doesn't face" (
   expect reason_against(placed_anyhow(sides, edit rng), edit rng) is none
 }
 
-fn sides_through(corners: [Point]) -> List<MeantSide> {
-  List.filled_by(corners.size, i => MeantSide {
-    corner: "A{i}",
-    start: corners[i],
-    end: corners[(i + 1) % corners.size],
-    bow: 0.0,
-    allowance: 1.5,
-    darts: [],
-  })
-}
-
 // Half a panel, whose last side is a fold. Half an inlet runs up from that, with up to four sides.
 // It has no darts, since one near the fold may get another peak in the whole panel.
 fn random_half(edit rng: random.Rng) -> List<MeantSide> {
@@ -396,24 +371,6 @@ fn random_half(edit rng: random.Rng) -> List<MeantSide> {
   }
 
   sides[sides.size - 1].allowance = none
-  sides
-}
-
-// The whole panel, as it would be drafted with no fold.
-fn opened_out(half: [MeantSide]) -> List<MeantSide> {
-  var sides = copy half[..half.size - 1]
-  images = Outline { name: "", sides }.moved(-1.0, 1.0, point(0.0, 0.0)).sides
-  for image in reverse images {
-    sides.push(MeantSide {
-      ..image,
-      corner: "B{image.corner[1..]}",
-      start: image.end,
-      end: image.start,
-      bow: -image.bow,
-      darts: image.darts.map(dart => MeantDart { ..dart, name: "other {dart.name}" }),
-    })
-  }
-
   sides
 }
 

@@ -154,3 +154,45 @@ pub fn Outline.outward(self) -> F64 {
 
   if area > 0.0 { 1.0 } else { -1.0 }
 }
+
+// Turns it by any angle, and perhaps mirrors it.
+pub fn placed_anyhow(take sides: List<MeantSide>, edit rng: random.Rng) -> Outline {
+  angle = if rng.chance(0.5) { 0.0 } else { rng.float() * tau }
+  (across, down) = (point(angle.cos(), angle.sin()), point(-angle.sin(), angle.cos()))
+  for edit side in sides {
+    side.start = across * side.start.x + down * side.start.y
+    side.end = across * side.end.x + down * side.end.y
+    for edit dart in side.darts { dart.tip = across * dart.tip.x + down * dart.tip.y }
+  }
+
+  Outline { name: "Back", sides }.moved(if rng.chance(0.5) { 1.0 } else { -1.0 }, 1.0, across * 9.0)
+}
+
+pub fn sides_through(corners: [Point]) -> List<MeantSide> {
+  List.filled_by(corners.size, i => MeantSide {
+    corner: "A{i}",
+    start: corners[i],
+    end: corners[(i + 1) % corners.size],
+    bow: 0.0,
+    allowance: 1.5,
+    darts: [],
+  })
+}
+
+// The whole panel, as it would be drafted with no fold.
+pub fn opened_out(half: [MeantSide]) -> List<MeantSide> {
+  var sides = copy half[..half.size - 1]
+  images = Outline { name: "", sides }.moved(-1.0, 1.0, point(0.0, 0.0)).sides
+  for image in reverse images {
+    sides.push(MeantSide {
+      ..image,
+      corner: "B{image.corner[1..]}",
+      start: image.end,
+      end: image.start,
+      bow: -image.bow,
+      darts: image.darts.map(dart => MeantDart { ..dart, name: "other {dart.name}" }),
+    })
+  }
+
+  sides
+}
