@@ -60,6 +60,10 @@ The peak of cloth over a dart is never higher than its mouth is wide. Where that
 pressed dart to reach the seam, Checks names the dart, the piece and the size. It's still exported,
 so trim it and press it open.
 
+A dart is named in the same way where a fold, or the other side of a slit, cuts off its peak. That's
+only if it can't reach the stitching itself. One that gets there with any part of its allowance
+isn't named.
+
 To change a piece's corners, remove it and close it again. A seam that's left with an edge that no
 piece has is impossible until you change its sides, so its notches are held up. A dart on such an
 edge is listed under Checks. It's still drawn and still counts in `sewn`, and it stops no export.
@@ -166,8 +170,7 @@ is the one under Checks.
 - Every dart on an edge that no piece has is in the list of problems, and no other is listed as one.
 - Every dart that's found to fall short, in a piece that's drawn, is in the list of problems with
   its piece and size, and no other is listed as falling short. Finding that a dart falls short is
-  only tested, and it misses some. There's no warning where a fold cuts off the dart's peak, and
-  there may be none in a narrow V, so check those darts yourself.
+  only tested.
 
 **Exports**
 - An export has each finished piece once, and no other. A piece is finished if, in every size, it's
@@ -198,7 +201,8 @@ is the one under Checks.
   past a fold. The SVG has the table's points, and its pieces don't overlap. Those tests miss that a
   wide allowance can lose a few millimetres from its corner, where a curve ends in a tight turn.
 - On generated pieces, a dart is caught in the seam when it's pressed to either side, round curves
-  and corners too, or else it's listed as falling short. That test doesn't look past a fold.
+  and corners too, or else it's listed as falling short. That's measured on the cloth as it's cut,
+  in narrow Vs and against folds.
 - Which slits are too narrow, and which openings are closed off, is tested against an exact model on
   a grid, and against the true curves of generated inlets. Generated halves on a fold are tested
   against the same pieces drafted whole. Finding an edge along a fold is tested too.

@@ -3,6 +3,7 @@ import ./cutting { Stretch }
 import ./darts { PlacedDart }
 import ./geometry { Point, distance, hair, point_along }
 import ./polygons { Segment }
+import ./pressing { Mouth, Part, Role }
 import ./refusal { refusal }
 import ./slits
 
@@ -47,7 +48,8 @@ pub fn shape(borders: [Border], grain: Segment? = none) -> Shape {
   is_clockwise = polygons.signed_area(outline) > 0.0
   for border in borders { border.check_mouths(is_clockwise) }
 
-  (edges, short_darts) = capped_edges(borders, is_clockwise)
+  parts = List.filled_by(borders.size, at => parts_of(borders, at, is_clockwise))
+  edges = List.filled_by(borders.size, at => borders[at].capped(parts[at]))
   capped = clockwise(edges.flat_map(edge => edge), is_clockwise)
   var cut = cutting.cutting_line(capped) else fail refusal("its cutting line can't be traced")
   var folds = List<Segment>()
@@ -67,6 +69,8 @@ pub fn shape(borders: [Border], grain: Segment? = none) -> Shape {
 
   if grain is some(line) { check_grain(line, outline) }
 
+  dart_names = borders.flat_map(border => border.darts.map(dart => dart.name))
+  short = pressing.short_darts(parts.flat_map(edge => edge), cut)
   Shape {
     stitching: borders.flat_map(border => border.marks()),
     cutting: cut,
@@ -74,7 +78,7 @@ pub fn shape(borders: [Border], grain: Segment? = none) -> Shape {
     grain,
     margins: borders.map(border => border.margin(is_clockwise)),
     is_clockwise,
-    short_darts,
+    short_darts: dart_names.filter(name => short.has(name)),
   }
 }
 
@@ -137,22 +141,34 @@ fn outline_without_mouth(borders: [Border], at: Size, dart: PlacedDart) -> List<
   around + own.stretches(returning)
 }
 
-// Returns each edge in the borders' order, with a cap over the mouth of each dart, and the names of
-// the darts whose caps fall short.
-fn capped_edges(borders: [Border], is_clockwise: Bool) -> (List<List<Stretch>>, List<Text>) {
-  var edges = List<List<Stretch>>(), short_darts = List<Text>()
-  for at, border in borders {
-    marks = border.around_darts(dart => {
-      around = clockwise(outline_without_mouth(borders, at, dart), is_clockwise)
-      cap = dart.cap(around, border.allowance else 0.0)
-      if cap.falls_short { short_darts.push(dart.name) }
-      Mark { place: cap.peak }
-    })
-
-    edges.push(border.stretches(marks.map(mark => mark.place)))
+// Returns the parts of the edge at `at`, in the borders' order, with a cap for each dart.
+fn parts_of(borders: [Border], at: Size, is_clockwise: Bool) -> List<Part> {
+  own = borders[at]
+  var parts = List<Part>(), start = 0.0
+  for dart in own.darts {
+    around = clockwise(outline_without_mouth(borders, at, dart), is_clockwise)
+    mouth = Mouth { dart, cap: dart.cap(around, own.allowance else 0.0) }
+    parts += own.parts_between(start, dart.start)
+    parts.push(Part { line: own.mouth_of(dart), role: :mouth(mouth) })
+    start = dart.end
   }
 
-  (edges, short_darts)
+  parts += own.parts_between(start, geometry.length(own.path))
+  if own.is_reversed { parts.reversed().map(part => part.flipped()) } else { parts }
+}
+
+fn Border.parts_between(self, start: F64, end: F64) -> List<Part> {
+  role: Role = if @allowance is none { :fold } else { :stitching }
+  polygons.open_segments(geometry.section(@path, start, end)).map(line => Part { line, role })
+}
+
+fn Border.mouth_of(self, dart: PlacedDart) -> Segment {
+  Segment { start: point_along(@path, dart.start), end: point_along(@path, dart.end) }
+}
+
+// The edge, going over the peak of each dart.
+fn Border.capped(self, parts: [Part]) -> List<Stretch> {
+  @stretches(parts.flat_map(part => part.capped()) + [parts[parts.size - 1].line.end])
 }
 
 fn clockwise(take stretches: List<Stretch>, is_clockwise: Bool) -> List<Stretch> {
@@ -179,8 +195,7 @@ fn Border.check(self, outline: [Point]) {
 // Under a curve that bulges, a tip can be inside the piece and yet make its dart point outward.
 fn Border.check_mouths(self, is_clockwise: Bool) {
   for dart in @darts {
-    mouth = Segment { start: point_along(@path, dart.start), end: point_along(@path, dart.end) }
-    if @with_piece_on_right(mouth, is_clockwise).left_by(dart.tip) > -hair {
+    if @with_piece_on_right(@mouth_of(dart), is_clockwise).left_by(dart.tip) > -hair {
       fail refusal("{dart.name}'s tip isn't behind its mouth")
     }
   }
@@ -218,19 +233,6 @@ fn Border.check_off_fold(self, fold: Segment) {
   }
 }
 
-// Returns the edge with the mouth of each dart replaced by a detour through one point.
-fn Border.around_darts(self, detour: fn(PlacedDart) -> Mark) -> List<Mark> {
-  var marks = List<Mark>(), start = 0.0, start_label = ""
-  for dart in @darts {
-    marks += labelled(geometry.section(@path, start, dart.start), start_label, dart.name)
-    marks.push(detour(dart))
-    (start, start_label) = (dart.end, dart.name)
-  }
-
-  marks += labelled(geometry.section(@path, start, geometry.length(@path)), start_label, "")
-  @oriented(marks)
-}
-
 fn labelled(path: [Point], first: Str, last: Str) -> List<Mark> {
   var marks = path.map(place => Mark { place })
   marks[0].label = first
@@ -240,7 +242,15 @@ fn labelled(path: [Point], first: Str, last: Str) -> List<Mark> {
 
 // The far corner is left for the next border.
 fn Border.marks(self) -> List<Mark> {
-  var marks = @around_darts(dart => Mark { place: dart.tip, label: "{dart.name} tip" })
+  var marks = List<Mark>(), start = 0.0, start_label = ""
+  for dart in @darts {
+    marks += labelled(geometry.section(@path, start, dart.start), start_label, dart.name)
+    marks.push(Mark { place: dart.tip, label: "{dart.name} tip" })
+    (start, start_label) = (dart.end, dart.name)
+  }
+
+  marks += labelled(geometry.section(@path, start, geometry.length(@path)), start_label, "")
+  if @is_reversed { marks.reverse() }
   marks[0].label = @corner
   marks.truncate(marks.size - 1)
   marks

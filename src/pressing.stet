@@ -1,0 +1,94 @@
+// Presses darts to each side, to find those that the cloth won't let reach the seam.
+import ./darts { Cap, PlacedDart }
+import ./geometry { Point, hair, left_of, point }
+import ./polygons { Segment, open_segments }
+
+// A straight part of a piece's outline.
+pub data Part { line: Segment, role: Role }
+
+pub type Role = stitching | fold | mouth(Mouth)
+
+pub data Mouth { dart: PlacedDart, cap: Cap }
+
+pub fn Part.flipped(self) -> Part { Part { ..self, line: @line.flipped() } }
+
+// Its points, over the peak if it's a mouth. The last is left for the next part.
+pub fn Part.capped(self) -> List<Point> {
+  if @role is :mouth(mouth) { [@line.start, mouth.cap.peak] } else { [@line.start] }
+}
+
+// Returns the darts that won't reach the seam. The parts go round the piece, either way.
+pub fn short_darts(parts: [Part], cut: [Point]) -> List<Text> {
+  var found = List<Text>()
+  for at, part in parts {
+    :mouth(Mouth { dart, cap }) = part.role else continue
+    if cap.falls_short or not reaches_stitching(parts, at, dart.tip, cut) { found.push(dart.name) }
+  }
+
+  found
+}
+
+// Whether both layers of the dart at `at` have cloth as far as the stitching, pressed either way.
+// They can't use what's inside the rest of the piece, or under another dart's peak.
+fn reaches_stitching(parts: [Part], at: Size, tip: Point, cut: [Point]) -> Bool {
+  mouth = parts[at].line
+  taken = parts[..at].flat_map(part => part.capped())
+    + [mouth.start, tip]
+    + parts[at + 1..].flat_map(part => part.capped())
+  layers = [Layer(tip, mouth), Layer(tip, mouth.flipped())]
+  for is_forward in [false, true] {
+    seam = seam_over(parts, at, tip, is_forward)
+    for layer in layers {
+      for needed in open_segments(seam.map(offset => layer.place(offset))) {
+        if needed.first_goes(:outside, cut) is not none { return false }
+        if needed.first_goes(:inside, taken) is not none { return false }
+      }
+    }
+  }
+
+  true
+}
+
+// Half of a dart, wherever it's laid. An offset in it is measured from its tip: along its leg, and
+// then square to that, toward its crease.
+data Layer { tip: Point, along: Point, across: Point }
+
+// The half that's at the start of the mouth, as it's cut.
+fn Layer.new(tip: Point, mouth: Segment) -> Layer {
+  along = (mouth.start - tip).normalize_or_zero()
+  left = left_of(along)
+  Layer { tip, along, across: if left.dot(mouth.end - tip) > 0.0 { left } else { -left } }
+}
+
+fn Layer.offset_of(self, place: Point) -> Point {
+  point((place - @tip).dot(@along), (place - @tip).dot(@across))
+}
+
+fn Layer.place(self, offset: Point) -> Point { @tip + @along * offset.x + @across * offset.y }
+
+// Returns the stitching that lies over the dart at `at` once it's pressed, as offsets in a layer.
+// It starts at the dart's leg, and ends where the seam first leaves the dart.
+fn seam_over(parts: [Part], at: Size, tip: Point, is_forward: Bool) -> List<Point> {
+  mouth = if is_forward { parts[at].line.flipped() } else { parts[at].line }
+  flat = Layer(tip, mouth)
+  crease = flat.offset_of(mouth.start.mix(mouth.end, 0.5))
+  pressed = Layer { ..flat, across: -flat.across }
+  var seam: List<Point> = [flat.offset_of(mouth.start)]
+  for passed in 1..parts.size {
+    part = parts[(if is_forward { at + passed } else { at - passed }).floor_mod(parts.size)]
+    if part.role is not :stitching { break }
+
+    last = seam[seam.size - 1]
+    next = pressed.offset_of(if is_forward { part.line.end } else { part.line.start })
+    share = min(share_within(last.y, next.y), share_within(last.cross(crease), next.cross(crease)))
+    seam.push(last.mix(next, share))
+    if share < 1.0 { break }
+  }
+
+  seam
+}
+
+// How much of a line is on the near side of a boundary, given how far inside that each end is.
+fn share_within(start: F64, end: F64) -> F64 {
+  if end >= 0.0 { 1.0 } else if start > 0.0 { start / (start - end) } else { 0.0 }
+}
