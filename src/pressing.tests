@@ -51,3 +51,27 @@ test "so are two that need the same cloth in a slit, though either alone has eno
 test "a dart that has room in a V-neck isn't listed" {
   expect_listed(front("8,0 20,0 20,40 0,40 0,15", "14,10", "DEafold\rEAFd2\r"), [])
 }
+
+fn crowded(tips: Str, keys: Str, allowance: Str = "0.5") -> Desk {
+  front("0,0 30,0 30,40 0,40", tips, "ABa{allowance}\r{keys}")
+}
+
+test "two darts that are pressed past each other are listed" {
+  desk = crowded("12,10 16.5,10", "ABEd4\rABFd4\r")
+  expect exported_cut(desk)
+    == "9.9,-0.5 12,-1.38 14.1,-0.5 14.4,-0.5 16.5,-1.38 18.6,-0.5 "
+      + "31.5,-0.5 31.5,41.5 -1.5,41.5 -1.5,-0.5"
+  expect_listed(desk, ["dart 1", "dart 2"])
+}
+
+test "so is one that's pressed past its own mirror image" {
+  expect_listed(crowded("2.25,10", "DAafold\rABEd4\r"), ["dart 1"])
+}
+
+test "darts that are farther apart aren't listed" {
+  expect_listed(crowded("12,10 19,10", "ABEd4\rABFd4\r"), [])
+}
+
+test "nor are those that reach the stitching with part of their allowance" {
+  expect_listed(crowded("12,10 16.5,10", "ABEd4\rABFd4\r", allowance: "1"), [])
+}
