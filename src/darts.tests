@@ -87,11 +87,11 @@ fn walk_round(outline: Outline, at: Size, from: Point, is_forward: Bool) -> List
   samples
 }
 
-// Its ends, in the outline's order.
-fn mouth(shape: Shape, dart: MeantDart) -> (Point, Point) {
+// Its ends, in the outline's order, or the other way round if `way` is -1.
+fn mouth(shape: Shape, dart: MeantDart, way: F64 = 1.0) -> (Point, Point) {
   [first, second] = shape.stitching.filter(mark => mark.label == dart.name).map(mark => mark.place)
     else panic("a mouth has two ends")
-  (first, second)
+  if way > 0.0 { (first, second) } else { (second, first) }
 }
 
 fn angle_between(from: Point, to: Point) -> F64 { from.cross(to).atan2(from.dot(to)) }
@@ -100,8 +100,23 @@ fn turned(arm: Point, angle: F64) -> Point {
   arm * angle.cos() + point(-arm.y, arm.x) * angle.sin()
 }
 
-// The true stitching, every 0.2 mm from one end of a dart's mouth, until `goes_on` says to stop or
-// it comes to a dart or a fold.
+// Moves the cloth that's beyond a dart as the dart is closed, or beyond a fold as it's opened out.
+type Move = turn(about: Point, angle: F64) | mirror(on_line: Point, heading: Point)
+
+fn moved(place: Point, moves: [Move]) -> Point {
+  var now = place
+  for move in reverse moves {
+    now = match move {
+      :turn(about, angle) => about + turned(now - about, angle)
+      :mirror(on_line, heading) => mirror_image(now, on_line, heading)
+    }
+  }
+
+  now
+}
+
+// Follows the true stitching from one end of a dart's mouth, 0.2 mm at a time, until `goes_on` says
+// to stop. The other darts are closed, and the piece is opened out at its folds.
 fn follow_seam(
   outline: Outline,
   shape: Shape,
@@ -110,26 +125,36 @@ fn follow_seam(
   is_forward: Bool,
   goes_on: fn(Point) -> Bool,
 ) {
-  var at = first_side, fraction = outline.sides[at].fraction_of(from)
-  way = if is_forward { 1.0 } else { -1.0 }
+  var at = first_side, fraction = outline.sides[at].fraction_of(from), moves = List<Move>()
+  var way = if is_forward { 1.0 } else { -1.0 }
   loop {
     side = outline.sides[at]
     next = (fraction + way * 0.02 / side.chord().length()).clamp(0.0, 1.0)
-    for dart in side.darts {
-      (near, _) = if way > 0.0 { mouth(shape, dart) } else { (mouth(shape, dart).1, from) }
-      if (side.fraction_of(near) - fraction) * way >= 0.0
-          and (next - side.fraction_of(near)) * way >= 0.0 {
-        _ = goes_on(near)
-        return
-      }
+    met = side.darts.first_where(dart => {
+      near = side.fraction_of(mouth(shape, dart, way).0)
+      (near - fraction) * way >= 0.0 and (next - near) * way >= 0.0
+    })
+
+    if met is some(dart) {
+      (near, far) = mouth(shape, dart, way)
+      if not goes_on(moved(near, moves)) { return }
+      moves.push(:turn(dart.tip, angle_between(far - dart.tip, near - dart.tip)))
+      fraction = side.fraction_of(far)
+      continue
     }
 
-    if not goes_on(side.place(next)) { return }
+    if not goes_on(moved(side.place(next), moves)) { return }
     fraction = next
     if 0.0 < next < 1.0 { continue }
-    at = (if way > 0.0 { at + 1 } else { at - 1 }).floor_mod(outline.sides.size)
-    if outline.sides[at].allowance is none { return }
-    fraction = 1.0 - next
+
+    onward = (if way > 0.0 { at + 1 } else { at - 1 }).floor_mod(outline.sides.size)
+    beyond = outline.sides[onward]
+    if beyond.allowance is none {
+      moves.push(:mirror(beyond.start, beyond.chord().normalize_or_zero()))
+      way = -way
+    } else {
+      (at, fraction) = (onward, 1.0 - next)
+    }
   }
 }
 
@@ -282,6 +307,31 @@ test "so is one in a narrow V, against a fold, a plain edge or another dart" (se
     if rng.chance(0.5) {
       sides = opened_out(sides)
       if rng.chance(0.5) { sides[0].darts.clear() }
+    }
+
+    expect_darts_caught(placed_anyhow(sides, edit rng), edit rng)
+  }
+}
+
+// Up to three darts crowd the top of a panel, near a corner or a fold.
+test "so is one that's pressed past other darts, or past its own mirror image" (seed: u64) {
+  var rng = random.new(seed)
+  for _ in 0..5 {
+    slope = if rng.chance(0.5) { 0.0 } else { 12.0 * rng.float() - 6.0 }
+    var sides =
+      sides_through([point(0.0, 0.0), point(20.0, slope), point(20.0, 40.0), point(0.0, 40.0)])
+    if rng.chance(0.7) { sides[3].allowance = none }
+    edit top = sides[0]
+    top.allowance = F64(rng.below(5)) / 4.0
+    if rng.chance(0.3) { top.bow = rng.float() - 0.5 }
+
+    var along = 0.0
+    for n in 0..rng.between(1, 3) {
+      (gap, intake) = (0.05 + 2.0 * rng.float().powi(2), 0.5 + 4.0 * rng.float())
+      foot = top.place((along + gap + intake / 2.0) / top.chord().length())
+      tip = foot - top.normal(top.fraction_of(foot)) * (5.0 + 7.0 * rng.float())
+      top.darts.push(MeantDart { name: "dart {n}", tip, intake })
+      along += gap + intake
     }
 
     expect_darts_caught(placed_anyhow(sides, edit rng), edit rng)
