@@ -21,8 +21,8 @@
 9. What's reported always follows the sizes and steps as they are now.
 10. No piece is exported whose allowances overlap across a slit or close off an opening, in any
     size, even against a fold.
-11. If a pressed dart won't reach the seam, on the cloth as it's cut, I'm told which dart and in
-    which size.
+11. If a pressed dart won't reach the seam, on the cloth as it's cut and with the other darts closed,
+    I'm told which dart and in which size.
 12. My unsaved work survives a closed terminal, so long as the export folder or `patterns` can be
     written.
 13. In every size, a notch and its mate meet when the seam is sewn, with darts closed and my ease
@@ -64,8 +64,9 @@
   and the size, unless the piece is impossible in that size. So is a dart that's too blunt for a
   peak of any height, even if it's given a lower one.
 - A pressed dart needs cloth in both of its layers, out to the stitching that lies over it. That
-  stitching is followed round corners until it first leaves the dart. Across a slit, the dart may
-  use the other side's allowance, but not what's inside its stitching or under another dart's peak.
+  stitching is followed round corners and across folds, until it first leaves the dart. Across a
+  slit, the dart may use the other side's allowance, but not what's inside its stitching or under
+  another dart's peak.
 - Exported points are thinned and rounded, so a plotted allowance may be up to 0.3 mm narrow.
 - Outer corners are mitred, and squared off at twice the wider allowance. Where two allowances
   can't meet without trimming one, the cutting line steps between them.

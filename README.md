@@ -60,9 +60,10 @@ The peak of cloth over a dart is never higher than its mouth is wide. Where that
 pressed dart to reach the seam, Checks names the dart, the piece and the size. It's still exported,
 so trim it and press it open.
 
-A dart is named in the same way where a fold, or the other side of a slit, cuts off its peak. That's
-only if it can't reach the stitching itself. One that gets there with any part of its allowance
-isn't named.
+A dart is named in the same way where a fold, or the other side of a slit, cuts off its peak. So is
+one that's pressed past a close neighbour, since closing that turns the seam outward. The neighbour
+may be its own mirror image across a fold. These are named only if they can't reach the stitching
+itself: one that gets there with just part of its allowance isn't. The cutting line stays the same.
 
 To change a piece's corners, remove it and close it again. A seam that's left with an edge that no
 piece has is impossible until you change its sides, so its notches are held up. A dart on such an
@@ -202,7 +203,7 @@ is the one under Checks.
   wide allowance can lose a few millimetres from its corner, where a curve ends in a tight turn.
 - On generated pieces, a dart is caught in the seam when it's pressed to either side, round curves
   and corners too, or else it's listed as falling short. That's measured on the cloth as it's cut,
-  in narrow Vs and against folds.
+  with the other darts closed, in narrow Vs and across folds.
 - Which slits are too narrow, and which openings are closed off, is tested against an exact model on
   a grid, and against the true curves of generated inlets. Generated halves on a fold are tested
   against the same pieces drafted whole. Finding an edge along a fold is tested too.

@@ -126,8 +126,10 @@ fn follow_seam(
   goes_on: fn(Point) -> Bool,
 ) {
   var at = first_side, fraction = outline.sides[at].fraction_of(from), moves = List<Move>()
-  var way = if is_forward { 1.0 } else { -1.0 }
-  loop {
+  var way = if is_forward { 1.0 } else { -1.0 }, corners_passed = 0
+
+  // Very blunt darts can bend the whole seam over one of them, so it might never stop.
+  while corners_passed < 2 * outline.sides.size {
     side = outline.sides[at]
     next = (fraction + way * 0.02 / side.chord().length()).clamp(0.0, 1.0)
     met = side.darts.first_where(dart => {
@@ -147,6 +149,7 @@ fn follow_seam(
     fraction = next
     if 0.0 < next < 1.0 { continue }
 
+    corners_passed += 1
     onward = (if way > 0.0 { at + 1 } else { at - 1 }).floor_mod(outline.sides.size)
     beyond = outline.sides[onward]
     if beyond.allowance is none {
@@ -270,7 +273,11 @@ test "a pressed dart is caught in the seam or named, round any curve or corner" 
   for _ in 0..10 { expect_darts_caught(random_outline(edit rng, "A"), edit rng) }
 }
 
-test "so is one that's short and wide" (seed: u64) {
+test "so is one that's short and wide" (seed: u64) { expect_wide_darts_caught(seed) }
+
+test "so is one that lies under the whole of the seam" { expect_wide_darts_caught(9201) }
+
+fn expect_wide_darts_caught(seed: u64) {
   var rng = random.new(seed)
   for _ in 0..10 {
     var outline = random_outline(edit rng, "A")

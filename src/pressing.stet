@@ -17,6 +17,20 @@ pub fn Part.capped(self) -> List<Point> {
   if @role is :mouth(mouth) { [@line.start, mouth.cap.peak] } else { [@line.start] }
 }
 
+// Which way to go through a list of parts.
+table Way  | step: Int {
+  forward  | 1
+  backward | -1
+}
+
+fn Way.opposite(self) -> Way {
+  if self == :forward { :backward } else { :forward }
+}
+
+fn Part.line_going(self, way: Way) -> Segment {
+  if way == :forward { @line } else { @line.flipped() }
+}
+
 // Returns the darts that won't reach the seam. The parts go round the piece, either way.
 pub fn short_darts(parts: [Part], cut: [Point]) -> List<Text> {
   var found = List<Text>()
@@ -36,8 +50,8 @@ fn reaches_stitching(parts: [Part], at: Size, tip: Point, cut: [Point]) -> Bool 
     + [mouth.start, tip]
     + parts[at + 1..].flat_map(part => part.capped())
   layers = [Layer(tip, mouth), Layer(tip, mouth.flipped())]
-  for is_forward in [false, true] {
-    seam = seam_over(parts, at, tip, is_forward)
+  for way in Way.all {
+    seam = seam_over(parts, at, tip, way)
     for layer in layers {
       for needed in open_segments(seam.map(offset => layer.place(offset))) {
         if needed.first_goes(:outside, cut) is not none { return false }
@@ -66,23 +80,47 @@ fn Layer.offset_of(self, place: Point) -> Point {
 
 fn Layer.place(self, offset: Point) -> Point { @tip + @along * offset.x + @across * offset.y }
 
+fn Layer.mirrored(self, line: Segment) -> Layer {
+  tip = line.reflect(@tip)
+  Layer {
+    tip,
+    along: line.reflect(@tip + @along) - tip,
+    across: line.reflect(@tip + @across) - tip,
+  }
+}
+
+// Where it lies on the cloth beyond another dart, once that's closed. The other dart's crease takes
+// its near leg onto its far one, and a second mirror turns the layer face up again.
+fn Layer.past_dart(self, tip: Point, mouth: Segment) -> Layer {
+  crease = Segment { start: tip, end: mouth.start.mix(mouth.end, 0.5) }
+  @mirrored(crease).mirrored(Segment { start: tip, end: mouth.end })
+}
+
 // Returns the stitching that lies over the dart at `at` once it's pressed, as offsets in a layer.
-// It starts at the dart's leg, and ends where the seam first leaves the dart.
-fn seam_over(parts: [Part], at: Size, tip: Point, is_forward: Bool) -> List<Point> {
-  mouth = if is_forward { parts[at].line.flipped() } else { parts[at].line }
+// The other darts are closed, and the piece is opened out at its folds. It starts at the dart's
+// leg, and ends where the seam first leaves the dart.
+fn seam_over(parts: [Part], at: Size, tip: Point, first_way: Way) -> List<Point> {
+  mouth = parts[at].line_going(first_way).flipped()
   flat = Layer(tip, mouth)
   crease = flat.offset_of(mouth.start.mix(mouth.end, 0.5))
-  pressed = Layer { ..flat, across: -flat.across }
+  var pressed = Layer { ..flat, across: -flat.across }, here: Int = at, way = first_way
   var seam: List<Point> = [flat.offset_of(mouth.start)]
-  for passed in 1..parts.size {
-    part = parts[(if is_forward { at + passed } else { at - passed }).floor_mod(parts.size)]
-    if part.role is not :stitching { break }
 
-    last = seam[seam.size - 1]
-    next = pressed.offset_of(if is_forward { part.line.end } else { part.line.start })
-    share = min(share_within(last.y, next.y), share_within(last.cross(crease), next.cross(crease)))
-    seam.push(last.mix(next, share))
-    if share < 1.0 { break }
+  // The seam may never leave a very blunt dart. This goes round the piece and its mirror image.
+  for _ in 0..2 * parts.size {
+    here = (here + way.step).floor_mod(parts.size)
+    line = parts[here].line_going(way)
+    match parts[here].role {
+      :mouth(other) => pressed = pressed.past_dart(other.dart.tip, line)
+      :fold => (pressed, way) = (pressed.mirrored(line), way.opposite())
+      :stitching => {
+        (last, next) = (seam[seam.size - 1], pressed.offset_of(line.end))
+        share =
+          min(share_within(last.y, next.y), share_within(last.cross(crease), next.cross(crease)))
+        seam.push(last.mix(next, share))
+        if share < 1.0 { break }
+      }
+    }
   }
 
   seam
