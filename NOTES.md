@@ -11,7 +11,8 @@
 2. What I see is drawn from the measurements and steps as they are now. No point is left behind.
 3. If a step can't be drawn in some size, I'm told which step, and no piece that needs it is
    exported, in any size, until I've fixed it.
-4. The cutting line never leaves me less cloth than the allowance that I asked for.
+4. The cutting line never leaves me less cloth than the allowance that I asked for. Every allowance
+   is whole to the ends of its edge, where there's room for it.
 5. The points that I plot give the piece that I drafted, at its true size.
 6. My work isn't lost. A saved draft opens as I left it, and an edit that's refused changes nothing.
 7. Darts that meet only at their tips never stop me from exporting a piece, and darts that cross
@@ -69,7 +70,8 @@
   another dart's peak.
 - Exported points are thinned and rounded, so a plotted allowance may be up to 0.3 mm narrow.
 - Outer corners are mitred, and squared off at twice the wider allowance. Where two allowances
-  can't meet without trimming one, the cutting line steps between them.
+  can't meet without trimming one, the cutting line steps between them. Where a curve ends in a tight
+  turn, its allowance fans out until it's square to the very end, even past a narrower one.
 - A fold is straight, has no dart and has the whole piece on one side. No cloth lies past it, even
   where a neighbouring allowance would.
 - An allowance of `fold` is a fold, even if a value has that name. `(fold)` gives the value.

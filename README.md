@@ -199,8 +199,8 @@ is the one under Checks.
   seams, equal dart legs, and that the cutting line leaves each allowance whole.
 - Generated pieces with curves, darts and folds are followed from their steps to the exported table.
   To within 0.3 mm, the stitching is on the true curves, each allowance is whole and no cloth lies
-  past a fold. The SVG has the table's points, and its pieces don't overlap. Those tests miss that a
-  wide allowance can lose a few millimetres from its corner, where a curve ends in a tight turn.
+  past a fold. The SVG has the table's points, and its pieces don't overlap. Allowances are also
+  measured right to the ends of curves that turn tightly there.
 - On generated pieces, a dart is caught in the seam when it's pressed to either side, round curves
   and corners too, or else it's listed as falling short. That's measured on the cloth as it's cut,
   with the other darts closed, in narrow Vs and across folds.

@@ -122,6 +122,16 @@ fn fractions() -> List<F64> {
   List.filled_by(30, i => 0.5 * F64.pow(0.6, F64(i))).flat_map(t => [t, 1.0 - t])
 }
 
+// Whether the place is beside the curve and on its piece's side. A hook can face that way, and
+// there's no room for an allowance there.
+fn Guided.is_behind(self, place: Point) -> Bool {
+  path = List.filled_by(101, i => blend(@controls, F64(i) / 100.0))
+  gap = gap_to(path, place)
+  gap < min((place - path[0]).length(), (place - path[100]).length())
+    and polygons.open_segments(path)
+      .any(line => line.distance_to(place) == gap and line.left_by(place) < 0.0)
+}
+
 fn expect_whole_to_the_ends(edit rng: random.Rng) {
   sides = random_sides(edit rng)
   source = in_one_size(steps_for(sides, edit rng))
@@ -134,8 +144,8 @@ fn expect_whole_to_the_ends(edit rng: random.Rng) {
   for side in sides {
     for t in fractions() {
       rim = blend(side.controls, t) + side.normal(t) * (side.allowance else 0.0)
-      is_past_fold = shape.folds.any(fold => fold.left_by(rim) > 0.0)
-      expect is_past_fold or polygons.encloses(cut, rim) or gap_to(cut, rim) < 0.03
+      if polygons.encloses(cut, rim) or gap_to(cut, rim) < 0.03 { continue }
+      expect shape.folds.any(fold => fold.left_by(rim) > 0.0) or side.is_behind(rim)
     }
   }
 }
@@ -143,4 +153,12 @@ fn expect_whole_to_the_ends(edit rng: random.Rng) {
 test "every allowance is whole to the ends of its edge, however that turns there" (seed: u64) {
   var rng = random.new(seed)
   for _ in 0..3 { expect_whole_to_the_ends(edit rng) }
+}
+
+// The first bends back within its last chord, the second has a guide on its end, and the rest hook.
+test "so are those that a long search found" {
+  var rng = random.new(
+    each(2219, 10262, 3973, 35446, 52391, 52521, 78006, 82681, 87180, 89979, 98149, 106859)
+  )
+  expect_whole_to_the_ends(edit rng)
 }

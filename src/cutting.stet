@@ -14,8 +14,13 @@ const shortest_rim = 0.2
 // Bare paper is looked for this far off the cloth, so that allowances which just meet leave none.
 const clearance = 0.001
 
-// A straight part of the stitching line.
-pub data Stretch { line: Segment, allowance: F64 }
+// A straight part of the stitching line. Where a curve ends in a tight turn, its allowance fans out
+// past that end of the stretch, as far round as the given direction.
+pub data Stretch { line: Segment, allowance: F64, start_fan: Point? = none, end_fan: Point? = none }
+
+pub fn Stretch.flipped(self) -> Stretch {
+  Stretch { line: @line.flipped(), allowance: @allowance, start_fan: @end_fan, end_fan: @start_fan }
+}
 
 // The ends of the far side of its allowance, if it runs clockwise.
 pub fn Stretch.outer_edge(self) -> List<Point> {
@@ -25,8 +30,8 @@ pub fn Stretch.outer_edge(self) -> List<Point> {
 
 // The stretches have to run clockwise, each starting where the last one ended.
 //
-// Each gets a strip of cloth as wide as its allowance, and each outer corner gets a wedge. The
-// cutting line is the silhouette of them all, so tight curves and inner corners need no special
+// Each gets a strip of cloth as wide as its allowance, and each outer corner or fan gets a wedge.
+// The cutting line is the silhouette of them all, so tight curves and inner corners need no special
 // case.
 pub fn cutting_line(outline: [Stretch]) -> List<Point>? { polygons.silhouette(cloth_of(outline)) }
 
@@ -70,15 +75,37 @@ pub fn closes_off_opening_at(fold: Segment, folds: [Segment], cut: [Point]) -> B
 // A ring that goes round the piece, its strips and its wedges. It overlaps itself where they do.
 fn cloth_of(outline: [Stretch]) -> List<Point> {
   var ring = List<Point>()
-  for i, before in outline { ring += corner(before, outline[(i + 1) % outline.size]) }
+  for i, before in outline {
+    after = outline[(i + 1) % outline.size]
+    (place, arriving, leaving) = (after.line.start, before.strip(), after.strip())
+    if before.end_fan is some(outward) {
+      last = arriving.facing(outward)
+      ring += corner(place, arriving, last) + [last.rim(place), place, arriving.rim(place)]
+    }
+
+    ring += corner(place, arriving, leaving)
+    if after.start_fan is some(outward) {
+      first = leaving.facing(outward)
+      ring += [leaving.rim(place), place, first.rim(place)][..] + corner(place, first, leaving)
+    }
+  }
+
   ring
 }
 
+// An allowance, and the way that it runs.
+data Strip { heading: Point, allowance: F64 }
+
+fn Stretch.strip(self) -> Strip { Strip { heading: @line.heading(), allowance: @allowance } }
+
+fn Strip.rim(self, place: Point) -> Point { place + left_of(@heading) * @allowance }
+
+fn Strip.facing(self, outward: Point) -> Strip { Strip { ..self, heading: -left_of(outward) } }
+
 // Returns the way from the end of one strip to the start of the next.
-fn corner(before: Stretch, after: Stretch) -> List<Point> {
-  (arriving, leaving, place) = (before.line.heading(), after.line.heading(), after.line.start)
-  end = place + left_of(arriving) * before.allowance
-  start = place + left_of(leaving) * after.allowance
+fn corner(place: Point, before: Strip, after: Strip) -> List<Point> {
+  (arriving, leaving) = (before.heading, after.heading)
+  (end, start) = (before.rim(place), after.rim(place))
   (sine, cosine) = (arriving.cross(leaving), arriving.dot(leaving))
   if sine.abs() < straight_on and cosine > 0.0 {
     return if before.allowance == after.allowance { [end] } else { [end, start] }

@@ -99,11 +99,7 @@ pub fn heading_along(path: [Point], along: F64) -> Point {
   }
 
   chord = path[at] - path[at - 1]
-  if path.size == 2 { return chord.normalize_or_zero() }
-
-  middle = min(at, path.size - 2)
-  bend = path[middle + 1] - path[middle] * 2.0 + path[middle - 1]
-  tangent = chord + bend * (left / chord.length() - 0.5)
+  tangent = tangent_at(path, at, left / chord.length())
 
   // A curve has no tangent at an end that has a guide in the same place.
   (if tangent.dot(chord) > chord.length_squared() / 10.0 {
@@ -111,6 +107,53 @@ pub fn heading_along(path: [Point], along: F64) -> Point {
   } else {
     chord
   }).normalize_or_zero()
+}
+
+// The true curve's derivative, this share of the way along the chord that ends at `at`. The path's
+// points are evenly spaced in the parameter of a curve that's at most cubic, so they give it
+// exactly.
+fn tangent_at(path: [Point], at: Size, share: F64) -> Point {
+  chord = path[at] - path[at - 1]
+  if path.size == 2 { return chord }
+
+  twist = if path.size == 3 { point(0.0, 0.0) } else { bend_at(path, 2) - bend_at(path, 1) }
+  (middle, offset) = (min(at, path.size - 2), share - 0.5)
+  bend = bend_at(path, middle) + twist * (F64(at - middle) - 0.5)
+  chord + bend * offset + twist * (offset * offset / 2.0 - 1.0 / 24.0)
+}
+
+fn bend_at(path: [Point], at: Size) -> Point { path[at + 1] - path[at] * 2.0 + path[at - 1] }
+
+// A curve may turn a long way within its first chords. A line that follows it, this far to its
+// left, then swings round behind the path's start. Returns the direction from there to the farthest
+// that it swings, or none if it gets no more than `slack` behind.
+pub fn swing_behind(path: [Point], left: F64, slack: F64) -> Point? {
+  if path.size == 2 { return none }
+
+  // This leaves out a first chord that's under a hair long, as a piece's edge does.
+  drawn = section(path, 0.0, length(path))
+  forward = (drawn[1] - drawn[0]).normalize_or_zero()
+
+  // With a guide on its start, a curve sets off from rest, and any tangent there is just rounding.
+  (first, rounding) = (tangent_at(path, 1, 0.0), 1e-9)
+  drift = if first.length() < rounding { first } else { point(0.0, 0.0) }
+
+  // These places crowd toward the start, where the turn can be tightest.
+  var behind = List<Point>(), chords = F64(min(path.size - 1, 4))
+  while chords > 1e-6 {
+    chords *= 0.8
+    whole = chords.to_int_clamped(0, path.size - 2)
+    share = chords - F64(whole)
+
+    tangent = tangent_at(path, whole + 1, share) - drift
+    if tangent.length() < rounding * chords { continue }
+    beside = path[whole].mix(path[whole + 1], share) + left_of(tangent) * (left / tangent.length())
+    if (path[0] - beside).dot(forward) > slack and nearest_along(drawn, beside) == 0.0 {
+      behind.push((beside - path[0]).normalize_or_zero())
+    }
+  }
+
+  behind.min_by(way => way.dot(left_of(forward)) * left)
 }
 
 // Returns the part of the path between two distances along it.

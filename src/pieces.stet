@@ -7,6 +7,10 @@ import ./pressing { Mouth, Part, Role }
 import ./refusal { refusal }
 import ./slits
 
+// An allowance may lack this much at the end of a curve. With the thinning and rounding of an
+// export, that's still under 0.3 mm.
+const thinnest_fan = 0.01
+
 // One edge of a piece, in one size. The edge may have been drawn from either end.
 pub data Border {
   edge: Text,
@@ -49,7 +53,7 @@ pub fn shape(borders: [Border], grain: Segment? = none) -> Shape {
   for border in borders { border.check_mouths(is_clockwise) }
 
   parts = List.filled_by(borders.size, at => parts_of(borders, at, is_clockwise))
-  edges = List.filled_by(borders.size, at => borders[at].capped(parts[at]))
+  edges = List.filled_by(borders.size, at => borders[at].capped(parts[at], is_clockwise))
   capped = clockwise(edges.flat_map(edge => edge), is_clockwise)
   var cut = cutting.cutting_line(capped) else fail refusal("its cutting line can't be traced")
   var folds = List<Segment>()
@@ -166,14 +170,19 @@ fn Border.mouth_of(self, dart: PlacedDart) -> Segment {
   Segment { start: point_along(@path, dart.start), end: point_along(@path, dart.end) }
 }
 
-// The edge, going over the peak of each dart.
-fn Border.capped(self, parts: [Part]) -> List<Stretch> {
-  @stretches(parts.flat_map(part => part.capped()) + [parts[parts.size - 1].line.end])
+// The edge, going over the peak of each dart, with its allowance whole to both ends.
+fn Border.capped(self, parts: [Part], is_clockwise: Bool) -> List<Stretch> {
+  var edge = @stretches(parts.flat_map(part => part.capped()) + [parts[parts.size - 1].line.end])
+  (path, width) = (@oriented(@path), @allowance else 0.0)
+  left = if is_clockwise { width } else { -width }
+  edge[0].start_fan = geometry.swing_behind(path, left, thinnest_fan)
+  edge[edge.size - 1].end_fan = geometry.swing_behind(path.reversed(), -left, thinnest_fan)
+  edge
 }
 
 fn clockwise(take stretches: List<Stretch>, is_clockwise: Bool) -> List<Stretch> {
   if is_clockwise { return stretches }
-  stretches.reversed().map(each => Stretch { ..each, line: each.line.flipped() })
+  stretches.reversed().map(each => each.flipped())
 }
 
 fn Border.oriented<T: Copy>(self, items: [T]) -> List<T> {

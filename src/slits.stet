@@ -49,7 +49,7 @@ fn opened(edges: [List<Stretch>], fold: Segment) -> List<List<Stretch>> {
 
   images = half.map(edge => edge.reversed().map(each => {
     line = Segment { start: fold.reflect(each.line.end), end: fold.reflect(each.line.start) }
-    Stretch { ..each, line }
+    Stretch { line, allowance: each.allowance }
   }))
 
   half + images
@@ -99,7 +99,7 @@ fn gaps(edges: [List<Stretch>]) -> List<Gap> {
 fn sightlines(edge: [Stretch], corners: [Point]) -> List<Sightline> {
   var found = List<Sightline>()
   for i, stretch in edge {
-    Stretch { line, allowance } = stretch
+    Stretch { line, allowance, .. } = stretch
     (heading, length) = (line.heading(), geometry.distance(line.start, line.end))
     previous = edge[max(i - 1, 0)].line.heading()
     for corner in corners {
