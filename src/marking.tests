@@ -209,6 +209,28 @@ test "a mark runs along a fold that its edge meets squarely, even if that's a cu
   expect marks(desk, "Back")[0] == "0,6 0,4.5"
 }
 
+test "a mark that runs inward stays on its piece, at or near a sharp corner" {
+  var desk = Desk(Draft.blank())
+  _ = desk.press(
+    point_keys("0,0 10,20 0,40") + "ABCpFront\t0\t1\t{each("fold", "0", "1")}\rABsABs\r"
+  )
+  (distance, mark) = each(
+    ("0", "0,0 0.11,0.49"),
+    ("0.03", "0.01,0.03 0.13,0.51"),
+    ("0.05", "0.02,0.04 0,0.06"),
+    ("0.4", "0.18,0.36 0,0.45"),
+    ("5", "2.24,4.47 1.79,4.7"),
+  )
+  _ = desk.press("b{distance}\r")
+  expect marks(desk, "Front") == [mark, mark]
+}
+
+test "it may run along the outline, from a square corner" {
+  var desk = two_panels()
+  _ = desk.press("b0\rBCa0\r")
+  expect marks(desk, "Front") == ["20,0 19.5,0"]
+}
+
 // Front has a grain line from I to J, and is selected.
 fn grained_panels() -> Desk {
   var desk = two_panels()
