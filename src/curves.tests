@@ -1,4 +1,4 @@
-// Allowances at the ends of curves that turn tightly there.
+// Allowances and marks at the ends of curves that turn tightly there.
 import math { tau }
 import random
 import ./chart { Chart }
@@ -7,7 +7,7 @@ import ./draft { Draft }
 import ./export
 import ./formula { parse }
 import ./geometry { Point, point }
-import ./helpers { at }
+import ./helpers { at, notches_near_ends }
 import ./pattern { Pattern }
 import ./polygons
 import ./steps { Allowance, Course, Edge, Piece, Side, Step }
@@ -161,4 +161,17 @@ test "so are those that a long search found" {
     each(2219, 10262, 3973, 35446, 52391, 52521, 78006, 82681, 87180, 89979, 98149, 106859)
   )
   expect_whole_to_the_ends(edit rng)
+}
+
+test "every mark near the end of an edge is on the cloth" (seed: u64) {
+  var rng = random.new(seed)
+  list = steps_for(random_sides(edit rng), edit rng)
+  source = in_one_size(list + notches_near_ends(list, edit rng))
+  cut = exported_cut(source) else return
+  for tick in source.drawings[0].ticks_on(list[list.size - 1]) {
+    for share in [0.0, 0.25, 0.5, 0.75, 1.0] {
+      place = tick.line.start.mix(tick.line.end, share)
+      expect polygons.encloses(cut, place) or gap_to(cut, place) < 0.03
+    }
+  }
 }

@@ -1,4 +1,5 @@
 // Short ways to write steps and drafts in tests.
+import random
 import ./chart { Chart }
 import ./draft { Draft }
 import ./formula { parse }
@@ -47,6 +48,22 @@ fn first_point(edge: Text) -> Text { edge[..edge.size / 2] }
 pub fn notch(name: Str, on: Str, distance: Str, ease: Str? = none) -> Step {
   eased: formula.Formula? = if ease is some(text) { parse(text) } else { none }
   Step { name, action: :notch(Notch { seam: on, distance: parse(distance), ease: eased }) }
+}
+
+// Sews each edge to itself, with a notch that's at one of its ends or within 1 cm of it.
+pub fn notches_near_ends(list: [Step], edit rng: random.Rng) -> List<Step> {
+  var marking = List<Step>()
+  for step in list {
+    :edge(edge) = step.action else continue
+    (name, start) = (step.name, if rng.chance(0.5) { edge.from } else { edge.to })
+    direction = Direction { first: [start], second: [start] }
+    sewn = Seam { first: [name], second: [name], ease: parse("0"), direction }
+    distance = if rng.chance(0.3) { 0.0 } else { rng.float().powi(3) }
+    marking.push(Step { name: "Seam {name}", action: :seam(sewn) })
+    marking.push(notch("notch {name}", "Seam {name}", distance.to_fixed(9)))
+  }
+
+  marking
 }
 
 // Replaces the step that has the same name.

@@ -2,7 +2,7 @@
 import random
 import ./drawing { Drawing }
 import ./formula { parse }
-import ./helpers { draft_of, notch }
+import ./helpers { draft_of, notch, notches_near_ends }
 import ./outlines { MeantSide, Outline, random_outline }
 import ./steps { Direction, Seam, Step }
 
@@ -76,16 +76,43 @@ fn clearance(shape: Shape, place: Point) -> F64 {
   gaps.min_by(gap => gap) else panic("it has stitching")
 }
 
-fn expect_square_mark(line: Segment, side: MeantSide, outline: Outline, shape: Shape) {
+// How far the place is outside the true outline. It's negative inside.
+fn Outline.outside_by(self, place: Point) -> F64 {
+  ring = @sides.flat_map(side => List.filled_by(200, i => side.place(F64(i) / 200.0)))
+  gap = polygons.segments(ring).map(line => line.distance_to(place)).min_by(each => each)
+    else panic("it has sides")
+  if polygons.encloses(ring, place) { -gap } else { gap }
+}
+
+// The way into the piece that halves the corner that's nearest to the place.
+fn Outline.halving(self, place: Point) -> Point {
+  at = @sides.find_min_by(side => (side.start - place).length()) else panic("it has sides")
+  normals = @sides[(at - 1).floor_mod(@sides.size)].normal(1.0) + @sides[at].normal(0.0)
+  normals.normalize_or_zero() * -@outward()
+}
+
+// It stays on the piece, and is 0.5 long unless it gets to the outline first. It's square to its
+// edge, unless that would leave the piece at once.
+fn expect_inward_mark(line: Segment, inward: Point, outline: Outline) {
+  (span, length) = (line.end - line.start, (line.end - line.start).length())
+  expect [0.5, 1.0].all(share => outline.outside_by(line.start + span * share) < 0.01)
+  expect length.is_near(0.5, 0.001) or (length < 0.5 and outline.outside_by(line.end) > -0.003)
+  if length < 0.0199 or (span - inward * length).length() > 0.001 {
+    expect outline.outside_by(line.start + inward * 0.02) > -0.003
+    expect (span - outline.halving(line.start) * length).length() < 0.001
+  }
+}
+
+fn expect_mark(line: Segment, side: MeantSide, outline: Outline, shape: Shape) {
   outward = side.normal(side.fraction_of(line.start)) * outline.outward()
   (reach, width) = ((line.end - line.start).dot(outward), side.allowance else 0.0)
-  is_stopped = clearance(shape, line.end).abs() < 0.001
-  expect (line.end - line.start).cross(outward).abs() < if is_stopped { 0.021 } else { 0.001 }
-  if reach < 0.0 {
-    expect reach.is_near(-0.5, 0.001)
+  if reach <= 0.0 or width == 0.0 {
+    expect_inward_mark(line, -outward, outline)
     expect width == 0.0 or clearance(shape, line.start + outward * 0.02) < 0.0199
   } else {
-    expect width > 0.0 and (reach.is_near(width, 0.001) or (is_stopped and reach < width))
+    is_stopped = clearance(shape, line.end).abs() < 0.001
+    expect (line.end - line.start).cross(outward).abs() < if is_stopped { 0.021 } else { 0.001 }
+    expect reach.is_near(width, 0.001) or (is_stopped and reach < width)
     expect shape.folds.all(fold => fold.left_by(line.end) < 0.001)
     expect not polygons.encloses(
       shape.stitching.map(mark => mark.place),
@@ -131,11 +158,28 @@ fn check_random_notch(edit rng: random.Rng) {
   expect ticks.map(tick => tick.line.start) == [placed.first.place, placed.second.place]
   for i, spot in [placed.first, placed.second] {
     own = picked.first_where(each => each.edge == spot.edge) else panic("it's on the piece")
-    expect_square_mark(ticks[i].line, own.side, outline, shape)
+    expect_mark(ticks[i].line, own.side, outline, shape)
   }
 }
 
 test "any notch meets its mate when the seam is sewn, and is marked square to it" (seed: u64) {
   var rng = random.new(seed)
   for _ in 0..5 { check_random_notch(edit rng) }
+}
+
+test "a mark at or near any corner is on its piece" (seed: u64) {
+  var rng = random.new(seed), outline = random_outline(edit rng, "A")
+  for edit side in outline.sides {
+    if side.allowance is not none and rng.chance(0.5) { side.allowance = 0.0 }
+  }
+
+  list = outline.to_steps(edit rng)
+  source = draft_of(list + notches_near_ends(list, edit rng))
+  drawn = drawing.draw(source, source.chart.sizes[0])
+  shape = drawn.pieces.get(outline.name) else return
+  edges = list[list.size - 1].edges()
+  for tick in drawn.ticks_on(list[list.size - 1]) {
+    at = edges.find(drawn.notches[tick.notch].first.edge) else panic("it's on the piece")
+    expect_mark(tick.line, outline.sides[at], outline, shape)
+  }
 }
