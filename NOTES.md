@@ -35,6 +35,7 @@
     whenever I added them. If one of them can't be drawn, neither can a step that uses that length.
 17. If a seam or a dart is on an edge that no piece has, I'm told, and no piece is exported with a
     notch whose mate has no piece to go on.
+18. Every mark is on the cloth.
 
 ## Other rules
 - A seam is a mismatch when its difference, rounded to 0.01 cm, is 0.10 cm or more.
@@ -89,6 +90,8 @@
   and stops where it would cross the line of a fold or other stitching, though it may run along
   either. On an edge with no allowance, or on a fold, it runs 0.5 cm inward. So does one that's
   stopped within 0.2 mm of its start, as at the bottom of a V-neck on a fold.
+- The outline that stops an inward mark runs over the mouths of darts. In a sliver that curls, even
+  the way that halves the corner may leave it at once, and the mark is then too short to see.
 - A notch is impossible where either mark falls off its side, and held up where its seam is. Every
   piece with an edge in that seam is then held back, in all sizes, but is still drawn and checked. A
   piece that's impossible doesn't hold back the piece that has its notch's mate.

@@ -91,7 +91,9 @@ seam takes a notch.
 A negative distance measures both back from the far end. A selected notch tells you its two edges,
 and their distances from the seam's start. A mark on a closed dart or a join goes on the part nearer
 the start. It's on every piece that has its edge, and runs outward across the allowance, stopping
-early at a fold or other stitching. Where there's no allowance, it runs 0.5 cm inward.
+early at a fold or other stitching. Where there's no allowance, it runs 0.5 cm inward, and stops
+where it would leave the outline. If that's within 0.2 mm, as at a sharp corner, it runs the way that
+halves the nearest corner instead.
 
 A notch is impossible in a size where either mark falls off its side. While it's impossible or held
 up in any size, no piece with an edge in that seam is exported.
@@ -210,7 +212,8 @@ is the one under Checks.
 - Under random edits to darts and values, sewn lengths are tested against a plain model and against
   what a seam counts, and just the edits that make a circle are refused.
 - Generated notches are measured along the true curves, with darts closed. Each mark is within
-  0.3 mm of its distance, is square to the stitching, and moves none of the piece's points.
+  0.3 mm of its distance, is square to the stitching or halves a corner, and moves none of the
+  piece's points. Marks at and near the corners of generated pieces are on the cloth.
 - Which steps and seams are reported, with what amounts, and which pieces are exported, is tested on
   generated garments against a plain model.
 - That darts may meet tip to tip, and nowhere else, is tested on generated layouts against an exact

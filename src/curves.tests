@@ -163,15 +163,28 @@ test "so are those that a long search found" {
   expect_whole_to_the_ends(edit rng)
 }
 
-test "every mark near the end of an edge is on the cloth" (seed: u64) {
+// Checks that a random piece's marks are on the cloth, and returns how long they are.
+fn check_random_marks(seed: u64) -> List<F64> {
   var rng = random.new(seed)
   list = steps_for(random_sides(edit rng), edit rng)
   source = in_one_size(list + notches_near_ends(list, edit rng))
-  cut = exported_cut(source) else return
-  for tick in source.drawings[0].ticks_on(list[list.size - 1]) {
+  cut = exported_cut(source) else return []
+  lines = source.drawings[0].ticks_on(list[list.size - 1]).map(tick => tick.line)
+  for line in lines {
     for share in [0.0, 0.25, 0.5, 0.75, 1.0] {
-      place = tick.line.start.mix(tick.line.end, share)
+      place = line.start.mix(line.end, share)
       expect polygons.encloses(cut, place) or gap_to(cut, place) < 0.03
     }
   }
+
+  lines.map(line => (line.end - line.start).length())
+}
+
+test "every mark near the end of an edge is on the cloth" (seed: u64) {
+  _ = check_random_marks(seed)
+}
+
+test "a mark still has a length at a point that's so fine that the true curves cross" {
+  lengths = check_random_marks(2)
+  expect not lengths.is_empty() and lengths.all(length => length >= 0.02)
 }

@@ -231,6 +231,12 @@ test "it may run along the outline, from a square corner" {
   expect marks(desk, "Front") == ["20,0 19.5,0"]
 }
 
+test "it stops at the end of a short edge that it runs almost along" {
+  var desk = Desk(Draft.blank())
+  _ = desk.press(point_keys("0,0 0.4,0.003 0.4,40 0,40") + "ABCDpStay\t0\t0\t0\t0\rADsBCs\rb0\r")
+  expect marks(desk, "Stay")[0] == "0,0 0.4,0"
+}
+
 // Front has a grain line from I to J, and is selected.
 fn grained_panels() -> Desk {
   var desk = two_panels()

@@ -8,7 +8,7 @@ import ./refusal { Refusal, refusal }
 
 const nanometres_per_cm = 10_000_000.0
 
-// How far a mark runs into its piece where there's no allowance.
+// How far a mark runs into its piece where there's no allowance, if there's room.
 const inward_depth = 0.5
 
 // Two points that are closer than this may be plotted as one.
@@ -90,7 +90,25 @@ pub fn mark_end(spot: Spot, shape: Shape, side: Size) -> Point {
   margin = shape.margins[side]
   outward = left_of(if margin.is_on_left { spot.heading } else { -spot.heading })
   across = Segment { start: spot.place, end: spot.place + outward * margin.width }
-  stopped_end(across, shape) else (spot.place - outward * inward_depth)
+  stopped_end(across, shape) else inward_end(spot.place, -outward, shape)
+}
+
+// A mark that would leave the piece at once halves the nearest corner instead.
+fn inward_end(start: Point, inward: Point, shape: Shape) -> Point {
+  depth = depth_within(shape, start, inward)
+  if depth >= shortest_mark { return start + inward * depth }
+
+  corner = shape.corners.min_by(each => geometry.distance(each.place, start))
+    else panic("a piece has corners")
+  start + corner.inward * depth_within(shape, start, corner.inward)
+}
+
+// How far a mark can run that way before it leaves the outline.
+fn depth_within(shape: Shape, start: Point, heading: Point) -> F64 {
+  line = Segment { start, end: start + heading * inward_depth }
+
+  // It may drift a little from an edge that it runs along, and still has to stop where that ends.
+  line.first_goes(:outside, shape.outline, graze: 2.0 * geometry.curve_tolerance) else inward_depth
 }
 
 // Returns where the line ends or is stopped, by a fold or by stitching. It's none if that leaves

@@ -88,7 +88,8 @@ fn Outline.outside_by(self, place: Point) -> F64 {
 fn Outline.halving(self, place: Point) -> Point {
   at = @sides.find_min_by(side => (side.start - place).length()) else panic("it has sides")
   normals = @sides[(at - 1).floor_mod(@sides.size)].normal(1.0) + @sides[at].normal(0.0)
-  normals.normalize_or_zero() * -@outward()
+  (corner, way) = (@sides[at].start, normals.normalize_or_zero())
+  if @outside_by(corner + way) < @outside_by(corner - way) { way } else { -way }
 }
 
 // It stays on the piece, and is 0.5 long unless it gets to the outline first. It's square to its
@@ -99,25 +100,33 @@ fn expect_inward_mark(line: Segment, inward: Point, outline: Outline) {
   expect length.is_near(0.5, 0.001) or (length < 0.5 and outline.outside_by(line.end) > -0.003)
   if length < 0.0199 or (span - inward * length).length() > 0.001 {
     expect outline.outside_by(line.start + inward * 0.02) > -0.003
-    expect (span - outline.halving(line.start) * length).length() < 0.001
+
+    // In a sliver, it may halve the corner of the chords that the curves are drawn with.
+    way = outline.halving(line.start)
+    slack = if outline.outside_by(line.start + way * 0.5) > -0.03 { 0.03 } else { 0.001 }
+    expect (span - way * length).length() < slack
   }
 }
 
 fn expect_mark(line: Segment, side: MeantSide, outline: Outline, shape: Shape) {
   outward = side.normal(side.fraction_of(line.start)) * outline.outward()
   (reach, width) = ((line.end - line.start).dot(outward), side.allowance else 0.0)
+  stitching = shape.stitching.map(mark => mark.place)
   if reach <= 0.0 or width == 0.0 {
     expect_inward_mark(line, -outward, outline)
-    expect width == 0.0 or clearance(shape, line.start + outward * 0.02) < 0.0199
+    blocked = line.start + outward * 0.02
+    expect width == 0.0
+      or clearance(shape, blocked) < 0.0199
+      or polygons.encloses(stitching, blocked)
   } else {
-    is_stopped = clearance(shape, line.end).abs() < 0.001
+    is_stopped = clearance(shape, line.end).abs() <= 0.002
     expect (line.end - line.start).cross(outward).abs() < if is_stopped { 0.021 } else { 0.001 }
     expect reach.is_near(width, 0.001) or (is_stopped and reach < width)
     expect shape.folds.all(fold => fold.left_by(line.end) < 0.001)
-    expect not polygons.encloses(
-      shape.stitching.map(mark => mark.place),
-      line.start.mix(line.end, 0.9),
-    )
+
+    // It may run along other stitching.
+    late = line.start.mix(line.end, 0.9)
+    expect not polygons.encloses(stitching, late) or clearance(shape, late) < 0.004
   }
 }
 
@@ -167,9 +176,15 @@ test "any notch meets its mate when the seam is sewn, and is marked square to it
   for _ in 0..5 { check_random_notch(edit rng) }
 }
 
-test "a mark at or near any corner is on its piece" (seed: u64) {
+test "a mark at or near any corner is on its piece" (seed: u64) { check_marks_near_corners(seed) }
+
+test "so is one in a sliver whose true curves cross at its tip" { check_marks_near_corners(11293) }
+
+fn check_marks_near_corners(seed: u64) {
   var rng = random.new(seed), outline = random_outline(edit rng, "A")
   for edit side in outline.sides {
+    // A curve that's within 0.02 mm of straight is drawn as a line.
+    if side.bow.abs() <= 0.002 { side.bow = 0.0 }
     if side.allowance is not none and rng.chance(0.5) { side.allowance = 0.0 }
   }
 
@@ -181,5 +196,7 @@ test "a mark at or near any corner is on its piece" (seed: u64) {
   for tick in drawn.ticks_on(list[list.size - 1]) {
     at = edges.find(drawn.notches[tick.notch].first.edge) else panic("it's on the piece")
     expect_mark(tick.line, outline.sides[at], outline, shape)
+    expect polygons.encloses(shape.cutting, tick.line.end)
+      or polygons.segments(shape.cutting).any(cut => cut.distance_to(tick.line.end) < 0.015)
   }
 }

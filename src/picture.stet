@@ -128,7 +128,7 @@ fn trace_grain(edit canvas: Dots, camera: Camera, grain: Segment) {
 fn trace_notch(edit canvas: Dots, camera: Camera, line: Segment, style: Style) {
   start = camera.project(line.start)
   length = max(geometry.distance(start, camera.project(line.end)), shortest_notch)
-  canvas.line(start, start + line.heading() * length, style)
+  canvas.line(start, start + (line.end - line.start).normalize_or_zero() * length, style)
 }
 
 fn dot_round(edit canvas: Dots, camera: Camera, ring: [Point]) {

@@ -29,8 +29,13 @@ pub data Mark { place: Point, label: Text = "" }
 // The cloth beyond an edge, and which side of it that's on, going the way that the edge was drawn.
 pub data Margin { width: F64, is_on_left: Bool }
 
-// The stitching line goes down and back up the legs of each dart.
+// Where two edges meet, and the way into the piece that halves the angle between them.
+pub data Corner { place: Point, inward: Point }
+
+// The stitching line goes down and back up the legs of each dart, and the outline over its mouth.
 pub data Shape {
+  outline: List<Point>,
+  corners: List<Corner>,
   stitching: List<Mark>,
   cutting: List<Point>,
   folds: List<Segment>,
@@ -76,6 +81,8 @@ pub fn shape(borders: [Border], grain: Segment? = none) -> Shape {
   dart_names = borders.flat_map(border => border.darts.map(dart => dart.name))
   short = pressing.short_darts(parts.flat_map(edge => edge), cut)
   Shape {
+    outline,
+    corners: List.filled_by(borders.size, at => corner_of(borders, at, is_clockwise)),
     stitching: borders.flat_map(border => border.marks()),
     cutting: cut,
     folds,
@@ -84,6 +91,24 @@ pub fn shape(borders: [Border], grain: Segment? = none) -> Shape {
     is_clockwise,
     short_darts: dart_names.filter(name => short.has(name)),
   }
+}
+
+// The corner where the outline comes onto the edge at `at`.
+fn corner_of(borders: [Border], at: Size, is_clockwise: Bool) -> Corner {
+  (before, after) = (borders[(at - 1).floor_mod(borders.size)], borders[at])
+  (back, onward) = (before.oriented(before.path).reversed(), after.oriented(after.path))
+  (place, hand) = (onward[0], if is_clockwise { 1.0 } else { -1.0 })
+  leaving = (onward[1] - place).normalize_or_zero()
+  drawn = halving((back[1] - place).normalize_or_zero(), leaving) * hand
+  exact = halving(geometry.heading_along(back, 0.0), geometry.heading_along(onward, 0.0)) * hand
+
+  // At a fine point, the true curves' way in may miss the corner that their chords make.
+  Corner { place, inward: if exact.dot(drawn) > leaving.dot(drawn) { exact } else { drawn } }
+}
+
+// The way that halves the angle on the right of a path, which goes back and onward from a corner.
+fn halving(back: Point, onward: Point) -> Point {
+  geometry.left_of(back - onward).normalize_or_zero()
 }
 
 // The outline runs over the mouths of darts, so the grain may cross one.

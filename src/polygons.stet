@@ -68,10 +68,16 @@ pub fn Segment.length_between(self, outer: [Point], inner: [Point]) -> F64 {
 pub type Region = inside | outside
 
 // Returns how far along it first goes into that region of the ring. Running along the ring, as
-// closely as a curve is drawn, counts as neither.
-pub fn Segment.first_goes(self, region: Region, ring: [Point]) -> F64? {
+// closely as a curve is drawn, counts as neither. It may part from the ring at any corner that it
+// passes within `graze` of.
+pub fn Segment.first_goes(
+  self,
+  region: Region,
+  ring: [Point],
+  graze: F64 = curve_tolerance,
+) -> F64? {
   (length, sides) = (distance(@start, @end), segments(ring))
-  grazed = ring.filter(place => @distance_to(place) <= curve_tolerance)
+  grazed = ring.filter(place => @distance_to(place) <= graze)
   meetings = @crossings(ring).map(each => each.0) + grazed.map(place => @along(place))
   var from = 0.0
   for to in meetings.filter(along => 0.0 < along < length).sorted_by(along => along) + [length] {
