@@ -76,14 +76,14 @@ pub fn Segment.first_goes(
   ring: [Point],
   graze: F64 = curve_tolerance,
 ) -> F64? {
-  (length, sides) = (distance(@start, @end), segments(ring))
-  grazed = ring.filter(place => @distance_to(place) <= graze)
+  (length, heading) = (distance(@start, @end), @heading())
+  grazed = ring.filter(place => heading.cross(place - @start).abs() <= graze)
   meetings = @crossings(ring).map(each => each.0) + grazed.map(place => @along(place))
   var from = 0.0
   for to in meetings.filter(along => 0.0 < along < length).sorted_by(along => along) + [length] {
     middle = @start.mix(@end, (from + to) / 2.0 / length)
     if encloses(ring, middle) == (region == :inside)
-        and sides.all(side => side.distance_to(middle) > curve_tolerance) {
+        and segments(ring).all(side => side.distance_to(middle) > curve_tolerance) {
       return from
     }
 
