@@ -1,9 +1,7 @@
 # Notes
 
 ## Open questions about the spec
-- May a dart be drawn from the sewn length of its own edge, as with an intake of `sewn(AB) / 10` on
-  AB, or a tip that's `sewn(AB) / 2` across? That length depends on the dart, so it's refused, like
-  any step that depends on itself. `AB` can be used there.
+None.
 
 ## Rules that must always hold
 1. If two edges that I've paired won't meet in some size, I'm told which size and by how much. They
@@ -22,8 +20,8 @@
 9. What's reported always follows the sizes and steps as they are now.
 10. No piece is exported whose allowances overlap across a slit or close off an opening, in any
     size, even against a fold.
-11. If a pressed dart won't reach the seam, on the cloth as it's cut and with the other darts closed,
-    I'm told which dart and in which size.
+11. If a pressed dart won't reach the seam, on the cloth as it's cut and with the other darts
+    closed, I'm told which dart and in which size.
 12. My unsaved work survives a closed terminal, so long as the export folder or `patterns` can be
     written.
 13. In every size, a notch and its mate meet when the seam is sewn, with darts closed and my ease
@@ -36,6 +34,7 @@
 17. If a seam or a dart is on an edge that no piece has, I'm told, and no piece is exported with a
     notch whose mate has no piece to go on.
 18. Every mark is on the cloth.
+19. A dart can't depend on its own edge's sewn length, by its intake or by its tip.
 
 ## Other rules
 - A seam is a mismatch when its difference, rounded to 0.01 cm, is 0.10 cm or more.
@@ -70,8 +69,8 @@
   slit, the dart may use the other side's allowance, but not what's inside its stitching or under
   another dart's peak.
 - Exported points are thinned and rounded, so a plotted allowance may be up to 0.3 mm narrow.
-- Outer corners are mitred, and squared off at twice the wider allowance. Where two allowances
-  can't meet without trimming one, the cutting line steps between them. Where a curve ends in a tight
+- Outer corners are mitred, and squared off at twice the wider allowance. Where two allowances can't
+  meet without trimming one, the cutting line steps between them. Where a curve ends in a tight
   turn, its allowance fans out until it's square to the very end, even past a narrower one.
 - A fold is straight, has no dart and has the whole piece on one side. No cloth lies past it, even
   where a neighbouring allowance would.
@@ -88,8 +87,8 @@
   seam's start. One that's no farther than that past an end of its side is at that end.
 - A mark is on every piece that has its edge. It runs square outward across that piece's allowance,
   and stops where it would cross the line of a fold or other stitching, though it may run along
-  either. On an edge with no allowance, or on a fold, it runs 0.5 cm inward. So does one that's
-  stopped within 0.2 mm of its start, as at the bottom of a V-neck on a fold.
+  either. On an edge with no allowance, or on a fold, it runs up to 0.5 cm inward. So does one
+  that's stopped within 0.2 mm of its start, as at the bottom of a V-neck on a fold.
 - The outline that stops an inward mark runs over the mouths of darts. In a sliver that curls, even
   the way that halves the corner may leave it at once, and the mark is then too short to see.
 - A notch is impossible where either mark falls off its side, and held up where its seam is. Every

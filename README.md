@@ -38,9 +38,9 @@ length (`AB`), `sewn(AB)`, `dist(A, B)`, `across(A, B)`, `down(A, B)`, `min`, `m
 
 `AB` is an edge's length with its darts open. `sewn(AB)` is its length along the stitching with its
 darts closed, as a seam counts it, so a waistband can be `sewn(AF) + sewn(JN) - ease` long. It takes
-the name of one line or curve, spelt as it is in the steps. A dart that you add later counts too, and
-moves up the steps to come before that formula. A dart can't depend on the sewn length of its own
-edge, so use `AB` for its intake or its tip.
+the name of one line or curve, spelt as it is in the steps. A dart that you add later counts too,
+and moves up the steps to come before that formula. A dart can't depend on the sewn length of its
+own edge, so use `AB` for its intake or its tip.
 
 To draft a darted panel, open a blank draft and type these, where ⏎ is Enter and ⇥ is Tab:
 
@@ -88,12 +88,14 @@ seam takes a notch.
 - The ease before it. The mate's distance along the second side is that much less. If it's left
   blank, the mate is at the same fraction of its side, even if the seam doesn't match.
 
-A negative distance measures both back from the far end. A selected notch tells you its two edges,
-and their distances from the seam's start. A mark on a closed dart or a join goes on the part nearer
-the start. It's on every piece that has its edge, and runs outward across the allowance, stopping
-early at a fold or other stitching. Where there's no allowance, it runs 0.5 cm inward, and stops
-where it would leave the outline. If that's within 0.2 mm, as at a sharp corner, it runs the way that
-halves the nearest corner instead.
+A negative distance measures both back from the far end. That goes size by size, so a distance
+that's negative in just some sizes is measured from the far end in those, with no warning.
+
+A selected notch tells you its two edges, and their distances from the seam's start. A mark on a
+closed dart or a join goes on the part nearer the start. It's on every piece that has its edge, and
+runs outward across the allowance, stopping early at a fold or other stitching. Where there's no
+allowance, it runs 0.5 cm inward, and stops where it would leave the outline. If that's within
+0.2 mm, as at a sharp corner, it runs the way that halves the nearest corner instead.
 
 A notch is impossible in a size where either mark falls off its side. While it's impossible or held
 up in any size, no piece with an edge in that seam is exported.
