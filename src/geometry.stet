@@ -142,9 +142,8 @@ pub fn swing_behind(path: [Point], left: F64, slack: F64) -> Point? {
   var behind = List<Point>(), chords = F64(min(path.size - 1, 4))
   while chords > 1e-6 {
     chords *= 0.8
-    whole = chords.to_int_clamped(0, path.size - 2)
+    whole = chords.floor().to_int() else panic("it's under 4")
     share = chords - F64(whole)
-
     tangent = tangent_at(path, whole + 1, share) - drift
     if tangent.length() < rounding * chords { continue }
     beside = path[whole].mix(path[whole + 1], share) + left_of(tangent) * (left / tangent.length())

@@ -200,7 +200,9 @@ pub fn Pattern.strays(self) -> List<Stray> {
 
   claim every listed in result {
     not listed.edges.is_empty() and any step in @draft.steps {
-      step.name == listed.step and every edge in listed.edges { @draft.strands(step, edge) }
+      step.name == listed.step
+        and step.kind() == listed.kind
+        and every edge in listed.edges { @draft.strands(step, edge) }
     }
   }
 
@@ -215,11 +217,8 @@ pub fn Pattern.strays(self) -> List<Stray> {
   found
 }
 
-// A stray seam is among the impossible steps instead.
-fn Pattern.stray_darts(self) -> List<Stray> { @strays().filter(stray => stray.kind == :dart) }
-
 // A sentence for each impossible step, each mismatch and each short dart, in every size, and one
-// for each stray dart.
+// for each stray dart. A stray seam is an impossible step.
 pub fn Pattern.problems(self) -> List<Text> {
   // If there's nothing to report, every piece and notch is drawn and every seam agrees, in every
   // size.
@@ -244,18 +243,18 @@ pub fn Pattern.problems(self) -> List<Text> {
   claim every each in @impossible_steps() { result.has(each.describe()) }
   claim every each in @mismatches() { result.has(each.describe()) }
   claim every each in @short_darts() { result.has(each.describe()) }
-  claim every each in @stray_darts() { result.has(each.describe()) }
+  claim every each in @strays() { each.kind != :dart or result.has(each.describe()) }
   claim every sentence in result {
     (any each in @impossible_steps() { each.describe() == sentence })
       or (any each in @mismatches() { each.describe() == sentence })
       or (any each in @short_darts() { each.describe() == sentence })
-      or any each in @stray_darts() { each.describe() == sentence }
+      or any each in @strays() { each.kind == :dart and each.describe() == sentence }
   }
 
   @impossible_steps().map(each => each.describe())
     + @mismatches().map(each => each.describe())
     + @short_darts().map(each => each.describe())
-    + @stray_darts().map(each => each.describe())
+    + @strays().filter(each => each.kind == :dart).map(each => each.describe())
 }
 
 // Whether it's drawn in every size, and if it's a piece, so is every notch on its seams.

@@ -1,6 +1,6 @@
 // Presses darts to each side, to find those that the cloth won't let reach the seam.
 import ./darts { Cap, PlacedDart }
-import ./geometry { Point, hair, left_of, point }
+import ./geometry { Point, left_of, point }
 import ./polygons { Segment, open_segments }
 
 // A straight part of a piece's outline.
