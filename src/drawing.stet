@@ -255,6 +255,7 @@ fn Drawing.attempt(edit self, step: Step, source: Draft) {
     needed += on_edges
   }
 
+  // These are just the steps that it depends on.
   prove every other in source.steps { needed.has(other.name) == depends_on(step, other) }
   for name in needed {
     if @faults.get(name) is some(cause) {
