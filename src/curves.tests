@@ -1,15 +1,15 @@
 // Allowances and marks at the ends of curves that turn tightly there.
 import math { tau }
 import random
-import ./chart { Chart }
 import ./desks { Desk, point_keys }
 import ./draft { Draft }
 import ./export
 import ./formula { parse }
 import ./geometry { Point, point }
-import ./helpers { at, notches_near_ends }
+import ./helpers { at, in_one_size, notches_near_ends }
 import ./pattern { Pattern }
 import ./polygons
+import ./rulers { gap_to, on_circle, outside_by }
 import ./steps { Allowance, Course, Edge, Piece, Side, Step }
 
 // The cutting line of the only piece, as it's exported, but measured as its points are. It's none
@@ -18,11 +18,6 @@ fn exported_cut(source: Pattern) -> List<Point>? {
   plot = try export.sheet(source, 0).plots.first().map(each => copy each)
   shift = source.drawings[0].points[plot.stitching[0].label] - plot.stitching[0].place
   plot.cutting.map(mark => point(mark.place.x.round_to(2), mark.place.y.round_to(2)) + shift)
-}
-
-fn gap_to(line: [Point], place: Point) -> F64 {
-  polygons.open_segments(line).map(side => side.distance_to(place)).min_by(gap => gap)
-    else panic("it has a length")
 }
 
 test "a wide allowance runs right to the end of a tight curve" {
@@ -49,8 +44,6 @@ fn Guided.normal(self, t: F64) -> Point {
   heading = blend(steps, t)
   point(heading.y, -heading.x).normalize_or_zero()
 }
-
-fn on_circle(angle: F64) -> Point { point(angle.cos(), angle.sin()) }
 
 // A guide for the end at `from`. It's on that end, or from 0.01 mm to 10 cm off it, at any angle up
 // to 100° from the way to the other end.
@@ -113,10 +106,6 @@ fn steps_for(sides: [Guided], edit rng: random.Rng) -> List<Step> {
   list + [Step { name: "Piece", action: :piece(Piece { sides: made }) }]
 }
 
-fn in_one_size(list: [Step]) -> Pattern {
-  Pattern(Draft.of(Chart { ..Chart.standard(), sizes: Chart.standard().sizes[..1] }, list))
-}
-
 // Fractions of a curve, which crowd toward both of its ends.
 fn fractions() -> List<F64> {
   List.filled_by(30, i => 0.5 * F64.pow(0.6, F64(i))).flat_map(t => [t, 1.0 - t])
@@ -134,7 +123,7 @@ fn Guided.is_behind(self, place: Point) -> Bool {
 
 fn expect_whole_to_the_ends(edit rng: random.Rng) {
   sides = random_sides(edit rng)
-  source = in_one_size(steps_for(sides, edit rng))
+  source = Pattern(in_one_size(steps_for(sides, edit rng)))
   cut = exported_cut(source) else {
     expect not source.drawings[0].faults["Piece"].reason.contains("can't be traced")
     return
@@ -144,7 +133,7 @@ fn expect_whole_to_the_ends(edit rng: random.Rng) {
   for side in sides {
     for t in fractions() {
       rim = blend(side.controls, t) + side.normal(t) * (side.allowance else 0.0)
-      if polygons.encloses(cut, rim) or gap_to(cut, rim) < 0.03 { continue }
+      if outside_by(cut, rim) < 0.03 { continue }
       expect shape.folds.any(fold => fold.left_by(rim) > 0.0) or side.is_behind(rim)
     }
   }
@@ -167,13 +156,12 @@ test "so are those that a long search found" {
 fn check_random_marks(seed: u64) -> List<F64> {
   var rng = random.new(seed)
   list = steps_for(random_sides(edit rng), edit rng)
-  source = in_one_size(list + notches_near_ends(list, edit rng))
+  source = Pattern(in_one_size(list + notches_near_ends(list, edit rng)))
   cut = exported_cut(source) else return []
   lines = source.drawings[0].ticks_on(list[list.size - 1]).map(tick => tick.line)
   for line in lines {
     for share in [0.0, 0.25, 0.5, 0.75, 1.0] {
-      place = line.start.mix(line.end, share)
-      expect polygons.encloses(cut, place) or gap_to(cut, place) < 0.03
+      expect outside_by(cut, line.start.mix(line.end, share)) < 0.03
     }
   }
 

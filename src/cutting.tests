@@ -1,5 +1,6 @@
 import math { tau }
 import ./geometry { point }
+import ./rulers { on_circle, outside_by, ring_of, written }
 
 fn outline_of(ring: [Point], allowances: [F64]) -> List<Stretch> {
   lines = polygons.segments(ring)
@@ -10,9 +11,9 @@ fn outline_of(ring: [Point], allowances: [F64]) -> List<Stretch> {
 }
 
 fn cut(corners: [(Int, Int)], allowances: [F64]) -> Text {
-  ring = corners.map(((x, y)) => point(F64(x), F64(y)))
-  line = cutting_line(outline_of(ring, allowances)) else panic("there's a cutting line")
-  line.map(place => "{place.x.round_to(2) + 0.0},{place.y.round_to(2) + 0.0}").join(" ")
+  written(
+    cutting_line(outline_of(ring_of(corners), allowances)) else panic("there's a cutting line")
+  )
 }
 
 test "each edge gets its own allowance" {
@@ -43,12 +44,11 @@ test "the line passes over a slit that its allowances fill" {
 fn expect_enough_cloth(ring: [Point], allowances: [F64]) {
   outline = outline_of(ring, allowances)
   line = cutting_line(outline) else panic("there's a cutting line")
-  cuts = polygons.segments(line)
   for stretch in outline {
     for (along, out) in [(0.01, 1.0), (0.5, 1.0), (0.99, 1.0), (0.3, 0.5), (0.7, 0.0)] {
       reach = left_of(stretch.line.heading()) * (stretch.allowance * out)
       needed = stretch.line.start.mix(stretch.line.end, along) + reach
-      expect polygons.encloses(line, needed) or cuts.any(each => each.distance_to(needed) < 1e-6)
+      expect outside_by(line, needed) < 1e-6
     }
   }
 
@@ -59,8 +59,7 @@ fn expect_enough_cloth(ring: [Point], allowances: [F64]) {
 test "a spiky piece never gets too little cloth" (spokes: [(u8, u8); 12], count: u8) {
   used = spokes[..3 + count % 10]
   ring = List.filled_by(used.size, i => {
-    angle = tau * F64(i) / F64(used.size)
-    point(angle.cos(), angle.sin()) * (1.0 + F64(used[i].0) / 8.0)
+    on_circle(tau * F64(i) / F64(used.size)) * (1.0 + F64(used[i].0) / 8.0)
   })
 
   expect_enough_cloth(ring, used.map(spoke => F64(spoke.1 % 9) / 2.0))

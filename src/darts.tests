@@ -1,7 +1,6 @@
 import random
-import ./chart { Chart }
-import ./draft { Draft }
 import ./geometry { point }
+import ./helpers { in_one_size }
 import ./outlines {
   MeantDart, MeantSide, Outline, opened_out, placed_anyhow, random_outline, sides_through,
 }
@@ -9,6 +8,7 @@ import ./pattern { Pattern }
 import ./pieces { Shape }
 import ./polygons
 import ./refusal { Refusal }
+import ./rulers { outside_by, turned }
 
 const waist = [point(0.0, 0.0), point(20.0, 0.0)]
 
@@ -47,9 +47,7 @@ test "darts can't overlap" {
 }
 
 fn is_on_cloth(shape: Shape, place: Point, slack: F64) -> Bool {
-  polygons.encloses(shape.cutting, place)
-    or polygons.segments(shape.cutting).any(cut => cut.distance_to(place) <= slack)
-    or shape.folds.any(fold => fold.left_by(place) > 0.0)
+  outside_by(shape.cutting, place) <= slack or shape.folds.any(fold => fold.left_by(place) > 0.0)
 }
 
 fn mirror_image(place: Point, on_line: Point, heading: Point) -> Point {
@@ -95,10 +93,6 @@ fn mouth(shape: Shape, dart: MeantDart, way: F64 = 1.0) -> (Point, Point) {
 }
 
 fn angle_between(from: Point, to: Point) -> F64 { from.cross(to).atan2(from.dot(to)) }
-
-fn turned(arm: Point, angle: F64) -> Point {
-  arm * angle.cos() + point(-arm.y, arm.x) * angle.sin()
-}
 
 // Moves the cloth that's beyond a dart as the dart is closed, or beyond a fold as it's opened out.
 type Move = turn(about: Point, angle: F64) | mirror(on_line: Point, heading: Point)
@@ -189,21 +183,12 @@ fn needed_cloth(outline: Outline, shape: Shape, at: Size, dart: MeantDart) -> Li
   needed
 }
 
-fn gap_to(ring: [Point], place: Point) -> F64 {
-  polygons.segments(ring).map(side => side.distance_to(place)).min_by(gap => gap)
-    else panic("it has a length")
-}
-
 // How far the worst of these places is outside the cutting line, or inside the stitching.
 fn shortfall(shape: Shape, needed: [Point]) -> F64 {
   stitching = shape.stitching.map(mark => mark.place)
   var worst = 0.0
   for place in needed {
-    if not polygons.encloses(shape.cutting, place) {
-      worst = max(worst, gap_to(shape.cutting, place))
-    }
-
-    if polygons.encloses(stitching, place) { worst = max(worst, gap_to(stitching, place)) }
+    worst = max(worst, max(outside_by(shape.cutting, place), -outside_by(stitching, place)))
   }
 
   worst
@@ -260,8 +245,7 @@ fn expect_caught(outline: Outline, shape: Shape, at: Size, dart: MeantDart, prob
 }
 
 fn expect_darts_caught(outline: Outline, edit rng: random.Rng) {
-  one_size = Chart { ..Chart.standard(), sizes: Chart.standard().sizes[..1] }
-  source = Pattern(Draft.of(one_size, outline.to_steps(edit rng)))
+  source = Pattern(in_one_size(outline.to_steps(edit rng)))
   shape = source.drawings[0].pieces.get(outline.name) else return
   for at, side in outline.sides {
     for dart in side.darts { expect_caught(outline, shape, at, dart, source.problems()) }

@@ -1,9 +1,9 @@
 import random
 import ./chart { Chart }
 import ./draft { Draft }
-import ./helpers { at, draft_of, older_skirt, skirt_with }
+import ./helpers { at, draft_of, in_one_size, older_skirt, skirt_with }
 import ./outlines { MeantDart, MeantSide, Outline, random_outline }
-import ./polygons
+import ./rulers { gap_to, is_near, outside_by }
 import ./sample
 import ./steps
 
@@ -57,8 +57,7 @@ test "the sample's marks move none of its points" {
 
 fn expect_same_line(exported: [Point], drafted: [Point]) {
   for (places, ring) in [(exported, drafted), (drafted, exported)] {
-    sides = polygons.segments(ring)
-    expect places.all(place => sides.any(side => side.distance_to(place) < 0.03))
+    expect places.all(place => outside_by(ring, place).abs() < 0.03)
   }
 }
 
@@ -153,13 +152,6 @@ fn Exported.stitched(self, side: MeantSide) -> List<F64> {
     .filter(fraction => not mouths.any(((from, to)) => from - 0.005 < fraction < to + 0.005))
 }
 
-fn gap_to(line: [Point], place: Point) -> F64 {
-  polygons.open_segments(line).map(side => side.distance_to(place)).min_by(gap => gap)
-    else panic("it has a length")
-}
-
-fn is_near(a: Point, b: Point) -> Bool { (a - b).length() < slack }
-
 test "any piece's stitching is exported as it was drafted" (seed: u64) {
   var rng = random.new(seed)
   exported = random_export(edit rng)
@@ -167,14 +159,14 @@ test "any piece's stitching is exported as it was drafted" (seed: u64) {
   var labels = List<Text>()
   for side in sides {
     labels.push(side.corner)
-    expect exported.labelled(side.corner).all(place => is_near(place, side.start))
+    expect exported.labelled(side.corner).all(place => is_near(place, side.start, slack))
     expect exported.stitched(side).all(fraction => gap_to(line, side.place(fraction)) < slack)
 
     for dart in side.darts.sorted_by(each => side.fraction_of(exported.labelled(each.name)[0])) {
       labels += [dart.name, "{dart.name} tip", dart.name]
       legs = exported.labelled(dart.name).map(end => (end - dart.tip).length())
       (from, to) = exported.mouth(side, dart)
-      expect is_near(exported.labelled("{dart.name} tip")[0], dart.tip)
+      expect is_near(exported.labelled("{dart.name} tip")[0], dart.tip, slack)
       expect legs[0].is_near(legs[1], slack)
       expect side.length_between(from, to).is_near(dart.intake, slack)
     }
@@ -182,7 +174,7 @@ test "any piece's stitching is exported as it was drafted" (seed: u64) {
 
   expect exported.stitch.map(row => row.label).filter(label => label != "") == labels + ["A0"]
   for row in exported.stitch.filter(row => not row.label.ends_with("tip")) {
-    expect sides.any(side => is_near(row.place(), side.place(side.fraction_of(row.place()))))
+    expect sides.any(side => is_near(row.place(), side.place(side.fraction_of(row.place())), slack))
   }
 }
 
@@ -194,7 +186,7 @@ fn Exported.past_fold(self, place: Point) -> F64 {
 }
 
 fn Exported.expect_cloth_at(self, place: Point) {
-  expect polygons.encloses(@cut, place) or gap_to(@cut, place) < slack or @past_fold(place) > 0.0
+  expect outside_by(@cut, place) < slack or @past_fold(place) > 0.0
 }
 
 // Pressed toward one end of its mouth, the dart lies under the edge there, and has to reach as far.
@@ -243,14 +235,14 @@ fn expect_whole_allowances(seed: u64) {
   }
 
   expect exported.folds.size == fold_ends.size
-  expect every i, end in fold_ends { is_near(exported.folds[i], end) }
+  expect every i, end in fold_ends { is_near(exported.folds[i], end, slack) }
 
   stitching = exported.stitch.map(row => row.place())
   expect exported.cut.all(
     place => exported.past_fold(place) < slack and gap_to(stitching, place) < farthest
   )
-  expect exported.cut.first() == exported.cut.last()
-    and is_near(geometry.bounds(exported.cut)?.low else panic("it has points"), point(0.0, 0.0))
+  corner = geometry.bounds(exported.cut)?.low else panic("it has points")
+  expect exported.cut.first() == exported.cut.last() and is_near(corner, point(0.0, 0.0), slack)
 }
 
 test "any piece is exported with its allowances whole, and no cloth past a fold" (seed: u64) {
@@ -280,10 +272,7 @@ test "the drawing has the table's points, with each piece on the page and clear 
     list += random_outline(edit rng, letter).to_steps(edit rng)
   }
 
-  exported = sheet(
-    Pattern(Draft.of(Chart { ..Chart.standard(), sizes: Chart.standard().sizes[..1] }, list)),
-    0,
-  )
+  exported = sheet(Pattern(in_one_size(list)), 0)
   (text, svg) = (exported.to_csv(), exported.to_svg())
   page = texts_between(svg, `viewBox="0 0 `, `"`)[0]
   (width, height) = page.cut(' ')

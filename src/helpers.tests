@@ -8,6 +8,11 @@ import ./steps { Dart, Direction, Edge, Notch, Offset, Piece, Seam, Side, Step, 
 
 pub fn draft_of(steps: [Step]) -> Draft { Draft.of(Chart.standard(), steps) }
 
+// It has just size 8, so it's quicker to draw.
+pub fn in_one_size(steps: [Step]) -> Draft {
+  Draft.of(Chart { ..Chart.standard(), sizes: Chart.standard().sizes[..1] }, steps)
+}
+
 pub fn value(name: Str, text: Str) -> Step {
   Step { name, action: :value(Value { formula: parse(text) }) }
 }

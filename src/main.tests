@@ -13,7 +13,7 @@ import ./export
 import ./geometry { Point, point }
 import ./helpers { at, draft_of }
 import ./pattern { Pattern }
-import ./polygons
+import ./rulers { outside_by }
 
 fn screen(program: HostProcess) -> Text {
   var pane = tui.Pane.new(80, 24, 0)
@@ -261,9 +261,7 @@ fn cloth_round(path: Str, place: Point) -> F64 {
   cut = rows
     .filter(row => row.line == "cut")
     .map(row => point(row.across_cm - start.across_cm, row.down_cm - start.down_cm))
-  if not polygons.encloses(cut, place) { return 0.0 }
-  polygons.segments(cut).map(side => side.distance_to(place)).min_by(gap => gap)
-    else panic("it has sides")
+  max(-outside_by(cut, place), 0.0)
 }
 
 test "a bust dart in an armhole is caught in the seam when it's pressed down" with scenarios {

@@ -5,6 +5,7 @@ import ./export
 import ./geometry { Point, point }
 import ./helpers { older_skirt }
 import ./notches { PlacedNotch }
+import ./rulers { is_near, written }
 import ./sample
 
 // Front and Back, with Seam 1 between them, which is selected.
@@ -47,13 +48,11 @@ test "a notch that falls off either side is named, however far off it is" {
     == "notch 1 is impossible in size 8: it falls off its seam's {side} side."
 }
 
-fn is_near(a: Point, b: Point) -> Bool { (a - b).length() < 0.02 }
-
 fn expect_notch_at_28(desk: Desk) {
   drawn = desk.state.pattern.drawings[0]
   PlacedNotch { first, second } = drawn.notches["notch 1"]
-  expect first.edge == "JN" and is_near(first.place - drawn.points["J"], point(-6.07, -0.09))
-  expect second.edge == "RS" and is_near(second.place - drawn.points["R"], point(27.12, 0.0))
+  expect first.edge == "JN" and is_near(first.place - drawn.points["J"], point(-6.07, -0.09), 0.02)
+  expect second.edge == "RS" and is_near(second.place - drawn.points["R"], point(27.12, 0.0), 0.02)
   expect desk.state.pattern.problems().is_empty()
 }
 
@@ -100,11 +99,7 @@ test "a piece that a notch holds back is still checked" {
 fn marks(desk: Desk, piece: Str, size: Size = 0) -> List<Text> {
   source = desk.state.pattern
   step = source.draft.steps.first_where(each => each.name == piece) else panic("it has that piece")
-  source.drawings[size].ticks_on(step).map(tick => {
-    [tick.line.start, tick.line.end]
-      .map(place => "{place.x.round_to(2) + 0.0},{place.y.round_to(2) + 0.0}")
-      .join(" ")
-  })
+  source.drawings[size].ticks_on(step).map(tick => written([tick.line.start, tick.line.end]))
 }
 
 fn rows(desk: Desk, line: Str) -> List<Text> {

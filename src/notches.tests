@@ -4,6 +4,7 @@ import ./drawing { Drawing }
 import ./formula { parse }
 import ./helpers { draft_of, notch, notches_near_ends }
 import ./outlines { MeantSide, Outline, random_outline }
+import ./rulers { outside_by }
 import ./steps { Direction, Seam, Step }
 
 // One side of the outline, as it was picked for a seam.
@@ -70,18 +71,14 @@ fn taped(sewn: [Picked], spot: Spot, drawn: Drawing) -> F64 {
 
 // How far the place is from the nearest fold or stitching.
 fn clearance(shape: Shape, place: Point) -> F64 {
-  stitches = polygons.segments(shape.stitching.map(mark => mark.place))
-  gaps =
-    stitches.map(line => line.distance_to(place)) + shape.folds.map(fold => -fold.left_by(place))
-  gaps.min_by(gap => gap) else panic("it has stitching")
+  var nearest = outside_by(shape.stitching.map(mark => mark.place), place).abs()
+  for fold in shape.folds { nearest = min(nearest, -fold.left_by(place)) }
+  nearest
 }
 
-// How far the place is outside the true outline. It's negative inside.
-fn Outline.outside_by(self, place: Point) -> F64 {
-  ring = @sides.flat_map(side => List.filled_by(200, i => side.place(F64(i) / 200.0)))
-  gap = polygons.segments(ring).map(line => line.distance_to(place)).min_by(each => each)
-    else panic("it has sides")
-  if polygons.encloses(ring, place) { -gap } else { gap }
+// Points that lie close together on its true curves.
+fn Outline.ring(self) -> List<Point> {
+  @sides.flat_map(side => List.filled_by(200, i => side.place(F64(i) / 200.0)))
 }
 
 // The way into the piece that halves the corner that's nearest to the place.
@@ -89,21 +86,22 @@ fn Outline.halving(self, place: Point) -> Point {
   at = @sides.find_min_by(side => (side.start - place).length()) else panic("it has sides")
   normals = @sides[(at - 1).floor_mod(@sides.size)].normal(1.0) + @sides[at].normal(0.0)
   (corner, way) = (@sides[at].start, normals.normalize_or_zero())
-  if @outside_by(corner + way) < @outside_by(corner - way) { way } else { -way }
+  if outside_by(@ring(), corner + way) < outside_by(@ring(), corner - way) { way } else { -way }
 }
 
 // It stays on the piece, and is 0.5 long unless it gets to the outline first. It's square to its
 // edge, unless that would leave the piece at once.
 fn expect_inward_mark(line: Segment, inward: Point, outline: Outline) {
+  ring = outline.ring()
   (span, length) = (line.end - line.start, (line.end - line.start).length())
-  expect [0.5, 1.0].all(share => outline.outside_by(line.start + span * share) < 0.01)
-  expect length.is_near(0.5, 0.001) or (length < 0.5 and outline.outside_by(line.end) > -0.003)
+  expect [0.5, 1.0].all(share => outside_by(ring, line.start + span * share) < 0.01)
+  expect length.is_near(0.5, 0.001) or (length < 0.5 and outside_by(ring, line.end) > -0.003)
   if length < 0.0199 or (span - inward * length).length() > 0.001 {
-    expect outline.outside_by(line.start + inward * 0.02) > -0.003
+    expect outside_by(ring, line.start + inward * 0.02) > -0.003
 
     // In a sliver, it may halve the corner of the chords that the curves are drawn with.
     way = outline.halving(line.start)
-    slack = if outline.outside_by(line.start + way * 0.5) > -0.03 { 0.03 } else { 0.001 }
+    slack = if outside_by(ring, line.start + way * 0.5) > -0.03 { 0.03 } else { 0.001 }
     expect (span - way * length).length() < slack
   }
 }
@@ -196,7 +194,6 @@ fn check_marks_near_corners(seed: u64) {
   for tick in drawn.ticks_on(list[list.size - 1]) {
     at = edges.find(drawn.notches[tick.notch].first.edge) else panic("it's on the piece")
     expect_mark(tick.line, outline.sides[at], outline, shape)
-    expect polygons.encloses(shape.cutting, tick.line.end)
-      or polygons.segments(shape.cutting).any(cut => cut.distance_to(tick.line.end) < 0.015)
+    expect outside_by(shape.cutting, tick.line.end) < 0.015
   }
 }

@@ -5,6 +5,7 @@ import random
 import ./formula { parse }
 import ./geometry { Point, point }
 import ./helpers { at, dart }
+import ./rulers { on_circle, turned }
 import ./steps { Edge, Piece, Side, Step }
 
 pub data MeantDart { name: Text, tip: Point, intake: F64 }
@@ -21,8 +22,6 @@ pub data MeantSide {
 }
 
 pub data Outline { name: Text, sides: List<MeantSide> }
-
-fn on_circle(angle: F64) -> Point { point(angle.cos(), angle.sin()) }
 
 fn between(edit rng: random.Rng, low: F64, high: F64) -> F64 { low + (high - low) * rng.float() }
 
@@ -158,14 +157,13 @@ pub fn Outline.outward(self) -> F64 {
 // Turns it by any angle, and perhaps mirrors it.
 pub fn placed_anyhow(take sides: List<MeantSide>, edit rng: random.Rng) -> Outline {
   angle = if rng.chance(0.5) { 0.0 } else { rng.float() * tau }
-  (across, down) = (point(angle.cos(), angle.sin()), point(-angle.sin(), angle.cos()))
   for edit side in sides {
-    side.start = across * side.start.x + down * side.start.y
-    side.end = across * side.end.x + down * side.end.y
-    for edit dart in side.darts { dart.tip = across * dart.tip.x + down * dart.tip.y }
+    (side.start, side.end) = (turned(side.start, angle), turned(side.end, angle))
+    for edit dart in side.darts { dart.tip = turned(dart.tip, angle) }
   }
 
-  Outline { name: "Back", sides }.moved(if rng.chance(0.5) { 1.0 } else { -1.0 }, 1.0, across * 9.0)
+  mirror = if rng.chance(0.5) { 1.0 } else { -1.0 }
+  Outline { name: "Back", sides }.moved(mirror, 1.0, on_circle(angle) * 9.0)
 }
 
 pub fn sides_through(corners: [Point]) -> List<MeantSide> {

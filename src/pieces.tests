@@ -2,10 +2,11 @@ import math { tau }
 import random
 import ./geometry { Bounds, point }
 import ./refusal { Refusal }
+import ./rulers { on_circle, outside_by, ring_of, turned }
 
 // Each edge has an allowance of 1, and every second one is drawn backward.
 fn borders_of(corners: [(Int, Int)]) -> List<Border> {
-  ring = corners.map(((x, y)) => point(F64(x), F64(y)))
+  ring = ring_of(corners)
   List.filled_by(ring.size, i => {
     path: List<Point> = [ring[i], ring[(i + 1) % ring.size]]
     is_reversed = i % 2 == 0
@@ -138,13 +139,6 @@ fn can_be_sewn(sides: [List<Point>], placed: [GridDart]) -> Bool {
   }
 }
 
-fn rotated(place: Point, angle: F64) -> Point {
-  point(
-    place.x * angle.cos() - place.y * angle.sin(),
-    place.x * angle.sin() + place.y * angle.cos(),
-  )
-}
-
 // With only three tips to choose from, darts often share one. None is outside the piece.
 fn check_random_darts(edit rng: random.Rng) {
   upright = borders_of(if rng.chance(0.5) { slotted.reversed() } else { copy slotted })
@@ -155,12 +149,12 @@ fn check_random_darts(edit rng: random.Rng) {
   })
 
   var borders =
-    upright.map(each => Border { ..each, path: each.path.map(place => rotated(place, angle)) })
+    upright.map(each => Border { ..each, path: each.path.map(place => turned(place, angle)) })
   var placed = List<GridDart>()
   for _ in 0..rng.between(2, 6) {
     (at, tip, half) = (rng.below(borders.size), tips[rng.below(3)], F64(rng.between(1, 3)))
     edit border = borders[at]
-    dart = darts.place("dart", border.path, rotated(tip, angle), 2.0 * half, border.darts) catch _ {
+    dart = darts.place("dart", border.path, turned(tip, angle), 2.0 * half, border.darts) catch _ {
       continue
     }
 
@@ -201,7 +195,7 @@ test "a piece can be drawn just when its darts meet nothing but each other's tip
 test "darts with their tips in one place are each drawn as they would be alone" (seed: u64) {
   var rng = random.new(seed)
   count = rng.between(3, 8)
-  corners = List.filled_by(count, i => rotated(point(30.0, 0.0), tau * F64(i) / F64(count)))
+  corners = List.filled_by(count, i => on_circle(tau * F64(i) / F64(count)) * 30.0)
   var plain = borders_of(
     corners.map(place => (place.x.to_int_clamped(-30, 30), place.y.to_int_clamped(-30, 30)))
   )
@@ -215,19 +209,18 @@ test "darts with their tips in one place are each drawn as they would be alone" 
     (point(rng.float(), rng.float()) * 2.0, [0.0, 1e-12, 0.49 * hair][rng.below(3)])
   var darted = copy plain
   for edit border in darted {
-    tip = centre + rotated(point(scatter, 0.0), rng.float() * tau)
+    tip = centre + on_circle(rng.float() * tau) * scatter
     border.darts = [darts.place(border.edge, border.path, tip, 0.1 + 4.0 * rng.float(), [])]
   }
 
   together = shape(darted)
-  cuts = polygons.segments(together.cutting)
   for i, border in darted {
     alone = shape(copy plain[..i] + [border] + plain[i + 1..])
     legs = alone.stitching.filter(mark => mark.label.starts_with(border.edge))
     expect together.stitching.filter(mark => mark.label.starts_with(border.edge)) == legs
 
     cap = alone.cutting.filter(place => distance(place, legs[0].place) < 6.0)
-    expect not cap.is_empty() and cap.all(place => cuts.any(cut => cut.distance_to(place) < hair))
+    expect not cap.is_empty() and cap.all(place => outside_by(together.cutting, place).abs() < hair)
   }
 }
 

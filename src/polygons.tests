@@ -1,4 +1,4 @@
-fn ring_of(corners: [(Int, Int)]) -> List<Point> { corners.map(((x, y)) => point(F64(x), F64(y))) }
+import ./rulers { ring_of }
 
 const square = ring_of([(0, 0), (4, 0), (4, 4), (0, 4)])
 
