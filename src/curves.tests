@@ -3,7 +3,6 @@ import math { tau }
 import random
 import ./desks { Desk, point_keys }
 import ./draft { Draft }
-import ./export
 import ./formula { parse }
 import ./geometry { Point, point }
 import ./helpers { at, in_one_size, notches_near_ends }
@@ -11,14 +10,7 @@ import ./pattern { Pattern }
 import ./polygons
 import ./rulers { gap_to, on_circle, outside_by }
 import ./steps { Allowance, Course, Edge, Piece, Side, Step }
-
-// The cutting line of the only piece, as it's exported, but measured as its points are. It's none
-// if the piece is held back.
-fn exported_cut(source: Pattern) -> List<Point>? {
-  plot = try export.sheet(source, 0).plots.first().map(each => copy each)
-  shift = source.drawings[0].points[plot.stitching[0].label] - plot.stitching[0].place
-  plot.cutting.map(mark => point(mark.place.x.round_to(2), mark.place.y.round_to(2)) + shift)
-}
+import ./tables { exported_cut }
 
 test "a wide allowance runs right to the end of a tight curve" {
   var desk = Desk(Draft.blank())

@@ -42,6 +42,11 @@ pub fn point_keys(places: Str) -> Text {
   places.words().map(place => "n{place.replace(",", "\t")}\r").join("")
 }
 
+// Closes a piece on new points, in a draft that has none yet.
+pub fn piece_keys(name: Str, corners: Str) -> Text {
+  point_keys(corners) + "ABCDEFGHIJKL"[..corners.words().count()] + "p{name}\r"
+}
+
 pub fn exported(desk: Desk, size: Size) -> Text {
   export.sheet(desk.state.pattern.value, size).plots.map(plot => plot.name).join(" ")
 }

@@ -6,14 +6,7 @@ import ./outlines { MeantDart, MeantSide, Outline, random_outline }
 import ./rulers { gap_to, is_near, outside_by }
 import ./sample
 import ./steps
-
-data Row { piece: Text, line: Text, point: Int, across_cm: F64, down_cm: F64, label: Text }
-Row is csv.Csv
-
-fn plotted(text: Str, piece: Str, line: Str) -> List<Point> {
-  rows = csv.decode<Row>(text, ',').filter(row => row.piece == piece and row.line == line)
-  rows.map(row => point(row.across_cm, row.down_cm))
-}
+import ./tables { Table }
 
 test "the band's points are as a tailor would work them out" {
   // In size 12 it's 37 by 7, with 1 above and below, 2 at the end and a fold on the left.
@@ -63,11 +56,12 @@ fn expect_same_line(exported: [Point], drafted: [Point]) {
 
 test "the plotted lines are within 0.3 mm of the drafted ones" {
   (skirt, size, piece) = (Pattern(sample.skirt()), each(0..5), each("Front", "Back"))
-  (text, shape) = (sheet(skirt, size).to_csv(), skirt.finished(piece, size))
+  (plotted, shape) =
+    (Table(sheet(skirt, size).to_csv()).of_piece(piece), skirt.finished(piece, size))
   corner = geometry.bounds(shape.cutting)?.low else panic("it has points")
-  expect_same_line(plotted(text, piece, "cut"), shape.cutting.map(place => place - corner))
-  expect_same_line(plotted(text, piece, "stitch"), shape.stitching.map(mark => mark.place - corner))
-  expect plotted(text, piece, "stitch").size < 30
+  expect_same_line(plotted.line("cut"), shape.cutting.map(place => place - corner))
+  expect_same_line(plotted.line("stitch"), shape.stitching.map(mark => mark.place - corner))
+  expect plotted.line("stitch").size < 30
 }
 
 test "a piece that's impossible in another size is held back, and the rest are plotted" {
@@ -92,9 +86,7 @@ test "the drawing is at full size, and names are escaped" {
 const slack = 0.03
 
 // A random piece as it's meant to be in one size, laid over the table that's exported for it.
-data Exported { meant: Outline, cut: List<Point>, stitch: List<Row>, folds: List<Point> }
-
-fn Row.place(self) -> Point { point(@across_cm, @down_cm) }
+data Exported { meant: Outline, plotted: Table }
 
 // These are the only reasons that a random piece can give for being held back.
 const excuses: List<Text> = [
@@ -120,27 +112,18 @@ fn random_export(edit rng: random.Rng) -> Exported {
       continue
     }
 
-    text = exported.to_csv()
-    stitch = csv.decode<Row>(text, ',').filter(row => row.line == "stitch")
+    plotted = Table(exported.to_csv()).of_piece(outline.name)
     scale = F64(sizes[size].measured["waist"].units) / 6400.0
-    return Exported {
-      meant: outline.moved(1.0, scale, stitch[0].place() - outline.sides[0].start * scale),
-      cut: plotted(text, outline.name, "cut"),
-      stitch,
-      folds: plotted(text, outline.name, "fold"),
-    }
+    shift = plotted.line("stitch")[0] - outline.sides[0].start * scale
+    return Exported { meant: outline.moved(1.0, scale, shift), plotted }
   }
 
   panic("none of 200 random pieces was exported")
 }
 
-fn Exported.labelled(self, label: Str) -> List<Point> {
-  @stitch.filter(row => row.label == label).map(row => row.place())
-}
-
 // The fractions of its side that a dart's mouth lies between.
 fn Exported.mouth(self, side: MeantSide, dart: MeantDart) -> (F64, F64) {
-  [first, second] = @labelled(dart.name) else panic("a mouth has two ends")
+  [first, second] = @plotted.labelled(dart.name) else panic("a mouth has two ends")
   (side.fraction_of(first), side.fraction_of(second))
 }
 
@@ -155,25 +138,26 @@ fn Exported.stitched(self, side: MeantSide) -> List<F64> {
 test "any piece's stitching is exported as it was drafted" (seed: u64) {
   var rng = random.new(seed)
   exported = random_export(edit rng)
-  (sides, line) = (exported.meant.sides, exported.stitch.map(row => row.place()))
+  (sides, plotted) = (exported.meant.sides, exported.plotted)
+  (line, rows) = (plotted.line("stitch"), plotted.rows.filter(row => row.line == "stitch"))
   var labels = List<Text>()
   for side in sides {
     labels.push(side.corner)
-    expect exported.labelled(side.corner).all(place => is_near(place, side.start, slack))
+    expect plotted.labelled(side.corner).all(place => is_near(place, side.start, slack))
     expect exported.stitched(side).all(fraction => gap_to(line, side.place(fraction)) < slack)
 
-    for dart in side.darts.sorted_by(each => side.fraction_of(exported.labelled(each.name)[0])) {
+    for dart in side.darts.sorted_by(each => side.fraction_of(plotted.labelled(each.name)[0])) {
       labels += [dart.name, "{dart.name} tip", dart.name]
-      legs = exported.labelled(dart.name).map(end => (end - dart.tip).length())
+      legs = plotted.labelled(dart.name).map(end => (end - dart.tip).length())
       (from, to) = exported.mouth(side, dart)
-      expect is_near(exported.labelled("{dart.name} tip")[0], dart.tip, slack)
+      expect is_near(plotted.labelled("{dart.name} tip")[0], dart.tip, slack)
       expect legs[0].is_near(legs[1], slack)
       expect side.length_between(from, to).is_near(dart.intake, slack)
     }
   }
 
-  expect exported.stitch.map(row => row.label).filter(label => label != "") == labels + ["A0"]
-  for row in exported.stitch.filter(row => not row.label.ends_with("tip")) {
+  expect rows.map(row => row.label).filter(label => label != "") == labels + ["A0"]
+  for row in rows.filter(row => not row.label.ends_with("tip")) {
     expect sides.any(side => is_near(row.place(), side.place(side.fraction_of(row.place())), slack))
   }
 }
@@ -186,7 +170,7 @@ fn Exported.past_fold(self, place: Point) -> F64 {
 }
 
 fn Exported.expect_cloth_at(self, place: Point) {
-  expect outside_by(@cut, place) < slack or @past_fold(place) > 0.0
+  expect outside_by(@plotted.line("cut"), place) < slack or @past_fold(place) > 0.0
 }
 
 // Pressed toward one end of its mouth, the dart lies under the edge there, and has to reach as far.
@@ -234,15 +218,14 @@ fn expect_whole_allowances(seed: u64) {
     farthest = max(farthest, 2.3 * width + highest_cap + slack)
   }
 
-  expect exported.folds.size == fold_ends.size
-  expect every i, end in fold_ends { is_near(exported.folds[i], end, slack) }
+  folds = exported.plotted.line("fold")
+  expect folds.size == fold_ends.size
+  expect every i, end in fold_ends { is_near(folds[i], end, slack) }
 
-  stitching = exported.stitch.map(row => row.place())
-  expect exported.cut.all(
-    place => exported.past_fold(place) < slack and gap_to(stitching, place) < farthest
-  )
-  corner = geometry.bounds(exported.cut)?.low else panic("it has points")
-  expect exported.cut.first() == exported.cut.last() and is_near(corner, point(0.0, 0.0), slack)
+  (cut, stitching) = (exported.plotted.line("cut"), exported.plotted.line("stitch"))
+  expect cut.all(place => exported.past_fold(place) < slack and gap_to(stitching, place) < farthest)
+  corner = geometry.bounds(cut)?.low else panic("it has points")
+  expect cut.first() == cut.last() and is_near(corner, point(0.0, 0.0), slack)
 }
 
 test "any piece is exported with its allowances whole, and no cloth past a fold" (seed: u64) {
@@ -273,7 +256,7 @@ test "the drawing has the table's points, with each piece on the page and clear 
   }
 
   exported = sheet(Pattern(in_one_size(list)), 0)
-  (text, svg) = (exported.to_csv(), exported.to_svg())
+  (plotted, svg) = (Table(exported.to_csv()), exported.to_svg())
   page = texts_between(svg, `viewBox="0 0 `, `"`)[0]
   (width, height) = page.cut(' ')
   expect svg.contains(`width="` + "{width}cm\" height=\"{height else ""}cm\"")
@@ -285,8 +268,8 @@ test "the drawing has the table's points, with each piece on the page and clear 
 
   var bottom = 7.0  // The test square ends here.
   for i, plot in exported.plots {
-    expect lines[2 * i] == plotted(text, plot.name, "cut")
-    expect lines[2 * i + 1] == plotted(text, plot.name, "stitch")
+    expect lines[2 * i] == plotted.of_piece(plot.name).line("cut")
+    expect lines[2 * i + 1] == plotted.of_piece(plot.name).line("stitch")
     cloth =
       geometry.bounds(lines[2 * i].map(place => place + corners[i])) else panic("it has points")
     expect cloth.low.x > 0.0 and cloth.low.y > bottom

@@ -1,5 +1,4 @@
 // These tests run the real main on a simulated machine, with a terminal and a disk.
-import csv
 import sockets { FakeSignals }
 import system { FakeDisk, FakeEnv, FakeLog, FakeStdin, FakeStdout }
 import unix { FakeTerminal }
@@ -8,12 +7,13 @@ import server/scenarios {
   HostProcess, becomes_true, main_host, read_file, run_command, set_disk_fault, start_command,
   write_file,
 }
-import ./desks { every_size }
+import ./desks { every_size, piece_keys }
 import ./export
 import ./geometry { Point, point }
 import ./helpers { at, draft_of }
 import ./pattern { Pattern }
-import ./rulers { outside_by }
+import ./rulers { outside_by, written }
+import ./tables { Table }
 
 fn screen(program: HostProcess) -> Text {
   var pane = tui.Pane.new(80, 24, 0)
@@ -188,18 +188,10 @@ test "with no piece to export, nothing is written" with scenarios {
   })
 }
 
-data Row { piece: Text, line: Text, point: Int, across_cm: F64, down_cm: F64, label: Text }
-Row is csv.Csv
-
-// Each point of an exported stitching line, as its label and how far across and down it is from A.
-fn stitching_in(path: Str) -> List<Text> {
-  text = read_file(path) else panic("it was exported")
-  rows = csv.decode<Row>(text, ',').filter(row => row.line == "stitch")
-  start = rows.first_where(row => row.label == "A") else panic("it has that corner")
-  rows.map(row => {
-    (across, down) = (row.across_cm - start.across_cm, row.down_cm - start.down_cm)
-    "{row.label} {export.centimetres(across)} {export.centimetres(down)}"
-  })
+// An exported table, measured from the corner A.
+fn table_in(path: Str) -> Table {
+  plotted = Table(read_file(path) else panic("it was exported"))
+  plotted.measured_from(plotted.labelled("A")[0])
 }
 
 // Turns to the checks, waits for them to show the text, and turns back.
@@ -221,14 +213,15 @@ test "a bodice is exported with two darts to its bust point, and then with three
     press(program, bodice_keys + "EFGd3\r", "takes up 3.00")
     check(program, no_problem)
     press(program, "e", "Exported Front")
-    two = stitching_in("patterns/top-8.csv")
-    expect two.has("dart 1 tip 9.50 18.00") and two.has("dart 2 tip 9.50 18.00")
-    expect two.has("dart 2 8.00 35.00") and two.has("dart 2 11.00 35.00")
+    two = table_in("patterns/top-8.csv")
+    expect [1, 2].all(n => written(two.labelled("dart {n} tip")) == "9.5,18")
+    expect written(two.labelled("dart 2")) == "11,35 8,35"
 
     press(program, "DEGd3\r", "dart 3 in DE")
     check(program, no_problem)
     press(program, "e", "Exported Front")
-    expect stitching_in("patterns/top-8.csv").count(row => row.ends_with("tip 9.50 18.00")) == 3
+    three = table_in("patterns/top-8.csv")
+    expect [1, 2, 3].all(n => written(three.labelled("dart {n} tip")) == "9.5,18")
   })
 }
 
@@ -253,17 +246,6 @@ test "a piece isn't exported if a dart crosses another, or touches its leg" with
   })
 }
 
-// How far an exported piece's cloth reaches all round a place, which is measured from A. It's 0 if
-// the place is off the cloth.
-fn cloth_round(path: Str, place: Point) -> F64 {
-  rows = csv.decode<Row>(read_file(path) else panic("it was exported"), ',')
-  start = rows.first_where(row => row.label == "A") else panic("it has that corner")
-  cut = rows
-    .filter(row => row.line == "cut")
-    .map(row => point(row.across_cm - start.across_cm, row.down_cm - start.down_cm))
-  max(-outside_by(cut, place), 0.0)
-}
-
 test "a bust dart in an armhole is caught in the seam when it's pressed down" with scenarios {
   scenarios.run(main, autostart: false, () => {
     corners = "n\t7.5\rAn7\t-7.5\rAn19\t-3\rAn25\t14\rAn23\t35\rAn\t35\r"
@@ -272,7 +254,7 @@ test "a bust dart in an armhole is caught in the seam when it's pressed down" wi
 
     // The seam is sewn through this place on the dart's fold. It's from the armhole's true curve,
     // mirrored in the lower leg.
-    expect cloth_round("patterns/top-8.csv", point(21.22, 9.63)) > 0.97
+    expect outside_by(table_in("patterns/top-8.csv").line("cut"), point(21.22, 9.63)) < -0.97
   })
 }
 
@@ -309,7 +291,7 @@ test "a frill with less than no depth is named, and isn't exported until it's fi
     press(program, "\x1b[Dm\t\t\t\x1560\r".repeat(2), "Size 8")
     check(program, no_problem)
     press(program, "e", "Exported Frill")
-    expect stitching_in("patterns/frill-8.csv").has("C 22.00 1.00")
+    expect written(table_in("patterns/frill-8.csv").labelled("C")) == "22,1"
 
     program.type_text("u")
     expect problems_by_size(program) == [turned_over("8", "12")]
@@ -334,14 +316,8 @@ test "a frill that's drafted upward in every size is sound" with scenarios {
     program = start("frill.json")
     press(program, frill_keys("-5") + "e", "Exported Frill")
     check(program, no_problem)
-    expect stitching_in("patterns/frill-8.csv").has("C 22.00 -5.00")
+    expect written(table_in("patterns/frill-8.csv").labelled("C")) == "22,-5"
   })
-}
-
-// The corners are written as in "0,0 9,0 0,9", and lettered from A.
-fn piece_keys(name: Str, corners: Str) -> Text {
-  points = corners.words().map(corner => "n{corner.replace(",", "\t")}\r")
-  points.join("") + "ABCDEFGHIJKL"[..points.size] + "p{name}\r"
 }
 
 // A back with a slit that's 10 deep, from 14 across to `far_side`.
@@ -351,18 +327,6 @@ fn slit_keys(far_side: Str) -> Text {
 
 fn too_narrow(size: Str) -> Text {
   "Back is impossible in size {size}: BC and DE are too close for their allowances."
-}
-
-// The points of an exported cutting line, as in "14.60,-1.50 14.60,8.50", measured from A.
-fn cutting_in(path: Str) -> Text {
-  rows = csv.decode<Row>(read_file(path) else panic("it was exported"), ',')
-  start = rows.first_where(row => row.label == "A") else panic("it has that corner")
-  points = rows.filter(row => row.line == "cut").map(row => {
-    (across, down) = (row.across_cm - start.across_cm, row.down_cm - start.down_cm)
-    "{export.centimetres(across)},{export.centimetres(down)}"
-  })
-
-  points.join(" ")
 }
 
 test "a slit that's narrower than its allowances is named, and isn't exported" with scenarios {
@@ -380,7 +344,8 @@ test "a slit that has room for its allowances is exported" with scenarios {
     program = start("c.json")
     press(program, slit_keys("16") + "BCa0.6\rDEa0.6\re", "Exported Back")
     check(program, no_problem)
-    expect cutting_in("patterns/c-8.csv").contains("14.60,-1.50 14.60,8.50 15.40,8.50 15.40,-1.50")
+    expect written(table_in("patterns/c-8.csv").line("cut"))
+      .contains(" 14.6,-1.5 14.6,8.5 15.4,8.5 15.4,-1.5 ")
 
     press(program, "BCa1\rDEa1\re", "Exported Back")
     check(program, no_problem)
@@ -405,7 +370,7 @@ test "the two edges of a sharp V share their cloth" with scenarios {
     program = start("c.json")
     press(program, piece_keys("Back", "0,0 12,0 15,15 18,0 30,0 30,40 0,40") + "e", "Exported Back")
     check(program, no_problem)
-    expect cutting_in("patterns/c-8.csv").contains(" 15.00,7.35 ")
+    expect written(table_in("patterns/c-8.csv").line("cut")).contains(" 15,7.35 ")
   })
 }
 
@@ -439,8 +404,8 @@ test "half a slit against a fold is judged with its mirror image" with scenarios
 
     press(program, "BCa1\re", "Exported Back")
     check(program, no_problem)
-    expect cutting_in("patterns/c-8.csv")
-      == "0.00,-11.50 16.50,-11.50 16.50,31.50 0.00,31.50 0.00,-11.50"
+    expect written(table_in("patterns/c-8.csv").line("cut"))
+      == "0,-11.5 16.5,-11.5 16.5,31.5 0,31.5 0,-11.5"
   })
 }
 
@@ -449,8 +414,8 @@ test "a V-neck on a fold shares its cloth with its mirror image" with scenarios 
     program = start("c.json")
     press(program, folded_keys("0,15 3,0 15,0 15,40 0,40") + "e", "Exported Back")
     check(program, no_problem)
-    expect cutting_in("patterns/c-8.csv")
-      == "0.00,-7.65 1.77,-16.50 16.50,-16.50 16.50,26.50 0.00,26.50 0.00,-7.65"
+    expect written(table_in("patterns/c-8.csv").line("cut"))
+      == "0,-7.65 1.77,-16.5 16.5,-16.5 16.5,26.5 0,26.5 0,-7.65"
   })
 }
 
@@ -469,7 +434,7 @@ test "a dart whose peak is held down is named with its size, and is still export
 
     press(program, "e", "Exported Panel")
     expect words_on(program).contains(".svg. {falls_short("8")} A-Z")
-    expect cutting_in("patterns/c-8.csv").contains(" 20.00,-9.35 ")
+    expect written(table_in("patterns/c-8.csv").line("cut")).contains(" 20,-9.35 ")
     press(program, "\x1b[C\x1b[Ce", "Exported Panel to patterns/c-16.csv")
     expect not words_on(program).contains("reach")
 

@@ -1,14 +1,19 @@
 // Darts that can't reach the seam when they're pressed, for want of room.
-import ./desks { Desk, every_size, point_keys }
+import ./desks { Desk, every_size, piece_keys, point_keys }
 import ./draft { Draft }
-import ./export
+import ./rulers { written }
+import ./tables { exported_cut }
 
-// Front has these corners, lettered from A. The tips take the next letters.
+// The tips take the letters after the corners'.
 fn front(corners: Str, tips: Str, keys: Str) -> Desk {
   var desk = Desk(Draft.blank())
-  letters = "ABCDEFGH"[..corners.words().count()]
-  _ = desk.press(point_keys("{corners} {tips}") + "{letters}pFront\r{keys}")
+  _ = desk.press(piece_keys("Front", corners) + point_keys(tips) + keys)
   desk
+}
+
+// It's without the first point, which ends it too.
+fn cut_of(desk: Desk) -> Text {
+  written((exported_cut(desk.state.pattern.value) else panic("Front is exported"))[1..])
 }
 
 fn expect_listed(desk: Desk, names: [Str]) {
@@ -17,28 +22,21 @@ fn expect_listed(desk: Desk, names: [Str]) {
   })
 }
 
-fn exported_cut(desk: Desk) -> Text {
-  [plot] = export.sheet(desk.state.pattern.value, 0).plots else panic("Front is exported")
-  origin = plot.stitching[0].place - desk.state.pattern.drawings[0].points["A"]
-  places = plot.cutting[1..].map(mark => mark.place - origin)
-  places.map(place => "{place.x.round_to(2) + 0.0},{place.y.round_to(2) + 0.0}").join(" ")
-}
-
 test "a dart whose peak is cut off by the fold in a V-neck is listed" {
   desk = front("3,0 20,0 20,40 0,40 0,15", "9,14", "DEafold\rEAFd4\r")
-  expect exported_cut(desk) == "1.77,-1.5 21.5,-1.5 21.5,41.5 0,41.5 0,7.35"
+  expect cut_of(desk) == "1.77,-1.5 21.5,-1.5 21.5,41.5 0,41.5 0,7.35"
   expect_listed(desk, ["dart 1"])
 }
 
 test "so is one on an edge that lies along a fold" {
   desk = front("0,0 15,0 15,40 0,40 0,10", "8,5", "DEafold\rEAa0\rEAFd3\r")
-  expect exported_cut(desk) == "0,-1.5 16.5,-1.5 16.5,41.5 0,41.5 0,3.5"
+  expect cut_of(desk) == "0,-1.5 16.5,-1.5 16.5,41.5 0,41.5 0,3.5"
   expect_listed(desk, ["dart 1"])
 }
 
 test "so is one whose peak is cut off by the other side of a slit" {
   desk = front("0.5,0 20,0 20,40 -20,40 -20,0 -0.5,0 0,15", "9,10", "GAHd4\r")
-  expect exported_cut(desk) == "21.5,-1.5 21.5,41.5 -21.5,41.5 -21.5,-1.5"
+  expect cut_of(desk) == "21.5,-1.5 21.5,41.5 -21.5,41.5 -21.5,-1.5"
   expect_listed(desk, ["dart 1"])
 }
 
@@ -58,9 +56,11 @@ fn crowded(tips: Str, keys: Str, allowance: Str = "0.5") -> Desk {
 
 test "two darts that are pressed past each other are listed" {
   desk = crowded("12,10 16.5,10", "ABEd4\rABFd4\r")
-  expect exported_cut(desk)
+
+  // The table is measured from the peaks, so the hem is 42.875 down, and that's rounded up.
+  expect cut_of(desk)
     == "9.9,-0.5 12,-1.38 14.1,-0.5 14.4,-0.5 16.5,-1.38 18.6,-0.5 "
-      + "31.5,-0.5 31.5,41.5 -1.5,41.5 -1.5,-0.5"
+      + "31.5,-0.5 31.5,41.51 -1.5,41.51 -1.5,-0.5"
   expect_listed(desk, ["dart 1", "dart 2"])
 }
 

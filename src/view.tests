@@ -1,4 +1,6 @@
-import ./desks { Desk, down, end, erase, exported, left, outcomes, point_keys, right, shows }
+import ./desks {
+  Desk, down, end, erase, exported, left, outcomes, piece_keys, point_keys, right, shows,
+}
 import ./draft { Draft }
 import ./helpers { at, older_skirt, skirt_with }
 import ./sample
@@ -252,7 +254,7 @@ test "a form shows what's typed, however long its labels are" {
 
 test "an edge along a fold makes its piece impossible until it's given 0 or fold" {
   var desk = Desk(Draft.blank())
-  screen = desk.press(point_keys("0,0 15,0 15,40 0,40 0,10") + "ABCDEpBack\rDEafold\r")
+  screen = desk.press(piece_keys("Back", "0,0 15,0 15,40 0,40 0,10") + "DEafold\r")
   reason = "EA lies along a fold, so give it an allowance of 0 or fold"
   expect shows(screen, "Back is impossible in size 8: EA lies along a fold")
   expect desk.state.pattern.problems()
@@ -266,6 +268,6 @@ test "an edge along a fold makes its piece impossible until it's given 0 or fold
 
 test "a V-neck on a fold is exported" {
   var desk = Desk(Draft.blank())
-  _ = desk.press(point_keys("0,15 3,0 15,0 15,40 0,40") + "ABCDEpBack\rEAafold\r")
+  _ = desk.press(piece_keys("Back", "0,15 3,0 15,0 15,40 0,40") + "EAafold\r")
   expect desk.state.pattern.problems().is_empty() and exported(desk, 0) == "Back"
 }
