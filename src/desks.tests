@@ -57,3 +57,5 @@ pub fn outcomes(desk: Desk, name: Str) -> List<Text> {
   step = source.draft.steps.first_where(each => each.name == name) else panic("it has that step")
   source.drawings.map(drawn => wording.outcome(step, drawn))
 }
+
+pub const square_keys = "n\rAn20\rBn\t20\rAn\t20\rABCDpSquare\r"
