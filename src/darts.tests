@@ -1,14 +1,15 @@
+// Where a dart goes on its edge, and what it may touch. pressing.tests has the cloth over it.
+import math { tau }
 import random
-import ./geometry { point }
-import ./helpers { in_one_size }
-import ./outlines {
-  MeantDart, MeantSide, Outline, opened_out, placed_anyhow, random_outline, sides_through,
-}
-import ./pattern { Pattern }
-import ./pieces { Shape }
+import server/scenarios { read_file }
+import ./desks { every_size }
+import ./geometry { Point, point }
+import ./panels { add_dart, borders_of, panel }
+import ./pieces { Border, shape }
 import ./polygons
 import ./refusal { Refusal }
-import ./rulers { outside_by, turned }
+import ./rulers { on_circle, outside_by, turned, written }
+import ./terminals { check, no_problem, on_machine, press, start, table_in }
 
 const waist = [point(0.0, 0.0), point(20.0, 0.0)]
 
@@ -46,285 +47,239 @@ test "darts can't overlap" {
   }
 }
 
-fn is_on_cloth(shape: Shape, place: Point, slack: F64) -> Bool {
-  outside_by(shape.cutting, place) <= slack or shape.folds.any(fold => fold.left_by(place) > 0.0)
+// A bodice front, with a shoulder dart to the bust point, G.
+const bodice_keys =
+  "n\t7.5\rAn7\t-7.5\rBn16\t5.5\rAn25\t14\rAn23\t35\rAn\t35\rAn9.5\t18\r" + "ABCDEFpFront\rBCGd4\r"
+
+test "a bodice is exported with two darts to its bust point, and then with three" with scenarios {
+  on_machine(() => {
+    program = start("top.json")
+    press(program, bodice_keys + "EFGd3\r", "takes up 3.00")
+    check(program, no_problem)
+    press(program, "e", "Exported Front")
+    two = table_in("patterns/top-8.csv")
+    expect [1, 2].all(n => written(two.labelled("dart {n} tip")) == "9.5,18")
+    expect written(two.labelled("dart 2")) == "11,35 8,35"
+
+    press(program, "DEGd3\r", "dart 3 in DE")
+    check(program, no_problem)
+    press(program, "e", "Exported Front")
+    three = table_in("patterns/top-8.csv")
+    expect [1, 2, 3].all(n => written(three.labelled("dart {n} tip")) == "9.5,18")
+  })
 }
 
-fn mirror_image(place: Point, on_line: Point, heading: Point) -> Point {
-  over = place - on_line
-  on_line + heading * (2.0 * over.dot(heading)) - over
+test "tips at two points that are in one place are as good as one point" with scenarios {
+  on_machine(() => {
+    press(start("one.json"), bodice_keys + "EFGd3\re", "Exported Front")
+    press(start("two.json"), bodice_keys + "Fn9.5\t-17\rEFHd3\re", "Exported Front")
+    expect read_file("patterns/two-8.csv") == read_file("patterns/one-8.csv")
+  })
 }
 
-// A curve is drawn in straight parts, which shifts the end of a wide allowance by up to this much
-// along its edge.
-const end_shift = 0.1
-
-fn is_short_of_fold(place: Point, middle: Point, inward: Point) -> Bool {
-  (place - middle).dot(inward) < -end_shift
+test "a piece isn't exported if a dart crosses another, or touches its leg" with scenarios {
+  tip = each("6\t10", "10.5\t7")
+  on_machine(() => {
+    program = start("top.json")
+    panel = "n\rAn20\rBn\t20\rAn\t20\rABCDpPanel\rAn10\t14\rABEd2\r"
+    press(program, "{panel}An{tip}\rBCFd2\re", "Panel can't be exported.")
+    expect read_file("patterns/top-8.csv") is none
+    for size in every_size {
+      check(program, "Panel is impossible in size {size}: a dart crosses")
+    }
+  })
 }
 
-// A place on a piece's true outline, the way across its allowance, and how closely that's drawn.
-data Sample { place: Point, across: Point, slack: F64 }
+test "the stitching goes round a dart, and the cloth is capped over it" {
+  var borders = panel()
+  add_dart(edit borders[0], 5.0, 10.0)
+  marks = shape(borders).stitching
+  expect marks.map(mark => mark.label) == ["P0", "dart", "dart tip", "dart", "P1", "P2", "P3"]
+  expect marks[1].place.x.is_near(3.0, hair) and marks[3].place.x.is_near(7.0, hair)
 
-// Starts at `from` on the side at `at`, and goes forward or backward round every other side.
-fn walk_round(outline: Outline, at: Size, from: Point, is_forward: Bool) -> List<Sample> {
-  var samples = List<Sample>()
-  (count, outward) = (outline.sides.size, outline.outward())
-  (near, far) = if is_forward { (0.0, 1.0) } else { (1.0, 0.0) }
-  for passed in 0..count {
-    side = outline.sides[(if is_forward { at + passed } else { at - passed }).floor_mod(count)]
-    first = if passed == 0 { side.fraction_of(from) } else { near }
-    slack = if passed > 0 and side.bow != 0.0 { end_shift } else { 0.01 }
-    for i in 0..=100 {
-      fraction = first + (far - first) * F64(i) / 100.0
-      across = side.normal(fraction) * (outward * (side.allowance else 0.0))
-      samples.push(Sample { place: side.place(fraction), across, slack })
+  // Each leg leans by atan(0.2), so the folded dart meets the edge at twice that.
+  lean = 2.0 * F64.atan(0.2)
+  peak = shape(borders).cutting.min_by(place => place.y) else panic("it has points")
+  expect peak.x.is_near(5.0, hair) and peak.y.is_near(-2.0 * lean.tan() - 1.0 / lean.cos(), hair)
+}
+
+const dart_crosses = "a dart crosses its outline or another dart"
+
+test "darts can't touch at their mouths, along an edge or at a corner" {
+  var side_by_side = panel(), cornered = panel()
+  add_dart(edit side_by_side[0], 9.0, 10.0)
+  add_dart(edit side_by_side[0], 5.0, 10.0)
+  add_dart(edit cornered[0], 2.0, 1.0)
+  add_dart(edit cornered[3], 1.0, 2.0)
+  expect shape(each(side_by_side, cornered)) fails Refusal { message: dart_crosses }
+}
+
+// Two arms, with a slot between them that's open at the top.
+const slotted = [(0, 0), (8, 0), (8, 12), (12, 12), (12, 0), (20, 0), (20, 20), (0, 20)]
+
+test "a dart can't leave its piece and come back through another dart's mouth" {
+  var borders = borders_of(slotted)
+  add_dart(edit borders[3], 18.0, 6.0)
+  add_dart(edit borders[1], each(15.0, 18.0), 6.0)
+  expect shape(borders) fails Refusal { message: dart_crosses }
+}
+
+// This model has only whole numbers, so it's exact, and it shares no geometry with the program.
+data GridDart { ends: [Point; 2], tip: Point }
+
+fn lies_on(place: Point, a: Point, b: Point) -> Bool {
+  (a - place).cross(b - place) == 0.0 and (a - place).dot(b - place) <= 0.0
+}
+
+fn lines_meet(a: Point, b: Point, c: Point, d: Point) -> Bool {
+  if lies_on(a, c, d) or lies_on(b, c, d) or lies_on(c, a, b) or lies_on(d, a, b) { return true }
+  (b - a).cross(c - a) * (b - a).cross(d - a) < 0.0
+    and (d - c).cross(a - c) * (d - c).cross(b - c) < 0.0
+}
+
+// A leg meets the outline only where it starts, and another dart only tip to tip.
+fn can_be_sewn(sides: [List<Point>], placed: [GridDart]) -> Bool {
+  every i, dart in placed {
+    every end in dart.ends {
+      sides.all(
+        side => lies_on(end, side[0], side[1]) or not lines_meet(end, dart.tip, side[0], side[1])
+      )
+        and every other in placed[..i] {
+          every other_end in other.ends {
+            if other.tip == dart.tip {
+              not lies_on(end, other_end, other.tip) and not lies_on(other_end, end, dart.tip)
+            } else {
+              not lines_meet(end, dart.tip, other_end, other.tip)
+            }
+          }
+        }
     }
   }
-
-  samples
 }
 
-// Its ends, in the outline's order, or the other way round if `way` is -1.
-fn mouth(shape: Shape, dart: MeantDart, way: F64 = 1.0) -> (Point, Point) {
-  [first, second] = shape.stitching.filter(mark => mark.label == dart.name).map(mark => mark.place)
-    else panic("a mouth has two ends")
-  if way > 0.0 { (first, second) } else { (second, first) }
-}
+// With only three tips to choose from, darts often share one. None is outside the piece.
+fn check_random_darts(edit rng: random.Rng) {
+  upright = borders_of(if rng.chance(0.5) { slotted.reversed() } else { copy slotted })
+  angle = if rng.chance(0.5) { 0.0 } else { rng.float() * tau }
+  tips = List.filled_by(3, _ => {
+    x = rng.between(1, 9) * 2
+    point(F64(x), F64(rng.between(if 8 < x < 12 { 6 } else { 1 }, 9) * 2))
+  })
 
-fn angle_between(from: Point, to: Point) -> F64 { from.cross(to).atan2(from.dot(to)) }
-
-// Moves the cloth that's beyond a dart as the dart is closed, or beyond a fold as it's opened out.
-type Move = turn(about: Point, angle: F64) | mirror(on_line: Point, heading: Point)
-
-fn moved(place: Point, moves: [Move]) -> Point {
-  var now = place
-  for move in reverse moves {
-    now = match move {
-      :turn(about, angle) => about + turned(now - about, angle)
-      :mirror(on_line, heading) => mirror_image(now, on_line, heading)
-    }
-  }
-
-  now
-}
-
-// Follows the true stitching from one end of a dart's mouth, 0.2 mm at a time, until `goes_on` says
-// to stop. The other darts are closed, and the piece is opened out at its folds.
-fn follow_seam(
-  outline: Outline,
-  shape: Shape,
-  first_side: Size,
-  from: Point,
-  is_forward: Bool,
-  goes_on: fn(Point) -> Bool,
-) {
-  var at = first_side, fraction = outline.sides[at].fraction_of(from), moves = List<Move>()
-  var way = if is_forward { 1.0 } else { -1.0 }, corners_passed = 0
-
-  // Very blunt darts can bend the whole seam over one of them, so it might never stop.
-  while corners_passed < 2 * outline.sides.size {
-    side = outline.sides[at]
-    next = (fraction + way * 0.02 / side.chord().length()).clamp(0.0, 1.0)
-    met = side.darts.first_where(dart => {
-      near = side.fraction_of(mouth(shape, dart, way).0)
-      (near - fraction) * way >= 0.0 and (next - near) * way >= 0.0
-    })
-
-    if met is some(dart) {
-      (near, far) = mouth(shape, dart, way)
-      if not goes_on(moved(near, moves)) { return }
-      moves.push(:turn(dart.tip, angle_between(far - dart.tip, near - dart.tip)))
-      fraction = side.fraction_of(far)
+  var borders =
+    upright.map(each => Border { ..each, path: each.path.map(place => turned(place, angle)) })
+  var placed = List<GridDart>()
+  for _ in 0..rng.between(2, 6) {
+    (at, tip, half) = (rng.below(borders.size), tips[rng.below(3)], F64(rng.between(1, 3)))
+    edit border = borders[at]
+    dart = place("dart", border.path, turned(tip, angle), 2.0 * half, border.darts) catch _ {
       continue
     }
 
-    if not goes_on(moved(side.place(next), moves)) { return }
-    fraction = next
-    if 0.0 < next < 1.0 { continue }
+    border.darts = (border.darts + [dart]).sorted_by(each => each.start)
 
-    corners_passed += 1
-    onward = (if way > 0.0 { at + 1 } else { at - 1 }).floor_mod(outline.sides.size)
-    beyond = outline.sides[onward]
-    if beyond.allowance is none {
-      moves.push(:mirror(beyond.start, beyond.chord().normalize_or_zero()))
-      way = -way
+    (start, end) = (upright[at].path[0], upright[at].path[1])
+    (foot, along) = if start.y == end.y {
+      (point(tip.x, start.y), point(half, 0.0))
     } else {
-      (at, fraction) = (onward, 1.0 - next)
+      (point(start.x, tip.y), point(0.0, half))
     }
-  }
-}
 
-// Returns where both layers of a dart need cloth, to reach the stitching when it's pressed either
-// way. A place on the seam is over the dart if it's no farther round the tip than the dart's fold.
-fn needed_cloth(outline: Outline, shape: Shape, at: Size, dart: MeantDart) -> List<Point> {
-  (first, second) = mouth(shape, dart)
-  var needed = List<Point>()
-  for (end, other, is_forward) in [(first, second, false), (second, first, true)] {
-    (leg, other_leg) = (end - dart.tip, other - dart.tip)
-    half = angle_between(other_leg, leg) / 2.0
-    var last = (0.0, 1.0)
-    follow_seam(outline, shape, at, end, is_forward, place => {
-      (round, out) = (angle_between(leg, place - dart.tip) / half, distance(dart.tip, place))
-      (share, stop) = (round.clamp(0.0, 1.0), out / leg.length())
-      reach = if share == round {
-        stop
-      } else {
-        last.1 + (stop - last.1) * (share - last.0) / (round - last.0)
-      }
-
-      needed.push(dart.tip + turned(leg, -half * share) * reach)
-      needed.push(dart.tip + turned(other_leg, half * share) * reach)
-      last = (round, stop)
-      share == round
-    })
+    placed.push(GridDart { ends: [foot - along, foot + along], tip })
   }
 
-  needed
-}
-
-// How far the worst of these places is outside the cutting line, or inside the stitching.
-fn shortfall(shape: Shape, needed: [Point]) -> F64 {
-  stitching = shape.stitching.map(mark => mark.place)
-  var worst = 0.0
-  for place in needed {
-    worst = max(worst, max(outside_by(shape.cutting, place), -outside_by(stitching, place)))
-  }
-
-  worst
-}
-
-// Whether the dart and the highest peak that it could have take in one of these places.
-fn may_take(shape: Shape, dart: MeantDart, needed: [Point]) -> Bool {
-  (first, second) = mouth(shape, dart)
-  middle = first.mix(second, 0.5)
-  peak = middle + (middle - dart.tip).normalize_or_zero() * distance(first, second)
-  needed.any(place => polygons.encloses([first, dart.tip, second, peak], place))
-}
-
-// Pressed toward one end of its mouth, a dart lies under the outline beyond it as far as its fold.
-// If it can't reach the stitching there, the tailor has to be told. Otherwise they're only told of
-// one that may need another's cloth, or whose peak is as high as its mouth is wide, or whose legs
-// are more than a right angle apart. Any but those last two has a peak for the whole allowance.
-fn expect_caught(outline: Outline, shape: Shape, at: Size, dart: MeantDart, problems: [Text]) {
-  (first, second) = mouth(shape, dart)
-  middle = first.mix(second, 0.5)
-  out = (middle - dart.tip).normalize_or_zero()
-  mitre = F64.sqrt(5.0) * (outline.sides[at].allowance else 0.0)
-  warning = "{dart.name} in {outline.name} won't reach the seam in size 8"
-  needed = needed_cloth(outline, shape, at, dart)
-  if problems.any(problem => problem.starts_with(warning)) {
-    is_very_blunt = distance(middle, dart.tip) < distance(middle, first)
-    if is_very_blunt or is_on_cloth(shape, middle + out * (distance(first, second) + mitre), 0.01) {
+  if can_be_sewn(upright.map(border => border.path), placed) {
+    drawn = shape(borders) catch e {
+      // The peak of a dart in one of the slot's walls can block the slot.
+      expect placed.any(
+        dart => dart.ends.all(end => (end.x == 8.0 or end.x == 12.0) and end.y <= 12.0)
+      )
+      expect e.message.ends_with("too close for their allowances")
+        or e.message == "its allowances close off an opening"
       return
     }
 
-    others = outline.sides.flat_map(side => side.darts).filter(other => other.name != dart.name)
-    expect shortfall(shape, needed) > 0.0005 or others.any(other => may_take(shape, other, needed))
+    expect drawn.stitching.count(mark => mark.label == "dart tip") == placed.size
   } else {
-    expect shortfall(shape, needed) < 0.01
-  }
-
-  for (end, is_forward) in [(first, false), (second, true)] {
-    (leg, inward) = ((end - dart.tip).normalize_or_zero(), (middle - end).normalize_or_zero())
-    for sample in walk_round(outline, at, end, is_forward) {
-      Sample { place, across, slack } = sample
-      for share in [0.0, 0.5, 1.0] {
-        over = place + across * share
-        under = mirror_image(over, end, leg)
-        is_in_dart = is_short_of_fold(under, middle, inward)
-          and leg.cross(under - end) * leg.cross(inward) >= 0.0
-        if is_in_dart and is_on_cloth(shape, over, 0.003) {
-          expect is_on_cloth(shape, under, slack)
-        }
-      }
-
-      if not is_short_of_fold(mirror_image(place + across, end, leg), middle, inward) { break }
-    }
+    expect shape(borders) fails Refusal { .. }
   }
 }
 
-fn expect_darts_caught(outline: Outline, edit rng: random.Rng) {
-  source = Pattern(in_one_size(outline.to_steps(edit rng)))
-  shape = source.drawings[0].pieces.get(outline.name) else return
-  for at, side in outline.sides {
-    for dart in side.darts { expect_caught(outline, shape, at, dart, source.problems()) }
-  }
-}
-
-test "a pressed dart is caught in the seam or named, round any curve or corner" (seed: u64) {
+test "a piece can be drawn just when its darts meet nothing but each other's tips" (seed: u64) {
   var rng = random.new(seed)
-  for _ in 0..10 { expect_darts_caught(random_outline(edit rng, "A"), edit rng) }
+  for _ in 0..50 { check_random_darts(edit rng) }
 }
 
-test "so is one that's short and wide" (seed: u64) { expect_wide_darts_caught(seed) }
+test "darts with their tips in one place are each drawn as they would be alone" (seed: u64) {
+  var rng = random.new(seed)
+  count = rng.between(3, 8)
+  corners = List.filled_by(count, i => on_circle(tau * F64(i) / F64(count)) * 30.0)
+  var plain = borders_of(
+    corners.map(place => (place.x.to_int_clamped(-30, 30), place.y.to_int_clamped(-30, 30)))
+  )
+  for edit border in plain {
+    guide = border.path[0].mix(border.path[1], 0.5) * (0.98 + 0.04 * rng.float())
+    border.path = geometry.bezier([border.path[0], guide, border.path[1]])
+  }
 
-test "so is one that lies under the whole of the seam" { expect_wide_darts_caught(9201) }
+  // Points that are worked out in different ways may land up to a hair apart.
+  (centre, scatter) =
+    (point(rng.float(), rng.float()) * 2.0, [0.0, 1e-12, 0.49 * hair][rng.below(3)])
+  var darted = copy plain
+  for edit border in darted {
+    tip = centre + on_circle(rng.float() * tau) * scatter
+    border.darts = [place(border.edge, border.path, tip, 0.1 + 4.0 * rng.float(), [])]
+  }
 
-fn expect_wide_darts_caught(seed: u64) {
+  together = shape(darted)
+  for i, border in darted {
+    alone = shape(copy plain[..i] + [border] + plain[i + 1..])
+    legs = alone.stitching.filter(mark => mark.label.starts_with(border.edge))
+    expect together.stitching.filter(mark => mark.label.starts_with(border.edge)) == legs
+
+    cap = alone.cutting.filter(place => distance(place, legs[0].place) < 6.0)
+    expect not cap.is_empty() and cap.all(place => outside_by(together.cutting, place).abs() < hair)
+  }
+}
+
+// A panel whose top edge passes `bow` above its middle, with a dart whose tip is `depth` below
+// that.
+fn domed(bow: F64, depth: F64, intake: F64) -> List<Border> {
+  var borders = panel()
+  edit top = borders[0]
+  top.path = geometry.bezier([top.path[0], point(10.0, -2.0 * bow), top.path[1]])
+  top.darts = [place("dart", top.path, point(10.0, depth - bow), intake, [])]
+  borders
+}
+
+test "a dart can't have its tip between its mouth and the curve over that" {
+  expect shape(domed(4.0, 0.2, 6.0)) fails Refusal { message: "dart's tip isn't behind its mouth" }
+}
+
+test "no dart, however short or wide, brings the cutting line inside the stitching" (seed: u64) {
   var rng = random.new(seed)
   for _ in 0..10 {
-    var outline = random_outline(edit rng, "A")
-    for edit side in outline.sides {
-      side.darts = side.darts.map(dart => {
-        foot = side.place(side.fraction_of(dart.tip))
-        tip = foot.mix(dart.tip, 0.005 + rng.float().powi(2))
-        MeantDart { ..dart, tip, intake: 2.0 * dart.intake }
+    (bow, intake) = (8.0 * rng.float() - 4.0, 0.1 + 8.0 * rng.float())
+    depth = 0.01 + 8.0 * rng.float().powi(4)
+    var borders = domed(bow, depth, intake)
+    if rng.chance(0.5) {
+      borders = borders.map(each => {
+        Border {
+          ..each,
+          path: each.path.map(mirrored),
+          darts: each.darts.map(dart => PlacedDart { ..dart, tip: mirrored(dart.tip) }),
+        }
       })
     }
 
-    expect_darts_caught(outline, edit rng)
-  }
-}
-
-// Half a front, whose first side is half of a V-neck and whose last is a fold.
-fn random_neckline(edit rng: random.Rng) -> List<MeantSide> {
-  neck = point(0.1 + 8.0 * rng.float().powi(2), 0.0)
-  var sides =
-    sides_through([point(0.0, 18.0), neck, point(20.0, 0.0), point(20.0, 40.0), point(0.0, 40.0)])
-  if rng.chance(0.3) { sides[0].bow = neck.x * (0.4 * rng.float() - 0.2) }
-  sides[0].allowance = F64(rng.below(4)) / 2.0
-  sides[4].allowance = none
-
-  tip = sides[0].place(0.15 + 0.7 * rng.float()) - sides[0].left() * (5.0 + 7.0 * rng.float())
-  sides[0].darts = [MeantDart { name: "dart", tip, intake: 0.5 + 4.0 * rng.float() }]
-  sides
-}
-
-test "so is one in a narrow V, against a fold, a plain edge or another dart" (seed: u64) {
-  var rng = random.new(seed)
-  for _ in 0..5 {
-    var sides = random_neckline(edit rng)
-    if rng.chance(0.5) {
-      sides = opened_out(sides)
-      if rng.chance(0.5) { sides[0].darts.clear() }
+    drawn = shape(borders) catch _ {
+      // No curve here rises 1 cm over a mouth.
+      expect depth < 1.0
+      continue
     }
 
-    expect_darts_caught(placed_anyhow(sides, edit rng), edit rng)
+    expect drawn.stitching.all(mark => polygons.encloses(drawn.cutting, mark.place))
   }
 }
 
-// Up to three darts crowd the top of a panel, near a corner or a fold.
-test "so is one that's pressed past other darts, or past its own mirror image" (seed: u64) {
-  var rng = random.new(seed)
-  for _ in 0..5 {
-    slope = if rng.chance(0.5) { 0.0 } else { 12.0 * rng.float() - 6.0 }
-    var sides =
-      sides_through([point(0.0, 0.0), point(20.0, slope), point(20.0, 40.0), point(0.0, 40.0)])
-    if rng.chance(0.7) { sides[3].allowance = none }
-    edit top = sides[0]
-    top.allowance = F64(rng.below(5)) / 4.0
-    if rng.chance(0.3) { top.bow = rng.float() - 0.5 }
-
-    var along = 0.0
-    for n in 0..rng.between(1, 3) {
-      (gap, intake) = (0.05 + 2.0 * rng.float().powi(2), 0.5 + 4.0 * rng.float())
-      foot = top.place((along + gap + intake / 2.0) / top.chord().length())
-      tip = foot - top.normal(top.fraction_of(foot)) * (5.0 + 7.0 * rng.float())
-      top.darts.push(MeantDart { name: "dart {n}", tip, intake })
-      along += gap + intake
-    }
-
-    expect_darts_caught(placed_anyhow(sides, edit rng), edit rng)
-  }
-}
+fn mirrored(place: Point) -> Point { point(-place.x, place.y) }

@@ -4,9 +4,8 @@ import system { FakeDisk, FakeEnv, FakeLog, FakeStdin, FakeStdout }
 import unix { FakeTerminal }
 import server/scenarios { HostProcess, read_file, run_command, write_file }
 import ./desks { every_size, piece_keys }
-import ./geometry { point }
 import ./helpers { draft_of }
-import ./rulers { outside_by, written }
+import ./rulers { written }
 import ./terminals {
   check, no_problem, on_machine, press, problems_by_size, start, table_in, words_on,
 }
@@ -57,61 +56,6 @@ test "the terminal is put back after q, and after SIGTERM"
   Signals.after(1s, :term)
   _ = main()
   expect Terminal.mode is :normal and Signals.exit_signal == :term
-}
-
-// A bodice front, with a shoulder dart to the bust point, G.
-const bodice_keys =
-  "n\t7.5\rAn7\t-7.5\rBn16\t5.5\rAn25\t14\rAn23\t35\rAn\t35\rAn9.5\t18\r" + "ABCDEFpFront\rBCGd4\r"
-
-test "a bodice is exported with two darts to its bust point, and then with three" with scenarios {
-  on_machine(() => {
-    program = start("top.json")
-    press(program, bodice_keys + "EFGd3\r", "takes up 3.00")
-    check(program, no_problem)
-    press(program, "e", "Exported Front")
-    two = table_in("patterns/top-8.csv")
-    expect [1, 2].all(n => written(two.labelled("dart {n} tip")) == "9.5,18")
-    expect written(two.labelled("dart 2")) == "11,35 8,35"
-
-    press(program, "DEGd3\r", "dart 3 in DE")
-    check(program, no_problem)
-    press(program, "e", "Exported Front")
-    three = table_in("patterns/top-8.csv")
-    expect [1, 2, 3].all(n => written(three.labelled("dart {n} tip")) == "9.5,18")
-  })
-}
-
-test "tips at two points that are in one place are as good as one point" with scenarios {
-  on_machine(() => {
-    press(start("one.json"), bodice_keys + "EFGd3\re", "Exported Front")
-    press(start("two.json"), bodice_keys + "Fn9.5\t-17\rEFHd3\re", "Exported Front")
-    expect read_file("patterns/two-8.csv") == read_file("patterns/one-8.csv")
-  })
-}
-
-test "a piece isn't exported if a dart crosses another, or touches its leg" with scenarios {
-  tip = each("6\t10", "10.5\t7")
-  on_machine(() => {
-    program = start("top.json")
-    panel = "n\rAn20\rBn\t20\rAn\t20\rABCDpPanel\rAn10\t14\rABEd2\r"
-    press(program, "{panel}An{tip}\rBCFd2\re", "Panel can't be exported.")
-    expect read_file("patterns/top-8.csv") is none
-    for size in every_size {
-      check(program, "Panel is impossible in size {size}: a dart crosses")
-    }
-  })
-}
-
-test "a bust dart in an armhole is caught in the seam when it's pressed down" with scenarios {
-  on_machine(() => {
-    corners = "n\t7.5\rAn7\t-7.5\rAn19\t-3\rAn25\t14\rAn23\t35\rAn\t35\r"
-    armhole = "An9.5\t18\rAn14\t14\rCHDc"
-    press(start("top.json"), corners + armhole + "ABCDEFpFront\t\t\t1\rCDGd4\re", "Exported Front")
-
-    // The seam is sewn through this place on the dart's fold. It's from the armhole's true curve,
-    // mirrored in the lower leg.
-    expect outside_by(table_in("patterns/top-8.csv").line("cut"), point(21.22, 9.63)) < -0.97
-  })
 }
 
 // In size 8, it's 22 wide.
@@ -263,27 +207,6 @@ test "a V-neck on a fold shares its cloth with its mirror image" with scenarios 
     check(program, no_problem)
     expect written(table_in("patterns/c-8.csv").line("cut"))
       == "0,-7.65 1.77,-16.5 16.5,-16.5 16.5,26.5 0,26.5 0,-7.65"
-  })
-}
-
-fn falls_short(size: Str) -> Text {
-  "dart 1 in Panel won't reach the seam in size {size} when it's pressed."
-}
-
-test "a dart whose peak is held down is named with its size, and is still exported" with scenarios {
-  on_machine(() => {
-    program = start("c.json")
-    program.type_text(piece_keys("Panel", "0,0 40,0 40,30 0,30") + "n20\twaist/16\rABEd6\r")
-    expect problems_by_size(program) == ["8", "12", "Ada"].map(size => falls_short(size))
-
-    press(program, "e", "Exported Panel")
-    expect words_on(program).contains(".svg. {falls_short("8")} A-Z")
-    expect written(table_in("patterns/c-8.csv").line("cut")).contains(" 20,-9.35 ")
-    press(program, "\x1b[C\x1b[Ce", "Exported Panel to patterns/c-16.csv")
-    expect not words_on(program).contains("reach")
-
-    press(program, "\r\x153\r", "takes up 3.00")
-    check(program, no_problem)
   })
 }
 

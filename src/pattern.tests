@@ -2,7 +2,7 @@ import random
 import ./chart { Body, Centimetres, Chart }
 import ./export
 import ./geometry
-import ./helpers { at, bowed, dart, draft_of, line, piece, remeasured, seam, skirt_with }
+import ./helpers { at, bowed, draft_of, line, piece, remeasured, seam, skirt_with }
 import ./outlines { random_outline }
 import ./sample
 
@@ -179,22 +179,4 @@ test "a seam's amount is that of the true curves, with their darts closed" (seed
   }
 
   expect (F64(fit.excess.units) / 100.0).is_near(excess, 0.01)
-}
-
-test "a short dart is named in each piece that has it, but not where that's impossible" {
-  // Both pieces are turned over in size 8, and Facing is held up in size 12.
-  corners = [
-    at("A", "0", "0"),
-    at("B", "40", "0"),
-    at("C", "20", "30 * max(-1, min(1, waist - 65))"),
-    at("D", "30", "20 * max(-1, min(1, waist - 65)) + 0 * (1 / (waist - 72))"),
-    at("E", "20", "3 * max(-1, min(1, waist - 65))"),
-  ]
-  edges = "AB BC CA BD DA".words().map(line)
-  made = [dart("tuck", "AB", "E", "6"), piece("Panel", "AB BC CA"), piece("Facing", "AB BD DA")]
-  listed = Pattern(draft_of(corners[..] + edges + made)).short_darts()
-  expect listed.all(each => each.dart == "tuck")
-  expect listed.filter(each => each.piece == "Panel").map(each => each.size)
-    == ["12", "16", "20", "Ada"]
-  expect listed.filter(each => each.piece == "Facing").map(each => each.size) == ["16", "20", "Ada"]
 }
