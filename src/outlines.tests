@@ -2,9 +2,10 @@
 // come from the numbers that were drawn, and use none of the program's geometry.
 import math { pi, tau }
 import random
+import ./drawing
 import ./formula { parse }
 import ./geometry { Point, point }
-import ./helpers { at, dart }
+import ./helpers { at, dart, draft_of }
 import ./rulers { on_circle, turned }
 import ./steps { Edge, Piece, Side, Step }
 
@@ -177,6 +178,10 @@ pub fn sides_through(corners: [Point]) -> List<MeantSide> {
   })
 }
 
+pub fn dart_to(x: F64, y: F64) -> List<MeantDart> {
+  [MeantDart { name: "dart", tip: point(x, y), intake: 2.0 }]
+}
+
 // The whole panel, as it would be drafted with no fold.
 pub fn opened_out(half: [MeantSide]) -> List<MeantSide> {
   var sides = copy half[..half.size - 1]
@@ -194,3 +199,20 @@ pub fn opened_out(half: [MeantSide]) -> List<MeantSide> {
 
   sides
 }
+
+// Returns why the piece is impossible, or none if it's drawn.
+pub fn reason_against(outline: Outline, edit rng: random.Rng) -> Text? {
+  source = draft_of(outline.to_steps(edit rng))
+  copy drawing.draw(source, source.chart.sizes[0]).faults.get(outline.name)?.reason
+}
+
+// The positions of the sides that a reason names. Each may have been drawn from either end.
+pub fn named_sides(outline: Outline, reason: Str) -> List<Int> {
+  count = outline.sides.size
+  List.filled_by(count, i => i).filter(i => {
+    (near, far) = (outline.sides[i].corner, outline.sides[(i + 1) % count].corner)
+    reason.words().any(word => word == near + far or word == far + near)
+  })
+}
+
+pub const closed_off = "its allowances close off an opening"

@@ -1,8 +1,7 @@
 import random
-import ./chart { Body, Centimetres, Chart }
-import ./export
+import ./chart { Centimetres, Chart }
 import ./geometry
-import ./helpers { at, bowed, draft_of, line, piece, remeasured, seam, skirt_with }
+import ./helpers { at, draft_of, remeasured, seam, skirt_with }
 import ./outlines { random_outline }
 import ./sample
 
@@ -76,85 +75,6 @@ test "a seam's length is that of the stitching on its pieces" (rise: u8) {
   back = stitched_between(skirt.finished("Back", size), "J", "N")
   fit = skirt.drawings[size].seams.get("Waist") else panic("it's measured")
   expect (F64(fit.first.units) / 100.0).is_near(front + back, 0.006)
-}
-
-// A panel's width or depth in one size.
-table Span | cm: Int {
-  forward  | 9
-  backward | -7
-  nothing  | 0
-}
-
-type Spans = List<(Span, Span)> where 1 <= it.size <= 8
-
-// Panel and Lining have the same corners in opposite orders. Gusset is the same in every size.
-fn panels(spans: Spans) -> Draft {
-  sizes = List.filled_by(spans.size, i => {
-    var measured = Map<Text, chart.Measurement>()
-    measured["width"] = Centimetres.units((spans[i].0.cm + 10) * 100)
-    measured["depth"] = Centimetres.units((spans[i].1.cm + 10) * 100)
-    Body { name: "s{i}", measured }
-  })
-
-  corners = [
-    at("A", "0", "0"),
-    at("B", "width - 10", "0"),
-    at("C", "width - 10", "depth - 10"),
-    at("D", "0", "depth - 10"),
-    at("E", "-5", "0"),
-    at("F", "0", "5"),
-  ]
-  edges = "AB BC CD DA AD DC CB BA AE EF FA".words().map(line)
-  made = [
-    piece("Panel", "AB BC CD DA"),
-    piece("Gusset", "AE EF FA"),
-    piece("Lining", "AD DC CB BA"),
-    seam("Tube", "BC", "DA", "0"),
-  ]
-  Draft.of(Chart { measurements: ["width", "depth"], sizes }, corners[..] + edges + made)
-}
-
-// The rule in the notes' words. Returns the sizes that are turned over, each with the one to name.
-fn turned_sizes(spans: Spans) -> List<(Int, Int)> {
-  var clockwise = List<Int>(), anticlockwise = List<Int>()
-  for size, (width, depth) in spans {
-    if width.cm * depth.cm > 0 { clockwise.push(size) }
-    if width.cm * depth.cm < 0 { anticlockwise.push(size) }
-  }
-
-  if clockwise.is_empty() or anticlockwise.is_empty() { return [] }
-  groups = [clockwise, anticlockwise].sorted_by(sizes => (-sizes.size, sizes[0]))
-  groups[1].map(size => (size, groups[0][0]))
-}
-
-test "a piece is turned over in just the sizes that the rule gives" (spans: Spans) {
-  set_time_limit(120s)
-  (source, turned) = (Pattern(panels(spans)), turned_sizes(spans))
-  for name in ["Panel", "Lining"] {
-    named = source.impossible_steps().filter(impossible => impossible.fault.step == name)
-    expect named.map(impossible => impossible.describe()) == turned.map(((size, other)) => {
-      "{name} is impossible in size s{size}: it's turned over compared with size s{other}."
-    })
-  }
-
-  is_sound = turned.is_empty() and spans.all(((width, depth)) => width.cm * depth.cm != 0)
-  for size, drawn in source.drawings {
-    exported = export.sheet(source, size).plots.map(plot => plot.name).join(" ")
-    expect exported == if is_sound { "Panel Gusset Lining" } else { "Gusset" }
-
-    alone = drawing.draw(source.draft, source.draft.chart.sizes[size])
-    expect drawn.points == alone.points
-      and drawn.edges == alone.edges
-      and drawn.seams == alone.seams
-  }
-}
-
-test "a curved piece isn't turned over by a corner that passes the line between two others" {
-  // C is above the line from A to B in sizes 8 and 12, on it in size 16, and always below the
-  // curve.
-  corners = [at("A", "0", "0"), at("B", "30", "0"), at("C", "15", "skirt_length - 60")]
-  edges = [bowed("AB", "10"), line("BC"), line("CA"), piece("Collar", "AB BC CA")]
-  expect Pattern(draft_of(corners[..] + edges)).problems().is_empty()
 }
 
 test "a seam's amount is that of the true curves, with their darts closed" (seed: u64) {

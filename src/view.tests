@@ -1,6 +1,4 @@
-import ./desks {
-  Desk, down, end, erase, exported, left, outcomes, piece_keys, point_keys, right, shows,
-}
+import ./desks { Desk, down, end, erase, left, right, shows }
 import ./draft { Draft }
 import ./helpers { at, older_skirt, skirt_with }
 import ./sample
@@ -250,24 +248,4 @@ test "a form shows what's typed, however long its labels are" {
     expect shows(desk.press("{erase}9876.54"), "9876.54")
     _ = desk.press("{erase}\t")
   }
-}
-
-test "an edge along a fold makes its piece impossible until it's given 0 or fold" {
-  var desk = Desk(Draft.blank())
-  screen = desk.press(piece_keys("Back", "0,0 15,0 15,40 0,40 0,10") + "DEafold\r")
-  reason = "EA lies along a fold, so give it an allowance of 0 or fold"
-  expect shows(screen, "Back is impossible in size 8: EA lies along a fold")
-  expect desk.state.pattern.problems()
-    == ["8", "12", "16", "20", "Ada"].map(size => "Back is impossible in size {size}: {reason}.")
-  expect exported(desk, 0) == ""
-
-  _ = desk.press("EAa{each("0", "fold")}\r")
-  expect outcomes(desk, "Back").all(said => said == "cut from 16.50 by 43.00")
-  expect exported(desk, 0) == "Back"
-}
-
-test "a V-neck on a fold is exported" {
-  var desk = Desk(Draft.blank())
-  _ = desk.press(piece_keys("Back", "0,15 3,0 15,0 15,40 0,40") + "EAafold\r")
-  expect desk.state.pattern.problems().is_empty() and exported(desk, 0) == "Back"
 }

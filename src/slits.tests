@@ -1,24 +1,85 @@
-// Random pieces with slits, notches and keyholes, checked against plain models that share no
-// measuring with the program.
+// Slits that are too narrow, and openings that are closed off. Random ones are checked against
+// plain models that share no measuring with the program. folds.tests has those that are against a
+// fold.
 import random
+import server/scenarios { read_file }
+import ./desks { every_size, piece_keys }
 import ./drawing
 import ./geometry { Point, point }
 import ./helpers { draft_of }
-import ./outlines { MeantDart, MeantSide, Outline, opened_out, placed_anyhow, sides_through }
+import ./outlines {
+  MeantSide, Outline, closed_off, dart_to, named_sides, placed_anyhow, reason_against,
+  sides_through,
+}
 import ./polygons
+import ./rulers { written }
+import ./terminals { check, no_problem, on_machine, press, problems_by_size, start, table_in }
 
-// Returns why the piece is impossible, or none if it's drawn.
-fn reason_against(outline: Outline, edit rng: random.Rng) -> Text? {
-  source = draft_of(outline.to_steps(edit rng))
-  copy drawing.draw(source, source.chart.sizes[0]).faults.get(outline.name)?.reason
+// A back with a slit that's 10 deep, from 14 across to `far_side`.
+fn slit_keys(far_side: Str) -> Text {
+  piece_keys("Back", "0,0 14,0 14,10 {far_side},10 {far_side},0 30,0 30,40 0,40")
 }
 
-// The positions of the sides that a reason names. Each may have been drawn from either end.
-fn named_sides(outline: Outline, reason: Str) -> List<Int> {
-  count = outline.sides.size
-  List.filled_by(count, i => i).filter(i => {
-    (near, far) = (outline.sides[i].corner, outline.sides[(i + 1) % count].corner)
-    reason.words().any(word => word == near + far or word == far + near)
+fn too_narrow(size: Str) -> Text {
+  "Back is impossible in size {size}: BC and DE are too close for their allowances."
+}
+
+test "a slit that's narrower than its allowances is named, and isn't exported" with scenarios {
+  allowances = each("", "BCa0.6\r")
+  on_machine(() => {
+    program = start("c.json")
+    press(program, slit_keys("16") + allowances + "e", "Back can't be exported.")
+    expect problems_by_size(program) == every_size.map(size => too_narrow(size))
+    expect read_file("patterns/c-8.csv") is none and read_file("patterns/c-8.svg") is none
+  })
+}
+
+test "a slit that has room for its allowances is exported" with scenarios {
+  on_machine(() => {
+    program = start("c.json")
+    press(program, slit_keys("16") + "BCa0.6\rDEa0.6\re", "Exported Back")
+    check(program, no_problem)
+    expect written(table_in("patterns/c-8.csv").line("cut"))
+      .contains(" 14.6,-1.5 14.6,8.5 15.4,8.5 15.4,-1.5 ")
+
+    press(program, "BCa1\rDEa1\re", "Exported Back")
+    check(program, no_problem)
+  })
+}
+
+test "a slit that's too narrow in some sizes is exported in none" with scenarios {
+  on_machine(() => {
+    program = start("c.json")
+    program.type_text(slit_keys("14+waist/24"))
+    expect problems_by_size(program) == [too_narrow("8"), too_narrow("Ada")]
+    for size in every_size {
+      press(program, "e", "Back can't be exported.")
+      expect read_file("patterns/c-{size}.csv") is none
+      program.type_text("\x1b[C")
+    }
+  })
+}
+
+test "the two edges of a sharp V share their cloth" with scenarios {
+  on_machine(() => {
+    program = start("c.json")
+    press(program, piece_keys("Back", "0,0 12,0 15,15 18,0 30,0 30,40 0,40") + "e", "Exported Back")
+    check(program, no_problem)
+    expect written(table_in("patterns/c-8.csv").line("cut")).contains(" 15,7.35 ")
+  })
+}
+
+test "a keyhole that its allowances close off is named, and isn't exported" with scenarios {
+  // The second is behind a gap that's exactly wide enough, which stays uncut.
+  top = each("14,0 7,7 15,15 23,7 16,0", "14,0 14,3 9,9 22,9 17,3 17,0")
+  on_machine(() => {
+    program = start("c.json")
+    press(program, piece_keys("Back", "0,0 {top} 30,0 30,40 0,40") + "e", "Back can't be exported.")
+    expect problems_by_size(program) == every_size.map(size => {
+      "Back is impossible in size {size}: its allowances close off an opening."
+    })
+
+    expect read_file("patterns/c-8.csv") is none and read_file("patterns/c-8.svg") is none
   })
 }
 
@@ -132,8 +193,6 @@ fn has_shut_in_square(walls: [Wall]) -> Bool {
 
   not bare.is_empty()
 }
-
-const closed_off = "its allowances close off an opening"
 
 fn outline_of(walls: [Wall], edit rng: random.Rng) -> Outline {
   sides = List.filled_by(walls.size, i => MeantSide {
@@ -326,10 +385,6 @@ test "a spike is measured to its very tip, wherever it points at a curve" (seed:
   expect if gap < 3.0 { reason.contains("too close") } else { reason == closed_off }
 }
 
-fn dart_to(x: F64, y: F64) -> List<MeantDart> {
-  [MeantDart { name: "dart", tip: point(x, y), intake: 2.0 }]
-}
-
 test "the peak of a dart needs room in a slit too" (seed: u64) {
   var rng = random.new(seed)
   far = each(17.0, 18.0)
@@ -355,106 +410,4 @@ test "a dart's peak makes no slit with an edge that its own edge doesn't face" (
   ])
   sides[3].darts = dart_to(10.7, 13.0)
   expect reason_against(placed_anyhow(sides, edit rng), edit rng) is none
-}
-
-// Half a panel, whose last side is a fold. Half an inlet runs up from that, with up to four sides.
-// It has no darts, since one near the fold may get another peak in the whole panel.
-fn random_half(edit rng: random.Rng) -> List<MeantSide> {
-  var inner = List.filled_by(rng.below(4), _ => point(0.2 + 6.0 * rng.float(), 14.0 * rng.float()))
-  inner.sort_by(place => -place.y)
-  neck = point(0.2 + 3.0 * rng.float(), -1.0)
-  outer = [neck, point(20.0, -1.0 - 3.0 * rng.float()), point(20.0, 40.0), point(0.0, 40.0)]
-  var sides = sides_through([point(0.0, 12.0)][..] + inner + outer)
-  for edit side in sides { side.allowance = F64(rng.below(5)) / 2.0 }
-  for edit side in sides[..inner.size + 1] {
-    if rng.chance(0.4) { side.bow = side.chord().length() * (0.4 * rng.float() - 0.2) }
-  }
-
-  sides[sides.size - 1].allowance = none
-  sides
-}
-
-test "half a piece on a fold has a narrow slit or a closed opening just when the whole one does" (
-  seed: u64,
-) {
-  var rng = random.new(seed)
-  for _ in 0..5 {
-    sides = random_half(edit rng)
-    half = reason_against(placed_anyhow(sides, edit rng), edit rng) else ""
-    whole = reason_against(placed_anyhow(opened_out(sides), edit rng), edit rng) else ""
-    if whole == "its outline crosses itself" {
-      expect half != ""
-    } else if whole.contains("too close") {
-      expect half.contains("too close")
-    } else {
-      expect half == whole
-    }
-  }
-}
-
-// Half a panel whose last side is a fold. Its corners run up from that, through these places.
-fn half_with(inlet: [(F64, F64)]) -> List<MeantSide> {
-  outer = [point(20.0, 0.0), point(20.0, 40.0), point(0.0, 40.0)]
-  var sides = sides_through(inlet.map(((x, y)) => point(x, y)) + outer)
-  sides[sides.size - 1].allowance = none
-  sides
-}
-
-test "a keyhole against a fold is closed off once an allowance reaches the fold" (seed: u64) {
-  var rng = random.new(seed)
-  neck = each(1.5, 1.51)
-  sides = half_with([(0.0, 12.0), (6.0, 12.0), (neck, 3.0), (neck, 0.0)])
-  reason = reason_against(placed_anyhow(sides, edit rng), edit rng)
-  expect if neck == 1.5 { reason == closed_off } else { reason is none }
-}
-
-test "the peak of a dart needs room in a slit against a fold" (seed: u64) {
-  var rng = random.new(seed)
-  wall = each(1.5, 2.5)
-  var sides = half_with([(0.0, 10.0), (wall, 10.0), (wall, 0.0)])
-  sides[1].darts = dart_to(wall + 8.0, 5.0)
-  outline = placed_anyhow(sides, edit rng)
-  named = reason_against(outline, edit rng).map(reason => named_sides(outline, reason))
-  expect if wall == 1.5 { named == [1] } else { named is none }
-}
-
-test "a hole between two folds is drawn unless it's too narrow" (seed: u64) {
-  var rng = random.new(seed)
-  wall = each(1.0, 4.0)
-  var sides = half_with([(0.0, 20.0), (wall, 20.0), (wall, 10.0), (0.0, 10.0), (0.0, 0.0)])
-  sides[3].allowance = none
-  outline = placed_anyhow(sides, edit rng)
-  named = reason_against(outline, edit rng).map(reason => named_sides(outline, reason))
-  expect if wall == 1.0 { named == [1] } else { named is none }
-}
-
-test "an edge that carries straight on from a fold makes no slit" (seed: u64) {
-  var rng = random.new(seed)
-  var sides = half_with([(0.0, 10.0), (0.0, 0.0)])
-  sides[0].allowance = each(none, some(0.0))
-  expect reason_against(placed_anyhow(sides, edit rng), edit rng) is none
-}
-
-test "an edge within 0.02 mm of a fold's line is named if it has an allowance" (seed: u64) {
-  var rng = random.new(seed)
-  (aside, bow) = each((0.0, 0.0), (0.002, 0.0), (-0.002, 0.0), (0.0, -0.002))
-  var sides = half_with([(0.0, 10.0), (aside, 0.0)])
-  sides[0].bow = bow
-  sides[0].allowance = if rng.chance(0.5) { 1.5 } else { 0.01 }
-
-  // A second fold, across the hem, has no edge along it.
-  if rng.chance(0.5) { sides[3].allowance = none }
-  outline = placed_anyhow(sides, edit rng)
-  reason = reason_against(outline, edit rng) else ""
-  expect reason.contains("lies along a fold") and named_sides(outline, reason) == [0]
-}
-
-test "an edge that leaves a fold's line by any more keeps its allowance" (seed: u64) {
-  var rng = random.new(seed)
-  (aside, bow) = each((0.0021, 0.0), (3.0, 0.0), (0.0, -0.0021), (0.0, -3.0))
-  var sides = half_with([(0.0, 10.0), (aside, 0.0)])
-  sides[0].bow = bow
-  sides[1].allowance = 0.0
-  reason = reason_against(placed_anyhow(sides, edit rng), edit rng)
-  expect if bow == -3.0 { reason == closed_off } else { reason is none }
 }
