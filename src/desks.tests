@@ -59,3 +59,8 @@ pub fn outcomes(desk: Desk, name: Str) -> List<Text> {
 }
 
 pub const square_keys = "n\rAn20\rBn\t20\rAn\t20\rABCDpSquare\r"
+
+// Each step, as the list shows it.
+pub fn Desk.steps(self) -> List<Text> {
+  @state.pattern.draft.steps.map(step => "{step.name} {wording.instruction(step)}")
+}

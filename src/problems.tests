@@ -1,12 +1,15 @@
-// Random garments of three darted panels, with seams and notches, checked against a plain model. A
-// step is impossible only where it has been given a trap, or it's a seam on a panel that was never
-// closed, so the model needs no geometry.
+// What's reported, and which pieces are held back.
+//
+// Random garments of three darted panels, with seams and notches, are checked against a plain
+// model. A step is impossible only where it has been given a trap, or it's a seam on a panel that
+// was never closed, so the model needs no geometry.
 import random
 import ./chart { Body, Centimetres, Chart }
+import ./desks { Desk, end, shows }
 import ./draft { Draft }
 import ./export
-import ./helpers { at, dart, line, notch, piece, seam, value }
-import ./pattern { Pattern }
+import ./helpers { at, dart, line, notch, piece, seam, skirt_with, value }
+import ./pattern { Impossible, Pattern }
 import ./steps { Step }
 
 // The step is impossible for any waist over `limit`, and for every waist if it has `bare_edges`.
@@ -189,4 +192,31 @@ test "just the pieces that need no impossible step are exported" (seed: u64) {
     expect sheet.plots.any(plot => plot.name == name) == not is_stuck
     expect sheet.held_back.any(held => held.piece == name) == is_stuck
   }
+}
+
+test "a step that's impossible in one size holds up its piece in all of them" {
+  // The last step is the waist's notch, which would hold back the other pieces too.
+  notched = skirt_with(at("Q", "-0.5", "sqrt(110 - hip)", from: "O"))
+  skirt = Pattern(notched.without_step(notched.steps.size - 1))
+  size = each(0..5)
+  expect skirt.impossible_steps().map(impossible => impossible.describe())
+    == ["Q is impossible in size 20: it takes the square root of a negative number."]
+  expect skirt.finished("Back", size) fails Impossible { size: "20", .. }
+  expect not skirt.finished("Front", size).cutting.is_empty()
+}
+
+test "a step that's impossible in another size is named" {
+  var desk = Desk(skirt_with(at("Q", "-0.5", "sqrt(110 - hip)", from: "O")))
+  screen = desk.press("")
+  expect shows(screen, "Q is impossible in size 20") and shows(screen, "Waist ok ok ok ✗ ok")
+}
+
+test "the checks list every problem, and each seam's lengths" {
+  var desk = Desk(skirt_with(at("Q", "-0.5", "sqrt(110 - hip)", from: "O")))
+  screen = desk.press("\t\t")
+  expect shows(screen, "Q is impossible in size 20: it takes the square root")
+  expect shows(screen, "Back can't be exported until Q is fixed.")
+  last_rows = desk.press(end)
+  expect shows(last_rows, "12 38.06 to 37.00 with ease 1.00: agrees, +0.06")
+  expect shows(last_rows, "20 waiting for Q, which is impossible")
 }

@@ -1,8 +1,11 @@
-// Seams and darts that are left behind when a piece is removed, or closed again on other corners.
-import ./desks { Desk, erase, every_size, exported, on, outcomes, shows }
+// Seams and darts on edges that no piece has, as when one is removed or closed on other corners.
+import server/scenarios { HostProcess, read_file, write_file }
+import ./desks { Desk, erase, every_size, exported, on, outcomes, piece_keys, shows }
 import ./draft { Draft }
 import ./export
+import ./helpers { draft_of }
 import ./sample
+import ./terminals { on_machine, press, start, words_on }
 
 // Back ends 10 higher at the side, at V.
 fn shortened_skirt() -> Desk {
@@ -81,4 +84,50 @@ test "a dart on an edge that no piece has is listed, is still drawn and stops no
 
   _ = on(edit desk, "dart 1", "k")
   expect desk.state.pattern.problems().is_empty()
+}
+
+// Starts from the sample, less these steps.
+fn start_without(names: [Str]) -> HostProcess {
+  skirt = sample.skirt()
+  write_file("c.json", draft_of(skirt.steps.filter(step => not names.has(step.name))).to_json())
+  start("c.json")
+}
+
+test "an export mentions a seam on an edge that no piece has, once" with scenarios {
+  (removed, pieces, warning) = each(
+    (
+      "Back",
+      "Band, Back",
+      "Front can't be exported. Side is impossible in size 8: it's on LM, which no piece has.",
+    ),
+    ("side notch", "Front, Band, Back", "Side is on LM, which no piece has."),
+  )
+  on_machine(() => {
+    program = start_without(["Back", removed])
+    press(program, "Mn\t-10\rJNLVKpBack\r\x1b[Ce", "Exported {pieces} to patterns/c-12.csv")
+    expect words_on(program).contains(".svg. {warning} A-Z")
+  })
+}
+
+test "an export that writes nothing still mentions each such seam and dart" with scenarios {
+  on_machine(() => {
+    program = start_without(["Back"])
+    press(program, "e", "Front can't be exported.")
+    warnings = [
+      "Hip is impossible in size 8: it's on NL, which no piece has.",
+      "back dart is on JN, which no piece has.",
+      "Side is on LM, which no piece has.",
+      "Waist is on JN, which no piece has.",
+    ]
+    expect words_on(program).contains(warnings.join(" ")) and read_file("patterns/c-8.csv") is none
+  })
+}
+
+test "an export mentions a dart that none of its pieces has" with scenarios {
+  on_machine(() => {
+    program = start("c.json")
+    keys = piece_keys("Front", "0,0 15,0 19,0 19,40 0,40") + "n9\t12\rAClACFd3\re"
+    press(program, keys, "Exported Front")
+    expect words_on(program).contains(".svg. dart 1 is on AC, which no piece has. A-Z")
+  })
 }
