@@ -1,6 +1,14 @@
+// The cutting line leaves every allowance whole.
 import math { tau }
+import random
+import ./curves { Guided, blend, random_sides, steps_for }
+import ./desks { Desk, point_keys }
+import ./draft { Draft }
 import ./geometry { point }
-import ./rulers { on_circle, outside_by, ring_of, written }
+import ./helpers { in_one_size }
+import ./pattern { Pattern }
+import ./rulers { gap_to, on_circle, outside_by, ring_of, written }
+import ./tables { exported_cut }
 
 fn outline_of(ring: [Point], allowances: [F64]) -> List<Stretch> {
   lines = polygons.segments(ring)
@@ -87,4 +95,59 @@ test "a curve may end in a hook that's finer than a hair" {
   curve =
     geometry.bezier([point(0.0, 0.0), point(5.0, 0.0), point(10.0625, 0.125), point(10.0, 0.0)])
   expect_enough_cloth(curve + [point(20.0, 30.0), point(-10.0, 30.0)], [each(0.0, 1.5)])
+}
+
+test "a wide allowance runs right to the end of a tight curve" {
+  var desk = Desk(Draft.blank())
+  depth = each(39.0, 39.5)
+  _ = desk.press(point_keys("0,0 20,0 20,{depth} 10,40 0,40 20,40"))
+  _ = desk.press("ABCDEpFront\t\t1\t3\t3\rCFDc")
+  cut = exported_cut(desk.state.pattern.value) else panic("Front is exported")
+  expect [21.0, 22.0, 23.0].all(across => gap_to(cut, point(across, depth)) < 0.01)
+}
+
+// Fractions of a curve, which crowd toward both of its ends.
+fn fractions() -> List<F64> {
+  List.filled_by(30, i => 0.5 * F64.pow(0.6, F64(i))).flat_map(t => [t, 1.0 - t])
+}
+
+// Whether the place is beside the curve and on its piece's side. A hook can face that way, and
+// there's no room for an allowance there.
+fn is_behind(side: Guided, place: Point) -> Bool {
+  path = List.filled_by(101, i => blend(side.controls, F64(i) / 100.0))
+  gap = gap_to(path, place)
+  gap < min((place - path[0]).length(), (place - path[100]).length())
+    and polygons.open_segments(path)
+      .any(line => line.distance_to(place) == gap and line.left_by(place) < 0.0)
+}
+
+fn expect_whole_to_the_ends(edit rng: random.Rng) {
+  sides = random_sides(edit rng)
+  source = Pattern(in_one_size(steps_for(sides, edit rng)))
+  cut = exported_cut(source) else {
+    expect not source.drawings[0].faults["Piece"].reason.contains("can't be traced")
+    return
+  }
+
+  shape = source.drawings[0].pieces["Piece"]
+  for side in sides {
+    for t in fractions() {
+      rim = blend(side.controls, t) + side.normal(t) * (side.allowance else 0.0)
+      if outside_by(cut, rim) < 0.03 { continue }
+      expect shape.folds.any(fold => fold.left_by(rim) > 0.0) or is_behind(side, rim)
+    }
+  }
+}
+
+test "every allowance is whole to the ends of its edge, however that turns there" (seed: u64) {
+  var rng = random.new(seed)
+  for _ in 0..3 { expect_whole_to_the_ends(edit rng) }
+}
+
+// The first bends back within its last chord, the second has a guide on its end, and the rest hook.
+test "so are those that a long search found" {
+  var rng = random.new(
+    each(2219, 10262, 3973, 35446, 52391, 52521, 78006, 82681, 87180, 89979, 98149, 106859)
+  )
+  expect_whole_to_the_ends(edit rng)
 }

@@ -64,3 +64,19 @@ pub const square_keys = "n\rAn20\rBn\t20\rAn\t20\rABCDpSquare\r"
 pub fn Desk.steps(self) -> List<Text> {
   @state.pattern.draft.steps.map(step => "{step.name} {wording.instruction(step)}")
 }
+
+// Front and Back, with Seam 1 between them, which is selected.
+pub fn two_panels(second_side: Str = "EH") -> Desk {
+  var desk = Desk(Draft.blank())
+  _ = desk.press(point_keys("0,0 20,0 20,40 0,40 30,0 50,0 50,40 30,40"))
+  _ = desk.press("ABCDpFront\rEFGHpBack\rBCs{second_side}s\r")
+  desk
+}
+
+// The rows of one kind of line in the first size's table.
+pub fn rows(desk: Desk, line: Str) -> List<Text> {
+  text = export.sheet(desk.state.pattern.value, 0).to_csv()
+  text.lines().filter(row => row.contains(",{line},")).map(row => copy row)
+}
+
+pub fn svg(desk: Desk) -> Text { export.sheet(desk.state.pattern.value, 0).to_svg() }

@@ -1,5 +1,7 @@
 // Saving a draft, opening it again, and quitting with changes that aren't saved.
 import server/scenarios { becomes_true, set_disk_fault }
+import ./desks { on, shows, two_panels }
+import ./draft { Draft }
 import ./terminals { on_machine, press, saved_steps, screen, start }
 
 test "a draft is saved, and opens as it was left" with scenarios {
@@ -64,4 +66,22 @@ test "of two copies that save at once, the second asks first" with scenarios {
     press(copies[late], "y", "Saved")
     expect saved_steps("coat.json") == ["A", "A B"][late]
   })
+}
+
+test "each mark is saved, undone and redone" {
+  var desk = two_panels()
+  before = copy desk.state.pattern.draft
+  (step, keys) = each(
+    ("Seam 1", "b10\r"),
+    ("Seam 1", "b10\t0\r"),
+    ("Front", "ADg"),
+    ("Front", "\r\t\t\t\t\t1\r"),
+  )
+  expect shows(on(edit desk, step, keys), "(not saved)")
+  after = copy desk.state.pattern.draft
+  expect after != before and Draft.from_json(after.to_json()) == after
+  _ = desk.press("u")
+  expect desk.state.pattern.draft == before
+  _ = desk.press("y")
+  expect desk.state.pattern.draft == after
 }
