@@ -33,7 +33,7 @@ test "allowances meet in an inner corner" {
   expect cut(ell, [1.0]) == "-1,-1 5,-1 5,3 10,3 10,10 -1,10"
 }
 
-test "the line steps where the allowance changes along a straight edge" {
+test "the cutting line steps where the allowance changes along a straight edge" {
   strip = [(0, 0), (4, 0), (9, 0), (9, 9), (0, 9)]
   expect cut(strip, [1.0, 2.0, 1.0, 1.0, 1.0]) == "-1,-1 4,-1 4,-2 10,-2 10,10 -1,10"
 }
@@ -42,7 +42,7 @@ test "a sharp corner is squared off" {
   expect cut([(0, 0), (40, 0), (0, 9)], [1.0]).starts_with("-1,-1 42,-1 42.17,0.54 ")
 }
 
-test "the line passes over a slit that its allowances fill" {
+test "the cutting line passes over a slit that its allowances fill" {
   slit = [(0, 0), (4, 0), (4, 6), (5, 6), (5, 0), (9, 0), (9, 9), (0, 9)]
   expect cut(slit, [1.0]) == "-1,-1 10,-1 10,10 -1,10"
 }
@@ -73,7 +73,9 @@ test "a spiky piece never gets too little cloth" (spokes: [(u8, u8); 12], count:
   expect_enough_cloth(ring, used.map(spoke => F64(spoke.1 % 9) / 2.0))
 }
 
-test "nor does a piece on a grid, where lines coincide" (columns: [(u8, u8); 6]) {
+test "a piece on a grid, where lines coincide, never gets too little cloth" (
+  columns: [(u8, u8); 6],
+) {
   var ring: List<Point> = [point(6.0, 9.0), point(0.0, 9.0)]
   for x, column in columns {
     y = F64(column.0 % 5)
@@ -83,7 +85,11 @@ test "nor does a piece on a grid, where lines coincide" (columns: [(u8, u8); 6])
   expect_enough_cloth(ring, columns.map(column => F64(column.1 % 5) / 2.0))
 }
 
-test "nor does a piece with a tight curve" (first: (i8, i8), second: (i8, i8), allowance: u8) {
+test "a piece with a tight curve never gets too little cloth" (
+  first: (i8, i8),
+  second: (i8, i8),
+  allowance: u8,
+) {
   guides = [first, second].map(((x, y)) => point(5.0 + F64(x) / 16.0, F64(y) / 8.0))
   curve = geometry.bezier([point(0.0, 0.0), guides[0], guides[1], point(10.0, 0.0)])
   ring = curve + [point(20.0, 30.0), point(-10.0, 30.0)]
@@ -145,7 +151,7 @@ test "every allowance is whole to the ends of its edge, however that turns there
 }
 
 // The first bends back within its last chord, the second has a guide on its end, and the rest hook.
-test "so are those that a long search found" {
+test "allowances are whole at the hooks and tight turns that a long search found" {
   var rng = random.new(
     each(2219, 10262, 3973, 35446, 52391, 52521, 78006, 82681, 87180, 89979, 98149, 106859)
   )

@@ -56,7 +56,7 @@ test "an impossible step is named, and holds up only the steps that need it" {
   expect drawn.edges.keys() == ["AB"] and in_size(2, list).faults.is_empty()
 }
 
-test "other ways for a step to be impossible" {
+test "a step is impossible with parallel lines, one place, no answer or no paper" {
   (step, reason) = each(
     (crossed("AB", "BA"), "its two lines are parallel"),
     (line("AA"), "A and A are in the same place"),

@@ -232,7 +232,7 @@ test "any piece is exported with its allowances whole, and no cloth past a fold"
   expect_whole_allowances(seed)
 }
 
-test "so is one whose thinning and rounding all go the same way" {
+test "allowances are exported whole when thinning and rounding all go the same way" {
   expect_whole_allowances(11987549338073984270)
 }
 
@@ -304,7 +304,10 @@ test "a narrow piece's size isn't cut off by the edge of the page" {
     >= 0.5 * F64("Placket, size 12".size)
 }
 
-test "nor is any title, even in letters that are as wide as they're high" (letters: u8, width: u8) {
+test "no title is cut off, even in letters that are as wide as they're high" (
+  letters: u8,
+  width: u8,
+) {
   name = each("W", "襟").repeat(1 + Int(letters) % 60) + "s"
   room = room_for_titles(strip_named(name, 1 + Int(width)).to_svg())[0]
   expect room >= F64("{name}, size 12".char_count())

@@ -173,7 +173,7 @@ test "an edge within 0.02 mm of a fold's line is named if it has an allowance" (
   expect reason.contains("lies along a fold") and named_sides(outline, reason) == [0]
 }
 
-test "an edge that leaves a fold's line by any more keeps its allowance" (seed: u64) {
+test "an edge that leaves a fold's line by over 0.02 mm keeps its allowance" (seed: u64) {
   var rng = random.new(seed)
   (aside, bow) = each((0.0021, 0.0), (3.0, 0.0), (0.0, -0.0021), (0.0, -3.0))
   var sides = half_with([(0.0, 10.0), (aside, 0.0)])

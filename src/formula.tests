@@ -17,12 +17,12 @@ test "arithmetic goes in the usual order" {
   expect value_of("min(waist, 3) + max(1, sqrt(16))") == 7.0
 }
 
-test "it can measure between points" {
+test "a formula can measure between points" {
   expect value_of("dist(A, B)") == 5.0
   expect value_of("across(A, B)") == 3.0 and value_of("down(A, B)") == -4.0
 }
 
-test "it lists what it uses" {
+test "a formula lists the names that it uses" {
   parsed = parse("hip / 4 - dist(A, B1) + AB")
   expect parsed.numbers() == ["hip", "AB"] and parsed.points() == ["A", "B1"]
 }

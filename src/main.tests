@@ -5,7 +5,7 @@ import unix { FakeTerminal }
 import server/scenarios { read_file, run_command, write_file }
 import ./terminals { on_machine, press, start }
 
-test "with no file, it starts from the sample" with scenarios {
+test "with no file, the program starts from the sample" with scenarios {
   on_machine(() => {
     press(start(""), "w", "Saved skirt.json.")
     expect Draft.from_json(read_file("skirt.json") else "") == sample.skirt()
@@ -20,7 +20,7 @@ test "a file that isn't a draft is left alone" with scenarios {
   })
 }
 
-test "it says so if there's no terminal" with scenarios {
+test "the program says so if there's no terminal" with scenarios {
   on_machine(() => {
     result = run_command("")
     expect result.exit_code == 1 and result.stderr.contains("can't use the terminal")

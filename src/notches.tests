@@ -212,13 +212,13 @@ test "a mark that runs inward stays on its piece, at or near a sharp corner" {
   expect marks(desk, "Front") == [mark, mark]
 }
 
-test "it may run along the outline, from a square corner" {
+test "an inward mark may run along the outline, from a square corner" {
   var desk = two_panels()
   _ = desk.press("b0\rBCa0\r")
   expect marks(desk, "Front") == ["20,0 19.5,0"]
 }
 
-test "it stops at the end of a short edge that it runs almost along" {
+test "an inward mark stops at the end of a short edge that it runs almost along" {
   var desk = Desk(Draft.blank())
   _ = desk.press(point_keys("0,0 0.4,0.003 0.4,40 0,40") + "ABCDpStay\t0\t0\t0\t0\rADsBCs\rb0\r")
   expect marks(desk, "Stay")[0] == "0,0 0.4,0"
@@ -394,7 +394,9 @@ test "any notch meets its mate when the seam is sewn, and is marked square to it
 
 test "a mark at or near any corner is on its piece" (seed: u64) { check_marks_near_corners(seed) }
 
-test "so is one in a sliver whose true curves cross at its tip" { check_marks_near_corners(11293) }
+test "a mark is on its piece in a sliver whose true curves cross at its tip" {
+  check_marks_near_corners(11293)
+}
 
 fn check_marks_near_corners(seed: u64) {
   var rng = random.new(seed), outline = random_outline(edit rng, "A")

@@ -43,19 +43,19 @@ test "a dart whose peak is cut off by the fold in a V-neck is listed" {
   expect_listed(desk, ["dart 1"])
 }
 
-test "so is one on an edge that lies along a fold" {
+test "a dart on an edge that lies along a fold is listed" {
   desk = front("0,0 15,0 15,40 0,40 0,10", "8,5", "DEafold\rEAa0\rEAFd3\r")
   expect cut_of(desk) == "0,-1.5 16.5,-1.5 16.5,41.5 0,41.5 0,3.5"
   expect_listed(desk, ["dart 1"])
 }
 
-test "so is one whose peak is cut off by the other side of a slit" {
+test "a dart whose peak is cut off by the other side of a slit is listed" {
   desk = front("0.5,0 20,0 20,40 -20,40 -20,0 -0.5,0 0,15", "9,10", "GAHd4\r")
   expect cut_of(desk) == "21.5,-1.5 21.5,41.5 -21.5,41.5 -21.5,-1.5"
   expect_listed(desk, ["dart 1"])
 }
 
-test "so are two that need the same cloth in a slit, though either alone has enough" {
+test "two darts that need the same cloth in a slit are listed, though either alone has enough" {
   corners = "1.5,0 20,0 20,40 -20,40 -20,0 -1.5,0 0,15"
   expect_listed(front(corners, "9,8", "GAHd4.5\r"), [])
   expect_listed(front(corners, "9,8 -9,8", "GAHd4.5\rFGId4.5\r"), ["dart 2", "dart 1"])
@@ -79,15 +79,15 @@ test "two darts that are pressed past each other are listed" {
   expect_listed(desk, ["dart 1", "dart 2"])
 }
 
-test "so is one that's pressed past its own mirror image" {
+test "a dart that's pressed past its own mirror image is listed" {
   expect_listed(crowded("2.25,10", "DAafold\rABEd4\r"), ["dart 1"])
 }
 
-test "darts that are farther apart aren't listed" {
+test "two darts with room between them aren't listed" {
   expect_listed(crowded("12,10 19,10", "ABEd4\rABFd4\r"), [])
 }
 
-test "nor are those that reach the stitching with part of their allowance" {
+test "darts that reach the stitching with part of their allowance aren't listed" {
   expect_listed(crowded("12,10 16.5,10", "ABEd4\rABFd4\r", allowance: "1"), [])
 }
 
@@ -367,9 +367,13 @@ test "a pressed dart is caught in the seam or named, round any curve or corner" 
   for _ in 0..10 { expect_darts_caught(random_outline(edit rng, "A"), edit rng) }
 }
 
-test "so is one that's short and wide" (seed: u64) { expect_wide_darts_caught(seed) }
+test "a short, wide dart is caught in the seam or named" (seed: u64) {
+  expect_wide_darts_caught(seed)
+}
 
-test "so is one that lies under the whole of the seam" { expect_wide_darts_caught(9201) }
+test "a dart that lies under the whole of the seam is caught in it or named" {
+  expect_wide_darts_caught(9201)
+}
 
 fn expect_wide_darts_caught(seed: u64) {
   var rng = random.new(seed)
@@ -401,7 +405,7 @@ fn random_neckline(edit rng: random.Rng) -> List<MeantSide> {
   sides
 }
 
-test "so is one in a narrow V, against a fold, a plain edge or another dart" (seed: u64) {
+test "a dart in a narrow V is caught or named, against a fold, an edge or a dart" (seed: u64) {
   var rng = random.new(seed)
   for _ in 0..5 {
     var sides = random_neckline(edit rng)
@@ -415,7 +419,7 @@ test "so is one in a narrow V, against a fold, a plain edge or another dart" (se
 }
 
 // Up to three darts crowd the top of a panel, near a corner or a fold.
-test "so is one that's pressed past other darts, or past its own mirror image" (seed: u64) {
+test "a dart that's pressed past others, or past its mirror image, is caught or named" (seed: u64) {
   var rng = random.new(seed)
   for _ in 0..5 {
     slope = if rng.chance(0.5) { 0.0 } else { 12.0 * rng.float() - 6.0 }

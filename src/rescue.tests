@@ -80,7 +80,7 @@ test "unsaved work goes to the first folder that can be written, or else is prin
   })
 }
 
-test "it's rescued however long the draft's name is" with scenarios {
+test "work is rescued however long the draft's name is" with scenarios {
   stem = "x".repeat(each(240, 241, 250))
   on_machine(() => {
     program = start("{stem}.json")

@@ -25,7 +25,7 @@ test "quitting asks about changes that aren't saved" with scenarios {
   })
 }
 
-test "it doesn't quit if the save fails" with scenarios {
+test "the program doesn't quit if the save fails" with scenarios {
   on_machine(() => {
     program = start("coat.json")
     set_disk_fault(:full)
@@ -68,7 +68,7 @@ test "of two copies that save at once, the second asks first" with scenarios {
   })
 }
 
-test "each mark is saved, undone and redone" {
+test "a notch, a grain line and a count are each saved, undone and redone" {
   var desk = two_panels()
   before = copy desk.state.pattern.draft
   (step, keys) = each(

@@ -58,7 +58,7 @@ test "a band that's drafted from a sewn length fits, and still does when it's op
   expect_band_fits(Desk(Draft.from_json(desk.state.pattern.draft.to_json())))
 }
 
-test "anything but one edge's name in the brackets is refused" {
+test "anything but one edge's name in the brackets of sewn is refused" {
   var desk = front()
   before = copy desk.state.pattern.draft
   misspelt = "Formula: At character 6, expected the name of one line or curve."

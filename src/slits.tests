@@ -385,7 +385,7 @@ test "a spike is measured to its very tip, wherever it points at a curve" (seed:
   expect if gap < 3.0 { reason.contains("too close") } else { reason == closed_off }
 }
 
-test "the peak of a dart needs room in a slit too" (seed: u64) {
+test "the peak of a dart needs room in a slit" (seed: u64) {
   var rng = random.new(seed)
   far = each(17.0, 18.0)
   var sides =

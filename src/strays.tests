@@ -43,7 +43,7 @@ test "a seam on an edge that no piece has is impossible, and holds up its notch"
   for size in 0..5 { expect exported(desk, size) == "Band Back" }
 }
 
-test "it's measured again once it's moved to the new edge" {
+test "a stray seam is measured again once it's moved to a piece's edge" {
   var desk = shortened_skirt()
   _ = on(edit desk, "Side", "\r\t\t\t{erase}LV\r")
   expect outcomes(desk, "Side")[0] == "36.12 to 26.17 with ease 0.00: MISMATCH, +9.95"
@@ -109,7 +109,7 @@ test "an export mentions a seam on an edge that no piece has, once" with scenari
   })
 }
 
-test "an export that writes nothing still mentions each such seam and dart" with scenarios {
+test "an export that writes nothing still mentions each stray seam and dart" with scenarios {
   on_machine(() => {
     program = start_without(["Back"])
     press(program, "e", "Front can't be exported.")
