@@ -31,6 +31,20 @@ pub fn shows(screen: Str, words: Str) -> Bool {
   screen.lines().any(row => row.words().list().join(" ").contains(words))
 }
 
+// What's in each row of a panel that's as wide as the screen, without its scroll bar.
+pub fn panel_rows(screen: Str) -> List<Text> {
+  screen.lines()
+    .filter(row => row.starts_with("│"))
+    .map(
+      row => copy row.trim_prefix("│")
+        .trim_suffix("│")
+        .trim()
+        .trim_suffix("┃")
+        .trim_suffix("│")
+        .trim()
+    )
+}
+
 // Selects a step, and then types the keys.
 pub fn on(edit desk: Desk, step: Str, keys: Str) -> Text {
   at = desk.state.pattern.draft.position_of(step) else panic("it has that step")

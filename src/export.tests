@@ -1,5 +1,6 @@
 import random
 import ./chart { Chart }
+import ./desks { Desk, point_keys, svg }
 import ./draft { Draft }
 import ./helpers { at, draft_of, in_one_size, older_skirt, skirt_with }
 import ./outlines { MeantDart, MeantSide, Outline, random_outline }
@@ -245,6 +246,13 @@ fn point_in(pair: Str, separator: Str) -> Point {
   [x, y] =
     pair.split_text(separator).filter_map(number => number.to_float()) else panic("it's a pair")
   point(x, y)
+}
+
+test "the drawing labels each corner once, and no dart" {
+  var desk = Desk(Draft.blank())
+  _ = desk.press(point_keys("0,0 19,0 19,40 0,40 9,12") + "ABlABEd3\rABCDpFront\rDAafold\r")
+  texts = texts_between(svg(desk), "<text ", "</text>").map(text => copy text.cut('>').1 else "")
+  expect texts == ["5 cm square", "fold", "B", "C", "D", "A", "Front, size 8"]
 }
 
 test "the drawing has the table's points, with each piece on the page and clear of the last" (

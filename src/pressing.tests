@@ -79,6 +79,14 @@ test "two darts that are pressed past each other are listed" {
   expect_listed(desk, ["dart 1", "dart 2"])
 }
 
+test "short darts on one edge are listed from the end that it was drawn from" {
+  (join, names) = each(("BAl", ["dart 2", "dart 1"]), ("ABl", ["dart 1", "dart 2"]))
+  var desk = Desk(Draft.blank())
+  _ = desk.press(point_keys("0,0 30,0 30,40 0,40 12,10 16.5,10") + join)
+  _ = desk.press(each("ABCDpFront\t0.5\r", "BADCpFront\t0.5\r") + "ABEd4\rABFd4\r")
+  expect_listed(desk, names)
+}
+
 test "a dart that's pressed past its own mirror image is listed" {
   expect_listed(crowded("2.25,10", "DAafold\rABEd4\r"), ["dart 1"])
 }

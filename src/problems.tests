@@ -1,16 +1,90 @@
 // What's reported, and which pieces are held back.
-//
-// Random garments of three darted panels, with seams and notches, are checked against a plain
-// model. A step is impossible only where it has been given a trap, or it's a seam on a panel that
-// was never closed, so the model needs no geometry.
 import random
+import server/scenarios { write_file }
 import ./chart { Body, Centimetres, Chart }
-import ./desks { Desk, end, shows }
+import ./desks { Desk, end, every_size, on, panel_rows, piece_keys, point_keys, right, shows }
 import ./draft { Draft }
 import ./export
 import ./helpers { at, dart, line, notch, piece, seam, skirt_with, value }
 import ./pattern { Impossible, Pattern }
 import ./steps { Step }
+import ./terminals { on_machine, press, start, words_on }
+
+// It has each kind of problem. Seam 2 and dart 2 are on edges that no piece has.
+fn troubled() -> Desk {
+  var desk = Desk(Draft.blank())
+  _ = desk.press(piece_keys("Panel", "0,0 40,0 40,30 0,30") + "n20\twaist / 16\rABEd6\r")
+  _ = desk.press(point_keys("50,0 60,0 50,20") + "FGHpGusset\twaist - 70\rBCsFHs\r")
+  _ = desk.press(point_keys("50,30 60,30 50,40") + "IJKpTab\rCDsIJs\r")
+  _ = on(edit desk, "Tab", "kAClACEd1\r")
+  desk
+}
+
+test "Checks lists impossible steps, mismatches, short darts, stray darts and then pieces" {
+  var desk = troubled()
+  gusset = "the allowance on FG is negative."
+  seam_2 = "it's on IJ, which no piece has."
+  expected: List<Text> = [
+    "Gusset is impossible in size 8: {gusset}",
+    "Seam 2 is impossible in size 8: {seam_2}",
+    "Seam 2 is impossible in size 12: {seam_2}",
+    "Seam 2 is impossible in size 16: {seam_2}",
+    "Seam 2 is impossible in size 20: {seam_2}",
+    "Gusset is impossible in size Ada: {gusset}",
+    "Seam 2 is impossible in size Ada: {seam_2}",
+    "Seam 1 doesn't match in size 8: its first side is 10.00 cm too long.",
+    "Seam 1 doesn't match in size 12: its first side is 10.00 cm too long.",
+    "Seam 1 doesn't match in size 16: its first side is 10.00 cm too long.",
+    "Seam 1 doesn't match in size 20: its first side is 10.00 cm too long.",
+    "Seam 1 doesn't match in size Ada: its first side is 10.00 cm too long.",
+    "dart 1 in Panel won't reach the seam in size 8 when it's pressed.",
+    "dart 1 in Panel won't reach the seam in size 12 when it's pressed.",
+    "dart 1 in Panel won't reach the seam in size Ada when it's pressed.",
+    "dart 2 is on AC, which no piece has.",
+    "Gusset can't be exported until Gusset is fixed.",
+    "",
+  ]
+  expect panel_rows(desk.press("\t\t"))[..expected.size] == expected
+}
+
+test "an export names pieces held back, strays, and then its size's mismatches and short darts"
+    with scenarios {
+  saved = troubled().state.pattern.draft.to_json()
+  message = [
+    "Exported Panel to patterns/d-8.csv and .svg.",
+    "Gusset can't be exported. Gusset is impossible in size 8: the allowance on FG is negative.",
+    "Seam 2 is on IJ, which no piece has.",
+    "dart 2 is on AC, which no piece has.",
+    "Seam 1 doesn't match in size 8: its first side is 10.00 cm too long.",
+    "dart 1 in Panel won't reach the seam in size 8 when it's pressed.",
+  ]
+  on_machine(() => {
+    write_file("d.json", saved)
+    program = start("d.json")
+    press(program, "e", "Exported Panel")
+    expect words_on(program).contains("{message.join(" ")} A-Z pick")
+  })
+}
+
+fn expect_sign(edit desk: Desk, step: Str, sign: Str) {
+  expect on(edit desk, step, "").contains("│{sign} {step} ")
+}
+
+test "a step has a sign if it's impossible, out or held up in any size, whichever is shown" {
+  var desk = troubled()
+  size = each(0, 2)
+  expect shows(desk.press(right.repeat(size)), "Size {every_size[size]}")
+  for step in ["Gusset", "Seam 2"] { expect_sign(edit desk, step, "✗") }
+  expect_sign(edit desk, "Seam 1", "≠")
+  for step in ["Panel", "dart 1", "dart 2"] { expect_sign(edit desk, step, " ") }
+
+  _ = on(edit desk, "Seam 2", "b5\r")
+  for step in ["notch 1", "Panel"] { expect_sign(edit desk, step, "·") }
+}
+
+// Random garments of three darted panels, with seams and notches, are checked against a plain
+// model. A step is impossible only where it has been given a trap, or it's a seam on a panel that
+// was never closed, so the model needs no geometry.
 
 // The step is impossible for any waist over `limit`, and for every waist if it has `bare_edges`.
 data Planned { step: Step, uses: List<Text>, limit: Int, bare_edges: List<Text> = [] }

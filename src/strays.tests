@@ -1,6 +1,6 @@
 // Seams and darts on edges that no piece has, as when one is removed or closed on other corners.
 import server/scenarios { HostProcess, read_file, write_file }
-import ./desks { Desk, erase, every_size, exported, on, outcomes, piece_keys, shows }
+import ./desks { Desk, erase, every_size, exported, on, outcomes, piece_keys, point_keys, shows }
 import ./draft { Draft }
 import ./export
 import ./helpers { draft_of }
@@ -129,5 +129,14 @@ test "an export mentions a dart that none of its pieces has" with scenarios {
     keys = piece_keys("Front", "0,0 15,0 19,0 19,40 0,40") + "n9\t12\rAClACFd3\re"
     press(program, keys, "Exported Front")
     expect words_on(program).contains(".svg. dart 1 is on AC, which no piece has. A-Z")
+  })
+}
+
+test "an export with no piece yet still mentions a dart" with scenarios {
+  on_machine(() => {
+    program = start("c.json")
+    press(program, point_keys("0,0 19,0 19,40 0,40 9,12") + "ABlABEd3\re", "no piece to export")
+    expect words_on(program)
+      .contains("There's no piece to export yet. dart 1 is on AB, which no piece has. A-Z")
   })
 }

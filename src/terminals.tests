@@ -1,6 +1,7 @@
 // Runs the real main on a simulated machine, with a terminal and a disk.
 import extra/tui
 import server/scenarios { HostProcess, becomes_true, read_file, start_command }
+import ./desks { panel_rows }
 import ./draft { Draft }
 import ./main
 import ./tables { Table }
@@ -41,8 +42,7 @@ pub const no_problem = "No step is impossible and no seam is out, in any size."
 // Turns to the checks, returns those that name a size, and turns back.
 pub fn problems_by_size(program: HostProcess) -> List<Text> {
   press(program, "\t\t", "Checks, in cm")
-  rows = screen(program).lines().filter(row => row.starts_with("│") and row.contains(" in size "))
-  found = rows.map(row => copy row.trim_prefix("│").trim_suffix("│").trim())
+  found = panel_rows(screen(program)).filter(row => row.contains(" in size "))
   press(program, "\t\t", "Steps")
   found
 }

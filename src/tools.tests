@@ -1,5 +1,5 @@
 // Picking points, and what each tool makes of them.
-import ./desks { Desk, shows }
+import ./desks { Desk, on, shows, two_panels }
 import ./sample
 
 // A B C D, clockwise, a quarter of the waist wide and 30 long.
@@ -70,4 +70,20 @@ test "an allowance of fold isn't shown as the amount of a value with that name" 
   screen = desk.press("vfold\t4\r" + panel_keys + "ABCDp\t\t\tfold")
   expect shows(screen, "Allowance on CD fold = a fold")
   expect shows(desk.press("\r"), "CD fold")
+}
+
+test "an allowance changes on the selected piece, or else on the first that has the edge" {
+  var desk = two_panels()
+  _ = desk.press("BEHCpGusset\rBCa2\r")
+  expect desk.steps().has("Gusset piece: BE 1.5, HE 1.5, HC 1.5, BC 2")
+  expect desk.steps().has("Front piece: AB 1.5, BC 1.5, CD 1.5, DA 1.5")
+
+  _ = on(edit desk, "A", "BCa3\r")
+  expect desk.steps().has("Gusset piece: BE 1.5, HE 1.5, HC 1.5, BC 2")
+  expect desk.steps().has("Front piece: AB 1.5, BC 3, CD 1.5, DA 1.5")
+}
+
+test "Space picks the ends of the selected line, in order" {
+  var desk = two_panels()
+  expect shows(on(edit desk, "BC", " "), "Picked: B C")
 }

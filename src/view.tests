@@ -1,5 +1,5 @@
 // The pages, their forms and their keys.
-import ./desks { Desk, down, end, erase, left, right, shows }
+import ./desks { Desk, down, end, erase, left, right, shows, two_panels }
 import ./draft { Draft }
 import ./helpers { at, skirt_with }
 import ./sample
@@ -23,6 +23,15 @@ test "the table has each mismatch's amount" {
   screen = desk.press("")
   expect shows(screen, "Waist -4.43 -0.44 +3.56 +9.55 -1.69")
   expect shows(screen, "Waist doesn't match in size 8: its first side is 4.43 cm too short.")
+}
+
+test "if there are too many seams for the table, those that are out come first" {
+  var desk = two_panels()
+  screen = desk.press("BCsEHs\r".repeat(5) + "ABsEHs\r")
+  seam_rows =
+    screen.cut_text("Seams, cm out (4 of 7)").1?.lines()[2..6] else panic("it has that title")
+  expect seam_rows.map(row => row.cut_text("Seam ").1?.words().list().join(" ") else "")
+    == ["7 -20.00 -20.00 -20.00 -20.00 │", "1 ok ok ok ok │", "2 ok ok ok ok │", "3 ok ok ok ok │"]
 }
 
 test "the chart has a column for each size, and keeps the current one in view" {
