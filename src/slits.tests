@@ -3,7 +3,7 @@
 // fold.
 import random
 import server/scenarios { read_file }
-import ./desks { every_size, piece_keys }
+import ./desks { erase, every_size, piece_keys }
 import ./drawing
 import ./geometry { Point, point }
 import ./helpers { draft_of }
@@ -42,7 +42,7 @@ test "a slit that has room for its allowances is exported" with scenarios {
     expect written(table_in("patterns/c-8.csv").line("cut"))
       .contains(" 14.6,-1.5 14.6,8.5 15.4,8.5 15.4,-1.5 ")
 
-    press(program, "BCa1\rDEa1\re", "Exported Back")
+    press(program, "BCa{erase}1\rDEa{erase}1\re", "Exported Back")
     check(program, no_problem)
   })
 }
