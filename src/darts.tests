@@ -93,9 +93,10 @@ test "a piece isn't exported if a dart crosses another, or touches its leg" with
 test "the stitching goes round a dart, and the cloth is capped over it" {
   var borders = panel()
   add_dart(edit borders[0], 5.0, 10.0)
-  marks = shape(borders).stitching
-  expect marks.map(mark => mark.label) == ["P0", "dart", "dart tip", "dart", "P1", "P2", "P3"]
-  expect marks[1].place.x.is_near(3.0, hair) and marks[3].place.x.is_near(7.0, hair)
+  vertices = shape(borders).stitching
+  expect vertices.map(vertex => vertex.label)
+    == ["P0", "dart", "dart tip", "dart", "P1", "P2", "P3"]
+  expect vertices[1].place.x.is_near(3.0, hair) and vertices[3].place.x.is_near(7.0, hair)
 
   // Each leg leans by atan(0.2), so the folded dart meets the edge at twice that.
   lean = 2.0 * F64.atan(0.2)
@@ -199,7 +200,7 @@ fn check_random_darts(edit rng: random.Rng) {
       return
     }
 
-    expect drawn.stitching.count(mark => mark.label == "dart tip") == placed.size
+    expect drawn.stitching.count(vertex => vertex.label == "dart tip") == placed.size
   } else {
     expect shape(borders) fails Refusal { .. }
   }
@@ -234,8 +235,8 @@ test "darts with their tips in one place are each drawn as they would be alone" 
   together = shape(darted)
   for i, border in darted {
     alone = shape(copy plain[..i] + [border] + plain[i + 1..])
-    legs = alone.stitching.filter(mark => mark.label.starts_with(border.edge))
-    expect together.stitching.filter(mark => mark.label.starts_with(border.edge)) == legs
+    legs = alone.stitching.filter(vertex => vertex.label.starts_with(border.edge))
+    expect together.stitching.filter(vertex => vertex.label.starts_with(border.edge)) == legs
 
     cap = alone.cutting.filter(place => distance(place, legs[0].place) < 6.0)
     expect not cap.is_empty() and cap.all(place => outside_by(together.cutting, place).abs() < hair)
@@ -278,7 +279,7 @@ test "no dart, however short or wide, brings the cutting line inside the stitchi
       continue
     }
 
-    expect drawn.stitching.all(mark => polygons.encloses(drawn.cutting, mark.place))
+    expect drawn.stitching.all(vertex => polygons.encloses(drawn.cutting, vertex.place))
   }
 }
 

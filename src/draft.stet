@@ -215,7 +215,7 @@ pub fn Draft.used_by(self, step: Step) -> List<Text> {
 }
 
 // Whether it's a seam or a dart on that edge, and no piece has the edge.
-pub spec fn Draft.strands(self, step: Step, edge: Str) -> Bool {
+pub spec fn Draft.is_stray_edge(self, step: Step, edge: Str) -> Bool {
   ((step.kind() == :seam and step.is_made_of(edge))
       or (step.action is :dart(dart) and dart.edge == edge))
     and every made in @steps { not (made.kind() == :piece and made.is_made_of(edge)) }
@@ -223,7 +223,7 @@ pub spec fn Draft.strands(self, step: Step, edge: Str) -> Bool {
 
 // Those of a seam's or a dart's edges that no piece has, wherever the piece is in the steps.
 pub fn Draft.stray_edges(self, step: Step) -> List<Text> {
-  claim every edge: Text { result.has(edge) == @strands(step, edge) }
+  claim every edge: Text { result.has(edge) == @is_stray_edge(step, edge) }
 
   if step.kind() is not :seam | :dart { return [] }
   var stray = List<Text>()

@@ -4,7 +4,7 @@ import ./darts { PlacedDart }
 import ./draft { Draft }
 import ./formula { Formula }
 import ./geometry { Point, left_of, paper_reach, point }
-import ./notches { PlacedNotch, SewnEdge, Spot, Tick }
+import ./notches { PlacedNotch, SewnEdge, Spot, Mark }
 import ./pieces { Border, Shape }
 import ./polygons { Segment }
 import ./refusal { refusal }
@@ -57,7 +57,7 @@ pub spec fn Drawing.holds_up(self, step: Step, source: Draft) -> Bool {
 // A seam with an edge that no piece has is impossible itself, whatever else is wrong.
 pub spec fn Drawing.blames_if_stray(self, step: Step, source: Draft) -> Bool {
   every edge: Text {
-    if step.kind() == :seam and source.strands(step, edge) {
+    if step.kind() == :seam and source.is_stray_edge(step, edge) {
       @faults.get(step.name) is some(fault) and fault.step == step.name
     }
   }
@@ -159,14 +159,14 @@ pub fn Drawing.darts_on(self, edge: Str) -> List<PlacedDart> {
 }
 
 // Whether one of the marks starts at the spot, or else the piece doesn't have its edge.
-pub spec fn covers(ticks: [Tick], piece: Step, notch: Str, spot: Spot) -> Bool {
-  not piece.is_made_of(spot.edge) or any tick in ticks {
-    tick.notch == notch and identical(tick.line.start, spot.place)
+pub spec fn covers(marks: [Mark], piece: Step, notch: Str, spot: Spot) -> Bool {
+  not piece.is_made_of(spot.edge) or any mark in marks {
+    mark.notch == notch and identical(mark.line.start, spot.place)
   }
 }
 
 // The marks of the notches on a piece. There are none unless it's drawn.
-pub fn Drawing.ticks_on(self, piece: Step) -> List<Tick> {
+pub fn Drawing.marks_on(self, piece: Step) -> List<Mark> {
   claim if @pieces.has(piece.name) {
     every name, notch in @notches {
       covers(result, piece, name, notch.first) and covers(result, piece, name, notch.second)
@@ -175,18 +175,18 @@ pub fn Drawing.ticks_on(self, piece: Step) -> List<Tick> {
 
   shape = @pieces.get(piece.name) else return []
   edges = piece.edges()
-  var ticks = List<Tick>()
+  var marks = List<Mark>()
   for name, notch in @notches {
-    if tick_at(name, notch.first, edges, shape) is some(tick) { ticks.push(tick) }
-    if tick_at(name, notch.second, edges, shape) is some(tick) { ticks.push(tick) }
+    if mark_at(name, notch.first, edges, shape) is some(mark) { marks.push(mark) }
+    if mark_at(name, notch.second, edges, shape) is some(mark) { marks.push(mark) }
   }
 
-  ticks
+  marks
 }
 
-fn tick_at(notch: Str, spot: Spot, edges: [Text], shape: Shape) -> Tick? {
+fn mark_at(notch: Str, spot: Spot, edges: [Text], shape: Shape) -> Mark? {
   end = notches.mark_end(spot, shape, try edges.find(spot.edge))
-  Tick { notch, line: Segment { start: spot.place, end } }
+  Mark { notch, line: Segment { start: spot.place, end } }
 }
 
 // Works out a formula that needn't be in any step. It's none if a step with it couldn't be drawn.

@@ -38,7 +38,7 @@ fn step_list(edit state: App) {
   state.selected_step = ui.list("steps", count, state.selected_step, takes_focus: false, row => {
     step = source.draft.steps[row]
     runs = [
-      trouble_mark(source.value, step),
+      trouble_sign(source.value, step),
       Run { text: step.name.pad_end(2), style: Style { bold: true } },
       Run { text: " {wording.instruction(step)}" },
     ]
@@ -46,8 +46,8 @@ fn step_list(edit state: App) {
   })
 }
 
-// A step is marked if it's in trouble in any size, and not just the one that's shown.
-fn trouble_mark(source: Pattern, step: Step) -> Run {
+// A step has a sign if it's in trouble in any size, and not just the one that's shown.
+fn trouble_sign(source: Pattern, step: Step) -> Run {
   name = step.name
   text = if source.drawings.any(drawn => drawn.faults.get(name)?.step == name) {
     "✗ "

@@ -3,9 +3,9 @@ import csv
 import markup
 import ./drawing { Drawing }
 import ./geometry { Point, distance_to_segment, point }
-import ./notches { Tick }
+import ./notches { Mark }
 import ./pattern { Impossible, Pattern }
-import ./pieces { Mark, Shape }
+import ./pieces { Vertex, Shape }
 import ./polygons { Segment }
 import ./steps { Step }
 
@@ -25,11 +25,11 @@ const arrowhead = 1.0
 pub data Plot {
   name: Text,
   extent: Point,
-  cutting: List<Mark>,
-  stitching: List<Mark>,
-  folds: List<List<Mark>>,
-  notches: List<List<Mark>>,
-  grain: List<Mark>?,
+  cutting: List<Vertex>,
+  stitching: List<Vertex>,
+  folds: List<List<Vertex>>,
+  notches: List<List<Vertex>>,
+  grain: List<Vertex>?,
   count_label: Text?,
 }
 
@@ -57,7 +57,7 @@ pub fn sheet(source: Pattern, size: Size) -> Sheet {
     every step in source.draft.steps {
       every seam in source.draft.steps {
         if source.draft.is_notch_for(step, plot.name) and step.is_notch_on(seam.name) {
-          every edge: Text { not source.draft.strands(seam, edge) }
+          every edge: Text { not source.draft.is_stray_edge(seam, edge) }
         }
       }
     }
@@ -96,7 +96,7 @@ pub fn sheet(source: Pattern, size: Size) -> Sheet {
 
     step =
       source.draft.steps.first_where(each => each.name == piece) else panic("a piece is a step")
-    plots.push(plot_of(step, shape, source.drawings[size].ticks_on(step)))
+    plots.push(plot_of(step, shape, source.drawings[size].marks_on(step)))
   }
 
   Sheet { size: source.size_name(size), plots, held_back }
@@ -105,7 +105,7 @@ pub fn sheet(source: Pattern, size: Size) -> Sheet {
 // Whether it has the piece's cutting line, stitching line and folds, all measured from one corner.
 spec fn Plot.shows(self, shape: Shape) -> Bool {
   cloth = geometry.bounds(shape.cutting) else return false
-  traces(@cutting, shape.cutting.map(place => Mark { place }), cloth.low)
+  traces(@cutting, shape.cutting.map(place => Vertex { place }), cloth.low)
     and traces(@stitching, shape.stitching, cloth.low)
     and @folds.size == shape.folds.size
     and every i, fold in shape.folds {
@@ -131,49 +131,51 @@ spec fn Plot.has_notch(self, name: Str, place: Point, shape: Shape) -> Bool {
   }
 }
 
-fn plot_of(step: Step, shape: Shape, ticks: [Tick]) -> Plot {
+fn plot_of(step: Step, shape: Shape, marks: [Mark]) -> Plot {
   claim result.name == step.name and result.shows(shape)
-  claim every tick in ticks { result.has_notch(tick.notch, tick.line.start, shape) }
+  claim every mark in marks { result.has_notch(mark.notch, mark.line.start, shape) }
 
   :piece(piece) = step.action else panic("only a piece is plotted")
   cloth = geometry.bounds(shape.cutting) else panic("a cutting line has points")
   Plot {
     name: step.name,
     extent: cloth.high - cloth.low,
-    cutting: closed_line(shape.cutting.map(place => Mark { place }), cloth.low),
+    cutting: closed_line(shape.cutting.map(place => Vertex { place }), cloth.low),
     stitching: closed_line(shape.stitching, cloth.low),
     folds: shape.folds.map(fold => straight_line(fold, cloth.low)),
-    notches: ticks.map(tick => straight_line(tick.line, cloth.low, tick.notch)),
+    notches: marks.map(mark => straight_line(mark.line, cloth.low, mark.notch)),
     grain: shape.grain.map(line => straight_line(line, cloth.low)),
     count_label: piece.count_label(),
   }
 }
 
-fn straight_line(line: Segment, corner: Point, label: Str = "") -> List<Mark> {
-  [Mark { place: line.start - corner, label }, Mark { place: line.end - corner, label }]
+fn straight_line(line: Segment, corner: Point, label: Str = "") -> List<Vertex> {
+  [Vertex { place: line.start - corner, label }, Vertex { place: line.end - corner, label }]
 }
 
 // The line ends with its first point again.
-fn closed_line(ring: [Mark], corner: Point) -> List<Mark> {
+fn closed_line(ring: [Vertex], corner: Point) -> List<Vertex> {
   claim traces(result, ring, corner)
 
-  marks = (copy ring + ring[..1]).map(mark => Mark { ..mark, place: mark.place - corner })
-  needed_positions(marks).map(at => marks[at])
+  vertices =
+    (copy ring + ring[..1]).map(vertex => Vertex { ..vertex, place: vertex.place - corner })
+  needed_positions(vertices).map(at => vertices[at])
 }
 
-fn needed_positions(marks: [Mark]) -> List<Size> {
-  require marks.size >= 2
-  claim keeps_shape(result, marks) and result.last() == marks.size - 1
+fn needed_positions(vertices: [Vertex]) -> List<Size> {
+  require vertices.size >= 2
+  claim keeps_shape(result, vertices) and result.last() == vertices.size - 1
 
   var kept: List<Size> = [0], last_kept = 0
-  for i in 1..marks.size - 1 {
-    invariant keeps_shape(kept, marks)
+  for i in 1..vertices.size - 1 {
+    invariant keeps_shape(kept, vertices)
       and kept.last() == last_kept
-      and can_join(marks, last_kept, i)
+      and can_join(vertices, last_kept, i)
 
-    (start, end) = (marks[last_kept].place, marks[i + 1].place)
-    can_skip = marks[last_kept + 1..i + 1].all(mark => {
-      mark.label.is_empty() and distance_to_segment(start, end, mark.place) <= plotting_tolerance
+    (start, end) = (vertices[last_kept].place, vertices[i + 1].place)
+    can_skip = vertices[last_kept + 1..i + 1].all(vertex => {
+      vertex.label.is_empty()
+        and distance_to_segment(start, end, vertex.place) <= plotting_tolerance
     })
 
     if not can_skip {
@@ -182,36 +184,37 @@ fn needed_positions(marks: [Mark]) -> List<Size> {
     }
   }
 
-  kept.push(marks.size - 1)
+  kept.push(vertices.size - 1)
   kept
 }
 
 // Whether the line has points of the ring, in order and all the way round, measured from the
 // corner.
-spec fn traces(line: [Mark], ring: [Mark], corner: Point) -> Bool {
-  marks = (ring + ring.first_items(1)).map(mark => Mark { ..mark, place: mark.place - corner })
-  any kept: List<Size> { is_selection(line, marks, kept) }
+spec fn traces(line: [Vertex], ring: [Vertex], corner: Point) -> Bool {
+  vertices =
+    (ring + ring.first_items(1)).map(vertex => Vertex { ..vertex, place: vertex.place - corner })
+  any kept: List<Size> { is_selection(line, vertices, kept) }
 }
 
-spec fn is_selection(line: [Mark], marks: [Mark], kept: [Size]) -> Bool {
-  keeps_shape(kept, marks)
-    and kept.last() == marks.size - 1
+spec fn is_selection(line: [Vertex], vertices: [Vertex], kept: [Size]) -> Bool {
+  keeps_shape(kept, vertices)
+    and kept.last() == vertices.size - 1
     and line.size == kept.size
-    and every i, at in kept { at < marks.size and identical(line[i], marks[at]) }
+    and every i, at in kept { at < vertices.size and identical(line[i], vertices[at]) }
 }
 
-spec fn keeps_shape(kept: [Size], marks: [Mark]) -> Bool {
+spec fn keeps_shape(kept: [Size], vertices: [Vertex]) -> Bool {
   kept.first() == 0
-    and (every at in kept { at < marks.size })
-    and every i in 1..kept.size { can_join(marks, kept[i - 1], kept[i]) }
+    and (every at in kept { at < vertices.size })
+    and every i in 1..kept.size { can_join(vertices, kept[i - 1], kept[i]) }
 }
 
 // A straight line between the two leaves out no labelled point, and passes within 0.1 mm of the
 // rest.
-spec fn can_join(marks: [Mark], from: Int, to: Int) -> Bool {
-  0 <= from < to < marks.size and every i in from + 1..to {
-    marks[i].label.is_empty()
-      and distance_to_segment(marks[from].place, marks[to].place, marks[i].place) <= 0.01
+spec fn can_join(vertices: [Vertex], from: Int, to: Int) -> Bool {
+  0 <= from < to < vertices.size and every i in from + 1..to {
+    vertices[i].label.is_empty()
+      and distance_to_segment(vertices[from].place, vertices[to].place, vertices[i].place) <= 0.01
   }
 }
 
@@ -231,14 +234,14 @@ pub fn Sheet.to_csv(self) -> Text {
     if plot.grain is some(grain) { write_line(edit writer, plot.name, "grain", grain) }
   }
 
-  // Without this mark, spreadsheets misread accented names.
+  // Without a byte order mark, spreadsheets misread accented names.
   "\u{feff}{writer.take_text()}"
 }
 
-fn write_line(edit writer: csv.Writer, piece: Str, line: Str, marks: [Mark]) {
-  for i, mark in marks {
-    (across, down) = (centimetres(mark.place.x), centimetres(mark.place.y))
-    writer.write_row([piece, line, "{i + 1}", across, down, mark.label])
+fn write_line(edit writer: csv.Writer, piece: Str, line: Str, vertices: [Vertex]) {
+  for i, vertex in vertices {
+    (across, down) = (centimetres(vertex.place.x), centimetres(vertex.place.y))
+    writer.write_row([piece, line, "{i + 1}", across, down, vertex.label])
   }
 }
 
@@ -286,9 +289,9 @@ fn Plot.svg(self, corner: Point, size: Str) -> Html {
   }
 
   // Only the corners are labelled. A dart's name has a space in it.
-  for mark in @stitching[1..] {
-    if not mark.label.is_empty() and not mark.label.has(' ') {
-      parts.push(svg_text(mark.place + point(0.15, 0.55), "0.45", mark.label))
+  for vertex in @stitching[1..] {
+    if not vertex.label.is_empty() and not vertex.label.has(' ') {
+      parts.push(svg_text(vertex.place + point(0.15, 0.55), "0.45", vertex.label))
     }
   }
 
@@ -328,6 +331,6 @@ fn svg_text(place: Point, height: Str, text: Str) -> Html {
   "<text x='{x}' y='{y}' font-size='{height}'>{text}</text>"
 }
 
-fn svg_points(marks: [Mark]) -> Text {
-  marks.map(mark => "{centimetres(mark.place.x)},{centimetres(mark.place.y)}").join(" ")
+fn svg_points(vertices: [Vertex]) -> Text {
+  vertices.map(vertex => "{centimetres(vertex.place.x)},{centimetres(vertex.place.y)}").join(" ")
 }

@@ -61,7 +61,7 @@ test "the plotted lines are within 0.3 mm of the drafted ones" {
     (Table(sheet(skirt, size).to_csv()).of_piece(piece), skirt.finished(piece, size))
   corner = geometry.bounds(shape.cutting)?.low else panic("it has points")
   expect_same_line(plotted.line("cut"), shape.cutting.map(place => place - corner))
-  expect_same_line(plotted.line("stitch"), shape.stitching.map(mark => mark.place - corner))
+  expect_same_line(plotted.line("stitch"), shape.stitching.map(vertex => vertex.place - corner))
   expect plotted.line("stitch").size < 30
 }
 

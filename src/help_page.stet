@@ -17,7 +17,7 @@ const common_keys = [
   ("Tab", "turn the page. q quits"),
 ]
 
-const marks = [
+const marking_keys = [
   ("s", "the sides start together, as they were picked. Its form changes that"),
   ("b", "marks both sides, at a distance along the first with its darts closed"),
   ("", "the mate's is less by the ease before it, or in proportion if blank"),
@@ -39,7 +39,7 @@ pub fn show() {
     for tool in Tool.all { entry("{tool.key}", "{tool.title}: {tool.usage}") }
     section("On any page", common_keys)
     section("In a formula", formula_parts)
-    section("Marking pieces for cutting", marks)
+    section("Marking pieces for cutting", marking_keys)
   }))
 }
 

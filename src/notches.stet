@@ -24,7 +24,7 @@ pub data Spot { edge: Text, distance: F64, place: Point, heading: Point }
 pub data PlacedNotch { first: Spot, second: Spot }
 
 // One mark of a notch on one piece. Its line starts at the stitching.
-pub data Tick { notch: Text, line: Segment }
+pub data Mark { notch: Text, line: Segment }
 
 // Stitching that no dart or join breaks. It's sewn between these distances along the edge that's at
 // this position in its side.
@@ -126,6 +126,6 @@ fn stopped_end(across: Segment, shape: Shape) -> Point? {
   }
 
   if geometry.distance(line.start, line.end) < shortest_mark { return none }
-  reach = line.first_goes(:inside, shape.stitching.map(mark => mark.place)) else return line.end
+  reach = line.first_goes(:inside, shape.stitching.map(vertex => vertex.place)) else return line.end
   if reach < shortest_mark { none } else { line.start + line.heading() * reach }
 }

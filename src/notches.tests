@@ -98,7 +98,7 @@ test "a piece that a notch holds back is still checked" {
 fn marks(desk: Desk, piece: Str, size: Size = 0) -> List<Text> {
   source = desk.state.pattern
   step = source.draft.steps.first_where(each => each.name == piece) else panic("it has that piece")
-  source.drawings[size].ticks_on(step).map(tick => written([tick.line.start, tick.line.end]))
+  source.drawings[size].marks_on(step).map(mark => written([mark.line.start, mark.line.end]))
 }
 
 test "a notch is marked across the allowance of both pieces, and exported" {
@@ -289,7 +289,7 @@ fn taped(sewn: [Picked], spot: Spot, drawn: Drawing) -> F64 {
 
 // How far the place is from the nearest fold or stitching.
 fn clearance(shape: Shape, place: Point) -> F64 {
-  var nearest = outside_by(shape.stitching.map(mark => mark.place), place).abs()
+  var nearest = outside_by(shape.stitching.map(vertex => vertex.place), place).abs()
   for fold in shape.folds { nearest = min(nearest, -fold.left_by(place)) }
   nearest
 }
@@ -327,7 +327,7 @@ fn expect_inward_mark(line: Segment, inward: Point, outline: Outline) {
 fn expect_mark(line: Segment, side: MeantSide, outline: Outline, shape: Shape) {
   outward = side.normal(side.fraction_of(line.start)) * outline.outward()
   (reach, width) = ((line.end - line.start).dot(outward), side.allowance else 0.0)
-  stitching = shape.stitching.map(mark => mark.place)
+  stitching = shape.stitching.map(vertex => vertex.place)
   if reach <= 0.0 or width == 0.0 {
     expect_inward_mark(line, -outward, outline)
     blocked = line.start + outward * 0.02
@@ -379,11 +379,11 @@ fn check_random_notch(edit rng: random.Rng) {
   unmarked = drawing.draw(draft_of(list), source.chart.sizes[0])
   expect drawn.pieces == unmarked.pieces
   shape = drawn.pieces.get(outline.name) else return
-  ticks = drawn.ticks_on(list[list.size - 1])
-  expect ticks.map(tick => tick.line.start) == [placed.first.place, placed.second.place]
+  on_piece = drawn.marks_on(list[list.size - 1])
+  expect on_piece.map(mark => mark.line.start) == [placed.first.place, placed.second.place]
   for i, spot in [placed.first, placed.second] {
     own = picked.first_where(each => each.edge == spot.edge) else panic("it's on the piece")
-    expect_mark(ticks[i].line, own.side, outline, shape)
+    expect_mark(on_piece[i].line, own.side, outline, shape)
   }
 }
 
@@ -411,10 +411,10 @@ fn check_marks_near_corners(seed: u64) {
   drawn = drawing.draw(source, source.chart.sizes[0])
   shape = drawn.pieces.get(outline.name) else return
   edges = list[list.size - 1].edges()
-  for tick in drawn.ticks_on(list[list.size - 1]) {
-    at = edges.find(drawn.notches[tick.notch].first.edge) else panic("it's on the piece")
-    expect_mark(tick.line, outline.sides[at], outline, shape)
-    expect outside_by(shape.cutting, tick.line.end) < 0.015
+  for mark in drawn.marks_on(list[list.size - 1]) {
+    at = edges.find(drawn.notches[mark.notch].first.edge) else panic("it's on the piece")
+    expect_mark(mark.line, outline.sides[at], outline, shape)
+    expect outside_by(shape.cutting, mark.line.end) < 0.015
   }
 }
 
@@ -424,7 +424,7 @@ fn check_random_marks(seed: u64) -> List<F64> {
   list = steps_for(random_sides(edit rng), edit rng)
   source = Pattern(in_one_size(list + notches_near_ends(list, edit rng)))
   cut = exported_cut(source) else return []
-  lines = source.drawings[0].ticks_on(list[list.size - 1]).map(tick => tick.line)
+  lines = source.drawings[0].marks_on(list[list.size - 1]).map(mark => mark.line)
   for line in lines {
     for share in [0.0, 0.25, 0.5, 0.75, 1.0] {
       expect outside_by(cut, line.start.mix(line.end, share)) < 0.03

@@ -190,7 +190,7 @@ pub fn Pattern.strays(self) -> List<Stray> {
   // Every seam or dart on an edge that no piece has is listed with that edge, and no other is.
   claim every step in @draft.steps {
     every edge: Text {
-      if @draft.strands(step, edge) {
+      if @draft.is_stray_edge(step, edge) {
         any listed in result {
           listed.step == step.name and listed.kind == step.kind() and listed.edges.has(edge)
         }
@@ -202,7 +202,7 @@ pub fn Pattern.strays(self) -> List<Stray> {
     not listed.edges.is_empty() and any step in @draft.steps {
       step.name == listed.step
         and step.kind() == listed.kind
-        and every edge in listed.edges { @draft.strands(step, edge) }
+        and every edge in listed.edges { @draft.is_stray_edge(step, edge) }
     }
   }
 
@@ -236,7 +236,7 @@ pub fn Pattern.problems(self) -> List<Text> {
   // And every seam and dart is on the edges of pieces.
   claim if result.is_empty() {
     every step in @draft.steps {
-      every edge: Text { not @draft.strands(step, edge) }
+      every edge: Text { not @draft.is_stray_edge(step, edge) }
     }
   }
 

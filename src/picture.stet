@@ -73,9 +73,9 @@ pub fn paint(edit frame: Frame, source: Pattern, scene: Scene) {
   }
 
   for step in source.draft.steps {
-    for tick in drawn.ticks_on(step) {
-      style = if tick.notch == scene.selected?.name { selected_style } else { notch_style }
-      trace_notch(edit canvas, camera, tick.line, style)
+    for mark in drawn.marks_on(step) {
+      style = if mark.notch == scene.selected?.name { selected_style } else { notch_style }
+      trace_notch(edit canvas, camera, mark.line, style)
     }
   }
 

@@ -23,8 +23,8 @@ pub data Border {
   allowance: F64?,
 }
 
-// Corners and the points of darts have labels, and the points along a curve don't.
-pub data Mark { place: Point, label: Text = "" }
+// A point of a line. Corners and the points of darts have labels, and those along a curve don't.
+pub data Vertex { place: Point, label: Text = "" }
 
 // The cloth beyond an edge, and which side of it that's on, going the way that the edge was drawn.
 pub data Margin { width: F64, is_on_left: Bool }
@@ -36,7 +36,7 @@ pub data Corner { place: Point, inward: Point }
 pub data Shape {
   outline: List<Point>,
   corners: List<Corner>,
-  stitching: List<Mark>,
+  stitching: List<Vertex>,
   cutting: List<Point>,
   folds: List<Segment>,
   grain: Segment?,
@@ -83,7 +83,7 @@ pub fn shape(borders: [Border], grain: Segment? = none) -> Shape {
   Shape {
     outline,
     corners: List.filled_by(borders.size, at => corner_of(borders, at, is_clockwise)),
-    stitching: borders.flat_map(border => border.marks()),
+    stitching: borders.flat_map(border => border.vertices()),
     cutting: cut,
     folds,
     grain,
@@ -267,27 +267,27 @@ fn Border.check_off_fold(self, fold: Segment) {
   }
 }
 
-fn labelled(path: [Point], first: Str, last: Str) -> List<Mark> {
-  var marks = path.map(place => Mark { place })
-  marks[0].label = first
-  marks[path.size - 1].label = last
-  marks
+fn labelled(path: [Point], first: Str, last: Str) -> List<Vertex> {
+  var vertices = path.map(place => Vertex { place })
+  vertices[0].label = first
+  vertices[path.size - 1].label = last
+  vertices
 }
 
 // The far corner is left for the next border.
-fn Border.marks(self) -> List<Mark> {
-  var marks = List<Mark>(), start = 0.0, start_label = ""
+fn Border.vertices(self) -> List<Vertex> {
+  var vertices = List<Vertex>(), start = 0.0, start_label = ""
   for dart in @darts {
-    marks += labelled(geometry.section(@path, start, dart.start), start_label, dart.name)
-    marks.push(Mark { place: dart.tip, label: "{dart.name} tip" })
+    vertices += labelled(geometry.section(@path, start, dart.start), start_label, dart.name)
+    vertices.push(Vertex { place: dart.tip, label: "{dart.name} tip" })
     (start, start_label) = (dart.end, dart.name)
   }
 
-  marks += labelled(geometry.section(@path, start, geometry.length(@path)), start_label, "")
-  if @is_reversed { marks.reverse() }
-  marks[0].label = @corner
-  marks.truncate(marks.size - 1)
-  marks
+  vertices += labelled(geometry.section(@path, start, geometry.length(@path)), start_label, "")
+  if @is_reversed { vertices.reverse() }
+  vertices[0].label = @corner
+  vertices.truncate(vertices.size - 1)
+  vertices
 }
 
 // Gives each part of a path this edge's allowance.

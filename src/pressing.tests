@@ -205,7 +205,9 @@ fn walk_round(outline: Outline, at: Size, from: Point, is_forward: Bool) -> List
 
 // Its ends, in the outline's order, or the other way round if `way` is -1.
 fn mouth(shape: Shape, dart: MeantDart, way: F64 = 1.0) -> (Point, Point) {
-  [first, second] = shape.stitching.filter(mark => mark.label == dart.name).map(mark => mark.place)
+  [first, second] = shape.stitching
+      .filter(vertex => vertex.label == dart.name)
+      .map(vertex => vertex.place)
     else panic("a mouth has two ends")
   if way > 0.0 { (first, second) } else { (second, first) }
 }
@@ -303,7 +305,7 @@ fn needed_cloth(outline: Outline, shape: Shape, at: Size, dart: MeantDart) -> Li
 
 // How far the worst of these places is outside the cutting line, or inside the stitching.
 fn shortfall(shape: Shape, needed: [Point]) -> F64 {
-  stitching = shape.stitching.map(mark => mark.place)
+  stitching = shape.stitching.map(vertex => vertex.place)
   var worst = 0.0
   for place in needed {
     worst = max(worst, max(outside_by(shape.cutting, place), -outside_by(stitching, place)))

@@ -42,14 +42,14 @@ test "a mismatch is reported with its amount, in just the sizes that have it" {
 
 // This walks the lines that are exported, and shares nothing with the seam's own arithmetic.
 fn stitched_between(shape: Shape, from: Str, to: Str) -> F64 {
-  marks = shape.stitching
-  first = marks.find_where(mark => mark.label == from) else panic("it has that corner")
-  last = marks.find_where(mark => mark.label == to) else panic("it has that corner")
+  vertices = shape.stitching
+  first = vertices.find_where(vertex => vertex.label == from) else panic("it has that corner")
+  last = vertices.find_where(vertex => vertex.label == to) else panic("it has that corner")
   var total = 0.0
   for i in first..last {
-    is_leg = marks[i].label.ends_with("tip") or marks[i + 1].label.ends_with("tip")
+    is_leg = vertices[i].label.ends_with("tip") or vertices[i + 1].label.ends_with("tip")
     if not is_leg {
-      total += geometry.distance(marks[i].place, marks[i + 1].place)
+      total += geometry.distance(vertices[i].place, vertices[i + 1].place)
     }
   }
 
