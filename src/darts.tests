@@ -167,19 +167,28 @@ fn check_random_darts(edit rng: random.Rng) {
     point(F64(x), F64(rng.between(if 8 < x < 12 { 6 } else { 1 }, 9) * 2))
   })
 
-  var borders =
-    upright.map(each => Border { ..each, path: each.path.map(place => turned(place, angle)) })
+  var borders = copy upright
+  for edit border in borders {
+    border.edge.path = border.edge.path.map(place => turned(place, angle))
+  }
+
   var placed = List<GridDart>()
   for _ in 0..rng.between(2, 6) {
     (at, tip, half) = (rng.below(borders.size), tips[rng.below(3)], F64(rng.between(1, 3)))
     edit border = borders[at]
-    dart = place("dart", border.path, turned(tip, angle), 2.0 * half, border.darts) catch _ {
+    dart = place(
+      "dart",
+      border.edge.path,
+      turned(tip, angle),
+      2.0 * half,
+      border.edge.darts,
+    ) catch _ {
       continue
     }
 
-    border.darts = (border.darts + [dart]).sorted_by(each => each.start)
+    border.edge.darts = (border.edge.darts + [dart]).sorted_by(each => each.start)
 
-    (start, end) = (upright[at].path[0], upright[at].path[1])
+    (start, end) = (upright[at].edge.path[0], upright[at].edge.path[1])
     (foot, along) = if start.y == end.y {
       (point(tip.x, start.y), point(half, 0.0))
     } else {
@@ -189,7 +198,7 @@ fn check_random_darts(edit rng: random.Rng) {
     placed.push(GridDart { ends: [foot - along, foot + along], tip })
   }
 
-  if can_be_sewn(upright.map(border => border.path), placed) {
+  if can_be_sewn(upright.map(border => border.edge.path), placed) {
     drawn = shape(borders) catch e {
       // The peak of a dart in one of the slot's walls can block the slot.
       expect placed.any(
@@ -219,8 +228,8 @@ test "darts with their tips in one place are each drawn as they would be alone" 
     corners.map(place => (place.x.to_int_clamped(-30, 30), place.y.to_int_clamped(-30, 30)))
   )
   for edit border in plain {
-    guide = border.path[0].mix(border.path[1], 0.5) * (0.98 + 0.04 * rng.float())
-    border.path = geometry.bezier([border.path[0], guide, border.path[1]])
+    guide = border.edge.path[0].mix(border.edge.path[1], 0.5) * (0.98 + 0.04 * rng.float())
+    border.edge.path = geometry.bezier([border.edge.path[0], guide, border.edge.path[1]])
   }
 
   // Points that are worked out in different ways may land up to a hair apart.
@@ -229,14 +238,16 @@ test "darts with their tips in one place are each drawn as they would be alone" 
   var darted = copy plain
   for edit border in darted {
     tip = centre + on_circle(rng.float() * tau) * scatter
-    border.darts = [place(border.edge, border.path, tip, 0.1 + 4.0 * rng.float(), [])]
+    border.edge.darts = [
+      place(border.edge.name, border.edge.path, tip, 0.1 + 4.0 * rng.float(), []),
+    ]
   }
 
   together = shape(darted)
   for i, border in darted {
     alone = shape(copy plain[..i] + [border] + plain[i + 1..])
-    legs = alone.stitching.filter(vertex => vertex.label.starts_with(border.edge))
-    expect together.stitching.filter(vertex => vertex.label.starts_with(border.edge)) == legs
+    legs = alone.stitching.filter(vertex => vertex.label.starts_with(border.edge.name))
+    expect together.stitching.filter(vertex => vertex.label.starts_with(border.edge.name)) == legs
 
     cap = alone.cutting.filter(place => distance(place, legs[0].place) < 6.0)
     expect not cap.is_empty() and cap.all(place => outside_by(together.cutting, place).abs() < hair)
@@ -247,7 +258,7 @@ test "darts with their tips in one place are each drawn as they would be alone" 
 // that.
 fn domed(bow: F64, depth: F64, intake: F64) -> List<Border> {
   var borders = panel()
-  edit top = borders[0]
+  edit top = borders[0].edge
   top.path = geometry.bezier([top.path[0], point(10.0, -2.0 * bow), top.path[1]])
   top.darts = [place("dart", top.path, point(10.0, depth - bow), intake, [])]
   borders
@@ -264,13 +275,10 @@ test "no dart, however short or wide, brings the cutting line inside the stitchi
     depth = 0.01 + 8.0 * rng.float().powi(4)
     var borders = domed(bow, depth, intake)
     if rng.chance(0.5) {
-      borders = borders.map(each => {
-        Border {
-          ..each,
-          path: each.path.map(mirrored),
-          darts: each.darts.map(dart => PlacedDart { ..dart, tip: mirrored(dart.tip) }),
-        }
-      })
+      for edit border in borders {
+        border.edge.path = border.edge.path.map(mirrored)
+        for edit dart in border.edge.darts { dart.tip = mirrored(dart.tip) }
+      }
     }
 
     drawn = shape(borders) catch _ {

@@ -2,9 +2,10 @@
 import ./chart { Body }
 import ./darts { PlacedDart }
 import ./draft { Draft }
+import ./edges { PlacedEdge }
 import ./formula { Formula }
 import ./geometry { Point, left_of, paper_reach, point }
-import ./notches { PlacedNotch, SewnEdge, Spot, Mark }
+import ./notches { Mark, PlacedNotch, Spot }
 import ./pieces { Border, Shape }
 import ./polygons { Segment }
 import ./refusal { refusal }
@@ -367,14 +368,21 @@ fn Drawing.shape_of(self, piece: steps.Piece, source: Draft) -> Shape {
 }
 
 fn Drawing.border(self, side: steps.Side, source: Draft) -> Border {
-  edge = source.edge(side.edge) else panic("a Draft's pieces are made of its edges")
   Border {
-    edge: side.edge,
+    edge: @edge_from(side.corner, side.edge, source),
     corner: side.corner,
-    is_reversed: edge.from != side.corner,
-    path: @edge_path(side.edge),
-    darts: @darts_on(side.edge),
     allowance: if side.allowance is :width(width) { @evaluate(width) } else { none },
+  }
+}
+
+// The edge with this name, followed from the point `start`.
+fn Drawing.edge_from(self, start: Str, name: Str, source: Draft) -> PlacedEdge {
+  edge = source.edge(name) else panic("a Draft's pieces and seams are made of its edges")
+  PlacedEdge {
+    name,
+    path: @edge_path(name),
+    darts: @darts_on(name),
+    is_reversed: edge.from != start,
   }
 }
 
@@ -396,22 +404,13 @@ fn Drawing.placed_notch(self, notch: steps.Notch, source: Draft) -> PlacedNotch 
   seam = source.seam(notch.seam) else panic("a Draft's notches are on its seams")
   direction = seam.direction else panic("a seam with a notch has a direction")
   notches.place(
-    @sewn_edges(seam.first, direction.first, source),
-    @sewn_edges(seam.second, direction.second, source),
+    @seam_side(seam.first, direction.first, source),
+    @seam_side(seam.second, direction.second, source),
     @evaluate(notch.distance),
     if notch.ease is some(ease) { @evaluate(ease) } else { none },
   )
 }
 
-fn Drawing.sewn_edges(self, side: [Text], starts: [Text], source: Draft) -> List<SewnEdge> {
-  List.filled_by(side.size, i => {
-    name = side[i]
-    edge = source.edge(name) else panic("a Draft's seams are made of its edges")
-    SewnEdge {
-      name,
-      is_reversed: edge.from != starts[i],
-      path: @edge_path(name),
-      darts: @darts_on(name),
-    }
-  })
+fn Drawing.seam_side(self, side: [Text], starts: [Text], source: Draft) -> List<PlacedEdge> {
+  List.filled_by(side.size, i => @edge_from(starts[i], side[i], source))
 }

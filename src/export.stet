@@ -5,7 +5,7 @@ import ./drawing { Drawing }
 import ./geometry { Point, distance_to_segment, point }
 import ./notches { Mark }
 import ./pattern { Impossible, Pattern }
-import ./pieces { Vertex, Shape }
+import ./pieces { Shape, Vertex }
 import ./polygons { Segment }
 import ./steps { Step }
 

@@ -1,5 +1,5 @@
 // Places notches on the edges of a seam, and marks them on pieces.
-import ./darts { PlacedDart }
+import ./edges { Part, PlacedEdge }
 import ./geometry { Point, left_of }
 import ./matching { Length, OffSide, Station }
 import ./pieces { Shape }
@@ -14,9 +14,6 @@ const inward_depth = 0.5
 // Two points that are closer than this may be plotted as one.
 const shortest_mark = 0.02
 
-// One edge of a seam, in one size. It's reversed if it's sewn from the end that it was drawn to.
-pub data SewnEdge { name: Text, is_reversed: Bool, path: List<Point>, darts: List<PlacedDart> }
-
 // Where a notch is on one side. Its distance is from the seam's start, with darts closed, and its
 // heading is the way that the edge was drawn there.
 pub data Spot { edge: Text, distance: F64, place: Point, heading: Point }
@@ -26,15 +23,11 @@ pub data PlacedNotch { first: Spot, second: Spot }
 // One mark of a notch on one piece. Its line starts at the stitching.
 pub data Mark { notch: Text, line: Segment }
 
-// Stitching that no dart or join breaks. It's sewn between these distances along the edge that's at
-// this position in its side.
-data Part { edge: Size, from: F64, to: F64 }
-
-pub fn place(first: [SewnEdge], second: [SewnEdge], distance: F64, ease: F64?) -> PlacedNotch {
-  (first_parts, second_parts) = (parts_of(first), parts_of(second))
+pub fn place(first: [PlacedEdge], second: [PlacedEdge], distance: F64, ease: F64?) -> PlacedNotch {
+  (first_parts, second_parts) = (parts_along(first), parts_along(second))
   pair = matching.pair(
-    first_parts.map(part => part.length()),
-    second_parts.map(part => part.length()),
+    first_parts.map(((_, part)) => length_of(part)),
+    second_parts.map(((_, part)) => length_of(part)),
     to_nanometres(distance) else fail falls_off(:first),
     if ease is some(amount) { to_nanometres(amount) else fail falls_off(:second) } else { none },
   ) catch OffSide(side) {
@@ -54,28 +47,20 @@ fn to_nanometres(centimetres: F64) -> Int? {
   (centimetres * nanometres_per_cm).round().to_int(-(1 << 60), 1 << 60)
 }
 
-fn Part.length(self) -> Length {
-  to_nanometres((@to - @from).abs()) else panic("lengths are of things on the paper")
-}
-
-fn parts_of(side: [SewnEdge]) -> List<Part> {
-  var parts = List<Part>()
-  for at, edge in side {
-    var ends: List<F64> = [0.0]
-    for dart in edge.darts { ends += [dart.start, dart.end] }
-    ends.push(geometry.length(edge.path))
-    if edge.is_reversed { ends.reverse() }
-    for i in 0..ends.size by 2 {
-      parts.push(Part { edge: at, from: ends[i], to: ends[i + 1] })
-    }
-  }
-
+// Every part of a side, in order, with its edge's position in the side.
+fn parts_along(side: [PlacedEdge]) -> List<(Size, Part)> {
+  var parts = List<(Size, Part)>()
+  for at, edge in side { parts += edge.parts().map(part => (at, part)) }
   parts
 }
 
-fn spot_at(station: Station, side: [SewnEdge], parts: [Part]) -> Spot {
-  part = parts[station.part]
-  (edge, within) = (side[part.edge], F64(station.within) / nanometres_per_cm)
+fn length_of(part: Part) -> Length {
+  to_nanometres((part.to - part.from).abs()) else panic("lengths are of things on the paper")
+}
+
+fn spot_at(station: Station, side: [PlacedEdge], parts: [(Size, Part)]) -> Spot {
+  (at, part) = parts[station.part]
+  (edge, within) = (side[at], F64(station.within) / nanometres_per_cm)
   along = if edge.is_reversed { part.from - within } else { part.from + within }
   Spot {
     edge: edge.name,

@@ -1,5 +1,6 @@
 // Plain pieces for tests that work on borders, with no draft.
 import ./darts
+import ./edges { PlacedEdge }
 import ./geometry { Point, point }
 import ./pieces { Border }
 import ./rulers { ring_of }
@@ -8,21 +9,16 @@ import ./rulers { ring_of }
 pub fn borders_of(corners: [(Int, Int)]) -> List<Border> {
   ring = ring_of(corners)
   List.filled_by(ring.size, i => {
-    path: List<Point> = [ring[i], ring[(i + 1) % ring.size]]
+    var path: List<Point> = [ring[i], ring[(i + 1) % ring.size]]
     is_reversed = i % 2 == 0
-    Border {
-      edge: "edge {i}",
-      corner: "P{i}",
-      is_reversed,
-      path: if is_reversed { path.reversed() } else { path },
-      darts: [],
-      allowance: 1.0,
-    }
+    if is_reversed { path.reverse() }
+    edge = PlacedEdge { name: "edge {i}", path, darts: [], is_reversed }
+    Border { edge, corner: "P{i}", allowance: 1.0 }
   })
 }
 
 pub fn panel() -> List<Border> { borders_of([(0, 0), (20, 0), (20, 30), (0, 30)]) }
 
 pub fn add_dart(edit border: Border, x: F64, y: F64) {
-  border.darts.push(darts.place("dart", border.path, point(x, y), 4.0, border.darts))
+  border.edge.darts.push(darts.place("dart", border.edge.path, point(x, y), 4.0, border.edge.darts))
 }

@@ -1,9 +1,10 @@
 // Turns a closed run of edges into the lines to stitch and to cut.
 import ./cutting { Stretch }
 import ./darts { PlacedDart }
-import ./geometry { Point, distance, hair, point_along }
+import ./edges { PlacedEdge }
+import ./geometry { Point, distance, hair }
 import ./polygons { Segment }
-import ./pressing { Mouth, Part, Role }
+import ./pressing { Chord, Mouth, Role }
 import ./refusal { refusal }
 import ./slits
 
@@ -11,14 +12,11 @@ import ./slits
 // export, that's still under 0.3 mm.
 const thinnest_fan = 0.01
 
-// One edge of a piece, in one size. The edge may have been drawn from either end.
+// One edge of a piece, in one size.
 pub data Border {
-  edge: Text,
+  edge: PlacedEdge,
   // The point where the outline comes onto this edge.
   corner: Text,
-  is_reversed: Bool,
-  path: List<Point>,
-  darts: List<PlacedDart>,
   // An edge that lies on the fold of the cloth has none.
   allowance: F64?,
 }
@@ -49,7 +47,7 @@ pub data Shape {
 }
 
 pub fn shape(borders: [Border], grain: Segment? = none) -> Shape {
-  outline = borders.flat_map(border => border.oriented(border.path))
+  outline = borders.flat_map(border => border.edge.points())
   if polygons.crosses_itself(outline) { fail refusal("its outline crosses itself") }
   for border in borders { border.check(outline) }
   if has_crossing_dart(borders) { fail refusal("a dart crosses its outline or another dart") }
@@ -57,8 +55,8 @@ pub fn shape(borders: [Border], grain: Segment? = none) -> Shape {
   is_clockwise = polygons.signed_area(outline) > 0.0
   for border in borders { border.check_mouths(is_clockwise) }
 
-  parts = List.filled_by(borders.size, at => parts_of(borders, at, is_clockwise))
-  edges = List.filled_by(borders.size, at => borders[at].capped(parts[at], is_clockwise))
+  chords = List.filled_by(borders.size, at => chords_of(borders, at, is_clockwise))
+  edges = List.filled_by(borders.size, at => borders[at].capped(chords[at], is_clockwise))
   capped = clockwise(edges.flat_map(edge => edge), is_clockwise)
   var cut = cutting.cutting_line(capped) else fail refusal("its cutting line can't be traced")
   var folds = List<Segment>()
@@ -78,12 +76,12 @@ pub fn shape(borders: [Border], grain: Segment? = none) -> Shape {
 
   if grain is some(line) { check_grain(line, outline) }
 
-  dart_names = borders.flat_map(border => border.darts.map(dart => dart.name))
-  short = pressing.short_darts(parts.flat_map(edge => edge), cut)
+  dart_names = borders.flat_map(border => border.edge.darts.map(dart => dart.name))
+  short = pressing.short_darts(chords.flat_map(edge => edge), cut)
   Shape {
     outline,
     corners: List.filled_by(borders.size, at => corner_of(borders, at, is_clockwise)),
-    stitching: borders.flat_map(border => border.vertices()),
+    stitching: borders.flat_map(border => border.stitching()),
     cutting: cut,
     folds,
     grain,
@@ -96,7 +94,7 @@ pub fn shape(borders: [Border], grain: Segment? = none) -> Shape {
 // The corner where the outline comes onto the edge at `at`.
 fn corner_of(borders: [Border], at: Size, is_clockwise: Bool) -> Corner {
   (before, after) = (borders[(at - 1).floor_mod(borders.size)], borders[at])
-  (back, onward) = (before.oriented(before.path).reversed(), after.oriented(after.path))
+  (back, onward) = (before.edge.points().reversed(), after.edge.points())
   (place, hand) = (onward[0], if is_clockwise { 1.0 } else { -1.0 })
   leaving = (onward[1] - place).normalize_or_zero()
   drawn = halving((back[1] - place).normalize_or_zero(), leaving) * hand
@@ -120,19 +118,18 @@ fn check_grain(grain: Segment, outline: [Point]) {
 }
 
 fn check_slits(borders: [Border], edges: [List<Stretch>], folds: [Segment], is_clockwise: Bool) {
-  drafted =
-    borders.map(border => clockwise(border.stretches(border.oriented(border.path)), is_clockwise))
+  drafted = borders.map(border => clockwise(border.stretches(border.edge.points()), is_clockwise))
   capped = edges.map(edge => clockwise(edge, is_clockwise))
   if slits.first_narrow(drafted, capped) is some(slit) {
-    (first, second) = (borders[slit.0].edge, borders[slit.1].edge)
+    (first, second) = (borders[slit.0].edge.name, borders[slit.1].edge.name)
     facing = if slit.0 == slit.1 { "two parts of {first}" } else { "{first} and {second}" }
     fail refusal("{facing} are too close for their allowances")
   }
 
   for fold in folds {
     slit = slits.first_narrow_across(fold, drafted, capped) else continue
-    whose = if slit.0 == slit.1 { "its" } else { "{borders[slit.1].edge}'s" }
-    facing = "{borders[slit.0].edge} and {whose} mirror image"
+    whose = if slit.0 == slit.1 { "its" } else { "{borders[slit.1].edge.name}'s" }
+    facing = "{borders[slit.0].edge.name} and {whose} mirror image"
     fail refusal("{facing} are too close for their allowances")
   }
 }
@@ -141,11 +138,11 @@ fn check_slits(borders: [Border], edges: [List<Stretch>], folds: [Segment], is_c
 fn has_crossing_dart(borders: [Border]) -> Bool {
   var earlier = List<List<Point>>()
   for at, border in borders {
-    for dart in border.darts {
+    for dart in border.edge.darts {
       around = outline_without_mouth(borders, at, dart).map(stretch => stretch.line)
       if polygons.detour_touches(around, dart.tip) { return true }
 
-      legs = dart.legs(border.path)
+      legs = dart.legs(border.edge.path)
       if earlier.any(other => darts.collide(legs, other)) { return true }
       earlier.push(legs)
     }
@@ -158,47 +155,37 @@ fn has_crossing_dart(borders: [Border]) -> Bool {
 // Its border is at `at`.
 fn outline_without_mouth(borders: [Border], at: Size, dart: PlacedDart) -> List<Stretch> {
   own = borders[at]
-  before = own.oriented(geometry.section(own.path, 0.0, dart.start))
-  after = own.oriented(geometry.section(own.path, dart.end, geometry.length(own.path)))
-  (leaving, returning) = if own.is_reversed { (before, after) } else { (after, before) }
-  var around = own.stretches(leaving)
+  (before, after) = own.edge.either_side_of(dart)
+  var around = own.stretches(after)
   for passed in 1..borders.size {
     other = borders[(at + passed) % borders.size]
-    around += other.stretches(other.oriented(other.path))
+    around += other.stretches(other.edge.points())
   }
 
-  around + own.stretches(returning)
+  around + own.stretches(before)
 }
 
-// Returns the parts of the edge at `at`, in the borders' order, with a cap for each dart.
-fn parts_of(borders: [Border], at: Size, is_clockwise: Bool) -> List<Part> {
-  own = borders[at]
-  var parts = List<Part>(), start = 0.0
-  for dart in own.darts {
+// Returns the chords of the edge at `at`, in the borders' order, with a cap for each dart.
+fn chords_of(borders: [Border], at: Size, is_clockwise: Bool) -> List<Chord> {
+  Border { edge, allowance, .. } = borders[at]
+  role: Role = if allowance is none { :fold } else { :stitching }
+  var chords = List<Chord>()
+  for part in edge.parts() {
+    chords += polygons.open_segments(edge.points_of(part)).map(line => Chord { line, role })
+    dart = part.next_dart else continue
     around = clockwise(outline_without_mouth(borders, at, dart), is_clockwise)
-    mouth = Mouth { dart, cap: dart.cap(around, own.allowance else 0.0) }
-    parts += own.parts_between(start, dart.start)
-    parts.push(Part { line: own.mouth_of(dart), role: :mouth(mouth) })
-    start = dart.end
+    mouth = Mouth { dart, cap: dart.cap(around, allowance else 0.0) }
+    chords.push(Chord { line: edge.mouth_of(dart), role: :mouth(mouth) })
   }
 
-  parts += own.parts_between(start, geometry.length(own.path))
-  if own.is_reversed { parts.reversed().map(part => part.flipped()) } else { parts }
-}
-
-fn Border.parts_between(self, start: F64, end: F64) -> List<Part> {
-  role: Role = if @allowance is none { :fold } else { :stitching }
-  polygons.open_segments(geometry.section(@path, start, end)).map(line => Part { line, role })
-}
-
-fn Border.mouth_of(self, dart: PlacedDart) -> Segment {
-  Segment { start: point_along(@path, dart.start), end: point_along(@path, dart.end) }
+  chords
 }
 
 // The edge, going over the peak of each dart, with its allowance whole to both ends.
-fn Border.capped(self, parts: [Part], is_clockwise: Bool) -> List<Stretch> {
-  var edge = @stretches(parts.flat_map(part => part.capped()) + [parts[parts.size - 1].line.end])
-  (path, width) = (@oriented(@path), @allowance else 0.0)
+fn Border.capped(self, chords: [Chord], is_clockwise: Bool) -> List<Stretch> {
+  var edge =
+    @stretches(chords.flat_map(chord => chord.capped()) + [chords[chords.size - 1].line.end])
+  (path, width) = (@edge.points(), @allowance else 0.0)
   left = if is_clockwise { width } else { -width }
   edge[0].start_fan = geometry.swing_behind(path, left, thinnest_fan)
   edge[edge.size - 1].end_fan = geometry.swing_behind(path.reversed(), -left, thinnest_fan)
@@ -210,51 +197,48 @@ fn clockwise(take stretches: List<Stretch>, is_clockwise: Bool) -> List<Stretch>
   stretches.reversed().map(each => each.flipped())
 }
 
-fn Border.oriented<T: Copy>(self, items: [T]) -> List<T> {
-  if @is_reversed { items.reversed() } else { copy items }
-}
-
 fn Border.check(self, outline: [Point]) {
   if @allowance is some(width) and not (0.0 <= width <= geometry.paper_reach) {
     fail refusal(
-      "the allowance on {@edge} is {if width < 0.0 { "negative" } else { "over 100 m" }}"
+      "the allowance on {@edge.name} is {if width < 0.0 { "negative" } else { "over 100 m" }}"
     )
   }
 
-  for dart in @darts {
+  for dart in @edge.darts {
     if not polygons.encloses(outline, dart.tip) { fail refusal("{dart.name} points outside it") }
   }
 }
 
 // Under a curve that bulges, a tip can be inside the piece and yet make its dart point outward.
 fn Border.check_mouths(self, is_clockwise: Bool) {
-  for dart in @darts {
-    if @with_piece_on_right(@mouth_of(dart), is_clockwise).left_by(dart.tip) > -hair {
+  for dart in @edge.darts {
+    mouth = @edge.mouth_of(dart)
+    if (if is_clockwise { mouth } else { mouth.flipped() }).left_by(dart.tip) > -hair {
       fail refusal("{dart.name}'s tip isn't behind its mouth")
     }
   }
 }
 
 fn Border.margin(self, is_clockwise: Bool) -> Margin {
-  Margin { width: @allowance else 0.0, is_on_left: @is_reversed != is_clockwise }
+  Margin { width: @allowance else 0.0, is_on_left: @edge.is_reversed != is_clockwise }
 }
 
 // `line` has to run the way that the edge was drawn.
 fn Border.with_piece_on_right(self, line: Segment, is_clockwise: Bool) -> Segment {
-  if @is_reversed == is_clockwise { line.flipped() } else { line }
+  if @edge.is_reversed == is_clockwise { line.flipped() } else { line }
 }
 
 // Returns the edge as a line that has the whole piece on its right.
 fn Border.fold(self, borders: [Border], outline: [Point], is_clockwise: Bool) -> Segment {
-  drawn = Segment { start: @path[0], end: @path[@path.size - 1] }
-  if @path.any(place => drawn.distance_to(place) > hair) or not @darts.is_empty() {
-    fail refusal("{@edge} can't be a fold, since it's curved or has a dart")
+  drawn = Segment { start: @edge.path[0], end: @edge.path[@edge.path.size - 1] }
+  if @edge.path.any(place => drawn.distance_to(place) > hair) or not @edge.darts.is_empty() {
+    fail refusal("{@edge.name} can't be a fold, since it's curved or has a dart")
   }
 
   line = @with_piece_on_right(drawn, is_clockwise)
   for border in borders { border.check_off_fold(line) }
   if outline.any(place => line.left_by(place) > hair) {
-    fail refusal("it reaches past its fold, {@edge}")
+    fail refusal("it reaches past its fold, {@edge.name}")
   }
 
   line
@@ -262,32 +246,25 @@ fn Border.fold(self, borders: [Border], outline: [Point], is_clockwise: Bool) ->
 
 // No cloth lies past a fold, so an edge along its line would lose the whole of its allowance.
 fn Border.check_off_fold(self, fold: Segment) {
-  if @allowance is some(width) and width > 0.0 and fold.runs_along(@path) {
-    fail refusal("{@edge} lies along a fold, so give it an allowance of 0 or fold")
+  if @allowance is some(width) and width > 0.0 and fold.runs_along(@edge.path) {
+    fail refusal("{@edge.name} lies along a fold, so give it an allowance of 0 or fold")
   }
 }
 
-fn labelled(path: [Point], first: Str, last: Str) -> List<Vertex> {
-  var vertices = path.map(place => Vertex { place })
-  vertices[0].label = first
-  vertices[path.size - 1].label = last
-  vertices
-}
-
-// The far corner is left for the next border.
-fn Border.vertices(self) -> List<Vertex> {
-  var vertices = List<Vertex>(), start = 0.0, start_label = ""
-  for dart in @darts {
-    vertices += labelled(geometry.section(@path, start, dart.start), start_label, dart.name)
-    vertices.push(Vertex { place: dart.tip, label: "{dart.name} tip" })
-    (start, start_label) = (dart.end, dart.name)
+// It goes down and back up the legs of each dart. The far corner is left for the next border.
+fn Border.stitching(self) -> List<Vertex> {
+  var line = List<Vertex>(), label = copy @corner
+  for part in @edge.parts() {
+    places = @edge.points_of(part)
+    line.push(Vertex { place: places[0], label })
+    line += places[1..places.size - 1].map(place => Vertex { place })
+    dart = part.next_dart else continue
+    line.push(Vertex { place: places[places.size - 1], label: dart.name })
+    line.push(Vertex { place: dart.tip, label: "{dart.name} tip" })
+    label = dart.name
   }
 
-  vertices += labelled(geometry.section(@path, start, geometry.length(@path)), start_label, "")
-  if @is_reversed { vertices.reverse() }
-  vertices[0].label = @corner
-  vertices.truncate(vertices.size - 1)
-  vertices
+  line
 }
 
 // Gives each part of a path this edge's allowance.

@@ -3,21 +3,21 @@ import ./darts { Cap, PlacedDart }
 import ./geometry { Point, left_of, point }
 import ./polygons { Segment, open_segments }
 
-// A straight part of a piece's outline.
-pub data Part { line: Segment, role: Role }
+// A straight line between two neighbouring points of a piece's outline.
+pub data Chord { line: Segment, role: Role }
 
 pub type Role = stitching | fold | mouth(Mouth)
 
 pub data Mouth { dart: PlacedDart, cap: Cap }
 
-pub fn Part.flipped(self) -> Part { Part { ..self, line: @line.flipped() } }
+pub fn Chord.flipped(self) -> Chord { Chord { ..self, line: @line.flipped() } }
 
-// Its points, over the peak if it's a mouth. The last is left for the next part.
-pub fn Part.capped(self) -> List<Point> {
+// Its points, over the peak if it's a mouth. The last is left for the next chord.
+pub fn Chord.capped(self) -> List<Point> {
   if @role is :mouth(mouth) { [@line.start, mouth.cap.peak] } else { [@line.start] }
 }
 
-// Which way to go through a list of parts.
+// Which way to go through a list of chords.
 table Way  | step: Int {
   forward  | 1
   backward | -1
@@ -27,16 +27,16 @@ fn Way.opposite(self) -> Way {
   if self == :forward { :backward } else { :forward }
 }
 
-fn Part.line_going(self, way: Way) -> Segment {
+fn Chord.line_going(self, way: Way) -> Segment {
   if way == :forward { @line } else { @line.flipped() }
 }
 
-// Returns the darts that won't reach the seam. The parts go round the piece, either way.
-pub fn short_darts(parts: [Part], cut: [Point]) -> List<Text> {
+// Returns the darts that won't reach the seam. The chords go round the piece, either way.
+pub fn short_darts(chords: [Chord], cut: [Point]) -> List<Text> {
   var found = List<Text>()
-  for at, part in parts {
-    :mouth(Mouth { dart, cap }) = part.role else continue
-    if cap.falls_short or not reaches_stitching(parts, at, dart.tip, cut) { found.push(dart.name) }
+  for at, chord in chords {
+    :mouth(Mouth { dart, cap }) = chord.role else continue
+    if cap.falls_short or not reaches_stitching(chords, at, dart.tip, cut) { found.push(dart.name) }
   }
 
   found
@@ -44,14 +44,14 @@ pub fn short_darts(parts: [Part], cut: [Point]) -> List<Text> {
 
 // Whether both layers of the dart at `at` have cloth as far as the stitching, pressed either way.
 // They can't use what's inside the rest of the piece, or under another dart's peak.
-fn reaches_stitching(parts: [Part], at: Size, tip: Point, cut: [Point]) -> Bool {
-  mouth = parts[at].line
-  taken = parts[..at].flat_map(part => part.capped())
+fn reaches_stitching(chords: [Chord], at: Size, tip: Point, cut: [Point]) -> Bool {
+  mouth = chords[at].line
+  taken = chords[..at].flat_map(chord => chord.capped())
     + [mouth.start, tip]
-    + parts[at + 1..].flat_map(part => part.capped())
+    + chords[at + 1..].flat_map(chord => chord.capped())
   layers = [Layer(tip, mouth), Layer(tip, mouth.flipped())]
   for way in Way.all {
-    seam = seam_over(parts, at, tip, way)
+    seam = seam_over(chords, at, tip, way)
     for layer in layers {
       for needed in open_segments(seam.map(offset => layer.place(offset))) {
         if needed.first_goes(:outside, cut) is not none { return false }
@@ -99,18 +99,18 @@ fn Layer.past_dart(self, tip: Point, mouth: Segment) -> Layer {
 // Returns the stitching that lies over the dart at `at` once it's pressed, as offsets in a layer.
 // The other darts are closed, and the piece is opened out at its folds. It starts at the dart's
 // leg, and ends where the seam first leaves the dart.
-fn seam_over(parts: [Part], at: Size, tip: Point, first_way: Way) -> List<Point> {
-  mouth = parts[at].line_going(first_way).flipped()
+fn seam_over(chords: [Chord], at: Size, tip: Point, first_way: Way) -> List<Point> {
+  mouth = chords[at].line_going(first_way).flipped()
   flat = Layer(tip, mouth)
   crease = flat.offset_of(mouth.start.mix(mouth.end, 0.5))
   var pressed = Layer { ..flat, across: -flat.across }, here: Int = at, way = first_way
   var seam: List<Point> = [flat.offset_of(mouth.start)]
 
   // The seam may never leave a very blunt dart. This goes round the piece and its mirror image.
-  for _ in 0..2 * parts.size {
-    here = (here + way.step).floor_mod(parts.size)
-    line = parts[here].line_going(way)
-    match parts[here].role {
+  for _ in 0..2 * chords.size {
+    here = (here + way.step).floor_mod(chords.size)
+    line = chords[here].line_going(way)
+    match chords[here].role {
       :mouth(other) => pressed = pressed.past_dart(other.dart.tip, line)
       :fold => (pressed, way) = (pressed.mirrored(line), way.opposite())
       :stitching => {

@@ -134,14 +134,14 @@ test "a dart whose peak is held down is named with its size, and is still export
 
 test "a dart that's pressed past a corner reaches the wider allowance there" {
   var borders = borders_of([(0, 0), (12, 7), (29, 0)])
-  borders[0].darts = [darts.place("dart", borders[0].path, point(13.25, 1.75), 2.5, [])]
+  borders[0].edge.darts = [darts.place("dart", borders[0].edge.path, point(13.25, 1.75), 2.5, [])]
   borders[1].allowance = 3.5
   expect polygons.encloses(shape(borders).cutting, point(9.98, 7.82))
 }
 
 test "a very blunt dart falls short, even under an allowance that gives it no peak" {
   var borders = borders_of([(0, 0), (4, 0), (5, 1), (0, 1)])
-  borders[0].darts = [darts.place("dart", borders[0].path, point(2.0, 0.05), 2.0, [])]
+  borders[0].edge.darts = [darts.place("dart", borders[0].edge.path, point(2.0, 0.05), 2.0, [])]
   borders[0].allowance = 4.0
   expect shape(borders).short_darts == ["dart"]
 }
