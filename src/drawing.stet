@@ -5,7 +5,8 @@ import ./draft { Draft }
 import ./edges { PlacedEdge }
 import ./formula { Formula }
 import ./geometry { Point, left_of, paper_reach, point }
-import ./notches { Mark, PlacedNotch, Spot }
+import ./marks { Mark }
+import ./notches { PlacedNotch, Spot }
 import ./pieces { Border, Shape }
 import ./polygons { Segment }
 import ./refusal { refusal }
@@ -186,7 +187,7 @@ pub fn Drawing.marks_on(self, piece: Step) -> List<Mark> {
 }
 
 fn mark_at(notch: Str, spot: Spot, edges: [Text], shape: Shape) -> Mark? {
-  end = notches.mark_end(spot, shape, try edges.find(spot.edge))
+  end = marks.mark_end(spot, shape, try edges.find(spot.edge))
   Mark { notch, line: Segment { start: spot.place, end } }
 }
 

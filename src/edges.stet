@@ -25,6 +25,10 @@ pub fn PlacedEdge.parts(self) -> List<Part> {
   parts
 }
 
+pub fn PlacedEdge.start(self) -> Point {
+  @path[if @is_reversed { @path.size - 1 } else { 0 }]
+}
+
 pub fn PlacedEdge.points(self) -> List<Point> { @followed(@path) }
 
 pub fn PlacedEdge.points_of(self, part: Part) -> List<Point> {

@@ -3,7 +3,7 @@ import csv
 import markup
 import ./drawing { Drawing }
 import ./geometry { Point, distance_to_segment, point }
-import ./notches { Mark }
+import ./marks { Mark }
 import ./pattern { Impossible, Pattern }
 import ./pieces { Shape, Vertex }
 import ./polygons { Segment }

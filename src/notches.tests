@@ -10,6 +10,8 @@ import ./geometry { point }
 import ./helpers { draft_of, in_one_size, notch, notches_near_ends, older_skirt }
 import ./outlines { MeantSide, Outline, random_outline }
 import ./pattern { Pattern }
+import ./pieces { Shape }
+import ./polygons { Segment }
 import ./rulers { is_near, outside_by, written }
 import ./sample
 import ./steps { Direction, Seam, Step }

@@ -24,30 +24,26 @@ pub data Border {
 // A point of a line. Corners and the points of darts have labels, and those along a curve don't.
 pub data Vertex { place: Point, label: Text = "" }
 
-// The cloth beyond an edge, and which side of it that's on, going the way that the edge was drawn.
-pub data Margin { width: F64, is_on_left: Bool }
-
-// Where two edges meet, and the way into the piece that halves the angle between them.
-pub data Corner { place: Point, inward: Point }
-
-// The stitching line goes down and back up the legs of each dart, and the outline over its mouth.
 pub data Shape {
-  outline: List<Point>,
-  corners: List<Corner>,
+  borders: List<Border>,
+  // Which way its corners follow one another round its outline, curves and all.
+  is_clockwise: Bool,
+  // It goes down and back up the legs of each dart.
   stitching: List<Vertex>,
   cutting: List<Point>,
   folds: List<Segment>,
   grain: Segment?,
-  // There's one for each edge, in order.
-  margins: List<Margin>,
-  // Which way its corners follow one another round its outline, curves and all.
-  is_clockwise: Bool,
   // The darts that won't reach the seam when they're pressed.
   short_darts: List<Text>,
 }
 
+// Unlike the stitching, it runs over the mouths of darts.
+pub fn outline_of(borders: [Border]) -> List<Point> {
+  borders.flat_map(border => border.edge.points())
+}
+
 pub fn shape(borders: [Border], grain: Segment? = none) -> Shape {
-  outline = borders.flat_map(border => border.edge.points())
+  outline = outline_of(borders)
   if polygons.crosses_itself(outline) { fail refusal("its outline crosses itself") }
   for border in borders { border.check(outline) }
   if has_crossing_dart(borders) { fail refusal("a dart crosses its outline or another dart") }
@@ -79,34 +75,14 @@ pub fn shape(borders: [Border], grain: Segment? = none) -> Shape {
   dart_names = borders.flat_map(border => border.edge.darts.map(dart => dart.name))
   short = pressing.short_darts(chords.flat_map(edge => edge), cut)
   Shape {
-    outline,
-    corners: List.filled_by(borders.size, at => corner_of(borders, at, is_clockwise)),
+    borders,
+    is_clockwise,
     stitching: borders.flat_map(border => border.stitching()),
     cutting: cut,
     folds,
     grain,
-    margins: borders.map(border => border.margin(is_clockwise)),
-    is_clockwise,
     short_darts: dart_names.filter(name => short.has(name)),
   }
-}
-
-// The corner where the outline comes onto the edge at `at`.
-fn corner_of(borders: [Border], at: Size, is_clockwise: Bool) -> Corner {
-  (before, after) = (borders[(at - 1).floor_mod(borders.size)], borders[at])
-  (back, onward) = (before.edge.points().reversed(), after.edge.points())
-  (place, hand) = (onward[0], if is_clockwise { 1.0 } else { -1.0 })
-  leaving = (onward[1] - place).normalize_or_zero()
-  drawn = halving((back[1] - place).normalize_or_zero(), leaving) * hand
-  exact = halving(geometry.heading_along(back, 0.0), geometry.heading_along(onward, 0.0)) * hand
-
-  // At a fine point, the true curves' way in may miss the corner that their chords make.
-  Corner { place, inward: if exact.dot(drawn) > leaving.dot(drawn) { exact } else { drawn } }
-}
-
-// The way that halves the angle on the right of a path, which goes back and onward from a corner.
-fn halving(back: Point, onward: Point) -> Point {
-  geometry.left_of(back - onward).normalize_or_zero()
 }
 
 // The outline runs over the mouths of darts, so the grain may cross one.
@@ -217,10 +193,6 @@ fn Border.check_mouths(self, is_clockwise: Bool) {
       fail refusal("{dart.name}'s tip isn't behind its mouth")
     }
   }
-}
-
-fn Border.margin(self, is_clockwise: Bool) -> Margin {
-  Margin { width: @allowance else 0.0, is_on_left: @edge.is_reversed != is_clockwise }
 }
 
 // `line` has to run the way that the edge was drawn.
