@@ -18,10 +18,6 @@ const clearance = 0.001
 // past that end of the stretch, as far round as the given direction.
 pub data Stretch { line: Segment, allowance: F64, start_fan: Point? = none, end_fan: Point? = none }
 
-pub fn Stretch.flipped(self) -> Stretch {
-  Stretch { line: @line.flipped(), allowance: @allowance, start_fan: @end_fan, end_fan: @start_fan }
-}
-
 // The ends of the far side of its allowance, if it runs clockwise.
 pub fn Stretch.outer_edge(self) -> List<Point> {
   shift = left_of(@line.heading()) * @allowance

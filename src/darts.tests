@@ -2,10 +2,11 @@
 import math { tau }
 import random
 import server/scenarios { read_file }
+import ./borders { Border }
 import ./desks { every_size }
 import ./geometry { Point, point }
 import ./panels { add_dart, borders_of, panel }
-import ./pieces { Border, shape }
+import ./pieces { shape }
 import ./polygons
 import ./refusal { Refusal }
 import ./rulers { on_circle, outside_by, turned, written }

@@ -1,4 +1,5 @@
 // Works through a draft's steps with one size's measurements.
+import ./borders { Border }
 import ./chart { Body }
 import ./darts { PlacedDart }
 import ./draft { Draft }
@@ -7,7 +8,7 @@ import ./formula { Formula }
 import ./geometry { Point, left_of, paper_reach, point }
 import ./marks { Mark }
 import ./notches { PlacedNotch, Spot }
-import ./pieces { Border, Shape }
+import ./pieces { Shape }
 import ./polygons { Segment }
 import ./refusal { refusal }
 import ./seams { Fit, Run, to_micrometres }

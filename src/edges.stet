@@ -25,8 +25,10 @@ pub fn PlacedEdge.parts(self) -> List<Part> {
   parts
 }
 
-pub fn PlacedEdge.start(self) -> Point {
-  @path[if @is_reversed { @path.size - 1 } else { 0 }]
+// The straight line from its start to its end.
+pub fn PlacedEdge.span(self) -> Segment {
+  drawn = Segment { start: @path[0], end: @path[@path.size - 1] }
+  if @is_reversed { drawn.flipped() } else { drawn }
 }
 
 pub fn PlacedEdge.points(self) -> List<Point> { @followed(@path) }

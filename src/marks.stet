@@ -1,4 +1,5 @@
 // Works out how a notch's mark runs on a piece, from its place on the stitching.
+import ./borders { outline_of }
 import ./geometry { Point, distance, left_of }
 import ./notches { Spot }
 import ./pieces { Shape }
@@ -18,17 +19,17 @@ pub fn mark_end(spot: Spot, shape: Shape, side: Size) -> Point {
   border = shape.borders[side]
   is_drawn_clockwise = border.edge.is_reversed != shape.is_clockwise
   outward = left_of(if is_drawn_clockwise { spot.heading } else { -spot.heading })
-  across = Segment { start: spot.place, end: spot.place + outward * (border.allowance else 0.0) }
+  across = Segment { start: spot.place, end: spot.place + outward * border.width() }
   stopped_end(across, shape) else inward_end(spot.place, -outward, shape)
 }
 
 // A mark that would leave the piece at once halves the nearest corner instead.
 fn inward_end(start: Point, inward: Point, shape: Shape) -> Point {
-  outline = pieces.outline_of(shape.borders)
+  outline = outline_of(shape.borders)
   depth = depth_within(outline, start, inward)
   if depth >= shortest_mark { return start + inward * depth }
 
-  nearest = shape.borders.find_min_by(border => distance(border.edge.start(), start))
+  nearest = shape.borders.find_min_by(border => distance(border.edge.span().start, start))
     else panic("a piece has corners")
   way = way_into_corner(shape, nearest)
   start + way * depth_within(outline, start, way)

@@ -1,8 +1,8 @@
 // Plain pieces for tests that work on borders, with no draft.
+import ./borders { Border }
 import ./darts
 import ./edges { PlacedEdge }
 import ./geometry { Point, point }
-import ./pieces { Border }
 import ./rulers { ring_of }
 
 // Each edge has an allowance of 1, and every second one is drawn backward.

@@ -10,11 +10,15 @@ pub type Role = stitching | fold | mouth(Mouth)
 
 pub data Mouth { dart: PlacedDart, cap: Cap }
 
-pub fn Chord.flipped(self) -> Chord { Chord { ..self, line: @line.flipped() } }
+// Their points, going over the peak of each dart. The last chord's end is left out.
+pub fn over_peaks(chords: [Chord]) -> List<Point> {
+  var places = List<Point>()
+  for chord in chords {
+    places.push(chord.line.start)
+    if chord.role is :mouth(mouth) { places.push(mouth.cap.peak) }
+  }
 
-// Its points, over the peak if it's a mouth. The last is left for the next chord.
-pub fn Chord.capped(self) -> List<Point> {
-  if @role is :mouth(mouth) { [@line.start, mouth.cap.peak] } else { [@line.start] }
+  places
 }
 
 // Which way to go through a list of chords.
@@ -31,7 +35,7 @@ fn Chord.line_going(self, way: Way) -> Segment {
   if way == :forward { @line } else { @line.flipped() }
 }
 
-// Returns the darts that won't reach the seam. The chords go round the piece, either way.
+// Returns the darts that won't reach the seam. The chords go clockwise round the piece.
 pub fn short_darts(chords: [Chord], cut: [Point]) -> List<Text> {
   var found = List<Text>()
   for at, chord in chords {
@@ -46,9 +50,7 @@ pub fn short_darts(chords: [Chord], cut: [Point]) -> List<Text> {
 // They can't use what's inside the rest of the piece, or under another dart's peak.
 fn reaches_stitching(chords: [Chord], at: Size, tip: Point, cut: [Point]) -> Bool {
   mouth = chords[at].line
-  taken = chords[..at].flat_map(chord => chord.capped())
-    + [mouth.start, tip]
-    + chords[at + 1..].flat_map(chord => chord.capped())
+  taken = over_peaks(chords[..at]) + [mouth.start, tip] + over_peaks(chords[at + 1..])
   layers = [Layer(tip, mouth), Layer(tip, mouth.flipped())]
   for way in Way.all {
     seam = seam_over(chords, at, tip, way)
