@@ -24,21 +24,39 @@ pub fn Stretch.outer_edge(self) -> List<Point> {
   [@line.start + shift, @line.end + shift]
 }
 
+// Returns a ring that goes round the piece and its allowances, and overlaps itself where they do.
 // The stretches have to run clockwise, each starting where the last one ended.
 //
 // Each gets a strip of cloth as wide as its allowance, and each outer corner or fan gets a wedge.
-// The cutting line is the silhouette of them all, so tight curves and inner corners need no special
-// case.
-pub fn cutting_line(outline: [Stretch]) -> List<Point>? { polygons.silhouette(cloth_of(outline)) }
+// The cutting line is the silhouette of them all, which takes care of strips that overlap, in a
+// hollow or at an inner corner.
+pub fn cover_of(outline: [Stretch]) -> List<Point> {
+  var ring = List<Point>()
+  for i, before in outline {
+    after = outline[(i + 1) % outline.size]
+    (place, arriving, leaving) = (after.line.start, before.strip(), after.strip())
+    if before.end_fan is some(outward) {
+      last = arriving.facing(outward)
+      ring += corner(place, arriving, last) + [last.rim(place), place, arriving.rim(place)]
+    }
+
+    ring += corner(place, arriving, leaving)
+    if after.start_fan is some(outward) {
+      first = leaving.facing(outward)
+      ring += [leaving.rim(place), place, first.rim(place)][..] + corner(place, first, leaving)
+    }
+  }
+
+  ring
+}
 
 // Whether the cutting line has bare paper inside it, which neither the piece nor an allowance
 // covers.
-pub fn closes_off_opening(outline: [Stretch], cut: [Point]) -> Bool {
-  cloth = cloth_of(outline)
+pub fn closes_off_opening(cover: [Point], cut: [Point]) -> Bool {
   var rim = 0.0
-  for side in polygons.segments(cloth) {
+  for side in polygons.segments(cover) {
     shift = left_of(side.heading()) * clearance
-    rim += Segment { start: side.start + shift, end: side.end + shift }.length_between(cut, cloth)
+    rim += Segment { start: side.start + shift, end: side.end + shift }.length_between(cut, cover)
   }
 
   rim >= shortest_rim
@@ -66,27 +84,6 @@ pub fn closes_off_opening_at(fold: Segment, folds: [Segment], cut: [Point]) -> B
   }
 
   rim >= shortest_rim
-}
-
-// A ring that goes round the piece, its strips and its wedges. It overlaps itself where they do.
-fn cloth_of(outline: [Stretch]) -> List<Point> {
-  var ring = List<Point>()
-  for i, before in outline {
-    after = outline[(i + 1) % outline.size]
-    (place, arriving, leaving) = (after.line.start, before.strip(), after.strip())
-    if before.end_fan is some(outward) {
-      last = arriving.facing(outward)
-      ring += corner(place, arriving, last) + [last.rim(place), place, arriving.rim(place)]
-    }
-
-    ring += corner(place, arriving, leaving)
-    if after.start_fan is some(outward) {
-      first = leaving.facing(outward)
-      ring += [leaving.rim(place), place, first.rim(place)][..] + corner(place, first, leaving)
-    }
-  }
-
-  ring
 }
 
 // An allowance, and the way that it runs.

@@ -18,10 +18,12 @@ fn outline_of(ring: [Point], allowances: [F64]) -> List<Stretch> {
   })
 }
 
+fn cutting_line(outline: [Stretch]) -> List<Point> {
+  polygons.silhouette(cover_of(outline)) else panic("there's a cutting line")
+}
+
 fn cut(corners: [(Int, Int)], allowances: [F64]) -> Text {
-  written(
-    cutting_line(outline_of(ring_of(corners), allowances)) else panic("there's a cutting line")
-  )
+  written(cutting_line(outline_of(ring_of(corners), allowances)))
 }
 
 test "each edge gets its own allowance" {
@@ -51,7 +53,7 @@ test "the cutting line passes over a slit that its allowances fill" {
 // is far from the stitching.
 fn expect_enough_cloth(ring: [Point], allowances: [F64]) {
   outline = outline_of(ring, allowances)
-  line = cutting_line(outline) else panic("there's a cutting line")
+  line = cutting_line(outline)
   for stretch in outline {
     for (along, out) in [(0.01, 1.0), (0.5, 1.0), (0.99, 1.0), (0.3, 0.5), (0.7, 0.0)] {
       reach = left_of(stretch.line.heading()) * (stretch.allowance * out)

@@ -35,15 +35,15 @@ fn Chord.line_going(self, way: Way) -> Segment {
   if way == :forward { @line } else { @line.flipped() }
 }
 
-// Returns the darts that won't reach the seam. The chords go clockwise round the piece.
-pub fn short_darts(chords: [Chord], cut: [Point]) -> List<Text> {
-  var found = List<Text>()
+// Whether the dart won't reach the seam. The chords go clockwise round its piece.
+pub fn falls_short(dart: PlacedDart, chords: [Chord], cut: [Point]) -> Bool {
   for at, chord in chords {
-    :mouth(Mouth { dart, cap }) = chord.role else continue
-    if cap.falls_short or not reaches_stitching(chords, at, dart.tip, cut) { found.push(dart.name) }
+    if chord.role is :mouth(mouth) and mouth.dart == dart {
+      return mouth.cap.falls_short or not reaches_stitching(chords, at, dart.tip, cut)
+    }
   }
 
-  found
+  panic("each of a piece's darts has a mouth")
 }
 
 // Whether both layers of the dart at `at` have cloth as far as the stitching, pressed either way.

@@ -111,7 +111,7 @@ test "a bust dart in an armhole is caught in the seam when it's pressed down" wi
   })
 }
 
-fn falls_short(size: Str) -> Text {
+fn short_warning(size: Str) -> Text {
   "dart 1 in Panel won't reach the seam in size {size} when it's pressed."
 }
 
@@ -119,10 +119,10 @@ test "a dart whose peak is held down is named with its size, and is still export
   on_machine(() => {
     program = start("c.json")
     program.type_text(piece_keys("Panel", "0,0 40,0 40,30 0,30") + "n20\twaist/16\rABEd6\r")
-    expect problems_by_size(program) == ["8", "12", "Ada"].map(size => falls_short(size))
+    expect problems_by_size(program) == ["8", "12", "Ada"].map(size => short_warning(size))
 
     press(program, "e", "Exported Panel")
-    expect words_on(program).contains(".svg. {falls_short("8")} A-Z")
+    expect words_on(program).contains(".svg. {short_warning("8")} A-Z")
     expect written(table_in("patterns/c-8.csv").line("cut")).contains(" 20,-9.35 ")
     press(program, "\x1b[C\x1b[Ce", "Exported Panel to patterns/c-16.csv")
     expect not words_on(program).contains("reach")
