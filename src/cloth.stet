@@ -1,14 +1,11 @@
 // Lays out the cloth round a piece: its allowances, the peaks over its darts and its cutting line.
 import ./borders { Border, Perimeter }
-import ./cutting { Stretch }
+import ./cutting { CutEdge, Stretch }
 import ./darts { PlacedDart }
+import ./fans
 import ./geometry { Point }
 import ./polygons
 import ./pressing { Chord, Mouth, Role }
-
-// An allowance may lack this much at the end of a curve. With the thinning and rounding of an
-// export, that's still under 0.3 mm.
-const thinnest_fan = 0.01
 
 pub type Cloth {
   // Each border, in the perimeter's order, going over the peaks of its darts.
@@ -24,8 +21,9 @@ pub type Cloth {
 pub fn Cloth.round(perimeter: Perimeter) -> Cloth? {
   borders = perimeter.borders
   chords = List.filled_by(borders.size, at => chords_of(perimeter, at))
-  capped = List.filled_by(borders.size, at => over_peaks(borders[at], chords[at]))
-  cover = cutting.cover_of(perimeter.clockwise(capped).flat_map(edge => edge))
+  edges = List.filled_by(borders.size, at => cut_edge(borders[at], chords[at]))
+  capped = edges.map(edge => edge.stretches)
+  cover = cutting.cover_of(perimeter.clockwise(edges))
   var cut = try polygons.silhouette(cover)
   for fold in perimeter.folds() { cut = polygons.trimmed(cut, fold) }
   Cloth { capped, cover, cutting: cut, chords: perimeter.clockwise(chords).flat_map(edge => edge) }
@@ -52,10 +50,11 @@ fn chords_of(perimeter: Perimeter, at: Size) -> List<Chord> {
 }
 
 // The border, going over the peak of each dart, with its allowance whole to both ends.
-fn over_peaks(border: Border, chords: [Chord]) -> List<Stretch> {
-  var edge = border.stretches(pressing.over_peaks(chords) + [chords[chords.size - 1].line.end])
-  (path, width) = (border.edge.points(), border.width())
-  edge[0].start_fan = geometry.swing_behind(path, width, thinnest_fan)
-  edge[edge.size - 1].end_fan = geometry.swing_behind(path.reversed(), -width, thinnest_fan)
-  edge
+fn cut_edge(border: Border, chords: [Chord]) -> CutEdge {
+  curve = border.edge.points()
+  CutEdge {
+    stretches: border.stretches(pressing.over_peaks(chords) + [chords[chords.size - 1].line.end]),
+    start_fan: fans.at_start(curve, border.width()),
+    end_fan: fans.at_end(curve, border.width()),
+  }
 }

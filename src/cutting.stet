@@ -14,9 +14,12 @@ const shortest_rim = 0.2
 // Bare paper is looked for this far off the cloth, so that allowances which just meet leave none.
 const clearance = 0.001
 
-// A straight part of the stitching line. Where a curve ends in a tight turn, its allowance fans out
-// past that end of the stretch, as far round as the given direction.
-pub data Stretch { line: Segment, allowance: F64, start_fan: Point? = none, end_fan: Point? = none }
+// A straight part of the stitching line.
+pub data Stretch { line: Segment, allowance: F64 }
+
+// One edge's stretches. Where a curve ends in a tight turn, its allowance fans out past that end,
+// as far round as the given direction.
+pub data CutEdge { stretches: List<Stretch>, start_fan: Point? = none, end_fan: Point? = none }
 
 // The ends of the far side of its allowance, if it runs clockwise.
 pub fn Stretch.outer_edge(self) -> List<Point> {
@@ -27,27 +30,42 @@ pub fn Stretch.outer_edge(self) -> List<Point> {
 // Returns a ring that goes round the piece and its allowances, and overlaps itself where they do.
 // The stretches have to run clockwise, each starting where the last one ended.
 //
-// Each gets a strip of cloth as wide as its allowance, and each outer corner or fan gets a wedge.
-// The cutting line is the silhouette of them all, which takes care of strips that overlap, in a
-// hollow or at an inner corner.
-pub fn cover_of(outline: [Stretch]) -> List<Point> {
+// Each gets a strip of cloth as wide as its allowance, and each outer corner gets a wedge. The
+// cutting line is the silhouette of them all, which takes care of strips that overlap, in a hollow
+// or at an inner corner. A tight turn at the very end of a curve has no strips, so it needs a fan.
+pub fn cover_of(edges: [CutEdge]) -> List<Point> {
   var ring = List<Point>()
-  for i, before in outline {
-    after = outline[(i + 1) % outline.size]
-    (place, arriving, leaving) = (after.line.start, before.strip(), after.strip())
-    if before.end_fan is some(outward) {
-      last = arriving.facing(outward)
-      ring += corner(place, arriving, last) + [last.rim(place), place, arriving.rim(place)]
+  for at, edge in edges {
+    for i in 1..edge.stretches.size {
+      (before, after) = (edge.stretches[i - 1], edge.stretches[i])
+      ring += corner(after.line.start, before.strip(), after.strip())
     }
 
-    ring += corner(place, arriving, leaving)
-    if after.start_fan is some(outward) {
-      first = leaving.facing(outward)
-      ring += [leaving.rim(place), place, first.rim(place)][..] + corner(place, first, leaving)
-    }
+    ring += join(edge, edges[(at + 1) % edges.size])
   }
 
   ring
+}
+
+// Returns the way from one edge's last strip to the next one's first. Each fan is a loop of its own
+// from their corner, so it only adds to the cloth that's there without it.
+fn join(before: CutEdge, after: CutEdge) -> List<Point> {
+  (arriving, leaving) =
+    (before.stretches[before.stretches.size - 1].strip(), after.stretches[0].strip())
+  place = after.stretches[0].line.start
+  var way = List<Point>()
+  if before.end_fan is some(outward) {
+    last = arriving.facing(outward)
+    way += corner(place, arriving, last) + [last.rim(place), place, arriving.rim(place)]
+  }
+
+  way += corner(place, arriving, leaving)
+  if after.start_fan is some(outward) {
+    first = leaving.facing(outward)
+    way += [leaving.rim(place), place, first.rim(place)][..] + corner(place, first, leaving)
+  }
+
+  way
 }
 
 // Whether the cutting line has bare paper inside it, which neither the piece nor an allowance

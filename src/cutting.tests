@@ -19,7 +19,8 @@ fn outline_of(ring: [Point], allowances: [F64]) -> List<Stretch> {
 }
 
 fn cutting_line(outline: [Stretch]) -> List<Point> {
-  polygons.silhouette(cover_of(outline)) else panic("there's a cutting line")
+  polygons.silhouette(cover_of([CutEdge { stretches: outline }]))
+    else panic("there's a cutting line")
 }
 
 fn cut(corners: [(Int, Int)], allowances: [F64]) -> Text {

@@ -112,7 +112,7 @@ pub fn heading_along(path: [Point], along: F64) -> Point {
 // The true curve's derivative, this share of the way along the chord that ends at `at`. The path's
 // points are evenly spaced in the parameter of a curve that's at most cubic, so they give it
 // exactly.
-fn tangent_at(path: [Point], at: Size, share: F64) -> Point {
+pub fn tangent_at(path: [Point], at: Size, share: F64) -> Point {
   chord = path[at] - path[at - 1]
   if path.size == 2 { return chord }
 
@@ -123,37 +123,6 @@ fn tangent_at(path: [Point], at: Size, share: F64) -> Point {
 }
 
 fn bend_at(path: [Point], at: Size) -> Point { path[at + 1] - path[at] * 2.0 + path[at - 1] }
-
-// A curve may turn a long way within its first chords. A line that follows it, this far to its
-// left, then swings round behind the path's start. Returns the direction from there to the farthest
-// that it swings, or none if it gets no more than `slack` behind.
-pub fn swing_behind(path: [Point], left: F64, slack: F64) -> Point? {
-  if path.size == 2 { return none }
-
-  // This leaves out a first chord that's under a hair long, as a piece's edge does.
-  drawn = section(path, 0.0, length(path))
-  forward = (drawn[1] - drawn[0]).normalize_or_zero()
-
-  // With a guide on its start, a curve sets off from rest, and any tangent there is just rounding.
-  (first, rounding) = (tangent_at(path, 1, 0.0), 1e-9)
-  drift = if first.length() < rounding { first } else { point(0.0, 0.0) }
-
-  // These places crowd toward the start, where the turn can be tightest.
-  var behind = List<Point>(), chords = F64(min(path.size - 1, 4))
-  while chords > 1e-6 {
-    chords *= 0.8
-    whole = chords.floor().to_int() else panic("it's under 4")
-    share = chords - F64(whole)
-    tangent = tangent_at(path, whole + 1, share) - drift
-    if tangent.length() < rounding * chords { continue }
-    beside = path[whole].mix(path[whole + 1], share) + left_of(tangent) * (left / tangent.length())
-    if (path[0] - beside).dot(forward) > slack and nearest_along(drawn, beside) == 0.0 {
-      behind.push((beside - path[0]).normalize_or_zero())
-    }
-  }
-
-  behind.min_by(way => way.dot(left_of(forward)) * left)
-}
 
 // Returns the part of the path between two distances along it.
 pub fn section(path: [Point], start: F64, end: F64) -> List<Point> {
