@@ -93,8 +93,9 @@ pub fn Segment.first_goes(
   none
 }
 
-// Returns how far along its endless line a clockwise ring crosses, with 1 on the way in and -1 on
-// the way out.
+// Returns each distance along its endless line at which the ring crosses that, with 1 if the ring
+// goes from its right to its left, and otherwise -1. The ring may run either way. If it's
+// clockwise, the line goes into it at each 1.
 fn Segment.crossings(self, ring: [Point]) -> List<(F64, Int)> {
   heading = @heading()
   var found = List<(F64, Int)>(), last = ring[ring.size - 1] - @start
