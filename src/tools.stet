@@ -10,21 +10,23 @@ import ./steps {
   Step, Swing, Toward, Value,
 }
 
-// `fewest` and `most` count the picks that it takes.
-pub table Tool | key: Char | title: Str  | fewest: Int | most: Int? | usage: Str {
-  value        | 'v'       | "value"     | 0           | 0          | "pick nothing, and name a formula"
-  offset       | 'n'       | "new point" | 0           | 1          | "pick the point to measure from, or none"
-  toward       | 't'       | "toward"    | 2           | 2          | "pick a point, then the one to measure toward"
-  swing        | 'r'       | "radius"    | 3           | 3          | "pick a centre, then two points on the line to meet"
-  crossing     | 'x'       | "crossing"  | 4           | 4          | "pick two points on one line, then two on another"
-  line         | 'l'       | "line"      | 2           | none       | "pick the points to join, in order"
-  curve        | 'c'       | "curve"     | 2           | 4          | "pick its ends, with up to two guide points between"
-  dart         | 'd'       | "dart"      | 3           | 3          | "pick the ends of an edge, then the dart's tip"
-  piece        | 'p'       | "piece"     | 3           | none       | "pick its corners, in order"
-  allowance    | 'a'       | "allowance" | 2           | 2          | "pick the ends of an edge of a piece"
-  seam         | 's'       | "seam"      | 2           | none       | "pick along one side, press s, and again for the other"
-  notch        | 'b'       | "notch"     | 0           | 0          | "select a seam, and pick nothing"
-  grain        | 'g'       | "grain"     | 0           | 2          | "select a piece, and pick two points, or none to remove it"
+// How many picks a tool takes.
+pub type Picks = exactly(Size) | either(Size, Size) | between(Size, Size) | at_least(Size)
+
+pub table Tool | key: Char | title: Str  | picks: Picks   | usage: Str {
+  value        | 'v'       | "value"     | :exactly(0)    | "pick nothing, and name a formula"
+  offset       | 'n'       | "new point" | :between(0, 1) | "pick the point to measure from, or none"
+  toward       | 't'       | "toward"    | :exactly(2)    | "pick a point, then the one to measure toward"
+  swing        | 'r'       | "radius"    | :exactly(3)    | "pick a centre, then two points on the line to meet"
+  crossing     | 'x'       | "crossing"  | :exactly(4)    | "pick two points on one line, then two on another"
+  line         | 'l'       | "line"      | :at_least(2)   | "pick the points to join, in order"
+  curve        | 'c'       | "curve"     | :between(2, 4) | "pick its ends, with up to two guide points between"
+  dart         | 'd'       | "dart"      | :exactly(3)    | "pick the ends of an edge, then the dart's tip"
+  piece        | 'p'       | "piece"     | :at_least(3)   | "pick its corners, in order"
+  allowance    | 'a'       | "allowance" | :exactly(2)    | "pick the ends of an edge of a piece"
+  seam         | 's'       | "seam"      | :at_least(2)   | "pick along one side, press s, and again for the other"
+  notch        | 'b'       | "notch"     | :exactly(0)    | "select a seam, and pick nothing"
+  grain        | 'g'       | "grain"     | :either(0, 2)  | "select a piece, and pick two points, or none to remove it"
 }
 
 pub type Outcome =
@@ -38,7 +40,12 @@ pub type Outcome =
 pub data Hand { picks: List<Text> = [], held_edges: List<Text> = [], held_starts: List<Text> = [] }
 
 pub fn Tool.takes(self, count: Size) -> Bool {
-  @fewest <= count <= (@most else count) and not (self == :grain and count == 1)
+  match @picks {
+    :exactly(only) => count == only
+    :either(one, other) => count == one or count == other
+    :between(fewest, most) => fewest <= count <= most
+    :at_least(fewest) => count >= fewest
+  }
 }
 
 // `selected` names the selected step.
