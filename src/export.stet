@@ -2,7 +2,7 @@
 import csv
 import markup
 import ./drawing { Drawing }
-import ./geometry { Point, distance_to_segment, point }
+import ./geometry { Point, centimetres, distance_to_segment, point }
 import ./marks { Mark }
 import ./pattern { Impossible, Pattern }
 import ./pieces { Shape, Vertex }
@@ -217,9 +217,6 @@ spec fn can_join(vertices: [Vertex], from: Int, to: Int) -> Bool {
       and distance_to_segment(vertices[from].place, vertices[to].place, vertices[i].place) <= 0.01
   }
 }
-
-// To a tenth of a millimetre. Adding 0 turns -0 into 0.
-pub fn centimetres(length: F64) -> Text { (length.round_to(2) + 0.0).to_fixed(2) }
 
 pub fn Sheet.to_csv(self) -> Text {
   var writer = csv.Writer.for_people(',')

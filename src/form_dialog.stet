@@ -4,9 +4,9 @@ import extra/tui { Style }
 import ./app { App }
 import ./draft { Draft }
 import ./drawing { Drawing }
-import ./export { centimetres }
 import ./fields { Field }
 import ./size_table
+import ./geometry { centimetres }
 
 // A longer form scrolls, so that its error is always in view.
 const max_rows = 14

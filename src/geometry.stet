@@ -171,3 +171,6 @@ pub fn bounds(points: [Point]) -> Bounds? {
   for place in points { (low, high) = (low.min(place), high.max(place)) }
   Bounds { low, high }
 }
+
+// To a tenth of a millimetre. Adding 0 turns -0 into 0.
+pub fn centimetres(length: F64) -> Text { (length.round_to(2) + 0.0).to_fixed(2) }

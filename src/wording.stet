@@ -1,8 +1,7 @@
 // Puts steps, and what they come to, into a tailor's words.
 import ./drawing { Drawing }
-import ./export { centimetres }
 import ./formula { Formula }
-import ./geometry
+import ./geometry { centimetres }
 import ./seams { Fit }
 import ./steps { Allowance, Edge, Line, Step }
 
