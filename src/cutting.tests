@@ -9,6 +9,7 @@ import ./helpers { in_one_size }
 import ./pattern { Pattern }
 import ./rulers { gap_to, on_circle, outside_by, ring_of, written }
 import ./tables { exported_cut }
+import ./wording
 
 fn outline_of(ring: [Point], allowances: [F64]) -> List<Stretch> {
   lines = polygons.segments(ring)
@@ -134,7 +135,7 @@ fn expect_whole_to_the_ends(edit rng: random.Rng) {
   sides = random_sides(edit rng)
   source = Pattern(in_one_size(steps_for(sides, edit rng)))
   cut = exported_cut(source) else {
-    expect not source.drawings[0].faults["Piece"].reason.contains("can't be traced")
+    expect not wording.reason(source.drawings[0].faults["Piece"].reason).contains("can't be traced")
     return
   }
 

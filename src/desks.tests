@@ -61,6 +61,8 @@ pub fn piece_keys(name: Str, corners: Str) -> Text {
   point_keys(corners) + "ABCDEFGHIJKL"[..corners.words().count()] + "p{name}\r"
 }
 
+pub fn Desk.problems(self) -> List<Text> { wording.problems(@state.pattern.value) }
+
 pub fn exported(desk: Desk, size: Size) -> Text {
   export.sheet(desk.state.pattern.value, size).plots.map(plot => plot.name).join(" ")
 }

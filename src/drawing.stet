@@ -15,7 +15,10 @@ import ./seams { Fit, Run, to_micrometres }
 import ./steps { Edge, Line, Step }
 
 // A step that's impossible, and why.
-pub data Fault { step: Text, reason: Text }
+pub data Fault { step: Text, reason: Reason }
+
+// A seam is stray if no piece has these edges of it.
+pub type Reason = refused(Text) | stray(List<Text>)
 
 // All that the steps give in one size, by their names.
 pub type Drawing {
@@ -154,7 +157,7 @@ pub fn Drawing.reject(edit self, piece: Str, reason: Str) {
   }
 
   @pieces.swap_remove(piece)
-  @faults[piece] = Fault { step: piece, reason }
+  @faults[piece] = Fault { step: piece, reason: :refused(reason) }
 }
 
 pub fn Drawing.darts_on(self, edge: Str) -> List<PlacedDart> {
@@ -243,7 +246,7 @@ fn Drawing.attempt(edit self, step: Step, source: Draft) {
   if step.kind() == :seam {
     stray = source.stray_edges(step)
     if not stray.is_empty() {
-      @faults[step.name] = Fault { step: step.name, reason: "it's {on_no_piece(stray)}" }
+      @faults[step.name] = Fault { step: step.name, reason: :stray(stray) }
       return
     }
   }
@@ -268,11 +271,9 @@ fn Drawing.attempt(edit self, step: Step, source: Draft) {
   }
 
   @carry_out(step, source) catch e {
-    @faults[step.name] = Fault { step: step.name, reason: e.message }
+    @faults[step.name] = Fault { step: step.name, reason: :refused(e.message) }
   }
 }
-
-pub fn on_no_piece(edges: [Text]) -> Text { "on {edges.join(" and ")}, which no piece has" }
 
 fn Drawing.carry_out(edit self, step: Step, source: Draft) {
   claim identical(@faults, old @faults)

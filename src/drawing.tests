@@ -50,7 +50,7 @@ test "a curve bows by its amount, and its name is its length" {
 test "an impossible step is named, and holds up only the steps that need it" {
   list = corner() + [swung("waist / 6"), line("AD"), value("x", "AD"), line("AB")]
   drawn = in_size(0, list)
-  fault = Fault { step: "D", reason: "10.67 cm doesn't reach the line A–B" }
+  fault = Fault { step: "D", reason: :refused("10.67 cm doesn't reach the line A–B") }
   expect drawn.impossible_steps() == [fault]
   expect drawn.faults.keys() == ["D", "AD", "x"] and drawn.faults.get("x") == fault
   expect drawn.edges.keys() == ["AB"] and in_size(2, list).faults.is_empty()
@@ -63,12 +63,13 @@ test "a step is impossible with parallel lines, one place, no answer or no paper
     (value("x", "1 / (hip - 88)"), "it divides by zero"),
     (at("D", "hip * hip * 2", "0"), "it lies more than 100 m from the corner of the paper"),
   )
-  expect in_size(0, corner() + [step]).impossible_steps() == [Fault { step: step.name, reason }]
+  expect in_size(0, corner() + [step]).impossible_steps()
+    == [Fault { step: step.name, reason: :refused(reason) }]
 }
 
 test "a measurement that hasn't been taken isn't guessed" {
   drawn = draw(draft_of([at("A", "hip", "0")]), Body { name: "Bo", measured: Map() })
-  expect drawn.impossible_steps() == [Fault { step: "A", reason: "hip has no value" }]
+  expect drawn.impossible_steps() == [Fault { step: "A", reason: :refused("hip has no value") }]
 }
 
 test "darts are kept in order along their edge, and one with no intake is left out" {

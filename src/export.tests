@@ -8,6 +8,7 @@ import ./rulers { gap_to, is_near, outside_by }
 import ./sample
 import ./steps
 import ./tables { Table }
+import ./wording
 
 test "the band's points are as a tailor would work them out" {
   // In size 12 it's 37 by 7, with 1 above and below, 2 at the end and a fold on the left.
@@ -109,7 +110,7 @@ fn random_export(edit rng: random.Rng) -> Exported {
     exported =
       sheet(Pattern(Draft.of(Chart { ..standard, sizes }, outline.to_steps(edit rng))), size)
     if exported.held_back.first() is some(held) {
-      expect excuses.any(excuse => held.cause.fault.reason.contains(excuse))
+      expect excuses.any(excuse => wording.reason(held.cause.fault.reason).contains(excuse))
       continue
     }
 

@@ -35,7 +35,7 @@ test "an edge along a fold makes its piece impossible until it's given 0 or fold
   screen = desk.press(piece_keys("Back", "0,0 15,0 15,40 0,40 0,10") + "DEafold\r")
   reason = "EA lies along a fold, so give it an allowance of 0 or fold"
   expect shows(screen, "Back is impossible in size 8: EA lies along a fold")
-  expect desk.state.pattern.problems()
+  expect desk.problems()
     == ["8", "12", "16", "20", "Ada"].map(size => "Back is impossible in size {size}: {reason}.")
   expect exported(desk, 0) == ""
 
@@ -47,7 +47,7 @@ test "an edge along a fold makes its piece impossible until it's given 0 or fold
 test "a V-neck on a fold is exported" {
   var desk = Desk(Draft.blank())
   _ = desk.press(piece_keys("Back", "0,15 3,0 15,0 15,40 0,40") + "EAafold\r")
-  expect desk.state.pattern.problems().is_empty() and exported(desk, 0) == "Back"
+  expect desk.problems().is_empty() and exported(desk, 0) == "Back"
 }
 
 // A back whose last edge is a fold.

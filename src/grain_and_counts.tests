@@ -38,8 +38,7 @@ test "a piece is impossible where its grain line has no length or leaves it" {
   var desk = grained_panels()
   (depth, reason) = each(("waist / 2", "leaves its outline"), ("61 - waist / 2", "has no length"))
   _ = on(edit desk, "J", "\r\t{erase}{depth}\r")
-  expect desk.state.pattern.problems()
-    == ["Front is impossible in size 20: its grain line {reason}."]
+  expect desk.problems() == ["Front is impossible in size 20: its grain line {reason}."]
   expect exported(desk, 0) == "Back"
 }
 

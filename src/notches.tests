@@ -45,7 +45,7 @@ test "a notch that falls off either side is named, however far off it is" {
   (typed, side) =
     each(("41", "first"), ("-{vast}", "first"), ("2\t3", "second"), ("2\t{vast}", "second"))
   _ = desk.press("b{typed}\r")
-  expect desk.state.pattern.problems()[0]
+  expect desk.problems()[0]
     == "notch 1 is impossible in size 8: it falls off its seam's {side} side."
 }
 
@@ -54,7 +54,7 @@ fn expect_notch_at_28(desk: Desk) {
   PlacedNotch { first, second } = drawn.notches["notch 1"]
   expect first.edge == "JN" and is_near(first.place - drawn.points["J"], point(-6.07, -0.09), 0.02)
   expect second.edge == "RS" and is_near(second.place - drawn.points["R"], point(27.12, 0.0), 0.02)
-  expect desk.state.pattern.problems().is_empty()
+  expect desk.problems().is_empty()
 }
 
 test "a notch on the sample's waist is measured past both darts" {
@@ -77,7 +77,7 @@ test "an older seam takes no notch until it's given a direction" {
 test "a notch that's impossible in one size holds back its seam's pieces in all of them" {
   var desk = two_panels()
   _ = desk.press("bwaist / 2\r" + band_keys())
-  expect desk.state.pattern.problems()
+  expect desk.problems()
     == ["notch 1 is impossible in size 20: it falls off its seam's first side."]
   for size in 0..5 { expect exported(desk, size) == "Band" }
   expect shows(desk.press("\t\t"), "Back can't be exported until notch 1 is fixed.")
@@ -92,8 +92,7 @@ test "a notch that's impossible in one size holds back its seam's pieces in all 
 test "a piece that a notch holds back is still checked" {
   var desk = two_panels()
   _ = desk.press("b41\rFGa-1\r")
-  expect desk.state.pattern.problems()
-    .has("Back is impossible in size 8: the allowance on FG is negative.")
+  expect desk.problems().has("Back is impossible in size 8: the allowance on FG is negative.")
 }
 
 // Each mark on the drawing, as in "20,16 21.5,16".

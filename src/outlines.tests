@@ -8,6 +8,7 @@ import ./geometry { Point, point }
 import ./helpers { at, dart, draft_of }
 import ./rulers { on_circle, turned }
 import ./steps { Edge, Piece, Side, Step }
+import ./wording
 
 pub data MeantDart { name: Text, tip: Point, intake: F64 }
 
@@ -203,7 +204,8 @@ pub fn opened_out(half: [MeantSide]) -> List<MeantSide> {
 // Returns why the piece is impossible, or none if it's drawn.
 pub fn reason_against(outline: Outline, edit rng: random.Rng) -> Text? {
   source = draft_of(outline.to_steps(edit rng))
-  copy drawing.draw(source, source.chart.sizes[0]).faults.get(outline.name)?.reason
+  drawn = drawing.draw(source, source.chart.sizes[0])
+  wording.reason((try drawn.faults.get(outline.name)).reason)
 }
 
 // The positions of the sides that a reason names. Each may have been drawn from either end.

@@ -35,6 +35,13 @@ pub data ShortDart { size: Text, piece: Text, dart: Text }
 // A seam or a dart with these edges that no piece has. That's the same in every size.
 pub data Stray { step: Text, kind: Kind, edges: List<Text> }
 
+// Anything that's listed under Checks. A stray seam is an impossible step.
+pub type Problem =
+  | impossible(Impossible)
+  | mismatch(Mismatch)
+  | short_dart(ShortDart)
+  | stray_dart(Stray)
+
 pub fn Pattern.new(take source: Draft) -> Pattern {
   drawings = draw_every_size(source)
   Pattern { draft: source, drawings }
@@ -217,9 +224,8 @@ pub fn Pattern.strays(self) -> List<Stray> {
   found
 }
 
-// A sentence for each impossible step, each mismatch and each short dart, in every size, and one
-// for each stray dart. A stray seam is an impossible step.
-pub fn Pattern.problems(self) -> List<Text> {
+// Every problem in every size, with the worst kinds first.
+pub fn Pattern.problems(self) -> List<Problem> {
   // If there's nothing to report, every piece and notch is drawn and every seam agrees, in every
   // size.
   claim if result.is_empty() {
@@ -240,21 +246,23 @@ pub fn Pattern.problems(self) -> List<Text> {
     }
   }
 
-  claim every each in @impossible_steps() { result.has(each.describe()) }
-  claim every each in @mismatches() { result.has(each.describe()) }
-  claim every each in @short_darts() { result.has(each.describe()) }
-  claim every each in @strays() { each.kind != :dart or result.has(each.describe()) }
-  claim every sentence in result {
-    (any each in @impossible_steps() { each.describe() == sentence })
-      or (any each in @mismatches() { each.describe() == sentence })
-      or (any each in @short_darts() { each.describe() == sentence })
-      or any each in @strays() { each.kind == :dart and each.describe() == sentence }
+  claim every each in @impossible_steps() { result.has(:impossible(each)) }
+  claim every each in @mismatches() { result.has(:mismatch(each)) }
+  claim every each in @short_darts() { result.has(:short_dart(each)) }
+  claim every each in @strays() { each.kind != :dart or result.has(:stray_dart(each)) }
+  claim every problem in result {
+    match problem {
+      :impossible(each) => @impossible_steps().has(each)
+      :mismatch(each) => @mismatches().has(each)
+      :short_dart(each) => @short_darts().has(each)
+      :stray_dart(each) => each.kind == :dart and @strays().has(each)
+    }
   }
 
-  @impossible_steps().map(each => each.describe())
-    + @mismatches().map(each => each.describe())
-    + @short_darts().map(each => each.describe())
-    + @strays().filter(each => each.kind == :dart).map(each => each.describe())
+  @impossible_steps().map(each => Problem.impossible(each))
+    + @mismatches().map(each => Problem.mismatch(each))
+    + @short_darts().map(each => Problem.short_dart(each))
+    + @strays().filter(each => each.kind == :dart).map(each => Problem.stray_dart(each))
 }
 
 // Whether it's drawn in every size, and if it's a piece, so is every notch on its seams.
@@ -298,19 +306,4 @@ pub fn Pattern.finished(self, piece: Str, size: Size) -> Shape {
 
   if @obstacle(piece) is some(impossible) { fail impossible }
   @drawings[size].pieces.get(piece) else panic("a piece without a fault has been drawn")
-}
-
-pub fn Impossible.describe(self) -> Text {
-  "{@fault.step} is impossible in size {@size}: {@fault.reason}."
-}
-
-pub fn Mismatch.describe(self) -> Text {
-  way = if @fit.excess > 0 { "long" } else { "short" }
-  "{@seam} doesn't match in size {@size}: its first side is {@fit.excess.abs()} cm too {way}."
-}
-
-pub fn Stray.describe(self) -> Text { "{@step} is {drawing.on_no_piece(@edges)}." }
-
-pub fn ShortDart.describe(self) -> Text {
-  "{@dart} in {@piece} won't reach the seam in size {@size} when it's pressed."
 }

@@ -42,5 +42,5 @@ test "a piece with several flaws is given one reason at a time, always in the sa
     _ = desk.press(keys)
   }
 
-  expect desk.state.pattern.problems().is_empty() and exported(desk, 0) == "Back"
+  expect desk.problems().is_empty() and exported(desk, 0) == "Back"
 }

@@ -18,6 +18,7 @@ import ./tables { exported_cut }
 import ./terminals {
   check, no_problem, on_machine, press, problems_by_size, start, table_in, words_on,
 }
+import ./wording
 
 // The tips take the letters after the corners'.
 fn front(corners: Str, tips: Str, keys: Str) -> Desk {
@@ -32,7 +33,7 @@ fn cut_of(desk: Desk) -> Text {
 }
 
 fn expect_listed(desk: Desk, names: [Str]) {
-  expect desk.state.pattern.problems() == every_size.flat_map(size => {
+  expect desk.problems() == every_size.flat_map(size => {
     names.map(name => "{name} in Front won't reach the seam in size {size} when it's pressed.")
   })
 }
@@ -368,7 +369,9 @@ fn expect_darts_caught(outline: Outline, edit rng: random.Rng) {
   source = Pattern(in_one_size(outline.to_steps(edit rng)))
   shape = source.drawings[0].pieces.get(outline.name) else return
   for at, side in outline.sides {
-    for dart in side.darts { expect_caught(outline, shape, at, dart, source.problems()) }
+    for dart in side.darts {
+      expect_caught(outline, shape, at, dart, wording.problems(source))
+    }
   }
 }
 

@@ -9,6 +9,7 @@ import ./helpers { at, dart, line, notch, piece, seam, skirt_with, value }
 import ./pattern { Impossible, Pattern }
 import ./steps { Step }
 import ./terminals { on_machine, press, start, words_on }
+import ./wording
 
 // It has each kind of problem. Seam 2 and dart 2 are on edges that no piece has.
 fn troubled() -> Desk {
@@ -250,7 +251,7 @@ test "just the impossible steps, the seams that are out and the stray darts are 
 ) {
   var rng = random.new(seed)
   (garment, waists) = (random_garment(edit rng), random_waists(edit rng))
-  expect garment.drafted(waists).problems().sorted() == garment.problems(waists).sorted()
+  expect wording.problems(garment.drafted(waists)).sorted() == garment.problems(waists).sorted()
 }
 
 test "just the pieces that need no impossible step are exported" (seed: u64) {
@@ -273,7 +274,7 @@ test "a step that's impossible in one size holds up its piece in all of them" {
   notched = skirt_with(at("Q", "-0.5", "sqrt(110 - hip)", from: "O"))
   skirt = Pattern(notched.without_step(notched.steps.size - 1))
   size = each(0..5)
-  expect skirt.impossible_steps().map(impossible => impossible.describe())
+  expect skirt.impossible_steps().map(wording.impossible)
     == ["Q is impossible in size 20: it takes the square root of a negative number."]
   expect skirt.finished("Back", size) fails Impossible { size: "20", .. }
   expect not skirt.finished("Front", size).cutting.is_empty()

@@ -16,20 +16,15 @@ pub fn show(source: Pattern) {
 }
 
 fn problem_lines(source: Pattern) -> List<Run> {
-  var problems = source.problems()
+  var problems = wording.problems(source)
   for piece in source.names_of(:piece) {
     if source.obstacle(piece) is some(cause) {
-      problems.push("{piece} can't be exported until {cause.fault.step} is fixed.")
+      problems.push(wording.held_back_until(piece, cause))
     }
   }
 
   if problems.is_empty() {
-    return [
-      Run {
-        text: "No step is impossible and no seam is out, in any size.",
-        style: Style { color: :green },
-      },
-    ]
+    return [Run { text: wording.no_problems, style: Style { color: :green } }]
   }
 
   problems.map(text => Run { text, style: problem_style })

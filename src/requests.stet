@@ -6,6 +6,7 @@ import ./export { HeldBack }
 import ./output { Output }
 import ./pattern { Pattern }
 import ./storage { ChangedElsewhere, Storage }
+import ./wording
 
 pub fn serve(edit state: App, edit store: Storage, out: Output) {
   match state.request.take() else return {
@@ -53,9 +54,9 @@ fn export_pieces(edit state: App, out: Output) {
 
   var warnings = omissions(sheet.held_back, state.pattern.value)
   mismatches = state.pattern.mismatches().filter(mismatch => mismatch.size == sheet.size)
-  warnings += mismatches.map(mismatch => mismatch.describe())
+  warnings += mismatches.map(mismatch => wording.problem(:mismatch(mismatch)))
   short_darts = state.pattern.short_darts().filter(dart => dart.size == sheet.size)
-  warnings += short_darts.map(dart => dart.describe())
+  warnings += short_darts.map(dart => wording.problem(:short_dart(dart)))
   pieces = sheet.plots.map(plot => plot.name).join(", ")
   done = "Exported {pieces} to {path.display()} and .svg."
   if warnings.is_empty() { state.tell(done) } else { state.warn("{done} {warnings.join(" ")}") }
@@ -66,8 +67,8 @@ fn omissions(held_back: [HeldBack], source: Pattern) -> List<Text> {
   unnamed = source.strays().filter(
     stray => held_back.all(held => stray.kind == :dart or held.cause.fault.step != stray.step)
   )
-  held_back.map(held => "{held.piece} can't be exported. {held.cause.describe()}")
-    + unnamed.map(stray => stray.describe())
+  held_back.map(held => "{held.piece} can't be exported. {wording.impossible(held.cause)}")
+    + unnamed.map(stray => wording.stray(stray))
 }
 
 // Names those of the files that are there. This goes ahead of the reason that they weren't

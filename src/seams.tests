@@ -8,6 +8,7 @@ import ./outlines { random_outline }
 import ./pattern { Pattern }
 import ./pieces { Shape }
 import ./sample
+import ./wording
 
 fn run(length: F64, intakes: [F64] = []) -> Run {
   Run { length: to_micrometres(length), intakes: intakes.map(to_micrometres) }
@@ -32,7 +33,7 @@ test "a seam agrees until it shows as a millimetre out" {
 test "a mismatch is reported with its amount, in just the sizes that have it" {
   // A band of a fixed length only suits size 12.
   skirt = Pattern(skirt_with(at("S", "37", "0", from: "R")))
-  expect skirt.mismatches().map(mismatch => mismatch.describe()) == [
+  expect skirt.mismatches().map(mismatch => wording.problem(:mismatch(mismatch))) == [
     "Waist doesn't match in size 8: its first side is 3.93 cm too short.",
     "Waist doesn't match in size 16: its first side is 4.06 cm too long.",
     "Waist doesn't match in size 20: its first side is 10.05 cm too long.",

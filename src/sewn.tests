@@ -86,8 +86,7 @@ test "a dart that's impossible in one size holds back what's drafted from its se
   var desk = front()
   failing_dart = "ABEd(90 - waist) / 8\r"
   _ = desk.press(each(failing_dart + band_keys, band_keys + failing_dart))
-  expect desk.state.pattern.problems()
-    == ["dart 1 is impossible in size 20: its intake is negative."]
+  expect desk.problems() == ["dart 1 is impossible in size 20: its intake is negative."]
   expect outcomes(desk, "G")[3] == "waiting for dart 1, which is impossible"
   expect exported(desk, 0) == ""
   expect amounts(edit desk, "AB + sewn(BC)") == in_every_size("60.00")

@@ -37,7 +37,7 @@ test "a seam on an edge that no piece has is impossible, and holds up its notch"
     desk = Desk(Draft.from_json(desk.state.pattern.draft.to_json()))
   }
 
-  expect desk.state.pattern.problems() == every_size.map(size => impossible("Side", size, "LM"))
+  expect desk.problems() == every_size.map(size => impossible("Side", size, "LM"))
   expect (outcomes(desk, "Hip") + outcomes(desk, "Waist")).all(said => said.contains("agrees"))
   expect outcomes(desk, "side notch").all(said => said == "waiting for Side, which is impossible")
   for size in 0..5 { expect exported(desk, size) == "Band Back" }
@@ -52,38 +52,36 @@ test "a stray seam is measured again once it's moved to a piece's edge" {
 
 test "a piece's seams are impossible from when it's removed until it's back" {
   var desk = Desk(sample.skirt())
-  expect desk.state.pattern.problems().is_empty()
+  expect desk.problems().is_empty()
   expect shows(on(edit desk, "Back", "k"), "Removed Back.")
   seams = every_size.flat_map(size => {
     [impossible("Hip", size, "NL"), impossible("Side", size, "LM"), impossible("Waist", size, "JN")]
   })
 
-  expect desk.state.pattern.problems() == seams + ["back dart is on JN, which no piece has."]
+  expect desk.problems() == seams + ["back dart is on JN, which no piece has."]
   expect exported(desk, 0) == ""
 
   _ = desk.press(each("u", "JNLMKpBack\r"))
-  expect desk.state.pattern.problems().is_empty() and notches(desk).sorted() == every_notch.sorted()
+  expect desk.problems().is_empty() and notches(desk).sorted() == every_notch.sorted()
 }
 
 test "a seam names each edge that no piece has, even where it's held up as well" {
   var desk = Desk(sample.skirt())
   _ = on(edit desk, "Q", "\r\t{erase}sqrt(110 - hip)\r")
   for piece in ["Front", "Back"] { _ = on(edit desk, piece, "k") }
-  expect every_size.all(
-    size => desk.state.pattern.problems().has(impossible("Waist", size, "AF and JN"))
-  )
+  expect every_size.all(size => desk.problems().has(impossible("Waist", size, "AF and JN")))
 }
 
 test "a dart on an edge that no piece has is listed, is still drawn and stops no export" {
   var desk = Desk(Draft.blank())
   _ = desk.press("n\rAnwaist/4+3\rBn\t40\rAn\t40\rABCDpFront\rAn9\t12\rABEd3\rvtop\tsewn(AB)\r")
   _ = on(edit desk, "Front", "kAn15\rAFBCDpFront\r")
-  expect desk.state.pattern.problems() == ["dart 1 is on AB, which no piece has."]
+  expect desk.problems() == ["dart 1 is on AB, which no piece has."]
   expect outcomes(desk, "dart 1")[0] == "takes up 3.00" and outcomes(desk, "top")[0] == "16.00"
   expect exported(desk, 0) == "Front" and outcomes(desk, "Front")[0] == "cut from 22.00 by 43.00"
 
   _ = on(edit desk, "dart 1", "k")
-  expect desk.state.pattern.problems().is_empty()
+  expect desk.problems().is_empty()
 }
 
 // Starts from the sample, less these steps.

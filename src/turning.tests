@@ -6,6 +6,7 @@ import ./helpers { at, bowed, draft_of, line, piece, seam }
 import ./pattern { Pattern }
 import ./rulers { written }
 import ./terminals { check, no_problem, on_machine, press, problems_by_size, start, table_in }
+import ./wording
 
 // In size 8, it's 22 wide.
 fn frill_keys(depth: Str) -> Text { "n\rAnhip/4\rBn\t{depth}\rAn\t{depth}\rABCDpFrill\r" }
@@ -114,7 +115,7 @@ test "a piece is turned over in just the sizes that the rule gives" (spans: Span
   (source, turned) = (Pattern(panels(spans)), turned_sizes(spans))
   for name in ["Panel", "Lining"] {
     named = source.impossible_steps().filter(impossible => impossible.fault.step == name)
-    expect named.map(impossible => impossible.describe()) == turned.map(((size, other)) => {
+    expect named.map(wording.impossible) == turned.map(((size, other)) => {
       "{name} is impossible in size s{size}: it's turned over compared with size s{other}."
     })
   }

@@ -8,6 +8,7 @@ import ./form_dialog
 import ./help_page
 import ./report_page
 import ./tools { Hand, Tool }
+import ./wording
 
 // These fill the status line while it has nothing to report.
 const spare_hints: List<(Text, Text)> = [
@@ -88,7 +89,7 @@ fn status_line(state: App) {
 
   if state.page == :drawing and state.hand != Hand {} { return hand_line(state) }
 
-  problems = state.pattern.problems()
+  problems = wording.problems(state.pattern.value)
   first = problems.first() else {
     return if state.page == :drawing { key_line(spare_hints) } else { ui.label("") }
   }

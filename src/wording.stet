@@ -1,7 +1,8 @@
-// Puts steps, and what they come to, into a tailor's words.
-import ./drawing { Drawing }
+// Puts steps, what they come to and their problems into a tailor's words.
+import ./drawing { Drawing, Reason }
 import ./formula { Formula }
 import ./geometry { centimetres }
+import ./pattern { Impossible, Mismatch, Pattern, Problem, ShortDart, Stray }
 import ./seams { Fit }
 import ./steps { Allowance, Edge, Line, Step }
 
@@ -58,7 +59,7 @@ pub fn allowance(of: Allowance) -> Text {
 pub fn outcome(step: Step, drawn: Drawing) -> Text {
   name = step.name
   if drawn.faults.get(name) is some(fault) {
-    if fault.step == name { return "impossible: {fault.reason}" }
+    if fault.step == name { return "impossible: {reason(fault.reason)}" }
     return "waiting for {fault.step}, which is impossible"
   }
 
@@ -88,4 +89,47 @@ pub fn outcome(step: Step, drawn: Drawing) -> Text {
 pub fn comparison(fit: Fit) -> Text {
   verdict = if fit.agrees { "agrees" } else { "MISMATCH" }
   "{fit.first} to {fit.second} with ease {fit.ease}: {verdict}, {fit.signed_excess()}"
+}
+
+pub const no_problems = "No step is impossible and no seam is out, in any size."
+
+// The list of problems, as Checks and the status line give it.
+pub fn problems(source: Pattern) -> List<Text> {
+  // It has a sentence for each of the pattern's problems, and no other.
+  claim result.size == source.problems().size
+  claim every at, each in source.problems() { result[at] == problem(each) }
+
+  source.problems().map(problem)
+}
+
+pub fn problem(of: Problem) -> Text {
+  match of {
+    :impossible(step) => impossible(step)
+    :mismatch(Mismatch { size, seam, fit }) => {
+      way = if fit.excess > 0 { "long" } else { "short" }
+      "{seam} doesn't match in size {size}: its first side is {fit.excess.abs()} cm too {way}."
+    }
+    :short_dart(ShortDart { size, piece, dart }) =>
+      "{dart} in {piece} won't reach the seam in size {size} when it's pressed."
+    :stray_dart(dart) => stray(dart)
+  }
+}
+
+pub fn impossible(of: Impossible) -> Text {
+  "{of.fault.step} is impossible in size {of.size}: {reason(of.fault.reason)}."
+}
+
+pub fn reason(of: Reason) -> Text {
+  match of {
+    :refused(message) => message
+    :stray(edges) => "it's {on_no_piece(edges)}"
+  }
+}
+
+pub fn stray(of: Stray) -> Text { "{of.step} is {on_no_piece(of.edges)}." }
+
+fn on_no_piece(edges: [Text]) -> Text { "on {edges.join(" and ")}, which no piece has" }
+
+pub fn held_back_until(piece: Str, cause: Impossible) -> Text {
+  "{piece} can't be exported until {cause.fault.step} is fixed."
 }
