@@ -221,6 +221,13 @@ pub spec fn Draft.is_stray_edge(self, step: Step, edge: Str) -> Bool {
     and every made in @steps { not (made.kind() == :piece and made.is_made_of(edge)) }
 }
 
+// Whether a step of that name and kind is on these edges, and no piece has any of them.
+pub spec fn Draft.has_stray(self, name: Str, kind: Kind, edges: [Text]) -> Bool {
+  not edges.is_empty() and any step in @steps {
+    step.name == name and step.kind() == kind and every edge in edges { @is_stray_edge(step, edge) }
+  }
+}
+
 // Those of a seam's or a dart's edges that no piece has, wherever the piece is in the steps.
 pub fn Draft.stray_edges(self, step: Step) -> List<Text> {
   claim every edge: Text { result.has(edge) == @is_stray_edge(step, edge) }

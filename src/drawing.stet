@@ -60,12 +60,22 @@ pub spec fn Drawing.holds_up(self, step: Step, source: Draft) -> Bool {
   }
 }
 
-// A seam with an edge that no piece has is impossible itself, whatever else is wrong.
+// A seam with an edge that no piece has is impossible for that reason, whatever else is wrong.
 pub spec fn Drawing.blames_if_stray(self, step: Step, source: Draft) -> Bool {
   every edge: Text {
     if step.kind() == :seam and source.is_stray_edge(step, edge) {
-      @faults.get(step.name) is some(fault) and fault.step == step.name
+      @faults.get(step.name) is some(fault)
+        and fault.step == step.name
+        and fault.reason is :stray(edges)
+        and edges.has(edge)
     }
+  }
+}
+
+// Nothing else is called stray.
+pub spec fn Drawing.blames_only_strays(self, source: Draft) -> Bool {
+  every _, fault in @faults {
+    if fault.reason is :stray(edges) { source.has_stray(fault.step, :seam, edges) }
   }
 }
 
@@ -76,7 +86,7 @@ pub spec fn Drawing.names_every_cause(self) -> Bool {
 
 // No piece, seam, notch or fault has gone missing.
 pub spec fn Drawing.accounts_for(self, source: Draft) -> Bool {
-  @names_every_cause() and every step in source.steps {
+  @names_every_cause() and @blames_only_strays(source) and every step in source.steps {
     @settles(step) and @holds_up(step, source) and @blames_if_stray(step, source)
   }
 }
@@ -94,6 +104,7 @@ pub fn draw(source: Draft, body: Body) -> Drawing {
   // last.
   for at, step in source.steps {
     invariant every name: Text { not drawing.pieces.has(name) }
+    invariant drawing.blames_only_strays(source)
     invariant every i, each in source.steps {
       if i < at and not waits_for_darts(each) {
         drawing.holds_up(each, source)
@@ -106,7 +117,7 @@ pub fn draw(source: Draft, body: Body) -> Drawing {
   }
 
   for at, step in source.steps {
-    invariant drawing.names_every_cause()
+    invariant drawing.names_every_cause() and drawing.blames_only_strays(source)
     invariant every i, each in source.steps {
       if i < at or not waits_for_darts(each) {
         drawing.holds_up(each, source)
@@ -240,6 +251,11 @@ fn Drawing.attempt(edit self, step: Step, source: Draft) {
   proved require @is_untried(step.name) and @names_every_cause()
   claim @settles(step) and @holds_up(step, source) and @names_every_cause()
   claim @blames_if_stray(step, source)
+  claim if (old self).blames_only_strays(source)
+      and any each in source.steps { identical(each, step) } {
+    @blames_only_strays(source)
+  }
+
   claim every name: Text { name == step.name or @agrees_on(old self, name) }
   claim if @pieces.has(step.name) { step.kind() == :piece }
 

@@ -33,7 +33,7 @@ pub data Mismatch { size: Text, seam: Text, fit: Fit }
 pub data ShortDart { size: Text, piece: Text, dart: Text }
 
 // A seam or a dart with these edges that no piece has. That's the same in every size.
-pub data Stray { step: Text, kind: Kind, edges: List<Text> }
+pub data Stray { step: Text, edges: List<Text> }
 
 // Anything that's listed under Checks. A stray seam is an impossible step.
 pub type Problem =
@@ -41,6 +41,15 @@ pub type Problem =
   | mismatch(Mismatch)
   | short_dart(ShortDart)
   | stray_dart(Stray)
+
+pub fn Problem.is_in(self, size: Str) -> Bool {
+  match self {
+    :impossible(each) => each.size == size
+    :mismatch(each) => each.size == size
+    :short_dart(each) => each.size == size
+    :stray_dart(_) => true
+  }
+}
 
 pub fn Pattern.new(take source: Draft) -> Pattern {
   drawings = draw_every_size(source)
@@ -193,32 +202,23 @@ pub fn Pattern.short_darts(self) -> List<ShortDart> {
   found
 }
 
-pub fn Pattern.strays(self) -> List<Stray> {
-  // Every seam or dart on an edge that no piece has is listed with that edge, and no other is.
+fn Pattern.stray_darts(self) -> List<Stray> {
+  // Every dart on an edge that no piece has is listed with that edge, and no other is.
   claim every step in @draft.steps {
     every edge: Text {
-      if @draft.is_stray_edge(step, edge) {
-        any listed in result {
-          listed.step == step.name and listed.kind == step.kind() and listed.edges.has(edge)
-        }
+      if step.kind() == :dart and @draft.is_stray_edge(step, edge) {
+        any listed in result { listed.step == step.name and listed.edges.has(edge) }
       }
     }
   }
 
-  claim every listed in result {
-    not listed.edges.is_empty() and any step in @draft.steps {
-      step.name == listed.step
-        and step.kind() == listed.kind
-        and every edge in listed.edges { @draft.is_stray_edge(step, edge) }
-    }
-  }
+  claim every listed in result { @draft.has_stray(listed.step, :dart, listed.edges) }
 
   var found = List<Stray>()
   for step in @draft.steps {
+    if step.kind() != :dart { continue }
     edges = @draft.stray_edges(step)
-    if not edges.is_empty() {
-      found.push(Stray { step: step.name, kind: step.kind(), edges })
-    }
+    if not edges.is_empty() { found.push(Stray { step: step.name, edges }) }
   }
 
   found
@@ -249,20 +249,20 @@ pub fn Pattern.problems(self) -> List<Problem> {
   claim every each in @impossible_steps() { result.has(:impossible(each)) }
   claim every each in @mismatches() { result.has(:mismatch(each)) }
   claim every each in @short_darts() { result.has(:short_dart(each)) }
-  claim every each in @strays() { each.kind != :dart or result.has(:stray_dart(each)) }
+  claim every each in @stray_darts() { result.has(:stray_dart(each)) }
   claim every problem in result {
     match problem {
       :impossible(each) => @impossible_steps().has(each)
       :mismatch(each) => @mismatches().has(each)
       :short_dart(each) => @short_darts().has(each)
-      :stray_dart(each) => each.kind == :dart and @strays().has(each)
+      :stray_dart(each) => @stray_darts().has(each)
     }
   }
 
   @impossible_steps().map(each => Problem.impossible(each))
     + @mismatches().map(each => Problem.mismatch(each))
     + @short_darts().map(each => Problem.short_dart(each))
-    + @strays().filter(each => each.kind == :dart).map(each => Problem.stray_dart(each))
+    + @stray_darts().map(each => Problem.stray_dart(each))
 }
 
 // Whether it's drawn in every size, and if it's a piece, so is every notch on its seams.

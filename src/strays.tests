@@ -138,3 +138,14 @@ test "an export with no piece yet still mentions a dart" with scenarios {
       .contains("There's no piece to export yet. dart 1 is on AB, which no piece has. A-Z")
   })
 }
+
+test "an export mentions a stray dart even if it's also the reason for holding a piece back"
+    with scenarios {
+  on_machine(() => {
+    program = start("c.json")
+    keys = piece_keys("Front", "0,0 19,0 19,40 0,40") + "n15\t9\rAClACEd-1\rABasewn(AC) / 40\re"
+    press(program, keys, "Front can't be exported.")
+    expect words_on(program)
+      .contains("its intake is negative. dart 1 is on AC, which no piece has. A-Z")
+  })
+}

@@ -1,10 +1,13 @@
-// Puts steps, what they come to and their problems into a tailor's words.
+// Puts steps, their problems, and how a save or an export went into a tailor's words.
+import io
 import ./drawing { Drawing, Reason }
+import ./export { Sheet }
 import ./formula { Formula }
 import ./geometry { centimetres }
 import ./pattern { Impossible, Mismatch, Pattern, Problem, ShortDart, Stray }
 import ./seams { Fit }
 import ./steps { Allowance, Edge, Line, Step }
+import ./warnings { Warning }
 
 pub fn instruction(step: Step) -> Text {
   match step.action {
@@ -126,10 +129,36 @@ pub fn reason(of: Reason) -> Text {
   }
 }
 
-pub fn stray(of: Stray) -> Text { "{of.step} is {on_no_piece(of.edges)}." }
+fn stray(of: Stray) -> Text { "{of.step} is {on_no_piece(of.edges)}." }
 
 fn on_no_piece(edges: [Text]) -> Text { "on {edges.join(" and ")}, which no piece has" }
 
 pub fn held_back_until(piece: Str, cause: Impossible) -> Text {
   "{piece} can't be exported until {cause.fault.step} is fixed."
 }
+
+pub fn warning(of: Warning) -> Text {
+  match of {
+    :no_piece => "There's no piece to export yet."
+    :held_back(held) => "{held.piece} can't be exported. {impossible(held.cause)}"
+    :stray(step) => stray(step)
+    :problem(each) => problem(each)
+  }
+}
+
+// `points` is the file that has the table.
+pub fn exported(sheet: Sheet, points: Path) -> Text {
+  "Exported {sheet.plots.map(plot => plot.name).join(", ")} to {points.display()} and .svg."
+}
+
+pub fn export_failed(cause: io.Error) -> Text { "The export failed: {cause.unquoted()}" }
+
+pub fn earlier_export(file: Path) -> Text { "{file.display()} is from an earlier export." }
+
+pub fn possible_earlier_export(file: Path) -> Text {
+  "If {file.display()} is there, it's from an earlier export."
+}
+
+pub fn saved(file: Path) -> Text { "Saved {file.display()}." }
+
+pub fn save_failed(cause: io.Error) -> Text { "Not saved: {cause.unquoted()}" }
