@@ -108,8 +108,6 @@ These are the ones that neither SPEC.md nor README.md gives.
   back the piece that has its notch's mate.
 
 **Exporting and saving**
-- A mismatch, or a dart that won't reach the seam, is mentioned when its size is exported, and
-  doesn't stop the export.
 - Exported points are thinned and rounded, so a plotted allowance may be up to 0.3 mm narrow.
 - An export replaces the earlier one for that draft and size. Whenever it leaves an earlier file,
   even by failing, the message names that file ahead of the reason. An export with no piece to write
