@@ -102,9 +102,9 @@ length (`AB`), its sewn length (`sewn(AB)`), `dist(A, B)`, `across(A, B)`, `down
 `max` and `sqrt`.
 
 ## What's proved
-Stet's compiler proves the statements in this section for every draft. The proofs don't rule out a
-crash or a hang. They don't cover reading and working out formulas, the geometry, the keys, the
-screen, the wording of messages or the text of the files, which are only tested.
+Stet's compiler proves the rules below, and each says where its proof stops. The proofs don't rule
+out a crash or a hang. They don't cover reading and working out formulas, the geometry, the keys,
+the screen, the wording of messages or the text of the files, which are only tested.
 
 Below, a step is *held up* if it's impossible, or is waiting for one that is. The *list of problems*
 is the one under Checks.

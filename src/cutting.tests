@@ -11,7 +11,7 @@ import ./rulers { gap_to, on_circle, outside_by, ring_of, written }
 import ./tables { exported_cut }
 import ./wording
 
-fn outline_of(ring: [Point], allowances: [F64]) -> List<Stretch> {
+fn stretches_of(ring: [Point], allowances: [F64]) -> List<Stretch> {
   lines = polygons.segments(ring)
   List.filled_by(lines.size, i => Stretch {
     line: lines[i],
@@ -25,7 +25,7 @@ fn cutting_line(outline: [Stretch]) -> List<Point> {
 }
 
 fn cut(corners: [(Int, Int)], allowances: [F64]) -> Text {
-  written(cutting_line(outline_of(ring_of(corners), allowances)))
+  written(cutting_line(stretches_of(ring_of(corners), allowances)))
 }
 
 test "each edge gets its own allowance" {
@@ -54,7 +54,7 @@ test "the cutting line passes over a slit that its allowances fill" {
 // This goes by the rule and not by the method: all of each allowance is on the cloth, and no cloth
 // is far from the stitching.
 fn expect_enough_cloth(ring: [Point], allowances: [F64]) {
-  outline = outline_of(ring, allowances)
+  outline = stretches_of(ring, allowances)
   line = cutting_line(outline)
   for stretch in outline {
     for (along, out) in [(0.01, 1.0), (0.5, 1.0), (0.99, 1.0), (0.3, 0.5), (0.7, 0.0)] {
