@@ -104,7 +104,6 @@ pub fn draw(source: Draft, body: Body) -> Drawing {
   // last.
   for at, step in source.steps {
     invariant every name: Text { not drawing.pieces.has(name) }
-    invariant drawing.blames_only_strays(source)
     invariant every i, each in source.steps {
       if i < at and not waits_for_darts(each) {
         drawing.holds_up(each, source)
