@@ -32,6 +32,7 @@ pub fn outline_of(borders: [Border]) -> List<Point> {
 // since that's the order that flaws, folds and short darts are given in.
 pub type Perimeter {
   pub readonly borders: List<Border>,
+  // It runs the way that the corners were picked, so it suits only checks that take either way.
   pub readonly outline: List<Point>,
   pub readonly was_picked_clockwise: Bool,
 }

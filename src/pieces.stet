@@ -10,6 +10,7 @@ import ./refusal { refusal }
 pub data Vertex { place: Point, label: Text = "" }
 
 pub data Shape {
+  // They run the way that its corners were picked.
   borders: List<Border>,
   // Which way its corners follow one another round its outline, curves and all.
   is_clockwise: Bool,
